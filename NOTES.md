@@ -1,0 +1,13 @@
+# Notes
+
+## Open questions about the spec
+- **May a code word be empty?** If only one symbol occurs, a word of no bits would give the smallest total. We say no, and give it one bit, as DEFLATE does, so that a few bytes can never decode to a huge output. "The smallest total" is among codes whose words have at least one bit.
+- **"Costs no more" than what?** We compare the block under the previous code with the block under the best fresh code plus that code's description. A tie goes to the previous code.
+
+## Rules that must always hold
+1. No code word begins another.
+2. Every symbol that I counted gets a code word, and none is longer than my cap. I'm refused only if that's impossible.
+3. No other prefix code within the cap gives a smaller total for my counts.
+4. The previous table is reused only when it covers every symbol of the block and costs no more.
+5. I get back exactly the symbols that I encoded, however the bytes are split on the way.
+6. Damaged input never crashes the decoder, and a stream that's cut short is never taken for a whole one.
