@@ -2,7 +2,14 @@
 
 pub module
 
+import ./src/code
 import ./src/lengths
+
+// A prefix code for the symbols 0, 1, 2 and so on. Make one with `Code.from_counts`.
+pub type Code = code.Code
+
+// One symbol's bits in a Code. It prints as they're sent, such as 110.
+pub type Word = code.Word
 
 // The number of bits in a symbol's word, up to 32, or 0 if it has none.
 pub type Length = lengths.Length
@@ -12,3 +19,4 @@ pub type MaxLength = lengths.MaxLength
 
 pub type TooManySymbols = lengths.TooManySymbols
 pub type CountsTooLarge = lengths.CountsTooLarge
+pub type Oversubscribed = code.Oversubscribed

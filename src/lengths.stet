@@ -46,7 +46,7 @@ pub fn best_lengths(counts: [Size], max_length: MaxLength) -> List<Length>
   lengths
 }
 
-fn check_total(counts: [Size]) {
+pub fn check_total(counts: [Size]) {
   var total = 0
   for count in counts {
     total += count
