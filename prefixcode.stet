@@ -6,6 +6,8 @@ import ./src/code
 import ./src/damaged
 import ./src/lengths
 import ./src/lookup
+import ./src/packing { Packer }
+import ./src/symbol
 
 // A prefix code for the symbols 0, 1, 2 and so on. Make one with `Code.from_counts`.
 pub type Code = code.Code
@@ -15,6 +17,9 @@ pub type Word = code.Word
 
 // The lookup tables that decode a Code. Make them with `Table(code)`.
 pub type Table = lookup.Table
+
+// What can be encoded: a u8, a u16, a u32, or a type of yours that says how it's numbered.
+pub trait Symbol = symbol.Symbol
 
 // The number of bits in a symbol's word, up to 32, or 0 if it has none.
 pub type Length = lengths.Length
@@ -26,3 +31,17 @@ pub type TooManySymbols = lengths.TooManySymbols
 pub type CountsTooLarge = lengths.CountsTooLarge
 pub type Oversubscribed = code.Oversubscribed
 pub type Damaged = damaged.Damaged
+pub type UnknownSymbol = symbol.UnknownSymbol
+
+// Returns how often each of the symbols from 0 to `alphabet_size - 1` occurs.
+pub fn count_symbols<S: Symbol>(symbols: [S], alphabet_size: Size = 256) -> List<Size>
+    fails UnknownSymbol {
+  symbol.count_symbols(symbols, alphabet_size)
+}
+
+// Returns just the symbols' words, highest bit first, and padded with zeros to a whole byte.
+pub fn pack<S: Symbol>(code: Code, symbols: [S]) -> List<u8> fails UnknownSymbol {
+  var packer = Packer()
+  packer.add(code, symbols)
+  packer.finish()
+}

@@ -24,3 +24,23 @@ pub fn random_code(edit rng: random.Rng, size: Size, max_length: MaxLength) -> C
   rng.shuffle(edit lengths)
   Code.from_lengths(lengths)
 }
+
+// Symbols that have words. Each is as likely as the next, so long words come up often.
+pub fn random_symbols(edit rng: random.Rng, code: Code, count: Size) -> List<u32> {
+  used = List.filled_by(code.lengths.size, i => u32(i)).filter(i => code.lengths[i] > 0)
+  List.filled_by(count, _ => used[rng.below(used.size)])
+}
+
+// Writes words one bit at a time.
+pub fn plain_pack(code: Code, symbols: [u32]) -> List<u8> {
+  var bytes = List<u8>(), position = 0
+  for symbol in symbols {
+    for bit in reverse 0..code.lengths[symbol] {
+      if position % 8 == 0 { bytes.push(0) }
+      bytes[position / 8] |= u8((code.patterns[symbol] >> bit) & 1) << (7 - position % 8)
+      position += 1
+    }
+  }
+
+  bytes
+}
