@@ -8,6 +8,7 @@ import ./src/lengths
 import ./src/lookup
 import ./src/packing { Packer }
 import ./src/symbol
+import ./src/unpacking { unpack_lanes }
 
 // A prefix code for the symbols 0, 1, 2 and so on. Make one with `Code.from_counts`.
 pub type Code = code.Code
@@ -44,4 +45,9 @@ pub fn pack<S: Symbol>(code: Code, symbols: [S]) -> List<u8> fails UnknownSymbol
   var packer = Packer()
   packer.add(code, symbols)
   packer.finish()
+}
+
+// Undoes `pack`, given the number of symbols that were packed.
+pub fn unpack<S: Symbol>(table: Table, packed: [u8], count: Size) -> List<S> fails Damaged {
+  unpack_lanes<S, 1>(table, packed, [0], count)
 }

@@ -13,3 +13,31 @@ test "a symbol with no word is refused, wherever it is" {
   expect pack(code, symbols) fails UnknownSymbol { number: found } and found == number
   expect count_symbols([u16(2), 300]) fails UnknownSymbol { number: 300 }
 }
+
+test "unpacking accepts only what packing writes" {
+  table = Table(Code.from_lengths([1, 2, 3]))
+  expect unpack<u8>(table, [0b0_10_110_00], 3) == [0, 1, 2]
+  expect unpack<u8>(table, [], 0) == []
+  expect unpack<u8>(table, [0b0_10_110_01], 3) fails :wrong_size
+  expect unpack<u8>(table, [0b0_10_110_00, 0], 3) fails :wrong_size
+  expect unpack<u8>(table, [0b0_10_110_11], 4) fails :truncated
+  expect unpack<u8>(table, [0], 1 << 56) fails :truncated
+  expect unpack<u8>(table, [0b0_10_111_00], 3) fails :unknown_word
+}
+
+type Suit = clubs | diamonds | hearts | spades
+
+Suit is Symbol {
+  fn number(self) -> u32 { u32(Int(self)) }
+  fn from_number(number: u32) -> Suit? { Suit.all.get(number) }
+}
+
+test "a type of the user's own can be a symbol" (suits: List<Suit>) {
+  code = Code.from_counts(count_symbols(suits, 4), 3)
+  expect unpack<Suit>(Table(code), pack(code, suits), suits.size) == suits
+}
+
+test "a symbol that doesn't fit the type is refused, and not cut down" {
+  code = Code.from_counts(count_symbols([u16(1), 256], 257), 15)
+  expect unpack<u8>(Table(code), pack(code, [u16(1), 256]), 2) fails :unknown_word
+}
