@@ -4,6 +4,7 @@ pub module
 
 import ./src/code
 import ./src/damaged
+import ./src/description
 import ./src/lengths
 import ./src/lookup
 import ./src/packing { Packer }
@@ -22,6 +23,9 @@ pub type Table = lookup.Table
 // What can be encoded: a u8, a u16, a u32, or a type of yours that says how it's numbered.
 pub trait Symbol = symbol.Symbol
 
+// An alphabet of size n has the symbols from 0 to n - 1.
+pub type AlphabetSize = symbol.AlphabetSize
+
 // The number of bits in a symbol's word, up to 32, or 0 if it has none.
 pub type Length = lengths.Length
 
@@ -35,7 +39,7 @@ pub type Damaged = damaged.Damaged
 pub type UnknownSymbol = symbol.UnknownSymbol
 
 // Returns how often each of the symbols from 0 to `alphabet_size - 1` occurs.
-pub fn count_symbols<S: Symbol>(symbols: [S], alphabet_size: Size = 256) -> List<Size>
+pub fn count_symbols<S: Symbol>(symbols: [S], alphabet_size: AlphabetSize = 256) -> List<Size>
     fails UnknownSymbol {
   symbol.count_symbols(symbols, alphabet_size)
 }
@@ -50,4 +54,17 @@ pub fn pack<S: Symbol>(code: Code, symbols: [S]) -> List<u8> fails UnknownSymbol
 // Undoes `pack`, given the number of symbols that were packed.
 pub fn unpack<S: Symbol>(table: Table, packed: [u8], count: Size) -> List<S> fails Damaged {
   unpack_lanes<S, 1>(table, packed, [0], count)
+}
+
+// Returns a compact description of a code's lengths, which is all that a decoder needs of it.
+pub fn describe(code: Code) -> List<u8> { description.describe(code) }
+
+// Reads the description at the start of `input`, and returns its code and its size in bytes. It
+// refuses a code that has a word outside the alphabet, or one that's longer than `max_length`.
+pub fn read_description(
+  input: [u8],
+  alphabet_size: AlphabetSize,
+  max_length: MaxLength,
+) -> (Code, Size) fails Damaged {
+  description.read_description(input, alphabet_size, max_length)
 }

@@ -1,9 +1,12 @@
 // The ways in which input can fail to decode.
 
 pub type Damaged =
-  | truncated     // The input ends too soon.
-  | unknown_word  // Some bits aren't the word of any symbol.
-  | wrong_size    // The words don't take up just the space that they were given.
+  | truncated
+  | unknown_word
+  | wrong_size
+  | bad_description
+  | alphabet_too_large
+  | word_too_long
 
 Damaged is Shown {
   fn text(self) -> LogLine {
@@ -11,6 +14,9 @@ Damaged is Shown {
       :truncated => "the encoded data ends too soon"
       :unknown_word => "the encoded data has bits that aren't the word of any symbol"
       :wrong_size => "the encoded data isn't the right size for its symbols"
+      :bad_description => "a code's description is damaged"
+      :alphabet_too_large => "a code has more symbols than the decoder's alphabet_size"
+      :word_too_long => "a code has a word that's longer than the decoder's max_length"
     }
   }
 }

@@ -1,5 +1,11 @@
 // The types that can be encoded.
 
+// A symbol's number is a u32.
+pub const max_alphabet_size = 1 << 32
+
+// An alphabet of size n has the symbols from 0 to n - 1.
+pub type AlphabetSize = Int where 0 <= it <= max_alphabet_size
+
 // A type whose values are numbered from 0. `from_number` has to undo `number`.
 pub trait Symbol: Plain {
   number(self) -> u32 uses nothing
@@ -29,7 +35,7 @@ UnknownSymbol is Shown {
 }
 
 // Returns how often each symbol of the alphabet occurs.
-pub fn count_symbols<S: Symbol>(symbols: [S], alphabet_size: Size) -> List<Size>
+pub fn count_symbols<S: Symbol>(symbols: [S], alphabet_size: AlphabetSize) -> List<Size>
     fails UnknownSymbol {
   var counts = List<Size>.filled(alphabet_size, 0)
   for symbol in symbols {

@@ -1,0 +1,162 @@
+// A compact description of a code, which stores only its lengths.
+//
+// The lengths become a series of tokens, which get a small prefix code of their own:
+//
+//   a number     1 + how many lengths are stored. Those after the last word are left out, and if
+//                that leaves none, so are the other fields
+//   5 bits       the shortest word's length - 1
+//   5 bits       the longest word's length - 1
+//   3 bits each  the length of each token's word
+//   the tokens   0 and a number n: the next n symbols have no word
+//                1 and a number n: the next n + 3 symbols have the same length as the one before
+//                2 + k: the next symbol's length is the shortest + k
+//
+// A number is an Elias gamma code: its binary digits, after a 0 for each digit but the first. The
+// highest bit comes first, and zeros pad the description to a whole byte.
+
+import cursor
+import cursor/bits
+import ./code { Code, Oversubscribed }
+import ./damaged { Damaged }
+import ./lengths { Length, MaxLength, longest_word }
+import ./lookup { Table }
+import ./symbol { AlphabetSize }
+
+const length_bits = 5
+const token_length_bits = 3
+const max_token_length = (1 << token_length_bits) - 1
+
+const skip_token = 0
+const repeat_token = 1
+const first_length_token = 2
+
+// Fewer repeats than this are usually cheaper to spell out.
+const min_repeats = 4
+
+type Token { kind: Int, number: Int? = none }
+
+// Returns the bytes from which `read_description` rebuilds this code.
+pub fn describe(code: Code) -> List<u8> {
+  last = code.lengths.find_last_where(length => length > 0) else -1
+  var writer = bits.Writer.new()
+  write_number(edit writer, last + 2)
+  if last >= 0 { write_lengths(edit writer, code.lengths[..last + 1]) }
+  writer.finish()
+}
+
+fn write_lengths(edit writer: bits.Writer, lengths: [Length]) {
+  var shortest: Length = longest_word, longest: Length = 0
+  for length in lengths {
+    if length > 0 {
+      (shortest, longest) = (min(shortest, length), max(longest, length))
+    }
+  }
+
+  tokens = tokens_for(lengths, shortest)
+  var counts = List<Size>.filled(first_length_token + longest - shortest + 1, 0)
+  for token in tokens { counts[token.kind] += 1 }
+  token_code = Code.from_counts(counts, max_token_length) catch _ {
+    panic("there are only 34 kinds of token, and at most one token for each symbol")
+  }
+
+  writer.put(shortest - 1, length_bits)
+  writer.put(longest - 1, length_bits)
+  for length in token_code.lengths { writer.put(length, token_length_bits) }
+  for token in tokens {
+    writer.put(token_code.patterns[token.kind], token_code.lengths[token.kind])
+    if token.number is some(number) { write_number(edit writer, number) }
+  }
+}
+
+fn tokens_for(lengths: [Length], shortest: Length) -> List<Token> {
+  var tokens = List<Token>(), at = 0
+  while at < lengths.size {
+    length = lengths[at]
+    var run = 1
+    while at + run < lengths.size and lengths[at + run] == length { run += 1 }
+
+    if length == 0 {
+      tokens.push(Token { kind: skip_token, number: run })
+      at += run
+    } else if run >= min_repeats and at > 0 and lengths[at - 1] == length {
+      tokens.push(Token { kind: repeat_token, number: run - min_repeats + 1 })
+      at += run
+    } else {
+      tokens.push(Token { kind: first_length_token + length - shortest })
+      at += 1
+    }
+  }
+
+  tokens
+}
+
+fn write_number(edit writer: bits.Writer, number: Int) {
+  more_digits = number.bit_width() - 1
+  writer.unary(u32(more_digits))
+  writer.put(number, more_digits)
+}
+
+// Reads the description at the start of `input`, and returns its code and its size in bytes. The
+// two limits decide how much memory the code and its tables can take.
+pub fn read_description(
+  input: [u8],
+  alphabet_size: AlphabetSize,
+  max_length: MaxLength,
+) -> (Code, Size) fails Damaged {
+  var reader = bits.reader(input)
+  var lengths = read_lengths(edit reader, alphabet_size, max_length) catch cursor.Error(_) {
+    fail Damaged.truncated
+  }
+
+  if reader.align() != 0 { fail :bad_description }
+  lengths.grow_to(alphabet_size, 0)
+  (code_with(lengths), reader.bytes_read().size)
+}
+
+fn read_lengths(
+  edit reader: bits.Reader,
+  alphabet_size: AlphabetSize,
+  max_length: MaxLength,
+) -> List<Length> {
+  var lengths = List<Length>()
+  size = read_number(edit reader) - 1
+  if size == 0 { return lengths }
+  if size > alphabet_size { fail Damaged.alphabet_too_large }
+
+  shortest = reader.unsigned(length_bits) + 1
+  longest = reader.unsigned(length_bits) + 1
+  if longest > max_length { fail Damaged.word_too_long }
+  if shortest > longest { fail Damaged.bad_description }
+
+  var token_lengths = List<Length>()
+  for _ in 0..first_length_token + longest - shortest + 1 {
+    token_lengths.push(reader.unsigned(token_length_bits))
+  }
+
+  tokens = Table(code_with(token_lengths))
+  while lengths.size < size {
+    (length, run) = match Int(tokens.read(edit reader)) {
+      kind if kind == skip_token => (0, read_number(edit reader))
+      kind if kind == repeat_token => {
+        previous = lengths.last() else fail Damaged.bad_description
+        (Int(previous), read_number(edit reader) + min_repeats - 1)
+      }
+      kind => (shortest + kind - first_length_token, 1)
+    }
+
+    if run > size - lengths.size { fail Damaged.bad_description }
+    lengths.grow_by(run, length)
+  }
+
+  lengths
+}
+
+fn code_with(take lengths: List<Length>) -> Code {
+  Code.from_lengths(lengths) catch Oversubscribed(_) { fail Damaged.bad_description }
+}
+
+fn read_number(edit reader: bits.Reader) -> Int {
+  more_digits = reader.unary()
+  if more_digits > 32 { fail Damaged.bad_description }
+  (1 << more_digits) + reader.unsigned(more_digits)
+}

@@ -1,0 +1,75 @@
+import random
+import ./samples { random_code, staircase }
+
+// Turns 0s and 1s into bytes, and ignores spaces.
+fn from_bits(text: Str) -> List<u8> {
+  var writer = bits.Writer.new()
+  for digit in text.bytes {
+    if digit != ' ' { writer.put(digit - '0', 1) }
+  }
+
+  writer.finish()
+}
+
+fn expect_round_trip(code: Code) {
+  described = describe(code)
+  found = read_description(described + [0xff], code.lengths.size, max(code.longest(), 1))
+  expect found == (code, described.size)
+}
+
+test "the format, worked by hand" {
+  // The tokens are: skip 2, length 3, repeat 4 times, length 2. Each gets a word of two bits.
+  code = Code.from_lengths([0, 0, 3, 3, 3, 3, 3, 2, 0])
+  expect describe(code) == from_bits("0001001  00001 00010  010 010 010 010  00 010  11  01 1  10")
+  expect_round_trip(code)
+  expect describe(Code.from_lengths([0, 0])) == from_bits("1")
+}
+
+test "any code is read back, and nothing after it is read" (lengths: List<Length>) {
+  code = Code.from_lengths(lengths) catch Oversubscribed(_) { return }
+  expect_round_trip(code)
+}
+
+test "larger codes are read back" {
+  max_length = each(1..=32)
+  var rng = random.new(max_length)
+  code = random_code(edit rng, 500, max_length)
+  expect_round_trip(code)
+  expect_round_trip(Code.from_lengths(code.lengths.sorted()))
+  expect_round_trip(staircase(max_length))
+}
+
+test "runs of equal lengths take little space" {
+  expect describe(Code.from_lengths(List<Length>.filled(256, 8))).size == 7
+  expect describe(Code.from_lengths(List<Length>.filled(65_536, 16))).size == 11
+}
+
+test "a description that's cut short anywhere is refused" {
+  var rng = random.new(1)
+  described = describe(random_code(edit rng, 100, 15))
+  for size in 0..described.size {
+    expect read_description(described[..size], 100, 15) fails :truncated
+  }
+}
+
+test "the reader's limits are kept" {
+  described = describe(staircase(9))
+  expect read_description(described, 9, 9) fails :alphabet_too_large
+  expect read_description(described, 10, 8) fails :word_too_long
+  expect read_description(described, 12, 15).0.lengths == staircase(9).lengths + [0, 0]
+}
+
+test "an impossible description is refused" {
+  text = each(
+    "00100  00000 00000  000 000 001  0 0 0",  // Three words of one bit.
+    "011  00000 00000  001 001 001  0 0",      // Three tokens of one bit.
+    "011  00001 00000  001 001",               // The shortest is longer than the longest.
+    "00101  00001 00001  000 001 001  0 1",    // A repeat comes first.
+    "00101  00011 00011  000 001 001  1 0 1",  // A repeat goes past the end.
+    "011  00000 00000  001 000 001  0 011",    // A skip goes past the end.
+    "00000000 00000000 00000000 00000000 01",  // A number has 34 digits.
+    "1 0000001",                               // The padding isn't zeros.
+  )
+
+  expect read_description(from_bits(text), 256, 15) fails :bad_description
+}
