@@ -2,6 +2,7 @@
 
 pub module
 
+import ./src/choice
 import ./src/code
 import ./src/damaged
 import ./src/description
@@ -19,6 +20,9 @@ pub type Word = code.Word
 
 // The lookup tables that decode a Code. Make them with `Table(code)`.
 pub type Table = lookup.Table
+
+// Either `:reuse`, or `:fresh(code, description)`.
+pub type Choice = choice.Choice
 
 // What can be encoded: a u8, a u16, a u32, or a type of yours that says how it's numbered.
 pub trait Symbol = symbol.Symbol
@@ -67,4 +71,11 @@ pub fn read_description(
   max_length: MaxLength,
 ) -> (Code, Size) fails Damaged {
   description.read_description(input, alphabet_size, max_length)
+}
+
+// Chooses the code for a block with these counts. It's `:reuse` if the previous code is within the
+// cap, covers every symbol, and takes no more bits than the best code plus its description.
+pub fn choose_code(previous: Code, counts: [Size], max_length: MaxLength) -> Choice
+    fails TooManySymbols | CountsTooLarge {
+  choice.choose_code(previous, counts, max_length)
 }
