@@ -9,8 +9,18 @@ import ./src/description
 import ./src/lengths
 import ./src/lookup
 import ./src/packing { Packer }
+import ./src/stream
 import ./src/symbol
 import ./src/unpacking { unpack_lanes }
+
+// A stream's `alphabet_size` and `max_length`. The defaults are 256 and 16.
+pub type Limits = stream.Limits
+
+// Writes a stream, a block at a time.
+pub type Encoder = stream.Encoder
+
+// Reads a stream that arrives in chunks of any size.
+pub type Decoder<S: Symbol> = stream.Decoder<S>
 
 // A prefix code for the symbols 0, 1, 2 and so on. Make one with `Code.from_counts`.
 pub type Code = code.Code
@@ -40,6 +50,7 @@ pub type TooManySymbols = lengths.TooManySymbols
 pub type CountsTooLarge = lengths.CountsTooLarge
 pub type Oversubscribed = code.Oversubscribed
 pub type Damaged = damaged.Damaged
+pub type UnreadBlock = stream.UnreadBlock
 pub type UnknownSymbol = symbol.UnknownSymbol
 
 // Returns how often each of the symbols from 0 to `alphabet_size - 1` occurs.

@@ -45,6 +45,9 @@ pub fn Code.from_lengths(take lengths: List<Length>) -> Code fails Oversubscribe
   Code { lengths, patterns }
 }
 
+// Returns the code with no words, which can stand for the previous code of a first block.
+pub fn Code.empty() -> Code { Code { lengths: [], patterns: [] } }
+
 // Returns the pattern of the first word of each length.
 fn first_patterns(lengths: [Length]) -> [Int; longest_word + 1] {
   var words = [0; longest_word + 1]

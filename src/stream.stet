@@ -1,0 +1,179 @@
+// A stream is a series of blocks, and then a zero byte. Each block has:
+//
+//   a varint     the size in bytes of the rest of the block
+//   a varint     twice the number of symbols, plus 1 if the block has a fresh code
+//   the code     its description, if it's fresh. Otherwise the previous block's code is used
+//   lane starts  in a block of 2,048 symbols or more, the bits at which the words of the last three
+//                quarters start. A quarter is count / 4 symbols, and the last has the rest too.
+//                Each start has as many bits as 32 * count has, and zeros pad them to a whole byte
+//   the words    padded with zeros to a whole byte
+//
+// Varints are LEB128, and all else has its highest bit first. The lane starts take the same space
+// under any code, so the code with fewer bits never makes the larger block.
+
+import leb128
+import cursor/bits
+import ./choice { choose_code }
+import ./code { Code }
+import ./damaged { Damaged }
+import ./description { read_description }
+import ./lengths { CountsTooLarge, MaxLength, TooManySymbols, longest_word }
+import ./lookup { Table }
+import ./packing { Packer }
+import ./symbol { AlphabetSize, Symbol, UnknownSymbol, count_symbols }
+import ./unpacking { unpack_lanes }
+
+const lanes = 4
+
+// A smaller block decodes so quickly that lanes aren't worth their seven bytes.
+const min_count_for_lanes = 2048
+
+// What a stream's codes can have in them. A decoder's limits have to be at least the encoder's.
+pub data Limits { alphabet_size: AlphabetSize = 256, max_length: MaxLength = 16 }
+
+// Writes a stream, a block at a time.
+pub unique type Encoder { limits: Limits, code: Code }
+
+pub fn Encoder.new(limits: Limits = Limits {}) -> Encoder { Encoder { limits, code: Code.empty() } }
+
+// Returns the bytes of the next block, or no bytes if there are no symbols. A failure changes
+// nothing, so the stream can go on without that block.
+pub fn Encoder.block<S: Symbol>(edit self, symbols: [S]) -> List<u8>
+    fails UnknownSymbol | TooManySymbols {
+  if symbols.is_empty() { return [] }
+  counts = count_symbols(symbols, @limits.alphabet_size)
+  choice = choose_code(@code, counts, @limits.max_length) catch CountsTooLarge(_) {
+    panic("the counts add up to a list's size")
+  }
+
+  var header = List<u8>()
+  leb128.put(edit header, u64(2 * symbols.size + Int(choice is not :reuse)))
+  if take choice is :fresh(code, description) {
+    @code = code
+    header.extend(description)
+  }
+
+  words = pack_lanes(@code, symbols, edit header) catch UnknownSymbol(_) {
+    panic("the chosen code covers every symbol that was counted")
+  }
+
+  var block = List<u8>()
+  leb128.put(edit block, u64(header.size + words.size))
+  block.extend(header)
+  block.extend(words)
+  block
+}
+
+// Returns the bytes that end the stream. Without them, a decoder says that it was cut short.
+pub fn Encoder.finish(take self) -> List<u8> { [0] }
+
+// Returns the symbols' words, and adds any lane starts to the header.
+fn pack_lanes<S: Symbol>(code: Code, symbols: [S], edit header: List<u8>) -> List<u8> {
+  var packer = Packer(), starts = bits.Writer.new(), rest = symbols
+  if symbols.size >= min_count_for_lanes {
+    share = symbols.size / lanes
+    for lane in 1..lanes {
+      packer.add(code, symbols[(lane - 1) * share..lane * share])
+      write_start(edit starts, packer.bit_count, start_width(symbols.size))
+    }
+
+    rest = symbols[(lanes - 1) * share..]
+  }
+
+  packer.add(code, rest)
+  header.extend(starts.finish())
+  packer.finish()
+}
+
+fn start_width(count: Size) -> Int { (longest_word * count).bit_width() }
+
+// A Writer takes at most 32 bits at a time, and a huge block's starts have more.
+fn write_start(edit writer: bits.Writer, start: Size, width: Int) {
+  for bit in reverse 0..width { writer.put(start >> bit, 1) }
+}
+
+// Reads a stream that arrives in chunks of any size. After each `push`, call `next` until it
+// returns none. When the input ends, call `finish`.
+pub type Decoder<S: Symbol> { limits: Limits, table: Table?, buffer: List<u8>, position: Size }
+  where position <= buffer.size
+
+// `Decoder.finish` was called while `next` still had a block to return.
+pub data UnreadBlock {}
+
+UnreadBlock is Shown {
+  fn text(self) -> LogLine { "the decoder still has a block that hasn't been read" }
+}
+
+pub fn Decoder.new(limits: Limits = Limits {}) -> Decoder<S> {
+  Decoder { limits, table: none, buffer: [], position: 0 }
+}
+
+// Adds the next bytes of the stream.
+pub fn Decoder.push(edit self, chunk: [u8]) {
+  // Waiting until half of the buffer has been read keeps the cost of moving the rest linear.
+  if 2 * @position >= @buffer.size { @buffer.remove_range(0, replace(edit @position, 0)) }
+  @buffer.extend(chunk)
+}
+
+// Returns the next block's symbols, or none if no whole block is waiting. A failure changes
+// nothing, so a damaged block can't be skipped by mistake.
+pub fn Decoder.next(edit self) -> List<S>? fails Damaged {
+  :block(start, end) = frame_at(@buffer, @position) else return none
+  symbols = read_block<S>(@buffer[start..end], @limits, edit @table)
+  @position = end
+  symbols
+}
+
+// Fails unless the whole stream has arrived, and all of its blocks have been read.
+pub fn Decoder.finish(self) fails Damaged | UnreadBlock {
+  match frame_at(@buffer, @position) {
+    :incomplete => fail Damaged.truncated
+    :block(_, _) => fail UnreadBlock {}
+    :end => {}
+  }
+}
+
+// A block has the range of its bytes, after its size.
+type Frame = incomplete | block(Size, Size) | end
+
+fn frame_at(input: [u8], position: Size) -> Frame fails Damaged {
+  var start = Int(position)
+  size = leb128.read(input, edit start) else {
+    if input.size - position < leb128.max_size { return :incomplete }
+    fail :bad_header
+  }
+
+  if size > input.size - start { return :incomplete }
+  if size > 0 { return :block(start, start + Int(size)) }
+  if start < input.size { fail :trailing_bytes }
+  :end
+}
+
+// It replaces `table` only once a block with a fresh code has been read whole.
+fn read_block<S: Symbol>(block: [u8], limits: Limits, edit table: Table?) -> List<S> fails Damaged {
+  var at = 0
+  head = leb128.read(block, edit at) else fail :bad_header
+  if head / 2 > 8 * block.size { fail :truncated }
+  count = Size(head / 2)
+  if head % 2 == 0 {
+    return read_words<S>(table else fail :bad_header, block[at..], count)
+  }
+
+  (code, size) = read_description(block[at..], limits.alphabet_size, limits.max_length)
+  fresh = Table(code)
+  symbols = read_words<S>(fresh, block[at + size..], count)
+  table = fresh
+  symbols
+}
+
+fn read_words<S: Symbol>(table: Table, input: [u8], count: Size) -> List<S> fails Damaged {
+  if count < min_count_for_lanes { return unpack_lanes<S, 1>(table, input, [0], count) }
+
+  var reader = bits.reader(input), starts = [Size(0); lanes]
+  for lane in 1..lanes {
+    starts[lane] = reader.unsigned(start_width(count)) catch _ { fail Damaged.truncated }
+  }
+
+  if reader.align() != 0 { fail :bad_header }
+  unpack_lanes<S, lanes>(table, input[reader.bytes_read().size..], starts, count)
+}

@@ -1,0 +1,106 @@
+import random
+
+fn encoded<S: Symbol>(blocks: [List<S>], limits: Limits = Limits {}) -> List<u8> {
+  var encoder = Encoder(limits), stream = List<u8>()
+  for block in blocks { stream.extend(encoder.block(block)) }
+  stream + encoder.finish()
+}
+
+fn decoded(stream: [u8], chunk_size: Int = 1 << 20) -> List<List<u8>> {
+  var decoder = Decoder<u8>.new(), blocks = List<List<u8>>()
+  for chunk in stream.chunks(chunk_size) {
+    decoder.push(chunk)
+    while decoder.next() is some(block) { blocks.push(block) }
+  }
+
+  decoder.finish()
+  blocks
+}
+
+// It has fresh and reused codes, each with lanes and without.
+fn sample_blocks() -> List<List<u8>> {
+  var rng = random.new(7)
+  long = List.filled_by(min_count_for_lanes + 3, _ => u8(rng.next().trailing_zeros()))
+  [long, long[..9].list(), long[3..].list(), copy "abracadabra".bytes]
+}
+
+test "the format, worked by hand" {
+  first: List<u8> = [0, 1, 1]
+  second: List<u8> = [1, 0]
+  description: List<u8> = [0b011_00000, 0b00000_000, 0b000_001_0_0]
+  expect encoded([first, second]) == [5, 7] + description + [0b011_00000, 2, 4, 0b10_000000, 0]
+  expect encoded([List<u8>()]) == [0] and decoded([0]) == []
+}
+
+test "lane starts, worked by hand" {
+  var encoder = Encoder()
+  _ = encoder.block([u8(0), 1])
+  block = encoder.block(List.filled(2048, u8(1)))
+
+  // The size is 265 and the head is 4096. Then come 512, 1024 and 1536, in 17 bits each.
+  expect block[..11] == [0x89, 0x02, 0x80, 0x20, 0x01, 0x00, 0x01, 0x00, 0x00, 0xc0, 0x00]
+  expect block[11..] == List.filled(256, u8(0xff))
+}
+
+// With so few symbols, a block is often covered by the code before it.
+type Few = u8 where it < 5
+
+test "blocks come back as they were, however they're split" (blocks: List<List<Few>>, size: u8) {
+  bytes = blocks.map(block => block.map(symbol => u8(symbol)))
+  expect decoded(encoded(bytes), 1 + Int(size)) == bytes.filter(block => not block.is_empty())
+}
+
+test "blocks with lanes come back too" {
+  expect decoded(encoded(sample_blocks()), each(1, 2, 100, 10_000)) == sample_blocks()
+}
+
+test "a block is never larger for having come after others" (blocks: List<List<(Few, u8)>>) {
+  var encoder = Encoder()
+  for runs in blocks {
+    block = runs.flat_map(((symbol, count)) => List.filled(count, u8(symbol)))
+    var alone = Encoder()
+    expect encoder.block(block).size <= alone.block(block).size
+  }
+}
+
+test "a refused block leaves the stream usable" {
+  var encoder = Encoder(Limits { alphabet_size: 100, max_length: 1 })
+  first = encoder.block("abba".bytes)
+  expect encoder.block("abc".bytes) fails TooManySymbols { symbol_count: 3, max_length: 1 }
+  expect encoder.block("ad".bytes) fails UnknownSymbol { number: 100 }
+  second = encoder.block("bab".bytes)
+  expect first + second + encoder.finish() == encoded([copy "abba".bytes, copy "bab".bytes])
+}
+
+test "a stream that's cut short anywhere is refused, and so is one that goes on" {
+  stream = encoded(sample_blocks())
+  for size in 0..stream.size { expect decoded(stream[..size]) fails :truncated }
+  expect decoded(stream + [0], 1) fails :trailing_bytes
+}
+
+test "an impossible header is refused" {
+  // The first block has no code to reuse.
+  expect decoded([2, 2, 0, 0]) fails :bad_header
+  expect decoded([1, 0x80, 0]) fails :bad_header
+  expect decoded(List.filled(10, u8(0xff))) fails :bad_header
+  expect decoded([9] + List.filled(8, u8(0xff)) + [0x7f, 0]) fails :truncated
+}
+
+test "a block can't be skipped, whether it's damaged or just unread" {
+  var decoder = Decoder<u8>.new(Limits { max_length: 1 })
+  decoder.push(encoded([copy "abc".bytes]))
+  expect decoder.finish() fails UnreadBlock {}
+  for _ in 0..2 { expect decoder.next() fails :word_too_long }
+  expect decoder.finish() fails UnreadBlock {}
+}
+
+test "no flipped bit crashes the decoder, or makes a huge output" {
+  var stream = encoded(sample_blocks())
+  bit = u8(1) << each(0..8)
+  for at in 0..stream.size {
+    stream[at] ^= bit
+    blocks = decoded(stream) catch Damaged(_) { [] }
+    expect blocks.sum(block => block.size) <= 8 * stream.size
+    stream[at] ^= bit
+  }
+}
