@@ -40,6 +40,8 @@ pub trait Symbol = symbol.Symbol
 // An alphabet of size n has the symbols from 0 to n - 1.
 pub type AlphabetSize = symbol.AlphabetSize
 
+pub type BlockSize = Int where it >= 1
+
 // The number of bits in a symbol's word, up to 32, or 0 if it has none.
 pub type Length = lengths.Length
 
@@ -52,6 +54,24 @@ pub type Oversubscribed = code.Oversubscribed
 pub type Damaged = damaged.Damaged
 pub type UnreadBlock = stream.UnreadBlock
 pub type UnknownSymbol = symbol.UnknownSymbol
+
+// Returns a whole stream, in blocks of `block_size` symbols. Smaller blocks follow changes in the
+// data more closely, but spend more on describing codes.
+pub fn encode<S: Symbol>(
+  symbols: [S],
+  limits: Limits = Limits {},
+  block_size: BlockSize = 65_536,
+) -> List<u8> fails UnknownSymbol | TooManySymbols {
+  var encoder = Encoder(limits), encoded = List<u8>()
+  for block in symbols.chunks(block_size) { encoded.extend(encoder.block(block)) }
+  encoded.extend(encoder.finish())
+  encoded
+}
+
+// Returns the symbols of a whole stream. There are at most eight for each byte of it.
+pub fn decode<S: Symbol>(encoded: [u8], limits: Limits = Limits {}) -> List<S> fails Damaged {
+  stream.decode<S>(encoded, limits)
+}
 
 // Returns how often each of the symbols from 0 to `alphabet_size - 1` occurs.
 pub fn count_symbols<S: Symbol>(symbols: [S], alphabet_size: AlphabetSize = 256) -> List<Size>

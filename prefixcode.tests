@@ -41,3 +41,31 @@ test "a symbol that doesn't fit the type is refused, and not cut down" {
   code = Code.from_counts(count_symbols([u16(1), 256], 257), 15)
   expect unpack<u8>(Table(code), pack(code, [u16(1), 256]), 2) fails :unknown_word
 }
+
+test "decoding undoes encoding" (bytes: List<u8>, block_size: BlockSize) {
+  expect decode<u8>(encode(bytes, block_size: block_size)) == bytes
+}
+
+test "any cap that has room for the symbols will do" (bytes: List<u8>, max_length: MaxLength) {
+  limits = Limits { max_length }
+  if Set.of(bytes).size > 1 << max_length {
+    expect encode(bytes, limits) fails TooManySymbols { .. }
+  } else {
+    expect decode<u8>(encode(bytes, limits), limits) == bytes
+  }
+}
+
+test "every u16 fits under the default cap" {
+  limits = Limits { alphabet_size: 65_536 }
+  symbols = List.filled_by(70_000, i => u16.wrap(i * 7))
+  encoded = encode(symbols, limits)
+  expect decode<u16>(encoded, limits) == symbols
+  expect decode<u16>(encoded) fails :alphabet_too_large
+}
+
+test "only a whole stream is decoded" {
+  encoded = encode("she sells sea shells by the sea shore".bytes, block_size: 10)
+  expect decode<u8>(encoded) == "she sells sea shells by the sea shore".bytes
+  for size in 0..encoded.size { expect decode<u8>(encoded[..size]) fails :truncated }
+  expect decode<u8>(encoded + encoded) fails :trailing_bytes
+}

@@ -133,6 +133,21 @@ pub fn Decoder.finish(self) fails Damaged | UnreadBlock {
   }
 }
 
+// Reads a stream that's all in memory, without copying it as a Decoder would.
+pub fn decode<S: Symbol>(input: [u8], limits: Limits) -> List<S> fails Damaged {
+  var symbols = List<S>(), table: Table? = none, position: Size = 0
+  loop {
+    match frame_at(input, position) {
+      :incomplete => fail :truncated
+      :block(start, end) => {
+        symbols.append(read_block<S>(input[start..end], limits, edit table))
+        position = end
+      }
+      :end => return symbols
+    }
+  }
+}
+
 // A block has the range of its bytes, after its size.
 type Frame = incomplete | block(Size, Size) | end
 
