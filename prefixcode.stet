@@ -11,7 +11,7 @@ import ./src/lookup
 import ./src/packing { Packer }
 import ./src/stream
 import ./src/symbol
-import ./src/unpacking { unpack_lanes }
+import ./src/unpacking { unpack_into }
 
 // A stream's `alphabet_size` and `max_length`. The defaults are 256 and 16.
 pub type Limits = stream.Limits
@@ -88,7 +88,9 @@ pub fn pack<S: Symbol>(code: Code, symbols: [S]) -> List<u8> fails UnknownSymbol
 
 // Undoes `pack`, given the number of symbols that were packed.
 pub fn unpack<S: Symbol>(table: Table, packed: [u8], count: Size) -> List<S> fails Damaged {
-  unpack_lanes<S, 1>(table, packed, [0], count)
+  var symbols = List<S>()
+  unpack_into(edit symbols, table, packed, count)
+  symbols
 }
 
 // Returns a compact description of a code's lengths, which is all that a decoder needs of it.

@@ -21,9 +21,7 @@ import ./lengths { CountsTooLarge, MaxLength, TooManySymbols, longest_word }
 import ./lookup { Table }
 import ./packing { Packer }
 import ./symbol { AlphabetSize, Symbol, UnknownSymbol, count_symbols }
-import ./unpacking { unpack_lanes }
-
-const lanes = 4
+import ./unpacking { lanes, unpack_into }
 
 // A smaller block decodes so quickly that lanes aren't worth their seven bytes.
 const min_count_for_lanes = 2048
@@ -119,7 +117,8 @@ pub fn Decoder.push(edit self, chunk: [u8]) {
 // nothing, so a damaged block can't be skipped by mistake.
 pub fn Decoder.next(edit self) -> List<S>? fails Damaged {
   :block(start, end) = frame_at(@buffer, @position) else return none
-  symbols = read_block<S>(@buffer[start..end], @limits, edit @table)
+  var symbols = List<S>()
+  read_block(edit symbols, edit @table, @buffer[start..end], @limits)
   @position = end
   symbols
 }
@@ -140,7 +139,7 @@ pub fn decode<S: Symbol>(input: [u8], limits: Limits) -> List<S> fails Damaged {
     match frame_at(input, position) {
       :incomplete => fail :truncated
       :block(start, end) => {
-        symbols.append(read_block<S>(input[start..end], limits, edit table))
+        read_block(edit symbols, edit table, input[start..end], limits)
         position = end
       }
       :end => return symbols
@@ -164,25 +163,26 @@ fn frame_at(input: [u8], position: Size) -> Frame fails Damaged {
   :end
 }
 
-// It replaces `table` only once a block with a fresh code has been read whole.
-fn read_block<S: Symbol>(block: [u8], limits: Limits, edit table: Table?) -> List<S> fails Damaged {
+// Appends a block's symbols. If it has a fresh code, that replaces `table` once all have been read.
+fn read_block<S: Symbol>(edit symbols: List<S>, edit table: Table?, block: [u8], limits: Limits)
+    fails Damaged {
   var at = 0
   head = leb128.read(block, edit at) else fail :bad_header
   if head / 2 > 8 * block.size { fail :truncated }
   count = Size(head / 2)
   if head % 2 == 0 {
-    return read_words<S>(table else fail :bad_header, block[at..], count)
+    read_words(edit symbols, table else fail :bad_header, block[at..], count)
+  } else {
+    (code, size) = read_description(block[at..], limits.alphabet_size, limits.max_length)
+    fresh = Table(code)
+    read_words(edit symbols, fresh, block[at + size..], count)
+    table = fresh
   }
-
-  (code, size) = read_description(block[at..], limits.alphabet_size, limits.max_length)
-  fresh = Table(code)
-  symbols = read_words<S>(fresh, block[at + size..], count)
-  table = fresh
-  symbols
 }
 
-fn read_words<S: Symbol>(table: Table, input: [u8], count: Size) -> List<S> fails Damaged {
-  if count < min_count_for_lanes { return unpack_lanes<S, 1>(table, input, [0], count) }
+fn read_words<S: Symbol>(edit symbols: List<S>, table: Table, input: [u8], count: Size)
+    fails Damaged {
+  if count < min_count_for_lanes { return unpack_into(edit symbols, table, input, count) }
 
   var reader = bits.reader(input), starts = [Size(0); lanes]
   for lane in 1..lanes {
@@ -190,5 +190,5 @@ fn read_words<S: Symbol>(table: Table, input: [u8], count: Size) -> List<S> fail
   }
 
   if reader.align() != 0 { fail :bad_header }
-  unpack_lanes<S, lanes>(table, input[reader.bytes_read().size..], starts, count)
+  unpack_into(edit symbols, table, input[reader.bytes_read().size..], count, starts)
 }

@@ -1,7 +1,7 @@
 // Turns bits back into symbols.
 //
 // Each lookup has to wait for the one before it, to learn where its word starts. So if we know
-// where several parts of the input start, we read them side by side, in lanes.
+// where the quarters of the input start, we read them side by side, in four lanes.
 
 import hint
 import cursor/bits
@@ -9,98 +9,146 @@ import ./damaged { Damaged }
 import ./lookup { Entry, RootBits, Table, small_root }
 import ./symbol { Symbol }
 
+pub const lanes = 4
+
+// The bit at which each lane starts. A lane has count / 4 symbols, and the last has the rest too.
+pub type LaneStarts = [Size; lanes]
+
 // How many of the bits from `bits.peek_at` are sure to be valid.
 const window_bits = 57
 
-// Reads `count` symbols, which have to take up all of `input`, apart from its padding of zeros.
-// Lane i starts at bit `starts[i]`, and has `count / lanes` symbols. The last has the rest too.
-pub fn unpack_lanes<S: Symbol, lanes>(
+// Appends `count` symbols, whose words have to take up all of `input`, apart from its padding of
+// zeros. After a failure, what was appended means nothing.
+pub fn unpack_into<S: Symbol>(
+  edit symbols: List<S>,
   table: Table,
   input: [u8],
-  starts: [Size; lanes],
   count: Size,
-) -> List<S> fails Damaged {
+  starts: LaneStarts? = none,
+) fails Damaged {
   // Every word has a bit, so a false count can't make us allocate much.
-  end = 8 * input.size
-  if count > end { fail :truncated }
+  bit_count = 8 * input.size
+  if count > bit_count { fail :truncated }
 
-  var positions = [0; lanes], symbols = List<S>()
-  for lane in 0..lanes { positions[lane] = starts[lane] }
+  // A Symbol has no default value, so the new space is filled with the first one.
+  before = symbols.size
   if count > 0 {
-    // A Symbol has no default value, so the list starts out full of the first one.
-    symbols = List.filled(count, symbol_of<S>(word_at(table, input, starts[0])))
-    read_lanes(table, input, edit positions, edit symbols)
+    symbols.grow_by(count, symbol_of<S>(word_at(table, input, 0)))
   }
 
-  last = positions[lanes - 1]
-  if last > end { fail :truncated }
-  for lane in 1..lanes {
-    if positions[lane - 1] != starts[lane] { fail :wrong_size }
+  end = match starts {
+    some(known) => read_four_lanes(table, input, known, edit symbols[before..])
+    none => read_lane(table, input, 0, edit symbols[before..])
   }
 
-  if end - last >= 8 or bits.peek_at(input, last) != 0 { fail :wrong_size }
-  symbols
+  if bit_count - end >= 8 or bits.peek_at(input, end) != 0 { fail :wrong_size }
 }
 
-// Bits past the end of the input read as zeros, so the caller has to check where each lane ends.
-simd fn read_lanes<S: Symbol, lanes>(
+// Fills `out` from the words at `start`, and returns where they end.
+simd fn read_lane<S: Symbol>(table: Table, input: [u8], start: Int, edit out: [S]) -> Int
+    fails Damaged {
+  var lane = Lane { position: start }
+  per_window = window_bits / table.root_bits
+  for done in 0..out.size by per_window {
+    lane.refill(input)
+    for at in done..min(done + per_window, out.size) {
+      out[at] = lane.next<S>(table, table.root, table.root_bits, input)
+    }
+  }
+
+  // Bits past the end of the input read as zeros, so the loops needn't watch for it.
+  if lane.position > 8 * input.size { fail :truncated }
+  lane.position
+}
+
+// Fills `out`, and returns where the last lane ends.
+simd fn read_four_lanes<S: Symbol>(
   table: Table,
   input: [u8],
-  edit positions: [Int; lanes],
+  starts: LaneStarts,
   edit out: [S],
-) fails Damaged {
-  // With a constant for the usual width, the inner loop is unrolled.
-  done = if table.root_bits == small_root {
-    read_rounds(table, small_root, input, edit positions, edit out)
+) -> Int fails Damaged {
+  // A constant for the usual width frees a register, and needs no test of the root's size.
+  (done, positions) = if table.root_bits == small_root {
+    read_rounds(table, small_root, input, starts, edit out)
   } else {
-    read_rounds(table, table.root_bits, input, edit positions, edit out)
+    read_rounds(table, table.root_bits, input, starts, edit out)
   }
 
   share = out.size / lanes
-  for lane in 0..lanes {
-    end = if lane == lanes - 1 { out.size } else { (lane + 1) * share }
-    for at in lane * share + done..end {
-      entry = word_at(table, input, positions[lane])
-      positions[lane] += entry.length
-      out[at] = symbol_of<S>(entry)
-    }
+  last_end = read_lane(table, input, positions[lanes - 1], edit out[(lanes - 1) * share + done..])
+  for lane in 0..lanes - 1 {
+    end = read_lane(
+      table,
+      input,
+      positions[lane],
+      edit out[lane * share + done..(lane + 1) * share],
+    )
+    if end != starts[lane + 1] { fail :wrong_size }
   }
+
+  last_end
 }
 
-// In each round, every lane loads a window of bits, and reads as many short words as are sure to be
-// in it. Returns how many symbols each lane has read.
-inline fn read_rounds<S: Symbol, lanes>(
+// In each round, every lane reads as many words as are sure to be in its window. Returns how many
+// symbols each lane has read, and where they stopped. The lanes are written out, since an array of
+// them wouldn't stay in registers.
+inline fn read_rounds<S: Symbol>(
   table: Table,
   root_bits: RootBits,
   input: [u8],
-  edit positions: [Int; lanes],
+  starts: LaneStarts,
   edit out: [S],
-) -> Size fails Damaged {
+) -> (Size, [Int; lanes]) fails Damaged {
   root = table.root[..1 << root_bits]
   share = out.size / lanes
-  per_round = window_bits / root_bits
-  var done = 0, windows = [u64(0); lanes]
-  while done + per_round <= share {
-    for lane in 0..lanes { windows[lane] = bits.peek_at(input, positions[lane]) }
-    for step in 0..per_round {
-      for lane in 0..lanes {
-        var entry = root[Int(windows[lane] >> (64 - root_bits))]
-        windows[lane] <<%= entry.length
-        if entry.length == 0 {
-          hint.cold_path()
-          entry = word_at(table, input, positions[lane])
-          windows[lane] = bits.peek_at(input, positions[lane] + entry.length)
-        }
-
-        positions[lane] += entry.length
-        out[lane * share + done + step] = symbol_of<S>(entry)
-      }
+  per_window = window_bits / root_bits
+  var first = Lane { position: starts[0] }, second = Lane { position: starts[1] }
+  var third = Lane { position: starts[2] }, fourth = Lane { position: starts[3] }
+  var done = 0
+  while done + per_window <= share {
+    first.refill(input)
+    second.refill(input)
+    third.refill(input)
+    fourth.refill(input)
+    for at in done..done + per_window {
+      out[at] = first.next<S>(table, root, root_bits, input)
+      out[share + at] = second.next<S>(table, root, root_bits, input)
+      out[2 * share + at] = third.next<S>(table, root, root_bits, input)
+      out[3 * share + at] = fourth.next<S>(table, root, root_bits, input)
     }
 
-    done += per_round
+    done += per_window
   }
 
-  done
+  (done, [first.position, second.position, third.position, fourth.position])
+}
+
+// The top bits of `window` are the input's bits from `position` on.
+type Lane { position: Int, window: u64 = 0 }
+
+inline fn Lane.refill(edit self, input: [u8]) { @window = bits.peek_at(input, @position) }
+
+// Reads a word. It needs `root_bits` valid bits in the window, and uses up no more than that.
+inline fn Lane.next<S: Symbol>(
+  edit self,
+  table: Table,
+  root: [Entry],
+  root_bits: RootBits,
+  input: [u8],
+) -> S fails Damaged {
+  entry = root[Int(@window >> (64 - root_bits))]
+  if entry.length == 0 {
+    hint.cold_path()
+    long = word_at(table, input, @position)
+    @position += long.length
+    @refill(input)
+    return symbol_of<S>(long)
+  }
+
+  @position += entry.length
+  @window <<%= entry.length
+  symbol_of<S>(entry)
 }
 
 inline fn word_at(table: Table, input: [u8], position: Int) -> Entry fails Damaged {

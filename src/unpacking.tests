@@ -2,6 +2,12 @@ import random
 import ./code { Code }
 import ./samples { plain_pack, random_code, random_symbols, staircase }
 
+fn unpacked(table: Table, input: [u8], starts: LaneStarts?, count: Size) -> List<u32> {
+  var symbols = List<u32>()
+  unpack_into(edit symbols, table, input, count, starts)
+  symbols
+}
+
 fn expect_round_trip(code: Code, table: Table, symbols: [u32]) {
   input = plain_pack(code, symbols)
   var starts = [Size(0); 4]
@@ -9,8 +15,8 @@ fn expect_round_trip(code: Code, table: Table, symbols: [u32]) {
     starts[lane] = symbols[..lane * (symbols.size / 4)].sum(symbol => Int(code.lengths[symbol]))
   }
 
-  expect unpack_lanes<u32, 1>(table, input, [0], symbols.size) == symbols
-  expect unpack_lanes<u32, 4>(table, input, starts, symbols.size) == symbols
+  expect unpacked(table, input, none, symbols.size) == symbols
+  expect unpacked(table, input, starts, symbols.size) == symbols
 }
 
 test "one lane or four read what was written a bit at a time" {
@@ -36,8 +42,8 @@ test "a run of words of any length can start at any bit" {
 
 test "each lane has to end where the next starts" {
   table = Table(Code.from_lengths([1, 1]))
-  expect unpack_lanes<u8, 4>(table, [0b0001_1011], [0, 2, 4, 6], 8) == [0, 0, 0, 1, 1, 0, 1, 1]
-  expect unpack_lanes<u8, 4>(table, [0], [0, 2, 3, 6], 8) fails :wrong_size
-  expect unpack_lanes<u8, 4>(table, [0], [0, 1 << 56, 4, 6], 8) fails :wrong_size
-  expect unpack_lanes<u8, 4>(table, [0], [0, 2, 4, 7], 8) fails :truncated
+  expect unpacked(table, [0b0001_1011], [0, 2, 4, 6], 8) == [0, 0, 0, 1, 1, 0, 1, 1]
+  expect unpacked(table, [0], [0, 2, 3, 6], 8) fails :wrong_size
+  expect unpacked(table, [0], [0, 1 << 56, 4, 6], 8) fails :wrong_size
+  expect unpacked(table, [0], [0, 2, 4, 7], 8) fails :truncated
 }
