@@ -12,8 +12,9 @@
 import ./lengths { Length, MaxLength }
 
 type Row {
-  is_coin: List<Bool>,  // For each item, whether it's a coin and not a package.
-  pairs: List<Int>,     // The weights of the packages for the row above.
+  packages: List<Int> = [],  // The weights of this row's packages.
+  is_coin: List<Bool> = [],  // For each item, whether it's a coin and not a package.
+  pairs: List<Int> = [],     // The weights of the packages for the row above.
 }
 
 // Returns the best length for each of the weights, which are in rising order.
@@ -26,32 +27,47 @@ pub fn package_merge(weights: [Size], max_length: MaxLength) -> List<Length> {
 
 // Returns which items of each row are coins, from the bottom row up.
 fn build_rows(weights: [Size], max_length: MaxLength) -> List<List<Bool>> {
-  var rows = List<List<Bool>>(), packages = List<Int>()
-  for _ in 0..max_length {
-    Row { is_coin, pairs } = merge(weights, packages)
-    rows.push(is_coin)
-    packages = pairs
+  var row = Row {}
+  row.merge_from(weights, 0, 0)
+  var rows: List<List<Bool>> = [row.is_coin]
+  for _ in 1..max_length {
+    row.move_up(weights)
+    rows.push(row.is_coin)
   }
 
   rows
 }
 
-fn merge(weights: [Size], packages: [Int]) -> Row {
-  size = weights.size + packages.size
-  var is_coin = List.filled(size, false), pairs = List.filled(size / 2, 0)
-  var coin = 0, previous = 0
-  for at in 0..size {
-    package = at - coin
-    takes_coin =
-      coin < weights.size and (package >= packages.size or weights[coin] <= packages[package])
-    weight = if takes_coin { weights[coin] } else { packages[package] }
-    is_coin[at] = takes_coin
-    if at % 2 == 1 { pairs[at / 2] = previous + weight }
-    previous = weight
-    coin += Int(takes_coin)
-  }
+// Turns a row into the one above it. The two agree up to the last package that they share, which is
+// most of the way if the weights are uneven, so only the rest is merged again.
+fn Row.move_up(edit self, weights: [Size]) {
+  shared = @packages.common_prefix(@pairs).size
+  @packages.truncate(shared)
+  @packages.extend(@pairs[shared..])
+  if shared == 0 { return @merge_from(weights, 0, 0) }
 
-  Row { is_coin, pairs }
+  last_shared = @packages[shared - 1]
+  coins = weights.partition_point(weight => weight <= last_shared)
+  @merge_from(weights, coins + shared - 1, coins)
+}
+
+// Works out the items from `start` on, given how many coins come before that.
+fn Row.merge_from(edit self, weights: [Size], start: Size, coins_before: Size) {
+  size = weights.size + @packages.size
+  @is_coin.grow_to(size, false)
+  @pairs.grow_to(size / 2, 0)
+
+  var coin = coins_before, previous = 0
+  for at in start..size {
+    package = at - coin
+    is_coin =
+      coin < weights.size and (package >= @packages.size or weights[coin] <= @packages[package])
+    weight = if is_coin { weights[coin] } else { @packages[package] }
+    @is_coin[at] = is_coin
+    if at % 2 == 1 and at > start { @pairs[at / 2] = previous + weight }
+    previous = weight
+    coin += Int(is_coin)
+  }
 }
 
 // Goes down the rows, and counts each symbol's chosen coins. The coins that are chosen from a row
