@@ -2,6 +2,7 @@
 
 pub module
 
+import ./src/alphabet
 import ./src/choice
 import ./src/code
 import ./src/damaged
@@ -37,6 +38,9 @@ pub type Choice = choice.Choice
 // What can be encoded: a u8, a u16, a u32, or a type of yours that says how it's numbered.
 pub trait Symbol = symbol.Symbol
 
+// Numbers values of any other type, such as words. Make one with `Alphabet.of(values)`.
+pub type Alphabet<T: Key + Copy + Owned> = alphabet.Alphabet<T>
+
 // An alphabet of size n has the symbols from 0 to n - 1.
 pub type AlphabetSize = symbol.AlphabetSize
 
@@ -53,6 +57,7 @@ pub type CountsTooLarge = lengths.CountsTooLarge
 pub type Oversubscribed = code.Oversubscribed
 pub type Damaged = damaged.Damaged
 pub type UnreadBlock = stream.UnreadBlock
+pub type UnknownValue = alphabet.UnknownValue
 pub type UnknownSymbol = symbol.UnknownSymbol
 
 // Returns a whole stream, in blocks of `block_size` symbols. Smaller blocks follow changes in the
