@@ -40,7 +40,7 @@ pub fn best_lengths(counts: [Size], max_length: MaxLength) -> List<Length>
     fail TooManySymbols { symbol_count: symbols.size, max_length }
   }
 
-  ranked = package_merge(symbols.map(symbol => counts[symbol]), max_length)
+  ranked = package_merge(symbols.map(symbol => Int(counts[symbol])), max_length)
   var lengths = List<Length>.filled(counts.size, 0)
   for rank, symbol in symbols { lengths[symbol] = ranked[rank] }
   lengths
@@ -56,6 +56,11 @@ pub fn check_total(counts: [Size]) {
 
 // Returns the symbols that occur. The sort is stable, so equal counts always give the same code.
 fn rarest_first(counts: [Size]) -> List<Int> {
+  claim every symbol in result { 0 <= symbol < counts.size and counts[symbol] > 0 }
+  claim every j in 0..result.size {
+    every i in 0..j { counts[result[i]] <= counts[result[j]] }
+  }
+
   var symbols = List<Int>()
   for symbol, count in counts {
     if count > 0 { symbols.push(symbol) }

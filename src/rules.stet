@@ -1,0 +1,37 @@
+// The terms in which the package's claims are written. None of this is compiled.
+
+// The number of bits that the counted symbols take, if their words have these lengths.
+pub spec fn total_bits(counts: [Int], lengths: [Int]) -> Int {
+  range_list(0, counts.size).sum(symbol => bits_for(counts, lengths, symbol))
+}
+
+pub spec fn bits_for(counts: [Int], lengths: [Int], symbol: Int) -> Int {
+  (counts.get(symbol) else 0) * (lengths.get(symbol) else 0)
+}
+
+// How many of the 2^32 strings of 32 bits begin with a given word of this length.
+pub spec fn share(length: Int) -> Int {
+  decreases 32 - length
+  claim result >= 1
+  claim if 0 <= length <= 32 { result == 1 << (32 - length) }
+
+  if length >= 32 { 1 } else { 2 * share(length + 1) }
+}
+
+pub spec fn space_for(length: Int) -> Int {
+  if length > 0 { share(length) } else { 0 }
+}
+
+// Kraft's inequality, which holds exactly when some prefix code has these lengths.
+pub spec fn has_room(lengths: [Int]) -> Bool { lengths.sum(length => space_for(length)) <= 1 << 32 }
+
+// Every symbol that occurs has a word.
+pub spec fn covers(lengths: [Int], counts: [Int]) -> Bool {
+  every symbol in 0..counts.size {
+    if counts[symbol] > 0 { symbol < lengths.size and lengths[symbol] > 0 }
+  }
+}
+
+pub spec fn is_within(lengths: [Int], max_length: Int) -> Bool {
+  every length in lengths { 0 <= length <= max_length }
+}
