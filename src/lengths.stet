@@ -1,6 +1,11 @@
 // Chooses how many bits each symbol's code word has.
 
-import ./package_merge { package_merge }
+part proofs/ranking
+
+import ./package_merge { is_code_for, package_merge }
+import ./rules {
+  bits_for, can_code, covers, has_room, is_best, is_possible, share, space_for, total_bits,
+}
 
 // The longest word that any code can have, so that a word fits in a u32.
 pub const longest_word = 32
@@ -34,21 +39,47 @@ CountsTooLarge is Shown {
 // occurs. A symbol that doesn't occur gets no word.
 pub fn best_lengths(counts: [Size], max_length: MaxLength) -> List<Length>
     fails TooManySymbols | CountsTooLarge {
+  claim succeeds == can_code(counts, max_length)
+  claim if succeeds { is_best(result, counts, max_length) }
+
   check_total(counts)
   symbols = rarest_first(counts)
   if symbols.size > 1 << max_length {
     fail TooManySymbols { symbol_count: symbols.size, max_length }
   }
 
-  ranked = package_merge(symbols.map(symbol => Int(counts[symbol])), max_length)
+  weights = symbols.map(symbol => Int(counts[symbol]))
+  ranked = package_merge(weights, max_length)
   var lengths = List<Length>.filled(counts.size, 0)
-  for rank, symbol in symbols { lengths[symbol] = ranked[rank] }
+  for rank, symbol in symbols {
+    invariant every i in 0..rank { lengths[symbols[i]] == ranked[i] }
+    invariant every i in 0..counts.size {
+      lengths[i] <= max_length and (lengths[i] == 0 or counts[i] > 0)
+    }
+
+    lengths[symbol] = ranked[rank]
+  }
+
+  prove covers(lengths, counts)
+  proof ranking_keeps_totals(counts, lengths, symbols, weights, ranked)
+  prove every rival: List<Int> {
+    if is_possible(rival, counts, max_length) {
+      total_bits(counts, lengths) <= total_bits(counts, rival)
+    }
+  } by {
+    rival_has_ranks(counts, rival, symbols, weights, max_length)
+  }
+
   lengths
 }
 
 pub fn check_total(counts: [Size]) {
+  claim fails == (counts.sum() > max_total)
+
   var total = 0
-  for count in counts {
+  for symbol, count in counts {
+    invariant total == counts[..symbol].sum() and total <= max_total
+
     total += count
     if total > max_total { fail CountsTooLarge {} }
   }
@@ -56,13 +87,21 @@ pub fn check_total(counts: [Size]) {
 
 // Returns the symbols that occur. The sort is stable, so equal counts always give the same code.
 fn rarest_first(counts: [Size]) -> List<Int> {
+  claim is_permutation(result, occurring(counts, counts.size))
+  claim result.size == counts.count(count => count > 0)
+  claim every symbol in 0..counts.size { counts[symbol] == 0 or result.has(symbol) }
   claim every symbol in result { 0 <= symbol < counts.size and counts[symbol] > 0 }
   claim every j in 0..result.size {
-    every i in 0..j { counts[result[i]] <= counts[result[j]] }
+    every i in 0..j {
+      result[i] != result[j] and counts[result[i]] <= counts[result[j]]
+    }
   }
 
   var symbols = List<Int>()
   for symbol, count in counts {
+    invariant symbols == occurring(counts, symbol)
+    invariant symbols.size == counts[..symbol].count(earlier => earlier > 0)
+
     if count > 0 { symbols.push(symbol) }
   }
 

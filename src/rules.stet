@@ -35,3 +35,27 @@ pub spec fn covers(lengths: [Int], counts: [Int]) -> Bool {
 pub spec fn is_within(lengths: [Int], max_length: Int) -> Bool {
   every length in lengths { 0 <= length <= max_length }
 }
+
+// These are the lengths of some prefix code that's within the cap, and covers the counts.
+pub spec fn is_possible(lengths: [Int], counts: [Int], max_length: Int) -> Bool {
+  lengths.size == counts.size
+    and covers(lengths, counts)
+    and is_within(lengths, max_length)
+    and has_room(lengths)
+}
+
+// They're possible, and no possible lengths give a smaller total.
+pub spec fn is_best(lengths: [Int], counts: [Int], max_length: Int) -> Bool {
+  is_possible(lengths, counts, max_length) and every rival: List<Int> {
+    if is_possible(rival, counts, max_length) {
+      total_bits(counts, lengths) <= total_bits(counts, rival)
+    }
+  }
+}
+
+// The counts are small enough, and there are enough words within the cap for those that aren't 0.
+pub spec fn can_code(counts: [Int], max_length: Int) -> Bool {
+  counts.sum() <= 1 << 56
+    and max_length >= 0
+    and counts.count(count => count > 0) <= 1 << max_length
+}
