@@ -3,9 +3,12 @@
 // The words are assigned in the canonical order of DEFLATE (RFC 1951): shorter words come first,
 // and words of the same length go in the order of their symbols.
 
+part proofs/canonical
+
 import ./lengths {
   CountsTooLarge, Length, MaxLength, TooManySymbols, best_lengths, check_total, longest_word,
 }
+import ./rules { begins, can_code, has_room, is_best, is_prefix_code, is_within, share, space_for }
 
 // A symbol's word is the lowest `length` bits of `pattern`, and the highest of those is sent first.
 pub data Word { pattern: u32, length: Length }
@@ -17,6 +20,8 @@ Word is Shown {
 // Both lists have an item for each symbol of the alphabet.
 pub type Code { pub readonly lengths: List<Length>, pub readonly patterns: List<u32> }
   where patterns.size == lengths.size
+  // No word begins another.
+  claim is_prefix_code(@lengths, @patterns)
 
 // There are too many short lengths, so some word would have to begin another.
 pub data Oversubscribed {}
@@ -29,19 +34,32 @@ Oversubscribed is Shown {
 // occurs. A symbol that doesn't occur gets no word.
 pub fn Code.from_counts(counts: [Size], max_length: MaxLength) -> Code
     fails TooManySymbols | CountsTooLarge {
+  claim succeeds == can_code(counts, max_length)
+  claim if succeeds { is_best(result.lengths, counts, max_length) }
+
   Code.from_lengths(best_lengths(counts, max_length)) catch Oversubscribed(_) { never }
 }
 
 // Returns the code with these lengths. They may leave some patterns unused, as JPEG's do.
 pub fn Code.from_lengths(take lengths: List<Length>) -> Code fails Oversubscribed {
+  claim succeeds == has_room(old lengths)
+  claim if succeeds { result.lengths == old lengths }
+
   var next = first_patterns(lengths), patterns = List.filled(lengths.size, u32(0))
   for symbol, length in lengths {
+    invariant is_canonical(lengths, patterns, symbol)
+    invariant every each in 1..longest_word + 1 {
+      next[each] == 2 * end_of(lengths, each - 1) + words_of(lengths, each, symbol)
+    }
+
     if length > 0 {
+      proof canonical_word_fits(lengths, symbol)
       patterns[symbol] = u32(next[length])
       next[length] += 1
     }
   }
 
+  proof canonical_is_prefix_code(lengths, patterns)
   Code { lengths, patterns }
 }
 
@@ -50,16 +68,30 @@ pub fn Code.empty() -> Code { Code { lengths: [], patterns: [] } }
 
 // Returns the pattern of the first word of each length.
 fn first_patterns(lengths: [Length]) -> [Int; longest_word + 1] {
+  claim succeeds == has_room(lengths)
+  claim if succeeds {
+    every length in 1..longest_word + 1 { result[length] == 2 * end_of(lengths, length - 1) }
+  }
+
   var words = [0; longest_word + 1]
-  for length in lengths { words[length] += 1 }
+  for symbol, length in lengths {
+    invariant every each in 0..longest_word + 1 { words[each] == words_of(lengths, each, symbol) }
+
+    words[length] += 1
+  }
 
   var first = [0; longest_word + 1], end = 0
   for length in 1..longest_word + 1 {
+    invariant end == end_of(lengths, length - 1) and end <= 1 << (length - 1)
+    invariant every each in 1..length { first[each] == 2 * end_of(lengths, each - 1) }
+
+    proof ends_fit_if_there_is_room(lengths, length)
     first[length] = 2 * end
     end = 2 * end + words[length]
     if end > 1 << length { fail Oversubscribed {} }
   }
 
+  proof ends_fit_if_there_is_room(lengths, longest_word)
   first
 }
 

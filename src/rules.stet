@@ -59,3 +59,19 @@ pub spec fn can_code(counts: [Int], max_length: Int) -> Bool {
     and max_length >= 0
     and counts.count(count => count > 0) <= 1 << max_length
 }
+
+// Whether the first word is the start of the second, or all of it.
+pub spec fn begins(pattern: Int, length: Int, other_pattern: Int, other_length: Int) -> Bool {
+  length <= other_length and other_pattern >> (other_length - length) == pattern
+}
+
+// Each pattern fits in its length, and no word begins another.
+pub spec fn is_prefix_code(lengths: [Int], patterns: [u32]) -> Bool {
+  patterns.size == lengths.size and is_within(lengths, 32) and every a in 0..lengths.size {
+    if lengths[a] > 0 {
+      patterns[a] < 1 << lengths[a] and every b in 0..lengths.size {
+        a == b or not begins(patterns[a], lengths[a], patterns[b], lengths[b])
+      }
+    }
+  }
+}
