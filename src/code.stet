@@ -8,7 +8,10 @@ part proofs/canonical
 import ./lengths {
   CountsTooLarge, Length, MaxLength, TooManySymbols, best_lengths, check_total, longest_word,
 }
-import ./rules { begins, can_code, has_room, is_best, is_prefix_code, is_within, share, space_for }
+import ./rules {
+  begins, can_code, bits_for, covers, total_bits, has_room, is_best, is_prefix_code, is_within,
+  share, space_for,
+}
 
 // A symbol's word is the lowest `length` bits of `pattern`, and the highest of those is sent first.
 pub data Word { pattern: u32, length: Length }
@@ -106,9 +109,18 @@ pub fn Code.longest(self) -> Length { @lengths.max() else 0 }
 
 // Returns how many bits the counted symbols take in this code, or none if one of them has no word.
 pub fn Code.cost(self, counts: [Size]) -> Int? fails CountsTooLarge {
+  claim fails == (counts.sum() > 1 << 56)
+  claim if succeeds { (result is not none) == covers(@lengths, counts) }
+  claim if succeeds and result is some(bits) {
+    bits == total_bits(counts, @lengths) and 0 <= bits <= 1 << 61
+  }
+
   check_total(counts)
   var total = 0
   for symbol, count in counts {
+    invariant total == range_list(0, symbol).sum(each => bits_for(counts, @lengths, each))
+    invariant 0 <= total <= longest_word * counts[..symbol].sum()
+
     if count > 0 { total += count * (try @word(symbol)).length }
   }
 

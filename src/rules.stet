@@ -1,5 +1,7 @@
 // The terms in which the package's claims are written. None of this is compiled.
 
+part proofs/kraft
+
 // The number of bits that the counted symbols take, if their words have these lengths.
 pub spec fn total_bits(counts: [Int], lengths: [Int]) -> Int {
   range_list(0, counts.size).sum(symbol => bits_for(counts, lengths, symbol))
