@@ -2,6 +2,9 @@
 
 pub module
 
+// The decoders read outside bytes, so every index, shift and sum has to be proved safe.
+must only panic explicitly
+
 import ./src/alphabet
 import ./src/choice
 import ./src/code
@@ -115,5 +118,7 @@ pub fn read_description(
 // cap, covers every symbol, and takes no more bits than the best code plus its description.
 pub fn choose_code(previous: Code, counts: [Size], max_length: MaxLength) -> Choice
     fails TooManySymbols | CountsTooLarge {
+  require counts.size <= symbol.max_alphabet_size
+
   choice.choose_code(previous, counts, max_length)
 }

@@ -17,6 +17,7 @@ spec fn is_usable(lengths: [Int], patterns: [u32], counts: [Size], max_length: I
 }
 
 pub proof fn code_is_usable(counts: [Size], max_length: MaxLength) {
+  require counts.size <= 1 << 32
   claim if Code.from_counts(counts, max_length) returns code {
     is_usable(code.lengths, code.patterns, counts, max_length)
   }
@@ -28,6 +29,7 @@ pub proof fn no_rival_is_smaller(
   lengths: List<Int>,
   patterns: [u32],
 ) {
+  require counts.size <= 1 << 32
   require is_usable(lengths, patterns, counts, max_length)
   claim if Code.from_counts(counts, max_length) returns code {
     total_bits(counts, code.lengths) <= total_bits(counts, lengths)
@@ -43,6 +45,7 @@ pub proof fn only_the_impossible_is_refused(
   lengths: List<Int>,
   patterns: [u32],
 ) {
+  require counts.size <= 1 << 32
   require is_usable(lengths, patterns, counts, max_length), counts.sum() <= 1 << 56
   claim Code.from_counts(counts, max_length) succeeds
 
@@ -66,6 +69,7 @@ proof fn each_word_takes_space(counts: [Size], max_length: MaxLength, lengths: [
 
 // The previous code is reused exactly when it can be, and costs no more than a fresh one would.
 pub proof fn reuse_costs_no_more(previous: Code, counts: [Size], max_length: MaxLength) {
+  require counts.size <= 1 << 32
   claim if choose_code(previous, counts, max_length) returns choice
       and Code.from_counts(counts, max_length) returns best {
     (choice is :reuse)
@@ -78,6 +82,7 @@ pub proof fn reuse_costs_no_more(previous: Code, counts: [Size], max_length: Max
 
 // Whichever code is chosen, no symbol is left without a word, and no decoder's cap is broken.
 pub proof fn chosen_code_fits_the_block(previous: Code, counts: [Size], max_length: MaxLength) {
+  require counts.size <= 1 << 32
   claim if choose_code(previous, counts, max_length) returns choice {
     match choice {
       :reuse => covers(previous.lengths, counts) and is_within(previous.lengths, max_length)

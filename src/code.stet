@@ -12,6 +12,7 @@ import ./rules {
   begins, can_code, bits_for, covers, total_bits, has_room, is_best, is_prefix_code, is_within,
   share, space_for,
 }
+import ./symbol { max_alphabet_size }
 
 // A symbol's word is the lowest `length` bits of `pattern`, and the highest of those is sent first.
 pub data Word { pattern: u32, length: Length }
@@ -22,7 +23,7 @@ Word is Shown {
 
 // Both lists have an item for each symbol of the alphabet.
 pub type Code { pub readonly lengths: List<Length>, pub readonly patterns: List<u32> }
-  where patterns.size == lengths.size
+  where patterns.size == lengths.size and lengths.size <= max_alphabet_size
   // No word begins another.
   claim is_prefix_code(@lengths, @patterns)
 
@@ -37,6 +38,7 @@ Oversubscribed is Shown {
 // occurs. A symbol that doesn't occur gets no word.
 pub fn Code.from_counts(counts: [Size], max_length: MaxLength) -> Code
     fails TooManySymbols | CountsTooLarge {
+  require counts.size <= max_alphabet_size
   claim succeeds == can_code(counts, max_length)
   claim if succeeds { is_best(result.lengths, counts, max_length) }
 
@@ -45,6 +47,7 @@ pub fn Code.from_counts(counts: [Size], max_length: MaxLength) -> Code
 
 // Returns the code with these lengths. They may leave some patterns unused, as JPEG's do.
 pub fn Code.from_lengths(take lengths: List<Length>) -> Code fails Oversubscribed {
+  require lengths.size <= max_alphabet_size
   claim succeeds == has_room(old lengths)
   claim if succeeds { result.lengths == old lengths }
 

@@ -20,7 +20,7 @@ import ./code { Code, Oversubscribed }
 import ./damaged { Damaged }
 import ./lengths { Length, MaxLength, longest_word }
 import ./lookup { Table }
-import ./symbol { AlphabetSize }
+import ./symbol { AlphabetSize, max_alphabet_size }
 
 const length_bits = 5
 const token_length_bits = 3
@@ -33,7 +33,10 @@ const first_length_token = 2
 // Fewer repeats than this are usually cheaper to spell out.
 const min_repeats = 4
 
-type Token { kind: Int, number: Int? = none }
+// A number has at most 33 digits, which is enough for the largest alphabet.
+type Number = Int where 1 <= it < 2 * max_alphabet_size
+
+type Token { kind: Int, number: Number? = none }
 
 // Returns the bytes from which `read_description` rebuilds this code.
 pub fn describe(code: Code) -> List<u8> {
@@ -45,8 +48,12 @@ pub fn describe(code: Code) -> List<u8> {
 }
 
 fn write_lengths(edit writer: bits.Writer, lengths: [Length]) {
+  require lengths.size <= max_alphabet_size, lengths.last() is some(last) and last > 0
+
   var shortest: Length = longest_word, longest: Length = 0
-  for length in lengths {
+  for at, length in lengths {
+    invariant every i in 0..at { lengths[i] == 0 or shortest <= lengths[i] <= longest }
+
     if length > 0 {
       (shortest, longest) = (min(shortest, length), max(longest, length))
     }
@@ -69,6 +76,13 @@ fn write_lengths(edit writer: bits.Writer, lengths: [Length]) {
 }
 
 fn tokens_for(lengths: [Length], shortest: Length) -> List<Token> {
+  require lengths.size <= max_alphabet_size
+  claim every token in result {
+    token.kind == skip_token or token.kind == repeat_token or any length in lengths {
+      length > 0 and token.kind == first_length_token + length - shortest
+    }
+  }
+
   var tokens = List<Token>(), at = 0
   while at < lengths.size {
     length = lengths[at]
@@ -90,7 +104,7 @@ fn tokens_for(lengths: [Length], shortest: Length) -> List<Token> {
   tokens
 }
 
-fn write_number(edit writer: bits.Writer, number: Int) {
+fn write_number(edit writer: bits.Writer, number: Number) {
   more_digits = number.bit_width() - 1
   writer.unary(u32(more_digits))
   writer.put(number, more_digits)
@@ -118,6 +132,8 @@ fn read_lengths(
   alphabet_size: AlphabetSize,
   max_length: MaxLength,
 ) -> List<Length> {
+  claim if succeeds { result.size <= alphabet_size }
+
   var lengths = List<Length>()
   size = read_number(edit reader) - 1
   if size == 0 { return lengths }
@@ -152,10 +168,12 @@ fn read_lengths(
 }
 
 fn code_with(take lengths: List<Length>) -> Code {
+  require lengths.size <= max_alphabet_size
+
   Code.from_lengths(lengths) catch Oversubscribed(_) { fail Damaged.bad_description }
 }
 
-fn read_number(edit reader: bits.Reader) -> Int {
+fn read_number(edit reader: bits.Reader) -> Number {
   more_digits = reader.unary()
   if more_digits > 32 { fail Damaged.bad_description }
   (1 << more_digits) + reader.unsigned(more_digits)

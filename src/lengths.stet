@@ -49,6 +49,7 @@ pub fn best_lengths(counts: [Size], max_length: MaxLength) -> List<Length>
   }
 
   weights = symbols.map(symbol => Int(counts[symbol]))
+  proof ranking_keeps_the_sum(counts, symbols, weights)
   ranked = package_merge(weights, max_length)
   var lengths = List<Length>.filled(counts.size, 0)
   for rank, symbol in symbols {

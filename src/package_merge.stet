@@ -29,7 +29,7 @@ pub spec fn is_code_for(lengths: [Int], weights: [Int], max_length: Int) -> Bool
 
 // Returns the best length for each of the weights, which are in rising order.
 pub fn package_merge(weights: [Int], max_length: MaxLength) -> List<Length> {
-  proved require is_rising(weights), weights.size <= 1 << max_length
+  proved require is_rising(weights), weights.sum() <= max_total, weights.size <= 1 << max_length
   claim is_code_for(result, weights, max_length)
   claim every other: List<Int> {
     if is_code_for(other, weights, max_length) {
@@ -58,7 +58,7 @@ pub fn package_merge(weights: [Int], max_length: MaxLength) -> List<Length> {
 
 // Returns which items of each row are coins, from the bottom row up.
 fn build_rows(weights: [Int], max_length: MaxLength) -> List<List<Bool>> {
-  proved require is_rising(weights)
+  proved require is_rising(weights), weights.sum() <= max_total
   claim result.size == max_length
   claim every height in 0..max_length {
     marks_coins(result[height], weights, packages_at(weights, height))
@@ -87,7 +87,7 @@ fn build_rows(weights: [Int], max_length: MaxLength) -> List<List<Bool>> {
 // most of the way if the weights are uneven, so only the rest is merged again.
 fn Row.move_up(edit self, weights: [Int]) {
   proved require @is_merged(weights), is_rising(weights), is_rising(@packages), is_rising(@pairs)
-  proved require @packages.size <= @pairs.size
+  proved require @packages.size <= @pairs.size, can_pair(weights), can_pair(@pairs)
   claim @packages == old @pairs and @is_merged(weights)
 
   shared = @packages.common_prefix(@pairs).size
@@ -104,6 +104,7 @@ fn Row.move_up(edit self, weights: [Int]) {
 
 // Works out the items from `start` on, given how many coins come before that.
 fn Row.merge_from(edit self, weights: [Int], start: Size, coins_before: Size) {
+  proved require can_pair(weights), can_pair(@packages)
   proved require start <= @is_coin.size <= weights.size + @packages.size
   proved require (start + 1) / 2 <= @pairs.size <= @is_coin.size / 2
   proved require coins_before == coins_in(weights, @packages, start)

@@ -34,9 +34,13 @@ pub fn Packer.finish(take self) -> List<u8> {
 // store, and can be joined without waiting for the words before them.
 simd fn write_words<S: Symbol>(code: Code, symbols: [S], edit out: [u8], start: Size) -> Size
     fails UnknownSymbol {
+  require start / 8 + 4 * symbols.size + 8 <= out.size
+
   var position = start, recent = u64(out[start / 8]) >> (8 - start % 8)
   var at = 0
   while at < symbols.size {
+    invariant position <= start + 32 * at
+
     if at + 4 <= symbols.size {
       (first, first_length) = join_two(code, symbols[at], symbols[at + 1])
       (second, second_length) = join_two(code, symbols[at + 2], symbols[at + 3])

@@ -87,6 +87,8 @@ fn start_width(count: Size) -> Int { (longest_word * count).bit_width() }
 
 // A Writer takes at most 32 bits at a time, and a huge block's starts have more.
 fn write_start(edit writer: bits.Writer, start: Size, width: Int) {
+  require width < 64
+
   for bit in reverse 0..width { writer.put(start >> bit, 1) }
 }
 
@@ -168,8 +170,7 @@ fn read_block<S: Symbol>(edit symbols: List<S>, edit table: Table?, block: [u8],
     fails Damaged {
   var at = 0
   head = leb128.read(block, edit at) else fail :bad_header
-  if head / 2 > 8 * block.size { fail :truncated }
-  count = Size(head / 2)
+  count = Int(head / 2)
   if head % 2 == 0 {
     read_words(edit symbols, table else fail :bad_header, block[at..], count)
   } else {
@@ -180,13 +181,18 @@ fn read_block<S: Symbol>(edit symbols: List<S>, edit table: Table?, block: [u8],
   }
 }
 
-fn read_words<S: Symbol>(edit symbols: List<S>, table: Table, input: [u8], count: Size)
+fn read_words<S: Symbol>(edit symbols: List<S>, table: Table, input: [u8], count: Int)
     fails Damaged {
+  require count >= 0
+
+  if count > 8 * input.size { fail :truncated }
   if count < min_count_for_lanes { return unpack_into(edit symbols, table, input, count) }
 
   var reader = bits.reader(input), starts = [Size(0); lanes]
   for lane in 1..lanes {
-    starts[lane] = reader.unsigned(start_width(count)) catch _ { fail Damaged.truncated }
+    start = reader.unsigned(start_width(count)) catch _ { fail Damaged.truncated }
+    if start > 8 * input.size { fail :bad_header }
+    starts[lane] = start
   }
 
   if reader.align() != 0 { fail :bad_header }

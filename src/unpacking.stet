@@ -17,6 +17,9 @@ pub type LaneStarts = [Size; lanes]
 // How many of the bits from `bits.peek_at` are sure to be valid.
 const window_bits = 57
 
+// No lane gets this far, since it starts at a Size and fills at most one list.
+const max_position = 1 << 57
+
 // Appends `count` symbols, whose words have to take up all of `input`, apart from its padding of
 // zeros. After a failure, what was appended means nothing.
 pub fn unpack_into<S: Symbol>(
@@ -47,11 +50,18 @@ pub fn unpack_into<S: Symbol>(
 // Fills `out` from the words at `start`, and returns where they end.
 simd fn read_lane<S: Symbol>(table: Table, input: [u8], start: Int, edit out: [S]) -> Int
     fails Damaged {
+  require 0 <= start <= max_position
+  claim if succeeds { 0 <= result <= 8 * input.size }
+
   var lane = Lane { position: start }
   per_window = window_bits / table.root_bits
   for done in 0..out.size by per_window {
+    invariant 0 <= lane.position <= start + 32 * done
+
     lane.refill(input)
     for at in done..min(done + per_window, out.size) {
+      invariant 0 <= lane.position <= start + 32 * at
+
       out[at] = lane.next<S>(table, table.root, table.root_bits, input)
     }
   }
@@ -100,6 +110,11 @@ inline fn read_rounds<S: Symbol>(
   starts: LaneStarts,
   edit out: [S],
 ) -> (Size, [Int; lanes]) fails Damaged {
+  require root_bits == table.root_bits
+  claim if succeeds {
+    result.0 <= out.size / lanes and result.1.all(position => 0 <= position <= max_position)
+  }
+
   root = table.root[..1 << root_bits]
   share = out.size / lanes
   per_window = window_bits / root_bits
@@ -107,11 +122,21 @@ inline fn read_rounds<S: Symbol>(
   var third = Lane { position: starts[2] }, fourth = Lane { position: starts[3] }
   var done = 0
   while done + per_window <= share {
+    invariant first.is_near(done)
+      and second.is_near(done)
+      and third.is_near(done)
+      and fourth.is_near(done)
+
     first.refill(input)
     second.refill(input)
     third.refill(input)
     fourth.refill(input)
     for at in done..done + per_window {
+      invariant first.is_near(at)
+        and second.is_near(at)
+        and third.is_near(at)
+        and fourth.is_near(at)
+
       out[at] = first.next<S>(table, root, root_bits, input)
       out[share + at] = second.next<S>(table, root, root_bits, input)
       out[2 * share + at] = third.next<S>(table, root, root_bits, input)
@@ -127,6 +152,9 @@ inline fn read_rounds<S: Symbol>(
 // The top bits of `window` are the input's bits from `position` on.
 type Lane { position: Int, window: u64 = 0 }
 
+// A lane could have got here by reading this many words.
+spec fn Lane.is_near(self, words: Int) -> Bool { 0 <= @position <= (1 << 56) + 32 * words }
+
 inline fn Lane.refill(edit self, input: [u8]) { @window = bits.peek_at(input, @position) }
 
 // Reads a word. It needs `root_bits` valid bits in the window, and uses up no more than that.
@@ -137,6 +165,8 @@ inline fn Lane.next<S: Symbol>(
   root_bits: RootBits,
   input: [u8],
 ) -> S fails Damaged {
+  claim old @position <= @position <= old @position + 32
+
   entry = root[Int(@window >> (64 - root_bits))]
   if entry.length == 0 {
     hint.cold_path()

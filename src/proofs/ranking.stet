@@ -104,3 +104,20 @@ proof fn rival_has_ranks(
 
   ranking_keeps_totals(counts, rival, symbols, weights, ranked)
 }
+
+proof fn ranking_keeps_the_sum(counts: [Int], symbols: [Int], weights: [Int]) {
+  require is_permutation(symbols, occurring(counts, counts.size)),
+    every count in counts { count >= 0 }
+  require is_ranked(weights, counts, symbols)
+  claim weights.sum() == counts.sum()
+
+  prove every size in 0..counts.size + 1 {
+    occurring(counts, size).sum(symbol => counts.get(symbol) else 0) == counts[..size].sum()
+  }
+
+  prove every size in 0..symbols.size + 1 {
+    symbols[..size].sum(symbol => counts.get(symbol) else 0) == weights[..size].sum()
+  }
+
+  permutation_sum(symbols, occurring(counts, counts.size), symbol => counts.get(symbol) else 0)
+}

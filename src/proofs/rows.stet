@@ -8,6 +8,11 @@ spec fn is_rising(weights: [Int]) -> Bool {
   }
 }
 
+// Any two of these add up to an Int.
+spec fn can_pair(weights: [Int]) -> Bool {
+  every weight in weights { 0 <= weight <= longest_word * max_total }
+}
+
 // How many of a row's first `count` items are coins.
 spec fn coins_in(weights: [Int], packages: [Int], count: Int) -> Int {
   decreases count
