@@ -2,7 +2,10 @@
 //
 // A rival is any prefix code at all, given by its lengths and patterns. It needn't be canonical.
 
-import ./prefixcode { Code, MaxLength, choose_code, describe }
+import ./prefixcode {
+  Code, Damaged, Decoder, Limits, MaxLength, Table, UnreadBlock, choose_code, decode, describe,
+  unpack,
+}
 import ./src/rules {
   covers, is_possible, is_prefix_code, is_within, prefix_code_has_room, share, space_for,
   total_bits,
@@ -90,4 +93,30 @@ pub proof fn chosen_code_fits_the_block(previous: Code, counts: [Size], max_leng
         is_usable(code.lengths, code.patterns, counts, max_length) and description == describe(code)
     }
   }
+}
+
+// No input can crash or hang a decoder. These are for bytes, since a user's own Symbol could panic.
+pub fn decode_anything(input: [u8], limits: Limits) -> List<u8> fails Damaged {
+  claim never panics
+  claim terminates
+  claim if succeeds { result.size <= 8 * input.size }
+
+  decode<u8>(input, limits)
+}
+
+pub fn unpack_anything(table: Table, input: [u8], count: Size) -> List<u8> fails Damaged {
+  claim never panics
+  claim terminates
+  claim if succeeds { result.size == count and count <= 8 * input.size }
+
+  unpack<u8>(table, input, count)
+}
+
+pub fn push_anything(edit decoder: Decoder<u8>, chunk: [u8]) fails Damaged | UnreadBlock {
+  claim never panics
+  claim terminates
+
+  decoder.push(chunk)
+  _ = decoder.next()
+  decoder.finish()
 }

@@ -138,6 +138,9 @@ pub fn Decoder.finish(self) fails Damaged | UnreadBlock {
 pub fn decode<S: Symbol>(input: [u8], limits: Limits) -> List<S> fails Damaged {
   var symbols = List<S>(), table: Table? = none, position: Size = 0
   loop {
+    invariant position <= input.size and symbols.size <= 8 * position
+    decreases input.size - position
+
     match frame_at(input, position) {
       :incomplete => fail :truncated
       :block(start, end) => {
@@ -168,6 +171,8 @@ fn frame_at(input: [u8], position: Size) -> Frame fails Damaged {
 // Appends a block's symbols. If it has a fresh code, that replaces `table` once all have been read.
 fn read_block<S: Symbol>(edit symbols: List<S>, edit table: Table?, block: [u8], limits: Limits)
     fails Damaged {
+  claim if succeeds { symbols.size <= old symbols.size + 8 * block.size }
+
   var at = 0
   head = leb128.read(block, edit at) else fail :bad_header
   count = Int(head / 2)

@@ -29,6 +29,10 @@ pub fn unpack_into<S: Symbol>(
   count: Size,
   starts: LaneStarts? = none,
 ) fails Damaged {
+  claim if succeeds {
+    symbols.size == old symbols.size + count and count <= 8 * input.size
+  }
+
   // Every word has a bit, so a false count can't make us allocate much.
   bit_count = 8 * input.size
   if count > bit_count { fail :truncated }
