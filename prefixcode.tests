@@ -69,3 +69,8 @@ test "only a whole stream is decoded" {
   for size in 0..encoded.size { expect decode<u8>(encoded[..size]) fails :truncated }
   expect decode<u8>(encoded + encoded) fails :trailing_bytes
 }
+
+test "a decoder with the widest limits reads a small stream in little memory" {
+  widest = Limits { alphabet_size: 1 << 32, max_length: 32 }
+  expect decode<u32>(encode([u8(7), 200, 7]), widest) == [7, 200, 7]
+}

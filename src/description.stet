@@ -117,14 +117,31 @@ pub fn read_description(
   alphabet_size: AlphabetSize,
   max_length: MaxLength,
 ) -> (Code, Size) fails Damaged {
+  var (lengths, size) = read_stored(input, alphabet_size, max_length)
+  lengths.grow_to(alphabet_size, 0)
+  (code_with(lengths), size)
+}
+
+// The same, for a reader that only decodes. It ignores the symbols after the last word, so a
+// generous `alphabet_size` costs nothing unless the code uses it.
+pub fn read_table(input: [u8], alphabet_size: AlphabetSize, max_length: MaxLength) -> (Table, Size)
+    fails Damaged {
+  (lengths, size) = read_stored(input, alphabet_size, max_length)
+  (Table(code_with(lengths)), size)
+}
+
+fn read_stored(
+  input: [u8],
+  alphabet_size: AlphabetSize,
+  max_length: MaxLength,
+) -> (List<Length>, Size) fails Damaged {
   var reader = bits.reader(input)
-  var lengths = read_lengths(edit reader, alphabet_size, max_length) catch cursor.Error(_) {
+  lengths = read_lengths(edit reader, alphabet_size, max_length) catch cursor.Error(_) {
     fail Damaged.truncated
   }
 
   if reader.align() != 0 { fail :bad_description }
-  lengths.grow_to(alphabet_size, 0)
-  (code_with(lengths), reader.bytes_read().size)
+  (lengths, reader.bytes_read().size)
 }
 
 fn read_lengths(

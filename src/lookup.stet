@@ -11,7 +11,7 @@ import ./code { Code }
 import ./damaged { Damaged }
 import ./rules { begins }
 
-// A root of 11 bits takes 16 KB, so it stays in the processor's nearest cache.
+// A root of 11 bits takes 12 KB, so it stays in the processor's nearest cache.
 pub const small_root = 11
 const large_root = 16
 

@@ -16,7 +16,7 @@ import cursor/bits
 import ./choice { choose_code }
 import ./code { Code }
 import ./damaged { Damaged }
-import ./description { read_description }
+import ./description { read_table }
 import ./lengths { CountsTooLarge, MaxLength, TooManySymbols, longest_word }
 import ./lookup { Table }
 import ./packing { Packer }
@@ -179,8 +179,7 @@ fn read_block<S: Symbol>(edit symbols: List<S>, edit table: Table?, block: [u8],
   if head % 2 == 0 {
     read_words(edit symbols, table else fail :bad_header, block[at..], count)
   } else {
-    (code, size) = read_description(block[at..], limits.alphabet_size, limits.max_length)
-    fresh = Table(code)
+    (fresh, size) = read_table(block[at..], limits.alphabet_size, limits.max_length)
     read_words(edit symbols, fresh, block[at + size..], count)
     table = fresh
   }
