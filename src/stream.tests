@@ -95,12 +95,24 @@ test "a block can't be skipped, whether it's damaged or just unread" {
 }
 
 test "no flipped bit crashes the decoder, or makes a huge output" {
-  var stream = encoded(sample_blocks())
+  stream = encoded(sample_blocks())
   bit = u8(1) << each(0..8)
   for at in 0..stream.size {
-    stream[at] ^= bit
-    blocks = decoded(stream) catch Damaged(_) { [] }
+    blocks = decoded(flipped(stream, at, bit)) catch Damaged(_) { [] }
     expect blocks.sum(block => block.size) <= 8 * stream.size
-    stream[at] ^= bit
   }
+}
+
+test "damaged lane starts are refused" {
+  stream = encoded([[u8(0), 1].list(), List.filled(2048, u8(1))])
+  first = stream.size - 1 - 256 - 7
+  expect decoded(flipped(stream, first, 0x80)) fails :bad_header
+  expect decoded(flipped(stream, first + 1, 0x01)) fails :wrong_size
+  expect decoded(flipped(stream, first + 6, 0x01)) fails :bad_header
+}
+
+fn flipped(stream: [u8], at: Int, bit: u8) -> List<u8> {
+  var damaged = copy stream
+  damaged[at] ^= bit
+  damaged
 }
