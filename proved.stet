@@ -39,7 +39,6 @@ pub proof fn no_rival_is_smaller(
   }
 
   prefix_code_has_room(lengths, patterns)
-  prove is_possible(lengths, counts, max_length)
 }
 
 pub proof fn only_the_impossible_is_refused(
@@ -64,10 +63,7 @@ proof fn each_word_takes_space(counts: [Size], max_length: MaxLength, lengths: [
   claim counts[..size].count(count => count > 0) * share(max_length)
     <= lengths[..size].sum(length => space_for(length))
 
-  if size > 0 {
-    each_word_takes_space(counts, max_length, lengths, size - 1)
-    prove share(max_length) <= share(lengths[size - 1])
-  }
+  if size > 0 { each_word_takes_space(counts, max_length, lengths, size - 1) }
 }
 
 // The previous code is reused exactly when it can be, and costs no more than a fresh one would.

@@ -89,7 +89,6 @@ fn first_patterns(lengths: [Length]) -> [Int; longest_word + 1] {
   var first = [0; longest_word + 1], end = 0
   for length in 1..longest_word + 1 {
     invariant end == end_of(lengths, length - 1) and end <= 1 << (length - 1)
-    invariant every each in 1..length { first[each] == 2 * end_of(lengths, each - 1) }
 
     proof ends_fit_if_there_is_room(lengths, length)
     first[length] = 2 * end

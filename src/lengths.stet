@@ -54,9 +54,6 @@ pub fn best_lengths(counts: [Size], max_length: MaxLength) -> List<Length>
   var lengths = List<Length>.filled(counts.size, 0)
   for rank, symbol in symbols {
     invariant every i in 0..rank { lengths[symbols[i]] == ranked[i] }
-    invariant every i in 0..counts.size {
-      lengths[i] <= max_length and (lengths[i] == 0 or counts[i] > 0)
-    }
 
     lengths[symbol] = ranked[rank]
   }

@@ -97,26 +97,20 @@ fn add_links(edit root: [Entry], root_bits: RootBits, code: Code) -> Size {
   if code.longest() <= root_bits { return 0 }
   for symbol, length in code.lengths {
     invariant every entry in root { entry.length == 0 and entry.link_bits <= 32 - root_bits }
-    invariant every each in 0..symbol { is_linked(root, root_bits, code, each) }
 
     if length > root_bits {
-      proof stem_fits(code.patterns[symbol], length, root_bits)
       edit link = root[Int(code.patterns[symbol]) >> (length - root_bits)]
       link.link_bits = max(link.link_bits, u8(length - root_bits))
     }
   }
 
-  spec widths = root
   var size = 0
   for at in 0..root.size {
     invariant 0 <= size <= at * (1 << (32 - root_bits))
-    invariant every i in 0..root.size {
-      root[i].length == 0 and root[i].link_bits == widths[i].link_bits
-    }
 
     invariant are_sound(root[..at], size, 0)
 
-    prove (at + 1) * (1 << (32 - root_bits)) <= 1 << 32 by { cases root_bits }
+    prove (at + 1) * (1 << (32 - root_bits)) <= 1 << 32
     edit link = root[at]
     if link.link_bits > 0 {
       link.value = u32(size)

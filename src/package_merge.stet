@@ -50,7 +50,6 @@ pub fn package_merge(weights: [Int], max_length: MaxLength) -> List<Length> {
   // A word of no bits would leave no room for the others.
   prove every rank in 0..lengths.size { lengths[rank] > 0 } by {
     sum_without(lengths, rank, length => share(length))
-    prove lengths.without(rank).sum(length => share(length)) >= 1
   }
 
   lengths
@@ -69,12 +68,7 @@ fn build_rows(weights: [Int], max_length: MaxLength) -> List<List<Bool>> {
   var rows: List<List<Bool>> = [row.is_coin]
   for height in 1..max_length {
     invariant row.is_merged(weights) and row.packages == packages_at(weights, height - 1)
-    invariant rows.size == height
-    invariant every below in 0..height {
-      marks_coins(rows[below], weights, packages_at(weights, below))
-    }
 
-    proof packages_rise(weights, height - 1)
     proof packages_rise(weights, height)
     row.move_up(weights)
     rows.push(row.is_coin)
@@ -93,7 +87,6 @@ fn Row.move_up(edit self, weights: [Int]) {
   shared = @packages.common_prefix(@pairs).size
   @packages.truncate(shared)
   @packages.extend(@pairs[shared..])
-  prove @packages == @pairs
   if shared == 0 { return @merge_from(weights, 0, 0) }
 
   last_shared = @packages[shared - 1]
@@ -128,8 +121,6 @@ fn Row.merge_from(edit self, weights: [Int], start: Size, coins_before: Size) {
       coin < weights.size and (package >= @packages.size or weights[coin] <= @packages[package])
     weight = if is_coin { weights[coin] } else { @packages[package] }
     prove is_coin == is_coin_at(weights, @packages, at)
-    prove weight == weight_at(weights, @packages, at)
-    prove if at % 2 == 1 and at > start { previous + weight == pair_at(weights, @packages, at / 2) }
     @is_coin[at] = is_coin
     if at % 2 == 1 and at > start { @pairs[at / 2] = previous + weight }
     previous = weight
@@ -154,8 +145,7 @@ fn open_packages(rows: [List<Bool>], weights: [Int]) -> List<Length> {
   proof has_enough_packages(weights, rows.size, rows.size)
   var lengths = List<Length>.filled(weights.size, 0), unopened = weights.size - 1
   for height in reverse 0..rows.size {
-    invariant 0 <= unopened <= packages_at(weights, height).size
-    invariant lengths.size == weights.size and is_within(lengths, rows.size - height)
+    // The unopened packages are worth what the code still lacks, and weigh the rest of its total.
     invariant lengths.sum(length => share(length))
       <= (1 << 32) + unopened * share(rows.size - height)
     invariant total_bits(weights, lengths) + packages_at(weights, height)[..unopened].sum()
@@ -165,14 +155,9 @@ fn open_packages(rows: [List<Bool>], weights: [Int]) -> List<Length> {
     proof pairs_add_up(weights, packages_at(weights, height), unopened)
     coins = rows[height][..2 * unopened].count(is_coin => is_coin)
     spec before = lengths
-    for rank in 0..coins {
-      invariant every i in 0..lengths.size { lengths[i] == before[i] + Int(i < rank) }
-
-      lengths[rank] += 1
-    }
+    for rank in 0..coins { lengths[rank] += 1 }
 
     proof one_more_bit(weights, before, lengths, coins, rows.size - height - 1, weights.size)
-    prove share(rows.size - height - 1) == 2 * share(rows.size - height)
     unopened = 2 * unopened - coins
   }
 

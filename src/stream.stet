@@ -138,7 +138,6 @@ pub fn Decoder.finish(self) fails Damaged | UnreadBlock {
 pub fn decode<S: Symbol>(input: [u8], limits: Limits) -> List<S> fails Damaged {
   var symbols = List<S>(), table: Table? = none, position: Size = 0
   loop {
-    invariant position <= input.size and symbols.size <= 8 * position
     decreases input.size - position
 
     match frame_at(input, position) {

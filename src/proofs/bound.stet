@@ -48,10 +48,7 @@ proof fn weight_of_a_row(weights: [Int], lengths: [Int], depth: Int, size: Int) 
     >= weight_below(weights, lengths, depth + 1, size)
       + weights[..longer_than(lengths, depth, size)].sum()
 
-  if size > 0 {
-    weight_of_a_row(weights, lengths, depth, size - 1)
-    prove weights[longer_than(lengths, depth, size - 1)] <= weights[size - 1]
-  }
+  if size > 0 { weight_of_a_row(weights, lengths, depth, size - 1) }
 }
 
 proof fn below_the_ends(weights: [Int], lengths: [Int], max_length: Int, size: Int) {
@@ -86,22 +83,18 @@ proof fn packages_are_lighter(
   claim count <= packages.size
     and packages[..max(count, 0)].sum() <= weight_below(weights, lengths, depth, lengths.size)
 
-  if height == 0 {
-    below_the_ends(weights, lengths, max_length, lengths.size)
-    prove count <= 0
-  } else {
+  if height > 0 {
     spec coins = longer_than(lengths, depth, lengths.size)
     spec below = packages_at(weights, height - 1)
     worth_of_a_row(lengths, depth, lengths.size)
     weight_of_a_row(weights, lengths, depth, lengths.size)
-    prove share(depth) == 2 * share(depth + 1)
     packages_are_lighter(weights, lengths, max_length, height - 1, 2 * count - coins)
 
+    // The rival's coins and packages are one choice from this row, and its front is the lightest.
     spec items = 2 * max(count, 0)
     packages_rise(weights, height - 1)
     front_is_lightest(weights, below, min(coins, items), max(2 * count - coins, 0))
     pairs_add_up(weights, below, max(count, 0))
-    prove weights[..min(coins, items)].sum() <= weights[..coins].sum()
   }
 }
 

@@ -62,10 +62,7 @@ proof fn end_measures_space(lengths: [Int], length: Int) {
   claim end_of(lengths, length) * share(length) == space_up_to(lengths, length, lengths.size)
 
   space_of_a_length(lengths, length, lengths.size)
-  if length > 0 {
-    end_measures_space(lengths, length - 1)
-    prove share(length - 1) == 2 * share(length)
-  }
+  if length > 0 { end_measures_space(lengths, length - 1) }
 }
 
 proof fn ends_fit_if_there_is_room(lengths: [Int], length: Int) {
@@ -75,7 +72,6 @@ proof fn ends_fit_if_there_is_room(lengths: [Int], length: Int) {
 
   space_of_a_length(lengths, length, lengths.size)
   end_measures_space(lengths, length)
-  prove (1 << length) * share(length) == 1 << 32
 }
 
 proof fn word_is_counted(lengths: [Int], symbol: Int, size: Int) {
@@ -93,7 +89,6 @@ proof fn longer_words_come_later(lengths: [Int], short: Int, long: Int, pattern:
 
   if long > short + 1 {
     longer_words_come_later(lengths, short, long - 1, pattern / 2)
-    prove (pattern / 2) >> (long - 1 - short) == pattern >> (long - short)
   }
 }
 
@@ -108,6 +103,7 @@ proof fn canonical_words_differ(lengths: [Int], a: Int, b: Int) {
   )
 
   if lengths[a] == lengths[b] {
+    // Words of one length are numbered in turn, so the later symbol has the larger pattern.
     word_is_counted(lengths, min(a, b), max(a, b))
   } else if lengths[a] < lengths[b] {
     word_is_counted(lengths, a, lengths.size)

@@ -38,12 +38,7 @@ proof fn stem_splits(lengths: [Int], patterns: [u32], stem: Int, depth: Int, siz
   claim space_under(lengths, patterns, stem, depth, size)
     == if depth < 32 { zeros + ones } else { 0 }
 
-  if size > 0 {
-    stem_splits(lengths, patterns, stem, depth, size - 1)
-    spec pattern = Int(patterns[size - 1])
-    spec rest = lengths[size - 1] - depth
-    prove if rest > 0 { pattern >> rest == (pattern >> (rest - 1)) / 2 }
-  }
+  if size > 0 { stem_splits(lengths, patterns, stem, depth, size - 1) }
 }
 
 proof fn stem_has_room(lengths: [Int], patterns: [u32], stem: Int, depth: Int) {
@@ -56,11 +51,6 @@ proof fn stem_has_room(lengths: [Int], patterns: [u32], stem: Int, depth: Int) {
   if depth > 0 and word is some(symbol) {
     word_is_alone(lengths, patterns, symbol, lengths.size)
   } else {
-    prove every s in 0..lengths.size {
-      range_list(0, lengths.size)[s] == s
-        and (depth == 0 or lengths[s] != depth or patterns[s] != stem)
-    }
-
     stem_splits(lengths, patterns, stem, depth, lengths.size)
     if depth < 32 {
       stem_has_room(lengths, patterns, 2 * stem, depth + 1)

@@ -46,7 +46,6 @@ proof fn ranked_sums(
 
   if size > 0 {
     ranked_sums(counts, lengths, symbols, weights, ranked, size - 1)
-    prove bits_for(counts, lengths, symbols[size - 1]) == bits_for(weights, ranked, size - 1)
   }
 }
 
@@ -69,16 +68,6 @@ proof fn ranking_keeps_totals(
 
   occurring_sums(counts, lengths, counts.size)
   ranked_sums(counts, lengths, symbols, weights, ranked, symbols.size)
-  permutation_sum(
-    symbols,
-    occurring(counts, counts.size),
-    symbol => bits_for(counts, lengths, symbol),
-  )
-  permutation_sum(
-    symbols,
-    occurring(counts, counts.size),
-    symbol => space_for(lengths.get(symbol) else 0),
-  )
 }
 
 spec fn by_rank(lengths: [Int], symbols: [Int]) -> [Int] {
@@ -113,10 +102,6 @@ proof fn ranking_keeps_the_sum(counts: [Int], symbols: [Int], weights: [Int]) {
 
   prove every size in 0..counts.size + 1 {
     occurring(counts, size).sum(symbol => counts.get(symbol) else 0) == counts[..size].sum()
-  }
-
-  prove every size in 0..symbols.size + 1 {
-    symbols[..size].sum(symbol => counts.get(symbol) else 0) == weights[..size].sum()
   }
 
   permutation_sum(symbols, occurring(counts, counts.size), symbol => counts.get(symbol) else 0)

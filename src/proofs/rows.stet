@@ -80,10 +80,7 @@ proof fn marks_add_up(is_coin: [Bool], weights: [Int], packages: [Int], count: I
   decreases count
   claim is_coin[..count].count(mark => mark) == coins_in(weights, packages, count)
 
-  if count > 0 {
-    marks_add_up(is_coin, weights, packages, count - 1)
-    prove is_coin[count - 1] == is_coin_at(weights, packages, count - 1)
-  }
+  if count > 0 { marks_add_up(is_coin, weights, packages, count - 1) }
 }
 
 // The total weight of a row's first `count` items.
@@ -107,7 +104,6 @@ proof fn pairs_add_up(weights: [Int], packages: [Int], count: Int) {
 
   if count > 0 {
     pairs_add_up(weights, packages, count - 1)
-    front_grows(weights, packages, 2 * count - 2)
     front_grows(weights, packages, 2 * count - 1)
   }
 }
@@ -130,13 +126,6 @@ proof fn merge_makes_fronts(weights: [Int], packages: [Int], count: Int) {
   if count > 0 { merge_makes_fronts(weights, packages, count - 1) }
 }
 
-proof fn front_is_unique(weights: [Int], packages: [Int], coin: Int, package: Int) {
-  require is_rising(weights), is_rising(packages), is_front(weights, packages, coin, package)
-  claim coins_in(weights, packages, coin + package) == coin
-
-  merge_makes_fronts(weights, packages, coin + package)
-}
-
 proof fn front_is_lightest(weights: [Int], packages: [Int], coin: Int, package: Int) {
   require is_rising(weights), is_rising(packages)
   require 0 <= coin <= weights.size, 0 <= package <= packages.size
@@ -151,10 +140,8 @@ proof fn front_is_lightest(weights: [Int], packages: [Int], coin: Int, package: 
   // Trading one item moves any other choice toward the merge's, and adds no weight.
   merge_makes_fronts(weights, packages, coin + package)
   if coin < best {
-    prove weights[coin] <= packages[package - 1]
     front_is_lightest(weights, packages, coin + 1, package - 1)
   } else if coin > best {
-    prove packages[package] <= weights[coin - 1]
     front_is_lightest(weights, packages, coin - 1, package + 1)
   }
 }
@@ -164,10 +151,7 @@ proof fn items_rise(weights: [Int], packages: [Int], early: Int, late: Int) {
   decreases late
   claim 0 <= weight_at(weights, packages, early) <= weight_at(weights, packages, late)
 
-  if early < late {
-    items_rise(weights, packages, early, late - 1)
-    prove weight_at(weights, packages, late - 1) <= weight_at(weights, packages, late)
-  }
+  if early < late { items_rise(weights, packages, early, late - 1) }
 }
 
 proof fn pairs_rise(weights: [Int], packages: [Int]) {
@@ -175,10 +159,6 @@ proof fn pairs_rise(weights: [Int], packages: [Int]) {
 
   spec pairs = paired(weights, packages)
   claim is_rising(pairs) and pairs.sum() <= weights.sum() + packages.sum()
-
-  prove every j in 0..pairs.size { pairs[j] >= 0 } by {
-    items_rise(weights, packages, 2 * j, 2 * j + 1)
-  }
 
   prove every j in 0..pairs.size {
     every i in 0..j { pairs[i] <= pairs[j] }
@@ -236,7 +216,6 @@ proof fn rows_agree(
   if count > 0 {
     rows_agree(weights, below, above, coin, package, count - 1)
     merge_makes_fronts(weights, below, count - 1)
-    prove count - 1 - coins_in(weights, below, count - 1) <= package
   }
 }
 
@@ -250,17 +229,11 @@ proof fn can_resume(weights: [Int], below: [Int], above: [Int], coin: Int, packa
   claim coins_in(weights, above, start) == coin
   claim every at in 0..start {
     is_coin_at(weights, below, at) == is_coin_at(weights, above, at)
-  } by {
-    rows_agree(weights, below, above, coin, package, at + 1)
   }
 
   claim every at in 0..(start + 1) / 2 {
     pair_at(weights, below, at) == pair_at(weights, above, at)
   } by {
     rows_agree(weights, below, above, coin, package, 2 * at + 1)
-    rows_agree(weights, below, above, coin, package, 2 * at + 2)
   }
-
-  front_is_unique(weights, below, coin, package)
-  rows_agree(weights, below, above, coin, package, start)
 }

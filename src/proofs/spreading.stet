@@ -20,11 +20,6 @@ proof fn spread_fits(pattern: Int, length: Int, width: Int) {
   claim (pattern + 1) << (width - length) <= 1 << width
 }
 
-proof fn stem_fits(pattern: Int, length: Int, width: Int) {
-  require 0 <= width <= length <= 32, 0 <= pattern < 1 << length
-  claim 0 <= pattern >> (length - width) < 1 << width
-}
-
 proof fn stem_is_elsewhere(short: Int, short_length: Int, long: Int, long_length: Int, width: Int) {
   require 0 <= short_length <= width <= long_length <= 32, short >= 0, long >= 0
   require not begins(short, short_length, long, long_length)
