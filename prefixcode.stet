@@ -1,4 +1,10 @@
-// Builds the best prefix codes whose words are no longer than a cap.
+// Builds the best prefix codes whose words are no longer than a cap, and codes symbols with them.
+//
+//     encoded = prefixcode.encode("she sells sea shells".bytes)
+//     decoded = prefixcode.decode<u8>(encoded)
+//
+// For data that comes in pieces, use an Encoder and a Decoder. For a format of your own, start from
+// `Code.from_counts`.
 
 pub module
 
@@ -47,6 +53,7 @@ pub type Alphabet<T: Key + Copy + Owned> = alphabet.Alphabet<T>
 // An alphabet of size n has the symbols from 0 to n - 1.
 pub type AlphabetSize = symbol.AlphabetSize
 
+// A number of symbols for `encode` to put in each block.
 pub type BlockSize = Int where it >= 1
 
 // The number of bits in a symbol's word, up to 32, or 0 if it has none.
@@ -55,6 +62,7 @@ pub type Length = lengths.Length
 // A cap on the length of a code's words, from 1 to 32.
 pub type MaxLength = lengths.MaxLength
 
+// The failures. Each one prints as a message that explains it.
 pub type TooManySymbols = lengths.TooManySymbols
 pub type CountsTooLarge = lengths.CountsTooLarge
 pub type Oversubscribed = code.Oversubscribed

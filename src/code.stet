@@ -102,6 +102,11 @@ fn first_patterns(lengths: [Length]) -> [Int; longest_word + 1] {
 
 // Returns a symbol's word, or none if it has none.
 pub fn Code.word(self, symbol: Int) -> Word? {
+  claim (result is not none) == (0 <= symbol < @lengths.size and @lengths[symbol] > 0)
+  claim if result is some(word) {
+    word.pattern == @patterns[symbol] and word.length == @lengths[symbol]
+  }
+
   length = try @lengths.get(symbol)
   if length == 0 { none } else { Word { pattern: @patterns[symbol], length } }
 }

@@ -88,3 +88,7 @@ test "very uneven counts get the smallest total" {
   var rng = random.new(each(0..5))
   expect_best(List.filled_by(40, _ => Size(rng.below(2 << rng.below(48)))), max_length)
 }
+
+test "among equal counts, the lower symbols get the longer words" {
+  expect best_lengths([5, 5, 5, 5, 5], 8) == [3, 3, 2, 2, 2]
+}
