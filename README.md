@@ -47,10 +47,10 @@ fn main() {
   code = Code.from_counts([40, 20, 10, 5, 2, 1], 4)
   if code.word(2) is some(word) { Console.print("{word}") }  // 1100
   description = prefixcode.describe(code)
-  packed = prefixcode.pack(code, [u8(0), 5, 1])
+  packed = prefixcode.pack(code, [u16(0), 5, 1])
 
   (received, _) = prefixcode.read_description(description, 6, 4)
-  Console.print("{prefixcode.unpack<u8>(Table(received), packed, 3)}")  // [0, 5, 1]
+  Console.print("{prefixcode.unpack<u16>(Table(received), packed, 3)}")  // [0, 5, 1]
 }
 ```
 

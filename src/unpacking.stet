@@ -3,7 +3,6 @@
 // Each lookup has to wait for the one before it, to learn where its word starts. So if we know
 // where the quarters of the input start, we read them side by side, in four lanes.
 
-import hint
 import cursor/bits
 import ./damaged { Damaged }
 import ./lookup { Entry, RootBits, Table, small_root }
@@ -17,8 +16,9 @@ pub type LaneStarts = [Size; lanes]
 // How many of the bits from `bits.peek_at` are sure to be valid.
 const window_bits = 57
 
-// No lane gets this far, since it starts at a Size and fills at most one list.
-const max_position = 1 << 57
+// The furthest that a lane can be when it's resumed, since it began at a Size and has filled at
+// most one list. Filling another can't take it twice as far, so its position never overflows.
+const max_start = 1 << 57
 
 // Appends `count` symbols, whose words have to take up all of `input`, apart from its padding of
 // zeros. After a failure, what was appended means nothing.
@@ -54,7 +54,7 @@ pub fn unpack_into<S: Symbol>(
 // Fills `out` from the words at `start`, and returns where they end.
 simd fn read_lane<S: Symbol>(table: Table, input: [u8], start: Int, edit out: [S]) -> Int
     fails Damaged {
-  require 0 <= start <= max_position
+  require 0 <= start <= max_start
   claim if succeeds { 0 <= result <= 8 * input.size }
 
   var lane = Lane { position: start }
@@ -116,7 +116,7 @@ inline fn read_rounds<S: Symbol>(
 ) -> (Size, [Int; lanes]) fails Damaged {
   require root_bits == table.root_bits
   claim if succeeds {
-    result.0 <= out.size / lanes and result.1.all(position => 0 <= position <= max_position)
+    result.0 <= out.size / lanes and result.1.all(position => 0 <= position <= max_start)
   }
 
   root = table.root[..1 << root_bits]
@@ -169,11 +169,11 @@ inline fn Lane.next<S: Symbol>(
   root_bits: RootBits,
   input: [u8],
 ) -> S fails Damaged {
+  require root.size == 1 << root_bits, 0 <= @position <= 2 * max_start
   claim old @position <= @position <= old @position + 32
 
   entry = root[Int(@window >> (64 - root_bits))]
   if entry.length == 0 {
-    hint.cold_path()
     long = word_at(table, input, @position)
     @position += long.length
     @refill(input)
