@@ -155,6 +155,8 @@ pub fn decode<S: Symbol>(input: [u8], limits: Limits) -> List<S> fails Damaged {
 type Frame = incomplete | block(Size, Size) | end
 
 fn frame_at(input: [u8], position: Size) -> Frame fails Damaged {
+  claim if succeeds and result is :block(from, to) { position < from < to <= input.size }
+
   var start = Int(position)
   size = leb128.read(input, edit start) else {
     if input.size - position < leb128.max_size { return :incomplete }
