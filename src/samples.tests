@@ -44,3 +44,34 @@ pub fn plain_pack(code: Code, symbols: [u32]) -> List<u8> {
 
   bytes
 }
+
+// Symbols below `alphabet_size`, in one of the shapes that the coders treat differently: even,
+// skewed, steep, nearly all the same, or scattered among many that don't occur.
+pub fn random_block(edit rng: random.Rng, alphabet_size: Int, count: Size) -> List<u32> {
+  shape = rng.below(5)
+  range = 1 + rng.below(alphabet_size)
+  step = 1 + rng.below(alphabet_size)
+  List.filled_by(count, _ => {
+    u32(match shape {
+      0 => rng.below(if range % 2 == 0 { range } else { alphabet_size })
+      1 => rng.below(1 + rng.below(1 + rng.below(range)))
+      2 => rng.next().trailing_zeros() % alphabet_size
+      3 => if rng.chance(0.9) { range - 1 } else { rng.below(alphabet_size) }
+      else => rng.below(1 + rng.below(40)) * step % alphabet_size
+    })
+  })
+}
+
+// Flips, drops or adds a byte. It's often near the start, where the headers are.
+pub fn with_damage(edit rng: random.Rng, bytes: [u8]) -> List<u8> {
+  var damaged = copy bytes
+  at = rng.below(min(bytes.size, 2 << rng.below(16)))
+  match rng.below(8) {
+    0 => damaged.truncate(at)
+    1 => damaged.insert(at, u8(rng.below(256)))
+    2 => damaged[at] = u8(rng.below(256))
+    else => damaged[at] ^= u8(1) << rng.below(8)
+  }
+
+  damaged
+}

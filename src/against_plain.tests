@@ -1,0 +1,73 @@
+// Compares whole streams with the plain version's, whether they're sound or damaged.
+
+import random
+import /prefixcode { Damaged, Decoder, Encoder, Limits, Symbol, UnreadBlock, decode, encode }
+import ./plain { plain_decode, plain_encode }
+import ./samples { random_block, with_damage }
+
+type Outcome<S: Symbol> = decoded(List<S>) | refused(Damaged)
+
+fn outcome<S: Symbol>(run: fn() -> List<S> fails Damaged) -> Outcome<S> {
+  :decoded(run() catch damage { return :refused(damage) })
+}
+
+fn decode_in_chunks<S: Symbol>(stream: [u8], limits: Limits) -> List<S> fails Damaged {
+  var decoder = Decoder<S>.new(limits), symbols = List<S>()
+  for chunk in stream.chunks(1000) {
+    decoder.push(chunk)
+    while decoder.next() is some(block) { symbols.extend(block) }
+  }
+
+  decoder.finish() catch UnreadBlock(_) { panic("every block was read") }
+  symbols
+}
+
+fn expect_same_reading<S: Symbol + Equal>(stream: [u8], limits: Limits) {
+  expected = outcome(() => plain_decode<S>(stream, limits))
+  expect outcome(() => decode<S>(stream, limits)) == expected
+  expect outcome(() => decode_in_chunks<S>(stream, limits)) == expected
+}
+
+fn random_limits(edit rng: random.Rng) -> Limits {
+  alphabet_size = [3, 100, 256, 256, 256, 257, 3000][rng.below(7)]
+  tightest = (alphabet_size - 1).bit_width()
+  Limits { alphabet_size, max_length: min(tightest + rng.below(2 << rng.below(5)), 32) }
+}
+
+fn expect_same_streams(edit rng: random.Rng, block_size: Int, parts: Int, damages: Int) {
+  limits = random_limits(edit rng)
+  var symbols = List<u32>()
+  for _ in 0..parts {
+    symbols.extend(random_block(edit rng, limits.alphabet_size, rng.below(3 * block_size)))
+  }
+
+  blocks = symbols.chunks(block_size).map(block => block.list())
+  stream = plain_encode(blocks, limits)
+  expect encode(symbols, limits, block_size) == stream
+
+  var encoder = Encoder(limits), pieces = List<u8>()
+  for block in blocks { pieces.extend(encoder.block(block)) }
+  expect pieces + encoder.finish() == stream
+
+  expect decode<u32>(stream, limits) == symbols
+  expect_same_reading<u8>(stream, limits)
+  for _ in 0..damages {
+    expect_same_reading<u16>(with_damage(edit rng, stream), limits)
+  }
+}
+
+test "streams of short blocks match the plain version" (seed: u32) {
+  var rng = random.new(seed)
+  expect_same_streams(edit rng, 1 + rng.below(2 << rng.below(9)), 2, 8)
+}
+
+test "streams of blocks near the size for lanes match the plain version" {
+  var rng = random.new(each(0..12))
+  expect_same_streams(edit rng, each(1500, 2047, 2048, 2051), 1, 4)
+}
+
+test "streams of long blocks match the plain version" {
+  set_time_limit(120s)
+  var rng = random.new(each(0..12))
+  expect_same_streams(edit rng, 17_001, 1, 2)
+}
