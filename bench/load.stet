@@ -1,13 +1,14 @@
 // Times a compressor's ordinary work. Each stream is encoded once, and decoded three times: whole,
 // and twice through a Decoder that's fed 16 KB chunks.
 //
-// The argument is the number of repeats. Times go to the log, and the streams' sizes and checksums
-// to standard output, so that `stet profile` can compare two builds.
+// The arguments are the number of repeats, and then any parts to run alone. Times go to the log,
+// and the streams' checksums to standard output, so that `stet profile` can compare two builds.
 
 import prefixcode { Decoder, Limits, Symbol }
 import ./corpus
 
 const chunk_size = 16_384
+const all_parts: List<Text> = ["large", "small", "words", "messages"]
 
 type Timing { encode: Duration = 0s, whole: Duration = 0s, chunked: Duration = 0s }
 
@@ -76,12 +77,21 @@ fn measure<S: Symbol + Equal>(
 }
 
 fn main() {
-  repeats = Env.args().first()?.to_int() else 3
+  args = Env.args()
+  repeats = args.first()?.to_int() else 3
+  parts = if args.size > 1 { args[1..].map(arg => "{arg}") } else { all_parts }
   bytes = Limits {}
   words = Limits { alphabet_size: corpus.vocabulary_size, max_length: 20 }
-  var total = measure("large blocks", [corpus.mixed_bytes(192 << 20)], bytes, 65_536, repeats)
-  total += measure("small blocks", [corpus.mixed_bytes(64 << 20)], bytes, 4096, repeats)
-  total += measure("word numbers", [corpus.word_numbers(32_000_000)], words, 65_536, repeats)
-  total += measure("messages", corpus.messages(100_000), bytes, 65_536, repeats)
+  var total = 0s
+  for part in parts {
+    total += match part {
+      "large" => measure(part, [corpus.mixed_bytes(192 << 20)], bytes, 65_536, repeats)
+      "small" => measure(part, [corpus.mixed_bytes(64 << 20)], bytes, 4096, repeats)
+      "words" => measure(part, [corpus.word_numbers(32_000_000)], words, 65_536, repeats)
+      "messages" => measure(part, corpus.messages(100_000), bytes, 65_536, repeats)
+      else => panic("there's no such part")
+    }
+  }
+
   Log.line("in all: {total.ms()} ms")
 }

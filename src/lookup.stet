@@ -1,151 +1,117 @@
 // Two-level lookup tables, which find the word at the start of some bits.
 //
-// The first few bits index a root table. If they begin with a whole word, its entry has the symbol.
-// If not, it links to a subtable, which the next bits index. Each subtable is just large enough for
-// its own longest word.
-
-part proofs/spreading
+// The first few bits index a root table, which gives the word's length. That picks a subtable,
+// which the whole word indexes. Canonical words of one length are consecutive numbers, so the
+// subtables are just the symbols in order of length, and take little time to build.
 
 import cursor/bits
-import ./code { Code }
+import ./code { Code, Oversubscribed }
 import ./damaged { Damaged }
-import ./rules { begins }
+import ./lengths { Length, longest_word }
 
-// A root of 11 bits takes 12 KB, so it stays in the processor's nearest cache.
-pub const small_root = 11
-const large_root = 16
+// A root of 12 bits takes 4 KB, so it stays in the processor's nearest cache.
+const max_root_bits = 12
 
-pub type RootBits = Int where 1 <= it <= large_root
-type Width = u8 where it <= 32
+pub type RootBits = Int where 1 <= it <= max_root_bits
+pub type Width = u8 where it <= longest_word
 
-// An entry with a `length` is a word, and its `value` is the symbol. One with `link_bits` is a
-// link, and its `value` is where the subtable starts. One with neither is an unused pattern.
-pub data Entry { value: u32 = 0, length: Width = 0, link_bits: Width = 0 }
+// A symbol, and the length of its word.
+pub data Entry { symbol: u32, length: Width }
+
+// The words up to each length begin the strings of 32 bits that are below this.
+type End = Int where 0 <= it <= 1 << longest_word
+type Ends = [End; longest_word + 1]
 
 pub type Table {
-  internal readonly root_bits: RootBits,
-  internal readonly root: List<Entry>,
-  subtables: List<Entry>,
   pub readonly alphabet_size: Size,
+  internal readonly longest: Length,
+  internal readonly symbols: List<u32>,  // In the order of their words.
+  offsets: [u64; longest_word + 1],  // A pattern plus this, modulo 2^64, is its place in `symbols`.
+  ends: Ends,
+  internal readonly root_bits: RootBits,
+  internal readonly root: List<Width>,  // It has 0 where the first bits don't settle the length.
 } where root.size == 1 << root_bits
-  claim are_sound(@root, @subtables.size, @alphabet_size)
-  claim are_sound(@subtables, 0, @alphabet_size)
-
-// Each word has a symbol of the alphabet, and each link's subtable is there.
-spec fn are_sound(entries: [Entry], subtables_size: Int, alphabet_size: Int) -> Bool {
-  every entry in entries {
-    (entry.length == 0 or entry.value < alphabet_size)
-      and (entry.link_bits == 0 or entry.value + (1 << entry.link_bits) <= subtables_size)
-  }
-}
 
 // Builds the tables for decoding a code. Keep them for as long as you use that code.
 pub fn Table.new(code: Code) -> Table {
-  root_bits = root_bits_for(code)
-  var root = List.filled(1 << root_bits, Entry {})
-  var subtables = List.filled(add_links(edit root, root_bits, code), Entry {})
+  var entries = List<Entry>()
   for symbol, length in code.lengths {
-    invariant are_sound(root, subtables.size, code.lengths.size)
-      and are_sound(subtables, 0, code.lengths.size)
-    invariant every each in 0..code.lengths.size { is_linked(root, root_bits, code, each) }
-
-    if length == 0 { continue }
-    pattern = Int(code.patterns[symbol])
-    entry = Entry { value: u32(symbol), length: u8(length) }
-    if length <= root_bits {
-      // No link is overwritten, since this word doesn't begin a longer one.
-      prove every each in 0..code.lengths.size {
-        if code.lengths[each] > root_bits {
-          not is_spread_to(
-            pattern,
-            root_bits - length,
-            Int(code.patterns[each]) >> (code.lengths[each] - root_bits),
-          )
-        }
-      } by {
-        stem_is_elsewhere(pattern, length, code.patterns[each], code.lengths[each], root_bits)
-      }
-
-      proof spread_fits(pattern, length, root_bits)
-      spread(edit root, pattern, root_bits - length, entry)
-    } else {
-      rest = length - root_bits
-      prove is_linked(root, root_bits, code, symbol)
-      link = root[pattern >> rest]
-      proof spread_fits(pattern % (1 << rest), rest, link.link_bits)
-      spread(edit subtables[link.value..], pattern % (1 << rest), link.link_bits - rest, entry)
+    if length > 0 {
+      entries.push(Entry { symbol: u32(symbol), length: u8(length) })
     }
   }
 
-  Table { root_bits, root, subtables, alphabet_size: code.lengths.size }
+  Table.of(entries, code.lengths.size) catch Oversubscribed(_) { panic("a Code has room") }
 }
 
-// The root is wider than usual where most lookups would otherwise take two steps, and where very
-// long words would otherwise need a huge subtable.
-fn root_bits_for(code: Code) -> RootBits {
-  longest = max(code.longest(), 1)
-  for_many_words = min(code.lengths.count(length => length > 0).bit_width(), large_root)
-  max(small_root, max(for_many_words, longest.ceil_div(2)))
-}
+// The same, from just the symbols that have words, in rising order.
+internal fn Table.of(entries: [Entry], alphabet_size: Size) -> Table fails Oversubscribed {
+  var places = [Size(0); longest_word + 1]
+  for entry in entries { places[entry.length] += 1 }
 
-// Puts a link in the root for each start of a longer word, and returns the subtables' total size.
-fn add_links(edit root: [Entry], root_bits: RootBits, code: Code) -> Size {
-  proved require root.size == 1 << root_bits, every entry in root { entry == Entry {} }
-  claim result <= 1 << 32 and are_sound(root, result, 0)
-  claim every symbol in 0..code.lengths.size { is_linked(root, root_bits, code, symbol) }
-
-  if code.longest() <= root_bits { return 0 }
-  for symbol, length in code.lengths {
-    invariant every entry in root { entry.length == 0 and entry.link_bits <= 32 - root_bits }
-
-    if length > root_bits {
-      edit link = root[Int(code.patterns[symbol]) >> (length - root_bits)]
-      link.link_bits = max(link.link_bits, u8(length - root_bits))
-    }
+  var offsets = [u64(0); longest_word + 1], ends = [End(0); longest_word + 1]
+  var longest: Length = 0, place = 0, pattern = 0
+  while place < entries.size {
+    longest += 1
+    count = replace(edit places[longest], place)
+    offsets[longest] = u64.wrap(place - 2 * pattern)
+    (place, pattern) = (place + count, 2 * pattern + count)
+    if pattern > 1 << longest { fail Oversubscribed {} }
+    ends[longest] = pattern << (longest_word - longest)
   }
 
-  var size = 0
-  for at in 0..root.size {
-    invariant 0 <= size <= at * (1 << (32 - root_bits))
-
-    invariant are_sound(root[..at], size, 0)
-
-    prove (at + 1) * (1 << (32 - root_bits)) <= 1 << 32
-    edit link = root[at]
-    if link.link_bits > 0 {
-      link.value = u32(size)
-      size += 1 << link.link_bits
-    }
+  var symbols = List.filled(entries.size, u32(0))
+  for entry in entries {
+    symbols[places[entry.length]] = entry.symbol
+    places[entry.length] += 1
   }
 
-  size
+  root_bits = longest.clamp(1, max_root_bits)
+  root = root_for(ends[..longest + 1], root_bits)
+  Table { alphabet_size, longest, symbols, offsets, ends, root_bits, root }
 }
 
-// Stores an entry at every index that consists of `pattern` and then `spare_bits` more bits.
-fn spread(edit entries: [Entry], pattern: Int, spare_bits: Int, entry: Entry) {
-  proved require pattern >= 0, 0 <= spare_bits <= 32, (pattern + 1) << spare_bits <= entries.size
-  claim every i in 0..entries.size {
-    entries[i] == if is_spread_to(pattern, spare_bits, i) { entry } else { (old entries)[i] }
+fn root_for(ends: [End], root_bits: RootBits) -> List<Width> {
+  claim result.size == 1 << root_bits
+
+  var root = List<Width>.filled(1 << root_bits, 0)
+  span = 1 << (longest_word - root_bits)
+  for length in 1..ends.size {
+    (from, to) = (ends[length - 1].ceil_div(span), ends[length] / span)
+    if from < to { root[from..to].fill(u8(length)) }
   }
 
-  entries[pattern << spare_bits..(pattern + 1) << spare_bits].fill(entry)
+  root
 }
 
-// Returns the entry of the word that starts at the top bit of `window`. Its length is 0 if no word
-// does.
-internal inline fn Table.find(self, window: u64) -> Entry {
-  entry = @root[Int(window >> (64 - @root_bits))]
-  if entry.link_bits == 0 { return entry }
-  @subtables[entry.value + Int((window <<% @root_bits) >> (64 - entry.link_bits))]
+// Returns the word that starts at the top bit of `window`, or none if no word does.
+internal inline fn Table.find(self, window: u64) -> Entry? {
+  if @find_common(window) is some(entry) { return entry }
+  for length in @root_bits + 1..@longest + 1 {
+    if Int(window >> 32) < @ends[length] { return @entry_at(window, u8(length)) }
+  }
+
+  none
+}
+
+// The same, but it misses the words whose first bits don't settle their length. Those are rare,
+// since at most one index of the root is like that for each length.
+internal inline fn Table.find_common(self, window: u64) -> Entry? {
+  length = @root[Int(window >> (64 - @root_bits))]
+  if length == 0 { none } else { @entry_at(window, length) }
+}
+
+inline fn Table.entry_at(self, window: u64, length: Width) -> Entry? {
+  place = (window >> (64 - length)) +% @offsets[length]
+  if place < u64(@symbols.size) { Entry { symbol: @symbols[Int(place)], length } } else { none }
 }
 
 // Reads one word and returns its symbol, for a format that mixes words with other fields. A failure
 // leaves the reader where it was.
 pub fn Table.read(self, edit reader: bits.Reader) -> u32 fails Damaged {
-  claim if succeeds { result < @alphabet_size }
+  tested claim if succeeds { result < @alphabet_size }
 
-  entry = @find(reader.peek())
-  if entry.length == 0 { fail :unknown_word }
+  entry = @find(reader.peek()) else fail :unknown_word
   reader.skip(entry.length) catch _ { fail :truncated }
-  entry.value
+  entry.symbol
 }

@@ -1,14 +1,14 @@
 import random
 import ./samples { random_code, staircase }
 
-fn plain_find(code: Code, window: u64) -> Entry {
+fn plain_find(code: Code, window: u64) -> Entry? {
   for symbol, length in code.lengths {
     if length > 0 and window >> (64 - length) == code.patterns[symbol] {
-      return Entry { value: u32(symbol), length: u8(length) }
+      return Entry { symbol: u32(symbol), length: u8(length) }
     }
   }
 
-  Entry {}
+  none
 }
 
 fn expect_every_word(code: Code) {
@@ -17,7 +17,7 @@ fn expect_every_word(code: Code) {
     if length == 0 { continue }
     start = u64(code.patterns[symbol]) << (64 - length)
     for window in [start, start | (u64.max_value() >> length)] {
-      expect table.find(window) == Entry { value: u32(symbol), length: u8(length) }
+      expect table.find(window) == Entry { symbol: u32(symbol), length: u8(length) }
     }
   }
 }
@@ -60,5 +60,5 @@ test "a large alphabet has many subtables" {
 
 test "a few long words don't need a huge table" {
   table = Table(staircase(each(1..=32)))
-  expect table.root.size + table.subtables.size <= 1 << 17
+  expect table.root.size + table.symbols.size <= 1 << 17
 }

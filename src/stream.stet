@@ -17,11 +17,12 @@ import ./choice { choose_code }
 import ./code { Code }
 import ./damaged { Damaged }
 import ./description { read_table }
+import ./lanes { Position, lane_count }
 import ./lengths { CountsTooLarge, MaxLength, TooManySymbols, longest_word }
 import ./lookup { Table }
 import ./packing { Packer }
 import ./symbol { AlphabetSize, Symbol, UnknownSymbol, count_symbols }
-import ./unpacking { lanes, unpack_into }
+import ./unpacking { unpack_into }
 
 // A smaller block decodes so quickly that lanes aren't worth their seven bytes.
 const min_count_for_lanes = 2048
@@ -69,13 +70,13 @@ pub fn Encoder.finish(take self) -> List<u8> { [0] }
 fn pack_lanes<S: Symbol>(code: Code, symbols: [S], edit header: List<u8>) -> List<u8> {
   var packer = Packer(), starts = bits.Writer.new(), rest = symbols
   if symbols.size >= min_count_for_lanes {
-    share = symbols.size / lanes
-    for lane in 1..lanes {
+    share = symbols.size / lane_count
+    for lane in 1..lane_count {
       packer.add(code, symbols[(lane - 1) * share..lane * share])
       write_start(edit starts, packer.bit_count, start_width(symbols.size))
     }
 
-    rest = symbols[(lanes - 1) * share..]
+    rest = symbols[(lane_count - 1) * share..]
   }
 
   packer.add(code, rest)
@@ -193,8 +194,8 @@ fn read_words<S: Symbol>(edit symbols: List<S>, table: Table, input: [u8], count
   if count > 8 * input.size { fail :truncated }
   if count < min_count_for_lanes { return unpack_into(edit symbols, table, input, count) }
 
-  var reader = bits.reader(input), starts = [Size(0); lanes]
-  for lane in 1..lanes {
+  var reader = bits.reader(input), starts = [Position(0); lane_count]
+  for lane in 1..lane_count {
     start = reader.unsigned(start_width(count)) catch _ { fail Damaged.truncated }
     if start > 8 * input.size { fail :bad_header }
     starts[lane] = start

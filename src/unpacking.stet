@@ -1,33 +1,22 @@
 // Turns bits back into symbols.
-//
-// Each lookup has to wait for the one before it, to learn where its word starts. So if we know
-// where the quarters of the input start, we read them side by side, in four lanes.
 
 import cursor/bits
 import ./damaged { Damaged }
-import ./lookup { Entry, RootBits, Table, small_root }
+import ./lanes {
+  Position, Positions, Progress, Rows, lane_count, read_rows, row_size, window_at, window_bits,
+}
+import ./lookup { Table }
 import ./symbol { Symbol }
 
-pub const lanes = 4
-
-// The bit at which each lane starts. A lane has count / 4 symbols, and the last has the rest too.
-pub type LaneStarts = [Size; lanes]
-
-// How many of the bits from `bits.peek_at` are sure to be valid.
-const window_bits = 57
-
-// The furthest that a lane can be when it's resumed, since it began at a Size and has filled at
-// most one list. Filling another can't take it twice as far, so its position never overflows.
-const max_start = 1 << 57
-
 // Appends `count` symbols, whose words have to take up all of `input`, apart from its padding of
-// zeros. After a failure, what was appended means nothing.
+// zeros. Given `starts`, it reads four lanes, each with count / 4 symbols and the last with the
+// rest too. After a failure, what was appended means nothing.
 pub fn unpack_into<S: Symbol>(
   edit symbols: List<S>,
   table: Table,
   input: [u8],
   count: Size,
-  starts: LaneStarts? = none,
+  starts: Positions? = none,
 ) fails Damaged {
   claim if succeeds {
     symbols.size == old symbols.size + count and count <= 8 * input.size
@@ -40,7 +29,8 @@ pub fn unpack_into<S: Symbol>(
   // A Symbol has no default value, so the new space is filled with the first one.
   before = symbols.size
   if count > 0 {
-    symbols.grow_by(count, symbol_of<S>(word_at(table, input, 0)))
+    var window = window_at(input, 0)
+    symbols.grow_by(count, take_symbol<S>(table, edit window))
   }
 
   end = match starts {
@@ -51,146 +41,161 @@ pub fn unpack_into<S: Symbol>(
   if bit_count - end >= 8 or bits.peek_at(input, end) != 0 { fail :wrong_size }
 }
 
-// Fills `out` from the words at `start`, and returns where they end.
-simd fn read_lane<S: Symbol>(table: Table, input: [u8], start: Int, edit out: [S]) -> Int
-    fails Damaged {
-  require 0 <= start <= max_start
-  claim if succeeds { 0 <= result <= 8 * input.size }
+// Fills `out`, and returns where the last lane ends.
+fn read_four_lanes<S: Symbol>(
+  table: Table,
+  input: [u8],
+  starts: Positions,
+  edit out: [S],
+) -> Position fails Damaged {
+  finish_lanes(table, input, starts, read_most(table, input, starts, edit out), edit out) catch _ {
+    fail first_damage(table, input, starts, edit out)
+  }
+}
 
-  var lane = Lane { position: start }
-  per_window = window_bits / table.root_bits
-  for done in 0..out.size by per_window {
-    invariant 0 <= lane.position <= start + 32 * done
-
-    lane.refill(input)
-    for at in done..min(done + per_window, out.size) {
-      invariant 0 <= lane.position <= start + 32 * at
-
-      out[at] = lane.next<S>(table, table.root, table.root_bits, input)
+// Reads an equal share of the symbols from each lane, in batches.
+simd fn read_most<S: Symbol>(
+  table: Table,
+  input: [u8],
+  starts: Positions,
+  edit out: [S],
+) -> Progress fails Damaged {
+  share = out.size / lane_count
+  var positions = starts, rows = [[u32(0); row_size]; lane_count]
+  for done in 0..share by row_size {
+    count = min(share - done, row_size)
+    read_numbers(table, input, edit positions, edit rows, count)
+    for lane in 0..lane_count {
+      start = lane * share + done
+      to_symbols(rows[lane][..count], edit out[start..start + count])
     }
   }
 
-  // Bits past the end of the input read as zeros, so the loops needn't watch for it.
-  if lane.position > 8 * input.size { fail :truncated }
-  lane.position
+  Progress.in_step(share, share, positions)
 }
 
-// Fills `out`, and returns where the last lane ends.
-simd fn read_four_lanes<S: Symbol>(
+// Puts the numbers of each lane's next `count` symbols in its row.
+simd fn read_numbers(
   table: Table,
   input: [u8],
-  starts: LaneStarts,
-  edit out: [S],
-) -> Int fails Damaged {
-  // A constant for the usual width frees a register, and needs no test of the root's size.
-  (done, positions) = if table.root_bits == small_root {
-    read_rounds(table, small_root, input, starts, edit out)
-  } else {
-    read_rounds(table, table.root_bits, input, starts, edit out)
+  edit positions: Positions,
+  edit rows: Rows<u32>,
+  count: Size,
+) fails Damaged {
+  require count <= row_size
+
+  var done: Size = 0
+  while done < count {
+    done = match window_bits / max(table.longest, 1) {
+      1 => read_common_words<1>(table, input, edit positions, edit rows, done, count)
+      2 => read_common_words<2>(table, input, edit positions, edit rows, done, count)
+      else => read_common_words<3>(table, input, edit positions, edit rows, done, count)
+    }
+
+    if done == count { return }
+    for lane in 0..lane_count {
+      entry = table.find(bits.peek_at(input, positions[lane])) else fail :unknown_word
+      rows[lane][done] = entry.symbol
+      positions[lane] += entry.length
+    }
+
+    done += 1
+  }
+}
+
+simd fn read_common_words<per_round>(
+  table: Table,
+  input: [u8],
+  edit positions: Positions,
+  edit rows: Rows<u32>,
+  start: Size,
+  end: Size,
+) -> Size {
+  require end <= row_size
+
+  read_rows(input, edit positions, edit rows, start, end, per_round, window => {
+    entry = try table.find_common(window)
+    (entry.symbol, Int(entry.length))
+  })
+}
+
+// It doesn't stop at a number that isn't a symbol, so that the loop can use vectors.
+inline fn to_symbols<S: Symbol>(numbers: [u32], edit out: [S]) fails Damaged {
+  require numbers.size == out.size
+
+  filler = out.first() else return
+  var unknown: u32 = 0
+  for at, number in numbers {
+    unknown |= u32(Int(S.from_number(number) is none))
+    out[at] = S.from_number(number) else filler
   }
 
-  share = out.size / lanes
-  last_end = read_lane(table, input, positions[lanes - 1], edit out[(lanes - 1) * share + done..])
-  for lane in 0..lanes - 1 {
-    end = read_lane(
-      table,
-      input,
-      positions[lane],
-      edit out[lane * share + done..(lane + 1) * share],
-    )
+  if unknown != 0 { fail :unknown_word }
+}
+
+// Reads what's left of each lane, and returns where the last one ends.
+fn finish_lanes<S: Symbol>(
+  table: Table,
+  input: [u8],
+  starts: Positions,
+  progress: Progress,
+  edit out: [S],
+) -> Position fails Damaged {
+  Progress { places, positions } = progress
+  share = out.size / lane_count
+  last = lane_count - 1
+  last_end = read_lane(table, input, positions[last], edit out[places[last]..])
+  for lane in 0..last {
+    end = read_lane(table, input, positions[lane], edit out[places[lane]..(lane + 1) * share])
     if end != starts[lane + 1] { fail :wrong_size }
   }
 
   last_end
 }
 
-// In each round, every lane reads as many words as are sure to be in its window. Returns how many
-// symbols each lane has read, and where they stopped. The lanes are written out, since an array of
-// them wouldn't stay in registers.
-inline fn read_rounds<S: Symbol>(
-  table: Table,
-  root_bits: RootBits,
-  input: [u8],
-  starts: LaneStarts,
-  edit out: [S],
-) -> (Size, [Int; lanes]) fails Damaged {
-  require root_bits == table.root_bits
-  claim if succeeds {
-    result.0 <= out.size / lanes and result.1.all(position => 0 <= position <= max_start)
-  }
-
-  root = table.root[..1 << root_bits]
-  share = out.size / lanes
-  per_window = window_bits / root_bits
-  var first = Lane { position: starts[0] }, second = Lane { position: starts[1] }
-  var third = Lane { position: starts[2] }, fourth = Lane { position: starts[3] }
-  var done = 0
-  while done + per_window <= share {
-    invariant first.is_near(done)
-      and second.is_near(done)
-      and third.is_near(done)
-      and fourth.is_near(done)
-
-    first.refill(input)
-    second.refill(input)
-    third.refill(input)
-    fourth.refill(input)
-    for at in done..done + per_window {
-      invariant first.is_near(at)
-        and second.is_near(at)
-        and third.is_near(at)
-        and fourth.is_near(at)
-
-      out[at] = first.next<S>(table, root, root_bits, input)
-      out[share + at] = second.next<S>(table, root, root_bits, input)
-      out[2 * share + at] = third.next<S>(table, root, root_bits, input)
-      out[3 * share + at] = fourth.next<S>(table, root, root_bits, input)
+// Damaged lanes can fail in several ways at once, and which is met first depends on the fast loops.
+// So we read them again in a fixed order, and the same input always gets the same answer.
+fn first_damage<S: Symbol>(table: Table, input: [u8], starts: Positions, edit out: [S]) -> Damaged {
+  width = max(11, max(min(table.symbols.size.bit_width(), 16), table.longest.ceil_div(2)))
+  share = out.size / lane_count
+  done = share - share % (57 / width)
+  var positions = starts
+  for lane in 0..lane_count {
+    edit part = out[lane * share..lane * share + done]
+    positions[lane] = read_words(table, input, starts[lane], edit part) catch damage {
+      return damage
     }
-
-    done += per_window
   }
 
-  (done, [first.position, second.position, third.position, fourth.position])
+  progress = Progress.in_step(share, done, positions)
+  _ = finish_lanes(table, input, starts, progress, edit out) catch damage { return damage }
+  panic("the lanes failed the first time")
 }
 
-// The top bits of `window` are the input's bits from `position` on.
-type Lane { position: Int, window: u64 = 0 }
+// Fills `out` from the words at `start`, and returns where they end.
+fn read_lane<S: Symbol>(table: Table, input: [u8], start: Position, edit out: [S]) -> Position
+    fails Damaged {
+  end = read_words(table, input, start, edit out)
+  if end > 8 * input.size { fail :truncated }
+  end
+}
 
-// A lane could have got here by reading this many words.
-spec fn Lane.is_near(self, words: Int) -> Bool { 0 <= @position <= (1 << 56) + 32 * words }
-
-inline fn Lane.refill(edit self, input: [u8]) { @window = bits.peek_at(input, @position) }
-
-// Reads a word. It needs `root_bits` valid bits in the window, and uses up no more than that.
-inline fn Lane.next<S: Symbol>(
-  edit self,
-  table: Table,
-  root: [Entry],
-  root_bits: RootBits,
-  input: [u8],
-) -> S fails Damaged {
-  require root.size == 1 << root_bits, 0 <= @position <= 2 * max_start
-  claim old @position <= @position <= old @position + 32
-
-  entry = root[Int(@window >> (64 - root_bits))]
-  if entry.length == 0 {
-    long = word_at(table, input, @position)
-    @position += long.length
-    @refill(input)
-    return symbol_of<S>(long)
+// The same, but it may go past the end of the input.
+simd fn read_words<S: Symbol>(table: Table, input: [u8], start: Position, edit out: [S]) -> Position
+    fails Damaged {
+  var position = start
+  per_round = window_bits / max(table.longest, 1)
+  for done in 0..out.size by per_round {
+    var window = window_at(input, position)
+    for at in done..min(done + per_round, out.size) { out[at] = take_symbol<S>(table, edit window) }
+    position += window.trailing_zeros()
   }
 
-  @position += entry.length
-  @window <<%= entry.length
-  symbol_of<S>(entry)
+  position
 }
 
-inline fn word_at(table: Table, input: [u8], position: Int) -> Entry fails Damaged {
-  entry = table.find(bits.peek_at(input, position))
-  if entry.length == 0 { fail :unknown_word }
-  entry
-}
-
-inline fn symbol_of<S: Symbol>(entry: Entry) -> S fails Damaged {
-  S.from_number(entry.value) else fail :unknown_word
+inline fn take_symbol<S: Symbol>(table: Table, edit window: u64) -> S fails Damaged {
+  entry = table.find(window) else fail :unknown_word
+  window <<%= entry.length
+  S.from_number(entry.symbol) else fail :unknown_word
 }

@@ -2,7 +2,7 @@ import random
 import ./code { Code }
 import ./samples { plain_pack, random_code, random_symbols, staircase }
 
-fn unpacked(table: Table, input: [u8], starts: LaneStarts?, count: Size) -> List<u32> {
+fn unpacked(table: Table, input: [u8], starts: Positions?, count: Size) -> List<u32> {
   var symbols = List<u32>()
   unpack_into(edit symbols, table, input, count, starts)
   symbols
@@ -10,7 +10,7 @@ fn unpacked(table: Table, input: [u8], starts: LaneStarts?, count: Size) -> List
 
 fn expect_round_trip(code: Code, table: Table, symbols: [u32]) {
   input = plain_pack(code, symbols)
-  var starts = [Size(0); 4]
+  var starts = [Position(0); 4]
   for lane in 0..4 {
     starts[lane] = symbols[..lane * (symbols.size / 4)].sum(symbol => Int(code.lengths[symbol]))
   }
