@@ -2,14 +2,8 @@
 
 import random
 import /prefixcode { Damaged, Decoder, Encoder, Limits, Symbol, UnreadBlock, decode, encode }
-import ./plain { plain_decode, plain_encode }
+import ./plain { outcome, plain_decode, plain_encode }
 import ./samples { random_block, with_damage }
-
-type Outcome<S: Symbol> = decoded(List<S>) | refused(Damaged)
-
-fn outcome<S: Symbol>(run: fn() -> List<S> fails Damaged) -> Outcome<S> {
-  :decoded(run() catch damage { return :refused(damage) })
-}
 
 fn decode_in_chunks<S: Symbol>(stream: [u8], limits: Limits) -> List<S> fails Damaged {
   var decoder = Decoder<S>.new(limits), symbols = List<S>()

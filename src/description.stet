@@ -19,22 +19,12 @@ import cursor/bits
 import ./code { Code, Oversubscribed }
 import ./damaged { Damaged }
 import ./lengths { Length, MaxLength, longest_word }
-import ./lookup { Table }
+import ./lookup { Entry, Table, Width }
 import ./symbol { AlphabetSize, max_alphabet_size }
-
-const length_bits = 5
-const token_length_bits = 3
-const max_token_length = (1 << token_length_bits) - 1
-
-const skip_token = 0
-const repeat_token = 1
-const first_length_token = 2
-
-// Fewer repeats than this are usually cheaper to spell out.
-const min_repeats = 4
-
-// A number has at most 33 digits, which is enough for the largest alphabet.
-type Number = Int where 1 <= it < 2 * max_alphabet_size
+import ./tokens {
+  Number, Step, StepTable, TokenTable, first_length_token, length_bits, max_token_length,
+  means_repeat, means_skip, min_repeats, repeat_token, skip_token, step_bits, token_length_bits,
+}
 
 type Token { kind: Int, number: Number? = none }
 
@@ -117,80 +107,112 @@ pub fn read_description(
   alphabet_size: AlphabetSize,
   max_length: MaxLength,
 ) -> (Code, Size) fails Damaged {
-  var (lengths, size) = read_stored(input, alphabet_size, max_length)
-  lengths.grow_to(alphabet_size, 0)
-  (code_with(lengths), size)
+  (entries, _, size) = read_stored(input, alphabet_size, max_length)
+  var lengths = List<Length>.filled(alphabet_size, 0)
+  for entry in entries { lengths[entry.symbol] = entry.length }
+  (Code.from_lengths(lengths) catch Oversubscribed(_) { fail :bad_description }, size)
 }
 
-// The same, for a reader that only decodes. It ignores the symbols after the last word, so a
-// generous `alphabet_size` costs nothing unless the code uses it.
+// The same, for a reader that only decodes. It ignores the symbols that have no word, so a generous
+// `alphabet_size` costs nothing unless the code uses it.
 pub fn read_table(input: [u8], alphabet_size: AlphabetSize, max_length: MaxLength) -> (Table, Size)
     fails Damaged {
-  (lengths, size) = read_stored(input, alphabet_size, max_length)
-  (Table(code_with(lengths)), size)
+  (entries, stored, size) = read_stored(input, alphabet_size, max_length)
+  (Table.of(entries, stored) catch Oversubscribed(_) { fail :bad_description }, size)
 }
 
-fn read_stored(
+// Returns the symbols that have words, how many lengths were stored, and the size in bytes.
+simd fn read_stored(
   input: [u8],
   alphabet_size: AlphabetSize,
   max_length: MaxLength,
-) -> (List<Length>, Size) fails Damaged {
+) -> (List<Entry>, AlphabetSize, Size) fails Damaged {
   var reader = bits.reader(input)
-  lengths = read_lengths(edit reader, alphabet_size, max_length) catch cursor.Error(_) {
+  (entries, stored) = read_entries(edit reader, alphabet_size, max_length) catch cursor.Error(_) {
     fail Damaged.truncated
   }
 
   if reader.align() != 0 { fail :bad_description }
-  (lengths, reader.bytes_read().size)
+  (entries, stored, reader.bytes_read().size)
 }
 
-fn read_lengths(
+inline fn read_entries(
   edit reader: bits.Reader,
   alphabet_size: AlphabetSize,
   max_length: MaxLength,
-) -> List<Length> {
-  claim if succeeds { result.size <= alphabet_size }
-
-  var lengths = List<Length>()
-  size = read_number(edit reader) - 1
-  if size == 0 { return lengths }
-  if size > alphabet_size { fail Damaged.alphabet_too_large }
+) -> (List<Entry>, AlphabetSize) {
+  stored = read_number(edit reader) - 1
+  if stored == 0 { return ([], 0) }
+  if stored > alphabet_size { fail Damaged.alphabet_too_large }
 
   shortest = reader.unsigned(length_bits) + 1
   longest = reader.unsigned(length_bits) + 1
   if longest > max_length { fail Damaged.word_too_long }
   if shortest > longest { fail Damaged.bad_description }
 
-  var token_lengths = List<Length>()
-  for _ in 0..first_length_token + longest - shortest + 1 {
-    token_lengths.push(reader.unsigned(token_length_bits))
+  tokens = TokenTable.read(edit reader, shortest, longest)
+  if min(stored, reader.remaining()) < 2 << step_bits {
+    (read_tokens(edit reader, tokens, stored, window => tokens.find(window)), stored)
+  } else {
+    steps = StepTable(tokens)
+    (read_tokens(edit reader, tokens, stored, window => steps.find(window)), stored)
   }
+}
 
-  tokens = Table(code_with(token_lengths))
-  while lengths.size < size {
-    (length, run) = match Int(tokens.read(edit reader)) {
-      kind if kind == skip_token => (0, read_number(edit reader))
-      kind if kind == repeat_token => {
-        previous = lengths.last() else fail Damaged.bad_description
-        (Int(previous), read_number(edit reader) + min_repeats - 1)
-      }
-      kind => (shortest + kind - first_length_token, 1)
+inline fn read_tokens(
+  edit reader: bits.Reader,
+  tokens: TokenTable,
+  stored: AlphabetSize,
+  find_step: fn(u64) -> Step,
+) -> List<Entry> {
+  var entries = List<Entry>(), symbol = 0, window = reader.peek()
+  entries.reserve_exact(min(stored, reader.remaining()))
+  while symbol < stored {
+    // Loading the next window from before this step keeps the load from waiting for the lookup.
+    ahead = reader.peek()
+    step = find_step(window)
+    if 1 <= step.meaning <= longest_word
+        and symbol + step.skip < stored
+        and step.width <= min(reader.remaining(), step_bits) {
+      reader.skip(step.width)
+      window = ahead <<% step.width
+      symbol += step.skip
+      entries.push(Entry { symbol: u32(symbol), length: step.meaning })
+      symbol += 1
+    } else {
+      symbol = read_run(edit reader, tokens, edit entries, symbol, stored)
+      window = reader.peek()
     }
-
-    if run > size - lengths.size { fail Damaged.bad_description }
-    lengths.grow_by(run, length)
   }
 
-  lengths
+  entries
 }
 
-fn code_with(take lengths: List<Length>) -> Code {
-  require lengths.size <= max_alphabet_size
+// Reads a skip or a repeat that starts at `symbol`, and returns the symbol after it. A length comes
+// here only if it's cut short.
+inline fn read_run(
+  edit reader: bits.Reader,
+  tokens: TokenTable,
+  edit entries: List<Entry>,
+  symbol: Size,
+  stored: AlphabetSize,
+) -> Size {
+  token = tokens.find(reader.peek())
+  if token.width == 0 { fail Damaged.unknown_word }
+  reader.skip(token.width)
+  is_repeat = token.meaning == means_repeat
+  if is_repeat and symbol == 0 { fail Damaged.bad_description }
+  end = symbol + read_number(edit reader) + if is_repeat { min_repeats - 1 } else { 0 }
+  if end > stored { fail Damaged.bad_description }
+  if is_repeat and entries.last() is some(last) and last.symbol == symbol - 1 {
+    length = last.length
+    for each in symbol..end { entries.push(Entry { symbol: u32(each), length }) }
+  }
 
-  Code.from_lengths(lengths) catch Oversubscribed(_) { fail Damaged.bad_description }
+  end
 }
 
-fn read_number(edit reader: bits.Reader) -> Number {
+inline fn read_number(edit reader: bits.Reader) -> Number {
   more_digits = reader.unary()
   if more_digits > 32 { fail Damaged.bad_description }
   (1 << more_digits) + reader.unsigned(more_digits)

@@ -1,5 +1,7 @@
 import random
-import ./samples { random_code, staircase }
+import ./plain { outcome, plain_describe, plain_read_description }
+import ./samples { random_code, staircase, with_damage }
+import ./stream { Limits }
 
 // Turns 0s and 1s into bytes, and ignores spaces.
 fn from_bits(text: Str) -> List<u8> {
@@ -72,4 +74,41 @@ test "an impossible description is refused" {
   )
 
   expect read_description(from_bits(text), 256, 15) fails :bad_description
+}
+
+// A code whose lengths come in runs, with gaps of up to `max_gap` symbols between them.
+fn gappy_code(edit rng: random.Rng, runs: Int, max_gap: Int) -> Code {
+  var lengths = List<Length>()
+  shortest = 1 + (8 * runs).bit_width()
+  spread = 1 + rng.below(33 - shortest)
+  for _ in 0..runs {
+    lengths.grow_by(rng.below(1 + rng.below(max_gap + 1)), 0)
+    lengths.grow_by(1 + rng.below(1 + rng.below(8)), shortest + rng.below(1 + rng.below(spread)))
+  }
+
+  Code.from_lengths(lengths)
+}
+
+fn expect_same_as_plain(edit rng: random.Rng, code: Code) {
+  described = describe(code)
+  expect described == plain_describe(code)
+  expect_round_trip(code)
+
+  limits = Limits { alphabet_size: 2 * code.lengths.size, max_length: 32 }
+  for _ in 0..6 {
+    damaged = with_damage(edit rng, described) + List.filled(rng.below(12), u8(0))
+    expect outcome(() => read_description(damaged, limits.alphabet_size, 32).0.lengths)
+      == outcome(() => plain_read_description(damaged, limits).0.lengths)
+  }
+}
+
+test "short descriptions match the plain version, sound or damaged" (seed: u32) {
+  var rng = random.new(seed)
+  expect_same_as_plain(edit rng, gappy_code(edit rng, rng.below(40), rng.below(40)))
+}
+
+test "so do those long enough for a StepTable, and those with huge gaps" {
+  (runs, max_gap) = each((2500, 3), (2000, 30), (1000, 150), (3, 200_000))
+  var rng = random.new(each(0..4))
+  expect_same_as_plain(edit rng, gappy_code(edit rng, runs, max_gap))
 }

@@ -11,6 +11,13 @@ import ./samples { plain_pack }
 import ./stream { Limits }
 import ./symbol { Symbol, UnknownSymbol }
 
+// Lets a test compare two calls that may fail.
+pub type Outcome<T: Owned> = returned(T) | refused(Damaged)
+
+pub fn outcome<T: Owned>(run: fn() -> T fails Damaged) -> Outcome<T> {
+  :returned(run() catch damage { return :refused(damage) })
+}
+
 pub fn plain_encode(blocks: [List<u32>], limits: Limits) -> List<u8> {
   var stream = List<u8>(), code = Code.empty()
   for symbols in blocks {
@@ -114,8 +121,9 @@ fn Dictionary.find(self, window: u64) -> (u32, Int) fails Damaged {
 
 pub fn plain_read_description(input: [u8], limits: Limits) -> (Code, Size) fails Damaged {
   var reader = bits.reader(input)
-  lengths = read_lengths(edit reader, limits) catch cursor.Error(_) { fail Damaged.truncated }
+  var lengths = read_lengths(edit reader, limits) catch cursor.Error(_) { fail Damaged.truncated }
   if reader.align() != 0 { fail :bad_description }
+  lengths.grow_to(limits.alphabet_size, 0)
   (code_with(lengths), reader.bytes_read().size)
 }
 

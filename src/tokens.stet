@@ -1,0 +1,114 @@
+// The tokens of a description, and the tables that read them. description.stet has the format.
+
+import cursor/bits
+import ./damaged { Damaged }
+import ./lengths { MaxLength, longest_word }
+import ./symbol { max_alphabet_size }
+
+pub const length_bits = 5
+pub const token_length_bits = 3
+pub const max_token_length = (1 << token_length_bits) - 1
+
+pub const skip_token = 0
+pub const repeat_token = 1
+pub const first_length_token = 2
+pub const max_token_kinds = first_length_token + longest_word
+
+// Fewer repeats than this are usually cheaper to spell out.
+pub const min_repeats = 4
+
+// A number has at most 33 digits, which is enough for the largest alphabet.
+pub type Number = Int where 1 <= it < 2 * max_alphabet_size
+
+// A token's meaning is a word's length, or one of these.
+pub const means_skip = 0
+pub const means_repeat = longest_word + 1
+
+const table_size = 1 << max_token_length
+
+// What's read at once: a token of `width` bits, or in a StepTable perhaps a skip and then a token.
+// Its width is 0 if the bits aren't a token.
+pub data Step { meaning: u8, width: u8, skip: u16 = 0 }
+
+// Finds a token from its first seven bits.
+pub type TokenTable { meanings: [u8; table_size], widths: [u8; table_size] }
+
+// Reads the length of each token's word.
+pub inline fn TokenTable.read(
+  edit reader: bits.Reader,
+  shortest: MaxLength,
+  longest: MaxLength,
+) -> TokenTable {
+  require shortest <= longest
+
+  kinds = first_length_token + longest - shortest + 1
+  var widths = [u8(0); max_token_kinds], space = [0; max_token_length + 1]
+  for kind in 0..kinds {
+    width = reader.unsigned(token_length_bits)
+    widths[kind] = u8(width)
+    space[width] += table_size >> width
+  }
+
+  // Each width's words start where the shorter ones end.
+  var end = 0
+  for width in 1..max_token_length + 1 { end += replace(edit space[width], end) }
+  if end > table_size { fail Damaged.bad_description }
+
+  var table = TokenTable { meanings: [0; table_size], widths: [0; table_size] }
+  for kind in 0..kinds {
+    width = widths[kind]
+    span = if width == 0 { 0 } else { table_size >> width }
+    table.fill(u8.wrap(space[width]), u8(span), meaning_of(kind, shortest), width)
+    space[width] += span
+  }
+
+  table
+}
+
+inline fn meaning_of(kind: Int, shortest: MaxLength) -> u8 {
+  if kind == skip_token { return means_skip }
+  if kind == repeat_token { means_repeat } else { u8(shortest + kind - first_length_token) }
+}
+
+// Going through the whole table takes a few vector instructions, and no branch to mispredict.
+inline fn TokenTable.fill(edit self, start: u8, span: u8, meaning: u8, width: u8) {
+  for index in 0..table_size {
+    is_inside = u8(index) -% start < span
+    @meanings[index] = if is_inside { meaning } else { @meanings[index] }
+    @widths[index] = if is_inside { width } else { @widths[index] }
+  }
+}
+
+pub inline fn TokenTable.find(self, window: u64) -> Step {
+  index = Int(window >> (64 - max_token_length))
+  Step { meaning: @meanings[index], width: @widths[index] }
+}
+
+// In a large, sparse alphabet, skips and lengths take turns at random. This table reads a short
+// skip along with the length after it, so that there's no branch between them.
+pub type StepTable { steps: List<Step> } where steps.size == 1 << step_bits
+
+pub const step_bits = 12
+
+pub fn StepTable.new(tokens: TokenTable) -> StepTable {
+  StepTable {
+    steps: List.filled_by(
+      1 << step_bits,
+      index => first_step(tokens, u64(index) << (64 - step_bits)),
+    ),
+  }
+}
+
+inline fn first_step(tokens: TokenTable, window: u64) -> Step {
+  first = tokens.find(window)
+  if first.meaning != means_skip or not (1 <= first.width <= max_token_length) { return first }
+  rest = window <<% first.width
+  digits = 2 * rest.leading_zeros() + 1
+  if digits > step_bits { return first }
+  second = tokens.find(rest <<% digits)
+  width = Int(first.width) + digits + Int(second.width)
+  if width > step_bits { return first }
+  Step { meaning: second.meaning, width: u8(width), skip: u16(rest >> (64 - digits)) }
+}
+
+pub inline fn StepTable.find(self, window: u64) -> Step { @steps[Int(window >> (64 - step_bits))] }
