@@ -2,18 +2,32 @@
 //
 // The first few bits index a root table, which gives the word's length. That picks a subtable,
 // which the whole word indexes. Canonical words of one length are consecutive numbers, so the
-// subtables are just the symbols in order of length, and take little time to build.
+// subtables are just the symbols in order of length, and take little time to build. If
+// the symbols are bytes and no word is long, the table is flat, and the root has the symbols too.
 
 import cursor/bits
 import ./code { Code, Oversubscribed }
 import ./damaged { Damaged }
 import ./lengths { Length, longest_word }
 
-// A root of 12 bits takes 4 KB, so it stays in the processor's nearest cache.
-const max_root_bits = 12
+// A root of 12 bits takes 8 KB, so it stays in the processor's nearest cache.
+const usual_root_bits = 12
 
-pub type RootBits = Int where 1 <= it <= max_root_bits
+// Four words of this length fit in a lane's window.
+pub const max_flat_bits = 14
+
+pub type RootBits = Int where 1 <= it <= max_flat_bits
 pub type Width = u8 where it <= longest_word
+
+// An item of the root. Its low byte is a word's length, or 0 if the first bits don't settle that.
+// In a flat table, its high byte is the word's symbol.
+pub type Cell = u16 where it % 256 <= longest_word
+
+pub inline fn length_in(cell: Cell) -> Width { u8(cell % 256) }
+pub inline fn symbol_in(cell: Cell) -> u32 { cell / 256 }
+
+// How many cells one vector holds.
+const cells_per_store = 16
 
 // A symbol, and the length of its word.
 pub data Entry { symbol: u32, length: Width }
@@ -29,8 +43,10 @@ pub type Table {
   offsets: [u64; longest_word + 1],  // A pattern plus this, modulo 2^64, is its place in `symbols`.
   ends: Ends,
   internal readonly root_bits: RootBits,
-  internal readonly root: List<Width>,  // It has 0 where the first bits don't settle the length.
-} where root.size == 1 << root_bits
+  root: List<Cell>,
+  // Every symbol is a byte and every cell has a whole word, so one lookup is always enough.
+  internal readonly is_flat: Bool,
+} where root.size >= 1 << root_bits
 
 // Builds the tables for decoding a code. Keep them for as long as you use that code.
 pub fn Table.new(code: Code) -> Table {
@@ -45,7 +61,7 @@ pub fn Table.new(code: Code) -> Table {
 }
 
 // The same, from just the symbols that have words, in rising order.
-internal fn Table.of(entries: [Entry], alphabet_size: Size) -> Table fails Oversubscribed {
+internal simd fn Table.of(entries: [Entry], alphabet_size: Size) -> Table fails Oversubscribed {
   var places = [Size(0); longest_word + 1]
   for entry in entries { places[entry.length] += 1 }
 
@@ -66,19 +82,51 @@ internal fn Table.of(entries: [Entry], alphabet_size: Size) -> Table fails Overs
     places[entry.length] += 1
   }
 
-  root_bits = longest.clamp(1, max_root_bits)
-  root = root_for(ends[..longest + 1], root_bits)
-  Table { alphabet_size, longest, symbols, offsets, ends, root_bits, root }
+  is_flat = alphabet_size <= 256 and 1 <= longest <= max_flat_bits and pattern == 1 << longest
+  root_bits = if is_flat { longest } else { longest.clamp(1, usual_root_bits) }
+  root = if is_flat {
+    flat_root(symbols, places, root_bits)
+  } else {
+    root_for(ends[..longest + 1], root_bits)
+  }
+
+  Table { alphabet_size, longest, symbols, offsets, ends, root_bits, root, is_flat }
 }
 
-fn root_for(ends: [End], root_bits: RootBits) -> List<Width> {
-  claim result.size == 1 << root_bits
+// The symbols whose words have each length end at `places[length]`.
+inline fn flat_root(
+  symbols: [u32],
+  places: [Size; longest_word + 1],
+  root_bits: RootBits,
+) -> List<Cell> {
+  claim result.size >= 1 << root_bits
 
-  var root = List<Width>.filled(1 << root_bits, 0)
+  // Each store is a whole vector. What it spills is overwritten by the next word, or is never read.
+  var root = List<Cell>.filled((1 << root_bits) + cells_per_store, 0), at = 0
+  for length in 1..root_bits + 1 {
+    span = 1 << (root_bits - length)
+    for symbol in symbols[places[length - 1]..places[length]] {
+      cell = Cell(u16(symbol * 256 + u32(length)))
+      for start in at..at + span by cells_per_store {
+        edit cells = root[start..start + cells_per_store]
+        for k in 0..cells_per_store { cells[k] = cell }
+      }
+
+      at += span
+    }
+  }
+
+  root
+}
+
+fn root_for(ends: [End], root_bits: RootBits) -> List<Cell> {
+  claim result.size >= 1 << root_bits
+
+  var root = List<Cell>.filled(1 << root_bits, 0)
   span = 1 << (longest_word - root_bits)
   for length in 1..ends.size {
     (from, to) = (ends[length - 1].ceil_div(span), ends[length] / span)
-    if from < to { root[from..to].fill(u8(length)) }
+    if from < to { root[from..to].fill(u16(length)) }
   }
 
   root
@@ -97,8 +145,12 @@ internal inline fn Table.find(self, window: u64) -> Entry? {
 // The same, but it misses the words whose first bits don't settle their length. Those are rare,
 // since at most one index of the root is like that for each length.
 internal inline fn Table.find_common(self, window: u64) -> Entry? {
-  length = @root[Int(window >> (64 - @root_bits))]
+  length = length_in(@cell_at(window))
   if length == 0 { none } else { @entry_at(window, length) }
+}
+
+internal inline fn Table.cell_at(self, window: u64) -> Cell {
+  @root[Int(window >> (64 - @root_bits))]
 }
 
 inline fn Table.entry_at(self, window: u64, length: Width) -> Entry? {

@@ -1,5 +1,7 @@
 // The types that can be encoded.
 
+import ./damaged { Damaged }
+
 // A symbol's number is a u32.
 pub const max_alphabet_size = 1 << 32
 
@@ -46,3 +48,33 @@ pub fn count_symbols<S: Symbol>(symbols: [S], alphabet_size: AlphabetSize) -> Li
 
   counts
 }
+
+// Sets each symbol from the number in an item.
+pub inline fn to_symbols<T: Plain, S: Symbol>(items: [T], edit out: [S], number_in: fn(T) -> u32)
+    fails Damaged {
+  require items.size == out.size
+
+  // Nothing stops the loops early, and the last group overlaps, so they can be all vectors.
+  filler = out.first() else return
+  var unknown: u32 = 0
+  if items.size < group_size {
+    for at, item in items {
+      out[at] = S.from_number(number_in(item)) else fail :unknown_word
+    }
+
+    return
+  }
+
+  for next in 0..items.size by group_size {
+    start = min(next, items.size - group_size)
+    for k in 0..group_size {
+      symbol = S.from_number(number_in(items[start + k]))
+      unknown |= u32(Int(symbol is none))
+      out[start + k] = symbol else filler
+    }
+  }
+
+  if unknown != 0 { fail :unknown_word }
+}
+
+const group_size = 32

@@ -2,11 +2,12 @@
 
 import cursor/bits
 import ./damaged { Damaged }
+import ./flat { read_flat_lane, read_flat_lanes }
 import ./lanes {
   Position, Positions, Progress, Rows, lane_count, read_rows, row_size, window_at, window_bits,
 }
 import ./lookup { Table }
-import ./symbol { Symbol }
+import ./symbol { Symbol, to_symbols }
 
 // Appends `count` symbols, whose words have to take up all of `input`, apart from its padding of
 // zeros. Given `starts`, it reads four lanes, each with count / 4 symbols and the last with the
@@ -48,7 +49,15 @@ fn read_four_lanes<S: Symbol>(
   starts: Positions,
   edit out: [S],
 ) -> Position fails Damaged {
-  finish_lanes(table, input, starts, read_most(table, input, starts, edit out), edit out) catch _ {
+  {
+    progress = if table.is_flat {
+      read_flat_lanes(table, input, starts, edit out)
+    } else {
+      read_most(table, input, starts, edit out)
+    }
+
+    finish_lanes(table, input, starts, progress, edit out)
+  } catch _ {
     fail first_damage(table, input, starts, edit out)
   }
 }
@@ -67,7 +76,7 @@ simd fn read_most<S: Symbol>(
     read_numbers(table, input, edit positions, edit rows, count)
     for lane in 0..lane_count {
       start = lane * share + done
-      to_symbols(rows[lane][..count], edit out[start..start + count])
+      to_symbols(rows[lane][..count], edit out[start..start + count], number => number)
     }
   }
 
@@ -119,20 +128,6 @@ simd fn read_common_words<per_round>(
   })
 }
 
-// It doesn't stop at a number that isn't a symbol, so that the loop can use vectors.
-inline fn to_symbols<S: Symbol>(numbers: [u32], edit out: [S]) fails Damaged {
-  require numbers.size == out.size
-
-  filler = out.first() else return
-  var unknown: u32 = 0
-  for at, number in numbers {
-    unknown |= u32(Int(S.from_number(number) is none))
-    out[at] = S.from_number(number) else filler
-  }
-
-  if unknown != 0 { fail :unknown_word }
-}
-
 // Reads what's left of each lane, and returns where the last one ends.
 fn finish_lanes<S: Symbol>(
   table: Table,
@@ -175,7 +170,12 @@ fn first_damage<S: Symbol>(table: Table, input: [u8], starts: Positions, edit ou
 // Fills `out` from the words at `start`, and returns where they end.
 fn read_lane<S: Symbol>(table: Table, input: [u8], start: Position, edit out: [S]) -> Position
     fails Damaged {
-  end = read_words(table, input, start, edit out)
+  end = if table.is_flat {
+    read_flat_lane(table, input, start, edit out)
+  } else {
+    read_words(table, input, start, edit out)
+  }
+
   if end > 8 * input.size { fail :truncated }
   end
 }
