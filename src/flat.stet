@@ -55,21 +55,101 @@ inline fn look(table: Table, window: u64) -> (Cell, Int)? {
   (cell, Int(cell & 63))
 }
 
+// A shorter lane isn't worth splitting.
+const min_count_to_split = 96
+
+// About how many words each part of a split lane reads past the start of the next.
+const overlap = 14
+
 // Fills `out` from the words at `start`, and returns where they end.
+//
+// A lane has no starts to read from side by side, so we guess some. A guess is usually in the
+// middle of a word, and reads wrong words at first. But it soon ends one where a true word ends,
+// and from there on it's right. A guess that never does is just wasted, since each is checked.
 pub simd fn read_flat_lane<S: Symbol>(
   table: Table,
   input: [u8],
   start: Position,
   edit out: [S],
 ) -> Position fails Damaged {
-  var position = start, window = bits.peek_at(input, start)
-  for edit symbol in out {
-    ahead = bits.peek_at(input, position)
-    cell = table.cell_at(window)
-    symbol = S.from_number(symbol_in(cell)) else fail :unknown_word
-    window = ahead <<% length_in(cell)
-    position += length_in(cell)
+  var next = Place { symbol: 0, bit: start }
+  if out.size >= min_count_to_split {
+    var rows = [[Cell(0); row_size]; lane_count]
+    while out.size - next.symbol >= min_count_to_split {
+      guesses =
+        guess_starts(table, next.bit, 8 * input.size - next.bit, out.size - next.symbol) else break
+      var ends = copy guesses
+      count = read_cells(table, input, edit ends, edit rows, row_size)
+      if count == 0 { break }
+      for lane in 0..lane_count {
+        join(table, input, rows[lane][..count], guesses[lane], ends[lane], edit next, edit out)
+      }
+    }
   }
 
-  position
+  var window = bits.peek_at(input, next.bit)
+  while next.symbol < out.size {
+    // Loading the next window from before this word keeps the load from waiting for the lookup.
+    ahead = bits.peek_at(input, next.bit)
+    window = ahead <<% next.read_word(table, window, edit out)
+  }
+
+  next.bit
+}
+
+// A symbol's index, and the bit at which its word is known to start.
+type Place { symbol: Size, bit: Position }
+
+// Reads the word at the top of `window`, and returns its length.
+inline fn Place.read_word<S: Symbol>(edit self, table: Table, window: u64, edit out: [S]) -> Int
+    fails Damaged {
+  cell = table.cell_at(window)
+  out[@symbol] = S.from_number(symbol_in(cell)) else fail :unknown_word
+  @symbol += 1
+  @bit += length_in(cell)
+  length_in(cell)
+}
+
+// Spaces the starts so that each part reaches the next, at about the time that the rows are full or
+// the last part comes to the end of the input.
+inline fn guess_starts(table: Table, start: Position, bits_left: Int, count: Size) -> Positions? {
+  // This has four bits after the point.
+  mean_length = min(16 * bits_left / count, 16 * table.root_bits)
+  widest = min(
+    (bits_left - 64 - overlap * mean_length / 16) / lane_count,
+    (row_size - 2 * overlap) * mean_length / 16,
+  )
+  if widest < table.root_bits { return none }
+
+  // If all words have the same length, no other guess would ever come right.
+  step = widest - widest % table.root_bits
+  [start, start + step, start + 2 * step, start + 3 * step]
+}
+
+// Takes the cells that were read between `guess` and `end`, from the first that's a true word.
+inline fn join<S: Symbol>(
+  table: Table,
+  input: [u8],
+  cells: [Cell],
+  guess: Position,
+  end: Position,
+  edit next: Place,
+  edit out: [S],
+) fails Damaged {
+  var wrong = 0, bit = Int(guess)
+  loop {
+    while bit < next.bit and wrong < cells.size {
+      bit += length_in(cells[wrong])
+      wrong += 1
+    }
+
+    if bit == next.bit { break }
+    if wrong == cells.size or next.symbol == out.size { return }
+    _ = next.read_word(table, bits.peek_at(input, next.bit), edit out)
+  }
+
+  right = cells[wrong..].first_items(out.size - next.symbol)
+  to_symbols(right, edit out[next.symbol..next.symbol + right.size], cell => symbol_in(cell))
+  next.symbol += right.size
+  next.bit = end - cells[wrong + right.size..].sum(cell => Int(length_in(cell)))
 }
