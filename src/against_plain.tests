@@ -65,3 +65,13 @@ test "streams of long blocks match the plain version" {
   var rng = random.new(each(0..12))
   expect_same_streams(edit rng, 17_001, 1, 2)
 }
+
+test "so do those whose bytes are their own words" {
+  var rng = random.new(each(0..4))
+  symbols = List.filled_by(each(300, 2048, 2051), i => u32(i * 7 % 256))
+  stream = plain_encode([symbols], Limits {})
+  expect encode(symbols) == stream and decode<u32>(stream) == symbols
+  for _ in 0..20 {
+    expect_same_reading<u8>(with_damage(edit rng, stream), Limits {})
+  }
+}

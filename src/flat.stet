@@ -16,6 +16,13 @@ pub simd fn read_flat_lanes<S: Symbol>(
   edit out: [S],
 ) -> Progress fails Damaged {
   share = out.size / lane_count
+  if table.is_identity()
+      and input.size >= out.size
+      and starts == [0, 8 * share, 16 * share, 24 * share] {
+    to_symbols(input[..lane_count * share], edit out[..lane_count * share], byte => byte)
+    return Progress.in_step(share, share, [8 * share, 16 * share, 24 * share, 32 * share])
+  }
+
   var positions = starts, rows = [[Cell(0); row_size]; lane_count], done = 0
   loop {
     decreases share - done

@@ -42,6 +42,7 @@ pub type Table {
   internal readonly symbols: List<u32>,  // In the order of their words.
   offsets: [u64; longest_word + 1],  // A pattern plus this, modulo 2^64, is its place in `symbols`.
   ends: Ends,
+  places: [Size; longest_word + 1],  // Where the symbols of each length end.
   internal readonly root_bits: RootBits,
   root: List<Cell>,
   // Every symbol is a byte and every cell has a whole word, so one lookup is always enough.
@@ -90,7 +91,7 @@ internal simd fn Table.of(entries: [Entry], alphabet_size: Size) -> Table fails 
     root_for(ends[..longest + 1], root_bits)
   }
 
-  Table { alphabet_size, longest, symbols, offsets, ends, root_bits, root, is_flat }
+  Table { alphabet_size, longest, symbols, offsets, ends, places, root_bits, root, is_flat }
 }
 
 // The symbols whose words have each length end at `places[length]`.
@@ -130,6 +131,15 @@ fn root_for(ends: [End], root_bits: RootBits) -> List<Cell> {
   }
 
   root
+}
+
+// Whether each byte is its own word, as it is for data that can't be compressed.
+internal fn Table.is_identity(self) -> Bool { @is_flat and @longest == 8 and @symbols.size == 256 }
+
+internal fn Table.shortest(self) -> Int { @places.find_where(end => end > 0) else 1 }
+
+internal inline fn Table.symbols_of_length(self, length: Int) -> [u32] {
+  @symbols[@places[length - 1]..@places[length]]
 }
 
 // Returns the word that starts at the top bit of `window`, or none if no word does.

@@ -3,6 +3,7 @@
 import cursor/bits
 import ./damaged { Damaged }
 import ./flat { read_flat_lane, read_flat_lanes }
+import ./groups { read_groups, suits_groups }
 import ./lanes {
   Position, Positions, Progress, Rows, lane_count, read_rows, row_size, window_at, window_bits,
 }
@@ -50,7 +51,9 @@ fn read_four_lanes<S: Symbol>(
   edit out: [S],
 ) -> Position fails Damaged {
   {
-    progress = if table.is_flat {
+    progress = if suits_groups<S>(table, input, out.size) {
+      read_groups(table, input, starts, edit out)
+    } else if table.is_flat {
       read_flat_lanes(table, input, starts, edit out)
     } else {
       read_most(table, input, starts, edit out)
