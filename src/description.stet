@@ -20,6 +20,7 @@ import ./code { Code, Oversubscribed }
 import ./damaged { Damaged }
 import ./lengths { Length, MaxLength, longest_word }
 import ./lookup { Entry, Table, Width }
+import ./shared_rows { quick_lengths }
 import ./symbol { AlphabetSize, max_alphabet_size }
 import ./tokens {
   Number, Step, StepTable, TokenTable, first_length_token, length_bits, max_token_length,
@@ -52,8 +53,12 @@ fn write_lengths(edit writer: bits.Writer, lengths: [Length]) {
   tokens = tokens_for(lengths, shortest)
   var counts = List<Size>.filled(first_length_token + longest - shortest + 1, 0)
   for token in tokens { counts[token.kind] += 1 }
-  token_code = Code.from_counts(counts, max_token_length) catch _ {
-    panic("there are only 34 kinds of token, and at most one token for each symbol")
+  widths = quick_lengths(counts, max_token_length) catch _ {
+    panic("there are only 34 kinds of token")
+  }
+
+  token_code = Code.from_lengths(widths.map(width => Length(width))) catch _ {
+    panic("the lengths have room")
   }
 
   writer.put(shortest - 1, length_bits)
