@@ -18,7 +18,7 @@ import ./src/damaged
 import ./src/description
 import ./src/lengths
 import ./src/lookup
-import ./src/packing { Packer }
+import ./src/packing
 import ./src/stream
 import ./src/symbol
 import ./src/unpacking { unpack_into }
@@ -97,9 +97,7 @@ pub fn count_symbols<S: Symbol>(symbols: [S], alphabet_size: AlphabetSize = 256)
 
 // Returns just the symbols' words, highest bit first, and padded with zeros to a whole byte.
 pub fn pack<S: Symbol>(code: Code, symbols: [S]) -> List<u8> fails UnknownSymbol {
-  var packer = Packer()
-  packer.add(code, symbols)
-  packer.finish()
+  packing.pack(code, symbols)
 }
 
 // Undoes `pack`, given the number of symbols that were packed.

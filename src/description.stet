@@ -19,7 +19,8 @@ import cursor/bits
 import ./code { Code, Oversubscribed }
 import ./damaged { Damaged }
 import ./lengths { Length, MaxLength, longest_word }
-import ./lookup { Entry, Table, Width }
+import ./lookup { Entry, Table, Width, entries_of }
+import ./packing { Packed, Packer, length_of, max_put, pattern_of, words_for }
 import ./shared_rows { quick_lengths }
 import ./symbol { AlphabetSize, max_alphabet_size }
 import ./tokens {
@@ -27,82 +28,132 @@ import ./tokens {
   means_repeat, means_skip, min_repeats, repeat_token, skip_token, step_bits, token_length_bits,
 }
 
-type Token { kind: Int, number: Number? = none }
-
 // Returns the bytes from which `read_description` rebuilds this code.
 pub fn describe(code: Code) -> List<u8> {
-  last = code.lengths.find_last_where(length => length > 0) else -1
-  var writer = bits.Writer.new()
-  write_number(edit writer, last + 2)
-  if last >= 0 { write_lengths(edit writer, code.lengths[..last + 1]) }
-  writer.finish()
+  entries = entries_of(code)
+  outline = Outline(entries)
+  var out = List.filled(outline.size, u8(0))
+  outline.write(entries, edit out)
+  out
 }
 
-fn write_lengths(edit writer: bits.Writer, lengths: [Length]) {
-  require lengths.size <= max_alphabet_size, lengths.last() is some(last) and last > 0
+// The entries from `start` to `end` follow the one before them, and have its length.
+type Repeat { start: Size, end: Size }
 
-  var shortest: Length = longest_word, longest: Length = 0
-  for at, length in lengths {
-    invariant every i in 0..at { lengths[i] == 0 or shortest <= lengths[i] <= longest }
+// What has to be known before a description can be written, which includes its size in bytes.
+pub type Outline {
+  pub readonly size: Size,
+  shortest: Length = 0,
+  token_widths: List<Width> = [],
+  repeats: List<Repeat> = [],
+}
 
-    if length > 0 {
-      (shortest, longest) = (min(shortest, length), max(longest, length))
+// `entries` has the symbols that have words, in rising order.
+pub simd fn Outline.new(entries: [Entry]) -> Outline {
+  last = entries.last() else return Outline { size: 1 }
+  var counts = [Size(0); first_length_token + longest_word + 1], repeats = List<Repeat>()
+  var skips = 0, bit_count = digits_in(Int(last.symbol) + 2)
+  var at = 0, next = 0, previous = 0, streak = 0
+  while at < entries.size {
+    (gap, length) = (entries[at].symbol - next, Int(entries[at].length))
+    streak = (streak + 1) * Int((gap | (length ^ previous)) == 0)
+    if streak == min_repeats {
+      start = at + 1 - min_repeats
+      while at < entries.size and entries[at].symbol == next and entries[at].length == length {
+        (at, next) = (at + 1, next + 1)
+      }
+
+      repeats.push(Repeat { start, end: at })
+      counts[first_length_token + length] -= min_repeats - 1
+      bit_count += digits_in(at - start - min_repeats + 1)
+      continue
     }
+
+    counts[first_length_token + length] += 1
+    skips += Int(gap > 0)
+    bit_count += 2 * gap.bit_width()
+    (at, next, previous) = (at + 1, next + gap + 1, length)
   }
 
-  tokens = tokens_for(lengths, shortest)
-  var counts = List<Size>.filled(first_length_token + longest - shortest + 1, 0)
-  for token in tokens { counts[token.kind] += 1 }
-  widths = quick_lengths(counts, max_token_length) catch _ {
+  by_length = counts[first_length_token..]
+  shortest = by_length.find_where(count => count > 0) else panic("there's an entry")
+  longest = by_length.find_last_where(count => count > 0) else panic("there's an entry")
+  edit kinds = counts[shortest..first_length_token + longest + 1]
+  kinds[skip_token] = skips
+  kinds[repeat_token] = repeats.size
+  token_widths = quick_lengths(kinds, max_token_length) catch _ {
     panic("there are only 34 kinds of token")
   }
 
-  token_code = Code.from_lengths(widths.map(width => Length(width))) catch _ {
-    panic("the lengths have room")
-  }
-
-  writer.put(shortest - 1, length_bits)
-  writer.put(longest - 1, length_bits)
-  for length in token_code.lengths { writer.put(length, token_length_bits) }
-  for token in tokens {
-    writer.put(token_code.patterns[token.kind], token_code.lengths[token.kind])
-    if token.number is some(number) { write_number(edit writer, number) }
-  }
+  bit_count += 2 * length_bits + token_length_bits * kinds.size - skips
+  for kind, count in kinds { bit_count += count * token_widths[kind] }
+  Outline { size: bit_count.ceil_div(8), shortest, token_widths, repeats }
 }
 
-fn tokens_for(lengths: [Length], shortest: Length) -> List<Token> {
-  require lengths.size <= max_alphabet_size
-  claim every token in result {
-    token.kind == skip_token or token.kind == repeat_token or any length in lengths {
-      length > 0 and token.kind == first_length_token + length - shortest
-    }
+inline fn digits_in(number: Int) -> Int { 2 * number.bit_width() - 1 }
+
+// Writes the description of the same entries at the start of `out`.
+pub simd fn Outline.write(self, entries: [Entry], edit out: [u8]) {
+  var packer = Packer(0)
+  last = entries.last() else return write_number(edit packer, edit out, 1)
+  write_number(edit packer, edit out, Int(last.symbol) + 2)
+  packer.put(edit out, @shortest - 1, length_bits)
+  packer.put(edit out, @shortest + @token_widths.size - first_length_token - 2, length_bits)
+
+  var tokens = List<Entry>()
+  tokens.reserve_exact(@token_widths.size)
+  for kind, width in @token_widths {
+    packer.put(edit out, width, token_length_bits)
+    if width > 0 { tokens.push(Entry { symbol: u32(kind), length: width }) }
   }
 
-  var tokens = List<Token>(), at = 0
-  while at < lengths.size {
-    length = lengths[at]
-    var run = 1
-    while at + run < lengths.size and lengths[at + run] == length { run += 1 }
+  words = words_for(tokens, @token_widths.size)
+  var at = 0
+  for repeat in @repeats {
+    write_lengths(edit packer, edit out, entries, at, repeat.start, words, @shortest)
+    packer.put_word(edit out, words[repeat_token])
+    write_number(edit packer, edit out, repeat.end - repeat.start - min_repeats + 1)
+    at = repeat.end
+  }
 
-    if length == 0 {
-      tokens.push(Token { kind: skip_token, number: run })
-      at += run
-    } else if run >= min_repeats and at > 0 and lengths[at - 1] == length {
-      tokens.push(Token { kind: repeat_token, number: run - min_repeats + 1 })
-      at += run
+  write_lengths(edit packer, edit out, entries, at, entries.size, words, @shortest)
+}
+
+// Writes a token for each entry from `start` to `end`, after a skip if it needs one.
+inline fn write_lengths(
+  edit packer: Packer,
+  edit out: [u8],
+  entries: [Entry],
+  start: Size,
+  end: Size,
+  words: [Packed],
+  shortest: Length,
+) {
+  skip = words[skip_token]
+  var next = if start == 0 { 0 } else { Int(entries[start - 1].symbol) + 1 }
+  for entry in entries[start..end] {
+    gap = entry.symbol - next
+    next = Int(entry.symbol) + 1
+    word = words[first_length_token + entry.length - shortest]
+
+    // Skips come at random, so we multiply by 0 where a branch would leave one out.
+    has_skip = Int(gap > 0)
+    skip_length = has_skip * (length_of(skip) + digits_in(gap))
+    length = skip_length + length_of(word)
+    if length <= max_put {
+      skip_bits = u64(has_skip) * (pattern_of(skip) | u64(gap).rotate_right(skip_length))
+      packer.put_top(edit out, skip_bits | (pattern_of(word) >> skip_length), length)
     } else {
-      tokens.push(Token { kind: first_length_token + length - shortest })
-      at += 1
+      packer.put_word(edit out, skip)
+      write_number(edit packer, edit out, gap)
+      packer.put_word(edit out, word)
     }
   }
-
-  tokens
 }
 
-fn write_number(edit writer: bits.Writer, number: Number) {
-  more_digits = number.bit_width() - 1
-  writer.unary(u32(more_digits))
-  writer.put(number, more_digits)
+inline fn write_number(edit packer: Packer, edit out: [u8], number: Number) {
+  packer.put(edit out, 0, number.bit_width() - 1)
+  packer.put(edit out, number, number.bit_width())
 }
 
 // Reads the description at the start of `input`, and returns its code and its size in bytes. The

@@ -49,8 +49,8 @@ pub type Table {
   internal readonly is_flat: Bool,
 } where root.size >= 1 << root_bits
 
-// Builds the tables for decoding a code. Keep them for as long as you use that code.
-pub fn Table.new(code: Code) -> Table {
+// Returns the symbols that have words, in rising order.
+pub fn entries_of(code: Code) -> List<Entry> {
   var entries = List<Entry>()
   for symbol, length in code.lengths {
     if length > 0 {
@@ -58,7 +58,12 @@ pub fn Table.new(code: Code) -> Table {
     }
   }
 
-  Table.of(entries, code.lengths.size) catch Oversubscribed(_) { panic("a Code has room") }
+  entries
+}
+
+// Builds the tables for decoding a code. Keep them for as long as you use that code.
+pub fn Table.new(code: Code) -> Table {
+  Table.of(entries_of(code), code.lengths.size) catch Oversubscribed(_) { panic("a Code has room") }
 }
 
 // The same, from just the symbols that have words, in rising order.

@@ -1,79 +1,156 @@
 // Turns symbols into bits. Each byte is filled from its highest bit down.
 
-import ./code { Code, Word }
+import ./code { Code }
+import ./lookup { Entry }
+import ./lengths { Length, longest_word }
 import ./symbol { Symbol, UnknownSymbol }
 
 // The most bits that one 64-bit store can add to a byte that's partly full.
-const max_put = 56
+pub const max_put = 56
 
-// How many symbols are written between checks for room.
-const batch_size = 1024
+pub type PutLength = Int where 0 <= it <= max_put
 
-// The first `bit_count` bits of `buffer` are words, and the rest are zeros.
-pub type Packer { buffer: List<u8> = [], pub readonly bit_count: Size = 0 }
+// A word in one number, with its pattern at the top and its length in the lowest byte.
+pub type Packed = u64
 
-pub fn Packer.new() -> Packer { Packer {} }
+// Stands for the word of a symbol that has none. It's too long to be put, even by itself.
+pub const no_word: Packed = 63
 
-// Appends the word of each symbol.
-pub fn Packer.add<S: Symbol>(edit self, code: Code, symbols: [S]) fails UnknownSymbol {
-  for batch in symbols.chunks(batch_size) {
-    @buffer.grow_to(@bit_count / 8 + 4 * batch.size + 8, 0)
-    @bit_count = write_words(code, batch, edit @buffer, @bit_count)
-  }
+pub inline fn packed(pattern: u32, length: Length) -> Packed {
+  (u64(pattern) << 32 <<% (32 - length)) | u64(length)
 }
 
-// Returns the words, padded with zeros to a whole byte.
-pub fn Packer.finish(take self) -> List<u8> {
-  size = @bit_count.ceil_div(8)
-  var bytes = take @buffer
-  bytes.truncate(size)
-  bytes
+pub inline fn length_of(word: Packed) -> Int { Int(word & 63) }
+
+pub inline fn pattern_of(word: Packed) -> u64 { word & ~63 }
+
+// Writes bits over a slice. It may zero up to eight bytes past them, where the slice has any.
+pub type Packer {
+  pub readonly position: Size,
+  pending: u64 = 0,  // The bits of the byte that's partly full, at the top.
 }
 
-// Writes words from the bit at `start`, and returns where they end. Four words usually fit in one
-// store, and can be joined without waiting for the words before them.
-simd fn write_words<S: Symbol>(code: Code, symbols: [S], edit out: [u8], start: Size) -> Size
-    fails UnknownSymbol {
-  require start / 8 + 4 * symbols.size + 8 <= out.size
+// Starts at a whole byte.
+pub inline fn Packer.new(byte: Size) -> Packer { Packer { position: 8 * byte } }
 
-  var position = start, recent = u64(out[start / 8]) >> (8 - start % 8)
-  var at = 0
-  while at < symbols.size {
-    invariant position <= start + 32 * at
+// How many bytes it has come to, with the padding.
+pub inline fn Packer.size(self) -> Size { (@position + 7) >> 3 }
 
-    if at + 4 <= symbols.size {
-      (first, first_length) = join_two(code, symbols[at], symbols[at + 1])
-      (second, second_length) = join_two(code, symbols[at + 2], symbols[at + 3])
-      length = first_length + second_length
-      if length <= max_put {
-        put(edit out, edit position, edit recent, (first <<% second_length) | second, length)
-        at += 4
-        continue
+// Writes the top `length` bits of `bits`, whose others have to be zeros.
+pub inline fn Packer.put_top(edit self, edit out: [u8], bits: u64, length: PutLength) {
+  (at, filled) = (@position >> 3, @position & 7)
+  merged = @pending | (bits >> filled)
+  if at <= out.size - 8 { out.store_be64(at, merged) } else { store_end(edit out, at, merged) }
+  @pending = merged <<% ((filled + length) & 56)
+  @position += length
+}
+
+fn store_end(edit out: [u8], at: Size, bits: u64) {
+  for k in 0..min(out.size - at, 8) { out[at + k] = bits.be_bytes()[k] }
+}
+
+// Writes the lowest `length` bits of a number.
+pub inline fn Packer.put(edit self, edit out: [u8], number: Int, length: PutLength) {
+  @put_top(edit out, u64.wrap(number) <<% (63 - length) <<% 1, length)
+}
+
+pub inline fn Packer.put_word(edit self, edit out: [u8], word: Packed) {
+  @put_top(edit out, pattern_of(word), length_of(word))
+}
+
+// Writes each symbol's word. It joins `per_put` words for each store, if they fit.
+pub inline fn Packer.put_words<S: Symbol>(
+  edit self,
+  edit out: [u8],
+  symbols: [S],
+  per_put: Int,
+  word_of: fn(u32) -> Packed,
+) fails UnknownSymbol {
+  var next = 0
+  while next < symbols.size {
+    while next + per_put <= symbols.size and @position >> 3 <= out.size - 8 {
+      // Going backward, each word pushes the later ones down. The lengths that go with them stay in
+      // the lowest six bits, which no pattern reaches.
+      var bits = word_of(symbols[next + per_put - 1].number()), total = bits
+      if per_put > 7 {
+        push_front(edit bits, edit total, word_of(symbols[next + 6].number()))
       }
+
+      if per_put > 6 {
+        push_front(edit bits, edit total, word_of(symbols[next + 5].number()))
+      }
+
+      if per_put > 5 {
+        push_front(edit bits, edit total, word_of(symbols[next + 4].number()))
+      }
+
+      if per_put > 4 {
+        push_front(edit bits, edit total, word_of(symbols[next + 3].number()))
+      }
+
+      if per_put > 3 {
+        push_front(edit bits, edit total, word_of(symbols[next + 2].number()))
+      }
+
+      if per_put > 2 {
+        push_front(edit bits, edit total, word_of(symbols[next + 1].number()))
+      }
+
+      push_front(edit bits, edit total, word_of(symbols[next].number()))
+      length = Int(u32.wrap(total))
+      if length > max_put { break }
+      @put_top(edit out, pattern_of(bits), length)
+      next += per_put
     }
 
-    word = word_of(code, symbols[at])
-    put(edit out, edit position, edit recent, word.pattern, word.length)
-    at += 1
+    for symbol in symbols[next..].first_items(per_put) {
+      word = word_of(symbol.number())
+      if length_of(word) > max_put { fail UnknownSymbol { number: symbol.number() } }
+      @put_word(edit out, word)
+      next += 1
+    }
+  }
+}
+
+// The low half of `total` adds up the lengths, and its high half is ignored.
+inline fn push_front(edit bits: u64, edit total: u64, word: Packed) {
+  bits = (bits >> length_of(word)) | word
+  total +%= word
+}
+
+// Returns the canonical words of these symbols, which are in rising order, indexed by symbol.
+pub inline fn words_for(entries: [Entry], size: Size) -> List<Packed> {
+  var counts = [0; longest_word + 1], longest = 0
+  for entry in entries {
+    counts[entry.length] += 1
+    longest = max(longest, entry.length)
   }
 
-  position
+  // The last word's successor would be 2^64.
+  var next = [Packed(0); longest_word + 1], start = u64(0)
+  for length in 1..longest + 1 {
+    next[length] = start | u64(length)
+    start +%= u64(counts[length]) <<% (64 - length)
+  }
+
+  var words = List.filled(size, no_word)
+  for entry in entries {
+    words[entry.symbol] = next[entry.length]
+    next[entry.length] +%= (u64(1) << 63 >> entry.length) <<% 1
+  }
+
+  words
 }
 
-inline fn join_two<S: Symbol>(code: Code, a: S, b: S) -> (u64, Int) fails UnknownSymbol {
-  (first, second) = (word_of(code, a), word_of(code, b))
-  ((u64(first.pattern) << second.length) | u64(second.pattern), first.length + second.length)
-}
+// Returns just the symbols' words, padded with zeros to a whole byte.
+pub simd fn pack<S: Symbol>(code: Code, symbols: [S]) -> List<u8> fails UnknownSymbol {
+  var bit_count = 0
+  for symbol in symbols { bit_count += code.lengths.get(symbol.number()) else 0 }
 
-inline fn word_of<S: Symbol>(code: Code, symbol: S) -> Word fails UnknownSymbol {
-  number = symbol.number()
-  code.word(number) else fail UnknownSymbol { number }
-}
+  var out = List.filled(bit_count.ceil_div(8), u8(0)), packer = Packer(0)
+  packer.put_words(edit out, symbols, 4, number => {
+    code.word(number).map(word => packed(word.pattern, word.length)) else no_word
+  })
 
-// `recent` holds the last bits that were written, so a partly full byte is stored again whole, and
-// older bits fall off its top.
-inline fn put(edit out: [u8], edit position: Size, edit recent: u64, pattern: u64, length: Int) {
-  recent = (recent <<% length) | pattern
-  out.store_be64(position / 8, recent <<% (64 - position % 8 - length))
-  position += length
+  out
 }

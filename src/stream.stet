@@ -20,7 +20,7 @@ import ./description { read_table }
 import ./lanes { Position, lane_count }
 import ./lengths { CountsTooLarge, MaxLength, TooManySymbols, longest_word }
 import ./lookup { Table }
-import ./packing { Packer }
+import ./packing { pack }
 import ./symbol { AlphabetSize, Symbol, UnknownSymbol, count_symbols }
 import ./unpacking { unpack_into }
 
@@ -68,20 +68,20 @@ pub fn Encoder.finish(take self) -> List<u8> { [0] }
 
 // Returns the symbols' words, and adds any lane starts to the header.
 fn pack_lanes<S: Symbol>(code: Code, symbols: [S], edit header: List<u8>) -> List<u8> {
-  var packer = Packer(), starts = bits.Writer.new(), rest = symbols
   if symbols.size >= min_count_for_lanes {
+    var starts = bits.Writer.new(), start = 0
     share = symbols.size / lane_count
     for lane in 1..lane_count {
-      packer.add(code, symbols[(lane - 1) * share..lane * share])
-      write_start(edit starts, packer.bit_count, start_width(symbols.size))
+      start += symbols[(lane - 1) * share..lane * share].sum(
+        symbol => Int(code.lengths[symbol.number()])
+      )
+      write_start(edit starts, start, start_width(symbols.size))
     }
 
-    rest = symbols[(lane_count - 1) * share..]
+    header.extend(starts.finish())
   }
 
-  packer.add(code, rest)
-  header.extend(starts.finish())
-  packer.finish()
+  pack(code, symbols)
 }
 
 fn start_width(count: Size) -> Int { (longest_word * count).bit_width() }
