@@ -112,6 +112,13 @@ pub inline fn Packer.put_words<S: Symbol>(
   }
 }
 
+// The same, at a whole byte, for a code in which each symbol is its own word of eight bits.
+pub inline fn Packer.put_bytes<S: Symbol>(edit self, edit out: [u8], symbols: [S]) {
+  edit bytes = out[@position >> 3..][..symbols.size]
+  for at, symbol in symbols { bytes[at] = u8(symbol.number()) }
+  @position += 8 * symbols.size
+}
+
 // The low half of `total` adds up the lengths, and its high half is ignored.
 inline fn push_front(edit bits: u64, edit total: u64, word: Packed) {
   bits = (bits >> length_of(word)) | word

@@ -13,85 +13,44 @@
 
 import leb128
 import cursor/bits
-import ./choice { choose_code }
-import ./code { Code }
+import ./block { Plan, Words, min_count_for_lanes, start_width }
 import ./damaged { Damaged }
 import ./description { read_table }
 import ./lanes { Position, lane_count }
-import ./lengths { CountsTooLarge, MaxLength, TooManySymbols, longest_word }
+import ./lengths { MaxLength, TooManySymbols }
 import ./lookup { Table }
-import ./packing { pack }
-import ./symbol { AlphabetSize, Symbol, UnknownSymbol, count_symbols }
+import ./symbol { AlphabetSize, Symbol, UnknownSymbol }
 import ./unpacking { unpack_into }
-
-// A smaller block decodes so quickly that lanes aren't worth their seven bytes.
-const min_count_for_lanes = 2048
 
 // What a stream's codes can have in them. A decoder's limits have to be at least the encoder's.
 pub data Limits { alphabet_size: AlphabetSize = 256, max_length: MaxLength = 16 }
 
 // Writes a stream, a block at a time.
-pub unique type Encoder { limits: Limits, code: Code }
+pub unique type Encoder { limits: Limits, words: Words? = none }
 
-pub fn Encoder.new(limits: Limits = Limits {}) -> Encoder { Encoder { limits, code: Code.empty() } }
+pub fn Encoder.new(limits: Limits = Limits {}) -> Encoder { Encoder { limits } }
 
 // Returns the bytes of the next block, or no bytes if there are no symbols. A failure changes
 // nothing, so the stream can go on without that block.
 pub fn Encoder.block<S: Symbol>(edit self, symbols: [S]) -> List<u8>
     fails UnknownSymbol | TooManySymbols {
   if symbols.is_empty() { return [] }
-  counts = count_symbols(symbols, @limits.alphabet_size)
-  choice = choose_code(@code, counts, @limits.max_length) catch CountsTooLarge(_) {
-    panic("the counts add up to a list's size")
+  plan = Plan.of(symbols, @limits.alphabet_size, @limits.max_length)
+  layout = plan.lay_out(@words)
+  var out = List.filled(layout.size() + 8, u8(0))
+  if not layout.is_fresh and @words is some(previous) {
+    plan.write(symbols, layout, previous, edit out)
+  } else {
+    plan.write(symbols, layout, plan.words, edit out)
+    @words = take plan.words
   }
 
-  var header = List<u8>()
-  leb128.put(edit header, u64(2 * symbols.size + Int(choice is not :reuse)))
-  if take choice is :fresh(code, description) {
-    @code = code
-    header.extend(description)
-  }
-
-  words = pack_lanes(@code, symbols, edit header) catch UnknownSymbol(_) {
-    panic("the chosen code covers every symbol that was counted")
-  }
-
-  var block = List<u8>()
-  leb128.put(edit block, u64(header.size + words.size))
-  block.extend(header)
-  block.extend(words)
-  block
+  out.truncate(layout.size())
+  out
 }
 
 // Returns the bytes that end the stream. Without them, a decoder says that it was cut short.
 pub fn Encoder.finish(take self) -> List<u8> { [0] }
-
-// Returns the symbols' words, and adds any lane starts to the header.
-fn pack_lanes<S: Symbol>(code: Code, symbols: [S], edit header: List<u8>) -> List<u8> {
-  if symbols.size >= min_count_for_lanes {
-    var starts = bits.Writer.new(), start = 0
-    share = symbols.size / lane_count
-    for lane in 1..lane_count {
-      start += symbols[(lane - 1) * share..lane * share].sum(
-        symbol => Int(code.lengths[symbol.number()])
-      )
-      write_start(edit starts, start, start_width(symbols.size))
-    }
-
-    header.extend(starts.finish())
-  }
-
-  pack(code, symbols)
-}
-
-fn start_width(count: Size) -> Int { (longest_word * count).bit_width() }
-
-// A Writer takes at most 32 bits at a time, and a huge block's starts have more.
-fn write_start(edit writer: bits.Writer, start: Size, width: Int) {
-  require width < 64
-
-  for bit in reverse 0..width { writer.put(start >> bit, 1) }
-}
 
 // Reads a stream that arrives in chunks of any size. After each `push`, call `next` until it
 // returns none. When the input ends, call `finish`.
