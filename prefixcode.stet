@@ -22,6 +22,7 @@ import ./src/packing
 import ./src/stream
 import ./src/symbol
 import ./src/unpacking { unpack_into }
+import ./src/whole
 
 // A stream's `alphabet_size` and `max_length`. The defaults are 256 and 16.
 pub type Limits = stream.Limits
@@ -78,10 +79,7 @@ pub fn encode<S: Symbol>(
   limits: Limits = Limits {},
   block_size: BlockSize = 65_536,
 ) -> List<u8> fails UnknownSymbol | TooManySymbols {
-  var encoder = Encoder(limits), encoded = List<u8>()
-  for block in symbols.chunks(block_size) { encoded.extend(encoder.block(block)) }
-  encoded.extend(encoder.finish())
-  encoded
+  whole.encode(symbols, limits, block_size)
 }
 
 // Returns the symbols of a whole stream. There are at most eight for each byte of it.
