@@ -84,7 +84,7 @@ pub fn encode<S: Symbol>(
 
 // Returns the symbols of a whole stream. There are at most eight for each byte of it.
 pub fn decode<S: Symbol>(encoded: [u8], limits: Limits = Limits {}) -> List<S> fails Damaged {
-  stream.decode<S>(encoded, limits)
+  whole.decode<S>(encoded, limits)
 }
 
 // Returns how often each of the symbols from 0 to `alphabet_size - 1` occurs.

@@ -16,7 +16,7 @@ import cursor/bits
 import ./block { Plan, Words, min_count_for_lanes, start_width }
 import ./damaged { Damaged }
 import ./description { read_table }
-import ./lanes { Position, lane_count }
+import ./lanes { Position, Positions, lane_count }
 import ./lengths { MaxLength, TooManySymbols }
 import ./lookup { Table }
 import ./symbol { AlphabetSize, Symbol, UnknownSymbol }
@@ -80,7 +80,7 @@ pub fn Decoder.push(edit self, chunk: [u8]) {
 pub fn Decoder.next(edit self) -> List<S>? fails Damaged {
   :block(start, end) = frame_at(@buffer, @position) else return none
   var symbols = List<S>()
-  read_block(edit symbols, edit @table, @buffer[start..end], @limits)
+  append_block(edit symbols, edit @table, @buffer[start..end], @limits)
   @position = end
   symbols
 }
@@ -94,27 +94,10 @@ pub fn Decoder.finish(self) fails Damaged | UnreadBlock {
   }
 }
 
-// Reads a stream that's all in memory, without copying it as a Decoder would.
-pub fn decode<S: Symbol>(input: [u8], limits: Limits) -> List<S> fails Damaged {
-  var symbols = List<S>(), table: Table? = none, position: Size = 0
-  loop {
-    decreases input.size - position
-
-    match frame_at(input, position) {
-      :incomplete => fail :truncated
-      :block(start, end) => {
-        read_block(edit symbols, edit table, input[start..end], limits)
-        position = end
-      }
-      :end => return symbols
-    }
-  }
-}
-
 // A block has the range of its bytes, after its size.
-type Frame = incomplete | block(Size, Size) | end
+pub type Frame = incomplete | block(Size, Size) | end
 
-fn frame_at(input: [u8], position: Size) -> Frame fails Damaged {
+pub fn frame_at(input: [u8], position: Size) -> Frame fails Damaged {
   claim if succeeds and result is :block(from, to) { position < from < to <= input.size }
 
   var start = Int(position)
@@ -130,28 +113,52 @@ fn frame_at(input: [u8], position: Size) -> Frame fails Damaged {
 }
 
 // Appends a block's symbols. If it has a fresh code, that replaces `table` once all have been read.
-fn read_block<S: Symbol>(edit symbols: List<S>, edit table: Table?, block: [u8], limits: Limits)
-    fails Damaged {
+pub fn append_block<S: Symbol>(
+  edit symbols: List<S>,
+  edit table: Table?,
+  block: [u8],
+  limits: Limits,
+) fails Damaged {
   claim if succeeds { symbols.size <= old symbols.size + 8 * block.size }
 
-  var at = 0
-  head = leb128.read(block, edit at) else fail :bad_header
-  count = Int(head / 2)
-  if head % 2 == 0 {
-    read_words(edit symbols, table else fail :bad_header, block[at..], count)
-  } else {
-    (fresh, size) = read_table(block[at..], limits.alphabet_size, limits.max_length)
-    read_words(edit symbols, fresh, block[at + size..], count)
+  read_block(edit table, block, limits, (code, words, count, starts) => {
+    unpack_into(edit symbols, code, words, count, starts)
+  })
+}
+
+// The same, but `unpack` does the reading, given the table, the words, their count and lane starts.
+pub inline fn read_block(
+  edit table: Table?,
+  block: [u8],
+  limits: Limits,
+  unpack: fn(Table, [u8], Size, Positions?) fails Damaged,
+) fails Damaged {
+  head = Head.of(block)
+  if head.is_fresh {
+    (fresh, size) = read_table(block[head.size..], limits.alphabet_size, limits.max_length)
+    (starts, words) = read_starts(block[head.size + size..], head.count)
+    unpack(fresh, words, head.count, starts)
     table = fresh
+  } else {
+    previous = table else fail :bad_header
+    (starts, words) = read_starts(block[head.size..], head.count)
+    unpack(previous, words, head.count, starts)
   }
 }
 
-fn read_words<S: Symbol>(edit symbols: List<S>, table: Table, input: [u8], count: Int)
-    fails Damaged {
-  require count >= 0
+// The varint at the start of a block, which takes `size` bytes.
+pub data Head { count: Int, is_fresh: Bool, size: Size }
 
+pub inline fn Head.of(block: [u8]) -> Head fails Damaged {
+  var size = 0
+  number = leb128.read(block, edit size) else fail :bad_header
+  Head { count: Int(number / 2), is_fresh: number % 2 == 1, size }
+}
+
+// Returns any lane starts, and the words after them.
+inline fn read_starts(input: [u8], count: Int) -> (Positions?, [u8]) fails Damaged {
   if count > 8 * input.size { fail :truncated }
-  if count < min_count_for_lanes { return unpack_into(edit symbols, table, input, count) }
+  if count < min_count_for_lanes { return (none, input) }
 
   var reader = bits.reader(input), starts = [Position(0); lane_count]
   for lane in 1..lane_count {
@@ -161,5 +168,5 @@ fn read_words<S: Symbol>(edit symbols: List<S>, table: Table, input: [u8], count
   }
 
   if reader.align() != 0 { fail :bad_header }
-  unpack_into(edit symbols, table, input[reader.bytes_read().size..], count, starts)
+  (starts, input[reader.bytes_read().size..])
 }

@@ -10,9 +10,7 @@ import ./lanes {
 import ./lookup { Table }
 import ./symbol { Symbol, to_symbols }
 
-// Appends `count` symbols, whose words have to take up all of `input`, apart from its padding of
-// zeros. Given `starts`, it reads four lanes, each with count / 4 symbols and the last with the
-// rest too. After a failure, what was appended means nothing.
+// Appends `count` symbols, as `unpack_over` reads them. After a failure, they mean nothing.
 pub fn unpack_into<S: Symbol>(
   edit symbols: List<S>,
   table: Table,
@@ -25,8 +23,7 @@ pub fn unpack_into<S: Symbol>(
   }
 
   // Every word has a bit, so a false count can't make us allocate much.
-  bit_count = 8 * input.size
-  if count > bit_count { fail :truncated }
+  if count > 8 * input.size { fail :truncated }
 
   // A Symbol has no default value, so the new space is filled with the first one.
   before = symbols.size
@@ -35,9 +32,18 @@ pub fn unpack_into<S: Symbol>(
     symbols.grow_by(count, take_symbol<S>(table, edit window))
   }
 
+  unpack_over(edit symbols[before..], table, input, starts)
+}
+
+// Fills `out` with symbols, whose words have to take up all of `input`, apart from its padding of
+// zeros. Given `starts`, it reads four lanes, each with a quarter and the last with the rest too.
+pub fn unpack_over<S: Symbol>(edit out: [S], table: Table, input: [u8], starts: Positions?)
+    fails Damaged {
+  bit_count = 8 * input.size
+  if out.size > bit_count { fail :truncated }
   end = match starts {
-    some(known) => read_four_lanes(table, input, known, edit symbols[before..])
-    none => read_lane(table, input, 0, edit symbols[before..])
+    some(known) => read_four_lanes(table, input, known, edit out)
+    none => read_lane(table, input, 0, edit out)
   }
 
   if bit_count - end >= 8 or bits.peek_at(input, end) != 0 { fail :wrong_size }

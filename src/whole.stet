@@ -1,11 +1,15 @@
-// Encodes a stream that's all in memory. A long one is shared among the processor's cores, and gets
-// the same bytes as from an Encoder.
+// Encodes or decodes a stream that's all in memory. A long one is shared among the processor's
+// cores, with the same results and failures as from an Encoder or a Decoder.
 
 import parallel
 import ./block { Layout, Plan, Words }
+import ./damaged { Damaged }
+import ./description { read_table }
 import ./lengths { TooManySymbols }
-import ./stream { Encoder, Limits }
+import ./lookup { Table }
+import ./stream { Encoder, Head, Limits, append_block, frame_at, read_block }
 import ./symbol { Symbol, UnknownSymbol }
+import ./unpacking { unpack_over }
 
 // Less work than this isn't worth waking other threads for.
 const min_count_to_share = 1 << 17
@@ -79,4 +83,90 @@ fn encode_in_batches<S: Symbol>(
 
 fn words_of(owner: Int?, plans: [Plan], previous: read Words?) -> read Words? {
   if owner is some(at) { plans[at].words } else { previous }
+}
+
+// The fewest bytes of a stream that are worth a thread's while.
+const min_part_size = 1 << 15
+
+// With this many parts, the cores finish at about the same time.
+const max_parts = 64
+
+pub fn decode<S: Symbol>(input: [u8], limits: Limits) -> List<S> fails Damaged {
+  if input.size >= 2 * min_part_size
+      and decode_in_parts<S>(input, limits, max(input.size / max_parts, min_part_size))
+        is some(symbols) {
+    return symbols
+  }
+
+  var symbols = List<S>(), table: Table? = none, position: Size = 0
+  loop {
+    decreases input.size - position
+
+    match frame_at(input, position) {
+      :incomplete => fail :truncated
+      :block(start, end) => {
+        append_block(edit symbols, edit table, input[start..end], limits)
+        position = end
+      }
+      :end => return symbols
+    }
+  }
+}
+
+// Some blocks in a row. If the first reuses a code, it has the bytes that start with its
+// description.
+type Part { blocks: [u8], description: [u8]? }
+
+// Returns none if the stream has to be read in order. That's so if a header is damaged, since there
+// may be other damage before it, and if there's no symbol 0 to fill the new list with.
+fn decode_in_parts<S: Symbol>(input: [u8], limits: Limits, part_size: Int) -> List<S>?
+    fails Damaged {
+  filler = try S.from_number(0)
+  (parts, bounds) = try (split(input, part_size) catch _ { none })
+  var symbols = List.filled(bounds.last() else 0, filler)
+  parallel.parts(edit symbols, bounds, (at, edit out) => read_part(parts[at], limits, edit out))
+  symbols
+}
+
+// Returns the parts, and the bounds between their symbols.
+fn split(input: [u8], part_size: Int) -> (List<Part>, List<Int>)? fails Damaged {
+  var parts = List<Part>(), bounds: List<Int> = [0], count = 0
+  var part_start: Size = 0, position: Size = 0, description: [u8]? = none, inherited: [u8]? = none
+  loop {
+    decreases input.size - position
+
+    frame = frame_at(input, position)
+    if frame is :end or position - part_start >= part_size {
+      parts.push(Part { blocks: input[part_start..position], description: inherited })
+      bounds.push(count)
+      (part_start, inherited) = (position, description)
+    }
+
+    if frame is :end { return (parts, bounds) }
+    :block(start, end) = frame else return none
+    head = Head.of(input[start..end])
+    if head.count > 8 * (end - start) { return none }
+    if head.is_fresh {
+      description = input[start + head.size..end]
+      if position == part_start { inherited = none }
+    }
+
+    (count, position) = (count + head.count, end)
+  }
+}
+
+fn read_part<S: Symbol>(part: Part, limits: Limits, edit out: [S]) fails Damaged {
+  var table: Table? = none, position: Size = 0, done = 0
+  if part.description is some(bytes) {
+    table = read_table(bytes, limits.alphabet_size, limits.max_length).0
+  }
+
+  while frame_at(part.blocks, position) is :block(start, end) {
+    read_block(edit table, part.blocks[start..end], limits, (code, words, count, starts) => {
+      unpack_over(edit out[done..done + count], code, words, starts)
+      done += count
+    })
+
+    position = end
+  }
 }

@@ -1,6 +1,6 @@
 import random
-import ./plain { plain_encode }
-import ./samples { random_block }
+import ./plain { outcome, plain_decode, plain_encode }
+import ./samples { random_block, with_damage }
 
 // It changes now and then, so that some codes are reused for many blocks and some for none.
 fn changing_symbols(edit rng: random.Rng, alphabet_size: Int) -> List<u32> {
@@ -28,4 +28,35 @@ test "the first block that's refused gives the failure" {
   expect encode_in_batches("aaaaedabca".bytes, limits, 3, per_batch) fails UnknownSymbol {
     number: 101,
   }
+}
+
+test "parts of any size give the plain version's symbols and failures" (seed: u32) {
+  var rng = random.new(seed)
+  limits = Limits { alphabet_size: [2, 9, 256, 300][rng.below(4)] }
+  symbols = changing_symbols(edit rng, limits.alphabet_size)
+  stream = encode(symbols, limits, 1 + rng.below(2 << rng.below(8)))
+  part_size = 1 + rng.below(100)
+  expect decode_in_parts<u32>(stream, limits, part_size) == symbols
+  for _ in 0..5 {
+    damaged = with_damage(edit rng, stream)
+    expected = outcome(() => plain_decode<u8>(damaged, limits))
+    match outcome(() => decode_in_parts<u8>(damaged, limits, part_size)) {
+      :returned(some(found)) => expect expected == :returned(found)
+      :returned(none) => expect expected is :refused(_)
+      :refused(damage) => expect expected == :refused(damage)
+    }
+  }
+}
+
+type Digit = one | two
+
+Digit is Symbol {
+  fn number(self) -> u32 { u32(Int(self) + 1) }
+  fn from_number(number: u32) -> Digit? { Digit.all.get(Int(number) - 1) }
+}
+
+test "a long stream of a type with no symbol 0 comes back" {
+  digits = List.filled_by(600_000, i => if i % 3 == 0 { Digit.one } else { Digit.two })
+  stream = encode(digits, Limits {}, 65_536)
+  expect stream.size >= 2 * min_part_size and decode<Digit>(stream, Limits {}) == digits
 }
