@@ -113,15 +113,26 @@ simd fn Words.put<S: Symbol>(
   edit out: [u8],
 ) {
   if @is_identity { return packer.put_bytes(edit out, symbols) }
-  by_symbol = @by_symbol[..]
   var local = packer
   {
-    if mean_length < 5 {
-      local.put_words(edit out, symbols, 8, number => by_symbol.get(number) else no_word)
+    // With a constant size, a byte needs no test.
+    by_byte = @by_symbol[..256]
+    if @by_symbol.size == 256 and mean_length < 5 {
+      local.put_words(edit out, symbols, 8, number => if number < 256 {
+        by_byte[number]
+      } else {
+        no_word
+      })
+    } else if @by_symbol.size == 256 {
+      local.put_words(edit out, symbols, 6, number => if number < 256 {
+        by_byte[number]
+      } else {
+        no_word
+      })
     } else if mean_length < 9 {
-      local.put_words(edit out, symbols, 6, number => by_symbol.get(number) else no_word)
+      local.put_words(edit out, symbols, 5, number => @by_symbol.get(number) else no_word)
     } else {
-      local.put_words(edit out, symbols, 3, number => by_symbol.get(number) else no_word)
+      local.put_words(edit out, symbols, 3, number => @by_symbol.get(number) else no_word)
     }
   } catch UnknownSymbol(_) {
     panic("the chosen code covers every symbol that was counted")

@@ -18,13 +18,14 @@ import cursor
 import cursor/bits
 import ./code { Code, Oversubscribed }
 import ./damaged { Damaged }
+import ./lanes { window_bits }
 import ./lengths { Length, MaxLength, longest_word }
 import ./lookup { Entry, Table, Width, entries_of }
 import ./packing { Packed, Packer, length_of, max_put, pattern_of, words_for }
 import ./shared_rows { quick_lengths }
 import ./symbol { AlphabetSize, max_alphabet_size }
 import ./tokens {
-  Number, Step, StepTable, TokenTable, first_length_token, length_bits, max_token_length,
+  Number, Step, StepTable, TokenTable, first_length_token, length_bits, max_token_length, max_step,
   means_repeat, means_skip, min_repeats, repeat_token, skip_token, step_bits, token_length_bits,
 }
 
@@ -221,31 +222,37 @@ inline fn read_tokens(
   stored: AlphabetSize,
   find_step: fn(u64) -> Step,
 ) -> List<Entry> {
-  var entries = List<Entry>(), symbol = 0, window = reader.peek()
+  var entries = List<Entry>(), symbol = 0
   entries.reserve_exact(min(stored, reader.remaining()))
   while symbol < stored {
-    // Loading the next window from before this step keeps the load from waiting for the lookup.
-    ahead = reader.peek()
-    step = find_step(window)
-    if 1 <= step.meaning <= longest_word
-        and symbol + step.skip < stored
-        and step.width <= min(reader.remaining(), step_bits) {
-      reader.skip(step.width)
-      window = ahead <<% step.width
-      symbol += step.skip
-      entries.push(Entry { symbol: u32(symbol), length: step.meaning })
-      symbol += 1
-    } else {
+    var window = reader.peek() | 1, left = window_bits / max_step
+    while left > 0 {
+      step = find_step(window)
+      if 1 <= step.meaning <= longest_word and symbol + step.skip < stored {
+        symbol += step.skip
+        entries.push(Entry { symbol: u32(symbol), length: step.meaning })
+        window <<%= step.width & 63
+        symbol += 1
+      } else if tokens.find_skip(window) is some(skip) and symbol + skip.count < stored {
+        window <<%= skip.width
+        symbol += skip.count
+      } else {
+        break
+      }
+
+      left -= 1
+    }
+
+    reader.skip(window.trailing_zeros())
+    if left > 0 and symbol < stored {
       symbol = read_run(edit reader, tokens, edit entries, symbol, stored)
-      window = reader.peek()
     }
   }
 
   entries
 }
 
-// Reads a skip or a repeat that starts at `symbol`, and returns the symbol after it. A length comes
-// here only if it's cut short.
+// Reads a skip or a repeat that starts at `symbol`, and returns the symbol after it.
 inline fn read_run(
   edit reader: bits.Reader,
   tokens: TokenTable,

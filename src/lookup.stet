@@ -27,7 +27,7 @@ pub inline fn length_in(cell: Cell) -> Width { u8(cell % 256) }
 pub inline fn symbol_in(cell: Cell) -> u32 { cell / 256 }
 
 // How many cells one vector holds.
-const cells_per_store = 16
+const per_store = 16
 
 // A symbol, and the length of its word.
 pub data Entry { symbol: u32, length: Width }
@@ -82,7 +82,7 @@ internal simd fn Table.of(entries: [Entry], alphabet_size: Size) -> Table fails 
     ends[longest] = pattern << (longest_word - longest)
   }
 
-  var symbols = List.filled(entries.size, u32(0))
+  var symbols = List.filled(entries.size + per_store, u32(0))
   for entry in entries {
     symbols[places[entry.length]] = entry.symbol
     places[entry.length] += 1
@@ -96,10 +96,12 @@ internal simd fn Table.of(entries: [Entry], alphabet_size: Size) -> Table fails 
     root_for(ends[..longest + 1], root_bits)
   }
 
+  symbols.truncate(entries.size)
   Table { alphabet_size, longest, symbols, offsets, ends, places, root_bits, root, is_flat }
 }
 
-// The symbols whose words have each length end at `places[length]`.
+// The symbols whose words have each length end at `places[length]`. The root for each width is the
+// narrower one with each cell doubled, and then the words of that length.
 inline fn flat_root(
   symbols: [u32],
   places: [Size; longest_word + 1],
@@ -107,22 +109,32 @@ inline fn flat_root(
 ) -> List<Cell> {
   claim result.size >= 1 << root_bits
 
-  // Each store is a whole vector. What it spills is overwritten by the next word, or is never read.
-  var root = List<Cell>.filled((1 << root_bits) + cells_per_store, 0), at = 0
+  // Each store is a whole vector. What it spills is overwritten later, or is never read.
+  var root = List<Cell>.filled((1 << root_bits) + 2 * per_store, 0), at = 0
   for length in 1..root_bits + 1 {
-    span = 1 << (root_bits - length)
-    for symbol in symbols[places[length - 1]..places[length]] {
-      cell = Cell(u16(symbol * 256 + u32(length)))
-      for start in at..at + span by cells_per_store {
-        edit cells = root[start..start + cells_per_store]
-        for k in 0..cells_per_store { cells[k] = cell }
-      }
-
-      at += span
+    if at > 0 { double(edit root, 1 << (length - 1)) }
+    at *= 2
+    (first, count) = (places[length - 1], places[length] - places[length - 1])
+    for done in 0..count by per_store {
+      from = symbols[first + done..][..per_store]
+      edit to = root[at + done..][..per_store]
+      for k in 0..per_store { to[k] = (u16.wrap(from[k]) <<% 8) | u16(length) }
     }
+
+    at += count
   }
 
   root
+}
+
+inline fn double(edit root: [Cell], count: Size) {
+  require 2 * count + 2 * per_store <= root.size
+
+  for vector in reverse 0..(count + per_store - 1) / per_store {
+    var cells = [Cell(0); per_store]
+    for k in 0..per_store { cells[k] = root[vector * per_store + k] }
+    for k in 0..2 * per_store { root[2 * vector * per_store + k] = cells[k / 2] }
+  }
 }
 
 fn root_for(ends: [End], root_bits: RootBits) -> List<Cell> {

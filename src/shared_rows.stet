@@ -20,41 +20,49 @@ type Coins = [Size; longest_word + 1]
 // to add up to 2^56 at most.
 pub simd fn quick_lengths(counts: [Size], max_length: MaxLength) -> List<Width>
     fails TooManySymbols {
-  order = rarest_first(counts)
-  ranked = order[order.find_where(symbol => counts[symbol] > 0) else order.size..]
+  (keys, mask, unused) = rarest_first(counts)
+  ranked = keys[unused..]
   if ranked.size > 1 << max_length {
     fail TooManySymbols { symbol_count: ranked.size, max_length }
   }
 
   var weights = List.filled(ranked.size + 2, too_heavy)
-  for rank, symbol in ranked { weights[rank] = counts[symbol] }
+  for rank, key in ranked { weights[rank] = counts[key & mask] }
   coins = choose_coins(weights, max_length)
 
-  var lengths = List<Width>.filled(counts.size, 0), length = 0
-  for rank in reverse 0..ranked.size {
-    while length < max_length and rank < coins[length] { length += 1 }
-    lengths[ranked[rank]] = u8(length)
+  // A symbol's length is the one before's, less the rows whose chosen coins end there.
+  var endings = List.filled(ranked.size + 1, u8(0))
+  for bit in 0..max_length { endings[coins[bit]] += 1 }
+  var lengths = List<Width>.filled(counts.size, 0), length = Int(max_length)
+  for rank, key in ranked {
+    length -= endings[rank]
+    lengths[key & mask] = u8(length)
   }
 
   lengths
 }
 
-// Among equal counts, the lower symbol comes first.
-inline fn rarest_first(counts: [Size]) -> List<u32> {
+// Returns a key for each symbol, the mask that gets the symbol from it, and how many have a count
+// of
+// 0. Among equal counts, the lower symbol comes first.
+inline fn rarest_first(counts: [Size]) -> (List<u32>, u32, Size) {
   symbol_bits = counts.size.bit_width()
-  var all_bits = 0
-  for count in counts { all_bits |= count }
-  if all_bits.bit_width() + symbol_bits > 32 {
-    var symbols = List.filled_by(counts.size, symbol => u32(symbol))
-    symbols.sort_by_int(symbol => counts[symbol])
-    return symbols
+  var keys = List.filled(counts.size, u32(0)), all_bits = 0, unused = 0
+  for symbol, count in counts {
+    keys[symbol] = u32.wrap((count <<% symbol_bits) | symbol)
+    all_bits |= count
+    unused += Int(count == 0)
   }
 
-  var keys =
-    List.filled_by(counts.size, symbol => u32.wrap((counts[symbol] <<% symbol_bits) | symbol))
-  numbers.sort_u32s(edit keys)
-  for edit key in keys { key &= u32((1 << symbol_bits) - 1) }
-  keys
+  if all_bits.bit_width() + symbol_bits <= 32 {
+    numbers.sort_u32s(edit keys)
+    return (keys, u32((1 << symbol_bits) - 1), unused)
+  }
+
+  // The counts didn't fit in the keys.
+  for symbol, edit key in keys { key = u32(symbol) }
+  keys.sort_by_int(symbol => counts[symbol])
+  (keys, u32.max_value(), unused)
 }
 
 // `weights` is in rising order, and ends with two that are too heavy.

@@ -84,6 +84,22 @@ pub inline fn TokenTable.find(self, window: u64) -> Step {
   Step { meaning: @meanings[index], width: @widths[index] }
 }
 
+// Four steps of this many bits fit in a window.
+pub const max_step = 14
+
+// `count` symbols have no word, and it takes `width` bits to say so.
+pub data Skip { count: u16, width: Int where 0 <= it <= max_step }
+
+// Returns the skip at the top of `window`, if there is one and it's short.
+pub inline fn TokenTable.find_skip(self, window: u64) -> Skip? {
+  token = @find(window)
+  if token.meaning != means_skip or not (1 <= token.width <= max_token_length) { return none }
+  rest = window <<% token.width
+  digits = 2 * rest.leading_zeros() + 1
+  if token.width + digits > max_step { return none }
+  Skip { count: u16(rest >> (64 - digits)), width: token.width + digits }
+}
+
 // In a large, sparse alphabet, skips and lengths take turns at random. This table reads a short
 // skip along with the length after it, so that there's no branch between them.
 pub type StepTable { steps: List<Step> } where steps.size == 1 << step_bits
@@ -100,15 +116,10 @@ pub fn StepTable.new(tokens: TokenTable) -> StepTable {
 }
 
 inline fn first_step(tokens: TokenTable, window: u64) -> Step {
-  first = tokens.find(window)
-  if first.meaning != means_skip or not (1 <= first.width <= max_token_length) { return first }
-  rest = window <<% first.width
-  digits = 2 * rest.leading_zeros() + 1
-  if digits > step_bits { return first }
-  second = tokens.find(rest <<% digits)
-  width = Int(first.width) + digits + Int(second.width)
-  if width > step_bits { return first }
-  Step { meaning: second.meaning, width: u8(width), skip: u16(rest >> (64 - digits)) }
+  skip = tokens.find_skip(window) else return tokens.find(window)
+  next = tokens.find(window <<% skip.width)
+  if skip.width + next.width > step_bits { return tokens.find(window) }
+  Step { meaning: next.meaning, width: u8(skip.width + next.width), skip: skip.count }
 }
 
 pub inline fn StepTable.find(self, window: u64) -> Step { @steps[Int(window >> (64 - step_bits))] }
