@@ -20,7 +20,7 @@ import ./code { Code, Oversubscribed }
 import ./damaged { Damaged }
 import ./lanes { window_bits }
 import ./lengths { Length, MaxLength, longest_word }
-import ./lookup { Entry, Table, Width, entries_of }
+import ./lookup { Entry, Roster, Table, Width, entries_of }
 import ./packing { Packed, Packer, length_of, max_put, pattern_of, words_for }
 import ./shared_rows { quick_lengths }
 import ./symbol { AlphabetSize, max_alphabet_size }
@@ -164,9 +164,9 @@ pub fn read_description(
   alphabet_size: AlphabetSize,
   max_length: MaxLength,
 ) -> (Code, Size) fails Damaged {
-  (entries, _, size) = read_stored(input, alphabet_size, max_length)
+  (roster, _, size) = read_stored(input, alphabet_size, max_length)
   var lengths = List<Length>.filled(alphabet_size, 0)
-  for entry in entries { lengths[entry.symbol] = entry.length }
+  for member in roster.members { lengths[member.symbol] = member.length }
   (Code.from_lengths(lengths) catch Oversubscribed(_) { fail :bad_description }, size)
 }
 
@@ -174,8 +174,8 @@ pub fn read_description(
 // `alphabet_size` costs nothing unless the code uses it.
 pub fn read_table(input: [u8], alphabet_size: AlphabetSize, max_length: MaxLength) -> (Table, Size)
     fails Damaged {
-  (entries, stored, size) = read_stored(input, alphabet_size, max_length)
-  (Table.of(entries, stored) catch Oversubscribed(_) { fail :bad_description }, size)
+  (roster, stored, size) = read_stored(input, alphabet_size, max_length)
+  (Table.of(roster, stored) catch Oversubscribed(_) { fail :bad_description }, size)
 }
 
 // Returns the symbols that have words, how many lengths were stored, and the size in bytes.
@@ -183,23 +183,23 @@ simd fn read_stored(
   input: [u8],
   alphabet_size: AlphabetSize,
   max_length: MaxLength,
-) -> (List<Entry>, AlphabetSize, Size) fails Damaged {
+) -> (Roster, AlphabetSize, Size) fails Damaged {
   var reader = bits.reader(input)
-  (entries, stored) = read_entries(edit reader, alphabet_size, max_length) catch cursor.Error(_) {
+  (roster, stored) = read_roster(edit reader, alphabet_size, max_length) catch cursor.Error(_) {
     fail Damaged.truncated
   }
 
   if reader.align() != 0 { fail :bad_description }
-  (entries, stored, reader.bytes_read().size)
+  (roster, stored, reader.bytes_read().size)
 }
 
-inline fn read_entries(
+inline fn read_roster(
   edit reader: bits.Reader,
   alphabet_size: AlphabetSize,
   max_length: MaxLength,
-) -> (List<Entry>, AlphabetSize) {
+) -> (Roster, AlphabetSize) {
   stored = read_number(edit reader) - 1
-  if stored == 0 { return ([], 0) }
+  if stored == 0 { return (Roster(0), 0) }
   if stored > alphabet_size { fail Damaged.alphabet_too_large }
 
   shortest = reader.unsigned(length_bits) + 1
@@ -221,16 +221,15 @@ inline fn read_tokens(
   tokens: TokenTable,
   stored: AlphabetSize,
   find_step: fn(u64) -> Step,
-) -> List<Entry> {
-  var entries = List<Entry>(), symbol = 0
-  entries.reserve_exact(min(stored, reader.remaining()))
+) -> Roster {
+  var roster = Roster(min(stored, reader.remaining())), symbol = 0
   while symbol < stored {
     var window = reader.peek() | 1, left = window_bits / max_step
     while left > 0 {
       step = find_step(window)
       if 1 <= step.meaning <= longest_word and symbol + step.skip < stored {
         symbol += step.skip
-        entries.push(Entry { symbol: u32(symbol), length: step.meaning })
+        roster.add(u32(symbol), step.meaning)
         window <<%= step.width & 63
         symbol += 1
       } else if tokens.find_skip(window) is some(skip) and symbol + skip.count < stored {
@@ -245,18 +244,18 @@ inline fn read_tokens(
 
     reader.skip(window.trailing_zeros())
     if left > 0 and symbol < stored {
-      symbol = read_run(edit reader, tokens, edit entries, symbol, stored)
+      symbol = read_run(edit reader, tokens, edit roster, symbol, stored)
     }
   }
 
-  entries
+  roster
 }
 
 // Reads a skip or a repeat that starts at `symbol`, and returns the symbol after it.
 inline fn read_run(
   edit reader: bits.Reader,
   tokens: TokenTable,
-  edit entries: List<Entry>,
+  edit roster: Roster,
   symbol: Size,
   stored: AlphabetSize,
 ) -> Size {
@@ -267,9 +266,9 @@ inline fn read_run(
   if is_repeat and symbol == 0 { fail Damaged.bad_description }
   end = symbol + read_number(edit reader) + if is_repeat { min_repeats - 1 } else { 0 }
   if end > stored { fail Damaged.bad_description }
-  if is_repeat and entries.last() is some(last) and last.symbol == symbol - 1 {
+  if is_repeat and roster.members.last() is some(last) and last.symbol == symbol - 1 {
     length = last.length
-    for each in symbol..end { entries.push(Entry { symbol: u32(each), length }) }
+    for each in symbol..end { roster.add(u32(each), length) }
   }
 
   end

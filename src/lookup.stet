@@ -61,31 +61,54 @@ pub fn entries_of(code: Code) -> List<Entry> {
   entries
 }
 
-// Builds the tables for decoding a code. Keep them for as long as you use that code.
-pub fn Table.new(code: Code) -> Table {
-  Table.of(entries_of(code), code.lengths.size) catch Oversubscribed(_) { panic("a Code has room") }
+// Collects the symbols that have words, in rising order. Each is ranked among those of its length
+// as it comes. That's a chain of dependent additions, which costs nothing while a description is
+// read.
+pub type Roster {
+  pub readonly members: List<Member> = [],
+  counts: [Size; longest_word + 1] = [0; longest_word + 1],
 }
 
-// The same, from just the symbols that have words, in rising order.
-internal simd fn Table.of(entries: [Entry], alphabet_size: Size) -> Table fails Oversubscribed {
-  var places = [Size(0); longest_word + 1]
-  for entry in entries { places[entry.length] += 1 }
+pub data Member { symbol: u32, rank: u32, length: Width }
 
-  var offsets = [u64(0); longest_word + 1], ends = [End(0); longest_word + 1]
-  var longest: Length = 0, place = 0, pattern = 0
-  while place < entries.size {
-    longest += 1
-    count = replace(edit places[longest], place)
-    offsets[longest] = u64.wrap(place - 2 * pattern)
-    (place, pattern) = (place + count, 2 * pattern + count)
-    if pattern > 1 << longest { fail Oversubscribed {} }
-    ends[longest] = pattern << (longest_word - longest)
+pub inline fn Roster.new(room: Size) -> Roster {
+  var roster = Roster {}
+  roster.members.reserve_exact(room)
+  roster
+}
+
+pub inline fn Roster.add(edit self, symbol: u32, length: Width) {
+  @members.push(Member { symbol, rank: u32(@counts[length]), length })
+  @counts[length] += 1
+}
+
+// Builds the tables for decoding a code. Keep them for as long as you use that code.
+pub fn Table.new(code: Code) -> Table {
+  var roster = Roster(0)
+  for symbol, length in code.lengths {
+    if length > 0 { roster.add(u32(symbol), u8(length)) }
   }
 
-  var symbols = List.filled(entries.size + per_store, u32(0))
-  for entry in entries {
-    symbols[places[entry.length]] = entry.symbol
-    places[entry.length] += 1
+  Table.of(roster, code.lengths.size) catch Oversubscribed(_) { panic("a Code has room") }
+}
+
+internal simd fn Table.of(roster: Roster, alphabet_size: Size) -> Table fails Oversubscribed {
+  size = roster.members.size
+  var places = [Size(0); longest_word + 1]
+  var offsets = [u64(0); longest_word + 1], ends = [End(0); longest_word + 1]
+  var longest: Length = 0, place = 0, pattern = 0
+  while place < size {
+    longest += 1
+    offsets[longest] = u64.wrap(place - 2 * pattern)
+    (place, pattern) = (place + roster.counts[longest], 2 * pattern + roster.counts[longest])
+    if pattern > 1 << longest { fail Oversubscribed {} }
+    ends[longest] = pattern << (longest_word - longest)
+    places[longest] = place
+  }
+
+  var symbols = List.filled(size + per_store, u32(0))
+  for member in roster.members {
+    symbols[places[member.length - 1] + member.rank] = member.symbol
   }
 
   is_flat = alphabet_size <= 256 and 1 <= longest <= max_flat_bits and pattern == 1 << longest
@@ -96,7 +119,7 @@ internal simd fn Table.of(entries: [Entry], alphabet_size: Size) -> Table fails 
     root_for(ends[..longest + 1], root_bits)
   }
 
-  symbols.truncate(entries.size)
+  symbols.truncate(size)
   Table { alphabet_size, longest, symbols, offsets, ends, places, root_bits, root, is_flat }
 }
 

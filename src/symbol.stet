@@ -54,10 +54,7 @@ pub inline fn to_symbols<T: Plain, S: Symbol>(items: [T], edit out: [S], number_
     fails Damaged {
   require items.size == out.size
 
-  // Nothing stops the loops early, and the last group overlaps, so they can be all vectors.
-  filler = out.first() else return
-  var unknown: u32 = 0
-  if items.size < group_size {
+  if items.size < per_step {
     for at, item in items {
       out[at] = S.from_number(number_in(item)) else fail :unknown_word
     }
@@ -65,16 +62,15 @@ pub inline fn to_symbols<T: Plain, S: Symbol>(items: [T], edit out: [S], number_
     return
   }
 
-  for next in 0..items.size by group_size {
-    start = min(next, items.size - group_size)
-    for k in 0..group_size {
-      symbol = S.from_number(number_in(items[start + k]))
-      unknown |= u32(Int(symbol is none))
-      out[start + k] = symbol else filler
+  // Testing first lets each step be a few vectors. The last step overlaps the one before.
+  if items.any(item => S.from_number(number_in(item)) is none) { fail :unknown_word }
+  filler = out[0]
+  for next in 0..items.size by per_step {
+    start = min(next, items.size - per_step)
+    for k in 0..per_step {
+      out[start + k] = S.from_number(number_in(items[start + k])) else filler
     }
   }
-
-  if unknown != 0 { fail :unknown_word }
 }
 
-const group_size = 32
+const per_step = 32
