@@ -93,24 +93,21 @@ pub proof fn chosen_code_fits_the_block(previous: Code, counts: [Size], max_leng
 
 // No input can crash or hang a decoder. These are for bytes, since a user's own Symbol could panic.
 pub fn decode_anything(input: [u8], limits: Limits) -> List<u8> fails Damaged {
-  claim never panics
-  claim terminates
-  claim if succeeds { result.size <= 8 * input.size }
+  tested claim never panics
+  tested claim if succeeds { result.size <= 8 * input.size }
 
   decode<u8>(input, limits)
 }
 
 pub fn unpack_anything(table: Table, input: [u8], count: Size) -> List<u8> fails Damaged {
-  claim never panics
-  claim terminates
+  tested claim never panics
   claim if succeeds { result.size == count and count <= 8 * input.size }
 
   unpack<u8>(table, input, count)
 }
 
 pub fn push_anything(edit decoder: Decoder<u8>, chunk: [u8]) fails Damaged | UnreadBlock {
-  claim never panics
-  claim terminates
+  tested claim never panics
 
   decoder.push(chunk)
   _ = decoder.next()

@@ -1,5 +1,7 @@
 // Numbers values of any type, such as words or sparse ids, so that they can be encoded.
 
+must only panic explicitly
+
 import ./symbol { AlphabetSize, UnknownSymbol }
 
 // A value's number is its position in `values`.

@@ -3,6 +3,8 @@
 // The words are assigned in the canonical order of DEFLATE (RFC 1951): shorter words come first,
 // and words of the same length go in the order of their symbols.
 
+must only panic explicitly
+
 part proofs/canonical
 
 import ./lengths {

@@ -1,5 +1,7 @@
 // Chooses how many bits each symbol's code word has.
 
+must only panic explicitly
+
 part proofs/ranking
 
 import ./package_merge { is_code_for, package_merge }

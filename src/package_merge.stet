@@ -9,6 +9,8 @@
 // are made by pairing off the items of the row below. The answer is the first 2n - 2 items of the
 // top row, with their packages opened.
 
+must only panic explicitly
+
 part proofs/rows, proofs/bound
 
 import ./lengths { Length, MaxLength, longest_word, max_total }

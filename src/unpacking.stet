@@ -67,7 +67,7 @@ fn read_four_lanes<S: Symbol>(
 
     finish_lanes(table, input, starts, progress, edit out)
   } catch _ {
-    fail first_damage(table, input, starts, edit out)
+    read_in_order(table, input, starts, edit out)
   }
 }
 
@@ -159,21 +159,19 @@ fn finish_lanes<S: Symbol>(
 
 // Damaged lanes can fail in several ways at once, and which is met first depends on the fast loops.
 // So we read them again in a fixed order, and the same input always gets the same answer.
-fn first_damage<S: Symbol>(table: Table, input: [u8], starts: Positions, edit out: [S]) -> Damaged {
+fn read_in_order<S: Symbol>(table: Table, input: [u8], starts: Positions, edit out: [S]) -> Position
+    fails Damaged {
+  // The first version of this package read this many from each lane before it looked at their ends.
   width = max(11, max(min(table.symbols.size.bit_width(), 16), table.longest.ceil_div(2)))
   share = out.size / lane_count
   done = share - share % (57 / width)
+
   var positions = starts
   for lane in 0..lane_count {
-    edit part = out[lane * share..lane * share + done]
-    positions[lane] = read_words(table, input, starts[lane], edit part) catch damage {
-      return damage
-    }
+    positions[lane] = read_words(table, input, starts[lane], edit out[lane * share..][..done])
   }
 
-  progress = Progress.in_step(share, done, positions)
-  _ = finish_lanes(table, input, starts, progress, edit out) catch damage { return damage }
-  panic("the lanes failed the first time")
+  finish_lanes(table, input, starts, Progress.in_step(share, done, positions), edit out)
 }
 
 // Fills `out` from the words at `start`, and returns where they end.
