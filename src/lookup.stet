@@ -8,6 +8,7 @@
 import cursor/bits
 import ./code { Code, Oversubscribed }
 import ./damaged { Damaged }
+import ./lanes { RoundSize, window_bits }
 import ./lengths { Length, longest_word }
 
 // A root of 12 bits takes 8 KB, so it stays in the processor's nearest cache.
@@ -19,7 +20,7 @@ pub const max_flat_bits = 14
 pub type RootBits = Int where 1 <= it <= max_flat_bits
 pub type Width = u8 where it <= longest_word
 
-// An item of the root. Its low byte is a word's length, or 0 if the first bits don't settle that.
+// An item of the root. Its low byte is a word's length, or 0 if it has to be searched for.
 // In a flat table, its high byte is the word's symbol.
 pub type Cell = u16 where it % 256 <= longest_word
 
@@ -45,6 +46,7 @@ pub type Table {
   places: [Size; longest_word + 1],  // Where the symbols of each length end.
   internal readonly root_bits: RootBits,
   root: List<Cell>,
+  internal readonly per_round: RoundSize,  // This many words from `find_common` fit in a window.
   // Every symbol is a byte and every cell has a whole word, so one lookup is always enough.
   internal readonly is_flat: Bool,
 } where root.size >= 1 << root_bits
@@ -113,14 +115,26 @@ internal simd fn Table.of(roster: Roster, alphabet_size: Size) -> Table fails Ov
 
   is_flat = alphabet_size <= 256 and 1 <= longest <= max_flat_bits and pattern == 1 << longest
   root_bits = if is_flat { longest } else { longest.clamp(1, usual_root_bits) }
+  per_round = per_round_for(ends[..longest + 1])
   root = if is_flat {
     flat_root(symbols, places, root_bits)
   } else {
-    root_for(ends[..longest + 1], root_bits)
+    root_for(ends[..min(longest, window_bits / per_round) + 1], root_bits)
   }
 
   symbols.truncate(size)
-  Table { alphabet_size, longest, symbols, offsets, ends, places, root_bits, root, is_flat }
+  Table {
+    alphabet_size,
+    longest,
+    symbols,
+    offsets,
+    ends,
+    places,
+    root_bits,
+    root,
+    per_round,
+    is_flat,
+  }
 }
 
 // The symbols whose words have each length end at `places[length]`. The root for each width is the
@@ -160,6 +174,13 @@ inline fn double(edit root: [Cell], count: Size) {
   }
 }
 
+// A few long words are left out of the root, if more of the others then fit in a window.
+inline fn per_round_for(ends: [End]) -> RoundSize {
+  all = ends.last() else 0
+  common = ends.find_where(end => all - end <= all / 1024) else 0
+  window_bits / max(common, max_flat_bits)
+}
+
 fn root_for(ends: [End], root_bits: RootBits) -> List<Cell> {
   claim result.size >= 1 << root_bits
 
@@ -192,8 +213,9 @@ internal inline fn Table.find(self, window: u64) -> Entry? {
   none
 }
 
-// The same, but it misses the words whose first bits don't settle their length. Those are rare,
-// since at most one index of the root is like that for each length.
+// The same, but it misses the words that the root leaves out. Those are rare. At most one index for
+// each length has words of two lengths, and the long ones take a thousandth of the patterns at
+// most.
 internal inline fn Table.find_common(self, window: u64) -> Entry? {
   length = length_in(@cell_at(window))
   if length == 0 { none } else { @entry_at(window, length) }

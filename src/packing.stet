@@ -1,7 +1,7 @@
 // Turns symbols into bits. Each byte is filled from its highest bit down.
 
 import ./code { Code }
-import ./lookup { Entry }
+import ./lookup { Entry, entries_of }
 import ./lengths { Length, longest_word }
 import ./symbol { Symbol, UnknownSymbol }
 
@@ -151,13 +151,28 @@ pub inline fn words_for(entries: [Entry], size: Size) -> List<Packed> {
 
 // Returns just the symbols' words, padded with zeros to a whole byte.
 pub simd fn pack<S: Symbol>(code: Code, symbols: [S]) -> List<u8> fails UnknownSymbol {
-  var bit_count = 0
-  for symbol in symbols { bit_count += code.lengths.get(symbol.number()) else 0 }
+  if symbols.size < code.lengths.size {
+    return pack_with(
+      symbols,
+      number => code.word(number).map(word => packed(word.pattern, word.length)) else no_word,
+    )
+  }
 
-  var out = List.filled(bit_count.ceil_div(8), u8(0)), packer = Packer(0)
-  packer.put_words(edit out, symbols, 4, number => {
-    code.word(number).map(word => packed(word.pattern, word.length)) else no_word
-  })
+  words = words_for(entries_of(code), code.lengths.size)
+  pack_with(symbols, number => words.get(number) else no_word)
+}
 
+// How many symbols are written between checks for room.
+const batch_size = 1024
+
+inline fn pack_with<S: Symbol>(symbols: [S], word_of: fn(u32) -> Packed) -> List<u8>
+    fails UnknownSymbol {
+  var out = List<u8>(), packer = Packer(0)
+  for batch in symbols.chunks(batch_size) {
+    out.grow_to(packer.size() + 4 * batch.size + 8, 0)
+    packer.put_words(edit out, batch, 4, word_of)
+  }
+
+  out.truncate(packer.size())
   out
 }

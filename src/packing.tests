@@ -1,5 +1,4 @@
 import random
-import ./lookup { entries_of }
 import ./samples { plain_pack, random_code, random_symbols, staircase }
 
 fn packed_in_pieces(code: Code, pieces: [List<u32>], per_put: Int) -> List<u8> {
@@ -22,6 +21,7 @@ test "packing in pieces matches writing one bit at a time" {
   pieces = [0, 1, 2, 3, 4, 5, 7, 1024, 1025, 9].map(count => random_symbols(edit rng, code, count))
   expected = plain_pack(code, pieces.flatten())
   expect pack(code, pieces.flatten()) == expected
+  expect pack(code, pieces[6]) == plain_pack(code, pieces[6])
   for per_put in 2..=8 { expect packed_in_pieces(code, pieces, per_put) == expected }
 }
 

@@ -104,10 +104,11 @@ simd fn read_numbers(
 
   var done: Size = 0
   while done < count {
-    done = match window_bits / max(table.longest, 1) {
+    done = match table.per_round {
       1 => read_common_words<1>(table, input, edit positions, edit rows, done, count)
       2 => read_common_words<2>(table, input, edit positions, edit rows, done, count)
-      else => read_common_words<3>(table, input, edit positions, edit rows, done, count)
+      3 => read_common_words<3>(table, input, edit positions, edit rows, done, count)
+      else => read_common_words<4>(table, input, edit positions, edit rows, done, count)
     }
 
     if done == count { return }
