@@ -5,10 +5,10 @@ import ./description { Outline }
 import ./lanes { lane_count }
 import ./lengths { MaxLength, TooManySymbols, longest_word }
 import ./lookup { Entry }
-import ./packing { Packed, Packer, length_of, no_word, words_for }
+import ./packing { Packed, Packer, no_word, words_for }
 import ./shared_rows { quick_lengths }
 import ./symbol { AlphabetSize, Symbol, UnknownSymbol }
-import ./tally { Tally }
+import ./tally { tally }
 
 // A smaller block decodes so quickly that lanes aren't worth their seven bytes.
 pub const min_count_for_lanes = 2048
@@ -19,36 +19,32 @@ fn starts_size(count: Size) -> Size {
   if count < min_count_for_lanes { 0 } else { ((lane_count - 1) * start_width(count)).ceil_div(8) }
 }
 
-// A code, in the form that packs quickest. Any byte can index it.
-pub type Words { by_symbol: List<Packed>, is_identity: Bool } where by_symbol.size >= 256
-
-// The best code for a block, and how many bits the block's words take in it.
+// The best code for a block, and how many bits the block's words take in it. A code is given by its
+// entries, which are the symbols that have words, in rising order.
 pub type Plan {
-  count: Size,
-  tally: Tally,
-  entries: List<Entry>,
+  pub readonly entries: List<Entry>,
+  counts: List<Size>,
+  size: Size,
   outline: Outline,
-  pub words: Words,
   bit_count: Size,
-}
+} where counts.size == entries.size
 
 pub simd fn Plan.of<S: Symbol>(
   symbols: [S],
   alphabet_size: AlphabetSize,
   max_length: MaxLength,
 ) -> Plan fails UnknownSymbol | TooManySymbols {
-  tally = Tally.of(symbols, alphabet_size)
-  lengths = quick_lengths(tally.counts, max_length)
-  entries =
-    List.filled_by(lengths.size, at => Entry { symbol: tally.symbols[at], length: lengths[at] })
+  var (entries, counts) = tally(symbols, alphabet_size)
   var bit_count = 0
-  for at, length in lengths { bit_count += tally.counts[at] * length }
+  for at, length in quick_lengths(counts, max_length) {
+    entries[at].length = length
+    bit_count += counts[at] * length
+  }
 
-  size = max(256, Int(tally.symbols.last() else 0) + 1)
-  is_identity = size == 256 and lengths.size == 256 and lengths.all(length => length == 8)
-  words = Words { by_symbol: words_for(entries, size), is_identity }
-  Plan { count: symbols.size, outline: Outline(entries), tally, entries, words, bit_count }
+  Plan { outline: Outline(entries), entries, counts, size: symbols.size, bit_count }
 }
+
+pub fn Plan.into_entries(take self) -> List<Entry> { take @entries }
 
 pub data Layout { is_fresh: Bool, bit_count: Size, body_size: Size }
 
@@ -56,11 +52,9 @@ pub data Layout { is_fresh: Bool, bit_count: Size, body_size: Size }
 pub fn Layout.size(self) -> Size { varint_size(@body_size) + @body_size }
 
 // Follows the rule of `choose_code`.
-pub fn Plan.lay_out(self, previous: read Words?) -> Layout {
-  fixed_size = varint_size(2 * @count) + starts_size(@count)
-  if previous is some(words)
-      and words.cost(@tally) is some(cost)
-      and cost <= @bit_count + 8 * @outline.size {
+pub fn Plan.lay_out(self, previous: [Entry]) -> Layout {
+  fixed_size = varint_size(2 * @size) + starts_size(@size)
+  if @cost_under(previous) is some(cost) and cost <= @bit_count + 8 * @outline.size {
     return Layout { is_fresh: false, bit_count: cost, body_size: fixed_size + cost.ceil_div(8) }
   }
 
@@ -68,21 +62,29 @@ pub fn Plan.lay_out(self, previous: read Words?) -> Layout {
   Layout { is_fresh: true, bit_count: @bit_count, body_size }
 }
 
-// Returns none if a symbol has no word.
-fn Words.cost(self, tally: Tally) -> Size? {
-  var total = 0
-  for at, symbol in tally.symbols {
-    word = try @by_symbol.get(symbol)
-    if word == no_word { return none }
-    total += tally.counts[at] * length_of(word)
+// Returns none if one of the block's symbols has no word in the code.
+fn Plan.cost_under(self, code: [Entry]) -> Size? {
+  if code.size < @entries.size { return none }
+  var total = 0, place = 0
+  for at, entry in @entries {
+    while place < code.size and code[place].symbol < entry.symbol { place += 1 }
+    if place == code.size or code[place].symbol != entry.symbol { return none }
+    total += @counts[at] * code[place].length
+    place += 1
   }
 
   total
 }
 
-// Writes the block at the start of `out`. `words` is the plan's own if the layout is fresh, and
-// otherwise the previous code. It's a little quicker if `out` has eight bytes to spare.
-pub fn Plan.write<S: Symbol>(self, symbols: [S], layout: Layout, words: Words, edit out: [u8]) {
+// Writes the block at the start of `out`. It's a little quicker if that has eight bytes to spare.
+pub fn Plan.write<S: Symbol>(
+  self,
+  symbols: [S],
+  layout: Layout,
+  previous: [Entry],
+  edit out: [u8],
+) {
+  words = Words(if layout.is_fresh { @entries[..] } else { previous })
   var at = put_varint(edit out, 0, layout.body_size)
   at = put_varint(edit out, at, 2 * symbols.size + Int(layout.is_fresh))
   if layout.is_fresh {
@@ -104,6 +106,20 @@ pub fn Plan.write<S: Symbol>(self, symbols: [S], layout: Layout, words: Words, e
   words.put(symbols[done..], layout.bit_count / symbols.size, edit packer, edit out)
 }
 
+// A code, in the form that packs quickest. Any byte can index it.
+type Words { by_symbol: List<Packed>, is_identity: Bool } where by_symbol.size >= 256
+
+simd fn Words.new(entries: [Entry]) -> Words {
+  size = max(256, Int(entries.last()?.symbol else 0) + 1)
+  is_identity = size == 256 and entries.size == 256 and entries.all(entry => entry.length == 8)
+  Words { by_symbol: words_for(entries, size), is_identity }
+}
+
+// With a constant for the size, a u8 needs no test.
+inline fn word_of_byte(words: [Packed], number: u32) -> Packed {
+  if number < 256 { words[number] } else { no_word }
+}
+
 // Joins as many words for each store as will nearly always fit.
 simd fn Words.put<S: Symbol>(
   self,
@@ -113,26 +129,19 @@ simd fn Words.put<S: Symbol>(
   edit out: [u8],
 ) {
   if @is_identity { return packer.put_bytes(edit out, symbols) }
+
+  // A local copy stays in registers.
   var local = packer
+  words = @by_symbol[..]
   {
-    // With a constant size, a byte needs no test.
-    by_byte = @by_symbol[..256]
-    if @by_symbol.size == 256 and mean_length < 5 {
-      local.put_words(edit out, symbols, 8, number => if number < 256 {
-        by_byte[number]
-      } else {
-        no_word
-      })
-    } else if @by_symbol.size == 256 {
-      local.put_words(edit out, symbols, 6, number => if number < 256 {
-        by_byte[number]
-      } else {
-        no_word
-      })
+    if words.size == 256 and mean_length < 5 {
+      local.put_words(edit out, symbols, 8, number => word_of_byte(words, number))
+    } else if words.size == 256 {
+      local.put_words(edit out, symbols, 6, number => word_of_byte(words, number))
     } else if mean_length < 9 {
-      local.put_words(edit out, symbols, 5, number => @by_symbol.get(number) else no_word)
+      local.put_words(edit out, symbols, 5, number => words.get(number) else no_word)
     } else {
-      local.put_words(edit out, symbols, 3, number => @by_symbol.get(number) else no_word)
+      local.put_words(edit out, symbols, 3, number => words.get(number) else no_word)
     }
   } catch UnknownSymbol(_) {
     panic("the chosen code covers every symbol that was counted")

@@ -13,12 +13,12 @@
 
 import leb128
 import cursor/bits
-import ./block { Plan, Words, min_count_for_lanes, start_width }
+import ./block { Plan, min_count_for_lanes, start_width }
 import ./damaged { Damaged }
 import ./description { read_table }
 import ./lanes { Position, Positions, lane_count }
 import ./lengths { MaxLength, TooManySymbols }
-import ./lookup { Table }
+import ./lookup { Entry, Table }
 import ./symbol { AlphabetSize, Symbol, UnknownSymbol }
 import ./unpacking { unpack_into }
 
@@ -26,7 +26,7 @@ import ./unpacking { unpack_into }
 pub data Limits { alphabet_size: AlphabetSize = 256, max_length: MaxLength = 16 }
 
 // Writes a stream, a block at a time.
-pub unique type Encoder { limits: Limits, words: Words? = none }
+pub unique type Encoder { limits: Limits, code: List<Entry> = [] }
 
 pub fn Encoder.new(limits: Limits = Limits {}) -> Encoder { Encoder { limits } }
 
@@ -36,15 +36,10 @@ pub fn Encoder.block<S: Symbol>(edit self, symbols: [S]) -> List<u8>
     fails UnknownSymbol | TooManySymbols {
   if symbols.is_empty() { return [] }
   plan = Plan.of(symbols, @limits.alphabet_size, @limits.max_length)
-  layout = plan.lay_out(@words)
+  layout = plan.lay_out(@code)
   var out = List.filled(layout.size() + 8, u8(0))
-  if not layout.is_fresh and @words is some(previous) {
-    plan.write(symbols, layout, previous, edit out)
-  } else {
-    plan.write(symbols, layout, plan.words, edit out)
-    @words = take plan.words
-  }
-
+  plan.write(symbols, layout, @code, edit out)
+  if layout.is_fresh { @code = plan.into_entries() }
   out.truncate(layout.size())
   out
 }

@@ -1,24 +1,37 @@
 // Counts a block's symbols.
 
 import masks
+import ./lookup { Entry }
 import ./symbol { AlphabetSize, Symbol, UnknownSymbol, count_symbols }
 
-// The symbols that occur, in rising order, and how often each does.
-pub type Tally { pub readonly symbols: List<u32>, pub readonly counts: List<Size> }
-  where counts.size == symbols.size
+// How many counts are tested at once.
+const per_mask = 64
 
-pub simd fn Tally.of<S: Symbol>(symbols: [S], alphabet_size: AlphabetSize) -> Tally
+// Returns an entry with no length for each symbol that occurs, in rising order, and their counts.
+pub simd fn tally<S: Symbol>(symbols: [S], alphabet_size: AlphabetSize) -> (List<Entry>, List<Size>)
     fails UnknownSymbol {
+  if symbols.size >= 1 << 32 {
+    var counts = count_symbols(symbols, alphabet_size)
+    counts.grow_to(alphabet_size.round_up(per_mask), 0)
+    return occurring(counts.size, symbol => counts[symbol])
+  }
+
+  // From here on a count fits in a u32, so `+%` never wraps.
   if alphabet_size <= 256
-      and symbols.size < 1 << 32
       and count_bytes(symbols) is some(counts)
       and counts[alphabet_size..].all(count => count == 0) {
     return occurring(256, symbol => Size(counts[symbol]))
   }
 
-  var counts = count_symbols(symbols, alphabet_size)
-  counts.grow_to(alphabet_size.round_up(32), 0)
-  occurring(counts.size, symbol => counts[symbol])
+  var counts = List.filled(alphabet_size.round_up(per_mask), u32(0))
+  edit allowed = counts[..alphabet_size]
+  for symbol in symbols {
+    number = symbol.number()
+    if number >= allowed.size { fail UnknownSymbol { number } }
+    allowed[number] +%= 1
+  }
+
+  occurring(counts.size, symbol => Size(counts[symbol]))
 }
 
 // Returns none if a symbol isn't a byte. An addition would have to wait for the last one to the
@@ -42,20 +55,26 @@ inline fn count_bytes<S: Symbol>(symbols: [S]) -> [u32; 256]? {
   a
 }
 
-inline fn occurring(size: Size, count_of: fn(Int) -> Size) -> Tally {
+inline fn occurring(size: Size, count_of: fn(Int) -> Size) -> (List<Entry>, List<Size>) {
   var found = 0
-  for symbol in 0..size { found += Int(count_of(symbol) > 0) }
+  for start in 0..size by per_mask { found += mask_at(start, count_of).count_ones() }
 
-  var symbols = List.filled(found, u32(0)), counts = List<Size>.filled(found, 0), at = 0
-  for start in 0..size by 32 {
-    var mask = u64(masks.bitmask_x32(k => count_of(start + k) > 0))
+  var entries = List.filled(found, Entry { symbol: 0, length: 0 })
+  var counts = List<Size>.filled(found, 0)
+  var at = 0
+  for start in 0..size by per_mask {
+    var mask = mask_at(start, count_of)
     while mask != 0 {
       symbol = start + masks.first_set_bit(mask)
-      (symbols[at], counts[at]) = (u32(symbol), count_of(symbol))
+      (entries[at].symbol, counts[at]) = (u32(symbol), count_of(symbol))
       mask = masks.clear_first_set_bit(mask)
       at += 1
     }
   }
 
-  Tally { symbols, counts }
+  (entries, counts)
+}
+
+inline fn mask_at(start: Int, count_of: fn(Int) -> Size) -> u64 {
+  masks.bitmask_x64(k => count_of(start + k) > 0)
 }

@@ -2,11 +2,11 @@
 // cores, with the same results and failures as from an Encoder or a Decoder.
 
 import parallel
-import ./block { Layout, Plan, Words }
+import ./block { Layout, Plan }
 import ./damaged { Damaged }
 import ./description { read_table }
 import ./lengths { TooManySymbols }
-import ./lookup { Table }
+import ./lookup { Entry, Table }
 import ./stream { Encoder, Head, Limits, append_block, frame_at, read_block }
 import ./symbol { Symbol, UnknownSymbol }
 import ./unpacking { unpack_over }
@@ -45,7 +45,7 @@ fn encode_in_batches<S: Symbol>(
   block_size: Int,
   per_batch: Int,
 ) -> List<u8> fails UnknownSymbol | TooManySymbols {
-  var out = List<u8>(), size = 0, previous: Words? = none
+  var out = List<u8>(), size = 0, previous = List<Entry>()
   for batch in symbols.chunks(per_batch * block_size) {
     blocks = batch.chunks(block_size).list()
     var plans =
@@ -54,7 +54,7 @@ fn encode_in_batches<S: Symbol>(
     // Only this step has to go in order. A block's owner is the plan whose code it's written in.
     var layouts = List<(Layout, Int?)>(), bounds: List<Int> = [size], owner: Int? = none
     for at, plan in plans {
-      layout = plan.lay_out(words_of(owner, plans, previous))
+      layout = plan.lay_out(code_of(owner, plans, previous))
       if layout.is_fresh { owner = at }
       layouts.push((layout, owner))
       size += layout.size()
@@ -69,20 +69,18 @@ fn encode_in_batches<S: Symbol>(
     out.grow_to(size + 1, 0)
     parallel.parts(edit out, bounds, (at, edit part) => {
       (layout, source) = layouts[at]
-      words =
-        words_of(source, plans, previous) else panic("a block only reuses a code that's there")
-      plans[at].write(blocks[at], layout, words, edit part)
+      plans[at].write(blocks[at], layout, code_of(source, plans, previous), edit part)
     })
 
-    if owner is some(at) { previous = take plans.swap_remove(at).words }
+    if owner is some(at) { previous = plans.swap_remove(at).into_entries() }
   }
 
   out.truncate(size + 1)
   out
 }
 
-fn words_of(owner: Int?, plans: [Plan], previous: read Words?) -> read Words? {
-  if owner is some(at) { plans[at].words } else { previous }
+fn code_of(owner: Int?, plans: [Plan], previous: [Entry]) -> [Entry] {
+  if owner is some(at) { plans[at].entries[..] } else { previous }
 }
 
 // The fewest bytes of a stream that are worth a thread's while.
