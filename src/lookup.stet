@@ -205,29 +205,31 @@ internal inline fn Table.symbols_of_length(self, length: Int) -> [u32] {
 
 // Returns the word that starts at the top bit of `window`, or none if no word does.
 internal inline fn Table.find(self, window: u64) -> Entry? {
-  if @find_common(window) is some(entry) { return entry }
+  if @find_common(@symbols, window) is some((symbol, length)) { return Entry { symbol, length } }
   for length in @root_bits + 1..@longest + 1 {
-    if Int(window >> 32) < @ends[length] { return @entry_at(window, u8(length)) }
+    if Int(window >> 32) < @ends[length] {
+      return Entry { symbol: try @pick(@symbols, window, u8(length)), length: u8(length) }
+    }
   }
 
   none
 }
 
-// The same, but it misses the words that the root leaves out. Those are rare. At most one index for
-// each length has words of two lengths, and the long ones take a thousandth of the patterns at
-// most.
-internal inline fn Table.find_common(self, window: u64) -> Entry? {
+// Returns a word's symbol and length, given the table's symbols in any type. It misses the words
+// that the root leaves out, which are rare: at most one index for each length has words of two
+// lengths, and the long ones take at most a thousandth of the patterns.
+internal inline fn Table.find_common<T: Plain>(self, symbols: [T], window: u64) -> (T, Width)? {
   length = length_in(@cell_at(window))
-  if length == 0 { none } else { @entry_at(window, length) }
+  if length == 0 { none } else { (try @pick(symbols, window, length), length) }
 }
 
 internal inline fn Table.cell_at(self, window: u64) -> Cell {
   @root[Int(window >> (64 - @root_bits))]
 }
 
-inline fn Table.entry_at(self, window: u64, length: Width) -> Entry? {
+inline fn Table.pick<T: Plain>(self, symbols: [T], window: u64, length: Width) -> T? {
   place = (window >> (64 - length)) +% @offsets[length]
-  if place < u64(@symbols.size) { Entry { symbol: @symbols[Int(place)], length } } else { none }
+  if place < u64(symbols.size) { symbols[Int(place)] } else { none }
 }
 
 // Reads one word and returns its symbol, for a format that mixes words with other fields. A failure

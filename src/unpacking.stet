@@ -71,6 +71,9 @@ fn read_four_lanes<S: Symbol>(
   }
 }
 
+// Converting a table's symbols isn't worth it for a block that's this many times smaller.
+const max_symbols_per_word = 16
+
 // Reads an equal share of the symbols from each lane, in batches.
 simd fn read_most<S: Symbol>(
   table: Table,
@@ -79,25 +82,32 @@ simd fn read_most<S: Symbol>(
   edit out: [S],
 ) -> Progress fails Damaged {
   share = out.size / lane_count
-  var positions = starts, rows = [[u32(0); row_size]; lane_count]
+  if share == 0 or table.symbols.size > max_symbols_per_word * out.size {
+    return Progress.in_step(share, 0, starts)
+  }
+
+  // A narrower type takes less of the cache, and a symbol needn't be converted each time it's read.
+  var symbols = List.filled(table.symbols.size, out[0])
+  to_symbols(table.symbols, edit symbols, number => number)
+  var positions = starts, rows = [[out[0]; row_size]; lane_count]
   for done in 0..share by row_size {
     count = min(share - done, row_size)
-    read_numbers(table, input, edit positions, edit rows, count)
+    read_batch(table, symbols, input, edit positions, edit rows, count)
     for lane in 0..lane_count {
-      start = lane * share + done
-      to_symbols(rows[lane][..count], edit out[start..start + count], number => number)
+      out[lane * share + done..][..count].copy_from(rows[lane][..count])
     }
   }
 
   Progress.in_step(share, share, positions)
 }
 
-// Puts the numbers of each lane's next `count` symbols in its row.
-simd fn read_numbers(
+// Puts each lane's next `count` symbols in its row.
+simd fn read_batch<S: Symbol>(
   table: Table,
+  symbols: [S],
   input: [u8],
   edit positions: Positions,
-  edit rows: Rows<u32>,
+  edit rows: Rows<S>,
   count: Size,
 ) fails Damaged {
   require count <= row_size
@@ -105,16 +115,16 @@ simd fn read_numbers(
   var done: Size = 0
   while done < count {
     done = match table.per_round {
-      1 => read_common_words<1>(table, input, edit positions, edit rows, done, count)
-      2 => read_common_words<2>(table, input, edit positions, edit rows, done, count)
-      3 => read_common_words<3>(table, input, edit positions, edit rows, done, count)
-      else => read_common_words<4>(table, input, edit positions, edit rows, done, count)
+      1 => read_common_words<S, 1>(table, symbols, input, edit positions, edit rows, done, count)
+      2 => read_common_words<S, 2>(table, symbols, input, edit positions, edit rows, done, count)
+      3 => read_common_words<S, 3>(table, symbols, input, edit positions, edit rows, done, count)
+      else => read_common_words<S, 4>(table, symbols, input, edit positions, edit rows, done, count)
     }
 
     if done == count { return }
     for lane in 0..lane_count {
       entry = table.find(bits.peek_at(input, positions[lane])) else fail :unknown_word
-      rows[lane][done] = entry.symbol
+      rows[lane][done] = S.from_number(entry.symbol) else fail :unknown_word
       positions[lane] += entry.length
     }
 
@@ -122,19 +132,20 @@ simd fn read_numbers(
   }
 }
 
-simd fn read_common_words<per_round>(
+simd fn read_common_words<S: Symbol, per_round>(
   table: Table,
+  symbols: [S],
   input: [u8],
   edit positions: Positions,
-  edit rows: Rows<u32>,
+  edit rows: Rows<S>,
   start: Size,
   end: Size,
 ) -> Size {
   require end <= row_size
 
   read_rows(input, edit positions, edit rows, start, end, per_round, window => {
-    entry = try table.find_common(window)
-    (entry.symbol, Int(entry.length))
+    (symbol, length) = try table.find_common(symbols, window)
+    (symbol, Int(length))
   })
 }
 

@@ -47,3 +47,15 @@ test "each lane has to end where the next starts" {
   expect unpacked(table, [0], [0, 1 << 56, 4, 6], 8) fails :wrong_size
   expect unpacked(table, [0], [0, 2, 4, 7], 8) fails :truncated
 }
+
+test "a symbol that doesn't fit the type is refused only if its word is read" {
+  code = Code.from_lengths(List.filled(512, 9))
+  table = Table(code)
+  var symbols = List.filled_by(400, i => u32(i % 256)), out = List.filled(400, u8(0))
+  starts: Positions = [0, 900, 1800, 2700]
+  unpack_over(edit out, table, plain_pack(code, symbols), starts)
+  expect out.map(byte => u32(byte)) == symbols
+
+  symbols[each(0, 150, 399)] = 256
+  expect unpack_over(edit out, table, plain_pack(code, symbols), starts) fails :unknown_word
+}
