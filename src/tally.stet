@@ -37,6 +37,9 @@ pub simd fn tally<S: Symbol>(symbols: [S], alphabet_size: AlphabetSize) -> (List
 // Returns none if a symbol isn't a byte. An addition would have to wait for the last one to the
 // same count, so neighbors are counted in different tables.
 inline fn count_bytes<S: Symbol>(symbols: [S]) -> [u32; 256]? {
+  // The processor fetches ahead by itself only once it has waited for the first few lines.
+  for at in 0..min(symbols.size, 2048) by 64 { symbols.prefetch(at) }
+
   var a = [u32(0); 256], b = [u32(0); 256], c = [u32(0); 256], d = [u32(0); 256], at = 0
   while at + 8 <= symbols.size {
     a[try u8.of(symbols[at].number())] +%= 1

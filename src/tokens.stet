@@ -70,12 +70,13 @@ inline fn meaning_of(kind: Int, shortest: MaxLength) -> u8 {
   if kind == repeat_token { means_repeat } else { u8(shortest + kind - first_length_token) }
 }
 
-// Going through the whole table takes a few vector instructions, and no branch to mispredict.
+// Sets a span that's still zeros. Going through the whole table takes a few vector instructions,
+// and no branch to mispredict.
 inline fn TokenTable.fill(edit self, start: u8, span: u8, meaning: u8, width: u8) {
   for index in 0..table_size {
-    is_inside = u8(index) -% start < span
-    @meanings[index] = if is_inside { meaning } else { @meanings[index] }
-    @widths[index] = if is_inside { width } else { @widths[index] }
+    inside: u8 = if u8(index) -% start < span { 0xff } else { 0 }
+    @meanings[index] |= inside & meaning
+    @widths[index] |= inside & width
   }
 }
 
