@@ -3,9 +3,9 @@
 import cursor/bits
 import ./damaged { Damaged }
 import ./lanes {
-  Position, Positions, Progress, Rows, lane_count, read_rows, row_size, window_at, window_bits,
+  Position, Positions, Progress, Rows, lane_count, max_sure_round, read_rows, row_size,
 }
-import ./lookup { Cell, Table, length_in, max_flat_bits, symbol_in }
+import ./lookup { Cell, Table, length_in, symbol_in }
 import ./symbol { Symbol, to_symbols }
 
 // Reads the lanes side by side, until one of them is near its end.
@@ -23,11 +23,13 @@ pub simd fn read_flat_lanes<S: Symbol>(
     return Progress.in_step(share, share, [8 * share, 16 * share, 24 * share, 32 * share])
   }
 
+  has_short_words = are_short(out.size, 8 * input.size)
   var positions = starts, rows = [[Cell(0); row_size]; lane_count], done = 0
   loop {
     decreases share - done
 
-    count = read_cells(table, input, edit positions, edit rows, min(share - done, row_size))
+    wanted = min(share - done, row_size)
+    count = read_cells(table, input, edit positions, edit rows, wanted, has_short_words)
     if count == 0 { return Progress.in_step(share, done, positions) }
     for lane in 0..lane_count {
       start = lane * share + done
@@ -38,22 +40,53 @@ pub simd fn read_flat_lanes<S: Symbol>(
   }
 }
 
-// Puts the cells of up to `count` of each lane's words in its row, and returns how many.
+// Whether `count` words in this many bits are short enough that nine nearly always fit in a window.
+inline fn are_short(count: Size, bit_count: Int) -> Bool { bit_count < 5 * count }
+
+// After a round that didn't fit, each lane reads this many words in rounds that are sure to.
+const careful_count = 3 * max_sure_round
+
+// Puts the cells of up to `count` of each lane's words in its row, and returns how many. Each
+// refill makes the lookups wait, so the rounds are as long as will usually fit.
 simd fn read_cells(
   table: Table,
   input: [u8],
   edit positions: Positions,
   edit rows: Rows<Cell>,
   count: Size,
+  has_short_words: Bool,
 ) -> Size {
   require count <= row_size
   claim result <= count
 
-  if table.root_bits <= window_bits / 5 {
-    read_rows(input, edit positions, edit rows, 0, count, 5, window => look(table, window))
-  } else {
-    read_rows(input, edit positions, edit rows, 0, count, 4, window => look(table, window))
+  var done: Size = 0
+  loop {
+    decreases count - done
+
+    stop = if has_short_words {
+      read_rounds<9>(table, input, edit positions, edit rows, done, count)
+    } else {
+      read_rounds<6>(table, input, edit positions, edit rows, done, count)
+    }
+
+    end = min(stop + careful_count, count)
+    done = read_rounds<max_sure_round>(table, input, edit positions, edit rows, stop, end)
+    if done == stop { return done }
   }
+}
+
+simd fn read_rounds<per_round>(
+  table: Table,
+  input: [u8],
+  edit positions: Positions,
+  edit rows: Rows<Cell>,
+  start: Size,
+  end: Size,
+) -> Size {
+  require start <= end <= row_size
+  claim start <= result <= end
+
+  read_rows(input, edit positions, edit rows, start, end, per_round, window => look(table, window))
 }
 
 // The shift only reads six bits of its count, so the mask takes no instruction.
@@ -83,10 +116,11 @@ pub simd fn read_flat_lane<S: Symbol>(
   if out.size >= min_count_to_split {
     var rows = [[Cell(0); row_size]; lane_count]
     while out.size - next.symbol >= min_count_to_split {
-      guesses =
-        guess_starts(table, next.bit, 8 * input.size - next.bit, out.size - next.symbol) else break
+      (words_left, bits_left) = (out.size - next.symbol, 8 * input.size - next.bit)
+      guesses = guess_starts(table, next.bit, bits_left, words_left) else break
+      has_short_words = are_short(words_left, bits_left)
       var ends = copy guesses
-      count = read_cells(table, input, edit ends, edit rows, row_size)
+      count = read_cells(table, input, edit ends, edit rows, row_size, has_short_words)
       if count == 0 { break }
       for lane in 0..lane_count {
         join(table, input, rows[lane][..count], guesses[lane], ends[lane], edit next, edit out)

@@ -37,7 +37,10 @@ pub inline fn inner_window_at(input: [u8], position: Position) -> u64? {
 }
 
 // How many words a lane reads between refills.
-pub type RoundSize = Int where 1 <= it <= 5
+pub type RoundSize = Int where 1 <= it <= 9
+
+// The words of a round up to this size have to fit in a window. A longer round is a gamble.
+pub const max_sure_round = 4
 
 // Room for what each lane reads in one batch. One register can address all four rows.
 pub const row_size = 540
@@ -46,8 +49,8 @@ pub type Rows<T: Plain> = [[T; row_size]; lane_count]
 // Fills the rows from `start`, with rounds of `per_round` words, and returns where it stopped.
 // `look` returns what to store for the word at the top of a window, and the word's length. Anything
 // unusual is left to the caller, since code for it would crowd the registers. So this stops before
-// a round that would pass `end`, is near the end of the input, or has a word that `look` doesn't
-// know.
+// a round that would pass `end`, is near the end of the input, has a word that `look` doesn't know,
+// or turns out not to fit in a window.
 pub inline fn read_rows<T: Plain>(
   input: [u8],
   edit positions: Positions,
@@ -57,13 +60,13 @@ pub inline fn read_rows<T: Plain>(
   per_round: RoundSize,
   look: fn(u64) -> (T, Int)?,
 ) -> Size {
-  var done = start
+  var done = start, at = (positions[0], positions[1], positions[2], positions[3])
   while done + per_round <= end {
     var windows = (
-      inner_window_at(input, positions[0]) else return done,
-      inner_window_at(input, positions[1]) else return done,
-      inner_window_at(input, positions[2]) else return done,
-      inner_window_at(input, positions[3]) else return done,
+      inner_window_at(input, at.0) else break,
+      inner_window_at(input, at.1) else break,
+      inner_window_at(input, at.2) else break,
+      inner_window_at(input, at.3) else break,
     )
 
     // The compiler wouldn't unroll a loop here.
@@ -71,17 +74,30 @@ pub inline fn read_rows<T: Plain>(
         and (per_round < 2 or read_column(edit windows, edit rows, done + 1, look))
         and (per_round < 3 or read_column(edit windows, edit rows, done + 2, look))
         and (per_round < 4 or read_column(edit windows, edit rows, done + 3, look))
-        and (per_round < 5 or read_column(edit windows, edit rows, done + 4, look))) {
-      return done
+        and (per_round < 5 or read_column(edit windows, edit rows, done + 4, look))
+        and (per_round < 6 or read_column(edit windows, edit rows, done + 5, look))
+        and (per_round < 7 or read_column(edit windows, edit rows, done + 6, look))
+        and (per_round < 8 or read_column(edit windows, edit rows, done + 7, look))
+        and (per_round < 9 or read_column(edit windows, edit rows, done + 8, look))) {
+      break
     }
 
-    positions[0] += windows.0.trailing_zeros()
-    positions[1] += windows.1.trailing_zeros()
-    positions[2] += windows.2.trailing_zeros()
-    positions[3] += windows.3.trailing_zeros()
+    if per_round > max_sure_round
+        and (windows.0.trailing_zeros() > window_bits
+          or windows.1.trailing_zeros() > window_bits
+          or windows.2.trailing_zeros() > window_bits
+          or windows.3.trailing_zeros() > window_bits) {
+      break
+    }
+
+    at.0 += windows.0.trailing_zeros()
+    at.1 += windows.1.trailing_zeros()
+    at.2 += windows.2.trailing_zeros()
+    at.3 += windows.3.trailing_zeros()
     done += per_round
   }
 
+  positions = [at.0, at.1, at.2, at.3]
   done
 }
 
