@@ -1,6 +1,6 @@
 // Round trips that are too large for a plain test.
 
-import prefixcode { Code, Limits }
+import prefixcode { Code, Damaged, Decoder, Encoder, Limits }
 import random
 
 // Counts that grow like these make the deepest tree, so the stream has words of all 32 bits.
@@ -32,7 +32,47 @@ fn large_alphabet() {
   if prefixcode.decode<u32>(encoded, limits) != symbols { panic("wide symbols came back changed") }
 }
 
+// A plain test runs parallel loops in order, so only a script has real threads. The data changes
+// now and then, so that a part or a batch may start with a fresh code or a reused one.
+fn many_blocks(block_size: Int) {
+  var rng = random.new(block_size), symbols = List<u8>()
+  while symbols.size < 10_000_000 {
+    range = 1 + rng.below(256)
+    for _ in 0..rng.below(500_000) { symbols.push(u8(rng.below(1 + rng.below(range)))) }
+  }
+
+  var encoder = Encoder(), in_order = List<u8>()
+  for block in symbols.chunks(block_size) { in_order.extend(encoder.block(block)) }
+  in_order.extend(encoder.finish())
+  var encoded = prefixcode.encode(symbols, block_size: block_size)
+  if encoded != in_order { panic("the threads wrote other bytes than an Encoder") }
+  if prefixcode.decode<u8>(encoded) != symbols { panic("many blocks came back changed") }
+
+  // The damage piles up, so later rounds have several failures to choose from.
+  for _ in 0..8 {
+    encoded[rng.below(encoded.size)..].first_items(40).fill(0xff)
+    if damage_found_whole(encoded) != damage_found_in_order(encoded) {
+      panic("the threads found other damage than a Decoder")
+    }
+  }
+}
+
+fn damage_found_whole(encoded: [u8]) -> Damaged? {
+  _ = prefixcode.decode<u8>(encoded) catch damage { return damage }
+  none
+}
+
+fn damage_found_in_order(encoded: [u8]) -> Damaged? {
+  var decoder = Decoder<u8>.new()
+  decoder.push(encoded)
+  while (decoder.next() catch damage { return damage }) is not none {}
+  decoder.finish() catch Damaged(damage) { return damage }
+  none
+}
+
 fn main() {
   longest_words()
   large_alphabet()
+  many_blocks(1000)
+  many_blocks(65_536)
 }
