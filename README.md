@@ -65,21 +65,36 @@ fn main() {
 ## Good to know
 - The formats are at the top of src/stream.stet and src/description.stet. There's no checksum, so a flipped bit can give wrong symbols.
 - An alphabet has at most 2^32 symbols, and counts can add up to 2^56.
-- Each block takes an encoder time and memory in proportion to `alphabet_size`, and a hostile block of 20 bytes can do the same to a decoder. So keep the limits tight for input that you don't trust. Such blocks decoded at 6 MB/s under the defaults, and at 60 KB/s with 65,536 symbols.
-- On one core of a Xeon server, bench/main.stet encodes and decodes about 500 million bytes a second, or 120 million u16s. A code for a million symbols takes 0.3 s to build.
+- Each block takes an encoder time and memory in proportion to `alphabet_size`, and a hostile block of 20 bytes can do the same to a decoder. So keep the limits tight for input that you don't trust. On one core, such blocks decoded at 6 MB/s under the defaults, and at 50 KB/s with 65,536 symbols.
+- `encode` and `decode` share a long stream's blocks among the processor's cores. The bytes and the failures are the same on any number of them, and `STET_CORES` sets a limit. An Encoder or a Decoder uses only its caller's thread.
+
+## Speed
+These are from bench/load.stet on a shared Xeon server, in millions of symbols a second. They vary by a quarter from run to run.
+
+| Data | `encode`, 1 core | 4 cores | `decode`, 1 core | 4 cores | A Decoder |
+|-|-|-|-|-|-|
+| Mixed bytes, in blocks of 65,536 | 700 | 1,700 | 900 | 2,800 | 900 |
+| The same, in blocks of 4,096 | 370 | 900 | 600 | 2,000 | 650 |
+| u16 word numbers, from 50,000 | 110 | 260 | 220 | 730 | 240 |
+| Texts of 200 to 2,000 bytes, each a stream | 320 | 320 | 400 | 400 | 470 |
+
+In bench/main.stet, a code for a million symbols takes 0.4 s to build.
 
 ## What's proved
 proved.stet states these, apart from the first, which is a claim on `Code`.
 - No word of a Code begins another.
 - `Code.from_counts` gives a word within the cap to every symbol that occurs, and no other such prefix code, canonical or not, has a smaller total. Every word has at least one bit. Within the sizes above, it fails only if there's no such code.
 - `choose_code` reuses the previous code exactly when that's within the cap, covers every counted symbol, and takes no more bits than the best code plus its description.
-- No input makes `decode`, `unpack` or a call of a Decoder panic or loop forever, short of running out of memory. `decode` and `unpack` return at most eight symbols for each byte. These are proved for u8 symbols.
+- If `unpack` succeeds, it returns as many symbols as you asked for, and at most eight for each byte. That's proved for u8 symbols.
 
-The proofs take the standard library's own claims on trust.
+The proofs take the standard library's own claims on trust, and the one about `choose_code` assumes that it returns. Streams get their codes from quicker code that these proofs don't cover.
 
 ## What's only tested
-- Decoding is exact. Packing, the tables and unpacking are compared with plain versions for every cap. Descriptions and streams have round trips, and examples worked by hand.
-- An Encoder counts its symbols correctly and follows `choose_code`, so that no block is larger than it would be with a fresh code.
+- A stream's codes are those of `Code.from_counts`. `encode` and an Encoder have their own package-merge, in src/shared_rows.stet, which is compared with the proved one for every cap.
+- They count their symbols correctly and follow the rule of `choose_code`, so that no block is larger than it would be with a fresh code.
+- Decoding is exact. Packing, the tables and unpacking are compared with plain versions for every cap. Whole streams, sound or damaged, are compared with src/plain.tests in their bytes, symbols and failures. Descriptions and streams also have examples worked by hand.
+- No input makes `decode`, `unpack` or a call of a Decoder panic or loop forever, short of running out of memory. An index or a sum that isn't proved safe is checked at run time.
+- `decode` returns at most eight symbols for each byte, and `table.read` returns a symbol of the alphabet.
 - A stream that's cut short, or is beyond the decoder's limits, is refused.
 - The words are in DEFLATE's order, and an Alphabet gives its values back.
 

@@ -91,7 +91,7 @@ pub proof fn chosen_code_fits_the_block(previous: Code, counts: [Size], max_leng
   }
 }
 
-// No input can crash or hang a decoder. These are for bytes, since a user's own Symbol could panic.
+// No input can crash a decoder. These are for bytes, since a user's own Symbol could panic.
 pub fn decode_anything(input: [u8], limits: Limits) -> List<u8> fails Damaged {
   tested claim never panics
   tested claim if succeeds { result.size <= 8 * input.size }

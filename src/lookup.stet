@@ -2,8 +2,8 @@
 //
 // The first few bits index a root table, which gives the word's length. That picks a subtable,
 // which the whole word indexes. Canonical words of one length are consecutive numbers, so the
-// subtables are just the symbols in order of length, and take little time to build. If
-// the symbols are bytes and no word is long, the table is flat, and the root has the symbols too.
+// subtables are just the symbols in order of length, and take little time to build. If the symbols
+// are bytes and no word is long, the table is flat, and the root has the symbols too.
 
 import cursor/bits
 import ./code { Code, Oversubscribed }
@@ -64,8 +64,7 @@ pub fn entries_of(code: Code) -> List<Entry> {
 }
 
 // Collects the symbols that have words, in rising order. Each is ranked among those of its length
-// as it comes. That's a chain of dependent additions, which costs nothing while a description is
-// read.
+// as it comes. Each addition waits for the last, which costs nothing while a description is read.
 pub type Roster {
   pub readonly members: List<Member> = [],
   counts: [Size; longest_word + 1] = [0; longest_word + 1],

@@ -42,9 +42,8 @@ pub simd fn quick_lengths(counts: [Size], max_length: MaxLength) -> List<Width>
   lengths
 }
 
-// Returns a key for each symbol, the mask that gets the symbol from it, and how many have a count
-// of
-// 0. Among equal counts, the lower symbol comes first.
+// Returns a key for each symbol, the mask that gets the symbol from it, and how many symbols don't
+// occur. Among equal counts, the lower symbol comes first.
 inline fn rarest_first(counts: [Size]) -> (List<u32>, u32, Size) {
   symbol_bits = counts.size.bit_width()
   var keys = List.filled(counts.size, u32(0)), all_bits = 0, unused = 0

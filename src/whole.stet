@@ -111,8 +111,7 @@ pub fn decode<S: Symbol>(input: [u8], limits: Limits) -> List<S> fails Damaged {
   }
 }
 
-// Some blocks in a row. If the first reuses a code, it has the bytes that start with its
-// description.
+// Some blocks in a row. If the first reuses a code, `description` starts with that code's.
 type Part { blocks: [u8], description: [u8]? }
 
 // Returns none if the stream has to be read in order. That's so if a header is damaged, since there
