@@ -98,6 +98,7 @@ fn first_patterns(lengths: [Length]) -> [Int; longest_word + 1] {
     if end > 1 << length { fail Oversubscribed {} }
   }
 
+  // The longest words fit, so there's room for all of them.
   proof ends_fit_if_there_is_room(lengths, longest_word)
   first
 }

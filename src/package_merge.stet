@@ -122,6 +122,8 @@ fn Row.merge_from(edit self, weights: [Int], start: Size, coins_before: Size) {
     is_coin =
       coin < weights.size and (package >= @packages.size or weights[coin] <= @packages[package])
     weight = if is_coin { weights[coin] } else { @packages[package] }
+
+    // The merge picks the same item as the row's definition does.
     prove is_coin == is_coin_at(weights, @packages, at)
     @is_coin[at] = is_coin
     if at % 2 == 1 and at > start { @pairs[at / 2] = previous + weight }
