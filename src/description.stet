@@ -164,6 +164,10 @@ pub fn read_description(
   alphabet_size: AlphabetSize,
   max_length: MaxLength,
 ) -> (Code, Size) fails Damaged {
+  claim if succeeds {
+    result.0.lengths.size == alphabet_size and result.1 <= input.size
+  }
+
   (roster, _, size) = read_stored(input, alphabet_size, max_length)
   var lengths = List<Length>.filled(alphabet_size, 0)
   for member in roster.members { lengths[member.symbol] = member.length }
@@ -174,6 +178,10 @@ pub fn read_description(
 // `alphabet_size` costs nothing unless the code uses it.
 pub fn read_table(input: [u8], alphabet_size: AlphabetSize, max_length: MaxLength) -> (Table, Size)
     fails Damaged {
+  claim if succeeds {
+    result.0.alphabet_size <= alphabet_size and result.1 <= input.size
+  }
+
   (roster, stored, size) = read_stored(input, alphabet_size, max_length)
   (Table.of(roster, stored) catch Oversubscribed(_) { fail :bad_description }, size)
 }
@@ -184,6 +192,9 @@ simd fn read_stored(
   alphabet_size: AlphabetSize,
   max_length: MaxLength,
 ) -> (Roster, AlphabetSize, Size) fails Damaged {
+  claim if succeeds { result.0.is_below(result.1) and result.1 <= alphabet_size }
+  claim if succeeds { result.2 <= input.size }
+
   var reader = bits.reader(input)
   (roster, stored) = read_roster(edit reader, alphabet_size, max_length) catch cursor.Error(_) {
     fail Damaged.truncated
@@ -198,6 +209,8 @@ inline fn read_roster(
   alphabet_size: AlphabetSize,
   max_length: MaxLength,
 ) -> (Roster, AlphabetSize) {
+  claim if succeeds { result.0.is_below(result.1) and result.1 <= alphabet_size }
+
   stored = read_number(edit reader) - 1
   if stored == 0 { return (Roster(0), 0) }
   if stored > alphabet_size { fail Damaged.alphabet_too_large }
@@ -222,10 +235,19 @@ inline fn read_tokens(
   stored: AlphabetSize,
   find_step: fn(u64) -> Step,
 ) -> Roster {
+  claim if succeeds { result.is_below(stored) }
+
   var roster = Roster(min(stored, reader.remaining())), symbol = 0
   while symbol < stored {
+    invariant symbol <= stored and roster.is_below(symbol)
+    decreases stored - symbol
+
+    spec first = symbol
     var window = reader.peek() | 1, left = window_bits / max_step
     while left > 0 {
+      invariant symbol <= stored and roster.is_below(symbol)
+      invariant symbol >= first + window_bits / max_step - left
+
       step = find_step(window)
       if 1 <= step.meaning <= longest_word and symbol + step.skip < stored {
         symbol += step.skip
@@ -259,6 +281,9 @@ inline fn read_run(
   symbol: Size,
   stored: AlphabetSize,
 ) -> Size {
+  proved require roster.is_below(symbol), symbol < stored
+  claim if succeeds { symbol < result <= stored and roster.is_below(result) }
+
   token = tokens.find(reader.peek())
   if token.width == 0 { fail Damaged.unknown_word }
   reader.skip(token.width)
@@ -268,7 +293,11 @@ inline fn read_run(
   if end > stored { fail Damaged.bad_description }
   if is_repeat and roster.members.last() is some(last) and last.symbol == symbol - 1 {
     length = last.length
-    for each in symbol..end { roster.add(u32(each), length) }
+    for each in symbol..end {
+      invariant roster.is_below(each)
+
+      roster.add(u32(each), length)
+    }
   }
 
   end

@@ -5,6 +5,8 @@
 // subtables are just the symbols in order of length, and take little time to build. If the symbols
 // are bytes and no word is long, the table is flat, and the root has the symbols too.
 
+must only panic explicitly
+
 import cursor/bits
 import ./code { Code, Oversubscribed }
 import ./damaged { Damaged }
@@ -50,6 +52,27 @@ pub type Table {
   // Every symbol is a byte and every cell has a whole word, so one lookup is always enough.
   internal readonly is_flat: Bool,
 } where root.size >= 1 << root_bits
+  // No lookup can find a symbol that's outside the alphabet.
+  claim every symbol in @symbols { symbol < @alphabet_size }
+  claim has_room_up_to(@places, @longest) and @places[@longest] == @symbols.size
+  claim @places[0] == 0
+
+// The pattern that follows the last word of this length, if each length's symbols end at `places`.
+spec fn pattern_after(places: [Int], length: Int) -> Int {
+  require 0 <= length < places.size
+  decreases length
+
+  if length == 0 { return 0 }
+  2 * pattern_after(places, length - 1) + places[length] - places[length - 1]
+}
+
+// The words never take more than all the patterns of their length.
+spec fn has_room_up_to(places: [Int], longest: Int) -> Bool {
+  0 <= longest <= longest_word and longest < places.size and every length in 1..longest + 1 {
+    0 <= places[length - 1] <= places[length] <= places[longest]
+      and 0 <= pattern_after(places, length) <= 1 << length
+  }
+}
 
 // Returns the symbols that have words, in rising order.
 pub fn entries_of(code: Code) -> List<Entry> {
@@ -69,24 +92,40 @@ pub type Roster {
   pub readonly members: List<Member> = [],
   counts: [Size; longest_word + 1] = [0; longest_word + 1],
 }
+  claim @counts[0] == 0 and @counts.sum() == @members.size
+  claim every member in @members { member.rank < @counts[member.length] }
+
+// There are at most `end` members, and all of their symbols are below it.
+pub spec fn Roster.is_below(self, end: Int) -> Bool {
+  @members.size <= end and every member in @members { member.symbol < end }
+}
 
 pub data Member { symbol: u32, rank: u32, length: Width }
 
 pub inline fn Roster.new(room: Size) -> Roster {
+  claim result.members.is_empty()
+
   var roster = Roster {}
   roster.members.reserve_exact(room)
   roster
 }
 
 pub inline fn Roster.add(edit self, symbol: u32, length: Width) {
+  proved require length > 0, @is_below(symbol)
+  claim @is_below(symbol + 1)
+
   @members.push(Member { symbol, rank: u32(@counts[length]), length })
   @counts[length] += 1
 }
 
 // Builds the tables for decoding a code. Keep them for as long as you use that code.
 pub fn Table.new(code: Code) -> Table {
+  claim result.alphabet_size == code.lengths.size
+
   var roster = Roster(0)
   for symbol, length in code.lengths {
+    invariant roster.is_below(symbol)
+
     if length > 0 { roster.add(u32(symbol), u8(length)) }
   }
 
@@ -94,21 +133,39 @@ pub fn Table.new(code: Code) -> Table {
 }
 
 internal simd fn Table.of(roster: Roster, alphabet_size: Size) -> Table fails Oversubscribed {
+  proved require roster.is_below(alphabet_size)
+  claim if succeeds { result.alphabet_size == alphabet_size }
+
   size = roster.members.size
   var places = [Size(0); longest_word + 1]
   var offsets = [u64(0); longest_word + 1], ends = [End(0); longest_word + 1]
   var longest: Length = 0, place = 0, pattern = 0
   while place < size {
+    invariant place == roster.counts[..longest + 1].sum() and place == places[longest]
+    invariant places[0] == 0 and place <= size
+    invariant pattern == pattern_after(places, longest) and 0 <= pattern <= 1 << longest
+    invariant has_room_up_to(places, longest)
+    invariant every length in 1..longest + 1 {
+      places[length] == places[length - 1] + roster.counts[length]
+    }
+
+    spec before = places
     longest += 1
     offsets[longest] = u64.wrap(place - 2 * pattern)
     (place, pattern) = (place + roster.counts[longest], 2 * pattern + roster.counts[longest])
     if pattern > 1 << longest { fail Oversubscribed {} }
     ends[longest] = pattern << (longest_word - longest)
     places[longest] = place
+    prove every length in 0..longest {
+      pattern_after(places, length) == pattern_after(before, length)
+    }
   }
 
   var symbols = List.filled(size + per_store, u32(0))
   for member in roster.members {
+    invariant every symbol in symbols { symbol == 0 or symbol < alphabet_size }
+
+    prove member.length <= longest
     symbols[places[member.length - 1] + member.rank] = member.symbol
   }
 
@@ -143,11 +200,14 @@ inline fn flat_root(
   places: [Size; longest_word + 1],
   root_bits: RootBits,
 ) -> List<Cell> {
+  proved require has_room_up_to(places, root_bits), places[root_bits] + per_store <= symbols.size
   claim result.size >= 1 << root_bits
 
   // Each store is a whole vector. What it spills is overwritten later, or is never read.
   var root = List<Cell>.filled((1 << root_bits) + 2 * per_store, 0), at = 0
   for length in 1..root_bits + 1 {
+    invariant at == pattern_after(places, length - 1) and at >= 0
+
     if at > 0 { double(edit root, 1 << (length - 1)) }
     at *= 2
     (first, count) = (places[length - 1], places[length] - places[length - 1])
@@ -181,6 +241,7 @@ inline fn per_round_for(ends: [End]) -> RoundSize {
 }
 
 fn root_for(ends: [End], root_bits: RootBits) -> List<Cell> {
+  require ends.size <= longest_word + 1
   claim result.size >= 1 << root_bits
 
   var root = List<Cell>.filled(1 << root_bits, 0)
@@ -196,14 +257,28 @@ fn root_for(ends: [End], root_bits: RootBits) -> List<Cell> {
 // Whether each byte is its own word, as it is for data that can't be compressed.
 internal fn Table.is_identity(self) -> Bool { @is_flat and @longest == 8 and @symbols.size == 256 }
 
-internal fn Table.shortest(self) -> Int { @places.find_where(end => end > 0) else 1 }
+internal fn Table.shortest(self) -> Int {
+  claim 1 <= result <= longest_word
+
+  @places.find_where(end => end > 0) else 1
+}
+
+// How many patterns of this length begin with a word.
+internal spec fn Table.taken(self, length: Int) -> Int {
+  if 0 <= length <= longest_word { pattern_after(@places, length) } else { 0 }
+}
 
 internal inline fn Table.symbols_of_length(self, length: Int) -> [u32] {
+  proved require 1 <= length <= @longest
+  claim 2 * @taken(length - 1) + result.size == @taken(length) and @taken(length) <= 1 << length
+
   @symbols[@places[length - 1]..@places[length]]
 }
 
 // Returns the word that starts at the top bit of `window`, or none if no word does.
 internal inline fn Table.find(self, window: u64) -> Entry? {
+  claim if result is some(entry) { entry.symbol < @alphabet_size and entry.length > 0 }
+
   if @find_common(@symbols, window) is some((symbol, length)) { return Entry { symbol, length } }
   for length in @root_bits + 1..@longest + 1 {
     if Int(window >> 32) < @ends[length] {
@@ -234,7 +309,11 @@ inline fn Table.pick<T: Plain>(self, symbols: [T], window: u64, length: Width) -
 // Reads one word and returns its symbol, for a format that mixes words with other fields. A failure
 // leaves the reader where it was.
 pub fn Table.read(self, edit reader: bits.Reader) -> u32 fails Damaged {
-  tested claim if succeeds { result < @alphabet_size }
+  claim never panics
+  claim terminates
+  claim if succeeds { result < @alphabet_size }
+  claim if succeeds { reader.position > old reader.position }
+  claim if fails { reader.position == old reader.position }
 
   entry = @find(reader.peek()) else fail :unknown_word
   reader.skip(entry.length) catch _ { fail :truncated }

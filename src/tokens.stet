@@ -1,5 +1,7 @@
 // The tokens of a description, and the tables that read them. description.stet has the format.
 
+must only panic explicitly
+
 import cursor/bits
 import ./damaged { Damaged }
 import ./lengths { MaxLength, longest_word }
@@ -93,6 +95,8 @@ pub data Skip { count: u16, width: Int where 0 <= it <= max_step }
 
 // Returns the skip at the top of `window`, if there is one and it's short.
 pub inline fn TokenTable.find_skip(self, window: u64) -> Skip? {
+  claim if result is some(skip) { skip.count > 0 }
+
   token = @find(window)
   if token.meaning != means_skip or not (1 <= token.width <= max_token_length) { return none }
   rest = window <<% token.width
