@@ -1,9 +1,12 @@
 // Reads the words of a flat Table, whose root has each word's symbol as well as its length.
 
+must only panic explicitly
+
 import cursor/bits
 import ./damaged { Damaged }
 import ./lanes {
-  Position, Positions, Progress, Rows, lane_count, max_sure_round, read_rows, row_size,
+  Position, Positions, Progress, Rows, are_in_reach, is_in_reach, lane_count, max_start,
+  max_sure_round, read_rows, row_size,
 }
 import ./lookup { Cell, Table, length_in, symbol_in }
 import ./symbol { Symbol, to_symbols }
@@ -15,6 +18,9 @@ pub simd fn read_flat_lanes<S: Symbol>(
   starts: Positions,
   edit out: [S],
 ) -> Progress fails Damaged {
+  proved require are_in_reach(starts, 0)
+  claim if succeeds { result.is_within(out.size / lane_count) }
+
   share = out.size / lane_count
   if table.is_identity()
       and input.size >= out.size
@@ -26,6 +32,7 @@ pub simd fn read_flat_lanes<S: Symbol>(
   has_short_words = are_short(out.size, 8 * input.size)
   var positions = starts, rows = [[Cell(0); row_size]; lane_count], done = 0
   loop {
+    invariant are_in_reach(positions, 0) and done <= share
     decreases share - done
 
     wanted = min(share - done, row_size)
@@ -58,9 +65,14 @@ simd fn read_cells(
 ) -> Size {
   require count <= row_size
   claim result <= count
+  claim every lane in 0..lane_count { positions[lane] <= max((old positions)[lane], max_start) }
 
   var done: Size = 0
   loop {
+    invariant every lane in 0..lane_count {
+      positions[lane] <= max((old positions)[lane], max_start)
+    }
+
     decreases count - done
 
     stop = if has_short_words {
@@ -85,6 +97,7 @@ simd fn read_rounds<per_round>(
 ) -> Size {
   require start <= end <= row_size
   claim start <= result <= end
+  claim every lane in 0..lane_count { positions[lane] <= max((old positions)[lane], max_start) }
 
   read_rows(input, edit positions, edit rows, start, end, per_round, window => look(table, window))
 }
@@ -112,10 +125,16 @@ pub simd fn read_flat_lane<S: Symbol>(
   start: Position,
   edit out: [S],
 ) -> Position fails Damaged {
+  proved require is_in_reach(start, 1 << 48)
+
   var next = Place { symbol: 0, bit: start }
   if out.size >= min_count_to_split {
     var rows = [[Cell(0); row_size]; lane_count]
     while out.size - next.symbol >= min_count_to_split {
+      invariant next.is_within(out.size)
+      decreases out.size - next.symbol
+
+      spec before = next
       (words_left, bits_left) = (out.size - next.symbol, 8 * input.size - next.bit)
       guesses = guess_starts(table, next.bit, bits_left, words_left) else break
       has_short_words = are_short(words_left, bits_left)
@@ -123,6 +142,9 @@ pub simd fn read_flat_lane<S: Symbol>(
       count = read_cells(table, input, edit ends, edit rows, row_size, has_short_words)
       if count == 0 { break }
       for lane in 0..lane_count {
+        invariant next.is_within(out.size)
+        invariant if lane == 0 { next == before } else { next.symbol > before.symbol }
+
         join(table, input, rows[lane][..count], guesses[lane], ends[lane], edit next, edit out)
       }
     }
@@ -130,6 +152,8 @@ pub simd fn read_flat_lane<S: Symbol>(
 
   var window = bits.peek_at(input, next.bit)
   while next.symbol < out.size {
+    invariant next.is_within(out.size)
+
     // Loading the next window from before this word keeps the load from waiting for the lookup.
     ahead = bits.peek_at(input, next.bit)
     window = ahead <<% next.read_word(table, window, edit out)
@@ -141,9 +165,17 @@ pub simd fn read_flat_lane<S: Symbol>(
 // A symbol's index, and the bit at which its word is known to start.
 type Place { symbol: Size, bit: Position }
 
+spec fn Place.is_within(self, count: Int) -> Bool {
+  @symbol <= count and is_in_reach(@bit, (1 << 48) + @symbol)
+}
+
 // Reads the word at the top of `window`, and returns its length.
 inline fn Place.read_word<S: Symbol>(edit self, table: Table, window: u64, edit out: [S]) -> Int
     fails Damaged {
+  proved require @symbol < out.size, @is_within(out.size)
+  claim @is_within(out.size)
+  claim if succeeds { @symbol == old @symbol + 1 }
+
   cell = table.cell_at(window)
   out[@symbol] = S.from_number(symbol_in(cell)) else fail :unknown_word
   @symbol += 1
@@ -154,6 +186,11 @@ inline fn Place.read_word<S: Symbol>(edit self, table: Table, window: u64, edit 
 // Spaces the starts so that each part reaches the next, at about the time that the rows are full or
 // the last part comes to the end of the input.
 inline fn guess_starts(table: Table, start: Position, bits_left: Int, count: Size) -> Positions? {
+  proved require count > 0, bits_left + start <= 1 << 51
+  claim if result is some(guesses) { guesses[0] == start and are_in_reach(guesses, 0) }
+
+  if bits_left < 64 { return none }
+
   // This has four bits after the point.
   mean_length = min(16 * bits_left / count, 16 * table.root_bits)
   widest = min(
@@ -177,9 +214,20 @@ inline fn join<S: Symbol>(
   edit next: Place,
   edit out: [S],
 ) fails Damaged {
+  proved require next.is_within(out.size), end <= max_start
+  claim next.is_within(out.size) and next.symbol >= old next.symbol
+  claim if succeeds and guess == old next.bit and cells.size > 0 and old next.symbol < out.size {
+    next.symbol > old next.symbol
+  }
+
   var wrong = 0, bit = Int(guess)
   loop {
+    invariant next.is_within(out.size) and next.symbol >= old next.symbol
+    invariant if guess == old next.bit { next == old next and wrong == 0 and bit == guess }
+
     while bit < next.bit and wrong < cells.size {
+      invariant if guess == old next.bit { wrong == 0 and bit == guess }
+
       bit += length_in(cells[wrong])
       wrong += 1
     }
@@ -192,5 +240,6 @@ inline fn join<S: Symbol>(
   right = cells[wrong..].first_items(out.size - next.symbol)
   to_symbols(right, edit out[next.symbol..next.symbol + right.size], cell => symbol_in(cell))
   next.symbol += right.size
-  next.bit = end - cells[wrong + right.size..].sum(cell => Int(length_in(cell)))
+  is_whole = wrong + right.size == cells.size
+  next.bit = if is_whole { end } else { bit + right.sum(cell => Int(length_in(cell))) }
 }

@@ -4,6 +4,8 @@
 // leave most of the processor idle, so the fast loops read four side by side. They name each one,
 // since the compiler would put an array of them in a vector.
 
+must only panic explicitly
+
 import cursor/bits
 
 pub const lane_count = 4
@@ -16,11 +18,31 @@ pub type Position = Int where 0 <= it <= 1 << 60
 
 pub type Positions = [Position; lane_count]
 
+// No lane starts past this bit, which leaves room to read far beyond the end of any input.
+pub const max_start = 1 << 52
+
+// A lane that has read `count` words can't have got further than this.
+pub spec fn is_in_reach(position: Int, count: Int) -> Bool { position <= max_start + 64 * count }
+
+pub spec fn are_in_reach(positions: Positions, count: Int) -> Bool {
+  every lane in 0..lane_count { is_in_reach(positions[lane], count) }
+}
+
 // How far each lane has got: the place of its next symbol, and the start of its next word.
 pub data Progress { places: [Size; lane_count], positions: Positions }
 
+// No lane has gone outside its share of the symbols.
+pub spec fn Progress.is_within(self, share: Int) -> Bool {
+  every lane in 0..lane_count {
+    lane * share <= @places[lane] <= (lane + 1) * share and is_in_reach(@positions[lane], share)
+  }
+}
+
 // Each lane has `share` symbols, of which it has read `done`.
 pub fn Progress.in_step(share: Size, done: Size, positions: Positions) -> Progress {
+  proved require done <= share <= 1 << 48, are_in_reach(positions, share)
+  claim result.is_within(share) and result.positions == positions
+
   Progress { places: [done, share + done, 2 * share + done, 3 * share + done], positions }
 }
 
@@ -60,8 +82,15 @@ pub inline fn read_rows<T: Plain>(
   per_round: RoundSize,
   look: fn(u64) -> (T, Int)?,
 ) -> Size {
+  proved require start <= end <= row_size
+  claim start <= result <= end
+  claim every lane in 0..lane_count { positions[lane] <= max((old positions)[lane], max_start) }
+
   var done = start, at = (positions[0], positions[1], positions[2], positions[3])
   while done + per_round <= end {
+    invariant at.0 <= max(positions[0], max_start) and at.1 <= max(positions[1], max_start)
+    invariant at.2 <= max(positions[2], max_start) and at.3 <= max(positions[3], max_start)
+
     var windows = (
       inner_window_at(input, at.0) else break,
       inner_window_at(input, at.1) else break,

@@ -1,11 +1,14 @@
 // Turns bits back into symbols.
 
+must only panic explicitly
+
 import cursor/bits
 import ./damaged { Damaged }
 import ./flat { read_flat_lane, read_flat_lanes }
 import ./groups { read_groups, suits_groups }
 import ./lanes {
-  Position, Positions, Progress, Rows, lane_count, read_rows, row_size, window_at, window_bits,
+  Position, Positions, Progress, Rows, are_in_reach, is_in_reach, lane_count, max_start, read_rows,
+  row_size, window_at, window_bits,
 }
 import ./lookup { Table }
 import ./symbol { Symbol, to_symbols }
@@ -18,6 +21,7 @@ pub fn unpack_into<S: Symbol>(
   count: Size,
   starts: Positions? = none,
 ) fails Damaged {
+  proved require if starts is some(known) { are_in_reach(known, 0) }
   claim if succeeds {
     symbols.size == old symbols.size + count and count <= 8 * input.size
   }
@@ -39,6 +43,8 @@ pub fn unpack_into<S: Symbol>(
 // zeros. Given `starts`, it reads four lanes, each with a quarter and the last with the rest too.
 pub fn unpack_over<S: Symbol>(edit out: [S], table: Table, input: [u8], starts: Positions?)
     fails Damaged {
+  proved require if starts is some(known) { are_in_reach(known, 0) }
+
   bit_count = 8 * input.size
   if out.size > bit_count { fail :truncated }
   end = match starts {
@@ -56,6 +62,8 @@ fn read_four_lanes<S: Symbol>(
   starts: Positions,
   edit out: [S],
 ) -> Position fails Damaged {
+  proved require are_in_reach(starts, 0)
+
   {
     progress = if suits_groups<S>(table, input, out.size) {
       read_groups(table, input, starts, edit out)
@@ -81,6 +89,9 @@ simd fn read_most<S: Symbol>(
   starts: Positions,
   edit out: [S],
 ) -> Progress fails Damaged {
+  proved require are_in_reach(starts, 0)
+  claim if succeeds { result.is_within(out.size / lane_count) }
+
   share = out.size / lane_count
   if share == 0 or table.symbols.size > max_symbols_per_word * out.size {
     return Progress.in_step(share, 0, starts)
@@ -91,6 +102,8 @@ simd fn read_most<S: Symbol>(
   to_symbols(table.symbols, edit symbols, number => number)
   var positions = starts, rows = [[out[0]; row_size]; lane_count]
   for done in 0..share by row_size {
+    invariant are_in_reach(positions, done)
+
     count = min(share - done, row_size)
     read_batch(table, symbols, input, edit positions, edit rows, count)
     for lane in 0..lane_count {
@@ -111,9 +124,22 @@ simd fn read_batch<S: Symbol>(
   count: Size,
 ) fails Damaged {
   require count <= row_size
+  proved require are_in_reach(positions, 1 << 48)
+  claim if succeeds {
+    every lane in 0..lane_count {
+      positions[lane] <= max((old positions)[lane], max_start) + 64 * count
+    }
+  }
 
   var done: Size = 0
   while done < count {
+    invariant done <= count
+    invariant every lane in 0..lane_count {
+      positions[lane] <= max((old positions)[lane], max_start) + 64 * done
+    }
+
+    decreases count - done
+
     done = match table.per_round {
       1 => read_common_words<S, 1>(table, symbols, input, edit positions, edit rows, done, count)
       2 => read_common_words<S, 2>(table, symbols, input, edit positions, edit rows, done, count)
@@ -123,6 +149,10 @@ simd fn read_batch<S: Symbol>(
 
     if done == count { return }
     for lane in 0..lane_count {
+      invariant every each in 0..lane_count {
+        positions[each] <= max((old positions)[each], max_start) + 64 * (done + Int(each < lane))
+      }
+
       entry = table.find(bits.peek_at(input, positions[lane])) else fail :unknown_word
       rows[lane][done] = S.from_number(entry.symbol) else fail :unknown_word
       positions[lane] += entry.length
@@ -141,7 +171,9 @@ simd fn read_common_words<S: Symbol, per_round>(
   start: Size,
   end: Size,
 ) -> Size {
-  require end <= row_size
+  require start <= end <= row_size
+  claim start <= result <= end
+  claim every lane in 0..lane_count { positions[lane] <= max((old positions)[lane], max_start) }
 
   read_rows(input, edit positions, edit rows, start, end, per_round, window => {
     (symbol, length) = try table.find_common(symbols, window)
@@ -157,6 +189,8 @@ fn finish_lanes<S: Symbol>(
   progress: Progress,
   edit out: [S],
 ) -> Position fails Damaged {
+  proved require progress.is_within(out.size / lane_count)
+
   Progress { places, positions } = progress
   share = out.size / lane_count
   last = lane_count - 1
@@ -173,6 +207,8 @@ fn finish_lanes<S: Symbol>(
 // So we read them again in a fixed order, and the same input always gets the same answer.
 fn read_in_order<S: Symbol>(table: Table, input: [u8], starts: Positions, edit out: [S]) -> Position
     fails Damaged {
+  proved require are_in_reach(starts, 0)
+
   // The first version of this package read this many from each lane before it looked at their ends.
   width = max(11, max(min(table.symbols.size.bit_width(), 16), table.longest.ceil_div(2)))
   share = out.size / lane_count
@@ -180,6 +216,8 @@ fn read_in_order<S: Symbol>(table: Table, input: [u8], starts: Positions, edit o
 
   var positions = starts
   for lane in 0..lane_count {
+    invariant are_in_reach(positions, share)
+
     positions[lane] = read_words(table, input, starts[lane], edit out[lane * share..][..done])
   }
 
@@ -189,6 +227,8 @@ fn read_in_order<S: Symbol>(table: Table, input: [u8], starts: Positions, edit o
 // Fills `out` from the words at `start`, and returns where they end.
 fn read_lane<S: Symbol>(table: Table, input: [u8], start: Position, edit out: [S]) -> Position
     fails Damaged {
+  proved require is_in_reach(start, 1 << 48)
+
   end = if table.is_flat {
     read_flat_lane(table, input, start, edit out)
   } else {
@@ -202,9 +242,14 @@ fn read_lane<S: Symbol>(table: Table, input: [u8], start: Position, edit out: [S
 // The same, but it may go past the end of the input.
 simd fn read_words<S: Symbol>(table: Table, input: [u8], start: Position, edit out: [S]) -> Position
     fails Damaged {
+  proved require is_in_reach(start, 1 << 48)
+  claim if succeeds { result <= start + 64 * out.size }
+
   var position = start
   per_round = window_bits / max(table.longest, 1)
   for done in 0..out.size by per_round {
+    invariant position <= start + 64 * done
+
     var window = window_at(input, position)
     for at in done..min(done + per_round, out.size) { out[at] = take_symbol<S>(table, edit window) }
     position += window.trailing_zeros()
