@@ -13,6 +13,7 @@ import ./src/choice
 import ./src/code
 import ./src/damaged
 import ./src/description
+import ./src/frames { is_whole }
 import ./src/lengths
 import ./src/lookup
 import ./src/packing
@@ -81,6 +82,8 @@ pub fn encode<S: Symbol>(
 
 // Returns the symbols of a whole stream. There are at most eight for each byte of it.
 pub fn decode<S: Symbol>(encoded: [u8], limits: Limits = Limits {}) -> List<S> fails Damaged {
+  claim if succeeds { result.size <= 8 * encoded.size and is_whole(encoded) }
+
   whole.decode<S>(encoded, limits)
 }
 
@@ -97,6 +100,8 @@ pub fn pack<S: Symbol>(code: Code, symbols: [S]) -> List<u8> fails UnknownSymbol
 
 // Undoes `pack`, given the number of symbols that were packed.
 pub fn unpack<S: Symbol>(table: Table, packed: [u8], count: Size) -> List<S> fails Damaged {
+  claim if succeeds { result.size == count and count <= 8 * packed.size }
+
   var symbols = List<S>()
   unpack_into(edit symbols, table, packed, count)
   symbols

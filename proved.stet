@@ -3,9 +3,9 @@
 // A rival is any prefix code at all, given by its lengths and patterns. It needn't be canonical.
 
 import ./prefixcode {
-  Code, Damaged, Decoder, Limits, MaxLength, Table, UnreadBlock, choose_code, decode, describe,
-  unpack,
+  Code, Decoder, Limits, MaxLength, Symbol, Table, choose_code, decode, describe, unpack,
 }
+import ./src/frames { is_whole, whole_has_no_whole_start }
 import ./src/rules {
   covers, is_possible, is_prefix_code, is_within, prefix_code_has_room, share, space_for,
   total_bits,
@@ -91,25 +91,58 @@ pub proof fn chosen_code_fits_the_block(previous: Code, counts: [Size], max_leng
   }
 }
 
-// No input can crash a decoder. These are for bytes, since a user's own Symbol could panic.
-pub fn decode_anything(input: [u8], limits: Limits) -> List<u8> fails Damaged {
-  tested claim never panics
-  tested claim if succeeds { result.size <= 8 * input.size }
+// If a stream is accepted, nothing shorter that it starts with is, under any limits.
+pub proof fn cut_stream_is_refused(stream: [u8], size: Size, limits: Limits, others: Limits) {
+  require size < stream.size
+  claim if decode<u32>(stream, limits) succeeds { decode<u32>(stream[..size], others) fails }
 
-  decode<u8>(input, limits)
+  if is_whole(stream) { whole_has_no_whole_start(stream, size) }
 }
 
-pub fn unpack_anything(table: Table, input: [u8], count: Size) -> List<u8> fails Damaged {
-  tested claim never panics
-  claim if succeeds { result.size == count and count <= 8 * input.size }
+// The same goes for a Decoder, however the bytes were split.
+pub proof fn cut_stream_is_unfinished(stream: [u8], limits: Limits, decoder: Decoder<u32>) {
+  require decoder.pushed.is_prefix_of(stream), decoder.pushed.size < stream.size
+  claim if decode<u32>(stream, limits) succeeds { decoder.finish() fails }
 
-  unpack<u8>(table, input, count)
+  if is_whole(stream) { whole_has_no_whole_start(stream, decoder.pushed.size) }
+  prove decoder.pushed == stream[..decoder.pushed.size]
 }
 
-pub fn push_anything(edit decoder: Decoder<u8>, chunk: [u8]) fails Damaged | UnreadBlock {
-  tested claim never panics
+// No input can crash or hang a decoder, for any of the package's own symbols. A user's could panic.
+pub fn decode_anything(input: [u8], limits: Limits) {
+  claim never panics
+  claim terminates
 
+  _ = decode<u8>(input, limits) catch _ { [] }
+  _ = decode<u16>(input, limits) catch _ { [] }
+  _ = decode<u32>(input, limits) catch _ { [] }
+}
+
+pub fn unpack_anything(table: Table, input: [u8], count: Size) {
+  claim never panics
+  claim terminates
+
+  _ = unpack<u8>(table, input, count) catch _ { [] }
+  _ = unpack<u16>(table, input, count) catch _ { [] }
+  _ = unpack<u32>(table, input, count) catch _ { [] }
+}
+
+pub fn push_anything(
+  edit bytes: Decoder<u8>,
+  edit halves: Decoder<u16>,
+  edit words: Decoder<u32>,
+  chunk: [u8],
+) {
+  claim never panics
+  claim terminates
+
+  make_each_call(edit bytes, chunk)
+  make_each_call(edit halves, chunk)
+  make_each_call(edit words, chunk)
+}
+
+fn make_each_call<S: Symbol>(edit decoder: Decoder<S>, chunk: [u8]) {
+  decoder.finish() catch _ {}
+  _ = decoder.next() catch _ { none }
   decoder.push(chunk)
-  _ = decoder.next()
-  decoder.finish()
 }

@@ -71,6 +71,12 @@ simd fn Groups.prepend(edit self, start: Int, width: Int, table: Table, rests: G
     for rank, symbol in symbols {
       invariant at == start + (2 * table.taken(length - 1) + rank) * span and start <= at <= end
 
+      // The table's words never take more than all the patterns.
+      prove at + span <= end by {
+        cases length
+        cases width
+      }
+
       // Testing this once spares each store below a test of its own.
       if at + span > end { never }
 

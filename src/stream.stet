@@ -11,12 +11,14 @@
 // Varints are LEB128, and all else has its highest bit first. The lane starts take the same space
 // under any code, so the code with fewer bits never makes the larger block.
 
-import leb128
+must only panic explicitly
+
 import cursor/bits
 import ./block { Plan, min_count_for_lanes, start_width }
 import ./damaged { Damaged }
 import ./description { read_table }
-import ./lanes { Position, Positions, lane_count }
+import ./frames { Head, frame_at, frame_is_kept, frame_size, is_whole, starts_with_block }
+import ./lanes { Position, Positions, are_in_reach, lane_count }
 import ./lengths { MaxLength, TooManySymbols }
 import ./lookup { Entry, Table }
 import ./symbol { AlphabetSize, Symbol, UnknownSymbol }
@@ -49,8 +51,20 @@ pub fn Encoder.finish(take self) -> List<u8> { [0] }
 
 // Reads a stream that arrives in chunks of any size. After each `push`, call `next` until it
 // returns none. When the input ends, call `finish`.
-pub type Decoder<S: Symbol> { limits: Limits, table: Table?, buffer: List<u8>, position: Size }
-  where position <= buffer.size
+pub type Decoder<S: Symbol> {
+  limits: Limits,
+  table: Table?,
+  buffer: List<u8>,
+  position: Size,
+  // All the bytes that have been pushed, which only proofs keep.
+  pub readonly pushed: ProofOnly<List<u8>> = proof_only([]),
+} where position <= buffer.size
+  // However the stream goes on, it's whole just if the part that hasn't been read is.
+  claim every more: Bytes {
+    is_whole(@pushed + more.bytes) == is_whole(@buffer[@position..] + more.bytes)
+  }
+
+spec data Bytes { bytes: List<u8> }
 
 // `Decoder.finish` was called while `next` still had a block to return.
 pub data UnreadBlock {}
@@ -60,51 +74,58 @@ UnreadBlock is Shown {
 }
 
 pub fn Decoder.new(limits: Limits = Limits {}) -> Decoder<S> {
+  claim result.pushed == []
+
   Decoder { limits, table: none, buffer: [], position: 0 }
 }
 
 // Adds the next bytes of the stream.
 pub fn Decoder.push(edit self, chunk: [u8]) {
+  claim @pushed == old @pushed + chunk
+
   // Waiting until half of the buffer has been read keeps the cost of moving the rest linear.
   if 2 * @position >= @buffer.size { @buffer.remove_range(0, replace(edit @position, 0)) }
   @buffer.extend(chunk)
+  @pushed = proof_only(@pushed + chunk)
+  prove every more: Bytes {
+    is_whole(@pushed + more.bytes) == is_whole(@buffer[@position..] + more.bytes)
+  } by {
+    spec both = Bytes { bytes: chunk + more.bytes }
+    prove @pushed + more.bytes == old @pushed + both.bytes
+    prove @buffer[@position..] + more.bytes == (old @buffer)[old @position..] + both.bytes
+  }
 }
 
 // Returns the next block's symbols, or none if no whole block is waiting. A failure changes
 // nothing, so a damaged block can't be skipped by mistake.
 pub fn Decoder.next(edit self) -> List<S>? fails Damaged {
+  claim @pushed == old @pushed
+
   :block(start, end) = frame_at(@buffer, @position) else return none
   var symbols = List<S>()
   append_block(edit symbols, edit @table, @buffer[start..end], @limits)
+  prove every more: Bytes {
+    is_whole(@buffer[@position..] + more.bytes) == is_whole(@buffer[end..] + more.bytes)
+  } by {
+    frame_is_kept(@buffer[@position..], @buffer[@position..] + more.bytes)
+    prove (@buffer[@position..] + more.bytes)[end - @position..] == @buffer[end..] + more.bytes
+  }
+
   @position = end
   symbols
 }
 
 // Fails unless the whole stream has arrived, and all of its blocks have been read.
 pub fn Decoder.finish(self) fails Damaged | UnreadBlock {
+  claim if succeeds { is_whole(@pushed) }
+
+  spec nothing = Bytes { bytes: [] }
+  prove is_whole(@pushed + nothing.bytes) == is_whole(@buffer[@position..] + nothing.bytes)
   match frame_at(@buffer, @position) {
     :incomplete => fail Damaged.truncated
     :block(_, _) => fail UnreadBlock {}
     :end => {}
   }
-}
-
-// A block has the range of its bytes, after its size.
-pub type Frame = incomplete | block(Size, Size) | end
-
-pub fn frame_at(input: [u8], position: Size) -> Frame fails Damaged {
-  claim if succeeds and result is :block(from, to) { position < from < to <= input.size }
-
-  var start = Int(position)
-  size = leb128.read(input, edit start) else {
-    if input.size - position < leb128.max_size { return :incomplete }
-    fail :bad_header
-  }
-
-  if size > input.size - start { return :incomplete }
-  if size > 0 { return :block(start, start + Int(size)) }
-  if start < input.size { fail :trailing_bytes }
-  :end
 }
 
 // Appends a block's symbols. If it has a fresh code, that replaces `table` once all have been read.
@@ -141,22 +162,19 @@ pub inline fn read_block(
   }
 }
 
-// The varint at the start of a block, which takes `size` bytes.
-pub data Head { count: Int, is_fresh: Bool, size: Size }
-
-pub inline fn Head.of(block: [u8]) -> Head fails Damaged {
-  var size = 0
-  number = leb128.read(block, edit size) else fail :bad_header
-  Head { count: Int(number / 2), is_fresh: number % 2 == 1, size }
-}
-
 // Returns any lane starts, and the words after them.
 inline fn read_starts(input: [u8], count: Int) -> (Positions?, [u8]) fails Damaged {
+  proved require count >= 0
+  claim if succeeds { result.1.size <= input.size and count <= 8 * input.size }
+  claim if succeeds and result.0 is some(starts) { are_in_reach(starts, 0) }
+
   if count > 8 * input.size { fail :truncated }
   if count < min_count_for_lanes { return (none, input) }
 
   var reader = bits.reader(input), starts = [Position(0); lane_count]
   for lane in 1..lane_count {
+    invariant are_in_reach(starts, 0)
+
     start = reader.unsigned(start_width(count)) catch _ { fail Damaged.truncated }
     if start > 8 * input.size { fail :bad_header }
     starts[lane] = start

@@ -5,9 +5,10 @@ import parallel
 import ./block { Layout, Plan }
 import ./damaged { Damaged }
 import ./description { read_table }
+import ./frames { Head, block_is_counted, count_in, frame_at, is_whole }
 import ./lengths { TooManySymbols }
 import ./lookup { Entry, Table }
-import ./stream { Encoder, Head, Limits, append_block, frame_at, read_block }
+import ./stream { Encoder, Limits, append_block, read_block }
 import ./symbol { Symbol, UnknownSymbol }
 import ./unpacking { unpack_over }
 
@@ -90,6 +91,8 @@ const min_part_size = 1 << 15
 const max_parts = 64
 
 pub fn decode<S: Symbol>(input: [u8], limits: Limits) -> List<S> fails Damaged {
+  claim if succeeds { result.size <= 8 * input.size and is_whole(input) }
+
   if input.size >= 2 * min_part_size
       and decode_in_parts<S>(input, limits, max(input.size / max_parts, min_part_size))
         is some(symbols) {
@@ -98,6 +101,8 @@ pub fn decode<S: Symbol>(input: [u8], limits: Limits) -> List<S> fails Damaged {
 
   var symbols = List<S>(), table: Table? = none, position: Size = 0
   loop {
+    invariant position <= input.size and symbols.size <= 8 * position
+    invariant is_whole(input) == is_whole(input[position..])
     decreases input.size - position
 
     match frame_at(input, position) {
@@ -112,31 +117,69 @@ pub fn decode<S: Symbol>(input: [u8], limits: Limits) -> List<S> fails Damaged {
 }
 
 // Some blocks in a row. If the first reuses a code, `description` starts with that code's.
-type Part { blocks: [u8], description: [u8]? }
+type Part { blocks: [u8], count: Int, description: [u8]? }
+  claim @count == count_in(@blocks)
+
+// A part was given the wrong place for its symbols. That would take a fault in `parallel.parts`,
+// which has no claim that a proof could rely on.
+data Misplaced {}
 
 // Returns none if the stream has to be read in order. That's so if a header is damaged, since there
 // may be other damage before it, and if there's no symbol 0 to fill the new list with.
 fn decode_in_parts<S: Symbol>(input: [u8], limits: Limits, part_size: Int) -> List<S>?
     fails Damaged {
+  claim if succeeds and result is some(symbols) {
+    symbols.size <= 8 * input.size and is_whole(input)
+  }
+
   filler = try S.from_number(0)
   (parts, bounds) = try (split(input, part_size) catch _ { none })
   var symbols = List.filled(bounds.last() else 0, filler)
-  parallel.parts(edit symbols, bounds, (at, edit out) => read_part(parts[at], limits, edit out))
+  parallel.parts(
+    edit symbols,
+    bounds,
+    (at, edit out) => read_part(parts, at, limits, edit out),
+  ) catch Misplaced(_) {
+    return none
+  }
+
   symbols
+}
+
+spec fn are_bounds(bounds: [Int], end: Int) -> Bool {
+  bounds.size > 0
+    and bounds[bounds.size - 1] == end
+    and end >= 0
+    and every at in 1..bounds.size { 0 <= bounds[at - 1] <= bounds[at] <= end }
 }
 
 // Returns the parts, and the bounds between their symbols.
 fn split(input: [u8], part_size: Int) -> (List<Part>, List<Int>)? fails Damaged {
-  var parts = List<Part>(), bounds: List<Int> = [0], count = 0
+  claim if succeeds and result is some((_, bounds)) {
+    are_bounds(bounds, bounds.last() else 0)
+      and (bounds.last() else 0) <= 8 * input.size
+      and is_whole(input)
+  }
+
+  var parts = List<Part>(), bounds: List<Int> = [0], count = 0, counted = 0
   var part_start: Size = 0, position: Size = 0, description: [u8]? = none, inherited: [u8]? = none
   loop {
+    invariant part_start <= position <= input.size
+      and is_whole(input) == is_whole(input[position..])
+    invariant are_bounds(bounds, counted) and counted <= count <= 8 * position
+    invariant every to in position..input.size + 1 {
+      count_in(input[part_start..to]) == count - counted + count_in(input[position..to])
+    }
+
     decreases input.size - position
 
+    prove count_in(input[position..position]) == 0
     frame = frame_at(input, position)
     if frame is :end or position - part_start >= part_size {
-      parts.push(Part { blocks: input[part_start..position], description: inherited })
+      blocks = input[part_start..position]
+      parts.push(Part { blocks, count: count - counted, description: inherited })
       bounds.push(count)
-      (part_start, inherited) = (position, description)
+      (part_start, counted, inherited) = (position, count, description)
     }
 
     if frame is :end { return (parts, bounds) }
@@ -148,17 +191,31 @@ fn split(input: [u8], part_size: Int) -> (List<Part>, List<Int>)? fails Damaged 
       if position == part_start { inherited = none }
     }
 
+    prove every to in end..input.size + 1 {
+      count_in(input[position..to]) == head.count + count_in(input[end..to])
+    } by {
+      block_is_counted(input, position, to)
+    }
+
     (count, position) = (count + head.count, end)
   }
 }
 
-fn read_part<S: Symbol>(part: Part, limits: Limits, edit out: [S]) fails Damaged {
+fn read_part<S: Symbol>(parts: [Part], at: Int, limits: Limits, edit out: [S])
+    fails Damaged | Misplaced {
+  part = parts.get(at) else fail Misplaced {}
+  if part.count != out.size { fail Misplaced {} }
+
   var table: Table? = none, position: Size = 0, done = 0
   if part.description is some(bytes) {
     table = read_table(bytes, limits.alphabet_size, limits.max_length).0
   }
 
   while frame_at(part.blocks, position) is :block(start, end) {
+    invariant position <= part.blocks.size and done >= 0
+    invariant done + count_in(part.blocks[position..]) == out.size
+    decreases part.blocks.size - position
+
     read_block(edit table, part.blocks[start..end], limits, (code, words, count, starts) => {
       unpack_over(edit out[done..done + count], code, words, starts)
       done += count

@@ -1,0 +1,85 @@
+// Finds where a stream's blocks start and end. stream.stet has the format.
+
+must only panic explicitly
+
+part proofs/frames
+
+import leb128
+import ./damaged { Damaged }
+
+// How many bytes the first frame has, with its size, or 0 if they aren't all there.
+pub spec fn frame_size(bytes: [u8]) -> Int {
+  claim 0 <= result <= bytes.size
+
+  size = leb128.end(bytes, 0) + leb128.first(bytes)
+  if leb128.end(bytes, 0) > 0 and size <= bytes.size { size } else { 0 }
+}
+
+pub spec fn starts_with_block(bytes: [u8]) -> Bool {
+  frame_size(bytes) > 0 and leb128.first(bytes) > 0
+}
+
+// The first block, without its size.
+pub spec fn first_block(bytes: [u8]) -> [u8] {
+  if frame_size(bytes) > 0 { bytes[leb128.end(bytes, 0)..frame_size(bytes)] } else { [] }
+}
+
+// The bytes are whole blocks, and then the end of a stream, and nothing else.
+pub spec fn is_whole(bytes: [u8]) -> Bool {
+  decreases bytes.size
+
+  if starts_with_block(bytes) { return is_whole(bytes[frame_size(bytes)..]) }
+  bytes.size > 0 and frame_size(bytes) == bytes.size
+}
+
+// How many symbols the blocks at the start of these bytes say that they have.
+pub spec fn count_in(bytes: [u8]) -> Int {
+  decreases bytes.size
+  claim result >= 0
+
+  if not starts_with_block(bytes) { return 0 }
+  leb128.first(first_block(bytes)) / 2 + count_in(bytes[frame_size(bytes)..])
+}
+
+// A block has the range of its bytes, after its size.
+pub type Frame = incomplete | block(Size, Size) | end
+
+pub fn frame_at(input: [u8], position: Size) -> Frame fails Damaged {
+  require position <= input.size
+
+  spec rest = input[position..]
+  claim if succeeds and result is :block(from, to) { position < from < to <= input.size }
+  claim (succeeds and result is :block(_, _)) == starts_with_block(rest)
+  claim if succeeds and result is :block(from, to) {
+    to == position + frame_size(rest) and input[from..to] == first_block(rest)
+  }
+
+  claim (succeeds and result is :end) == (is_whole(rest) and not starts_with_block(rest))
+
+  var start = Int(position)
+  size = leb128.read(input, edit start) else {
+    if input.size - position < leb128.max_size { return :incomplete }
+    fail :bad_header
+  }
+
+  if size > input.size - start { return :incomplete }
+  if size > 0 { return :block(start, start + Int(size)) }
+  if start < input.size { fail :trailing_bytes }
+  :end
+}
+
+// The varint at the start of a block, which takes `size` bytes.
+pub data Head { count: Int, is_fresh: Bool, size: Size }
+
+pub inline fn Head.of(block: [u8]) -> Head fails Damaged {
+  claim succeeds == (leb128.end(block, 0) > 0)
+  claim if succeeds {
+    result.size == leb128.end(block, 0)
+      and result.count == leb128.first(block) / 2
+      and result.is_fresh == (leb128.first(block) % 2 == 1)
+  }
+
+  var size = 0
+  number = leb128.read(block, edit size) else fail :bad_header
+  Head { count: Int(number / 2), is_fresh: number % 2 == 1, size }
+}
