@@ -4,9 +4,10 @@ must only panic explicitly
 
 part proofs/ranking
 
-import ./package_merge { is_code_for, package_merge }
+import ./package_merge { is_best_for, is_code_for, package_merge }
 import ./rules {
-  bits_for, can_code, covers, has_room, is_best, is_possible, share, space_for, total_bits,
+  bits_for, can_code, covers, has_room, is_best, is_possible, is_within, share, space_for,
+  total_bits,
 }
 
 // The longest word that any code can have, so that a word fits in a u32.
@@ -61,15 +62,7 @@ pub fn best_lengths(counts: [Size], max_length: MaxLength) -> List<Length>
   }
 
   prove covers(lengths, counts)
-  proof ranking_keeps_totals(counts, lengths, symbols, weights, ranked)
-  prove every rival: List<Int> {
-    if is_possible(rival, counts, max_length) {
-      total_bits(counts, lengths) <= total_bits(counts, rival)
-    }
-  } by {
-    rival_has_ranks(counts, rival, symbols, weights, max_length)
-  }
-
+  proof best_by_rank_is_best(counts, lengths, symbols, weights, ranked, max_length)
   lengths
 }
 

@@ -29,15 +29,19 @@ pub spec fn is_code_for(lengths: [Int], weights: [Int], max_length: Int) -> Bool
     and lengths.sum(length => share(length)) <= 1 << 32
 }
 
+// No other such code has a smaller total.
+pub spec fn is_best_for(lengths: [Int], weights: [Int], max_length: Int) -> Bool {
+  is_code_for(lengths, weights, max_length) and every other: List<Int> {
+    if is_code_for(other, weights, max_length) {
+      total_bits(weights, lengths) <= total_bits(weights, other)
+    }
+  }
+}
+
 // Returns the best length for each of the weights, which are in rising order.
 pub fn package_merge(weights: [Int], max_length: MaxLength) -> List<Length> {
   proved require is_rising(weights), weights.sum() <= max_total, weights.size <= 1 << max_length
-  claim is_code_for(result, weights, max_length)
-  claim every other: List<Int> {
-    if is_code_for(other, weights, max_length) {
-      total_bits(weights, result) <= total_bits(weights, other)
-    }
-  }
+  claim is_best_for(result, weights, max_length)
 
   if weights.size < 2 { return List<Length>.filled(weights.size, 1) }
   lengths = open_packages(build_rows(weights, max_length), weights)

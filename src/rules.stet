@@ -11,6 +11,13 @@ pub spec fn bits_for(counts: [Int], lengths: [Int], symbol: Int) -> Int {
   (counts.get(symbol) else 0) * (lengths.get(symbol) else 0)
 }
 
+pub spec fn as_ints(lengths: [u8]) -> [Int] {
+  claim result.size == lengths.size
+  claim every i in 0..lengths.size { result[i] == lengths[i] }
+
+  lengths.map(length => Int(length))
+}
+
 // How many of the 2^32 strings of 32 bits begin with a given word of this length.
 pub spec fn share(length: Int) -> Int {
   decreases 32 - length

@@ -98,7 +98,7 @@ proof fn packages_are_lighter(
   }
 }
 
-proof fn no_code_is_lighter(weights: [Int], lengths: [Int], max_length: Int) {
+pub proof fn no_code_is_lighter(weights: [Int], lengths: [Int], max_length: Int) {
   require is_rising(weights), weights.size > 0, 0 <= max_length <= longest_word
   require is_code_for(lengths, weights, max_length)
 
@@ -112,7 +112,7 @@ proof fn no_code_is_lighter(weights: [Int], lengths: [Int], max_length: Int) {
 
 // Giving the first `coins` symbols one more bit adds their weights to the total, and frees at least
 // `share(depth + 1)` for each of them.
-proof fn one_more_bit(
+pub proof fn one_more_bit(
   weights: [Int],
   before: [Int],
   after: [Int],

@@ -2,7 +2,7 @@
 
 part of package_merge
 
-spec fn is_rising(weights: [Int]) -> Bool {
+pub spec fn is_rising(weights: [Int]) -> Bool {
   (every weight in weights { weight >= 0 }) and every j in 0..weights.size {
     every i in 0..j { weights[i] <= weights[j] }
   }
@@ -14,7 +14,7 @@ spec fn can_pair(weights: [Int]) -> Bool {
 }
 
 // How many of a row's first `count` items are coins.
-spec fn coins_in(weights: [Int], packages: [Int], count: Int) -> Int {
+pub spec fn coins_in(weights: [Int], packages: [Int], count: Int) -> Int {
   decreases count
   claim 0 <= result <= weights.size and result <= max(count, 0)
   claim if count <= weights.size + packages.size { count - result <= packages.size }
@@ -29,12 +29,12 @@ spec fn coins_in(weights: [Int], packages: [Int], count: Int) -> Int {
   }
 }
 
-spec fn is_coin_at(weights: [Int], packages: [Int], at: Int) -> Bool {
+pub spec fn is_coin_at(weights: [Int], packages: [Int], at: Int) -> Bool {
   opaque
   coins_in(weights, packages, at + 1) > coins_in(weights, packages, at)
 }
 
-spec fn weight_at(weights: [Int], packages: [Int], at: Int) -> Int {
+pub spec fn weight_at(weights: [Int], packages: [Int], at: Int) -> Int {
   opaque
   coin = coins_in(weights, packages, at)
   if is_coin_at(weights, packages, at) {
@@ -44,12 +44,12 @@ spec fn weight_at(weights: [Int], packages: [Int], at: Int) -> Int {
   }
 }
 
-spec fn pair_at(weights: [Int], packages: [Int], pair: Int) -> Int {
+pub spec fn pair_at(weights: [Int], packages: [Int], pair: Int) -> Int {
   opaque
   weight_at(weights, packages, 2 * pair) + weight_at(weights, packages, 2 * pair + 1)
 }
 
-spec fn paired(weights: [Int], packages: [Int]) -> [Int] {
+pub spec fn paired(weights: [Int], packages: [Int]) -> [Int] {
   opaque
 
   claim result.size == (weights.size + packages.size) / 2
@@ -59,7 +59,7 @@ spec fn paired(weights: [Int], packages: [Int]) -> [Int] {
 }
 
 // The packages of the row that has `height` rows below it.
-spec fn packages_at(weights: [Int], height: Int) -> [Int] {
+pub spec fn packages_at(weights: [Int], height: Int) -> [Int] {
   decreases height
   claim result.size <= weights.size
 
@@ -84,7 +84,7 @@ proof fn marks_add_up(is_coin: [Bool], weights: [Int], packages: [Int], count: I
 }
 
 // The total weight of a row's first `count` items.
-spec fn front_weight(weights: [Int], packages: [Int], count: Int) -> Int {
+pub spec fn front_weight(weights: [Int], packages: [Int], count: Int) -> Int {
   require 0 <= count <= weights.size + packages.size
 
   coins = coins_in(weights, packages, count)
@@ -97,7 +97,7 @@ proof fn front_grows(weights: [Int], packages: [Int], at: Int) {
     == front_weight(weights, packages, at) + weight_at(weights, packages, at)
 }
 
-proof fn pairs_add_up(weights: [Int], packages: [Int], count: Int) {
+pub proof fn pairs_add_up(weights: [Int], packages: [Int], count: Int) {
   require 0 <= 2 * count <= weights.size + packages.size
   decreases count
   claim paired(weights, packages)[..count].sum() == front_weight(weights, packages, 2 * count)
@@ -109,14 +109,14 @@ proof fn pairs_add_up(weights: [Int], packages: [Int], count: Int) {
 }
 
 // Whether the merge puts these first coins and packages before all the others.
-spec fn is_front(weights: [Int], packages: [Int], coin: Int, package: Int) -> Bool {
+pub spec fn is_front(weights: [Int], packages: [Int], coin: Int, package: Int) -> Bool {
   0 <= coin <= weights.size
     and 0 <= package <= packages.size
     and (coin == 0 or package == packages.size or weights[coin - 1] <= packages[package])
     and (package == 0 or coin == weights.size or packages[package - 1] < weights[coin])
 }
 
-proof fn merge_makes_fronts(weights: [Int], packages: [Int], count: Int) {
+pub proof fn merge_makes_fronts(weights: [Int], packages: [Int], count: Int) {
   require is_rising(weights), is_rising(packages), 0 <= count <= weights.size + packages.size
   decreases count
 
@@ -146,7 +146,7 @@ proof fn front_is_lightest(weights: [Int], packages: [Int], coin: Int, package: 
   }
 }
 
-proof fn items_rise(weights: [Int], packages: [Int], early: Int, late: Int) {
+pub proof fn items_rise(weights: [Int], packages: [Int], early: Int, late: Int) {
   require is_rising(weights), is_rising(packages), 0 <= early <= late < weights.size + packages.size
   decreases late
   claim 0 <= weight_at(weights, packages, early) <= weight_at(weights, packages, late)
@@ -154,7 +154,7 @@ proof fn items_rise(weights: [Int], packages: [Int], early: Int, late: Int) {
   if early < late { items_rise(weights, packages, early, late - 1) }
 }
 
-proof fn pairs_rise(weights: [Int], packages: [Int]) {
+pub proof fn pairs_rise(weights: [Int], packages: [Int]) {
   require is_rising(weights), is_rising(packages)
 
   spec pairs = paired(weights, packages)
@@ -170,7 +170,7 @@ proof fn pairs_rise(weights: [Int], packages: [Int]) {
   pairs_add_up(weights, packages, pairs.size)
 }
 
-proof fn packages_rise(weights: [Int], height: Int) {
+pub proof fn packages_rise(weights: [Int], height: Int) {
   require is_rising(weights), height >= 0
   decreases height
   claim is_rising(packages_at(weights, height))
@@ -184,7 +184,7 @@ proof fn packages_rise(weights: [Int], height: Int) {
 }
 
 // Each row halves the number by which its packages fall short of the symbols.
-proof fn has_enough_packages(weights: [Int], height: Int, max_length: Int) {
+pub proof fn has_enough_packages(weights: [Int], height: Int, max_length: Int) {
   require 0 <= height <= max_length <= longest_word, weights.size <= 1 << max_length
   decreases height
   claim packages_at(weights, height).size >= weights.size - (1 << (max_length - height))
