@@ -1,6 +1,9 @@
 // The types that can be encoded.
 
+must only panic explicitly
+
 import ./damaged { Damaged }
+import ./entries { numbers_of, times_in }
 
 // A symbol's number is a u32.
 pub const max_alphabet_size = 1 << 32
@@ -39,8 +42,19 @@ UnknownSymbol is Shown {
 // Returns how often each symbol of the alphabet occurs.
 pub fn count_symbols<S: Symbol>(symbols: [S], alphabet_size: AlphabetSize) -> List<Size>
     fails UnknownSymbol {
+  spec numbers = numbers_of(symbols)
+  claim succeeds == every number in numbers { number < alphabet_size }
+  claim if succeeds {
+    result.size == alphabet_size and every number in 0..alphabet_size {
+      result[number] == times_in(numbers, numbers.size, number)
+    }
+  }
+
   var counts = List<Size>.filled(alphabet_size, 0)
-  for symbol in symbols {
+  for at, symbol in symbols {
+    invariant every i in 0..at { numbers[i] < alphabet_size }
+    invariant every number in 0..alphabet_size { counts[number] == times_in(numbers, at, number) }
+
     number = symbol.number()
     edit count = counts.get(number) else fail UnknownSymbol { number }
     count += 1

@@ -2,7 +2,7 @@
 
 part of code
 
-spec fn words_of(lengths: [Int], length: Int, size: Int) -> Int {
+pub spec fn words_of(lengths: [Int], length: Int, size: Int) -> Int {
   require 0 <= size <= lengths.size
   claim 0 <= result <= size
 
@@ -14,7 +14,7 @@ spec fn words_of(lengths: [Int], length: Int, size: Int) -> Int {
 }
 
 // The pattern that would come after the last word of this length.
-spec fn end_of(lengths: [Int], length: Int) -> Int {
+pub spec fn end_of(lengths: [Int], length: Int) -> Int {
   decreases length
   claim result >= 0
 
@@ -25,7 +25,7 @@ spec fn end_of(lengths: [Int], length: Int) -> Int {
   }
 }
 
-spec fn canonical_pattern(lengths: [Int], symbol: Int) -> Int {
+pub spec fn canonical_pattern(lengths: [Int], symbol: Int) -> Int {
   require 0 <= symbol < lengths.size
 
   2 * end_of(lengths, lengths[symbol] - 1) + words_of(lengths, lengths[symbol], symbol)
@@ -65,7 +65,7 @@ proof fn end_measures_space(lengths: [Int], length: Int) {
   if length > 0 { end_measures_space(lengths, length - 1) }
 }
 
-proof fn ends_fit_if_there_is_room(lengths: [Int], length: Int) {
+pub proof fn ends_fit_if_there_is_room(lengths: [Int], length: Int) {
   require 0 <= length <= longest_word, is_within(lengths, longest_word)
   claim if has_room(lengths) { end_of(lengths, length) <= 1 << length }
   claim if length == longest_word and end_of(lengths, length) <= 1 << length { has_room(lengths) }
@@ -74,7 +74,7 @@ proof fn ends_fit_if_there_is_room(lengths: [Int], length: Int) {
   end_measures_space(lengths, length)
 }
 
-proof fn word_is_counted(lengths: [Int], symbol: Int, size: Int) {
+pub proof fn word_is_counted(lengths: [Int], symbol: Int, size: Int) {
   require 0 <= symbol < size <= lengths.size
   decreases size
   claim words_of(lengths, lengths[symbol], symbol) < words_of(lengths, lengths[symbol], size)
@@ -82,7 +82,7 @@ proof fn word_is_counted(lengths: [Int], symbol: Int, size: Int) {
   if size > symbol + 1 { word_is_counted(lengths, symbol, size - 1) }
 }
 
-proof fn longer_words_come_later(lengths: [Int], short: Int, long: Int, pattern: Int) {
+pub proof fn longer_words_come_later(lengths: [Int], short: Int, long: Int, pattern: Int) {
   require 0 <= short < long <= longest_word, pattern >= 2 * end_of(lengths, long - 1)
   decreases long
   claim pattern >> (long - short) >= end_of(lengths, short)
@@ -92,7 +92,7 @@ proof fn longer_words_come_later(lengths: [Int], short: Int, long: Int, pattern:
   }
 }
 
-proof fn canonical_words_differ(lengths: [Int], a: Int, b: Int) {
+pub proof fn canonical_words_differ(lengths: [Int], a: Int, b: Int) {
   require is_within(lengths, longest_word), 0 <= a < lengths.size, 0 <= b < lengths.size
   require a != b, lengths[a] > 0
   claim not begins(
@@ -111,7 +111,7 @@ proof fn canonical_words_differ(lengths: [Int], a: Int, b: Int) {
   }
 }
 
-proof fn canonical_word_fits(lengths: [Int], symbol: Int) {
+pub proof fn canonical_word_fits(lengths: [Int], symbol: Int) {
   require is_within(lengths, longest_word), has_room(lengths)
   require 0 <= symbol < lengths.size, lengths[symbol] > 0
   claim 0 <= canonical_pattern(lengths, symbol) < 1 << lengths[symbol]
@@ -120,7 +120,7 @@ proof fn canonical_word_fits(lengths: [Int], symbol: Int) {
   ends_fit_if_there_is_room(lengths, lengths[symbol])
 }
 
-spec fn is_canonical(lengths: [Int], patterns: [u32], size: Int) -> Bool {
+pub spec fn is_canonical(lengths: [Int], patterns: [u32], size: Int) -> Bool {
   size <= lengths.size and patterns.size == lengths.size and every symbol in 0..size {
     lengths[symbol] == 0 or patterns[symbol] == canonical_pattern(lengths, symbol)
   }
