@@ -2,10 +2,17 @@
 // previous code and gives its exact size. Then it's written. stream.stet has the format.
 
 import ./description { Outline }
+import ./entries {
+  are_rising, best_for_the_tally_is_best, bits_are_total, bits_of, counted_if_it_occurs,
+  each_entry_is_found, has_words, is_best_code, is_code, is_rival, is_tally, length_for, lengths_of,
+  numbers_of, place_of, rival_has_enough_words, tally_adds_up, tally_keeps_cover,
+  tally_keeps_totals, weighed,
+}
 import ./lanes { lane_count }
 import ./lengths { MaxLength, TooManySymbols, longest_word }
 import ./lookup { Entry }
 import ./packing { Packed, Packer, no_word, words_for }
+import ./rules { as_ints, bits_for }
 import ./shared_rows { quick_lengths }
 import ./symbol { AlphabetSize, Symbol, UnknownSymbol }
 import ./tally { tally }
@@ -25,23 +32,73 @@ pub type Plan {
   pub readonly entries: List<Entry>,
   counts: List<Size>,
   size: Size,
-  outline: Outline,
+  pub readonly outline: Outline,
   bit_count: Size,
+  pub readonly numbers: ProofOnly<List<u32>>,  // The block's symbols.
 } where counts.size == entries.size
+  claim is_tally(@entries, @counts, @numbers) and @size == @numbers.size and @size <= 1 << 48
+  claim is_code(@entries) and @outline.is_for(@entries)
+  claim @bit_count == bits_of(@entries, @numbers)
 
 pub simd fn Plan.of<S: Symbol>(
   symbols: [S],
   alphabet_size: AlphabetSize,
   max_length: MaxLength,
 ) -> Plan fails UnknownSymbol | TooManySymbols {
+  spec numbers = numbers_of(symbols)
+  claim if succeeds {
+    result.numbers == numbers and is_best_code(result.entries, numbers, max_length)
+  }
+
+  claim if succeeds {
+    every entry in result.entries { entry.symbol < alphabet_size }
+  }
+
+  // A block is only refused if a symbol is outside the alphabet, or no code within the cap will do.
+  claim if fails {
+    (any number in numbers { number >= alphabet_size })
+      or every rival: List<Int> { not is_rival(rival, numbers, max_length) }
+  }
+
   var (entries, counts) = tally(symbols, alphabet_size)
+  spec found = entries
+  proof tally_adds_up(entries, counts, numbers)
+  prove every rival: List<Int> {
+    if is_rival(rival, numbers, max_length) { counts.size <= 1 << max_length }
+  } by {
+    rival_has_enough_words(entries, counts, numbers, rival, max_length)
+  }
+
+  prove every i in 0..entries.size { entries[i].symbol < alphabet_size } by {
+    counted_if_it_occurs(numbers, numbers.size, entries[i].symbol)
+  }
+
+  lengths = quick_lengths(counts, max_length)
   var bit_count = 0
-  for at, length in quick_lengths(counts, max_length) {
+  for at, length in lengths {
+    invariant every i in 0..entries.size {
+      entries[i].symbol == found[i].symbol and (i >= at or entries[i].length == lengths[i])
+    }
+
+    invariant bit_count == range_list(0, at).sum(i => bits_for(counts, as_ints(lengths), i))
+    invariant 0 <= bit_count <= longest_word * counts[..at].sum()
+
     entries[at].length = length
     bit_count += counts[at] * length
   }
 
-  Plan { outline: Outline(entries), entries, counts, size: symbols.size, bit_count }
+  prove lengths_of(entries) == as_ints(lengths)
+  prove every number in numbers { entries[place_of(found, number)].symbol == number }
+  proof best_for_the_tally_is_best(entries, counts, numbers, max_length)
+  proof bits_are_total(entries, counts, numbers)
+  Plan {
+    outline: Outline(entries),
+    entries,
+    counts,
+    size: symbols.size,
+    bit_count,
+    numbers: proof_only(numbers),
+  }
 }
 
 pub fn Plan.into_entries(take self) -> List<Entry> { take @entries }
@@ -53,6 +110,15 @@ pub fn Layout.size(self) -> Size { varint_size(@body_size) + @body_size }
 
 // Follows the rule of `choose_code`.
 pub fn Plan.lay_out(self, previous: [Entry]) -> Layout {
+  proved require are_rising(previous)
+
+  // The previous code is reused exactly when it covers every symbol, and costs no more.
+  claim (not result.is_fresh)
+    == (has_words(previous, @numbers)
+      and bits_of(previous, @numbers) <= bits_of(@entries, @numbers) + 8 * @outline.size)
+  claim result.bit_count == bits_of(if result.is_fresh { @entries[..] } else { previous }, @numbers)
+  claim 0 < result.body_size <= 1 << 52
+
   fixed_size = varint_size(2 * @size) + starts_size(@size)
   if @cost_under(previous) is some(cost) and cost <= @bit_count + 8 * @outline.size {
     return Layout { is_fresh: false, bit_count: cost, body_size: fixed_size + cost.ceil_div(8) }
@@ -64,11 +130,30 @@ pub fn Plan.lay_out(self, previous: [Entry]) -> Layout {
 
 // Returns none if one of the block's symbols has no word in the code.
 fn Plan.cost_under(self, code: [Entry]) -> Size? {
+  proved require are_rising(code)
+  claim (result is not none) == has_words(code, @numbers)
+  claim if result is some(bits) { bits == bits_of(code, @numbers) }
+
+  proof tally_keeps_cover(@entries, @counts, @numbers, code)
+  proof tally_keeps_totals(@entries, @counts, @numbers, number => length_for(code, number))
+  proof tally_adds_up(@entries, @counts, @numbers)
   if code.size < @entries.size { return none }
   var total = 0, place = 0
   for at, entry in @entries {
-    while place < code.size and code[place].symbol < entry.symbol { place += 1 }
+    invariant total == weighed(@entries, @counts, at, number => length_for(code, number))
+    invariant 0 <= total <= longest_word * @counts[..at].sum()
+    invariant every i in 0..at { place_of(code, @entries[i].symbol) >= 0 }
+    invariant 0 <= place <= code.size
+      and (place == 0 or (at > 0 and code[place - 1].symbol == @entries[at - 1].symbol))
+
+    while place < code.size and code[place].symbol < entry.symbol {
+      invariant 0 <= place <= code.size and (place == 0 or code[place - 1].symbol < entry.symbol)
+
+      place += 1
+    }
+
     if place == code.size or code[place].symbol != entry.symbol { return none }
+    prove place_of(code, entry.symbol) == place
     total += @counts[at] * code[place].length
     place += 1
   }
@@ -150,7 +235,7 @@ simd fn Words.put<S: Symbol>(
   packer = local
 }
 
-fn varint_size(number: Int) -> Size { max(number.bit_width().ceil_div(7), 1) }
+fn varint_size(number: Size) -> Size { max(number.bit_width().ceil_div(7), 1) }
 
 // Writes LEB128, and returns where it ends.
 fn put_varint(edit out: [u8], start: Size, number: Int) -> Size {

@@ -18,10 +18,12 @@ import cursor
 import cursor/bits
 import ./code { Code, Oversubscribed }
 import ./damaged { Damaged }
+import ./entries { are_rising, is_code, symbol_after }
 import ./lanes { window_bits }
 import ./lengths { Length, MaxLength, longest_word }
 import ./lookup { Entry, Roster, Table, Width, entries_of }
 import ./packing { Packed, Packer, length_of, max_put, pattern_of, words_for }
+import ./rules { as_ints, has_room, is_within }
 import ./shared_rows { quick_lengths }
 import ./symbol { AlphabetSize, max_alphabet_size }
 import ./tokens {
@@ -49,18 +51,79 @@ pub type Outline {
   repeats: List<Repeat> = [],
 }
 
-// `entries` has the symbols that have words, in rising order.
+// Each of the entries from `start` to `end` follows the one before it, and has its length.
+spec fn is_run(entries: [Entry], start: Int, end: Int) -> Bool {
+  1 <= start <= end <= entries.size and every i in start..end {
+    entries[i].symbol == entries[i - 1].symbol + 1 and entries[i].length == entries[i - 1].length
+  }
+}
+
+// The repeats are in order, and are all among the entries before `end`.
+spec fn are_repeats(repeats: [Repeat], entries: [Entry], end: Int) -> Bool {
+  every k in 0..repeats.size {
+    is_run(entries, repeats[k].start, repeats[k].end)
+      and repeats[k].start + min_repeats <= repeats[k].end <= end
+      and (k == 0 or repeats[k - 1].end <= repeats[k].start)
+  }
+}
+
+// There's a kind of token for each entry's length, and none for a length that's over the cap.
+pub spec fn Outline.is_for(self, entries: [Entry]) -> Bool {
+  longest = @shortest + @token_widths.size - first_length_token - 1
+  1 <= @size <= 1 << 45
+    and (entries.size == 0
+      or (1 <= @shortest <= longest <= longest_word
+        and (every entry in entries { @shortest <= entry.length <= longest })
+        and (any entry in entries { entry.length == longest })
+        and are_repeats(@repeats, entries, entries.size)
+        and has_room(as_ints(@token_widths))
+        and is_within(as_ints(@token_widths), max_token_length)))
+}
+
 pub simd fn Outline.new(entries: [Entry]) -> Outline {
+  proved require is_code(entries)
+  claim result.is_for(entries)
+
   last = entries.last() else return Outline { size: 1 }
   var counts = [Size(0); first_length_token + longest_word + 1], repeats = List<Repeat>()
   var skips = 0, bit_count = digits_in(Int(last.symbol) + 2)
   var at = 0, next = 0, previous = 0, streak = 0
   while at < entries.size {
+    invariant 0 <= skips <= at <= entries.size
+      and skips <= bit_count <= 200 * at + 200
+      and repeats.size <= at
+    invariant next == symbol_after(entries, at)
+    invariant previous == if at == 0 { 0 } else { Int(entries[at - 1].length) }
+    invariant every kind in 0..counts.size { counts[kind] <= at }
+    invariant every i in 0..at { counts[first_length_token + entries[i].length] > 0 }
+    invariant every length in 0..longest_word + 1 {
+      counts[first_length_token + length] == 0 or any i in 0..at { entries[i].length == length }
+    }
+
+    invariant are_repeats(repeats, entries, at) and 0 <= streak <= min_repeats
+    invariant if streak == min_repeats {
+      at == entries.size or entries[at].symbol != next or entries[at].length != previous
+    }
+
+    invariant if 0 < streak < min_repeats {
+      is_run(entries, at - streak, at)
+        and are_repeats(repeats, entries, at - streak)
+        and counts[first_length_token + previous] > streak
+    }
+
+    decreases entries.size - at
+
     (gap, length) = (entries[at].symbol - next, Int(entries[at].length))
+    prove gap >= 0 and ((gap | (length ^ previous)) == 0) == (gap == 0 and length == previous)
     streak = (streak + 1) * Int((gap | (length ^ previous)) == 0)
     if streak == min_repeats {
       start = at + 1 - min_repeats
       while at < entries.size and entries[at].symbol == next and entries[at].length == length {
+        invariant at >= start + min_repeats - 1 and is_run(entries, start, at)
+        invariant next == symbol_after(entries, at) and entries[at - 1].length == length
+        invariant at >= start + min_repeats
+          or (at < entries.size and entries[at].symbol == next and entries[at].length == length)
+
         (at, next) = (at + 1, next + 1)
       }
 
@@ -77,17 +140,22 @@ pub simd fn Outline.new(entries: [Entry]) -> Outline {
   }
 
   by_length = counts[first_length_token..]
-  shortest = by_length.find_where(count => count > 0) else panic("there's an entry")
-  longest = by_length.find_last_where(count => count > 0) else panic("there's an entry")
+  prove every entry in entries { by_length[entry.length] > 0 }
+  prove by_length[last.length] > 0
+  shortest = by_length.find_where(count => count > 0) else never
+  longest = by_length.find_last_where(count => count > 0) else never
   edit kinds = counts[shortest..first_length_token + longest + 1]
   kinds[skip_token] = skips
   kinds[repeat_token] = repeats.size
-  token_widths = quick_lengths(kinds, max_token_length) catch _ {
-    panic("there are only 34 kinds of token")
+  proof sum_bounds(kinds, count => count, 0, 1 << 32)
+  token_widths = quick_lengths(kinds, max_token_length) catch _ { never }
+  bit_count += 2 * length_bits + token_length_bits * kinds.size - skips
+  for kind, count in kinds {
+    invariant 1 <= bit_count <= (1 << 42) + kind * (1 << 38)
+
+    bit_count += count * token_widths[kind]
   }
 
-  bit_count += 2 * length_bits + token_length_bits * kinds.size - skips
-  for kind, count in kinds { bit_count += count * token_widths[kind] }
   Outline { size: bit_count.ceil_div(8), shortest, token_widths, repeats }
 }
 

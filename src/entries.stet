@@ -2,7 +2,7 @@
 
 part proofs/entries
 
-import ./code { canonical_pattern }
+import ./code { canonical_pattern, end_of, words_of }
 import ./lookup { Entry }
 import ./rules {
   bits_for, can_code, has_room, is_best, is_possible, is_within, share, space_for, total_bits,
@@ -34,6 +34,27 @@ pub spec fn is_code(entries: [Entry]) -> Bool {
   are_rising(entries)
     and (every entry in entries { entry.length > 0 })
     and has_room(lengths_of(entries))
+}
+
+// The entries are the symbols below `end` that have words, given each symbol's length.
+pub spec fn lists_up_to(entries: [Entry], lengths: [Int], end: Int) -> Bool {
+  0 <= end <= lengths.size
+    and are_rising(entries)
+    and (every entry in entries {
+      entry.symbol < end and entry.length > 0 and entry.length == lengths[entry.symbol]
+    })
+    and every symbol in 0..end {
+      lengths[symbol] == 0 or any entry in entries { entry.symbol == symbol }
+    }
+}
+
+pub spec fn are_entries_of(entries: [Entry], lengths: [Int]) -> Bool {
+  lists_up_to(entries, lengths, lengths.size)
+}
+
+// The pattern of an entry's word, in the canonical order.
+pub spec fn pattern_at(entries: [Entry], place: Int) -> Int {
+  if 0 <= place < entries.size { canonical_pattern(lengths_of(entries), place) } else { 0 }
 }
 
 // Which entry a symbol has, or -1 if it has none.

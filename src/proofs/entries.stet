@@ -217,3 +217,72 @@ pub proof fn best_for_the_tally_is_best(
     rival_has_entries(entries, counts, numbers, rival, max_length)
   }
 }
+
+// The first `size` entries are those below `end`.
+spec fn is_cut_at(entries: [Entry], size: Int, end: Int) -> Bool {
+  0 <= size <= entries.size
+    and symbol_after(entries, size) <= end
+    and (size == entries.size or end <= entries[size].symbol)
+}
+
+proof fn entries_keep_counts(entries: [Entry], lengths: [Int], size: Int, end: Int, length: Int) {
+  require are_entries_of(entries, lengths),
+    is_cut_at(entries, size, end),
+    end <= lengths.size,
+    length > 0
+  decreases end
+  claim words_of(lengths, length, end) == words_of(lengths_of(entries), length, size)
+  claim lengths[..end].sum(each => space_for(each))
+    == lengths_of(entries)[..size].sum(each => space_for(each))
+
+  if end > 0 {
+    if symbol_after(entries, size) == end {
+      entries_keep_counts(entries, lengths, size - 1, end - 1, length)
+    } else {
+      prove every entry in entries { entry.symbol != end - 1 }
+      entries_keep_counts(entries, lengths, size, end - 1, length)
+    }
+  }
+}
+
+proof fn entries_keep_ends(entries: [Entry], lengths: [Int], length: Int) {
+  require are_entries_of(entries, lengths)
+  decreases length
+  claim end_of(lengths, length) == end_of(lengths_of(entries), length)
+
+  if length > 0 {
+    entries_keep_ends(entries, lengths, length - 1)
+    entries_keep_counts(entries, lengths, entries.size, lengths.size, length)
+  }
+}
+
+// Leaving out the symbols that have no word doesn't change the others' words.
+pub proof fn entries_keep_words(entries: [Entry], lengths: [Int]) {
+  require are_entries_of(entries, lengths)
+  claim has_room(lengths) == has_room(lengths_of(entries)) by {
+    entries_keep_counts(entries, lengths, entries.size, lengths.size, 1)
+  }
+
+  claim every i in 0..entries.size {
+    pattern_at(entries, i) == canonical_pattern(lengths, entries[i].symbol)
+  } by {
+    entries_keep_ends(entries, lengths, entries[i].length - 1)
+    entries_keep_counts(entries, lengths, i, entries[i].symbol, entries[i].length)
+  }
+}
+
+// A code has a word for each symbol of a block just if it has one for each entry of its tally.
+pub proof fn tally_keeps_cover(entries: [Entry], counts: [Int], numbers: [u32], code: [Entry]) {
+  require is_tally(entries, counts, numbers), are_rising(code)
+  claim has_words(code, numbers) == every entry in entries { place_of(code, entry.symbol) >= 0 }
+  claim if has_words(code, numbers) { entries.size <= code.size }
+
+  if has_words(code, numbers) {
+    prove every i in 0..entries.size { place_of(code, entries[i].symbol) >= 0 } by {
+      counted_if_it_occurs(numbers, numbers.size, entries[i].symbol)
+    }
+
+    prove every i in 0..entries.size { place_of(code, entries[i].symbol) >= i }
+    prove entries.size == 0 or place_of(code, entries[entries.size - 1].symbol) >= entries.size - 1
+  }
+}
