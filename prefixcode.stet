@@ -8,6 +8,9 @@
 
 pub module
 
+// The decoders read outside bytes, so every index, shift and sum has to be proved safe.
+must only panic explicitly
+
 import ./src/alphabet
 import ./src/choice
 import ./src/code

@@ -1,6 +1,8 @@
 // Encodes one block, in three steps. It's planned by itself. Then it's laid out, which needs the
 // previous code and gives its exact size. Then it's written. stream.stet has the format.
 
+must only panic explicitly
+
 import ./description { Outline }
 import ./entries {
   are_rising, best_for_the_tally_is_best, bits_are_total, bits_of, counted_if_it_occurs,
@@ -11,9 +13,10 @@ import ./entries {
 import ./lanes { lane_count }
 import ./lengths { MaxLength, TooManySymbols, longest_word }
 import ./lookup { Entry }
-import ./packing { Packed, Packer, no_word, words_for }
+import ./packing { Packed, Packer, no_word, word_for, words_for }
 import ./rules { as_ints, bits_for }
 import ./shared_rows { quick_lengths }
+import ./spelling { bytes_are_their_own_words, is_identity, spelled, starts_with_bits }
 import ./symbol { AlphabetSize, Symbol, UnknownSymbol }
 import ./tally { tally }
 
@@ -101,9 +104,13 @@ pub simd fn Plan.of<S: Symbol>(
   }
 }
 
-pub fn Plan.into_entries(take self) -> List<Entry> { take @entries }
+pub fn Plan.into_entries(take self) -> List<Entry> {
+  claim result == (old self).entries
 
-pub data Layout { is_fresh: Bool, bit_count: Size, body_size: Size }
+  take @entries
+}
+
+pub data Layout { is_fresh: Bool, bit_count: Size, body_size: Size } where body_size <= 1 << 52
 
 // The block's size in bytes.
 pub fn Layout.size(self) -> Size { varint_size(@body_size) + @body_size }
@@ -117,7 +124,7 @@ pub fn Plan.lay_out(self, previous: [Entry]) -> Layout {
     == (has_words(previous, @numbers)
       and bits_of(previous, @numbers) <= bits_of(@entries, @numbers) + 8 * @outline.size)
   claim result.bit_count == bits_of(if result.is_fresh { @entries[..] } else { previous }, @numbers)
-  claim 0 < result.body_size <= 1 << 52
+  claim result.body_size > 0
 
   fixed_size = varint_size(2 * @size) + starts_size(@size)
   if @cost_under(previous) is some(cost) and cost <= @bit_count + 8 * @outline.size {
@@ -169,6 +176,8 @@ pub fn Plan.write<S: Symbol>(
   previous: [Entry],
   edit out: [u8],
 ) {
+  proved require is_code(previous)
+
   words = Words(if layout.is_fresh { @entries[..] } else { previous })
   var at = put_varint(edit out, 0, layout.body_size)
   at = put_varint(edit out, at, 2 * symbols.size + Int(layout.is_fresh))
@@ -178,26 +187,55 @@ pub fn Plan.write<S: Symbol>(
   }
 
   words_at = at + starts_size(symbols.size)
-  var packer = Packer(words_at), starts = Packer(0), done = 0
+  if words_at > out.size { panic("there's room for what was planned") }
+  mean_length = layout.bit_count / max(symbols.size, 1)
+  words.put_lanes(symbols, mean_length, edit out[at..words_at], edit out[words_at..])
+}
+
+// Writes the words, and where each lane's start if there are lanes.
+inline fn Words.put_lanes<S: Symbol>(
+  self,
+  symbols: [S],
+  mean_length: Int,
+  edit head: [u8],
+  edit out: [u8],
+) {
+  var packer = Packer(), starts = Packer(), done = 0
   if symbols.size >= min_count_for_lanes {
-    for _ in 1..lane_count {
-      lane = symbols[done..done + symbols.size / lane_count]
-      words.put(lane, layout.bit_count / symbols.size, edit packer, edit out)
-      starts.put(edit out[at..words_at], packer.position - 8 * words_at, start_width(symbols.size))
-      done += lane.size
+    for lane in 1..lane_count {
+      invariant done == (lane - 1) * (symbols.size / lane_count) and @can_go_on(packer, out)
+      invariant starts_with_bits(head, starts.written)
+
+      share = symbols[done..done + symbols.size / lane_count]
+      @put(share, mean_length, edit packer, edit out)
+      starts.put(edit head, packer.position, start_width(symbols.size))
+      done += share.size
     }
   }
 
-  words.put(symbols[done..], layout.bit_count / symbols.size, edit packer, edit out)
+  @put(symbols[done..], mean_length, edit packer, edit out)
 }
 
 // A code, in the form that packs quickest. Any byte can index it.
-type Words { by_symbol: List<Packed>, is_identity: Bool } where by_symbol.size >= 256
+type Words { by_symbol: List<Packed>, is_identity: Bool, code: ProofOnly<List<Entry>> }
+  where by_symbol.size >= 256
+  claim is_code(@code) and (not @is_identity or is_identity(@code))
+  claim every number: u32 {
+    (@by_symbol.get(number) else no_word) == word_for(@code, number)
+  }
 
 simd fn Words.new(entries: [Entry]) -> Words {
+  proved require is_code(entries)
+  claim result.code == entries
+
   size = max(256, Int(entries.last()?.symbol else 0) + 1)
-  is_identity = size == 256 and entries.size == 256 and entries.all(entry => entry.length == 8)
-  Words { by_symbol: words_for(entries, size), is_identity }
+  is_plain = size == 256 and entries.size == 256 and entries.all(entry => entry.length == 8)
+  proof if is_plain { bytes_are_their_own_words(entries) }
+  Words { by_symbol: words_for(entries, size), is_identity: is_plain, code: proof_only(entries) }
+}
+
+spec fn Words.can_go_on(self, packer: Packer, out: [u8]) -> Bool {
+  starts_with_bits(out, packer.written) and (not @is_identity or packer.position % 8 == 0)
 }
 
 // With a constant for the size, a u8 needs no test.
@@ -213,20 +251,24 @@ simd fn Words.put<S: Symbol>(
   edit packer: Packer,
   edit out: [u8],
 ) {
-  if @is_identity { return packer.put_bytes(edit out, symbols) }
+  proved require @can_go_on(packer, out)
+  claim @can_go_on(packer, out)
+    and packer.written == old packer.written + spelled(@code, numbers_of(symbols))
+
+  if @is_identity { return packer.put_bytes(edit out, symbols, @code) }
 
   // A local copy stays in registers.
   var local = packer
   words = @by_symbol[..]
   {
     if words.size == 256 and mean_length < 5 {
-      local.put_words(edit out, symbols, 8, number => word_of_byte(words, number))
+      local.put_words(edit out, symbols, 8, @code, number => word_of_byte(words, number))
     } else if words.size == 256 {
-      local.put_words(edit out, symbols, 6, number => word_of_byte(words, number))
+      local.put_words(edit out, symbols, 6, @code, number => word_of_byte(words, number))
     } else if mean_length < 9 {
-      local.put_words(edit out, symbols, 5, number => words.get(number) else no_word)
+      local.put_words(edit out, symbols, 5, @code, number => words.get(number) else no_word)
     } else {
-      local.put_words(edit out, symbols, 3, number => words.get(number) else no_word)
+      local.put_words(edit out, symbols, 3, @code, number => words.get(number) else no_word)
     }
   } catch UnknownSymbol(_) {
     panic("the chosen code covers every symbol that was counted")
@@ -238,9 +280,15 @@ simd fn Words.put<S: Symbol>(
 fn varint_size(number: Size) -> Size { max(number.bit_width().ceil_div(7), 1) }
 
 // Writes LEB128, and returns where it ends.
-fn put_varint(edit out: [u8], start: Size, number: Int) -> Size {
-  var at = start, rest = number
+fn put_varint(edit out: [u8], start: Size, number: Size) -> Size {
+  proved require start <= out.size
+  claim start < result <= out.size
+
+  if varint_size(number) > out.size - start { panic("there's room for what was planned") }
+  var at = start, rest: Size = number
   while rest >= 0x80 {
+    invariant at >= start and rest >= 0 and at + varint_size(rest) <= out.size
+
     out[at] = u8(rest % 0x80 + 0x80)
     (at, rest) = (at + 1, rest / 0x80)
   }

@@ -28,6 +28,7 @@ pub type Code { pub readonly lengths: List<Length>, pub readonly patterns: List<
   where patterns.size == lengths.size and lengths.size <= max_alphabet_size
   // No word begins another.
   claim is_prefix_code(@lengths, @patterns)
+  claim is_canonical(@lengths, @patterns, @lengths.size)
 
 // There are too many short lengths, so some word would have to begin another.
 pub data Oversubscribed {}

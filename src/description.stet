@@ -14,17 +14,28 @@
 // A number is an Elias gamma code: its binary digits, after a 0 for each digit but the first. The
 // highest bit comes first, and zeros pad the description to a whole byte.
 
+must only panic explicitly
+
+part proofs/description
+
 import cursor
 import cursor/bits
 import ./code { Code, Oversubscribed }
 import ./damaged { Damaged }
-import ./entries { are_rising, is_code, symbol_after }
+import ./entries {
+  are_rising, entries_are_listed, entries_in, entries_keep_words, is_code, length_for, place_of,
+  symbol_after,
+}
 import ./lanes { window_bits }
 import ./lengths { Length, MaxLength, longest_word }
 import ./lookup { Entry, Roster, Table, Width, entries_of }
-import ./packing { Packed, Packer, length_of, max_put, pattern_of, words_for }
+import ./packing {
+  Packed, Packer, field_is_at_top, has_at_top, length_of, max_put, pattern_of, tops_join, word_for,
+  word_has_bits, words_for,
+}
 import ./rules { as_ints, has_room, is_within }
 import ./shared_rows { quick_lengths }
+import ./spelling { at_top, field, starts_with_bits, word_bits }
 import ./symbol { AlphabetSize, max_alphabet_size }
 import ./tokens {
   Number, Step, StepTable, TokenTable, first_length_token, length_bits, max_token_length, max_step,
@@ -163,29 +174,65 @@ inline fn digits_in(number: Int) -> Int { 2 * number.bit_width() - 1 }
 
 // Writes the description of the same entries at the start of `out`.
 pub simd fn Outline.write(self, entries: [Entry], edit out: [u8]) {
-  var packer = Packer(0)
-  last = entries.last() else return write_number(edit packer, edit out, 1)
-  write_number(edit packer, edit out, Int(last.symbol) + 2)
+  proved require is_code(entries), @is_for(entries)
+  claim @size <= out.size
+
+  var packer = Packer()
+  if entries.last() is some(last) {
+    write_number(edit packer, edit out, Int(last.symbol) + 2)
+    @write_tokens(entries, edit packer, edit out)
+  } else {
+    write_number(edit packer, edit out, 1)
+  }
+
+  if packer.size() != @size { panic("a description has the size that was planned") }
+}
+
+// Writes all that comes after the first number.
+inline fn Outline.write_tokens(self, entries: [Entry], edit packer: Packer, edit out: [u8]) {
+  proved require is_code(entries),
+    @is_for(entries),
+    entries.size > 0,
+    starts_with_bits(out, packer.written)
+  claim starts_with_bits(out, packer.written)
+
   packer.put(edit out, @shortest - 1, length_bits)
   packer.put(edit out, @shortest + @token_widths.size - first_length_token - 2, length_bits)
 
+  spec widths = as_ints(@token_widths)
   var tokens = List<Entry>()
   tokens.reserve_exact(@token_widths.size)
   for kind, width in @token_widths {
+    invariant starts_with_bits(out, packer.written) and tokens == entries_in(widths[..kind])
+
     packer.put(edit out, width, token_length_bits)
+    prove widths[..kind + 1][..kind] == widths[..kind]
     if width > 0 { tokens.push(Entry { symbol: u32(kind), length: width }) }
   }
 
+  proof {
+    entries_are_listed(widths, widths.size)
+    entries_keep_words(tokens, widths)
+  }
+
   words = words_for(tokens, @token_widths.size)
+  code: ProofOnly<List<Entry>> = proof_only(tokens)
   var at = 0
-  for repeat in @repeats {
-    write_lengths(edit packer, edit out, entries, at, repeat.start, words, @shortest)
-    packer.put_word(edit out, words[repeat_token])
+  for k, repeat in @repeats {
+    invariant starts_with_bits(out, packer.written)
+      and at == if k == 0 { 0 } else { Int(@repeats[k - 1].end) }
+
+    write_lengths(edit packer, edit out, entries, at, repeat.start, words, @shortest, code)
+    write_token(edit packer, edit out, words, repeat_token, code)
     write_number(edit packer, edit out, repeat.end - repeat.start - min_repeats + 1)
     at = repeat.end
   }
 
-  write_lengths(edit packer, edit out, entries, at, entries.size, words, @shortest)
+  write_lengths(edit packer, edit out, entries, at, entries.size, words, @shortest, code)
+}
+
+spec fn are_words_of(words: [Packed], code: [Entry]) -> Bool {
+  is_code(code) and every kind in 0..words.size { words[kind] == word_for(code, kind) }
 }
 
 // Writes a token for each entry from `start` to `end`, after a skip if it needs one.
@@ -197,30 +244,103 @@ inline fn write_lengths(
   end: Size,
   words: [Packed],
   shortest: Length,
+  code: ProofOnly<List<Entry>>,
 ) {
+  proved require is_code(entries),
+    start <= end <= entries.size,
+    starts_with_bits(out, packer.written)
+  proved require are_words_of(words, code), words.size > first_length_token
+  proved require every entry in entries {
+    0 <= entry.length - shortest < words.size - first_length_token
+  }
+
+  claim starts_with_bits(out, packer.written)
+
   skip = words[skip_token]
   var next = if start == 0 { 0 } else { Int(entries[start - 1].symbol) + 1 }
-  for entry in entries[start..end] {
+  for at in start..end {
+    invariant starts_with_bits(out, packer.written) and next == symbol_after(entries, at)
+
+    entry = entries[at]
     gap = entry.symbol - next
     next = Int(entry.symbol) + 1
-    word = words[first_length_token + entry.length - shortest]
-
-    // Skips come at random, so we multiply by 0 where a branch would leave one out.
-    has_skip = Int(gap > 0)
-    skip_length = has_skip * (length_of(skip) + digits_in(gap))
-    length = skip_length + length_of(word)
+    kind = first_length_token + entry.length - shortest
+    (bits, length) = join_tokens(skip, gap, words[kind], code, kind)
     if length <= max_put {
-      skip_bits = u64(has_skip) * (pattern_of(skip) | u64(gap).rotate_right(skip_length))
-      packer.put_top(edit out, skip_bits | (pattern_of(word) >> skip_length), length)
+      packer.put_top(
+        edit out,
+        bits,
+        length,
+        proof_only(skip_bits(code, gap) + word_bits(code, kind)),
+      )
     } else {
-      packer.put_word(edit out, skip)
-      write_number(edit packer, edit out, gap)
-      packer.put_word(edit out, word)
+      if gap > 0 {
+        write_token(edit packer, edit out, words, skip_token, code)
+        write_number(edit packer, edit out, gap)
+      }
+
+      write_token(edit packer, edit out, words, kind, code)
     }
   }
 }
 
+// Returns any skip and then the word, and their length. They're only right if they can be put.
+inline fn join_tokens(
+  skip: Packed,
+  gap: Size,
+  word: Packed,
+  code: ProofOnly<List<Entry>>,
+  kind: Int,
+) -> (u64, Size) {
+  spec spelling = skip_bits(code, gap) + word_bits(code, kind)
+  proved require is_code(code),
+    skip == word_for(code, skip_token),
+    word == word_for(code, kind),
+    gap < 1 << 32
+  claim if result.1 <= max_put {
+    result.1 == spelling.size
+      and has_at_top(result.0, spelling, 64)
+      and place_of(code, kind) >= 0
+      and (gap == 0 or place_of(code, skip_token) >= 0)
+  }
+
+  // Skips come at random, so we multiply by 0 where a branch would leave one out.
+  has_skip = Int(gap > 0)
+  skip_length = has_skip * (length_of(skip) + digits_in(gap))
+  length = skip_length + length_of(word)
+  if length > max_put { return (0, length) }
+  skipped = u64(has_skip) * (pattern_of(skip) | u64(gap).rotate_right(skip_length))
+  proof {
+    word_has_bits(code, kind)
+    word_has_bits(code, skip_token)
+    if gap > 0 { skip_is_at_top(code, gap) } else { zero_has_no_bits() }
+    tops_join(skipped, skip_bits(code, gap), pattern_of(word), word_bits(code, kind))
+  }
+
+  (skipped | (pattern_of(word) >> skip_length), length)
+}
+
+inline fn write_token(
+  edit packer: Packer,
+  edit out: [u8],
+  words: [Packed],
+  kind: Size,
+  code: ProofOnly<List<Entry>>,
+) {
+  proved require starts_with_bits(out, packer.written), are_words_of(words, code), kind < words.size
+  claim starts_with_bits(out, packer.written) and place_of(code, kind) >= 0
+  claim packer.written == old packer.written + word_bits(code, kind)
+
+  if not packer.put_word(edit out, words[kind], code, kind) {
+    panic("each kind of token that was counted has a word")
+  }
+}
+
 inline fn write_number(edit packer: Packer, edit out: [u8], number: Number) {
+  proved require starts_with_bits(out, packer.written)
+  claim starts_with_bits(out, packer.written)
+    and packer.written == old packer.written + gamma(number)
+
   packer.put(edit out, 0, number.bit_width() - 1)
   packer.put(edit out, number, number.bit_width())
 }

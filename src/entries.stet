@@ -2,10 +2,11 @@
 
 part proofs/entries
 
-import ./code { canonical_pattern, end_of, words_of }
+import ./code { Code, canonical_pattern, end_of, words_of }
 import ./lookup { Entry }
 import ./rules {
-  bits_for, can_code, has_room, is_best, is_possible, is_within, share, space_for, total_bits,
+  bits_for, can_code, has_room, is_best, is_possible, is_within, prefix_code_has_room, share,
+  space_for, total_bits,
 }
 import ./symbol { Symbol }
 
@@ -50,6 +51,19 @@ pub spec fn lists_up_to(entries: [Entry], lengths: [Int], end: Int) -> Bool {
 
 pub spec fn are_entries_of(entries: [Entry], lengths: [Int]) -> Bool {
   lists_up_to(entries, lengths, lengths.size)
+}
+
+// The symbols that have words, given each symbol's length.
+pub spec fn entries_in(lengths: [Int]) -> [Entry] {
+  decreases lengths.size
+
+  last = lengths.last() else return []
+  earlier = entries_in(lengths[..lengths.size - 1])
+  if 0 < last <= 32 {
+    earlier + [Entry { symbol: u32.wrap(lengths.size - 1), length: u8(last) }]
+  } else {
+    earlier
+  }
 }
 
 // The pattern of an entry's word, in the canonical order.

@@ -10,10 +10,9 @@ must only panic explicitly
 import cursor/bits
 import ./code { Code, Oversubscribed }
 import ./damaged { Damaged }
-import ./entries { are_entries_of, entries_keep_words, is_code, lists_up_to }
+import ./entries { code_has_entries, entries_in, is_code }
 import ./lanes { RoundSize, window_bits }
 import ./lengths { Length, longest_word }
-import ./rules { prefix_code_has_room }
 
 // A root of 12 bits takes 8 KB, so it stays in the processor's nearest cache.
 const usual_root_bits = 12
@@ -78,19 +77,19 @@ spec fn has_room_up_to(places: [Int], longest: Int) -> Bool {
 
 // Returns the symbols that have words, in rising order.
 pub fn entries_of(code: Code) -> List<Entry> {
-  claim are_entries_of(result, code.lengths) and is_code(result)
+  claim result == entries_in(code.lengths) and is_code(result)
 
   var entries = List<Entry>()
   for symbol, length in code.lengths {
-    invariant lists_up_to(entries, code.lengths, symbol)
+    invariant entries == entries_in(code.lengths[..symbol])
 
+    prove code.lengths[..symbol + 1][..symbol] == code.lengths[..symbol]
     if length > 0 {
       entries.push(Entry { symbol: u32(symbol), length: u8(length) })
     }
   }
 
-  proof prefix_code_has_room(code.lengths, code.patterns)
-  proof entries_keep_words(entries, code.lengths)
+  proof code_has_entries(code)
   entries
 }
 

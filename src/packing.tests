@@ -2,11 +2,12 @@ import random
 import ./samples { plain_pack, random_code, random_symbols, staircase }
 
 fn packed_in_pieces(code: Code, pieces: [List<u32>], per_put: Int) -> List<u8> {
-  words = words_for(entries_of(code), code.lengths.size)
+  entries = entries_of(code)
+  words = words_for(entries, code.lengths.size)
   var out = List.filled(plain_pack(code, pieces.flatten()).size, u8(0xff))
-  var packer = Packer(0), bit_count = 0
+  var packer = Packer(), bit_count = 0
   for symbols in pieces {
-    packer.put_words(edit out, symbols, per_put, number => words[number])
+    packer.put_words(edit out, symbols, per_put, proof_only(entries), number => words[number])
     bit_count += symbols.sum(symbol => Int(code.lengths[symbol]))
     expect packer.position == bit_count
   }

@@ -17,10 +17,12 @@ import cursor/bits
 import ./block { Plan, min_count_for_lanes, start_width }
 import ./damaged { Damaged }
 import ./description { read_table }
+import ./entries { is_code, lengths_of }
 import ./frames { Head, frame_at, frame_is_kept, frame_size, is_whole, starts_with_block }
 import ./lanes { Position, Positions, are_in_reach, lane_count }
 import ./lengths { MaxLength, TooManySymbols }
 import ./lookup { Entry, Table }
+import ./rules { is_within }
 import ./symbol { AlphabetSize, Symbol, UnknownSymbol }
 import ./unpacking { unpack_into }
 
@@ -29,6 +31,7 @@ pub data Limits { alphabet_size: AlphabetSize = 256, max_length: MaxLength = 16 
 
 // Writes a stream, a block at a time.
 pub unique type Encoder { limits: Limits, code: List<Entry> = [] }
+  claim is_code(@code) and is_within(lengths_of(@code), @limits.max_length)
 
 pub fn Encoder.new(limits: Limits = Limits {}) -> Encoder { Encoder { limits } }
 
@@ -137,33 +140,28 @@ pub fn append_block<S: Symbol>(
 ) fails Damaged {
   claim if succeeds { symbols.size <= old symbols.size + 8 * block.size }
 
-  read_block(edit table, block, limits, (code, words, count, starts) => {
-    unpack_into(edit symbols, code, words, count, starts)
-  })
-}
-
-// The same, but `unpack` does the reading, given the table, the words, their count and lane starts.
-pub inline fn read_block(
-  edit table: Table?,
-  block: [u8],
-  limits: Limits,
-  unpack: fn(Table, [u8], Size, Positions?) fails Damaged,
-) fails Damaged {
   head = Head.of(block)
   if head.is_fresh {
     (fresh, size) = read_table(block[head.size..], limits.alphabet_size, limits.max_length)
-    (starts, words) = read_starts(block[head.size + size..], head.count)
-    unpack(fresh, words, head.count, starts)
+    append_words(edit symbols, fresh, block[head.size + size..], head.count)
     table = fresh
   } else {
-    previous = table else fail :bad_header
-    (starts, words) = read_starts(block[head.size..], head.count)
-    unpack(previous, words, head.count, starts)
+    append_words(edit symbols, table else fail :bad_header, block[head.size..], head.count)
   }
 }
 
+// Appends the symbols of the part of a block that follows its code.
+inline fn append_words<S: Symbol>(edit symbols: List<S>, table: Table, input: [u8], count: Int)
+    fails Damaged {
+  proved require count >= 0
+  claim if succeeds { symbols.size <= old symbols.size + 8 * input.size }
+
+  (starts, words) = read_starts(input, count)
+  unpack_into(edit symbols, table, words, count, starts)
+}
+
 // Returns any lane starts, and the words after them.
-inline fn read_starts(input: [u8], count: Int) -> (Positions?, [u8]) fails Damaged {
+pub inline fn read_starts(input: [u8], count: Int) -> (Positions?, [u8]) fails Damaged {
   proved require count >= 0
   claim if succeeds { result.1.size <= input.size and count <= 8 * input.size }
   claim if succeeds and result.0 is some(starts) { are_in_reach(starts, 0) }

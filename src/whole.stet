@@ -1,14 +1,17 @@
 // Encodes or decodes a stream that's all in memory. A long one is shared among the processor's
 // cores, with the same results and failures as from an Encoder or a Decoder.
 
+must only panic explicitly
+
 import parallel
 import ./block { Layout, Plan }
 import ./damaged { Damaged }
 import ./description { read_table }
+import ./entries { is_code }
 import ./frames { Head, block_is_counted, count_in, frame_at, is_whole }
 import ./lengths { TooManySymbols }
 import ./lookup { Entry, Table }
-import ./stream { Encoder, Limits, append_block, read_block }
+import ./stream { Encoder, Limits, append_block, read_starts }
 import ./symbol { Symbol, UnknownSymbol }
 import ./unpacking { unpack_over }
 
@@ -36,6 +39,9 @@ pub fn encode<S: Symbol>(symbols: [S], limits: Limits, block_size: Int) -> List<
 
 // A plan takes memory in proportion to the alphabet, so a large one makes the batches smaller.
 fn blocks_per_batch(limits: Limits, block_size: Int) -> Int {
+  require block_size >= 1
+  claim 1 <= result <= 1 << 13
+
   blocks = batch_size / (min(block_size, 65_536) + 3 * max(limits.alphabet_size, 256))
   if blocks < 4 { max(blocks, 1) } else { blocks - blocks % 4 }
 }
@@ -46,8 +52,12 @@ fn encode_in_batches<S: Symbol>(
   block_size: Int,
   per_batch: Int,
 ) -> List<u8> fails UnknownSymbol | TooManySymbols {
-  var out = List<u8>(), size = 0, previous = List<Entry>()
+  require 1 <= block_size <= 1 << 48, 1 <= per_batch <= 1 << 13
+
+  var out = List<u8>(), size = 0, previous = Previous {}
   for batch in symbols.chunks(per_batch * block_size) {
+    invariant 0 <= size <= 1 << 56
+
     blocks = batch.chunks(block_size).list()
     var plans =
       parallel.map(blocks, block => Plan.of(block, limits.alphabet_size, limits.max_length))
@@ -55,10 +65,14 @@ fn encode_in_batches<S: Symbol>(
     // Only this step has to go in order. A block's owner is the plan whose code it's written in.
     var layouts = List<(Layout, Int?)>(), bounds: List<Int> = [size], owner: Int? = none
     for at, plan in plans {
+      invariant are_bounds(bounds, size)
+        and size <= 1 << 56
+        and if owner is some(earlier) { 0 <= earlier < at }
+
       layout = plan.lay_out(code_of(owner, plans, previous))
       if layout.is_fresh { owner = at }
       layouts.push((layout, owner))
-      size += layout.size()
+      size = Size.of(size + layout.size()) else panic("a stream fits in memory")
       bounds.push(size)
     }
 
@@ -69,19 +83,30 @@ fn encode_in_batches<S: Symbol>(
 
     out.grow_to(size + 1, 0)
     parallel.parts(edit out, bounds, (at, edit part) => {
-      (layout, source) = layouts[at]
-      plans[at].write(blocks[at], layout, code_of(source, plans, previous), edit part)
+      (layout, source) = layouts.get(at) else panic("each part has a layout")
+      plan = plans.get(at) else panic("each part has a plan")
+      block = blocks.get(at) else panic("each part has a block")
+      plan.write(block, layout, code_of(source, plans, previous), edit part)
     })
 
-    if owner is some(at) { previous = plans.swap_remove(at).into_entries() }
+    if owner is some(at) {
+      previous = Previous { code: plans.swap_remove(at).into_entries() }
+    }
   }
 
   out.truncate(size + 1)
   out
 }
 
-fn code_of(owner: Int?, plans: [Plan], previous: [Entry]) -> [Entry] {
-  if owner is some(at) { plans[at].entries[..] } else { previous }
+// The code that earlier batches ended with.
+type Previous { code: List<Entry> = [] }
+  claim is_code(@code)
+
+fn code_of(owner: Int?, plans: [Plan], previous: Previous) -> [Entry] {
+  claim is_code(result)
+
+  at = owner else return previous.code
+  (plans.get(at) else panic("an owner is one of its batch's plans")).entries
 }
 
 // The fewest bytes of a stream that are worth a thread's while.
@@ -216,11 +241,37 @@ fn read_part<S: Symbol>(parts: [Part], at: Int, limits: Limits, edit out: [S])
     invariant done + count_in(part.blocks[position..]) == out.size
     decreases part.blocks.size - position
 
-    read_block(edit table, part.blocks[start..end], limits, (code, words, count, starts) => {
-      unpack_over(edit out[done..done + count], code, words, starts)
-      done += count
-    })
+    block = part.blocks[start..end]
+    head = Head.of(block)
 
-    position = end
+    // The block's symbols are among those that are still to come.
+    proof block_is_counted(part.blocks, position, part.blocks.size)
+    fill_block(
+      edit out[done..done + head.count],
+      edit table,
+      block[head.size..],
+      head.is_fresh,
+      limits,
+    )
+    (position, done) = (end, done + head.count)
   }
+}
+
+// Reads the part of a block that follows its head. A fresh code replaces `table`.
+fn fill_block<S: Symbol>(
+  edit out: [S],
+  edit table: Table?,
+  input: [u8],
+  is_fresh: Bool,
+  limits: Limits,
+) fails Damaged {
+  var rest = input
+  if is_fresh {
+    (fresh, size) = read_table(input, limits.alphabet_size, limits.max_length)
+    (table, rest) = (fresh, input[size..])
+  }
+
+  code = table else fail :bad_header
+  (starts, words) = read_starts(rest, out.size)
+  unpack_over(edit out, code, words, starts)
 }

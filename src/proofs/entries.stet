@@ -286,3 +286,24 @@ pub proof fn tally_keeps_cover(entries: [Entry], counts: [Int], numbers: [u32], 
     prove entries.size == 0 or place_of(code, entries[entries.size - 1].symbol) >= entries.size - 1
   }
 }
+
+pub proof fn entries_are_listed(lengths: [Int], end: Int) {
+  require is_within(lengths, 32), 0 <= end <= lengths.size <= 1 << 32
+  decreases end
+  claim lists_up_to(entries_in(lengths[..end]), lengths, end)
+
+  if end > 0 {
+    entries_are_listed(lengths, end - 1)
+    prove lengths[..end][..end - 1] == lengths[..end - 1]
+  }
+}
+
+pub proof fn code_has_entries(code: Code) {
+  spec entries = entries_in(code.lengths)
+  claim are_entries_of(entries, code.lengths) and is_code(entries)
+  claim every i in 0..entries.size { pattern_at(entries, i) == code.patterns[entries[i].symbol] }
+
+  entries_are_listed(code.lengths, code.lengths.size)
+  prefix_code_has_room(code.lengths, code.patterns)
+  entries_keep_words(entries, code.lengths)
+}
