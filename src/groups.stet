@@ -8,7 +8,7 @@ import ./damaged { Damaged }
 import ./lanes {
   Position, Positions, Progress, are_in_reach, inner_window_at, lane_count, max_start,
 }
-import ./lookup { Table }
+import ./lookup { Table, taken }
 import ./symbol { Symbol }
 
 const group_bits = 12
@@ -63,13 +63,15 @@ simd fn Groups.prepend(edit self, start: Int, width: Int, table: Table, rests: G
   var at = start
   end = start + (1 << width)
   for length in 1..min(width, table.longest) + 1 {
-    invariant at == start + (table.taken(length - 1) << (width - length + 1)) and start <= at <= end
+    invariant at == start + (taken(table.code, length - 1) << (width - length + 1))
+      and start <= at <= end
 
     span = 1 << (width - length)
     move = u16((1 << size_shift) + length)
     symbols = table.symbols_of_length(length)
     for rank, symbol in symbols {
-      invariant at == start + (2 * table.taken(length - 1) + rank) * span and start <= at <= end
+      invariant at == start + (2 * taken(table.code, length - 1) + rank) * span
+        and start <= at <= end
 
       // The table's words never take more than all the patterns.
       prove at + span <= end by {

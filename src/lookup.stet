@@ -7,12 +7,21 @@
 
 must only panic explicitly
 
+part proofs/lookup
+
 import cursor/bits
-import ./code { Code, Oversubscribed }
+import ./code { Code, Oversubscribed, end_of, ends_fit_if_there_is_room, word_is_counted, words_of }
 import ./damaged { Damaged }
-import ./entries { code_has_entries, entries_in, is_code }
+import ./entries {
+  are_rising, code_has_entries, each_entry_is_found, entries_in, is_code, length_for, lengths_of,
+  place_of,
+}
 import ./lanes { RoundSize, window_bits }
 import ./lengths { Length, longest_word }
+import ./rules { space_for }
+import ./spelling {
+  bytes_are_their_own_words, is_identity, is_word, pattern_for, starts_with_word, top,
+}
 
 // A root of 12 bits takes 8 KB, so it stays in the processor's nearest cache.
 const usual_root_bits = 12
@@ -52,28 +61,22 @@ pub type Table {
   internal readonly per_round: RoundSize,  // This many words from `find_common` fit in a window.
   // Every symbol is a byte and every cell has a whole word, so one lookup is always enough.
   internal readonly is_flat: Bool,
+  internal readonly code: ProofOnly<List<Entry>>,
 } where root.size >= 1 << root_bits
   // No lookup can find a symbol that's outside the alphabet.
   claim every symbol in @symbols { symbol < @alphabet_size }
-  claim has_room_up_to(@places, @longest) and @places[@longest] == @symbols.size
-  claim @places[0] == 0
-
-// The pattern that follows the last word of this length, if each length's symbols end at `places`.
-spec fn pattern_after(places: [Int], length: Int) -> Int {
-  require 0 <= length < places.size
-  decreases length
-
-  if length == 0 { return 0 }
-  2 * pattern_after(places, length - 1) + places[length] - places[length - 1]
-}
-
-// The words never take more than all the patterns of their length.
-spec fn has_room_up_to(places: [Int], longest: Int) -> Bool {
-  0 <= longest <= longest_word and longest < places.size and every length in 1..longest + 1 {
-    0 <= places[length - 1] <= places[length] <= places[longest]
-      and 0 <= pattern_after(places, length) <= 1 << length
+  claim is_code(@code) and @code.size == @symbols.size
+  claim every entry in @code { entry.length <= @longest and entry.symbol < @alphabet_size }
+  // Each lookup finds the word that the code has there.
+  claim are_in_word_order(@code, @symbols, @places, @longest)
+  claim every length in 1..@longest + 1 {
+    @ends[length] == reach(@code, length)
+      and @offsets[length] == u64.wrap(@places[length] - taken(@code, length))
   }
-}
+  claim is_root(@code, @root, @root_bits, min(@longest, window_bits / @per_round))
+  claim if @is_flat {
+    is_flat_root(@code, @root, @root_bits) and @alphabet_size <= 256
+  }
 
 // Returns the symbols that have words, in rising order.
 pub fn entries_of(code: Code) -> List<Entry> {
@@ -98,19 +101,27 @@ pub fn entries_of(code: Code) -> List<Entry> {
 pub type Roster {
   pub readonly members: List<Member> = [],
   counts: [Size; longest_word + 1] = [0; longest_word + 1],
+  pub readonly entries: ProofOnly<List<Entry>> = proof_only([]),
 }
-  claim @counts[0] == 0 and @counts.sum() == @members.size
-  claim every member in @members { member.rank < @counts[member.length] }
+  claim @entries.size == @members.size and are_rising(@entries)
+  claim every i in 0..@members.size {
+    @members[i].symbol == @entries[i].symbol
+      and @members[i].length == @entries[i].length
+      and @entries[i].length > 0
+      and @members[i].rank == words_of(lengths_of(@entries), @entries[i].length, i)
+  }
+  claim @counts.sum() == @members.size
+  claim every length in 0..longest_word + 1 { @counts[length] == count_of_length(@entries, length) }
 
-// There are at most `end` members, and all of their symbols are below it.
+// All of the members' symbols are below `end`.
 pub spec fn Roster.is_below(self, end: Int) -> Bool {
-  @members.size <= end and every member in @members { member.symbol < end }
+  @entries.size <= end and every entry in @entries { entry.symbol < end }
 }
 
 pub data Member { symbol: u32, rank: u32, length: Width }
 
 pub inline fn Roster.new(room: Size) -> Roster {
-  claim result.members.is_empty()
+  claim result.entries == []
 
   var roster = Roster {}
   roster.members.reserve_exact(room)
@@ -119,72 +130,99 @@ pub inline fn Roster.new(room: Size) -> Roster {
 
 pub inline fn Roster.add(edit self, symbol: u32, length: Width) {
   proved require length > 0, @is_below(symbol)
-  claim @is_below(symbol + 1)
+  claim @entries == old @entries + [Entry { symbol, length }]
 
+  spec before = lengths_of(@entries)
   @members.push(Member { symbol, rank: u32(@counts[length]), length })
   @counts[length] += 1
+  @entries = proof_only(@entries + [Entry { symbol, length }])
+  spec after = lengths_of(@entries)
+  prove every each in 0..longest_word + 1 {
+    every size in 0..before.size + 1 { words_of(before, each, size) == words_of(after, each, size) }
+  } by {
+    words_are_kept(before, after, each, size)
+  }
 }
 
 // Builds the tables for decoding a code. Keep them for as long as you use that code.
 pub fn Table.new(code: Code) -> Table {
-  claim result.alphabet_size == code.lengths.size
+  claim result.alphabet_size == code.lengths.size and result.code == entries_in(code.lengths)
 
   var roster = Roster(0)
   for symbol, length in code.lengths {
-    invariant roster.is_below(symbol)
+    invariant roster.is_below(symbol) and roster.entries == entries_in(code.lengths[..symbol])
 
+    prove code.lengths[..symbol + 1][..symbol] == code.lengths[..symbol]
     if length > 0 { roster.add(u32(symbol), u8(length)) }
   }
 
-  Table.of(roster, code.lengths.size) catch Oversubscribed(_) { panic("a Code has room") }
+  proof code_has_entries(code)
+  Table.of(roster, code.lengths.size) catch Oversubscribed(_) { never }
 }
 
 internal simd fn Table.of(roster: Roster, alphabet_size: Size) -> Table fails Oversubscribed {
   proved require roster.is_below(alphabet_size)
-  claim if succeeds { result.alphabet_size == alphabet_size }
+  claim succeeds == is_code(roster.entries)
+  claim if succeeds {
+    result.alphabet_size == alphabet_size and result.code == roster.entries
+  }
 
+  spec code = roster.entries
   size = roster.members.size
   var places = [Size(0); longest_word + 1]
   var offsets = [u64(0); longest_word + 1], ends = [End(0); longest_word + 1]
   var longest: Length = 0, place = 0, pattern = 0
+  proof none_are_counted(lengths_of(code), 0, code.size)
   while place < size {
     invariant place == roster.counts[..longest + 1].sum() and place == places[longest]
-    invariant places[0] == 0 and place <= size
-    invariant pattern == pattern_after(places, longest) and 0 <= pattern <= 1 << longest
-    invariant has_room_up_to(places, longest)
+    invariant pattern == taken(code, longest) and pattern <= 1 << longest
+    invariant place <= size and are_places(places, roster.counts, longest) and ends[0] == 0
     invariant every length in 1..longest + 1 {
-      places[length] == places[length - 1] + roster.counts[length]
+      ends[length] == reach(code, length)
+        and offsets[length] == u64.wrap(places[length] - taken(code, length))
     }
 
-    spec before = places
     longest += 1
     offsets[longest] = u64.wrap(place - 2 * pattern)
     (place, pattern) = (place + roster.counts[longest], 2 * pattern + roster.counts[longest])
+    proof ends_fit_if_there_is_room(lengths_of(code), longest)
     if pattern > 1 << longest { fail Oversubscribed {} }
     ends[longest] = pattern << (longest_word - longest)
     places[longest] = place
-    prove every length in 0..longest {
-      pattern_after(places, length) == pattern_after(before, length)
-    }
   }
 
-  var symbols = List.filled(size + per_store, u32(0))
-  for member in roster.members {
-    invariant every symbol in symbols { symbol == 0 or symbol < alphabet_size }
-
-    prove member.length <= longest
-    symbols[places[member.length - 1] + member.rank] = member.symbol
-  }
-
+  proof all_are_counted(code, roster.counts, longest)
+  var symbols = in_word_order(roster, places, longest, alphabet_size)
   is_flat = alphabet_size <= 256 and 1 <= longest <= max_flat_bits and pattern == 1 << longest
   root_bits = if is_flat { longest } else { longest.clamp(1, usual_root_bits) }
   per_round = per_round_for(ends[..longest + 1])
+  limit = min(longest, window_bits / per_round)
   root = if is_flat {
-    flat_root(symbols, places, root_bits)
+    flat_root(symbols, places, root_bits, roster.entries)
   } else {
-    root_for(ends[..min(longest, window_bits / per_round) + 1], root_bits)
+    root_for(ends[..limit + 1], root_bits)
   }
 
+  prove every window: u64 {
+    is_cell_for(code, root[top(window, root_bits)], window, root_bits, limit)
+  } by {
+    tops_nest(window, 1, root_bits)
+    if is_flat {
+      flat_cell_is_right(code, root, root_bits, window)
+    } else {
+      spanning_cell_is_right(
+        code,
+        ends[..limit + 1],
+        root[top(window, root_bits)],
+        window,
+        root_bits,
+        longest,
+      )
+    }
+  }
+
+  prove is_root(code, root, root_bits, limit)
+  proof spare_room_is_not_needed(code, symbols, places, longest)
   symbols.truncate(size)
   Table {
     alphabet_size,
@@ -197,7 +235,52 @@ internal simd fn Table.of(roster: Roster, alphabet_size: Size) -> Table fails Ov
     root,
     per_round,
     is_flat,
+    code: roster.entries,
   }
+}
+
+// Returns the symbols in the order of their words, and then a vector's worth of zeros.
+inline fn in_word_order(
+  roster: Roster,
+  places: [Size; longest_word + 1],
+  longest: Length,
+  alphabet_size: Size,
+) -> List<u32> {
+  spec code = roster.entries
+  proved require is_code(code),
+    roster.is_below(alphabet_size),
+    every entry in code { entry.length <= longest }
+  proved require are_places(places, roster.counts, longest), places[longest] == code.size
+  claim result.size == code.size + per_store and are_in_word_order(code, result, places, longest)
+  claim every symbol in result { symbol == 0 or symbol < alphabet_size }
+
+  spec lengths = lengths_of(code)
+  var symbols = List.filled(roster.members.size + per_store, u32(0))
+  for at, member in roster.members {
+    invariant every symbol in symbols { symbol == 0 or symbol < alphabet_size }
+    invariant every i in 0..at {
+      symbols.get(place_in_order(code, places, i)) == code[i].symbol
+    }
+
+    prove every i in 0..at {
+      place_in_order(code, places, i) != place_in_order(code, places, at)
+    } by {
+      word_is_counted(lengths, i, at)
+      word_is_counted(lengths, i, code.size)
+      word_is_counted(lengths, at, code.size)
+    }
+
+    proof word_is_counted(lengths, at, code.size)
+    symbols[places[member.length - 1] + member.rank] = member.symbol
+  }
+
+  prove every length in 1..longest + 1 {
+    has_words_from(code, symbols, places[length - 1], length)
+  } by {
+    ranks_give_words(code, symbols, places[length - 1], length)
+  }
+
+  symbols
 }
 
 // The symbols whose words have each length end at `places[length]`. The root for each width is the
@@ -206,22 +289,37 @@ inline fn flat_root(
   symbols: [u32],
   places: [Size; longest_word + 1],
   root_bits: RootBits,
+  code: ProofOnly<List<Entry>>,
 ) -> List<Cell> {
-  proved require has_room_up_to(places, root_bits), places[root_bits] + per_store <= symbols.size
+  proved require is_code(code), are_in_word_order(code, symbols, places, root_bits)
+  proved require places[root_bits] + per_store <= symbols.size,
+    every symbol in symbols { symbol < 256 }
+  proved require taken(code, root_bits) == 1 << root_bits
   claim result.size >= 1 << root_bits
+  claim is_flat_root(code, result, root_bits)
 
   // Each store is a whole vector. What it spills is overwritten later, or is never read.
   var root = List<Cell>.filled((1 << root_bits) + 2 * per_store, 0), at = 0
   for length in 1..root_bits + 1 {
-    invariant at == pattern_after(places, length - 1) and at >= 0
+    invariant at == taken(code, length - 1) and are_flat_cells(code, root, at, length - 1)
 
+    proof {
+      ends_fit_if_there_is_room(lengths_of(code), length - 1)
+      ends_fit_if_there_is_room(lengths_of(code), length)
+    }
+
+    spec narrow = root
     if at > 0 { double(edit root, 1 << (length - 1)) }
     at *= 2
+    prove every index in 0..at { is_flat_cell(code, root[index], index, length) } by {
+      doubled_cell_is_right(code, narrow[index / 2], index, length - 1)
+    }
+
     (first, count) = (places[length - 1], places[length] - places[length - 1])
-    for done in 0..count by per_store {
-      from = symbols[first + done..][..per_store]
-      edit to = root[at + done..][..per_store]
-      for k in 0..per_store { to[k] = (u16.wrap(from[k]) <<% 8) | u16(length) }
+    put_cells(edit root[at..], symbols[first..], count, length)
+    proof unfold has_words_from(code, symbols, first, length)
+    prove every index in at..at + count { is_flat_cell(code, root[index], index, length) } by {
+      prove root[index] == 256 * symbols[first + index - at] + length
     }
 
     at += count
@@ -230,10 +328,32 @@ inline fn flat_root(
   root
 }
 
+inline fn put_cells(edit cells: [Cell], symbols: [u32], count: Size, length: RootBits) {
+  proved require count + per_store <= cells.size, count + per_store <= symbols.size
+  proved require every symbol in symbols { symbol < 256 }
+  claim every i in 0..count { cells[i] == 256 * symbols[i] + length }
+
+  for vector in 0..(count + per_store - 1) / per_store {
+    invariant every i in 0..vector * per_store { cells[i] == 256 * symbols[i] + length }
+
+    from = symbols[vector * per_store..][..per_store]
+    edit to = cells[vector * per_store..][..per_store]
+    for k in 0..per_store {
+      invariant every i in 0..k { to[i] == 256 * from[i] + length }
+
+      to[k] = (u16.wrap(from[k]) <<% 8) | u16(length)
+    }
+  }
+}
+
 inline fn double(edit root: [Cell], count: Size) {
   require 2 * count + 2 * per_store <= root.size
+  claim every i in 0..2 * count { root[i] == (old root)[i / 2] }
 
   for vector in reverse 0..(count + per_store - 1) / per_store {
+    invariant every i in 0..vector * per_store { root[i] == (old root)[i] }
+    invariant every i in 2 * vector * per_store..2 * count { root[i] == (old root)[i / 2] }
+
     var cells = [Cell(0); per_store]
     for k in 0..per_store { cells[k] = root[vector * per_store + k] }
     for k in 0..2 * per_store { root[2 * vector * per_store + k] = cells[k / 2] }
@@ -242,6 +362,8 @@ inline fn double(edit root: [Cell], count: Size) {
 
 // A few long words are left out of the root, if more of the others then fit in a window.
 inline fn per_round_for(ends: [End]) -> RoundSize {
+  claim window_bits / result >= max_flat_bits
+
   all = ends.last() else 0
   common = ends.find_where(end => all - end <= all / 1024) else 0
   window_bits / max(common, max_flat_bits)
@@ -250,11 +372,24 @@ inline fn per_round_for(ends: [End]) -> RoundSize {
 fn root_for(ends: [End], root_bits: RootBits) -> List<Cell> {
   require ends.size <= longest_word + 1
   claim result.size >= 1 << root_bits
+  claim every index in 0..1 << root_bits {
+    is_spanning_cell(ends, result[index], index, 1 << (longest_word - root_bits), ends.size)
+  }
 
   var root = List<Cell>.filled(1 << root_bits, 0)
   span = 1 << (longest_word - root_bits)
   for length in 1..ends.size {
+    invariant every index in 0..root.size {
+      is_spanning_cell(ends, root[index], index, span, length)
+    }
+
     (from, to) = (ends[length - 1].ceil_div(span), ends[length] / span)
+    prove every index in 0..root.size {
+      is_spanned(ends, length, index, span) == (from <= index < to)
+    } by {
+      span_is_inside(ends, length, index, root_bits)
+    }
+
     if from < to { root[from..to].fill(u16(length)) }
   }
 
@@ -262,35 +397,67 @@ fn root_for(ends: [End], root_bits: RootBits) -> List<Cell> {
 }
 
 // Whether each byte is its own word, as it is for data that can't be compressed.
-internal fn Table.is_identity(self) -> Bool { @is_flat and @longest == 8 and @symbols.size == 256 }
+internal fn Table.is_identity(self) -> Bool {
+  claim if result { is_identity(@code) }
+
+  proof if @is_flat and @longest == 8 and @symbols.size == 256 { full_code_of_bytes(@code) }
+  @is_flat and @longest == 8 and @symbols.size == 256
+}
 
 internal fn Table.shortest(self) -> Int {
   claim 1 <= result <= longest_word
+  claim every length in 1..min(result, @longest + 1) { count_of_length(@code, length) == 0 }
 
   @places.find_where(end => end > 0) else 1
 }
 
-// How many patterns of this length begin with a word.
-internal spec fn Table.taken(self, length: Int) -> Int {
-  if 0 <= length <= longest_word { pattern_after(@places, length) } else { 0 }
-}
-
 internal inline fn Table.symbols_of_length(self, length: Int) -> [u32] {
   proved require 1 <= length <= @longest
-  claim 2 * @taken(length - 1) + result.size == @taken(length) and @taken(length) <= 1 << length
+  claim result.size == count_of_length(@code, length) and taken(@code, length) <= 1 << length
+  claim every rank in 0..result.size {
+    is_word(@code, result[rank], 2 * taken(@code, length - 1) + rank, length)
+  }
+
+  proof {
+    ends_fit_if_there_is_room(lengths_of(@code), length)
+    unfold has_words_from(@code, @symbols, @places[length - 1], length)
+  }
 
   @symbols[@places[length - 1]..@places[length]]
 }
 
 // Returns the word that starts at the top bit of `window`, or none if no word does.
 internal inline fn Table.find(self, window: u64) -> Entry? {
-  claim if result is some(entry) { entry.symbol < @alphabet_size and entry.length > 0 }
+  claim if result is some(entry) {
+    entry.symbol < @alphabet_size and 0 < entry.length <= @longest
+  }
+
+  claim if result is some(entry) { starts_with_word(@code, window, entry.symbol, entry.length) }
+  claim if result is none {
+    every entry in @code {
+      not starts_with_word(@code, window, entry.symbol, entry.length)
+    }
+  }
 
   if @find_common(@symbols, window) is some((symbol, length)) { return Entry { symbol, length } }
   for length in @root_bits + 1..@longest + 1 {
+    invariant every each in 1..length { not has_length(@code, window, each) }
+
+    proof {
+      some_length_is_reached(@code, window, length - 1)
+      length_is_in_reach(@code, window, length)
+    }
+
     if Int(window >> 32) < @ends[length] {
       return Entry { symbol: try @pick(@symbols, window, u8(length)), length: u8(length) }
     }
+  }
+
+  prove every entry in @code {
+    not starts_with_word(@code, window, entry.symbol, entry.length)
+  } by {
+    word_has_its_length(@code, entry.symbol)
+    prove has_length(@code, window, entry.length)
   }
 
   none
@@ -300,16 +467,68 @@ internal inline fn Table.find(self, window: u64) -> Entry? {
 // that the root leaves out, which are rare: at most one index for each length has words of two
 // lengths, and the long ones take at most a thousandth of the patterns.
 internal inline fn Table.find_common<T: Plain>(self, symbols: [T], window: u64) -> (T, Width)? {
+  proved require symbols.size == @symbols.size
+  claim if result is some((found, length)) {
+    0 < length <= min(@longest, window_bits / @per_round)
+      and @is_found(symbols, window, found, length)
+  }
+
+  claim if result is none {
+    every length in 1..@root_bits + 1 { not has_length(@code, window, length) }
+  }
+
   length = length_in(@cell_at(window))
   if length == 0 { none } else { (try @pick(symbols, window, length), length) }
 }
 
+// Where the symbol is, if the window starts with a word of this length.
+internal spec fn Table.place_for(self, window: u64, length: Int) -> Int {
+  (@places.get(length) else 0) - taken(@code, length) + top(window, length)
+}
+
+// What was found is the item of `symbols` for the word that the window starts with.
+internal spec fn Table.is_found<T: Plain>(
+  self,
+  symbols: [T],
+  window: u64,
+  found: T,
+  length: Int,
+) -> Bool {
+  place = @place_for(window, length)
+  0 <= place < min(symbols.size, @symbols.size)
+    and identical(found, symbols[place])
+    and starts_with_word(@code, window, @symbols[place], length)
+}
+
 internal inline fn Table.cell_at(self, window: u64) -> Cell {
+  claim is_cell_for(@code, result, window, @root_bits, min(@longest, window_bits / @per_round))
+  claim if @is_flat {
+    1 <= length_in(result) <= max_flat_bits
+      and starts_with_word(@code, window, symbol_in(result), length_in(result))
+  }
+
+  proof {
+    unfold is_root(@code, @root, @root_bits, min(@longest, window_bits / @per_round))
+    if @is_flat { flat_cell_is_right(@code, @root, @root_bits, window) }
+  }
+
+  prove Int(window >> (64 - @root_bits)) == top(window, @root_bits)
   @root[Int(window >> (64 - @root_bits))]
 }
 
 inline fn Table.pick<T: Plain>(self, symbols: [T], window: u64, length: Width) -> T? {
+  proved require symbols.size == @symbols.size,
+    length <= @longest,
+    has_length(@code, window, length)
+  claim result is some(found) and @is_found(symbols, window, found, length)
+
   place = (window >> (64 - length)) +% @offsets[length]
+  proof {
+    unfold has_words_from(@code, @symbols, @places[length - 1], length)
+    ends_fit_if_there_is_room(lengths_of(@code), length)
+  }
+
+  prove place == @place_for(window, length)
   if place < u64(symbols.size) { symbols[Int(place)] } else { none }
 }
 

@@ -3,7 +3,7 @@
 part proofs/spelling
 
 import cursor/bits as bit_cursor { bit_at, number_at, top_bits_are_number, word_matches }
-import ./code { canonical_pattern, canonical_word_fits, end_of, words_of }
+import ./code { canonical_pattern, canonical_word_fits, canonical_words_differ, end_of, words_of }
 import ./entries {
   bits_of, each_entry_is_found, has_words, is_code, length_for, lengths_of, pattern_at, place_of,
 }
@@ -78,4 +78,39 @@ pub spec fn spelled(code: [Entry], numbers: [u32]) -> [Bool] {
 
   last = numbers.last() else return []
   spelled(code, numbers[..numbers.size - 1]) + word_bits(code, last)
+}
+
+// The number that a window's first bits make.
+pub spec fn top(window: u64, length: Int) -> Int {
+  if 1 <= length <= 64 { Int(window >> (64 - length)) } else { 0 }
+}
+
+pub spec fn is_word(code: [Entry], number: Int, pattern: Int, length: Int) -> Bool {
+  place_of(code, number) >= 0
+    and length == length_for(code, number)
+    and pattern == pattern_for(code, number)
+}
+
+pub spec fn starts_with_word(code: [Entry], window: u64, number: Int, length: Int) -> Bool {
+  is_word(code, number, top(window, length), length)
+}
+
+pub spec fn is_word_at(code: [Entry], input: [u8], position: Int, number: Int) -> Bool {
+  place_of(code, number) >= 0
+    and number_at(input, position, length_for(code, number)) == pattern_for(code, number)
+}
+
+// The symbol whose word starts at this bit, or -1 if there's none.
+pub spec fn symbol_at(code: [Entry], input: [u8], position: Int) -> Int {
+  opaque
+
+  claim -1 <= result < 1 << 32
+  claim if result >= 0 { is_word_at(code, input, position, result) }
+
+  place = code.find_where(entry => is_word_at(code, input, position, entry.symbol)) else return -1
+  Int(code[place].symbol)
+}
+
+pub spec fn length_at(code: [Entry], input: [u8], position: Int) -> Int {
+  length_for(code, symbol_at(code, input, position))
 }

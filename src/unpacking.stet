@@ -124,6 +124,7 @@ simd fn read_batch<S: Symbol>(
   count: Size,
 ) fails Damaged {
   require count <= row_size
+  proved require symbols.size == table.symbols.size
   proved require are_in_reach(positions, 1 << 48)
   claim if succeeds {
     every lane in 0..lane_count {
@@ -172,6 +173,7 @@ simd fn read_common_words<S: Symbol, per_round>(
   end: Size,
 ) -> Size {
   require start <= end <= row_size
+  proved require symbols.size == table.symbols.size
   claim start <= result <= end
   claim every lane in 0..lane_count { positions[lane] <= max((old positions)[lane], max_start) }
 

@@ -77,3 +77,64 @@ pub proof fn bytes_are_their_own_words(code: [Entry]) {
   each_entry_is_found(code)
   prove every byte in 0..256 { place_of(code, byte) == byte } by { prove code[byte].symbol == byte }
 }
+
+pub proof fn number_splits(input: [u8], position: Int, first: Int, second: Int) {
+  require 0 <= first, 0 <= second <= 64
+  decreases second
+  claim number_at(input, position, first + second)
+    == (number_at(input, position, first) << second) + number_at(input, position + first, second)
+  claim number_at(input, position + first, second) < 1 << second
+
+  if second > 0 { number_splits(input, position, first, second - 1) }
+}
+
+pub proof fn number_starts_with(input: [u8], position: Int, short: Int, long: Int) {
+  require 0 <= short <= long <= 64
+  decreases long
+  claim number_at(input, position, long) >> (long - short) == number_at(input, position, short)
+
+  if short < long { number_starts_with(input, position, short, long - 1) }
+}
+
+// No word begins another, so only one can start at any bit.
+pub proof fn word_is_found(code: [Entry], input: [u8], position: Int, number: Int) {
+  require is_code(code), is_word_at(code, input, position, number)
+  claim symbol_at(code, input, position) == number
+
+  spec found = symbol_at(code, input, position)
+  prove found >= 0 by {
+    unfold symbol_at(code, input, position)
+    prove code[place_of(code, number)].symbol == number
+  }
+
+  if found != number {
+    spec (a, b) = (length_for(code, number), length_for(code, found))
+    number_starts_with(input, position, min(a, b), max(a, b))
+    canonical_words_differ(lengths_of(code), place_of(code, number), place_of(code, found))
+    canonical_words_differ(lengths_of(code), place_of(code, found), place_of(code, number))
+  }
+}
+
+pub proof fn window_has_number(window: u64, input: [u8], position: Int, valid: Int, length: Int) {
+  require word_matches(window, input, position, valid), 0 <= length <= valid, length < 64
+  claim top(window, length) == number_at(input, position, length)
+
+  top_bits_are_number(window, input, position, length)
+}
+
+pub proof fn window_has_word(
+  code: [Entry],
+  window: u64,
+  input: [u8],
+  position: Int,
+  valid: Int,
+  number: Int,
+  length: Int,
+) {
+  require is_code(code), word_matches(window, input, position, valid), length <= valid
+  require starts_with_word(code, window, number, length)
+  claim symbol_at(code, input, position) == number and length_at(code, input, position) == length
+
+  window_has_number(window, input, position, valid, length)
+  word_is_found(code, input, position, number)
+}
