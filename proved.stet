@@ -3,9 +3,12 @@
 // A rival is any prefix code at all, given by its lengths and patterns. It needn't be canonical.
 
 import ./prefixcode {
-  Code, Decoder, Limits, MaxLength, Symbol, Table, choose_code, decode, describe, unpack,
+  Damaged, UnknownSymbol, pack, Code, Decoder, Limits, MaxLength, Symbol, Table, choose_code,
+  decode, describe, unpack,
 }
+import ./src/entries { code_has_entries, entries_in, numbers_of }
 import ./src/frames { is_whole, whole_has_no_whole_start }
+import ./src/reading { are_numbered, packed_words_read_back }
 import ./src/rules {
   covers, is_possible, is_prefix_code, is_within, prefix_code_has_room, share, space_for,
   total_bits,
@@ -89,6 +92,29 @@ pub proof fn chosen_code_fits_the_block(previous: Code, counts: [Size], max_leng
         is_usable(code.lengths, code.patterns, counts, max_length) and description == describe(code)
     }
   }
+}
+
+// Returns what comes back from `pack` and then `unpack`.
+fn repacked<S: Symbol>(code: Code, symbols: [S]) -> List<S> fails UnknownSymbol | Damaged {
+  spec numbers = numbers_of(symbols)
+  proved require are_numbered(symbols)
+  claim if succeeds { identical(result, symbols) }
+  claim succeeds == every number in numbers { (code.lengths.get(number) else 0) > 0 }
+
+  proof code_has_entries(code)
+  packed = pack(code, symbols)
+  proof packed_words_read_back(entries_in(code.lengths), packed, numbers)
+  unpack<S>(Table(code), packed, symbols.size)
+}
+
+// `unpack` undoes `pack`, which only refuses a symbol that has no word.
+pub fn unpack_undoes_pack(code: Code, bytes: [u8], halves: [u16], words: [u32]) -> Bool
+    fails UnknownSymbol | Damaged {
+  claim if succeeds { result }
+
+  repacked(code, bytes) == bytes
+    and repacked(code, halves) == halves
+    and repacked(code, words) == words
 }
 
 // If a stream is accepted, nothing shorter that it starts with is, under any limits.

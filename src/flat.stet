@@ -2,13 +2,18 @@
 
 must only panic explicitly
 
-import cursor/bits
+part proofs/flat
+
+import cursor/bits { shift_matches, word_matches }
 import ./damaged { Damaged }
+import ./entries { is_code, length_for, place_of }
 import ./lanes {
-  Position, Positions, Progress, Rows, are_in_reach, is_in_reach, lane_count, max_start,
-  max_sure_round, read_rows, row_size,
+  Batch, Position, Positions, Progress, Rows, are_in_reach, are_rows, is_in_reach, lane_count,
+  max_start, max_sure_round, read_rows, row_size, word_is_an_item,
 }
-import ./lookup { Cell, Table, length_in, symbol_in }
+import ./lookup { Cell, Entry, Table, length_in, max_flat_bits, symbol_in }
+import ./reading { are_read, can_read, end_after, is_symbol, nth, reading_goes_on }
+import ./spelling { length_at, window_has_word }
 import ./symbol { Symbol, to_symbols }
 
 // Reads the lanes side by side, until one of them is near its end.
@@ -18,7 +23,7 @@ pub simd fn read_flat_lanes<S: Symbol>(
   starts: Positions,
   edit out: [S],
 ) -> Progress fails Damaged {
-  proved require are_in_reach(starts, 0)
+  proved require table.is_flat, are_in_reach(starts, 0)
   claim if succeeds { result.is_within(out.size / lane_count) }
 
   share = out.size / lane_count
@@ -64,11 +69,19 @@ simd fn read_cells(
   has_short_words: Bool,
 ) -> Size {
   require count <= row_size
+  proved require table.is_flat
   claim result <= count
+  claim every lane in 0..lane_count {
+    are_cells(table.code, input, (old positions)[lane], rows[lane][..result])
+      and positions[lane] == end_after(table.code, input, (old positions)[lane], result)
+  }
+
   claim every lane in 0..lane_count { positions[lane] <= max((old positions)[lane], max_start) }
 
+  batch: ProofOnly<Batch<Cell>> = proof_only(batch_of(table.code, input, positions))
   var done: Size = 0
   loop {
+    invariant done <= count and are_rows(batch, rows, positions, done)
     invariant every lane in 0..lane_count {
       positions[lane] <= max((old positions)[lane], max_start)
     }
@@ -76,15 +89,23 @@ simd fn read_cells(
     decreases count - done
 
     stop = if has_short_words {
-      read_rounds<9>(table, input, edit positions, edit rows, done, count)
+      read_rounds<9>(table, input, edit positions, edit rows, done, count, batch)
     } else {
-      read_rounds<6>(table, input, edit positions, edit rows, done, count)
+      read_rounds<6>(table, input, edit positions, edit rows, done, count, batch)
     }
 
     end = min(stop + careful_count, count)
-    done = read_rounds<max_sure_round>(table, input, edit positions, edit rows, stop, end)
-    if done == stop { return done }
+    done = read_rounds<max_sure_round>(table, input, edit positions, edit rows, stop, end, batch)
+    if done == stop { break }
   }
+
+  prove every lane in 0..lane_count {
+    are_cells(table.code, input, (old positions)[lane], rows[lane][..done])
+  } by {
+    row_has_cells(batch, table, input, lane, rows[lane], done)
+  }
+
+  done
 }
 
 simd fn read_rounds<per_round>(
@@ -94,12 +115,30 @@ simd fn read_rounds<per_round>(
   edit rows: Rows<Cell>,
   start: Size,
   end: Size,
+  batch: ProofOnly<Batch<Cell>>,
 ) -> Size {
   require start <= end <= row_size
-  claim start <= result <= end
+  proved require is_flat_batch(batch, table, input), are_rows(batch, rows, positions, start)
+  claim start <= result <= end and are_rows(batch, rows, positions, result)
   claim every lane in 0..lane_count { positions[lane] <= max((old positions)[lane], max_start) }
 
-  read_rows(input, edit positions, edit rows, start, end, per_round, window => look(table, window))
+  prove every window: u64 {
+    batch.finds(window, table.cell_at(window), length_in(table.cell_at(window)))
+  } by {
+    spec cell = table.cell_at(window)
+    word_is_an_item(batch, window, cell, symbol_in(cell), length_in(cell))
+  }
+
+  read_rows(
+    input,
+    edit positions,
+    edit rows,
+    start,
+    end,
+    per_round,
+    batch,
+    window => look(table, window),
+  )
 }
 
 // The shift only reads six bits of its count, so the mask takes no instruction.
@@ -125,13 +164,18 @@ pub simd fn read_flat_lane<S: Symbol>(
   start: Position,
   edit out: [S],
 ) -> Position fails Damaged {
-  proved require is_in_reach(start, 1 << 48)
+  proved require table.is_flat, is_in_reach(start, 1 << 48)
+  claim succeeds == can_read<S>(table.code, input, start, out.size)
+  claim if succeeds {
+    are_read(table.code, input, start, out, 0, out.size)
+      and result == end_after(table.code, input, start, out.size)
+  }
 
-  var next = Place { symbol: 0, bit: start }
+  var next = Place { symbol: 0, bit: start, start: proof_only(start) }
   if out.size >= min_count_to_split {
     var rows = [[Cell(0); row_size]; lane_count]
     while out.size - next.symbol >= min_count_to_split {
-      invariant next.is_within(out.size)
+      invariant next.is_right(table, input, out) and next.start == start
       decreases out.size - next.symbol
 
       spec before = next
@@ -142,8 +186,12 @@ pub simd fn read_flat_lane<S: Symbol>(
       count = read_cells(table, input, edit ends, edit rows, row_size, has_short_words)
       if count == 0 { break }
       for lane in 0..lane_count {
-        invariant next.is_within(out.size)
-        invariant if lane == 0 { next == before } else { next.symbol > before.symbol }
+        invariant next.is_right(table, input, out) and next.start == start
+        invariant if lane == 0 {
+          next.symbol == before.symbol and next.bit == before.bit
+        } else {
+          next.symbol > before.symbol
+        }
 
         join(table, input, rows[lane][..count], guesses[lane], ends[lane], edit next, edit out)
       }
@@ -152,34 +200,63 @@ pub simd fn read_flat_lane<S: Symbol>(
 
   var window = bits.peek_at(input, next.bit)
   while next.symbol < out.size {
-    invariant next.is_within(out.size)
+    invariant next.is_right(table, input, out) and next.start == start
+    invariant word_matches(window, input, next.bit, max_flat_bits)
+
+    spec position = next.bit
 
     // Loading the next window from before this word keeps the load from waiting for the lookup.
     ahead = bits.peek_at(input, next.bit)
-    window = ahead <<% next.read_word(table, window, edit out)
+    window = ahead <<% next.read_word(table, input, window, edit out)
+    proof shift_matches(ahead, input, position, 57, next.bit - position)
   }
 
   next.bit
 }
 
 // A symbol's index, and the bit at which its word is known to start.
-type Place { symbol: Size, bit: Position }
+type Place { symbol: Size, bit: Position, start: ProofOnly<Int> }
 
-spec fn Place.is_within(self, count: Int) -> Bool {
-  @symbol <= count and is_in_reach(@bit, (1 << 48) + @symbol)
+// All the symbols before it have been read, from the words at `start`.
+spec fn Place.is_right<S: Symbol>(self, table: Table, input: [u8], out: [S]) -> Bool {
+  table.is_flat
+    and is_in_reach(@start, 1 << 48)
+    and @bit == end_after(table.code, input, @start, @symbol)
+    and are_read(table.code, input, @start, out, 0, @symbol)
 }
 
 // Reads the word at the top of `window`, and returns its length.
-inline fn Place.read_word<S: Symbol>(edit self, table: Table, window: u64, edit out: [S]) -> Int
-    fails Damaged {
-  proved require @symbol < out.size, @is_within(out.size)
-  claim @is_within(out.size)
-  claim if succeeds { @symbol == old @symbol + 1 }
+inline fn Place.read_word<S: Symbol>(
+  edit self,
+  table: Table,
+  input: [u8],
+  window: u64,
+  edit out: [S],
+) -> Int fails Damaged {
+  proved require @symbol < out.size,
+    @is_right(table, input, out),
+    word_matches(window, input, @bit, max_flat_bits)
+  claim if fails { not can_read<S>(table.code, input, old @start, out.size) }
+  claim if succeeds {
+    @symbol == old @symbol + 1 and @start == old @start and @is_right(table, input, out)
+  }
+
+  claim if succeeds { result == @bit - old @bit and 0 <= result <= max_flat_bits }
 
   cell = table.cell_at(window)
+  proof window_has_word(
+    table.code,
+    window,
+    input,
+    @bit,
+    max_flat_bits,
+    symbol_in(cell),
+    length_in(cell),
+  )
+  prove symbol_in(cell) == nth(table.code, input, @start, @symbol)
   out[@symbol] = S.from_number(symbol_in(cell)) else fail :unknown_word
   @symbol += 1
-  @bit += length_in(cell)
+  @bit = Position.of(@bit + length_in(cell)) else panic("a lane never gets this far")
   length_in(cell)
 }
 
@@ -214,19 +291,30 @@ inline fn join<S: Symbol>(
   edit next: Place,
   edit out: [S],
 ) fails Damaged {
-  proved require next.is_within(out.size), end <= max_start
-  claim next.is_within(out.size) and next.symbol >= old next.symbol
+  proved require next.is_right(table, input, out), are_cells(table.code, input, guess, cells)
+  proved require end == end_after(table.code, input, guess, cells.size)
+  claim if fails { not can_read<S>(table.code, input, old next.start, out.size) }
+  claim if succeeds {
+    next.is_right(table, input, out)
+      and next.start == old next.start
+      and next.symbol >= old next.symbol
+  }
+
   claim if succeeds and guess == old next.bit and cells.size > 0 and old next.symbol < out.size {
     next.symbol > old next.symbol
   }
 
   var wrong = 0, bit = Int(guess)
   loop {
-    invariant next.is_within(out.size) and next.symbol >= old next.symbol
-    invariant if guess == old next.bit { next == old next and wrong == 0 and bit == guess }
+    invariant next.is_right(table, input, out)
+      and next.start == old next.start
+      and next.symbol >= old next.symbol
+    invariant wrong <= cells.size and bit == end_after(table.code, input, guess, wrong)
+    invariant if guess == old next.bit { next.bit == guess and wrong == 0 }
 
     while bit < next.bit and wrong < cells.size {
-      invariant if guess == old next.bit { wrong == 0 and bit == guess }
+      invariant wrong <= cells.size and bit == end_after(table.code, input, guess, wrong)
+      invariant if guess == old next.bit { wrong == 0 }
 
       bit += length_in(cells[wrong])
       wrong += 1
@@ -234,10 +322,20 @@ inline fn join<S: Symbol>(
 
     if bit == next.bit { break }
     if wrong == cells.size or next.symbol == out.size { return }
-    _ = next.read_word(table, bits.peek_at(input, next.bit), edit out)
+    _ = next.read_word(table, input, bits.peek_at(input, next.bit), edit out)
   }
 
   right = cells[wrong..].first_items(out.size - next.symbol)
+  proof {
+    reading_goes_on(table.code, input, guess, wrong, right.size)
+    reading_goes_on(table.code, input, next.start, next.symbol, right.size)
+    lengths_add_up(table.code, input, guess, cells, wrong, wrong + right.size)
+  }
+
+  prove every i in 0..right.size {
+    symbol_in(right[i]) == nth(table.code, input, next.start, next.symbol + i)
+  }
+
   to_symbols(right, edit out[next.symbol..next.symbol + right.size], cell => symbol_in(cell))
   next.symbol += right.size
   is_whole = wrong + right.size == cells.size

@@ -6,7 +6,14 @@
 
 must only panic explicitly
 
-import cursor/bits
+part proofs/lanes
+
+import cursor/bits { bit_at, shift_matches, word_matches }
+import ./entries { is_code, place_of }
+import ./lookup { Entry }
+import ./packing { byte_has_bit }
+import ./reading { end_after, is_window_at, marker_is_set, nth, word_is_taken }
+import ./spelling { starts_with_word }
 
 pub const lane_count = 4
 
@@ -49,14 +56,31 @@ pub fn Progress.in_step(share: Size, done: Size, positions: Positions) -> Progre
 // A window holds the input's next bits at its top. Its lowest 1 is a marker, which moves up as bits
 // are shifted out, so `trailing_zeros` says how many have been used.
 pub inline fn window_at(input: [u8], position: Position) -> u64 {
+  claim result.trailing_zeros() == 0 and word_matches(result, input, position, window_bits)
+
+  proof marker_is_set(bits.peek_at(input, position), input, position)
   bits.peek_at(input, position) | 1
 }
 
 // The same, for a position that isn't in the last eight bytes of the input.
 pub inline fn inner_window_at(input: [u8], position: Position) -> u64? {
+  claim (result is not none) == (position <= 8 * input.size - 64)
+  claim if result is some(window) {
+    window.trailing_zeros() == 0 and word_matches(window, input, position, window_bits)
+  }
+
   if position > 8 * input.size - 64 { return none }
+  proof {
+    spec word = input.load_be64(position >> 3)
+    loaded_word_matches(input, position >> 3)
+    shift_matches(word, input, 8 * (position >> 3), 64, position & 7)
+    marker_is_set(word <<% (position & 7), input, position)
+  }
+
   (input.load_be64(position >> 3) <<% (position & 7)) | 1
 }
+
+pub type Windows = (u64, u64, u64, u64)
 
 // How many words a lane reads between refills.
 pub type RoundSize = Int where 1 <= it <= 9
@@ -80,16 +104,26 @@ pub inline fn read_rows<T: Plain>(
   start: Size,
   end: Size,
   per_round: RoundSize,
+  batch: ProofOnly<Batch<T>>,
   look: fn(u64) -> (T, Int)?,
 ) -> Size {
-  proved require start <= end <= row_size
-  claim start <= result <= end
+  proved require start <= end <= row_size,
+    batch.input == input,
+    are_rows(batch, rows, positions, start)
+  proved require every window: u64 {
+    if look(window) is some((item, length)) {
+      batch.finds(window, item, length) and length <= longest_in(per_round)
+    }
+  }
+
+  claim start <= result <= end and are_rows(batch, rows, positions, result)
   claim every lane in 0..lane_count { positions[lane] <= max((old positions)[lane], max_start) }
 
   var done = start, at = (positions[0], positions[1], positions[2], positions[3])
   while done + per_round <= end {
     invariant at.0 <= max(positions[0], max_start) and at.1 <= max(positions[1], max_start)
     invariant at.2 <= max(positions[2], max_start) and at.3 <= max(positions[3], max_start)
+    invariant start <= done <= end and are_rows(batch, rows, [at.0, at.1, at.2, at.3], done)
 
     var windows = (
       inner_window_at(input, at.0) else break,
@@ -98,25 +132,27 @@ pub inline fn read_rows<T: Plain>(
       inner_window_at(input, at.3) else break,
     )
 
-    // The compiler wouldn't unroll a loop here.
-    if not (read_column(edit windows, edit rows, done, look)
-        and (per_round < 2 or read_column(edit windows, edit rows, done + 1, look))
-        and (per_round < 3 or read_column(edit windows, edit rows, done + 2, look))
-        and (per_round < 4 or read_column(edit windows, edit rows, done + 3, look))
-        and (per_round < 5 or read_column(edit windows, edit rows, done + 4, look))
-        and (per_round < 6 or read_column(edit windows, edit rows, done + 5, look))
-        and (per_round < 7 or read_column(edit windows, edit rows, done + 6, look))
-        and (per_round < 8 or read_column(edit windows, edit rows, done + 7, look))
-        and (per_round < 9 or read_column(edit windows, edit rows, done + 8, look))) {
-      break
+    proof {
+      round_starts(batch, 0, rows[0], windows.0, done)
+      round_starts(batch, 1, rows[1], windows.1, done)
+      round_starts(batch, 2, rows[2], windows.2, done)
+      round_starts(batch, 3, rows[3], windows.3, done)
     }
 
+    if not read_round(edit windows, edit rows, done, per_round, batch, look) { break }
     if per_round > max_sure_round
         and (windows.0.trailing_zeros() > window_bits
           or windows.1.trailing_zeros() > window_bits
           or windows.2.trailing_zeros() > window_bits
           or windows.3.trailing_zeros() > window_bits) {
       break
+    }
+
+    proof {
+      round_ends(batch, 0, rows[0], windows.0, done, done + per_round)
+      round_ends(batch, 1, rows[1], windows.1, done, done + per_round)
+      round_ends(batch, 2, rows[2], windows.2, done, done + per_round)
+      round_ends(batch, 3, rows[3], windows.3, done, done + per_round)
     }
 
     at.0 += windows.0.trailing_zeros()
@@ -130,21 +166,87 @@ pub inline fn read_rows<T: Plain>(
   done
 }
 
-inline fn read_column<T: Plain>(
-  edit windows: (u64, u64, u64, u64),
+// The longest word that a round of this size may have.
+pub spec fn longest_in(per_round: Int) -> Int { window_bits / per_round.clamp(1, max_sure_round) }
+
+inline fn read_round<T: Plain>(
+  edit windows: Windows,
   edit rows: Rows<T>,
-  at: Int,
+  done: Size,
+  size: RoundSize,
+  batch: ProofOnly<Batch<T>>,
   look: fn(u64) -> (T, Int)?,
 ) -> Bool {
-  rows[0][at] = take_word(edit windows.0, look) else return false
-  rows[1][at] = take_word(edit windows.1, look) else return false
-  rows[2][at] = take_word(edit windows.2, look) else return false
-  rows[3][at] = take_word(edit windows.3, look) else return false
-  true
+  proved require done + size <= row_size, are_in_round(batch, rows, windows, done, 0, size)
+  proved require every window: u64 {
+    if look(window) is some((item, length)) {
+      batch.finds(window, item, length) and length <= longest_in(size)
+    }
+  }
+
+  claim are_kept(batch, rows, done)
+    and (not result or are_in_round(batch, rows, windows, done, size, size))
+
+  // The compiler wouldn't unroll a loop here.
+  read_column(edit windows, edit rows, done, 0, size, batch, look)
+    and (size < 2 or read_column(edit windows, edit rows, done, 1, size, batch, look))
+    and (size < 3 or read_column(edit windows, edit rows, done, 2, size, batch, look))
+    and (size < 4 or read_column(edit windows, edit rows, done, 3, size, batch, look))
+    and (size < 5 or read_column(edit windows, edit rows, done, 4, size, batch, look))
+    and (size < 6 or read_column(edit windows, edit rows, done, 5, size, batch, look))
+    and (size < 7 or read_column(edit windows, edit rows, done, 6, size, batch, look))
+    and (size < 8 or read_column(edit windows, edit rows, done, 7, size, batch, look))
+    and (size < 9 or read_column(edit windows, edit rows, done, 8, size, batch, look))
 }
 
-inline fn take_word<T: Plain>(edit window: u64, look: fn(u64) -> (T, Int)?) -> T? {
-  (found, length) = try look(window)
+inline fn read_column<T: Plain>(
+  edit windows: Windows,
+  edit rows: Rows<T>,
+  done: Size,
+  column: Size,
+  size: RoundSize,
+  batch: ProofOnly<Batch<T>>,
+  look: fn(u64) -> (T, Int)?,
+) -> Bool {
+  proved require done + column < row_size, are_in_round(batch, rows, windows, done, column, size)
+  proved require every window: u64 {
+    if look(window) is some((item, length)) {
+      batch.finds(window, item, length) and length <= longest_in(size)
+    }
+  }
+
+  claim are_kept(batch, rows, done)
+    and (not result or are_in_round(batch, rows, windows, done, column + 1, size))
+
+  take_word(edit windows.0, edit rows[0], 0, done, column, size, batch, look)
+    and take_word(edit windows.1, edit rows[1], 1, done, column, size, batch, look)
+    and take_word(edit windows.2, edit rows[2], 2, done, column, size, batch, look)
+    and take_word(edit windows.3, edit rows[3], 3, done, column, size, batch, look)
+}
+
+inline fn take_word<T: Plain>(
+  edit window: u64,
+  edit row: [T; row_size],
+  lane: Int,
+  done: Size,
+  column: Size,
+  size: RoundSize,
+  batch: ProofOnly<Batch<T>>,
+  look: fn(u64) -> (T, Int)?,
+) -> Bool {
+  proved require done + column < row_size, batch.is_in_round(lane, row, window, done, done + column)
+  proved require every each: u64 {
+    if look(each) is some((item, length)) {
+      batch.finds(each, item, length) and length <= longest_in(size)
+    }
+  }
+
+  claim batch.is_in_round(lane, row, window, done, done + column + Int(result))
+  claim window.trailing_zeros() <= (old window).trailing_zeros() + longest_in(size)
+
+  (found, length) = look(window) else return false
+  proof round_goes_on(batch, lane, row, window, done, done + column, found, length)
+  row[done + column] = found
   window <<%= length
-  found
+  true
 }

@@ -467,13 +467,12 @@ internal inline fn Table.find(self, window: u64) -> Entry? {
 // that the root leaves out, which are rare: at most one index for each length has words of two
 // lengths, and the long ones take at most a thousandth of the patterns.
 internal inline fn Table.find_common<T: Plain>(self, symbols: [T], window: u64) -> (T, Width)? {
-  proved require symbols.size == @symbols.size
   claim if result is some((found, length)) {
     0 < length <= min(@longest, window_bits / @per_round)
       and @is_found(symbols, window, found, length)
   }
 
-  claim if result is none {
+  claim if result is none and symbols.size == @symbols.size {
     every length in 1..@root_bits + 1 { not has_length(@code, window, length) }
   }
 
@@ -517,10 +516,12 @@ internal inline fn Table.cell_at(self, window: u64) -> Cell {
 }
 
 inline fn Table.pick<T: Plain>(self, symbols: [T], window: u64, length: Width) -> T? {
-  proved require symbols.size == @symbols.size,
-    length <= @longest,
-    has_length(@code, window, length)
-  claim result is some(found) and @is_found(symbols, window, found, length)
+  proved require length <= @longest, has_length(@code, window, length)
+  claim if result is some(found) {
+    @is_found(symbols, window, found, length)
+  } else {
+    symbols.size != @symbols.size
+  }
 
   place = (window >> (64 - length)) +% @offsets[length]
   proof {

@@ -4,6 +4,7 @@ must only panic explicitly
 
 import ./damaged { Damaged }
 import ./entries { numbers_of, times_in }
+import ./reading { has_symbol, is_symbol }
 
 // A symbol's number is a u32.
 pub const max_alphabet_size = 1 << 32
@@ -67,9 +68,15 @@ pub fn count_symbols<S: Symbol>(symbols: [S], alphabet_size: AlphabetSize) -> Li
 pub inline fn to_symbols<T: Plain, S: Symbol>(items: [T], edit out: [S], number_in: fn(T) -> u32)
     fails Damaged {
   require items.size == out.size
+  claim succeeds == every item in items { has_symbol<S>(number_in(item)) }
+  claim if succeeds {
+    every i in 0..out.size { is_symbol(out[i], number_in(items[i])) }
+  }
 
   if items.size < per_step {
     for at, item in items {
+      invariant every i in 0..at { is_symbol(out[i], number_in(items[i])) }
+
       out[at] = S.from_number(number_in(item)) else fail :unknown_word
     }
 
@@ -80,8 +87,12 @@ pub inline fn to_symbols<T: Plain, S: Symbol>(items: [T], edit out: [S], number_
   if items.any(item => S.from_number(number_in(item)) is none) { fail :unknown_word }
   filler = out[0]
   for next in 0..items.size by per_step {
+    invariant every i in 0..min(next, items.size) { is_symbol(out[i], number_in(items[i])) }
+
     start = min(next, items.size - per_step)
     for k in 0..per_step {
+      invariant every i in 0..start + k { is_symbol(out[i], number_in(items[i])) }
+
       out[start + k] = S.from_number(number_in(items[start + k])) else filler
     }
   }

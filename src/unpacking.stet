@@ -2,15 +2,23 @@
 
 must only panic explicitly
 
-import cursor/bits
+part proofs/unpacking
+
+import cursor/bits { word_matches }
 import ./damaged { Damaged }
 import ./flat { read_flat_lane, read_flat_lanes }
 import ./groups { read_groups, suits_groups }
 import ./lanes {
-  Position, Positions, Progress, Rows, are_in_reach, is_in_reach, lane_count, max_start, read_rows,
-  row_size, window_at, window_bits,
+  Batch, are_rows, word_is_an_item, Position, Positions, Progress, Rows, are_in_reach, is_in_reach,
+  lane_count, max_start, read_rows, row_size, window_at, window_bits,
 }
-import ./lookup { Table }
+import ./entries { place_of }
+import ./lookup { Entry, Table }
+import ./reading {
+  are_read, can_read, end_after, has_symbol, is_filled, is_symbol, is_window_at, nth,
+  reading_goes_on, word_is_not_missed, word_is_taken, zeros_are_peeked,
+}
+import ./spelling { symbol_at, window_has_word }
 import ./symbol { Symbol, to_symbols }
 
 // Appends `count` symbols, as `unpack_over` reads them. After a failure, they mean nothing.
@@ -26,6 +34,14 @@ pub fn unpack_into<S: Symbol>(
     symbols.size == old symbols.size + count and count <= 8 * input.size
   }
 
+  claim if starts is none
+      and is_filled(table.code, input, count)
+      and can_read<S>(table.code, input, 0, count) {
+    succeeds
+      and identical(symbols[..old symbols.size], old symbols)
+      and are_read(table.code, input, 0, symbols[old symbols.size..], 0, count)
+  }
+
   // Every word has a bit, so a false count can't make us allocate much.
   if count > 8 * input.size { fail :truncated }
 
@@ -33,7 +49,8 @@ pub fn unpack_into<S: Symbol>(
   before = symbols.size
   if count > 0 {
     var window = window_at(input, 0)
-    symbols.grow_by(count, take_symbol<S>(table, edit window))
+    prove nth(table.code, input, 0, 0) == symbol_at(table.code, input, 0)
+    symbols.grow_by(count, take_symbol<S>(table, edit window, proof_only(input), 0))
   }
 
   unpack_over(edit symbols[before..], table, input, starts)
@@ -44,12 +61,21 @@ pub fn unpack_into<S: Symbol>(
 pub fn unpack_over<S: Symbol>(edit out: [S], table: Table, input: [u8], starts: Positions?)
     fails Damaged {
   proved require if starts is some(known) { are_in_reach(known, 0) }
+  claim if starts is none
+      and is_filled(table.code, input, out.size)
+      and can_read<S>(table.code, input, 0, out.size) {
+    succeeds and are_read(table.code, input, 0, out, 0, out.size)
+  }
 
   bit_count = 8 * input.size
   if out.size > bit_count { fail :truncated }
   end = match starts {
     some(known) => read_four_lanes(table, input, known, edit out)
     none => read_lane(table, input, 0, edit out)
+  }
+
+  proof if is_filled(table.code, input, out.size) {
+    zeros_are_peeked(input, end_after(table.code, input, 0, out.size))
   }
 
   if bit_count - end >= 8 or bits.peek_at(input, end) != 0 { fail :wrong_size }
@@ -124,7 +150,14 @@ simd fn read_batch<S: Symbol>(
   count: Size,
 ) fails Damaged {
   require count <= row_size
-  proved require symbols.size == table.symbols.size
+  proved require are_converted(symbols, table)
+  claim if succeeds {
+    every lane in 0..lane_count {
+      are_read(table.code, input, (old positions)[lane], rows[lane], 0, count)
+        and positions[lane] == end_after(table.code, input, (old positions)[lane], count)
+    }
+  }
+
   proved require are_in_reach(positions, 1 << 48)
   claim if succeeds {
     every lane in 0..lane_count {
@@ -132,9 +165,10 @@ simd fn read_batch<S: Symbol>(
     }
   }
 
+  batch: ProofOnly<Batch<S>> = proof_only(batch_of<S>(table.code, input, positions))
   var done: Size = 0
   while done < count {
-    invariant done <= count
+    invariant done <= count and are_rows(batch, rows, positions, done)
     invariant every lane in 0..lane_count {
       positions[lane] <= max((old positions)[lane], max_start) + 64 * done
     }
@@ -142,24 +176,80 @@ simd fn read_batch<S: Symbol>(
     decreases count - done
 
     done = match table.per_round {
-      1 => read_common_words<S, 1>(table, symbols, input, edit positions, edit rows, done, count)
-      2 => read_common_words<S, 2>(table, symbols, input, edit positions, edit rows, done, count)
-      3 => read_common_words<S, 3>(table, symbols, input, edit positions, edit rows, done, count)
-      else => read_common_words<S, 4>(table, symbols, input, edit positions, edit rows, done, count)
+      1 => read_common_words<S, 1>(
+        table,
+        symbols,
+        input,
+        edit positions,
+        edit rows,
+        done,
+        count,
+        batch,
+      )
+      2 => read_common_words<S, 2>(
+        table,
+        symbols,
+        input,
+        edit positions,
+        edit rows,
+        done,
+        count,
+        batch,
+      )
+      3 => read_common_words<S, 3>(
+        table,
+        symbols,
+        input,
+        edit positions,
+        edit rows,
+        done,
+        count,
+        batch,
+      )
+      else => read_common_words<S, 4>(
+        table,
+        symbols,
+        input,
+        edit positions,
+        edit rows,
+        done,
+        count,
+        batch,
+      )
     }
 
-    if done == count { return }
+    if done == count { break }
     for lane in 0..lane_count {
+      invariant every each in 0..lane_count {
+        batch.is_row(each, rows[each], done + Int(each < lane))
+          and positions[each] == batch.end_of(each, done + Int(each < lane))
+      }
+
       invariant every each in 0..lane_count {
         positions[each] <= max((old positions)[each], max_start) + 64 * (done + Int(each < lane))
       }
 
       entry = table.find(bits.peek_at(input, positions[lane])) else fail :unknown_word
+      proof window_has_word(
+        table.code,
+        bits.peek_at(input, positions[lane]),
+        input,
+        positions[lane],
+        window_bits,
+        entry.symbol,
+        entry.length,
+      )
       rows[lane][done] = S.from_number(entry.symbol) else fail :unknown_word
       positions[lane] += entry.length
     }
 
     done += 1
+  }
+
+  prove every lane in 0..lane_count {
+    are_read(table.code, input, (old positions)[lane], rows[lane], 0, count)
+  } by {
+    row_has_symbols(batch, lane, rows[lane], count)
   }
 }
 
@@ -171,13 +261,28 @@ simd fn read_common_words<S: Symbol, per_round>(
   edit rows: Rows<S>,
   start: Size,
   end: Size,
+  batch: ProofOnly<Batch<S>>,
 ) -> Size {
   require start <= end <= row_size
-  proved require symbols.size == table.symbols.size
-  claim start <= result <= end
+  proved require are_converted(symbols, table), per_round == min(table.per_round, 4)
+  proved require batch.code == table.code,
+    identical(batch.items, symbols_of<S>(table.code)),
+    batch.input == input
+  proved require are_rows(batch, rows, positions, start)
+  claim start <= result <= end and are_rows(batch, rows, positions, result)
   claim every lane in 0..lane_count { positions[lane] <= max((old positions)[lane], max_start) }
 
-  read_rows(input, edit positions, edit rows, start, end, per_round, window => {
+  prove every window: u64 {
+    if table.find_common(symbols, window) is some((symbol, length)) {
+      batch.finds(window, symbol, length)
+    }
+  } by {
+    if table.find_common(symbols, window) is some((symbol, length)) {
+      word_is_an_item(batch, window, symbol, table.symbols[table.place_for(window, length)], length)
+    }
+  }
+
+  read_rows(input, edit positions, edit rows, start, end, per_round, batch, window => {
     (symbol, length) = try table.find_common(symbols, window)
     (symbol, Int(length))
   })
@@ -229,7 +334,12 @@ fn read_in_order<S: Symbol>(table: Table, input: [u8], starts: Positions, edit o
 // Fills `out` from the words at `start`, and returns where they end.
 fn read_lane<S: Symbol>(table: Table, input: [u8], start: Position, edit out: [S]) -> Position
     fails Damaged {
+  spec last = end_after(table.code, input, start, out.size)
   proved require is_in_reach(start, 1 << 48)
+  claim succeeds == (can_read<S>(table.code, input, start, out.size) and last <= 8 * input.size)
+  claim if succeeds {
+    are_read(table.code, input, start, out, 0, out.size) and result == last
+  }
 
   end = if table.is_flat {
     read_flat_lane(table, input, start, edit out)
@@ -245,23 +355,64 @@ fn read_lane<S: Symbol>(table: Table, input: [u8], start: Position, edit out: [S
 simd fn read_words<S: Symbol>(table: Table, input: [u8], start: Position, edit out: [S]) -> Position
     fails Damaged {
   proved require is_in_reach(start, 1 << 48)
-  claim if succeeds { result <= start + 64 * out.size }
+  claim succeeds == can_read<S>(table.code, input, start, out.size)
+  claim if succeeds {
+    are_read(table.code, input, start, out, 0, out.size)
+      and result == end_after(table.code, input, start, out.size)
+  }
 
-  var position = start
+  var position = start, done = 0
   per_round = window_bits / max(table.longest, 1)
-  for done in 0..out.size by per_round {
-    invariant position <= start + 64 * done
+  while done < out.size {
+    invariant are_read(table.code, input, start, out, 0, done)
+      and position == end_after(table.code, input, start, done)
+    decreases out.size - done
 
     var window = window_at(input, position)
-    for at in done..min(done + per_round, out.size) { out[at] = take_symbol<S>(table, edit window) }
-    position += window.trailing_zeros()
+    end = min(done + per_round, out.size)
+    for at in done..end {
+      invariant are_read(table.code, input, start, out, 0, at)
+        and window.trailing_zeros() <= (at - done) * table.longest
+      invariant is_window_at(window, input, position, end_after(table.code, input, start, at))
+
+      prove (at - done + 1) * table.longest <= window_bits by { cases table.longest }
+      prove nth(table.code, input, start, at)
+        == symbol_at(table.code, input, position + window.trailing_zeros())
+      out[at] = take_symbol<S>(table, edit window, proof_only(input), position)
+    }
+
+    prove (end - done) * table.longest <= window_bits by { cases table.longest }
+    (position, done) = (position + window.trailing_zeros(), end)
   }
 
   position
 }
 
-inline fn take_symbol<S: Symbol>(table: Table, edit window: u64) -> S fails Damaged {
-  entry = table.find(window) else fail :unknown_word
+// Takes the next word from a window that was filled at `base`.
+inline fn take_symbol<S: Symbol>(
+  table: Table,
+  edit window: u64,
+  input: ProofOnly<List<u8>>,
+  base: Position,
+) -> S fails Damaged {
+  spec used = (old window).trailing_zeros()
+  spec number = symbol_at(table.code, input, base + used)
+  proved require used + table.longest <= window_bits, is_window_at(window, input, base, base + used)
+  claim succeeds == has_symbol<S>(number)
+  claim if succeeds {
+    is_symbol(result, number) and window.trailing_zeros() <= used + table.longest
+  }
+
+  claim if succeeds {
+    is_window_at(window, input, base, end_after(table.code, input, base + used, 1))
+  }
+
+  entry = table.find(window) else {
+    proof word_is_not_missed(table.code, window, input, base + used, window_bits - used)
+    fail :unknown_word
+  }
+
+  proof word_is_taken(table.code, input, base + used, 0, base, window, entry.symbol, entry.length)
   window <<%= entry.length
   S.from_number(entry.symbol) else fail :unknown_word
 }

@@ -15,7 +15,7 @@ spec fn is_stored(before: [u8], after: [u8], at: Int, word: u64) -> Bool {
     and every i in at..min(at + 8, after.size) { after[i] == u8.wrap(word >> (56 - 8 * (i - at))) }
 }
 
-proof fn byte_has_bit(word: u64, byte: Int, bit: Int) {
+pub proof fn byte_has_bit(word: u64, byte: Int, bit: Int) {
   require 0 <= byte < 8, 0 <= bit < 8
   claim Int(u8.wrap(word >> (56 - 8 * byte)) >> (7 - bit)) % 2
     == Int(has_bit(word, 63 - 8 * byte - bit)) by bits
