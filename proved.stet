@@ -119,10 +119,12 @@ pub fn unpack_undoes_pack(code: Code, bytes: [u8], halves: [u16], words: [u32]) 
 
 // If a stream is accepted, nothing shorter that it starts with is, under any limits.
 pub proof fn cut_stream_is_refused(stream: [u8], size: Size, limits: Limits, others: Limits) {
-  require size < stream.size
-  claim if decode<u32>(stream, limits) succeeds { decode<u32>(stream[..size], others) fails }
+  require size <= stream.size
+  claim if decode<u32>(stream, limits) returns _ and decode<u32>(stream[..size], others) returns _ {
+    size == stream.size
+  }
 
-  if is_whole(stream) { whole_has_no_whole_start(stream, size) }
+  if is_whole(stream) and size < stream.size { whole_has_no_whole_start(stream, size) }
 }
 
 // The same goes for a Decoder, however the bytes were split.

@@ -8,11 +8,14 @@ import cursor/bits { shift_matches, word_matches }
 import ./damaged { Damaged }
 import ./entries { is_code, length_for, place_of }
 import ./lanes {
-  Batch, Position, Positions, Progress, Rows, are_in_reach, are_rows, is_in_reach, lane_count,
-  max_start, max_sure_round, read_rows, row_size, word_is_an_item,
+  are_in_step, are_starts, are_stepping, lane_steps, lanes_go_on, Batch, Position, Positions,
+  Progress, Rows, are_in_reach, are_rows, is_in_reach, lane_count, max_start, max_sure_round,
+  read_rows, row_size, word_is_an_item,
 }
 import ./lookup { Cell, Entry, Table, length_in, max_flat_bits, symbol_in }
-import ./reading { are_read, can_read, end_after, is_symbol, nth, reading_goes_on }
+import ./reading {
+  are_read, bytes_read_as_themselves, can_read, end_after, is_symbol, nth, reading_goes_on,
+}
 import ./spelling { length_at, window_has_word }
 import ./symbol { Symbol, to_symbols }
 
@@ -25,11 +28,16 @@ pub simd fn read_flat_lanes<S: Symbol>(
 ) -> Progress fails Damaged {
   proved require table.is_flat, are_in_reach(starts, 0)
   claim if succeeds { result.is_within(out.size / lane_count) }
+  claim if succeeds and are_starts(table.code, input, starts, out.size / lane_count) {
+    result.is_right(table.code, input, out, out.size / lane_count)
+  }
 
   share = out.size / lane_count
+  spec is_sound = are_starts(table.code, input, starts, share)
   if table.is_identity()
       and input.size >= out.size
       and starts == [0, 8 * share, 16 * share, 24 * share] {
+    proof bytes_read_as_themselves(table.code, input, lane_count * share)
     to_symbols(input[..lane_count * share], edit out[..lane_count * share], byte => byte)
     return Progress.in_step(share, share, [8 * share, 16 * share, 24 * share, 32 * share])
   }
@@ -38,14 +46,24 @@ pub simd fn read_flat_lanes<S: Symbol>(
   var positions = starts, rows = [[Cell(0); row_size]; lane_count], done = 0
   loop {
     invariant are_in_reach(positions, 0) and done <= share
+    invariant if is_sound { are_in_step(table.code, input, out, positions, share, done) }
     decreases share - done
 
     wanted = min(share - done, row_size)
     count = read_cells(table, input, edit positions, edit rows, wanted, has_short_words)
+    proof lanes_go_on(table.code, input, share, done, count)
     if count == 0 { return Progress.in_step(share, done, positions) }
     for lane in 0..lane_count {
+      invariant if is_sound {
+        are_stepping(table.code, input, out, share, done, count, lane)
+      }
+
+      spec before = out
       start = lane * share + done
       to_symbols(rows[lane][..count], edit out[start..start + count], cell => symbol_in(cell))
+      proof if is_sound {
+        lane_steps(table.code, input, before, out, share, done, count, lane)
+      }
     }
 
     done += count

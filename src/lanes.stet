@@ -12,8 +12,12 @@ import cursor/bits { bit_at, shift_matches, word_matches }
 import ./entries { is_code, place_of }
 import ./lookup { Entry }
 import ./packing { byte_has_bit }
-import ./reading { end_after, is_window_at, marker_is_set, nth, word_is_taken }
+import ./reading {
+  are_read, lane_is_placed, reading_goes_on, end_after, is_window_at, marker_is_set, nth,
+  word_is_taken,
+}
 import ./spelling { starts_with_word }
+import ./symbol { Symbol }
 
 pub const lane_count = 4
 
@@ -45,10 +49,67 @@ pub spec fn Progress.is_within(self, share: Int) -> Bool {
   }
 }
 
+// Each lane starts at the word of its first symbol.
+pub spec fn are_starts(code: [Entry], input: [u8], starts: Positions, share: Int) -> Bool {
+  every lane in 0..lane_count { starts[lane] == end_after(code, input, 0, lane * share) }
+}
+
+// Each lane has read the right symbols so far, and has come to the next one's word.
+pub spec fn Progress.is_right<S: Symbol>(
+  self,
+  code: [Entry],
+  input: [u8],
+  out: [S],
+  share: Int,
+) -> Bool {
+  every lane in 0..lane_count {
+    are_read(code, input, 0, out, lane * share, @places[lane])
+      and @positions[lane] == end_after(code, input, 0, @places[lane])
+  }
+}
+
+// The same, of lanes that have each read `done`.
+pub spec fn are_in_step<S: Symbol>(
+  code: [Entry],
+  input: [u8],
+  out: [S],
+  positions: Positions,
+  share: Int,
+  done: Int,
+) -> Bool {
+  every lane in 0..lane_count {
+    are_read(code, input, 0, out, lane * share, lane * share + done)
+      and positions[lane] == end_after(code, input, 0, lane * share + done)
+  }
+}
+
+// The lanes before `lane` have read `count` more symbols than the others, which have read `done`.
+pub spec fn are_stepping<S: Symbol>(
+  code: [Entry],
+  input: [u8],
+  out: [S],
+  share: Int,
+  done: Int,
+  count: Int,
+  lane: Int,
+) -> Bool {
+  every each in 0..lane_count {
+    are_read(
+      code,
+      input,
+      0,
+      out,
+      each * share,
+      each * share + done + if each < lane { count } else { 0 },
+    )
+  }
+}
+
 // Each lane has `share` symbols, of which it has read `done`.
 pub fn Progress.in_step(share: Size, done: Size, positions: Positions) -> Progress {
   proved require done <= share <= 1 << 48, are_in_reach(positions, share)
   claim result.is_within(share) and result.positions == positions
+  claim every lane in 0..lane_count { result.places[lane] == lane * share + done }
 
   Progress { places: [done, share + done, 2 * share + done, 3 * share + done], positions }
 }

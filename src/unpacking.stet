@@ -9,17 +9,31 @@ import ./damaged { Damaged }
 import ./flat { read_flat_lane, read_flat_lanes }
 import ./groups { read_groups, suits_groups }
 import ./lanes {
-  Batch, are_rows, word_is_an_item, Position, Positions, Progress, Rows, are_in_reach, is_in_reach,
-  lane_count, max_start, read_rows, row_size, window_at, window_bits,
+  are_in_step, are_starts, are_stepping, lane_steps, lanes_go_on, Batch, are_rows, word_is_an_item,
+  Position, Positions, Progress, Rows, are_in_reach, is_in_reach, lane_count, max_start, read_rows,
+  row_size, window_at, window_bits,
 }
 import ./entries { place_of }
 import ./lookup { Entry, Table }
 import ./reading {
-  are_read, can_read, end_after, has_symbol, is_filled, is_symbol, is_window_at, nth,
-  reading_goes_on, word_is_not_missed, word_is_taken, zeros_are_peeked,
+  are_read, lane_can_be_read, lane_is_placed, can_read, end_after, has_symbol, is_filled, is_symbol,
+  is_window_at, nth, reading_goes_on, word_is_not_missed, word_is_taken, zeros_are_peeked,
 }
 import ./spelling { symbol_at, window_has_word }
 import ./symbol { Symbol, to_symbols }
+
+// The input is just this many words, any lanes start where they should, and the type has each
+// symbol.
+pub spec fn is_readable<S: Symbol>(
+  code: [Entry],
+  input: [u8],
+  count: Int,
+  starts: Positions?,
+) -> Bool {
+  is_filled(code, input, count)
+    and can_read<S>(code, input, 0, count)
+    and if starts is some(known) { are_starts(code, input, known, count / lane_count) }
+}
 
 // Appends `count` symbols, as `unpack_over` reads them. After a failure, they mean nothing.
 pub fn unpack_into<S: Symbol>(
@@ -34,9 +48,7 @@ pub fn unpack_into<S: Symbol>(
     symbols.size == old symbols.size + count and count <= 8 * input.size
   }
 
-  claim if starts is none
-      and is_filled(table.code, input, count)
-      and can_read<S>(table.code, input, 0, count) {
+  claim if is_readable<S>(table.code, input, count, starts) {
     succeeds
       and identical(symbols[..old symbols.size], old symbols)
       and are_read(table.code, input, 0, symbols[old symbols.size..], 0, count)
@@ -61,9 +73,7 @@ pub fn unpack_into<S: Symbol>(
 pub fn unpack_over<S: Symbol>(edit out: [S], table: Table, input: [u8], starts: Positions?)
     fails Damaged {
   proved require if starts is some(known) { are_in_reach(known, 0) }
-  claim if starts is none
-      and is_filled(table.code, input, out.size)
-      and can_read<S>(table.code, input, 0, out.size) {
+  claim if is_readable<S>(table.code, input, out.size, starts) {
     succeeds and are_read(table.code, input, 0, out, 0, out.size)
   }
 
@@ -89,6 +99,11 @@ fn read_four_lanes<S: Symbol>(
   edit out: [S],
 ) -> Position fails Damaged {
   proved require are_in_reach(starts, 0)
+  claim if is_readable<S>(table.code, input, out.size, starts) {
+    succeeds
+      and are_read(table.code, input, 0, out, 0, out.size)
+      and result == end_after(table.code, input, 0, out.size)
+  }
 
   {
     progress = if suits_groups<S>(table, input, out.size) {
@@ -117,8 +132,12 @@ simd fn read_most<S: Symbol>(
 ) -> Progress fails Damaged {
   proved require are_in_reach(starts, 0)
   claim if succeeds { result.is_within(out.size / lane_count) }
+  claim if succeeds and are_starts(table.code, input, starts, out.size / lane_count) {
+    result.is_right(table.code, input, out, out.size / lane_count)
+  }
 
   share = out.size / lane_count
+  spec is_sound = are_starts(table.code, input, starts, share)
   if share == 0 or table.symbols.size > max_symbols_per_word * out.size {
     return Progress.in_step(share, 0, starts)
   }
@@ -126,15 +145,28 @@ simd fn read_most<S: Symbol>(
   // A narrower type takes less of the cache, and a symbol needn't be converted each time it's read.
   var symbols = List.filled(table.symbols.size, out[0])
   to_symbols(table.symbols, edit symbols, number => number)
-  var positions = starts, rows = [[out[0]; row_size]; lane_count]
-  for done in 0..share by row_size {
-    invariant are_in_reach(positions, done)
+  var positions = starts, rows = [[out[0]; row_size]; lane_count], done = 0
+  while done < share {
+    invariant 0 <= done <= share and are_in_reach(positions, done)
+    invariant if is_sound { are_in_step(table.code, input, out, positions, share, done) }
+    decreases share - done
 
     count = min(share - done, row_size)
     read_batch(table, symbols, input, edit positions, edit rows, count)
+    proof lanes_go_on(table.code, input, share, done, count)
     for lane in 0..lane_count {
+      invariant if is_sound {
+        are_stepping(table.code, input, out, share, done, count, lane)
+      }
+
+      spec before = out
       out[lane * share + done..][..count].copy_from(rows[lane][..count])
+      proof if is_sound {
+        lane_steps(table.code, input, before, out, share, done, count, lane)
+      }
     }
+
+    done += count
   }
 
   Progress.in_step(share, share, positions)
@@ -297,17 +329,62 @@ fn finish_lanes<S: Symbol>(
   edit out: [S],
 ) -> Position fails Damaged {
   proved require progress.is_within(out.size / lane_count)
+  claim if is_readable<S>(table.code, input, out.size, starts)
+      and progress.is_right(table.code, input, old out, out.size / lane_count) {
+    succeeds
+      and are_read(table.code, input, 0, out, 0, out.size)
+      and result == end_after(table.code, input, 0, out.size)
+  }
 
+  spec is_sound = is_readable<S>(table.code, input, out.size, starts)
+    and progress.is_right(table.code, input, out, out.size / lane_count)
   Progress { places, positions } = progress
   share = out.size / lane_count
   last = lane_count - 1
-  last_end = read_lane(table, input, positions[last], edit out[places[last]..])
+  last_end = finish_lane(table, input, positions[last], edit out, places[last], out.size)
   for lane in 0..last {
-    end = read_lane(table, input, positions[lane], edit out[places[lane]..(lane + 1) * share])
+    invariant if is_sound {
+      are_read(table.code, input, 0, out, 0, lane * share)
+        and are_read(table.code, input, 0, out, last * share, out.size)
+        and every each in lane..last {
+          are_read(table.code, input, 0, out, each * share, places[each])
+        }
+    }
+
+    end = finish_lane(table, input, positions[lane], edit out, places[lane], (lane + 1) * share)
     if end != starts[lane + 1] { fail :wrong_size }
   }
 
   last_end
+}
+
+// Fills a range of `out` from the words at `start`, and returns where they end.
+inline fn finish_lane<S: Symbol>(
+  table: Table,
+  input: [u8],
+  start: Position,
+  edit out: [S],
+  from: Size,
+  to: Size,
+) -> Position fails Damaged {
+  spec is_sound = is_readable<S>(table.code, input, old out.size, none)
+    and start == end_after(table.code, input, 0, from)
+  proved require from <= to <= out.size, is_in_reach(start, 1 << 48)
+  claim if is_sound {
+    succeeds
+      and are_read(table.code, input, 0, out, from, to)
+      and result == end_after(table.code, input, 0, to)
+  }
+
+  claim every i in 0..out.size { from <= i < to or identical(out[i], (old out)[i]) }
+
+  proof if is_sound {
+    lane_can_be_read<S>(table.code, input, out.size, from, to - from)
+  }
+
+  end = read_lane(table, input, start, edit out[from..to])
+  proof if is_sound { lane_is_placed(table.code, input, out, from, to - from) }
+  end
 }
 
 // Damaged lanes can fail in several ways at once, and which is met first depends on the fast loops.
@@ -315,17 +392,36 @@ fn finish_lanes<S: Symbol>(
 fn read_in_order<S: Symbol>(table: Table, input: [u8], starts: Positions, edit out: [S]) -> Position
     fails Damaged {
   proved require are_in_reach(starts, 0)
+  claim if is_readable<S>(table.code, input, out.size, starts) {
+    succeeds
+      and are_read(table.code, input, 0, out, 0, out.size)
+      and result == end_after(table.code, input, 0, out.size)
+  }
 
   // The first version of this package read this many from each lane before it looked at their ends.
   width = max(11, max(min(table.symbols.size.bit_width(), 16), table.longest.ceil_div(2)))
   share = out.size / lane_count
   done = share - share % (57 / width)
 
+  spec is_sound = is_readable<S>(table.code, input, out.size, starts)
   var positions = starts
   for lane in 0..lane_count {
     invariant are_in_reach(positions, share)
+    invariant if is_sound {
+      are_stepping(table.code, input, out, share, 0, done, lane) and every each in 0..lane {
+        positions[each] == end_after(table.code, input, 0, each * share + done)
+      }
+    }
+
+    spec before = out
+    proof if is_sound {
+      lane_can_be_read<S>(table.code, input, out.size, lane * share, done)
+    }
 
     positions[lane] = read_words(table, input, starts[lane], edit out[lane * share..][..done])
+    proof if is_sound {
+      lane_steps(table.code, input, before, out, share, 0, done, lane)
+    }
   }
 
   finish_lanes(table, input, starts, Progress.in_step(share, done, positions), edit out)

@@ -176,3 +176,60 @@ proof fn loaded_word_matches(input: [u8], at: Size) {
     prove input[at + k / 8] == u8.wrap(word >> (56 - 8 * (k / 8)))
   }
 }
+
+pub proof fn lane_steps<S: Symbol>(
+  code: [Entry],
+  input: [u8],
+  before: [S],
+  after: [S],
+  share: Int,
+  done: Int,
+  count: Int,
+  lane: Int,
+) {
+  spec first = lane * share + done
+
+  require 0 <= lane < lane_count,
+    done >= 0,
+    count >= 0,
+    done + count <= share,
+    lane_count * share <= after.size,
+    before.size == after.size
+  require are_stepping(code, input, before, share, done, count, lane)
+  require are_read(
+    code,
+    input,
+    end_after(code, input, 0, first),
+    after[first..first + count],
+    0,
+    count,
+  )
+  require every i in 0..after.size { first <= i < first + count or identical(after[i], before[i]) }
+
+  claim are_stepping(code, input, after, share, done, count, lane + 1)
+
+  lane_is_placed(code, input, after, first, count)
+  prove every each in 0..lane_count {
+    are_read(
+      code,
+      input,
+      0,
+      after,
+      each * share,
+      each * share + done + if each <= lane { count } else { 0 },
+    )
+  } by {
+    cases each
+    cases lane
+  }
+}
+
+pub proof fn lanes_go_on(code: [Entry], input: [u8], share: Int, done: Int, count: Int) {
+  require share >= 0, done >= 0, count >= 0
+  claim every lane in 0..lane_count {
+    end_after(code, input, end_after(code, input, 0, lane * share + done), count)
+      == end_after(code, input, 0, lane * share + done + count)
+  } by {
+    reading_goes_on(code, input, 0, lane * share + done, count)
+  }
+}

@@ -166,7 +166,7 @@ proof fn packed_is_placed(pattern: u32, length: Length) {
   claim packed(pattern, length) == placed(pattern, length) by bits
 }
 
-proof fn byte_is_a_field(bytes: [u8], at: Int) {
+pub proof fn byte_is_a_field(bytes: [u8], at: Int) {
   require 0 <= at < bytes.size
   claim every k in 0..8 { bit_at(bytes, 8 * at + k) == Int(field(bytes[at], 8)[k]) } by {
     field_is_at_top(bytes[at], 8)

@@ -176,3 +176,66 @@ pub proof fn packed_words_read_back(code: [Entry], input: [u8], numbers: [u32]) 
 
   words_read_back(code, input, numbers, numbers.size)
 }
+
+// What's read from the word of some symbol is what the whole input has from that symbol on.
+pub proof fn lane_is_placed<S: Symbol>(
+  code: [Entry],
+  input: [u8],
+  out: [S],
+  first: Int,
+  count: Int,
+) {
+  require first >= 0, count >= 0, first + count <= out.size
+  require are_read(
+    code,
+    input,
+    end_after(code, input, 0, first),
+    out[first..first + count],
+    0,
+    count,
+  )
+  claim are_read(code, input, 0, out, first, first + count)
+
+  reading_goes_on(code, input, 0, first, count)
+  prove every i in first..first + count { is_symbol(out[i], nth(code, input, 0, i)) } by {
+    prove is_symbol(
+      out[first..first + count][i - first],
+      nth(code, input, end_after(code, input, 0, first), i - first),
+    )
+  }
+}
+
+pub proof fn lane_can_be_read<S: Symbol>(
+  code: [Entry],
+  input: [u8],
+  size: Int,
+  first: Int,
+  count: Int,
+) {
+  require first >= 0, count >= 0, first + count <= size, can_read<S>(code, input, 0, size)
+
+  spec start = end_after(code, input, 0, first)
+  claim can_read<S>(code, input, start, count)
+    and end_after(code, input, start, count) == end_after(code, input, 0, first + count)
+  claim end_after(code, input, 0, first + count) <= end_after(code, input, 0, size)
+
+  reading_goes_on(code, input, 0, first, count)
+  reading_goes_on(code, input, 0, first + count, size - first - count)
+  prove every i in 0..count { has_symbol<S>(nth(code, input, start, i)) } by {
+    prove has_symbol<S>(nth(code, input, 0, first + i))
+  }
+}
+
+pub proof fn bytes_read_as_themselves(code: [Entry], input: [u8], count: Int) {
+  require is_code(code), is_identity(code), 0 <= count <= input.size
+  decreases count
+  claim every i in 0..count + 1 { end_after(code, input, 0, i) == 8 * i }
+  claim every i in 0..count { nth(code, input, 0, i) == input[i] }
+
+  if count > 0 {
+    bytes_read_as_themselves(code, input, count - 1)
+    byte_is_a_field(input, count - 1)
+    field_reads_back(input, 8 * (count - 1), input[count - 1], 8)
+    word_is_found(code, input, 8 * (count - 1), input[count - 1])
+  }
+}
