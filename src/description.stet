@@ -22,6 +22,10 @@ import cursor
 import cursor/bits
 import ./code { Code, Oversubscribed }
 import ./damaged { Damaged }
+import ./described {
+  Legend, describes, description_is_done, gamma, lead_to, legend_bits, legend_leads, nothing_leads,
+  token_leads, with_run,
+}
 import ./entries {
   are_rising, entries_are_listed, entries_in, entries_keep_words, is_code, length_for, place_of,
   symbol_after,
@@ -44,6 +48,8 @@ import ./tokens {
 
 // Returns the bytes from which `read_description` rebuilds this code.
 pub fn describe(code: Code) -> List<u8> {
+  claim describes(result, entries_in(code.lengths))
+
   entries = entries_of(code)
   outline = Outline(entries)
   var out = List.filled(outline.size, u8(0))
@@ -175,17 +181,32 @@ inline fn digits_in(number: Int) -> Int { 2 * number.bit_width() - 1 }
 // Writes the description of the same entries at the start of `out`.
 pub simd fn Outline.write(self, entries: [Entry], edit out: [u8]) {
   proved require is_code(entries), @is_for(entries)
-  claim @size <= out.size
+  claim @size <= out.size and describes(out[..@size], entries)
 
   var packer = Packer()
   if entries.last() is some(last) {
     write_number(edit packer, edit out, Int(last.symbol) + 2)
     @write_tokens(entries, edit packer, edit out)
+    proof description_is_done(out, packer.written, @legend_for(entries), entries)
   } else {
     write_number(edit packer, edit out, 1)
+    spec empty = Legend { stored: 0, shortest: 0, longest: 0, code: [] }
+    proof {
+      nothing_leads(empty)
+      description_is_done(out, packer.written, empty, entries)
+    }
   }
 
   if packer.size() != @size { panic("a description has the size that was planned") }
+}
+
+spec fn Outline.legend_for(self, entries: [Entry]) -> Legend {
+  Legend {
+    stored: symbol_after(entries, entries.size),
+    shortest: @shortest,
+    longest: @shortest + @token_widths.size - first_length_token - 1,
+    code: entries_in(as_ints(@token_widths)),
+  }
 }
 
 // Writes all that comes after the first number.
@@ -194,8 +215,11 @@ inline fn Outline.write_tokens(self, entries: [Entry], edit packer: Packer, edit
     @is_for(entries),
     entries.size > 0,
     starts_with_bits(out, packer.written)
+  proved require packer.written == gamma(symbol_after(entries, entries.size) + 1)
   claim starts_with_bits(out, packer.written)
+    and has_described(packer.written, @legend_for(entries), entries, entries.size)
 
+  legend: ProofOnly<Legend> = proof_only(@legend_for(entries))
   packer.put(edit out, @shortest - 1, length_bits)
   packer.put(edit out, @shortest + @token_widths.size - first_length_token - 2, length_bits)
 
@@ -204,6 +228,7 @@ inline fn Outline.write_tokens(self, entries: [Entry], edit packer: Packer, edit
   tokens.reserve_exact(@token_widths.size)
   for kind, width in @token_widths {
     invariant starts_with_bits(out, packer.written) and tokens == entries_in(widths[..kind])
+    invariant packer.written == legend_bits(legend, widths, kind)
 
     packer.put(edit out, width, token_length_bits)
     prove widths[..kind + 1][..kind] == widths[..kind]
@@ -215,20 +240,24 @@ inline fn Outline.write_tokens(self, entries: [Entry], edit packer: Packer, edit
     entries_keep_words(tokens, widths)
   }
 
+  proof legend_leads(legend, widths)
   words = words_for(tokens, @token_widths.size)
   code: ProofOnly<List<Entry>> = proof_only(tokens)
   var at = 0
   for k, repeat in @repeats {
     invariant starts_with_bits(out, packer.written)
       and at == if k == 0 { 0 } else { Int(@repeats[k - 1].end) }
+    invariant has_described(packer.written, legend, entries, at)
 
-    write_lengths(edit packer, edit out, entries, at, repeat.start, words, @shortest, code)
+    write_lengths(edit packer, edit out, entries, at, repeat.start, words, @shortest, legend)
+    spec before = packer.written
     write_token(edit packer, edit out, words, repeat_token, code)
     write_number(edit packer, edit out, repeat.end - repeat.start - min_repeats + 1)
+    proof repeat_is_described(before, legend, entries, repeat.start, repeat.end)
     at = repeat.end
   }
 
-  write_lengths(edit packer, edit out, entries, at, entries.size, words, @shortest, code)
+  write_lengths(edit packer, edit out, entries, at, entries.size, words, @shortest, legend)
 }
 
 spec fn are_words_of(words: [Packed], code: [Entry]) -> Bool {
@@ -244,23 +273,30 @@ inline fn write_lengths(
   end: Size,
   words: [Packed],
   shortest: Length,
-  code: ProofOnly<List<Entry>>,
+  legend: ProofOnly<Legend>,
 ) {
+  proved require is_legend_for(legend, entries),
+    legend.shortest == shortest,
+    has_described(packer.written, legend, entries, start)
   proved require is_code(entries),
     start <= end <= entries.size,
     starts_with_bits(out, packer.written)
-  proved require are_words_of(words, code), words.size > first_length_token
+  proved require are_words_of(words, legend.code), words.size > first_length_token
   proved require every entry in entries {
     0 <= entry.length - shortest < words.size - first_length_token
   }
 
   claim starts_with_bits(out, packer.written)
+    and has_described(packer.written, legend, entries, end)
 
+  code: ProofOnly<List<Entry>> = proof_only(legend.code)
   skip = words[skip_token]
   var next = if start == 0 { 0 } else { Int(entries[start - 1].symbol) + 1 }
   for at in start..end {
     invariant starts_with_bits(out, packer.written) and next == symbol_after(entries, at)
+    invariant has_described(packer.written, legend, entries, at)
 
+    spec before = packer.written
     entry = entries[at]
     gap = entry.symbol - next
     next = Int(entry.symbol) + 1
@@ -281,6 +317,8 @@ inline fn write_lengths(
 
       write_token(edit packer, edit out, words, kind, code)
     }
+
+    proof entry_is_described(before, legend, entries, at)
   }
 }
 

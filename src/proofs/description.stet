@@ -2,14 +2,6 @@
 
 part of description
 
-spec fn digits_of(number: Int) -> Int {
-  if 0 <= number < 1 << 40 { number.bit_width() } else { 0 }
-}
-
-spec fn gamma(number: Int) -> [Bool] {
-  field(0, digits_of(number) - 1) + field(number, digits_of(number))
-}
-
 spec fn skip_bits(code: [Entry], gap: Int) -> [Bool] {
   if gap > 0 { word_bits(code, skip_token) + gamma(gap) } else { [] }
 }
@@ -42,4 +34,94 @@ proof fn skip_is_at_top(code: [Entry], gap: Size) {
   tops_join(at_top(0, digits - 1), field(0, digits - 1), at_top(gap, digits), field(gap, digits))
   tops_join(pattern_of(skip), word_bits(code, skip_token), number, gamma(gap))
   rotation_places(gap, length_of(skip))
+}
+
+// The bits so far describe the entries before `at`.
+spec fn has_described(bits: [Bool], legend: Legend, entries: [Entry], at: Int) -> Bool {
+  0 <= at <= entries.size and lead_to(bits, legend, entries[..at], symbol_after(entries, at))
+}
+
+spec fn is_legend_for(legend: Legend, entries: [Entry]) -> Bool {
+  is_code(entries)
+    and is_code(legend.code)
+    and legend.stored == symbol_after(entries, entries.size)
+    and every entry in entries { entry.length >= legend.shortest }
+}
+
+proof fn entry_is_described(bits: [Bool], legend: Legend, entries: [Entry], at: Int) {
+  require is_legend_for(legend, entries),
+    has_described(bits, legend, entries, at),
+    at < entries.size
+
+  spec gap = entries[at].symbol - symbol_after(entries, at)
+  spec kind = first_length_token + entries[at].length - legend.shortest
+
+  require place_of(legend.code, kind) >= 0, gap == 0 or place_of(legend.code, skip_token) >= 0
+
+  claim has_described(
+    bits + skip_bits(legend.code, gap) + word_bits(legend.code, kind),
+    legend,
+    entries,
+    at + 1,
+  )
+
+  spec symbol = Int(entries[at].symbol)
+  if gap > 0 {
+    token_leads(bits, legend, skip_token, gap, entries[..at], symbol - gap, entries[..at], symbol)
+  }
+
+  prove entries[..at + 1] == with_run(entries[..at], symbol, 1, entries[at].length)
+  token_leads(
+    bits + skip_bits(legend.code, gap),
+    legend,
+    kind,
+    0,
+    entries[..at],
+    symbol,
+    entries[..at + 1],
+    symbol + 1,
+  )
+}
+
+proof fn run_is_repeated(entries: [Entry], start: Int, end: Int) {
+  require is_run(entries, start, end)
+  decreases end
+  claim entries[..end] == with_run(
+    entries[..start],
+    symbol_after(entries, start),
+    end - start,
+    entries[start - 1].length,
+  )
+  claim symbol_after(entries, end) == symbol_after(entries, start) + end - start
+    and entries[end - 1].length == entries[start - 1].length
+
+  if start < end {
+    run_is_repeated(entries, start, end - 1)
+    prove entries[..end] == entries[..end - 1] + [entries[end - 1]]
+  }
+}
+
+proof fn repeat_is_described(bits: [Bool], legend: Legend, entries: [Entry], start: Int, end: Int) {
+  require is_legend_for(legend, entries),
+    has_described(bits, legend, entries, start),
+    place_of(legend.code, repeat_token) >= 0
+  require is_run(entries, start, end), start + min_repeats <= end
+  claim has_described(
+    bits + word_bits(legend.code, repeat_token) + gamma(end - start - min_repeats + 1),
+    legend,
+    entries,
+    end,
+  )
+
+  run_is_repeated(entries, start, end)
+  token_leads(
+    bits,
+    legend,
+    repeat_token,
+    end - start - min_repeats + 1,
+    entries[..start],
+    symbol_after(entries, start),
+    entries[..end],
+    symbol_after(entries, end),
+  )
 }
