@@ -19,16 +19,17 @@ must only panic explicitly
 part proofs/description
 
 import cursor
-import cursor/bits
+import cursor/bits { number_at }
 import ./code { Code, Oversubscribed }
 import ./damaged { Damaged }
 import ./described {
-  Legend, describes, description_is_done, gamma, lead_to, legend_bits, legend_leads, nothing_leads,
-  token_leads, with_run,
+  Description, Legend, Reading, after_token, after_tokens, bytes_of, describes, description_is_done,
+  description_of, gamma, gamma_at, gamma_end, lead_to, legend_bits, legend_leads, legend_of,
+  nothing_leads, token_leads, widths_at, window_has_zeros, with_run, zeros_at,
 }
 import ./entries {
-  are_rising, entries_are_listed, entries_in, entries_keep_words, is_code, length_for, place_of,
-  symbol_after,
+  are_entries_of, are_rising, entries_are_listed, entries_in, entries_keep_words, is_code,
+  length_for, place_of, symbol_after,
 }
 import ./lanes { window_bits }
 import ./lengths { Length, MaxLength, longest_word }
@@ -37,13 +38,15 @@ import ./packing {
   Packed, Packer, field_is_at_top, has_at_top, length_of, max_put, pattern_of, tops_join, word_for,
   word_has_bits, words_for,
 }
+import ./reading { is_window_at, marker_is_set, window_moves }
 import ./rules { as_ints, has_room, is_within }
 import ./shared_rows { quick_lengths }
-import ./spelling { at_top, field, starts_with_bits, word_bits }
+import ./spelling { at_top, field, starts_with_bits, symbol_at, word_bits }
 import ./symbol { AlphabetSize, max_alphabet_size }
 import ./tokens {
-  Number, Step, StepTable, TokenTable, first_length_token, length_bits, max_token_length, max_step,
-  means_repeat, means_skip, min_repeats, repeat_token, skip_token, step_bits, token_length_bits,
+  Number, Step, StepTable, TokenTable, first_length_token, is_skip_at, is_step_at, is_step_for,
+  length_bits, max_step, max_token_length, means_repeat, means_skip, min_repeats, repeat_token,
+  skip_is_found, skip_token, step_bits, step_is_found, token_is_found, token_length_bits,
 }
 
 // Returns the bytes from which `read_description` rebuilds this code.
@@ -383,6 +386,13 @@ inline fn write_number(edit packer: Packer, edit out: [u8], number: Number) {
   packer.put(edit out, number, number.bit_width())
 }
 
+// The input starts with a sound description, which is within these limits.
+pub spec fn is_allowed(found: Description?, alphabet_size: Int, max_length: Int) -> Bool {
+  found is some(description)
+    and description.stored <= alphabet_size
+    and description.longest <= max_length
+}
+
 // Reads the description at the start of `input`, and returns its code and its size in bytes. The
 // two limits decide how much memory the code and its tables can take.
 pub fn read_description(
@@ -394,9 +404,24 @@ pub fn read_description(
     result.0.lengths.size == alphabet_size and result.1 <= input.size
   }
 
+  claim if description_of(input) is some(found) and is_allowed(found, alphabet_size, max_length) {
+    succeeds and are_entries_of(found.entries, result.0.lengths) and result.1 == found.size
+  }
+
   (roster, _, size) = read_stored(input, alphabet_size, max_length)
+  spec entries = roster.entries
   var lengths = List<Length>.filled(alphabet_size, 0)
-  for member in roster.members { lengths[member.symbol] = member.length }
+  for at, member in roster.members {
+    invariant every i in 0..at { lengths[entries[i].symbol] == entries[i].length }
+    invariant every symbol in 0..alphabet_size {
+      lengths[symbol] == 0 or place_of(entries, symbol) >= 0
+    }
+
+    prove member.symbol == entries[at].symbol
+    lengths[member.symbol] = member.length
+  }
+
+  proof entries_keep_words(entries, lengths)
   (Code.from_lengths(lengths) catch Oversubscribed(_) { fail :bad_description }, size)
 }
 
@@ -406,6 +431,10 @@ pub fn read_table(input: [u8], alphabet_size: AlphabetSize, max_length: MaxLengt
     fails Damaged {
   claim if succeeds {
     result.0.alphabet_size <= alphabet_size and result.1 <= input.size
+  }
+
+  claim if description_of(input) is some(found) and is_allowed(found, alphabet_size, max_length) {
+    succeeds and result.0.code == found.entries and result.1 == found.size
   }
 
   (roster, stored, size) = read_stored(input, alphabet_size, max_length)
@@ -420,14 +449,31 @@ simd fn read_stored(
 ) -> (Roster, AlphabetSize, Size) fails Damaged {
   claim if succeeds { result.0.is_below(result.1) and result.1 <= alphabet_size }
   claim if succeeds { result.2 <= input.size }
+  claim if description_of(input) is some(found) and is_allowed(found, alphabet_size, max_length) {
+    succeeds
+      and result.0.entries == found.entries
+      and is_code(found.entries)
+      and result.2 == found.size
+  }
 
   var reader = bits.reader(input)
+  proof unfold description_of(input)
+  prove bytes_of(reader) == input
   (roster, stored) = read_roster(edit reader, alphabet_size, max_length) catch cursor.Error(_) {
     fail Damaged.truncated
   }
 
-  if reader.align() != 0 { fail :bad_description }
+  if read_padding(edit reader) != 0 { fail :bad_description }
   (roster, stored, reader.bytes_read().size)
+}
+
+// Reads up to a whole byte.
+pub inline fn read_padding(edit reader: bits.Reader) -> Int {
+  spec start = (old reader).position
+  claim bytes_of(reader) == bytes_of(old reader) and reader.position == 8 * ((start + 7) / 8)
+  claim result == number_at(bytes_of(reader), start, reader.position - start)
+
+  reader.unsigned(-reader.position & 7) catch _ { never }
 }
 
 inline fn read_roster(
@@ -435,10 +481,29 @@ inline fn read_roster(
   alphabet_size: AlphabetSize,
   max_length: MaxLength,
 ) -> (Roster, AlphabetSize) {
-  claim if succeeds { result.0.is_below(result.1) and result.1 <= alphabet_size }
+  spec input = bytes_of(old reader)
+  proved require reader.position == 0
+  claim if succeeds {
+    result.0.is_below(result.1) and result.1 <= alphabet_size and bytes_of(reader) == input
+  }
+
+  claim if legend_of(input) is some((legend, position))
+      and legend.stored <= alphabet_size
+      and legend.longest <= max_length
+      and after_tokens(legend, input, Reading { entries: [], symbol: 0, position }) is some(last) {
+    succeeds and result.0.entries == last.entries and reader.position == last.position
+  }
 
   stored = read_number(edit reader) - 1
-  if stored == 0 { return (Roster(0), 0) }
+  if stored == 0 {
+    proof unfold after_tokens(
+      Legend { stored: 0, shortest: 0, longest: 0, code: [] },
+      input,
+      Reading { entries: [], symbol: 0, position: reader.position },
+    )
+    return (Roster(0), 0)
+  }
+
   if stored > alphabet_size { fail Damaged.alphabet_too_large }
 
   shortest = reader.unsigned(length_bits) + 1
@@ -446,12 +511,17 @@ inline fn read_roster(
   if longest > max_length { fail Damaged.word_too_long }
   if shortest > longest { fail Damaged.bad_description }
 
+  spec widths = widths_at(input, reader.position, first_length_token + longest - shortest + 1)
   tokens = TokenTable.read(edit reader, shortest, longest)
+  spec legend = Legend { stored, shortest, longest, code: entries_in(widths) }
+  spec last =
+    after_tokens(legend, input, Reading { entries: [], symbol: 0, position: reader.position })
+  goal: ProofOnly<Goal> = proof_only(Goal { input, legend, widths, last })
   if min(stored, reader.remaining()) < 2 << step_bits {
-    (read_tokens(edit reader, tokens, stored, window => tokens.find(window)), stored)
+    (read_tokens(edit reader, tokens, stored, goal, window => tokens.find(window)), stored)
   } else {
     steps = StepTable(tokens)
-    (read_tokens(edit reader, tokens, stored, window => steps.find(window)), stored)
+    (read_tokens(edit reader, tokens, stored, goal, window => steps.find(window)), stored)
   }
 }
 
@@ -459,28 +529,63 @@ inline fn read_tokens(
   edit reader: bits.Reader,
   tokens: TokenTable,
   stored: AlphabetSize,
+  goal: ProofOnly<Goal>,
   find_step: fn(u64) -> Step,
 ) -> Roster {
-  claim if succeeds { result.is_below(stored) }
+  proved require goal.suits(reader, tokens, stored), goal.is_ahead_of([], 0, reader.position)
+  proved require every window: u64 { is_step_for(tokens, window, find_step(window)) }
+  claim if succeeds { result.is_below(stored) and bytes_of(reader) == goal.input }
+  claim if goal.last is some(last) {
+    succeeds and result.entries == last.entries and reader.position == last.position
+  }
 
   var roster = Roster(min(stored, reader.remaining())), symbol = 0
   while symbol < stored {
     invariant symbol <= stored and roster.is_below(symbol)
+    invariant bytes_of(reader) == goal.input
+      and goal.is_ahead_of(roster.entries, symbol, reader.position)
     decreases stored - symbol
 
     spec first = symbol
     var window = reader.peek() | 1, left = window_bits / max_step
+    proof marker_is_set(reader.peek(), goal.input, reader.position)
     while left > 0 {
       invariant symbol <= stored and roster.is_below(symbol)
       invariant symbol >= first + window_bits / max_step - left
+      invariant 0 <= left and window.trailing_zeros() <= (window_bits / max_step - left) * max_step
+      invariant is_window_at(
+        window,
+        goal.input,
+        reader.position,
+        reader.position + window.trailing_zeros(),
+      )
+      invariant goal.is_ahead_of(roster.entries, symbol, reader.position + window.trailing_zeros())
 
+      spec (position, valid) =
+        (reader.position + window.trailing_zeros(), window_bits - window.trailing_zeros())
       step = find_step(window)
+      proof step_is_found(
+        tokens, goal.widths, goal.legend.shortest, window, goal.input, position, valid, step,
+      )
       if 1 <= step.meaning <= longest_word and symbol + step.skip < stored {
+        proof {
+          step_is_read(goal, roster.entries, symbol, position, step)
+          window_moves(window, goal.input, reader.position, position, step.width)
+        }
+
         symbol += step.skip
         roster.add(u32(symbol), step.meaning)
         window <<%= step.width & 63
         symbol += 1
       } else if tokens.find_skip(window) is some(skip) and symbol + skip.count < stored {
+        proof {
+          skip_is_found(
+            tokens, goal.widths, goal.legend.shortest, window, goal.input, position, valid,
+          )
+          skip_is_read(goal, roster.entries, symbol, position, skip.count, skip.width)
+          window_moves(window, goal.input, reader.position, position, skip.width)
+        }
+
         window <<%= skip.width
         symbol += skip.count
       } else {
@@ -492,9 +597,15 @@ inline fn read_tokens(
 
     reader.skip(window.trailing_zeros())
     if left > 0 and symbol < stored {
-      symbol = read_run(edit reader, tokens, edit roster, symbol, stored)
+      symbol = read_run(edit reader, tokens, edit roster, symbol, stored, goal)
     }
   }
+
+  proof unfold after_tokens(goal.legend, goal.input, Reading {
+    entries: roster.entries,
+    symbol,
+    position: reader.position,
+  })
 
   roster
 }
@@ -506,9 +617,37 @@ inline fn read_run(
   edit roster: Roster,
   symbol: Size,
   stored: AlphabetSize,
+  goal: ProofOnly<Goal>,
 ) -> Size {
   proved require roster.is_below(symbol), symbol < stored
-  claim if succeeds { symbol < result <= stored and roster.is_below(result) }
+  proved require goal.suits(reader, tokens, stored),
+    goal.is_ahead_of(roster.entries, symbol, reader.position)
+  proved require symbol_at(goal.legend.code, goal.input, reader.position) < first_length_token
+  claim if succeeds {
+    symbol < result <= stored and roster.is_below(result) and bytes_of(reader) == goal.input
+  }
+
+  claim if goal.last is not none {
+    succeeds and goal.is_ahead_of(roster.entries, result, reader.position)
+  }
+
+  proof {
+    token_is_found(
+      tokens,
+      goal.widths,
+      goal.legend.shortest,
+      reader.peek(),
+      goal.input,
+      reader.position,
+      window_bits,
+    )
+    if goal.last is not none { token_is_next(goal, roster.entries, symbol, reader.position) }
+    unfold after_token(goal.legend, goal.input, Reading {
+      entries: roster.entries,
+      symbol,
+      position: reader.position,
+    })
+  }
 
   token = tokens.find(reader.peek())
   if token.width == 0 { fail Damaged.unknown_word }
@@ -521,6 +660,7 @@ inline fn read_run(
     length = last.length
     for each in symbol..end {
       invariant roster.is_below(each)
+        and roster.entries == with_run(old roster.entries, symbol, each - symbol, length)
 
       roster.add(u32(each), length)
     }
@@ -530,7 +670,22 @@ inline fn read_run(
 }
 
 inline fn read_number(edit reader: bits.Reader) -> Number {
-  more_digits = reader.unary()
-  if more_digits > 32 { fail Damaged.bad_description }
+  spec input = bytes_of(old reader)
+  spec start = (old reader).position
+  claim bytes_of(reader) == input
+  claim succeeds == (zeros_at(input, start) <= 32 and gamma_end(input, start) <= 8 * input.size)
+  claim if succeeds {
+    result == gamma_at(input, start) and reader.position == gamma_end(input, start)
+  }
+
+  more_digits = reader.peek().leading_zeros()
+  proof window_has_zeros(reader.peek(), input, start, window_bits)
+  if more_digits > 32 {
+    // If the zeros go on to the end, the description was cut short.
+    _ = reader.unary()
+    fail Damaged.bad_description
+  }
+
+  reader.skip(more_digits + 1)
   (1 << more_digits) + reader.unsigned(more_digits)
 }

@@ -2,9 +2,20 @@
 
 must only panic explicitly
 
-import cursor/bits
+part proofs/tokens
+
+import cursor/bits { number_at, shift_matches, word_matches }
+import ./code {
+  canonical_pattern, canonical_word_fits, canonical_words_differ, end_of, ends_fit_if_there_is_room,
+  words_of,
+}
 import ./damaged { Damaged }
+import ./described { bytes_of, gamma_at, gamma_end, widths_at, window_has_zeros, zeros_at }
+import ./entries { entries_are_listed, entries_in, entries_keep_words, length_for, place_of }
 import ./lengths { MaxLength, longest_word }
+import ./lookup { Entry }
+import ./rules { has_room, is_within }
+import ./spelling { symbol_at, top, window_has_number, window_has_word }
 import ./symbol { max_alphabet_size }
 
 pub const length_bits = 5
@@ -43,23 +54,68 @@ pub inline fn TokenTable.read(
 ) -> TokenTable {
   require shortest <= longest
 
+  spec count = first_length_token + longest - shortest + 1
+  spec wanted = widths_at(bytes_of(old reader), (old reader).position, count)
+  claim bytes_of(reader) == bytes_of(old reader)
+  claim if succeeds {
+    result.is_for(wanted, shortest)
+      and reader.position == (old reader).position + token_length_bits * count
+  }
+
+  claim if has_room(wanted) and token_length_bits * count <= (old reader).remaining() { succeeds }
+
   kinds = first_length_token + longest - shortest + 1
   var widths = [u8(0); max_token_kinds], space = [0; max_token_length + 1]
   for kind in 0..kinds {
+    invariant bytes_of(reader) == bytes_of(old reader)
+      and reader.position == (old reader).position + token_length_bits * kind
+    invariant every each in 0..kind {
+      widths[each] == wanted[each] and wanted[each] <= max_token_length
+    }
+
+    invariant every each in 0..max_token_length + 1 {
+      space[each] == words_of(wanted, each, kind) * (table_size >> each)
+    }
+
     width = reader.unsigned(token_length_bits)
+    prove width == wanted[kind]
     widths[kind] = u8(width)
     space[width] += table_size >> width
   }
 
   // Each width's words start where the shorter ones end.
   var end = 0
-  for width in 1..max_token_length + 1 { end += replace(edit space[width], end) }
+  for width in 1..max_token_length + 1 {
+    invariant end == end_of(wanted, width - 1) * (table_size >> (width - 1))
+    invariant every each in 1..max_token_length + 1 {
+      space[each]
+        == (if each < width { 2 * end_of(wanted, each - 1) } else { words_of(wanted, each, kinds) })
+          * (table_size >> each)
+    }
+
+    end += replace(edit space[width], end)
+  }
+
+  proof table_has_room(wanted)
   if end > table_size { fail Damaged.bad_description }
 
   var table = TokenTable { meanings: [0; table_size], widths: [0; table_size] }
   for kind in 0..kinds {
+    invariant table.has_kinds(wanted, shortest, kind)
+    invariant every each in 1..max_token_length + 1 {
+      space[each]
+        == (2 * end_of(wanted, each - 1) + words_of(wanted, each, kind)) * (table_size >> each)
+    }
+
     width = widths[kind]
     span = if width == 0 { 0 } else { table_size >> width }
+    prove every index in 0..table_size {
+      owns(wanted, kind, index) == (u8(index) -% u8.wrap(space[width]) < span)
+        and (not owns(wanted, kind, index) or owner(wanted, index, kind) < 0)
+    } by {
+      if width > 0 { span_is_owned(wanted, kind, index) }
+    }
+
     table.fill(u8.wrap(space[width]), u8(span), meaning_of(kind, shortest), width)
     space[width] += span
   }
@@ -75,7 +131,15 @@ inline fn meaning_of(kind: Int, shortest: MaxLength) -> u8 {
 // Sets a span that's still zeros. Going through the whole table takes a few vector instructions,
 // and no branch to mispredict.
 inline fn TokenTable.fill(edit self, start: u8, span: u8, meaning: u8, width: u8) {
+  claim every index in 0..table_size {
+    @is_filled_from(old self, index, u8(index) -% start < span, meaning, width)
+  }
+
   for index in 0..table_size {
+    invariant every each in 0..table_size {
+      @is_filled_from(old self, each, each < index and u8(each) -% start < span, meaning, width)
+    }
+
     inside: u8 = if u8(index) -% start < span { 0xff } else { 0 }
     @meanings[index] |= inside & meaning
     @widths[index] |= inside & width
@@ -112,6 +176,8 @@ pub type StepTable { steps: List<Step> } where steps.size == 1 << step_bits
 pub const step_bits = 12
 
 pub fn StepTable.new(tokens: TokenTable) -> StepTable {
+  claim every window: u64 { is_step_for(tokens, window, result.find(window)) }
+
   StepTable {
     steps: List.filled_by(
       1 << step_bits,

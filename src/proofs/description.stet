@@ -125,3 +125,75 @@ proof fn repeat_is_described(bits: [Bool], legend: Legend, entries: [Entry], sta
     symbol_after(entries, end),
   )
 }
+
+// What a reader needs to be right about, and where it should end if the description is sound.
+spec data Goal { input: List<u8>, legend: Legend, widths: List<Int>, last: Reading? }
+
+spec fn Goal.suits(self, reader: bits.Reader, tokens: TokenTable, stored: Int) -> Bool {
+  bytes_of(reader) == @input
+    and @legend.stored == stored
+    and @legend.code == entries_in(@widths)
+    and tokens.is_for(@widths, @legend.shortest)
+}
+
+spec fn Goal.is_ahead_of(self, entries: [Entry], symbol: Int, position: Int) -> Bool {
+  @last is none or after_tokens(@legend, @input, Reading { entries, symbol, position }) == @last
+}
+
+proof fn token_is_next(goal: Goal, entries: [Entry], symbol: Int, position: Int) {
+  require goal.is_ahead_of(entries, symbol, position),
+    goal.last is not none,
+    symbol < goal.legend.stored
+
+  spec reading = Reading { entries, symbol, position }
+  claim after_token(goal.legend, goal.input, reading) is some(next)
+    and goal.is_ahead_of(next.entries, next.symbol, next.position)
+
+  unfold after_tokens(goal.legend, goal.input, reading)
+}
+
+proof fn skip_is_read(
+  goal: Goal,
+  entries: [Entry],
+  symbol: Int,
+  position: Int,
+  count: Int,
+  width: Int,
+) {
+  require goal.is_ahead_of(entries, symbol, position),
+    symbol < goal.legend.stored,
+    is_skip_at(goal.legend.code, goal.input, position, count, width)
+  claim goal.is_ahead_of(entries, symbol + count, position + width)
+
+  if goal.last is not none {
+    token_is_next(goal, entries, symbol, position)
+    unfold after_token(goal.legend, goal.input, Reading { entries, symbol, position })
+  }
+}
+
+proof fn step_is_read(goal: Goal, entries: [Entry], symbol: Size, position: Int, step: Step) {
+  require goal.is_ahead_of(entries, symbol, position),
+    symbol + step.skip < goal.legend.stored <= 1 << 32,
+    1 <= step.meaning <= longest_word
+  require is_step_at(goal.legend.code, goal.legend.shortest, goal.input, position, step)
+  claim goal.is_ahead_of(
+    entries + [Entry { symbol: u32(symbol + step.skip), length: step.meaning }],
+    symbol + step.skip + 1,
+    position + step.width,
+  )
+
+  spec lead = step.width
+    - length_for(goal.legend.code, step.meaning - goal.legend.shortest + first_length_token)
+  if step.skip > 0 {
+    skip_is_read(goal, entries, symbol, position, step.skip, lead)
+  }
+
+  if goal.last is not none {
+    token_is_next(goal, entries, symbol + step.skip, position + lead)
+    unfold after_token(goal.legend, goal.input, Reading {
+      entries,
+      symbol: symbol + step.skip,
+      position: position + lead,
+    })
+  }
+}
