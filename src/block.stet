@@ -3,6 +3,8 @@
 
 must only panic explicitly
 
+import leb128
+import ./described { describes }
 import ./description { Outline }
 import ./entries {
   are_rising, best_for_the_tally_is_best, bits_are_total, bits_of, counted_if_it_occurs,
@@ -16,7 +18,10 @@ import ./lookup { Entry }
 import ./packing { Packed, Packer, no_word, word_for, words_for }
 import ./rules { as_ints, bits_for }
 import ./shared_rows { quick_lengths }
-import ./spelling { bytes_are_their_own_words, is_identity, spelled, starts_with_bits }
+import ./spelling {
+  bytes_are_their_own_words, is_identity, spelled, spelling_joins, start_is_kept, starts_with_bits,
+}
+import ./streamed { block_reads_back, body_reads_back, is_block_for, is_written, start_fields }
 import ./symbol { AlphabetSize, Symbol, UnknownSymbol }
 import ./tally { tally }
 
@@ -25,7 +30,7 @@ pub const min_count_for_lanes = 2048
 
 pub fn start_width(count: Size) -> Int { (longest_word * count).bit_width() }
 
-fn starts_size(count: Size) -> Size {
+pub fn starts_size(count: Size) -> Size {
   if count < min_count_for_lanes { 0 } else { ((lane_count - 1) * start_width(count)).ceil_div(8) }
 }
 
@@ -124,7 +129,7 @@ pub fn Plan.lay_out(self, previous: [Entry]) -> Layout {
     == (has_words(previous, @numbers)
       and bits_of(previous, @numbers) <= bits_of(@entries, @numbers) + 8 * @outline.size)
   claim result.bit_count == bits_of(if result.is_fresh { @entries[..] } else { previous }, @numbers)
-  claim result.body_size > 0
+  claim @is_laid_out(result, previous)
 
   fixed_size = varint_size(2 * @size) + starts_size(@size)
   if @cost_under(previous) is some(cost) and cost <= @bit_count + 8 * @outline.size {
@@ -133,6 +138,22 @@ pub fn Plan.lay_out(self, previous: [Entry]) -> Layout {
 
   body_size = fixed_size + @outline.size + @bit_count.ceil_div(8)
   Layout { is_fresh: true, bit_count: @bit_count, body_size }
+}
+
+// The code that the block is written in.
+pub spec fn Plan.code_in(self, layout: Layout, previous: [Entry]) -> [Entry] {
+  if layout.is_fresh { @entries } else { previous }
+}
+
+// That code covers the block, and the layout has the exact size of each part.
+pub spec fn Plan.is_laid_out(self, layout: Layout, previous: [Entry]) -> Bool {
+  code = @code_in(layout, previous)
+  has_words(code, @numbers)
+    and layout.body_size
+      == varint_size(2 * @size)
+        + (if layout.is_fresh { Int(@outline.size) } else { 0 })
+        + starts_size(@size)
+        + (bits_of(code, @numbers) + 7) / 8
 }
 
 // Returns none if one of the block's symbols has no word in the code.
@@ -176,20 +197,41 @@ pub fn Plan.write<S: Symbol>(
   previous: [Entry],
   edit out: [u8],
 ) {
+  spec code = @code_in(layout, previous)
+  spec is_planned =
+    @is_laid_out(layout, previous) and numbers_of(symbols) == @numbers and symbols.size > 0
   proved require is_code(previous)
-
-  words = Words(if layout.is_fresh { @entries[..] } else { previous })
-  var at = put_varint(edit out, 0, layout.body_size)
-  at = put_varint(edit out, at, 2 * symbols.size + Int(layout.is_fresh))
-  if layout.is_fresh {
-    @outline.write(@entries, edit out[at..])
-    at += @outline.size
+  claim if is_planned {
+    layout.size() <= out.size and is_block_for(out[..layout.size()], previous, code, @numbers)
   }
 
-  words_at = at + starts_size(symbols.size)
+  words = Words(if layout.is_fresh { @entries[..] } else { previous })
+  head_at = put_varint(edit out, layout.body_size)
+  code_at = head_at + put_varint(edit out[head_at..], 2 * symbols.size + Int(layout.is_fresh))
+  if layout.is_fresh { @outline.write(@entries, edit out[code_at..]) }
+
+  spec start = out
+  body_at = code_at + if layout.is_fresh { @outline.size } else { 0 }
+  words_at = body_at + starts_size(symbols.size)
   if words_at > out.size { panic("there's room for what was planned") }
   mean_length = layout.bit_count / max(symbols.size, 1)
-  words.put_lanes(symbols, mean_length, edit out[at..words_at], edit out[words_at..])
+  words.put_lanes(symbols, mean_length, edit out[body_at..words_at], edit out[words_at..])
+  proof if is_planned {
+    prove varint_size(2 * @size + Int(layout.is_fresh)) == varint_size(2 * @size) by {
+      head_keeps_its_size(@size)
+    }
+
+    spec bytes = out[..layout.size()]
+    spec body = bytes[body_at..]
+    start_is_kept(out[words_at..], body[words_at - body_at..], spelled(code, @numbers))
+    prove body[..words_at - body_at] == out[body_at..words_at]
+    body_reads_back(body, code, @numbers)
+    prove bytes[code_at..body_at] == start[code_at..][..body_at - code_at]
+    prove bytes[..head_at] == leb128.encoding(layout.body_size)
+    prove bytes[head_at..code_at] == leb128.encoding(2 * @size + Int(layout.is_fresh))
+    prove place_of(code, @numbers[0]) >= 0
+    block_reads_back(bytes, head_at, code_at, body_at, layout.is_fresh, previous, code, @numbers)
+  }
 }
 
 // Writes the words, and where each lane's start if there are lanes.
@@ -200,19 +242,28 @@ inline fn Words.put_lanes<S: Symbol>(
   edit head: [u8],
   edit out: [u8],
 ) {
+  spec numbers = numbers_of(symbols)
+  claim is_written(head, out, @code, numbers)
+
   var packer = Packer(), starts = Packer(), done = 0
   if symbols.size >= min_count_for_lanes {
     for lane in 1..lane_count {
       invariant done == (lane - 1) * (symbols.size / lane_count) and @can_go_on(packer, out)
       invariant starts_with_bits(head, starts.written)
+        and starts.written == start_fields(@code, numbers, lane - 1)
+      invariant packer.written == spelled(@code, numbers[..done])
 
       share = symbols[done..done + symbols.size / lane_count]
       @put(share, mean_length, edit packer, edit out)
+      prove numbers_of(share) == numbers[done..done + share.size]
+      proof spelling_joins(@code, numbers, 0, done, done + share.size)
       starts.put(edit head, packer.position, start_width(symbols.size))
       done += share.size
     }
   }
 
+  prove numbers_of(symbols[done..]) == numbers[done..]
+  proof spelling_joins(@code, numbers, 0, done, symbols.size)
   @put(symbols[done..], mean_length, edit packer, edit out)
 }
 
@@ -279,15 +330,22 @@ simd fn Words.put<S: Symbol>(
 
 fn varint_size(number: Size) -> Size { max(number.bit_width().ceil_div(7), 1) }
 
-// Writes LEB128, and returns where it ends.
-fn put_varint(edit out: [u8], start: Size, number: Size) -> Size {
-  proved require start <= out.size
-  claim start < result <= out.size
+proof fn head_keeps_its_size(count: Size) {
+  require count < 1 << 50
+  claim varint_size(2 * count + 1) == varint_size(2 * count)
+}
 
-  if varint_size(number) > out.size - start { panic("there's room for what was planned") }
-  var at = start, rest: Size = number
+// Writes LEB128 at the start of `out`, and returns its size.
+fn put_varint(edit out: [u8], number: Size) -> Size {
+  claim result == varint_size(number)
+    and result <= out.size
+    and out[..result] == leb128.encoding(number)
+
+  if varint_size(number) > out.size { panic("there's room for what was planned") }
+  var at = 0, rest: Size = number
   while rest >= 0x80 {
-    invariant at >= start and rest >= 0 and at + varint_size(rest) <= out.size
+    invariant at >= 0 and at + varint_size(rest) == varint_size(number)
+    invariant out[..at] + leb128.encoding(rest) == leb128.encoding(number)
 
     out[at] = u8(rest % 0x80 + 0x80)
     (at, rest) = (at + 1, rest / 0x80)

@@ -6,6 +6,7 @@ part proofs/frames
 
 import leb128
 import ./damaged { Damaged }
+import ./streamed { More }
 
 // How many bytes the first frame has, with its size, or 0 if they aren't all there.
 pub spec fn frame_size(bytes: [u8]) -> Int {
@@ -54,7 +55,17 @@ pub fn frame_at(input: [u8], position: Size) -> Frame fails Damaged {
     to == position + frame_size(rest) and input[from..to] == first_block(rest)
   }
 
+  claim if fails {
+    every more: More { not is_whole(rest + more.bytes) }
+  }
+
   claim (succeeds and result is :end) == (is_whole(rest) and not starts_with_block(rest))
+
+  prove every more: More {
+    if is_beyond_hope(rest) { not is_whole(rest + more.bytes) }
+  } by {
+    nothing_mends(rest, more.bytes)
+  }
 
   var start = Int(position)
   size = leb128.read(input, edit start) else {

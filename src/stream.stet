@@ -13,16 +13,22 @@
 
 must only panic explicitly
 
-import cursor/bits
-import ./block { Plan, min_count_for_lanes, start_width }
+import cursor/bits { number_at }
+import ./block { Plan, min_count_for_lanes, start_width, starts_size }
 import ./damaged { Damaged }
-import ./description { read_table }
-import ./entries { is_code, lengths_of }
-import ./frames { Head, frame_at, frame_is_kept, frame_size, is_whole, starts_with_block }
-import ./lanes { Position, Positions, are_in_reach, lane_count }
+import ./described { bytes_of }
+import ./description { read_padding, read_table }
+import ./entries { is_code, numbers_of }
+import ./frames { Head, frame_at, frame_is_kept, is_whole, starts_with_block }
+import ./lanes { Position, Positions, are_in_reach, are_starts, lane_count }
 import ./lengths { MaxLength, TooManySymbols }
 import ./lookup { Entry, Table }
-import ./rules { is_within }
+import ./reading { reading_goes_on }
+import ./streamed {
+  More, are_blocks_for, are_symbols, block_of, blocks_end, blocks_go_on, blocks_start, body_of,
+  fits, has_symbols, is_read_up_to, is_stream_for, next_block_is_sound, reading_moves_on,
+  reading_starts, sound_stream,
+}
 import ./symbol { AlphabetSize, Symbol, UnknownSymbol }
 import ./unpacking { unpack_into }
 
@@ -30,44 +36,97 @@ import ./unpacking { unpack_into }
 pub data Limits { alphabet_size: AlphabetSize = 256, max_length: MaxLength = 16 }
 
 // Writes a stream, a block at a time.
-pub unique type Encoder { limits: Limits, code: List<Entry> = [] }
-  claim is_code(@code) and is_within(lengths_of(@code), @limits.max_length)
+pub unique type Encoder {
+  pub readonly limits: Limits,
+  code: List<Entry> = [],
+  // Only proofs keep these: all the bytes that have been returned, and the symbols that they're
+  // for.
+  pub readonly sent: ProofOnly<List<u8>> = proof_only([]),
+  pub readonly numbers: ProofOnly<List<u32>> = proof_only([]),
+}
+  claim is_code(@code) and fits(@code, @limits) and are_blocks_for(@sent, @numbers, @code, @limits)
 
-pub fn Encoder.new(limits: Limits = Limits {}) -> Encoder { Encoder { limits } }
+pub fn Encoder.new(limits: Limits = Limits {}) -> Encoder {
+  claim result.limits == limits and result.sent == [] and result.numbers == []
+
+  proof blocks_start(limits)
+  Encoder { limits }
+}
 
 // Returns the bytes of the next block, or no bytes if there are no symbols. A failure changes
 // nothing, so the stream can go on without that block.
 pub fn Encoder.block<S: Symbol>(edit self, symbols: [S]) -> List<u8>
     fails UnknownSymbol | TooManySymbols {
+  claim @limits == old @limits
+  claim if succeeds {
+    @sent == old @sent + result and @numbers == old @numbers + numbers_of(symbols)
+  }
+
+  claim if fails { identical(self, old self) }
+
   if symbols.is_empty() { return [] }
   plan = Plan.of(symbols, @limits.alphabet_size, @limits.max_length)
   layout = plan.lay_out(@code)
   var out = List.filled(layout.size() + 8, u8(0))
   plan.write(symbols, layout, @code, edit out)
-  if layout.is_fresh { @code = plan.into_entries() }
   out.truncate(layout.size())
+  proof blocks_go_on(
+    @sent,
+    @numbers,
+    @code,
+    out,
+    plan.numbers,
+    plan.code_in(layout, @code),
+    @limits,
+  )
+  (@sent, @numbers) = (proof_only(@sent + out), proof_only(@numbers + plan.numbers))
+  if layout.is_fresh { @code = plan.into_entries() }
   out
 }
 
 // Returns the bytes that end the stream. Without them, a decoder says that it was cut short.
-pub fn Encoder.finish(take self) -> List<u8> { [0] }
+pub fn Encoder.finish(take self) -> List<u8> {
+  claim is_stream_for((old self).sent + result, (old self).numbers, (old self).limits)
+
+  proof blocks_end(@sent, @numbers, @code, @limits)
+  [0]
+}
 
 // Reads a stream that arrives in chunks of any size. After each `push`, call `next` until it
 // returns none. When the input ends, call `finish`.
 pub type Decoder<S: Symbol> {
-  limits: Limits,
+  pub readonly limits: Limits,
   table: Table?,
   buffer: List<u8>,
   position: Size,
-  // All the bytes that have been pushed, which only proofs keep.
+  // Only proofs keep these: all the bytes that have been pushed, and all the symbols returned.
   pub readonly pushed: ProofOnly<List<u8>> = proof_only([]),
+  pub readonly returned: ProofOnly<List<S>> = proof_only([]),
 } where position <= buffer.size
-  // However the stream goes on, it's whole just if the part that hasn't been read is.
-  claim every more: Bytes {
-    is_whole(@pushed + more.bytes) == is_whole(@buffer[@position..] + more.bytes)
+  claim every more: More {
+    is_in_step(@pushed, @returned, @buffer[@position..], code_in(@table), @limits, more.bytes)
   }
 
-spec data Bytes { bytes: List<u8> }
+// However the stream goes on, it's whole just if the unread part is, and that part has the symbols
+// that haven't been returned.
+spec fn is_in_step<S: Symbol>(
+  pushed: [u8],
+  returned: [S],
+  unread: [u8],
+  code: [Entry],
+  limits: Limits,
+  more: [u8],
+) -> Bool {
+  is_whole(pushed + more) == is_whole(unread + more)
+    and is_read_up_to(pushed + more, returned, unread + more, code, limits)
+}
+
+pub spec fn code_in(table: Table?) -> [Entry] {
+  if table is some(known) { known.code } else { [] }
+}
+
+// No whole block is waiting.
+pub spec fn Decoder.is_drained(self) -> Bool { not starts_with_block(@buffer[@position..]) }
 
 // `Decoder.finish` was called while `next` still had a block to return.
 pub data UnreadBlock {}
@@ -77,53 +136,112 @@ UnreadBlock is Shown {
 }
 
 pub fn Decoder.new(limits: Limits = Limits {}) -> Decoder<S> {
-  claim result.pushed == []
+  claim result.limits == limits
+    and result.pushed == []
+    and result.returned.size == 0
+    and result.is_drained()
+
+  prove every more: More { is_in_step<S>([], [], [], [], limits, more.bytes) } by {
+    reading_starts<S>(more.bytes, limits)
+  }
 
   Decoder { limits, table: none, buffer: [], position: 0 }
 }
 
 // Adds the next bytes of the stream.
 pub fn Decoder.push(edit self, chunk: [u8]) {
-  claim @pushed == old @pushed + chunk
+  claim @limits == old @limits
+    and @pushed == old @pushed + chunk
+    and identical(@returned, old @returned)
 
   // Waiting until half of the buffer has been read keeps the cost of moving the rest linear.
   if 2 * @position >= @buffer.size { @buffer.remove_range(0, replace(edit @position, 0)) }
   @buffer.extend(chunk)
   @pushed = proof_only(@pushed + chunk)
-  prove every more: Bytes {
-    is_whole(@pushed + more.bytes) == is_whole(@buffer[@position..] + more.bytes)
+  prove every more: More {
+    is_in_step(@pushed, @returned, @buffer[@position..], code_in(@table), @limits, more.bytes)
   } by {
-    spec both = Bytes { bytes: chunk + more.bytes }
+    spec both = More { bytes: chunk + more.bytes }
+    spec unread = (old @buffer)[old @position..]
+    prove is_in_step(old @pushed, @returned, unread, code_in(@table), @limits, both.bytes)
     prove @pushed + more.bytes == old @pushed + both.bytes
-    prove @buffer[@position..] + more.bytes == (old @buffer)[old @position..] + both.bytes
+    prove @buffer[@position..] + more.bytes == unread + both.bytes
   }
 }
 
 // Returns the next block's symbols, or none if no whole block is waiting. A failure changes
 // nothing, so a damaged block can't be skipped by mistake.
 pub fn Decoder.next(edit self) -> List<S>? fails Damaged {
-  claim @pushed == old @pushed
+  claim @limits == old @limits and @pushed == old @pushed
+  claim if succeeds and result is some(block) {
+    identical(@returned, old @returned + block)
+  } else {
+    identical(self, old self)
+  }
 
+  claim if succeeds and result is none { @is_drained() }
+
+  // It never fails on the start of a sound stream.
+  claim if fails {
+    every more: More { sound_stream<S>(@pushed + more.bytes, @limits) is none }
+  }
+
+  spec (unread, previous) = (@buffer[@position..], code_in(@table))
   :block(start, end) = frame_at(@buffer, @position) else return none
+  prove every more: More {
+    if sound_stream<S>(@pushed + more.bytes, @limits) is not none {
+      block_of(@buffer[start..end], previous, @limits) is some(block)
+        and has_symbols<S>(block.numbers)
+    }
+  } by {
+    frame_is_kept(unread, unread + more.bytes)
+    next_block_is_sound(@pushed + more.bytes, @returned, unread + more.bytes, previous, @limits)
+  }
+
   var symbols = List<S>()
   append_block(edit symbols, edit @table, @buffer[start..end], @limits)
-  prove every more: Bytes {
-    is_whole(@buffer[@position..] + more.bytes) == is_whole(@buffer[end..] + more.bytes)
+  prove every more: More {
+    is_in_step(@pushed, @returned + symbols, @buffer[end..], code_in(@table), @limits, more.bytes)
   } by {
-    frame_is_kept(@buffer[@position..], @buffer[@position..] + more.bytes)
-    prove (@buffer[@position..] + more.bytes)[end - @position..] == @buffer[end..] + more.bytes
+    prove is_in_step(@pushed, @returned, unread, previous, @limits, more.bytes)
+    frame_is_kept(unread, unread + more.bytes)
+    prove (unread + more.bytes)[end - @position..] == @buffer[end..] + more.bytes
+    reading_moves_on(
+      @pushed + more.bytes,
+      @returned,
+      unread + more.bytes,
+      previous,
+      @limits,
+      symbols,
+      code_in(@table),
+    )
   }
 
   @position = end
+  @returned = proof_only(@returned + symbols)
   symbols
 }
 
 // Fails unless the whole stream has arrived, and all of its blocks have been read.
 pub fn Decoder.finish(self) fails Damaged | UnreadBlock {
-  claim if succeeds { is_whole(@pushed) }
+  claim succeeds == (is_whole(@pushed) and @is_drained())
+  claim if succeeds and sound_stream<S>(@pushed, @limits) is some(numbers) {
+    are_symbols(@returned, numbers)
+  }
 
-  spec nothing = Bytes { bytes: [] }
-  prove is_whole(@pushed + nothing.bytes) == is_whole(@buffer[@position..] + nothing.bytes)
+  spec nothing = More { bytes: [] }
+  prove is_in_step(
+    @pushed,
+    @returned,
+    @buffer[@position..],
+    code_in(@table),
+    @limits,
+    nothing.bytes,
+  )
+  proof if sound_stream<S>(@pushed, @limits) is not none {
+    next_block_is_sound(@pushed, @returned, @buffer[@position..], code_in(@table), @limits)
+  }
+
   match frame_at(@buffer, @position) {
     :incomplete => fail Damaged.truncated
     :block(_, _) => fail UnreadBlock {}
@@ -138,46 +256,98 @@ pub fn append_block<S: Symbol>(
   block: [u8],
   limits: Limits,
 ) fails Damaged {
-  claim if succeeds { symbols.size <= old symbols.size + 8 * block.size }
+  claim if succeeds {
+    old symbols.size <= symbols.size <= old symbols.size + 8 * block.size
+  } else {
+    identical(table, old table)
+  }
 
+  claim if block_of(block, code_in(old table), limits) is some(found)
+      and has_symbols<S>(found.numbers) {
+    succeeds and is_appended(old symbols, symbols, found.numbers) and code_in(table) == found.code
+  }
+
+  proof unfold block_of(block, code_in(table), limits)
   head = Head.of(block)
   if head.is_fresh {
     (fresh, size) = read_table(block[head.size..], limits.alphabet_size, limits.max_length)
-    append_words(edit symbols, fresh, block[head.size + size..], head.count)
+    append_words(edit symbols, fresh, block[head.size..][size..], head.count)
     table = fresh
   } else {
     append_words(edit symbols, table else fail :bad_header, block[head.size..], head.count)
   }
 }
 
+pub spec fn is_appended<S: Symbol>(before: [S], after: [S], numbers: [u32]) -> Bool {
+  before.size <= after.size
+    and identical(after[..before.size], before)
+    and are_symbols(after[before.size..], numbers)
+}
+
 // Appends the symbols of the part of a block that follows its code.
 inline fn append_words<S: Symbol>(edit symbols: List<S>, table: Table, input: [u8], count: Int)
     fails Damaged {
   proved require count >= 0
-  claim if succeeds { symbols.size <= old symbols.size + 8 * input.size }
+  claim if succeeds {
+    old symbols.size <= symbols.size <= old symbols.size + 8 * input.size
+  }
 
-  (starts, words) = read_starts(input, count)
+  claim if body_of(table.code, input, count) is some(numbers) and has_symbols<S>(numbers) {
+    succeeds and is_appended(old symbols, symbols, numbers)
+  }
+
+  (starts, words) = read_starts(input, count, table.code)
   unpack_into(edit symbols, table, words, count, starts)
 }
 
 // Returns any lane starts, and the words after them.
-pub inline fn read_starts(input: [u8], count: Int) -> (Positions?, [u8]) fails Damaged {
+pub inline fn read_starts(
+  input: [u8],
+  count: Int,
+  code: ProofOnly<List<Entry>>,
+) -> (Positions?, [u8]) fails Damaged {
   proved require count >= 0
   claim if succeeds { result.1.size <= input.size and count <= 8 * input.size }
   claim if succeeds and result.0 is some(starts) { are_in_reach(starts, 0) }
+  claim if body_of(code, input, count) is not none {
+    succeeds
+      and result.1 == input[starts_size(count)..]
+      and if result.0 is some(starts) { are_starts(code, result.1, starts, count / lane_count) }
+  }
 
   if count > 8 * input.size { fail :truncated }
   if count < min_count_for_lanes { return (none, input) }
 
-  var reader = bits.reader(input), starts = [Position(0); lane_count]
-  for lane in 1..lane_count {
-    invariant are_in_reach(starts, 0)
-
-    start = reader.unsigned(start_width(count)) catch _ { fail Damaged.truncated }
-    if start > 8 * input.size { fail :bad_header }
-    starts[lane] = start
+  var reader = bits.reader(input)
+  width = start_width(count)
+  proof if body_of(code, input, count) is not none {
+    spec (words, share) = (input[starts_size(count)..], count / lane_count)
+    reading_goes_on(code, words, 0, share, count - share)
+    reading_goes_on(code, words, 0, 2 * share, count - 2 * share)
+    reading_goes_on(code, words, 0, 3 * share, count - 3 * share)
   }
 
-  if reader.align() != 0 { fail :bad_header }
+  starts: Positions = [
+    0,
+    read_start(edit reader, width, input),
+    read_start(edit reader, width, input),
+    read_start(edit reader, width, input),
+  ]
+  if read_padding(edit reader) != 0 { fail :bad_header }
   (starts, input[reader.bytes_read().size..])
+}
+
+inline fn read_start(edit reader: bits.Reader, width: Int, input: [u8]) -> Position fails Damaged {
+  spec start = number_at(input, (old reader).position, width)
+  proved require 0 <= width <= 57, bytes_of(reader) == input
+  claim succeeds == (width <= (old reader).remaining() and start <= 8 * input.size)
+  claim if succeeds {
+    result == start
+      and reader.position == (old reader).position + width
+      and bytes_of(reader) == input
+  }
+
+  found = reader.unsigned(width) catch _ { fail Damaged.truncated }
+  if found > 8 * input.size { fail :bad_header }
+  found
 }

@@ -7,11 +7,15 @@ import parallel
 import ./block { Layout, Plan }
 import ./damaged { Damaged }
 import ./description { read_table }
-import ./entries { is_code }
+import ./entries { is_code, numbers_of }
 import ./frames { Head, block_is_counted, count_in, frame_at, is_whole }
 import ./lengths { TooManySymbols }
 import ./lookup { Entry, Table }
-import ./stream { Encoder, Limits, append_block, read_starts }
+import ./stream { Encoder, Limits, append_block, code_in, read_starts }
+import ./streamed {
+  after_head, are_symbols, has_symbols, is_read_up_to, is_stream_for, next_block_is_sound,
+  reading_moves_on, reading_starts, sound_stream,
+}
 import ./symbol { Symbol, UnknownSymbol }
 import ./unpacking { unpack_over }
 
@@ -24,17 +28,36 @@ const batch_size = 1 << 22
 pub fn encode<S: Symbol>(symbols: [S], limits: Limits, block_size: Int) -> List<u8>
     fails UnknownSymbol | TooManySymbols {
   require block_size >= 1
+  claim if succeeds and not is_worth_sharing(symbols.size, block_size) {
+    is_stream_for(result, numbers_of(symbols), limits)
+  }
 
-  if block_size < symbols.size and symbols.size >= min_count_to_share {
+  if is_worth_sharing(symbols.size, block_size) {
     return encode_in_batches(symbols, limits, block_size, blocks_per_batch(limits, block_size))
   }
 
-  var encoder = Encoder(limits)
-  first = symbols.first_items(block_size)
-  var out = encoder.block(first)
-  for block in symbols[first.size..].chunks(block_size) { out.extend(encoder.block(block)) }
-  out.push(0)
+  var encoder = Encoder(limits), done = min(block_size, symbols.size)
+  var out = encoder.block(symbols[..done])
+  while done < symbols.size {
+    invariant 0 <= done <= symbols.size
+      and encoder.limits == limits
+      and encoder.sent == out
+      and encoder.numbers == numbers_of(symbols[..done])
+    decreases symbols.size - done
+
+    block = symbols[done..].first_items(block_size)
+    out.extend(encoder.block(block))
+    prove numbers_of(symbols[..done + block.size])
+      == numbers_of(symbols[..done]) + numbers_of(block)
+    done += block.size
+  }
+
+  out.extend(encoder.finish())
   out
+}
+
+pub fn is_worth_sharing(count: Size, block_size: Int) -> Bool {
+  block_size < count and count >= min_count_to_share
 }
 
 // A plan takes memory in proportion to the alphabet, so a large one makes the batches smaller.
@@ -112,28 +135,56 @@ fn code_of(owner: Int?, plans: [Plan], previous: Previous) -> [Entry] {
 // The fewest bytes of a stream that are worth a thread's while.
 const min_part_size = 1 << 15
 
+pub const min_size_to_share = 2 * min_part_size
+
 // With this many parts, the cores finish at about the same time.
 const max_parts = 64
 
 pub fn decode<S: Symbol>(input: [u8], limits: Limits) -> List<S> fails Damaged {
   claim if succeeds { result.size <= 8 * input.size and is_whole(input) }
+  claim if input.size < min_size_to_share and sound_stream<S>(input, limits) is some(numbers) {
+    succeeds and are_symbols(result, numbers)
+  }
 
-  if input.size >= 2 * min_part_size
+  if input.size >= min_size_to_share
       and decode_in_parts<S>(input, limits, max(input.size / max_parts, min_part_size))
         is some(symbols) {
     return symbols
   }
 
+  proof reading_starts<S>(input, limits)
   var symbols = List<S>(), table: Table? = none, position: Size = 0
   loop {
     invariant position <= input.size and symbols.size <= 8 * position
     invariant is_whole(input) == is_whole(input[position..])
+    invariant is_read_up_to(input, symbols, input[position..], code_in(table), limits)
     decreases input.size - position
+
+    spec (done, previous) = (symbols, code_in(table))
+    proof if sound_stream<S>(input, limits) is not none {
+      next_block_is_sound(input, done, input[position..], previous, limits)
+    }
 
     match frame_at(input, position) {
       :incomplete => fail :truncated
       :block(start, end) => {
         append_block(edit symbols, edit table, input[start..end], limits)
+        proof reading_moves_on(
+          input,
+          done,
+          input[position..],
+          previous,
+          limits,
+          symbols[done.size..],
+          code_in(table),
+        )
+        prove input[position..][end - position..] == input[end..]
+        prove is_read_up_to(input, symbols, input[end..], code_in(table), limits) by {
+          if sound_stream<S>(input, limits) is not none {
+            prove identical(done + symbols[done.size..], symbols)
+          }
+        }
+
         position = end
       }
       :end => return symbols
@@ -265,6 +316,11 @@ fn fill_block<S: Symbol>(
   is_fresh: Bool,
   limits: Limits,
 ) fails Damaged {
+  claim if after_head(input, old out.size, is_fresh, code_in(old table), limits) is some(found)
+      and has_symbols<S>(found.numbers) {
+    succeeds and are_symbols(out, found.numbers) and code_in(table) == found.code
+  }
+
   var rest = input
   if is_fresh {
     (fresh, size) = read_table(input, limits.alphabet_size, limits.max_length)
@@ -272,6 +328,6 @@ fn fill_block<S: Symbol>(
   }
 
   code = table else fail :bad_header
-  (starts, words) = read_starts(rest, out.size)
+  (starts, words) = read_starts(rest, out.size, code.code)
   unpack_over(edit out, code, words, starts)
 }

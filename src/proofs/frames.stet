@@ -58,3 +58,17 @@ pub proof fn block_is_counted(input: [u8], position: Int, to: Int) {
   frame_is_kept(input[position..to], rest)
   prove input[position..to][frame_size(rest)..] == input[position + frame_size(rest)..to]
 }
+
+// The bytes start with a size that never ends, or go on past the end of a stream.
+spec fn is_beyond_hope(bytes: [u8]) -> Bool {
+  (leb128.end(bytes, 0) == 0 and bytes.size >= leb128.max_size)
+    or (0 < frame_size(bytes) < bytes.size and not starts_with_block(bytes))
+}
+
+proof fn nothing_mends(bytes: [u8], more: [u8]) {
+  require is_beyond_hope(bytes)
+  claim not is_whole(bytes + more)
+
+  varint_end_is_kept(bytes, bytes + more, 0)
+  if frame_size(bytes) > 0 { frame_is_kept(bytes, bytes + more) }
+}

@@ -1,0 +1,229 @@
+// Why the blocks that are written read back, one after another.
+
+part of streamed
+
+proof fn starts_read_back(input: [u8], code: [Entry], numbers: [u32], lanes: Int) {
+  require 0 <= lanes < lane_count,
+    numbers.size <= 1 << 48,
+    has_bits(input, 0, start_fields(code, numbers, lanes))
+  decreases lanes
+
+  spec width = start_width(numbers.size)
+  claim every lane in 0..lanes {
+    number_at(input, lane * width, width)
+      == bits_of(code, numbers[..(lane + 1) * (numbers.size / lane_count)])
+  }
+
+  if lanes > 0 {
+    spec start = bits_of(code, numbers[..lanes * (numbers.size / lane_count)])
+    bits_join(input, 0, start_fields(code, numbers, lanes - 1), field(start, width))
+    starts_read_back(input, code, numbers, lanes - 1)
+    prove 32 * numbers.size < 1 << width and width <= 56
+    field_reads_back(input, (lanes - 1) * width, start, width)
+  }
+}
+
+pub proof fn body_reads_back(input: [u8], code: [Entry], numbers: [u32]) {
+  require is_code(code), has_words(code, numbers), numbers.size <= 1 << 48
+
+  spec size = starts_size(numbers.size)
+
+  require input.size == size + size_of(spelled(code, numbers)),
+    is_written(input[..size], input[size..], code, numbers)
+
+  claim body_of(code, input, numbers.size) == numbers
+
+  packed_words_read_back(code, input[size..], numbers)
+  if numbers.size >= min_count_for_lanes {
+    spec fields = start_fields(code, numbers, lane_count - 1)
+    start_is_kept(input[..size], input, fields)
+    padding_is_zero(input, fields)
+    starts_read_back(input, code, numbers, lane_count - 1)
+    spec (width, starts) =
+      (start_width(numbers.size), true_starts(code, input[size..], numbers.size))
+    prove number_at(input, 0 * width, width) == starts[1]
+      and number_at(input, 1 * width, width) == starts[2]
+      and number_at(input, 2 * width, width) == starts[3]
+  }
+
+  prove is_body(code, input, numbers)
+  prove range_list(0, numbers.size).map(i => u32.wrap(nth(code, input[size..], 0, i))) == numbers
+  unfold body_of(code, input, numbers.size)
+}
+
+// A block's parts are in order: its size, its head, any description and its body.
+pub proof fn block_reads_back(
+  bytes: [u8],
+  head_at: Int,
+  code_at: Int,
+  body_at: Int,
+  is_fresh: Bool,
+  previous: [Entry],
+  code: [Entry],
+  numbers: [u32],
+) {
+  require 0 < head_at < code_at <= body_at <= bytes.size <= 1 << 48, 0 < numbers.size <= 1 << 48
+  require bytes[..head_at] == leb128.encoding(bytes.size - head_at)
+  require bytes[head_at..code_at] == leb128.encoding(2 * numbers.size + Int(is_fresh))
+  require if is_fresh {
+    describes(bytes[code_at..body_at], code)
+  } else {
+    code_at == body_at and code == previous and code.size > 0
+  }
+
+  require body_of(code, bytes[body_at..], numbers.size) == numbers
+  claim is_block_for(bytes, previous, code, numbers)
+
+  spec block = bytes[head_at..]
+  leb128.reads_back(bytes, u64(bytes.size - head_at))
+  prove block[..code_at - head_at] == bytes[head_at..code_at]
+  leb128.reads_back(block, u64(2 * numbers.size + Int(is_fresh)))
+  prove first_block(bytes) == block
+  prove block[code_at - head_at..] == bytes[code_at..]
+    and bytes[code_at..][body_at - code_at..] == bytes[body_at..]
+  if is_fresh {
+    unfold describes(bytes[code_at..body_at], code)
+    prove is_description(description_of(bytes[code_at..]), code, body_at - code_at)
+  }
+
+  prove every limits: Limits {
+    if fits(code, limits) { block_of(block, previous, limits) == Block { code, numbers } }
+  } by {
+    unfold block_of(block, previous, limits)
+  }
+}
+
+pub proof fn blocks_start(limits: Limits) { claim are_blocks_for([], [], [], limits) }
+
+proof fn block_is_next(
+  block: [u8],
+  more: [u8],
+  previous: [Entry],
+  code: [Entry],
+  numbers: [u32],
+  limits: Limits,
+) {
+  require is_block_for(block, previous, code, numbers), fits(code, limits)
+  claim if stream_of(more, code, limits) is some(rest) {
+    stream_of(block + more, previous, limits) == numbers + rest
+  }
+
+  unfold is_block_for(block, previous, code, numbers)
+  frame_is_kept(block, block + more)
+  prove (block + more)[block.size..] == more
+  unfold stream_of(block + more, previous, limits)
+}
+
+pub proof fn blocks_go_on(
+  bytes: [u8],
+  numbers: [u32],
+  previous: [Entry],
+  block: [u8],
+  added: [u32],
+  code: [Entry],
+  limits: Limits,
+) {
+  require are_blocks_for(bytes, numbers, previous, limits),
+    is_block_for(block, previous, code, added),
+    fits(code, limits)
+  claim are_blocks_for(bytes + block, numbers + added, code, limits)
+
+  unfold are_blocks_for(bytes, numbers, previous, limits)
+  prove every others: Limits {
+    every more: More {
+      if allows(others, limits) and stream_of(more.bytes, code, others) is some(rest) {
+        stream_of(bytes + block + more.bytes, [], others) == numbers + added + rest
+      }
+    }
+  } by {
+    spec both = More { bytes: block + more.bytes }
+    block_is_next(block, more.bytes, previous, code, added, others)
+    prove bytes + block + more.bytes == bytes + both.bytes
+  }
+}
+
+pub proof fn blocks_end(bytes: [u8], numbers: [u32], code: [Entry], limits: Limits) {
+  require are_blocks_for(bytes, numbers, code, limits)
+  claim is_stream_for(bytes + [0], numbers, limits)
+
+  spec end = More { bytes: [0] }
+  unfold are_blocks_for(bytes, numbers, code, limits)
+  leb128.reads_back(end.bytes, 0)
+  prove every others: Limits {
+    if allows(others, limits) { stream_of(bytes + end.bytes, [], others) == numbers }
+  } by {
+    unfold stream_of(end.bytes, code, others)
+  }
+
+  prove stream_of(bytes + end.bytes, [], limits) == numbers
+}
+
+pub proof fn reading_starts<S: Symbol>(whole: [u8], limits: Limits) {
+  claim is_read_up_to<S>(whole, [], whole, [], limits)
+}
+
+// A sound stream's next block is sound, and so is the rest.
+pub proof fn next_block_is_sound<S: Symbol>(
+  whole: [u8],
+  done: [S],
+  rest: [u8],
+  code: [Entry],
+  limits: Limits,
+) {
+  require is_read_up_to(whole, done, rest, code, limits), sound_stream<S>(whole, limits) is not none
+  claim is_whole(rest)
+  claim if starts_with_block(rest) {
+    block_of(first_block(rest), code, limits) is some(block) and has_symbols<S>(block.numbers)
+  }
+
+  claim if not starts_with_block(rest) and sound_stream<S>(whole, limits) is some(numbers) {
+    are_symbols(done, numbers)
+  }
+
+  unfold is_read_up_to(whole, done, rest, code, limits)
+  unfold stream_of(rest, code, limits)
+  if starts_with_block(rest)
+      and block_of(first_block(rest), code, limits) is some(block)
+      and sound_stream<S>(whole, limits) is some(numbers) {
+    prove every i in 0..block.numbers.size { block.numbers[i] == numbers[done.size + i] }
+  }
+}
+
+// If the block was sound, the symbols are its own and the code is the one that it leaves.
+pub spec fn is_block_read<S: Symbol>(
+  block: [u8],
+  previous: [Entry],
+  limits: Limits,
+  symbols: [S],
+  code: [Entry],
+) -> Bool {
+  if block_of(block, previous, limits) is some(found) and has_symbols<S>(found.numbers) {
+    are_symbols(symbols, found.numbers) and code == found.code
+  }
+}
+
+pub proof fn reading_moves_on<S: Symbol>(
+  whole: [u8],
+  done: [S],
+  rest: [u8],
+  previous: [Entry],
+  limits: Limits,
+  symbols: [S],
+  code: [Entry],
+) {
+  require is_read_up_to(whole, done, rest, previous, limits), starts_with_block(rest)
+  require is_block_read(first_block(rest), previous, limits, symbols, code)
+  claim is_read_up_to(whole, done + symbols, rest[frame_size(rest)..], code, limits)
+
+  unfold is_read_up_to(whole, done + symbols, rest[frame_size(rest)..], code, limits)
+  if sound_stream<S>(whole, limits) is some(numbers) {
+    next_block_is_sound(whole, done, rest, previous, limits)
+    unfold is_read_up_to(whole, done, rest, previous, limits)
+    unfold stream_of(rest, previous, limits)
+    if block_of(first_block(rest), previous, limits) is some(block) {
+      prove numbers[done.size..done.size + symbols.size] == block.numbers
+      prove stream_of(rest[frame_size(rest)..], code, limits) == numbers[done.size + symbols.size..]
+      prove are_symbols(done + symbols, numbers[..done.size + symbols.size])
+    }
+  }
+}

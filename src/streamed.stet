@@ -1,0 +1,210 @@
+// What a stream says, read one block at a time. stream.stet has the format. The encoders and the
+// decoders are both proved against this, and none of it is compiled.
+
+part proofs/streamed
+
+import leb128
+import cursor/bits { number_at }
+import ./block { min_count_for_lanes, start_width, starts_size }
+import ./described { describes, description_of, is_description, padding_is_zero }
+import ./description { is_allowed }
+import ./entries { bits_of, has_words, is_code }
+import ./frames { first_block, frame_is_kept, frame_size, is_whole, starts_with_block }
+import ./lanes { lane_count }
+import ./lookup { Entry }
+import ./reading {
+  end_after, field_reads_back, has_symbol, is_filled, is_symbol, nth, packed_words_read_back,
+}
+import ./spelling {
+  bits_join, field, has_bits, is_packed, size_of, spelled, start_is_kept, starts_with_bits,
+}
+import ./stream { Limits }
+import ./symbol { Symbol }
+
+// The lane starts at the front of `input` are these, and are padded with zeros.
+pub spec fn has_lane_starts(input: [u8], count: Size, starts: [Int]) -> Bool {
+  width = start_width(count)
+  starts_size(count) <= input.size
+    and starts.size == lane_count
+    and (count < min_count_for_lanes
+      or (number_at(input, 0, width) == starts[1]
+        and number_at(input, width, width) == starts[2]
+        and number_at(input, 2 * width, width) == starts[3]
+        and number_at(input, 3 * width, 8 * starts_size(count) - 3 * width) == 0))
+}
+
+pub spec fn true_starts(code: [Entry], words: [u8], count: Int) -> [Int] {
+  share = count / lane_count
+  [
+    0,
+    end_after(code, words, 0, share),
+    end_after(code, words, 0, 2 * share),
+    end_after(code, words, 0, 3 * share),
+  ]
+}
+
+// The symbols in the part of a block that follows its code, if that's sound.
+pub spec fn body_of(code: [Entry], input: [u8], count: Int) -> List<u32>? {
+  opaque
+
+  claim if result is some(numbers) { numbers.size == count and is_body(code, input, numbers) }
+
+  if not (0 <= count <= 1 << 48) or starts_size(count) > input.size { return none }
+  numbers = range_list(0, count).map(i => u32.wrap(nth(code, input[starts_size(count)..], 0, i)))
+  if is_body(code, input, numbers) { numbers } else { none }
+}
+
+pub spec fn is_body(code: [Entry], input: [u8], numbers: [u32]) -> Bool {
+  if numbers.size > 1 << 48 or starts_size(numbers.size) > input.size { return false }
+  words = input[starts_size(numbers.size)..]
+  has_lane_starts(input, numbers.size, true_starts(code, words, numbers.size))
+    and is_filled(code, words, numbers.size)
+    and every i in 0..numbers.size { nth(code, words, 0, i) == numbers[i] }
+}
+
+// A block's symbols, and the code that it leaves for the next.
+pub spec data Block { code: List<Entry>, numbers: List<u32> }
+
+// Reads the part of a block that follows its head.
+pub spec fn after_head(
+  input: [u8],
+  count: Int,
+  is_fresh: Bool,
+  previous: [Entry],
+  limits: Limits,
+) -> Block? {
+  if not is_fresh {
+    if previous.size == 0 { return none }
+    return Block { code: previous, numbers: try body_of(previous, input, count) }
+  }
+
+  found = try description_of(input)
+  if not is_allowed(found, limits.alphabet_size, limits.max_length)
+      or not (0 <= found.size <= input.size) {
+    return none
+  }
+
+  Block { code: found.entries, numbers: try body_of(found.entries, input[found.size..], count) }
+}
+
+pub spec fn block_of(block: [u8], previous: [Entry], limits: Limits) -> Block? {
+  opaque
+
+  (size, head) = (leb128.end(block, 0), leb128.first(block))
+  if size == 0 {
+    none
+  } else {
+    after_head(block[size..], head / 2, head % 2 == 1, previous, limits)
+  }
+}
+
+// The symbols in the rest of a stream, if it's sound and within the limits.
+pub spec fn stream_of(bytes: [u8], previous: [Entry], limits: Limits) -> List<u32>? {
+  opaque
+
+  decreases bytes.size
+  claim result is none or is_whole(bytes)
+
+  if not starts_with_block(bytes) {
+    return if is_whole(bytes) { [] } else { none }
+  }
+
+  block = try block_of(first_block(bytes), previous, limits)
+  block.numbers + try stream_of(bytes[frame_size(bytes)..], block.code, limits)
+}
+
+pub spec fn has_symbols<S: Symbol>(numbers: [u32]) -> Bool {
+  every number in numbers { has_symbol<S>(number) }
+}
+
+pub spec fn are_symbols<S: Symbol>(symbols: [S], numbers: [u32]) -> Bool {
+  symbols.size == numbers.size and every i in 0..numbers.size { is_symbol(symbols[i], numbers[i]) }
+}
+
+// The numbers of a whole stream's symbols, if it's sound and the type has them all.
+pub spec fn sound_stream<S: Symbol>(bytes: [u8], limits: Limits) -> List<u32>? {
+  numbers = try stream_of(bytes, [], limits)
+  if has_symbols<S>(numbers) { numbers } else { none }
+}
+
+pub spec fn fits(code: [Entry], limits: Limits) -> Bool {
+  every entry in code {
+    entry.symbol < limits.alphabet_size and entry.length <= limits.max_length
+  }
+}
+
+pub spec fn allows(decoding: Limits, encoding: Limits) -> Bool {
+  decoding.alphabet_size >= encoding.alphabet_size and decoding.max_length >= encoding.max_length
+}
+
+// The bytes are one block with its size, which reads as these symbols under any limits that it
+// fits.
+pub spec fn is_block_for(bytes: [u8], previous: [Entry], code: [Entry], numbers: [u32]) -> Bool {
+  opaque
+
+  starts_with_block(bytes) and frame_size(bytes) == bytes.size and every limits: Limits {
+    if fits(code, limits) {
+      block_of(first_block(bytes), previous, limits) == Block { code, numbers }
+    }
+  }
+}
+
+// Bytes of any size, for a claim about all that could follow.
+pub spec data More { bytes: List<u8> }
+
+// The bytes are whole blocks that read as these symbols, and leave this code for any that follow.
+pub spec fn are_blocks_for(bytes: [u8], numbers: [u32], code: [Entry], limits: Limits) -> Bool {
+  opaque
+
+  every others: Limits {
+    every more: More {
+      if allows(others, limits) and stream_of(more.bytes, code, others) is some(rest) {
+        stream_of(bytes + more.bytes, [], others) == numbers + rest
+      }
+    }
+  }
+}
+
+// The bytes are a whole stream of these symbols, for any decoder whose limits are at least these.
+pub spec fn is_stream_for(bytes: [u8], numbers: [u32], limits: Limits) -> Bool {
+  is_whole(bytes) and every others: Limits {
+    if allows(others, limits) { stream_of(bytes, [], others) == numbers }
+  }
+}
+
+// If `whole` is a sound stream, then `done` has its first symbols, and `rest` has the others.
+pub spec fn is_read_up_to<S: Symbol>(
+  whole: [u8],
+  done: [S],
+  rest: [u8],
+  code: [Entry],
+  limits: Limits,
+) -> Bool {
+  opaque
+
+  if sound_stream<S>(whole, limits) is some(numbers) {
+    done.size <= numbers.size
+      and are_symbols(done, numbers[..done.size])
+      and stream_of(rest, code, limits) == numbers[done.size..]
+  }
+}
+
+// The starts of this many lanes after the first, as they're written.
+pub spec fn start_fields(code: [Entry], numbers: [u32], lanes: Int) -> [Bool] {
+  require 0 <= lanes < lane_count, numbers.size <= 1 << 48
+  claim result.size == lanes * start_width(numbers.size)
+
+  if lanes == 0 { return [] }
+  start_fields(code, numbers, lanes - 1) + field(
+    bits_of(code, numbers[..lanes * (numbers.size / lane_count)]),
+    start_width(numbers.size),
+  )
+}
+
+// The two slices start with the lane starts, if there are any, and with the words.
+pub spec fn is_written(head: [u8], words: [u8], code: [Entry], numbers: [u32]) -> Bool {
+  numbers.size <= 1 << 48
+    and starts_with_bits(words, spelled(code, numbers))
+    and (numbers.size < min_count_for_lanes
+      or starts_with_bits(head, start_fields(code, numbers, lane_count - 1)))
+}
