@@ -1,18 +1,21 @@
 // The package's main rules, stated about its public calls. This file is only here for its proofs.
+// A rule about a generic call is stated for each of the package's own symbols.
 //
 // A rival is any prefix code at all, given by its lengths and patterns. It needn't be canonical.
 
 import ./prefixcode {
-  Damaged, UnknownSymbol, pack, Code, Decoder, Limits, MaxLength, Symbol, Table, choose_code,
-  decode, describe, unpack,
+  BlockSize, Code, Damaged, Decoder, Encoder, Limits, MaxLength, Symbol, Table, TooManySymbols,
+  UnknownSymbol, UnreadBlock, choose_code, decode, describe, encode, pack, read_description, unpack,
 }
-import ./src/entries { code_has_entries, entries_in, numbers_of }
+import ./src/described { describes, description_of, is_description }
+import ./src/entries { code_has_entries, entries_in, is_rival, numbers_of }
 import ./src/frames { is_whole, whole_has_no_whole_start }
 import ./src/reading { are_numbered, packed_words_read_back }
 import ./src/rules {
   covers, is_possible, is_prefix_code, is_within, prefix_code_has_room, share, space_for,
   total_bits,
 }
+import ./src/streamed { More, allows, are_symbols, can_be_coded, is_stream_for, sound_stream }
 
 // No word begins another or exceeds the cap, and every symbol that occurs has one.
 spec fn is_usable(lengths: [Int], patterns: [u32], counts: [Size], max_length: Int) -> Bool {
@@ -94,12 +97,16 @@ pub proof fn chosen_code_fits_the_block(previous: Code, counts: [Size], max_leng
   }
 }
 
+spec fn has_words_for<S: Symbol>(code: Code, symbols: [S]) -> Bool {
+  every number in numbers_of(symbols) { (code.lengths.get(number) else 0) > 0 }
+}
+
 // Returns what comes back from `pack` and then `unpack`.
 fn repacked<S: Symbol>(code: Code, symbols: [S]) -> List<S> fails UnknownSymbol | Damaged {
   spec numbers = numbers_of(symbols)
   proved require are_numbered(symbols)
   claim if succeeds { identical(result, symbols) }
-  claim succeeds == every number in numbers { (code.lengths.get(number) else 0) > 0 }
+  claim succeeds == has_words_for(code, symbols)
 
   proof code_has_entries(code)
   packed = pack(code, symbols)
@@ -111,10 +118,203 @@ fn repacked<S: Symbol>(code: Code, symbols: [S]) -> List<S> fails UnknownSymbol 
 pub fn unpack_undoes_pack(code: Code, bytes: [u8], halves: [u16], words: [u32]) -> Bool
     fails UnknownSymbol | Damaged {
   claim if succeeds { result }
+  claim succeeds
+    == (has_words_for(code, bytes) and has_words_for(code, halves) and has_words_for(code, words))
 
   repacked(code, bytes) == bytes
     and repacked(code, halves) == halves
     and repacked(code, words) == words
+}
+
+// Whatever follows a description, it reads back as the same code, under any cap that it fits.
+pub fn description_reads_back(code: Code, rest: [u8], max_length: MaxLength) -> Code fails Damaged {
+  claim if is_within(code.lengths, max_length) {
+    succeeds
+      and result.lengths == code.lengths
+      and every symbol in 0..code.lengths.size { result.word(symbol) == code.word(symbol) }
+  }
+
+  spec entries = entries_in(code.lengths)
+  description = describe(code)
+  input = description[..] + rest
+  proof code_has_entries(code)
+  proof unfold describes(description, entries)
+  prove is_description(description_of(input), entries, description.size)
+  (found, size) = read_description(input, code.lengths.size, max_length)
+  prove if is_within(code.lengths, max_length) {
+    size == description.size and found.lengths == code.lengths
+  }
+
+  found
+}
+
+// Returns the stream from an Encoder that's given blocks of these sizes, and then one of the rest.
+fn sent<S: Symbol>(symbols: [S], sizes: [Size], limits: Limits) -> List<u8>
+    fails UnknownSymbol | TooManySymbols {
+  claim if succeeds {
+    is_stream_for(result, numbers_of(symbols), limits)
+  } else {
+    not can_be_coded(numbers_of(symbols), limits)
+  }
+
+  var encoder = Encoder(limits), stream = List<u8>(), done = 0
+  for size in sizes {
+    invariant 0 <= done <= symbols.size and encoder.limits == limits
+    invariant encoder.sent == stream and encoder.numbers == numbers_of(symbols[..done])
+
+    block = symbols[done..].first_items(size)
+    stream.extend(encoder.block(block))
+    prove numbers_of(symbols[..done + block.size])
+      == numbers_of(symbols[..done]) + numbers_of(block)
+    done += block.size
+  }
+
+  stream.extend(encoder.block(symbols[done..]))
+  prove numbers_of(symbols) == numbers_of(symbols[..done]) + numbers_of(symbols[done..])
+  stream.extend(encoder.finish())
+  stream
+}
+
+// Returns the symbols from a Decoder that's given chunks of these sizes, and then one of the rest.
+fn received<S: Symbol>(stream: [u8], sizes: [Size], limits: Limits) -> List<S>
+    fails Damaged | UnreadBlock {
+  claim if succeeds { is_whole(stream) }
+  claim if sound_stream<S>(stream, limits) is some(numbers) {
+    succeeds and are_symbols(result, numbers)
+  }
+
+  var decoder = Decoder<S>.new(limits), symbols = List<S>(), done = 0
+  for size in sizes {
+    invariant 0 <= done <= stream.size and decoder.limits == limits
+    invariant decoder.pushed == stream[..done] and identical(decoder.returned, symbols)
+
+    chunk = stream[done..].first_items(size)
+    done += chunk.size
+    decoder.push(chunk)
+    prove decoder.pushed + stream[done..] == stream
+    drain(edit decoder, edit symbols, proof_only(More { bytes: stream[done..] }))
+  }
+
+  decoder.push(stream[done..])
+  prove decoder.pushed == stream
+  drain(edit decoder, edit symbols, proof_only(More { bytes: [] }))
+  decoder.finish()
+  symbols
+}
+
+fn drain<S: Symbol>(edit decoder: Decoder<S>, edit symbols: List<S>, rest: ProofOnly<More>)
+    fails Damaged {
+  proved require identical(decoder.returned, symbols)
+  claim decoder.limits == old decoder.limits and decoder.pushed == old decoder.pushed
+  claim if succeeds {
+    identical(decoder.returned, symbols) and decoder.is_drained()
+  }
+
+  claim if fails {
+    sound_stream<S>(decoder.pushed + rest.bytes, decoder.limits) is none
+  }
+
+  while decoder.next() is some(block) {
+    invariant decoder.limits == old decoder.limits and decoder.pushed == old decoder.pushed
+    invariant identical(decoder.returned, symbols)
+
+    symbols.extend(block)
+  }
+}
+
+// Where a stream is cut: first into blocks of symbols, and then into chunks of bytes.
+pub data Cuts { blocks: List<Size>, chunks: List<Size> }
+
+// Returns what a Decoder makes of an Encoder's stream, or none if either fails.
+fn relayed<S: Symbol>(symbols: [S], cuts: Cuts, limits: Limits, decoding: Limits) -> List<S>? {
+  proved require are_numbered(symbols)
+  claim if can_be_coded(numbers_of(symbols), limits) and allows(decoding, limits) {
+    result is some(found) and identical(found, symbols)
+  }
+
+  stream = sent(symbols, cuts.blocks, limits) catch _ { return none }
+  received<S>(stream, cuts.chunks, decoding) catch _ { none }
+}
+
+// The default limits will do for any bytes.
+pub proof fn any_bytes_can_be_coded(bytes: [u8]) {
+  claim can_be_coded(numbers_of(bytes), Limits {})
+
+  spec flat = List.filled(256, 8)
+  prove every size in 0..257 {
+    flat[..size].sum(length => space_for(length)) == size * (1 << 24)
+  }
+
+  prove is_rival(flat, numbers_of(bytes), 16)
+}
+
+// Some symbols of each of the package's own types.
+pub data Samples { bytes: List<u8>, halves: List<u16>, words: List<u32> }
+
+spec fn Samples.can_be_coded(self, limits: Limits) -> Bool {
+  can_be_coded(numbers_of(@bytes), limits)
+    and can_be_coded(numbers_of(@halves), limits)
+    and can_be_coded(numbers_of(@words), limits)
+}
+
+// A Decoder gives back what an Encoder was given, however it's cut, if its limits are no tighter.
+pub fn decoder_undoes_encoder(
+  samples: Samples,
+  cuts: Cuts,
+  limits: Limits,
+  decoding: Limits,
+) -> Bool {
+  claim if samples.can_be_coded(limits) and allows(decoding, limits) { result }
+
+  relayed(samples.bytes, cuts, limits, decoding) == samples.bytes
+    and relayed(samples.halves, cuts, limits, decoding) == samples.halves
+    and relayed(samples.words, cuts, limits, decoding) == samples.words
+}
+
+// Returns what comes back from `encode` and then `decode`, and the stream's size.
+fn recoded<S: Symbol>(symbols: [S], limits: Limits, block_size: BlockSize) -> (List<S>?, Size) {
+  proved require are_numbered(symbols)
+  claim if can_be_coded(numbers_of(symbols), limits)
+      and is_on_one_core(symbols.size, block_size, result.1) {
+    result.0 is some(found) and identical(found, symbols)
+  }
+
+  stream = encode(symbols, limits, block_size) catch _ { return (none, 0) }
+  (decode<S>(stream, limits) catch _ { none }, stream.size)
+}
+
+// Proofs can't follow `parallel.parts`, which `encode` and `decode` use for anything longer.
+fn is_on_one_core(count: Size, block_size: BlockSize, stream_size: Size) -> Bool {
+  (count <= block_size or count < 131_072) and stream_size < 65_536
+}
+
+// `decode` undoes `encode`, as long as neither shares the work among cores.
+pub fn decode_undoes_encode(samples: Samples, limits: Limits, block_size: BlockSize) -> Bool {
+  claim if samples.can_be_coded(limits) { result }
+
+  (bytes, byte_size) = recoded(samples.bytes, limits, block_size)
+  (halves, half_size) = recoded(samples.halves, limits, block_size)
+  (words, word_size) = recoded(samples.words, limits, block_size)
+  (bytes == samples.bytes or not is_on_one_core(samples.bytes.size, block_size, byte_size))
+    and (halves == samples.halves or not is_on_one_core(samples.halves.size, block_size, half_size))
+    and (words == samples.words or not is_on_one_core(samples.words.size, block_size, word_size))
+}
+
+// No part of what an Encoder wrote is taken for a whole stream, by `decode` or by a Decoder.
+pub fn cut_stream_is_noticed(
+  symbols: [u32],
+  cuts: Cuts,
+  size: Size,
+  limits: Limits,
+  decoding: Limits,
+) -> Bool {
+  claim result
+
+  stream = sent(symbols, cuts.blocks, limits) catch _ { return true }
+  if size >= stream.size { return true }
+  proof whole_has_no_whole_start(stream, size)
+  (decode<u32>(stream[..size], decoding) catch _ { none }) is none
+    and (received<u32>(stream[..size], cuts.chunks, decoding) catch _ { none }) is none
 }
 
 // If a stream is accepted, nothing shorter that it starts with is, under any limits.

@@ -23,3 +23,31 @@ test "damaged words" (seed: u32) {
   unpack_anything(Table(code), damaged, symbols.size)
   expect (unpack<u32>(Table(code), damaged, symbols.size) catch _ { symbols }).size == symbols.size
 }
+
+// Each of these calls returns what its claim says, so the claims aren't about calls that never do.
+test "round trips" (seed: u32, cuts: Cuts) {
+  var rng = random.new(seed)
+  words = random_block(edit rng, 256, rng.below(2 << rng.below(12)))
+  samples = Samples {
+    bytes: words.map(word => u8(word)),
+    halves: words.map(word => u16(word) + 44),
+    words,
+  }
+
+  limits = Limits { alphabet_size: 300, max_length: 8 + rng.below(25) }
+  expect decoder_undoes_encoder(samples, cuts, limits, Limits {
+    alphabet_size: 1000,
+    max_length: 32,
+  })
+
+  expect decode_undoes_encode(samples, limits, 1 + rng.below(3000))
+  expect cut_stream_is_noticed(words, cuts, rng.below(words.size + 1), limits, limits)
+}
+
+test "a code of your own comes back, and so do its words" (seed: u32, rest: List<u8>) {
+  var rng = random.new(seed)
+  code = random_code(edit rng, 2 + rng.below(255), 1 + rng.below(32))
+  words = random_symbols(edit rng, code, 1 + rng.below(500))
+  expect description_reads_back(code, rest, 32) == code
+  expect unpack_undoes_pack(code, words.map(word => u8(word)), words.map(word => u16(word)), words)
+}

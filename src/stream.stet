@@ -26,8 +26,8 @@ import ./lookup { Entry, Table }
 import ./reading { reading_goes_on }
 import ./streamed {
   More, are_blocks_for, are_symbols, block_of, blocks_end, blocks_go_on, blocks_start, body_of,
-  fits, has_symbols, is_read_up_to, is_stream_for, next_block_is_sound, reading_moves_on,
-  reading_starts, sound_stream,
+  can_be_coded, fits, has_symbols, is_read_up_to, is_stream_for, next_block_is_sound,
+  reading_moves_on, reading_starts, sound_stream,
 }
 import ./symbol { AlphabetSize, Symbol, UnknownSymbol }
 import ./unpacking { unpack_into }
@@ -62,7 +62,9 @@ pub fn Encoder.block<S: Symbol>(edit self, symbols: [S]) -> List<u8>
     @sent == old @sent + result and @numbers == old @numbers + numbers_of(symbols)
   }
 
-  claim if fails { identical(self, old self) }
+  claim if fails {
+    identical(self, old self) and not can_be_coded(numbers_of(symbols), @limits)
+  }
 
   if symbols.is_empty() { return [] }
   plan = Plan.of(symbols, @limits.alphabet_size, @limits.max_length)

@@ -8,7 +8,7 @@ import cursor/bits { number_at }
 import ./block { min_count_for_lanes, start_width, starts_size }
 import ./described { describes, description_of, is_description, padding_is_zero }
 import ./description { is_allowed }
-import ./entries { bits_of, has_words, is_code }
+import ./entries { bits_of, has_words, is_code, is_rival }
 import ./frames { first_block, frame_is_kept, frame_size, is_whole, starts_with_block }
 import ./lanes { lane_count }
 import ./lookup { Entry }
@@ -135,6 +135,12 @@ pub spec fn fits(code: [Entry], limits: Limits) -> Bool {
 
 pub spec fn allows(decoding: Limits, encoding: Limits) -> Bool {
   decoding.alphabet_size >= encoding.alphabet_size and decoding.max_length >= encoding.max_length
+}
+
+// The symbols are in the alphabet, and some prefix code within the cap has a word for each.
+pub spec fn can_be_coded(numbers: [u32], limits: Limits) -> Bool {
+  (every number in numbers { number < limits.alphabet_size })
+    and any rival: List<Int> { is_rival(rival, numbers, limits.max_length) }
 }
 
 // The bytes are one block with its size, which reads as these symbols under any limits that it

@@ -13,8 +13,8 @@ import ./lengths { TooManySymbols }
 import ./lookup { Entry, Table }
 import ./stream { Encoder, Limits, append_block, code_in, read_starts }
 import ./streamed {
-  after_head, are_symbols, has_symbols, is_read_up_to, is_stream_for, next_block_is_sound,
-  reading_moves_on, reading_starts, sound_stream,
+  after_head, are_symbols, can_be_coded, has_symbols, is_read_up_to, is_stream_for,
+  next_block_is_sound, reading_moves_on, reading_starts, sound_stream,
 }
 import ./symbol { Symbol, UnknownSymbol }
 import ./unpacking { unpack_over }
@@ -28,8 +28,12 @@ const batch_size = 1 << 22
 pub fn encode<S: Symbol>(symbols: [S], limits: Limits, block_size: Int) -> List<u8>
     fails UnknownSymbol | TooManySymbols {
   require block_size >= 1
-  claim if succeeds and not is_worth_sharing(symbols.size, block_size) {
-    is_stream_for(result, numbers_of(symbols), limits)
+  claim if not is_worth_sharing(symbols.size, block_size) {
+    if succeeds {
+      is_stream_for(result, numbers_of(symbols), limits)
+    } else {
+      not can_be_coded(numbers_of(symbols), limits)
+    }
   }
 
   if is_worth_sharing(symbols.size, block_size) {
