@@ -60,3 +60,20 @@ test "a long stream of a type with no symbol 0 comes back" {
   stream = encode(digits, Limits {}, 65_536)
   expect stream.size >= 2 * min_part_size and decode<Digit>(stream, Limits {}) == digits
 }
+
+// No proof says what the parts read or write, so this takes the widest symbols through them.
+test "wide symbols and blocks with lanes are the same in parts as in order" (seed: u32) {
+  var rng = random.new(seed)
+  limits = Limits { alphabet_size: [300, 65_536, 70_000][rng.below(3)], max_length: 20 }
+  symbols = random_block(edit rng, limits.alphabet_size, 3000 + rng.below(6000))
+  block_size = 500 + rng.below(2500)
+  stream = encode_in_batches(symbols, limits, block_size, 1 + rng.below(4))
+  expect stream == encode(symbols, limits, block_size)
+  part_size = 1 + rng.below(stream.size)
+  expect decode_in_parts<u32>(stream, limits, part_size) == symbols
+  if symbols.all(symbol => symbol < 65_536) {
+    expect decode_in_parts<u16>(stream, limits, part_size) == symbols.map(symbol => u16(symbol))
+  } else {
+    expect decode_in_parts<u16>(stream, limits, part_size) fails Damaged.unknown_word
+  }
+}
