@@ -12,8 +12,7 @@ import ./src/entries { code_has_entries, entries_in, is_rival, numbers_of }
 import ./src/frames { is_whole, whole_has_no_whole_start }
 import ./src/reading { are_numbered, packed_words_read_back }
 import ./src/rules {
-  covers, is_possible, is_prefix_code, is_within, prefix_code_has_room, share, space_for,
-  total_bits,
+  covers, is_prefix_code, is_within, prefix_code_has_room, share, space_for, total_bits,
 }
 import ./src/streamed { More, allows, are_symbols, can_be_coded, is_stream_for, sound_stream }
 

@@ -4,13 +4,11 @@
 must only panic explicitly
 
 import leb128
-import ./described { describes }
 import ./description { Outline }
 import ./entries {
-  are_rising, best_for_the_tally_is_best, bits_are_total, bits_of, counted_if_it_occurs,
-  each_entry_is_found, has_words, is_best_code, is_code, is_rival, is_tally, length_for, lengths_of,
-  numbers_of, place_of, rival_has_enough_words, tally_adds_up, tally_keeps_cover,
-  tally_keeps_totals, weighed,
+  are_rising, best_for_the_tally_is_best, bits_are_total, bits_of, counted_if_it_occurs, has_words,
+  is_best_code, is_code, is_rival, is_tally, length_for, lengths_of, numbers_of, place_of,
+  rival_has_enough_words, tally_adds_up, tally_keeps_cover, tally_keeps_totals, weighed,
 }
 import ./lanes { lane_count }
 import ./lengths { MaxLength, TooManySymbols, longest_word }

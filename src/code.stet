@@ -11,8 +11,8 @@ import ./lengths {
   CountsTooLarge, Length, MaxLength, TooManySymbols, best_lengths, check_total, longest_word,
 }
 import ./rules {
-  begins, can_code, bits_for, covers, total_bits, has_room, is_best, is_prefix_code, is_within,
-  share, space_for,
+  begins, bits_for, can_code, covers, has_room, is_best, is_prefix_code, is_within, share,
+  space_for, total_bits,
 }
 import ./symbol { max_alphabet_size }
 

@@ -3,18 +3,16 @@
 
 part proofs/described
 
-import cursor/bits { Reader, bit_at, number_at, word_matches }
+import cursor/bits { Reader, number_at, word_matches }
 import ./entries { entries_in, is_code, length_for, place_of, symbol_after }
 import ./lookup { Entry }
 import ./reading { field_reads_back, word_reads_back }
 import ./rules { has_room }
 import ./spelling {
-  bits_join, field, has_bits, number_splits, number_starts_with, start_is_kept, starts_with_bits,
-  symbol_at, top, window_has_number, word_bits, size_of,
+  bits_join, field, has_bits, number_splits, number_starts_with, size_of, start_is_kept,
+  starts_with_bits, symbol_at, top, window_has_number, word_bits,
 }
-import ./tokens {
-  first_length_token, length_bits, min_repeats, repeat_token, skip_token, token_length_bits,
-}
+import ./tokens { first_length_token, length_bits, min_repeats, skip_token, token_length_bits }
 
 // All the bytes that a reader was given.
 pub spec fn bytes_of(reader: Reader) -> [u8] {

@@ -28,8 +28,8 @@ import ./described {
   nothing_leads, token_leads, widths_at, window_has_zeros, with_run, zeros_at,
 }
 import ./entries {
-  are_entries_of, are_rising, entries_are_listed, entries_in, entries_keep_words, is_code,
-  length_for, place_of, symbol_after,
+  are_entries_of, entries_are_listed, entries_in, entries_keep_words, is_code, length_for, place_of,
+  symbol_after,
 }
 import ./lanes { window_bits }
 import ./lengths { Length, MaxLength, longest_word }
@@ -42,11 +42,11 @@ import ./reading { is_window_at, marker_is_set, window_moves }
 import ./rules { as_ints, has_room, is_within }
 import ./shared_rows { quick_lengths }
 import ./spelling { at_top, field, starts_with_bits, symbol_at, word_bits }
-import ./symbol { AlphabetSize, max_alphabet_size }
+import ./symbol { AlphabetSize }
 import ./tokens {
   Number, Step, StepTable, TokenTable, first_length_token, is_skip_at, is_step_at, is_step_for,
-  length_bits, max_step, max_token_length, means_repeat, means_skip, min_repeats, repeat_token,
-  skip_is_found, skip_token, step_bits, step_is_found, token_is_found, token_length_bits,
+  length_bits, max_step, max_token_length, means_repeat, min_repeats, repeat_token, skip_is_found,
+  skip_token, step_bits, step_is_found, token_is_found, token_length_bits,
 }
 
 // Returns the bytes from which `read_description` rebuilds this code.

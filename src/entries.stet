@@ -5,8 +5,8 @@ part proofs/entries
 import ./code { Code, canonical_pattern, end_of, words_of }
 import ./lookup { Entry }
 import ./rules {
-  bits_for, can_code, has_room, is_best, is_possible, is_within, prefix_code_has_room, share,
-  space_for, total_bits,
+  bits_for, has_room, is_best, is_possible, is_within, prefix_code_has_room, share, space_for,
+  total_bits,
 }
 import ./symbol { Symbol }
 

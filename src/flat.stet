@@ -6,16 +6,14 @@ part proofs/flat
 
 import cursor/bits { shift_matches, word_matches }
 import ./damaged { Damaged }
-import ./entries { is_code, length_for, place_of }
+import ./entries { length_for, place_of }
 import ./lanes {
-  are_in_step, are_starts, are_stepping, lane_steps, lanes_go_on, Batch, Position, Positions,
-  Progress, Rows, are_in_reach, are_rows, is_in_reach, lane_count, max_start, max_sure_round,
+  Batch, Position, Positions, Progress, Rows, are_in_reach, are_in_step, are_rows, are_starts,
+  are_stepping, is_in_reach, lane_count, lane_steps, lanes_go_on, max_start, max_sure_round,
   read_rows, row_size, word_is_an_item,
 }
 import ./lookup { Cell, Entry, Table, length_in, max_flat_bits, symbol_in }
-import ./reading {
-  are_read, bytes_read_as_themselves, can_read, end_after, is_symbol, nth, reading_goes_on,
-}
+import ./reading { are_read, bytes_read_as_themselves, can_read, end_after, nth, reading_goes_on }
 import ./spelling { length_at, window_has_word }
 import ./symbol { Symbol, to_symbols }
 

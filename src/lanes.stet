@@ -13,7 +13,7 @@ import ./entries { is_code, place_of }
 import ./lookup { Entry }
 import ./packing { byte_has_bit }
 import ./reading {
-  are_read, lane_is_placed, reading_goes_on, end_after, is_window_at, marker_is_set, nth,
+  are_read, end_after, is_window_at, lane_is_placed, marker_is_set, nth, reading_goes_on,
   word_is_taken,
 }
 import ./spelling { starts_with_word }

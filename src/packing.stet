@@ -10,8 +10,8 @@ import ./entries {
   code_has_entries, each_entry_is_found, entries_in, has_words, is_code, length_for, lengths_of,
   numbers_of, pattern_at, place_of,
 }
-import ./lookup { Entry, entries_of }
 import ./lengths { Length, longest_word }
+import ./lookup { Entry, entries_of }
 import ./spelling {
   at_top, bits_join, field, has_bits, is_identity, is_packed, one_is_spelled, pattern_fits,
   pattern_for, spelled, spelling_joins, start_is_kept, starts_with_bits, word_bits,

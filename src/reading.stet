@@ -9,9 +9,9 @@ import ./lanes { window_bits }
 import ./lookup { Entry }
 import ./packing { byte_is_a_field }
 import ./spelling {
-  at_top, bits_join, field, has_bits, is_identity, is_packed, is_word_at, length_at, one_is_spelled,
-  pattern_fits, pattern_for, spelled, spelling_joins, starts_with_bits, starts_with_word, symbol_at,
-  top, window_has_number, window_has_word, word_bits, word_is_found,
+  at_top, bits_join, field, has_bits, is_identity, is_packed, length_at, one_is_spelled,
+  pattern_fits, pattern_for, spelled, spelling_joins, starts_with_word, symbol_at, top,
+  window_has_number, window_has_word, word_bits, word_is_found,
 }
 import ./symbol { Symbol }
 

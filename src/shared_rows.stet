@@ -12,12 +12,12 @@ part proofs/shared_rows
 
 import sorted/numbers
 import ./lengths {
-  MaxLength, TooManySymbols, best_by_rank_is_best, is_ranked, is_rarest_first, longest_word,
-  max_total, ranking_keeps_the_sum, the_rest_are_ranked,
+  MaxLength, TooManySymbols, best_by_rank_is_best, is_rarest_first, longest_word, max_total,
+  ranking_keeps_the_sum, the_rest_are_ranked,
 }
 import ./lookup { Width }
 import ./package_merge {
-  coins_in, has_enough_packages, is_best_for, is_code_for, is_coin_at, is_rising, items_rise,
+  coins_in, has_enough_packages, is_best_for, is_code_for, is_rising, items_rise,
   merge_makes_fronts, no_code_is_lighter, one_more_bit, packages_at, packages_rise, pair_at, paired,
   pairs_add_up, pairs_rise, weight_at,
 }

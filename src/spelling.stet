@@ -3,9 +3,9 @@
 part proofs/spelling
 
 import cursor/bits as bit_cursor { bit_at, number_at, top_bits_are_number, word_matches }
-import ./code { canonical_pattern, canonical_word_fits, canonical_words_differ, end_of, words_of }
+import ./code { canonical_word_fits, canonical_words_differ, end_of, words_of }
 import ./entries {
-  bits_of, each_entry_is_found, has_words, is_code, length_for, lengths_of, pattern_at, place_of,
+  bits_of, each_entry_is_found, is_code, length_for, lengths_of, pattern_at, place_of,
 }
 import ./lookup { Entry }
 

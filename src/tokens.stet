@@ -4,7 +4,7 @@ must only panic explicitly
 
 part proofs/tokens
 
-import cursor/bits { number_at, shift_matches, word_matches }
+import cursor/bits { shift_matches, word_matches }
 import ./code {
   canonical_pattern, canonical_word_fits, canonical_words_differ, end_of, ends_fit_if_there_is_room,
   words_of,

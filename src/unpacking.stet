@@ -4,20 +4,19 @@ must only panic explicitly
 
 part proofs/unpacking
 
-import cursor/bits { word_matches }
+import cursor/bits
 import ./damaged { Damaged }
 import ./flat { read_flat_lane, read_flat_lanes }
 import ./groups { read_groups, suits_groups }
 import ./lanes {
-  are_in_step, are_starts, are_stepping, lane_steps, lanes_go_on, Batch, are_rows, word_is_an_item,
-  Position, Positions, Progress, Rows, are_in_reach, is_in_reach, lane_count, max_start, read_rows,
-  row_size, window_at, window_bits,
+  Batch, Position, Positions, Progress, Rows, are_in_reach, are_in_step, are_rows, are_starts,
+  are_stepping, is_in_reach, lane_count, lane_steps, lanes_go_on, max_start, read_rows, row_size,
+  window_at, window_bits, word_is_an_item,
 }
-import ./entries { place_of }
 import ./lookup { Entry, Table }
 import ./reading {
-  are_read, lane_can_be_read, lane_is_placed, can_read, end_after, has_symbol, is_filled, is_symbol,
-  is_window_at, nth, reading_goes_on, word_is_not_missed, word_is_taken, zeros_are_peeked,
+  are_read, can_read, end_after, has_symbol, is_filled, is_symbol, is_window_at, lane_can_be_read,
+  lane_is_placed, nth, word_is_not_missed, word_is_taken, zeros_are_peeked,
 }
 import ./spelling { symbol_at, window_has_word }
 import ./symbol { Symbol, to_symbols }
