@@ -7,8 +7,8 @@ import ./prefixcode {
   BlockSize, Code, Damaged, Decoder, Encoder, Limits, MaxLength, Symbol, Table, TooManySymbols,
   UnknownSymbol, UnreadBlock, choose_code, decode, describe, encode, pack, read_description, unpack,
 }
-import ./src/described { describes, description_of, is_description }
-import ./src/entries { code_has_entries, entries_in, is_rival, numbers_of }
+import ./src/described { description_of, is_description }
+import ./src/entries { code_has_entries, entries_in, numbers_of }
 import ./src/frames { is_whole, whole_has_no_whole_start }
 import ./src/reading { are_numbered, packed_words_read_back }
 import ./src/rules {
@@ -137,7 +137,6 @@ pub fn description_reads_back(code: Code, rest: [u8], max_length: MaxLength) -> 
   description = describe(code)
   input = description[..] + rest
   proof code_has_entries(code)
-  proof unfold describes(description, entries)
   prove is_description(description_of(input), entries, description.size)
   (found, size) = read_description(input, code.lengths.size, max_length)
   prove if is_within(code.lengths, max_length) {
@@ -158,18 +157,14 @@ fn sent<S: Symbol>(symbols: [S], sizes: [Size], limits: Limits) -> List<u8>
 
   var encoder = Encoder(limits), stream = List<u8>(), done = 0
   for size in sizes {
-    invariant 0 <= done <= symbols.size and encoder.limits == limits
     invariant encoder.sent == stream and encoder.numbers == numbers_of(symbols[..done])
 
     block = symbols[done..].first_items(size)
     stream.extend(encoder.block(block))
-    prove numbers_of(symbols[..done + block.size])
-      == numbers_of(symbols[..done]) + numbers_of(block)
     done += block.size
   }
 
   stream.extend(encoder.block(symbols[done..]))
-  prove numbers_of(symbols) == numbers_of(symbols[..done]) + numbers_of(symbols[done..])
   stream.extend(encoder.finish())
   stream
 }
@@ -184,18 +179,15 @@ fn received<S: Symbol>(stream: [u8], sizes: [Size], limits: Limits) -> List<S>
 
   var decoder = Decoder<S>.new(limits), symbols = List<S>(), done = 0
   for size in sizes {
-    invariant 0 <= done <= stream.size and decoder.limits == limits
     invariant decoder.pushed == stream[..done] and identical(decoder.returned, symbols)
 
     chunk = stream[done..].first_items(size)
     done += chunk.size
     decoder.push(chunk)
-    prove decoder.pushed + stream[done..] == stream
     drain(edit decoder, edit symbols, proof_only(More { bytes: stream[done..] }))
   }
 
   decoder.push(stream[done..])
-  prove decoder.pushed == stream
   drain(edit decoder, edit symbols, proof_only(More { bytes: [] }))
   decoder.finish()
   symbols
@@ -213,12 +205,7 @@ fn drain<S: Symbol>(edit decoder: Decoder<S>, edit symbols: List<S>, rest: Proof
     sound_stream<S>(decoder.pushed + rest.bytes, decoder.limits) is none
   }
 
-  while decoder.next() is some(block) {
-    invariant decoder.limits == old decoder.limits and decoder.pushed == old decoder.pushed
-    invariant identical(decoder.returned, symbols)
-
-    symbols.extend(block)
-  }
+  while decoder.next() is some(block) { symbols.extend(block) }
 }
 
 // Where a stream is cut: first into blocks of symbols, and then into chunks of bytes.
@@ -243,8 +230,6 @@ pub proof fn any_bytes_can_be_coded(bytes: [u8]) {
   prove every size in 0..257 {
     flat[..size].sum(length => space_for(length)) == size * (1 << 24)
   }
-
-  prove is_rival(flat, numbers_of(bytes), 16)
 }
 
 // Some symbols of each of the package's own types.
@@ -332,7 +317,6 @@ pub proof fn cut_stream_is_unfinished(stream: [u8], limits: Limits, decoder: Dec
   claim if decode<u32>(stream, limits) succeeds { decoder.finish() fails }
 
   if is_whole(stream) { whole_has_no_whole_start(stream, decoder.pushed.size) }
-  prove decoder.pushed == stream[..decoder.pushed.size]
 }
 
 // No input can crash or hang a decoder, for any of the package's own symbols. A user's could panic.

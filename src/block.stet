@@ -208,7 +208,6 @@ pub fn Plan.write<S: Symbol>(
   code_at = head_at + put_varint(edit out[head_at..], 2 * symbols.size + Int(layout.is_fresh))
   if layout.is_fresh { @outline.write(@entries, edit out[code_at..]) }
 
-  spec start = out
   body_at = code_at + if layout.is_fresh { @outline.size } else { 0 }
   words_at = body_at + starts_size(symbols.size)
   if words_at > out.size { panic("there's room for what was planned") }
@@ -222,11 +221,7 @@ pub fn Plan.write<S: Symbol>(
     spec bytes = out[..layout.size()]
     spec body = bytes[body_at..]
     start_is_kept(out[words_at..], body[words_at - body_at..], spelled(code, @numbers))
-    prove body[..words_at - body_at] == out[body_at..words_at]
     body_reads_back(body, code, @numbers)
-    prove bytes[code_at..body_at] == start[code_at..][..body_at - code_at]
-    prove bytes[..head_at] == leb128.encoding(layout.body_size)
-    prove bytes[head_at..code_at] == leb128.encoding(2 * @size + Int(layout.is_fresh))
     prove place_of(code, @numbers[0]) >= 0
     block_reads_back(bytes, head_at, code_at, body_at, layout.is_fresh, previous, code, @numbers)
   }
@@ -343,7 +338,6 @@ fn put_varint(edit out: [u8], number: Size) -> Size {
   var at = 0, rest: Size = number
   while rest >= 0x80 {
     invariant at >= 0 and at + varint_size(rest) == varint_size(number)
-    invariant out[..at] + leb128.encoding(rest) == leb128.encoding(number)
 
     out[at] = u8(rest % 0x80 + 0x80)
     (at, rest) = (at + 1, rest / 0x80)

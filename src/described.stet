@@ -9,8 +9,8 @@ import ./lookup { Entry }
 import ./reading { field_reads_back, word_reads_back }
 import ./rules { has_room }
 import ./spelling {
-  bits_join, field, has_bits, number_splits, number_starts_with, size_of, start_is_kept,
-  starts_with_bits, symbol_at, top, window_has_number, word_bits,
+  bits_join, field, has_bits, number_splits, number_starts_with, size_of, starts_with_bits,
+  symbol_at, window_has_number, word_bits,
 }
 import ./tokens { first_length_token, length_bits, min_repeats, skip_token, token_length_bits }
 

@@ -141,8 +141,6 @@ pub simd fn Outline.new(entries: [Entry]) -> Outline {
       while at < entries.size and entries[at].symbol == next and entries[at].length == length {
         invariant at >= start + min_repeats - 1 and is_run(entries, start, at)
         invariant next == symbol_after(entries, at) and entries[at - 1].length == length
-        invariant at >= start + min_repeats
-          or (at < entries.size and entries[at].symbol == next and entries[at].length == length)
 
         (at, next) = (at + 1, next + 1)
       }
@@ -160,8 +158,6 @@ pub simd fn Outline.new(entries: [Entry]) -> Outline {
   }
 
   by_length = counts[first_length_token..]
-  prove every entry in entries { by_length[entry.length] > 0 }
-  prove by_length[last.length] > 0
   shortest = by_length.find_where(count => count > 0) else never
   longest = by_length.find_last_where(count => count > 0) else never
   edit kinds = counts[shortest..first_length_token + longest + 1]
@@ -234,7 +230,6 @@ inline fn Outline.write_tokens(self, entries: [Entry], edit packer: Packer, edit
     invariant packer.written == legend_bits(legend, widths, kind)
 
     packer.put(edit out, width, token_length_bits)
-    prove widths[..kind + 1][..kind] == widths[..kind]
     if width > 0 { tokens.push(Entry { symbol: u32(kind), length: width }) }
   }
 
@@ -411,15 +406,7 @@ pub fn read_description(
   (roster, _, size) = read_stored(input, alphabet_size, max_length)
   spec entries = roster.entries
   var lengths = List<Length>.filled(alphabet_size, 0)
-  for at, member in roster.members {
-    invariant every i in 0..at { lengths[entries[i].symbol] == entries[i].length }
-    invariant every symbol in 0..alphabet_size {
-      lengths[symbol] == 0 or place_of(entries, symbol) >= 0
-    }
-
-    prove member.symbol == entries[at].symbol
-    lengths[member.symbol] = member.length
-  }
+  for member in roster.members { lengths[member.symbol] = member.length }
 
   proof entries_keep_words(entries, lengths)
   (Code.from_lengths(lengths) catch Oversubscribed(_) { fail :bad_description }, size)
@@ -457,7 +444,6 @@ simd fn read_stored(
   }
 
   var reader = bits.reader(input)
-  proof unfold description_of(input)
   prove bytes_of(reader) == input
   (roster, stored) = read_roster(edit reader, alphabet_size, max_length) catch cursor.Error(_) {
     fail Damaged.truncated
@@ -642,11 +628,6 @@ inline fn read_run(
       window_bits,
     )
     if goal.last is not none { token_is_next(goal, roster.entries, symbol, reader.position) }
-    unfold after_token(goal.legend, goal.input, Reading {
-      entries: roster.entries,
-      symbol,
-      position: reader.position,
-    })
   }
 
   token = tokens.find(reader.peek())

@@ -10,7 +10,7 @@ import ./entries { length_for, place_of }
 import ./lanes {
   Batch, Position, Positions, Progress, Rows, are_in_reach, are_in_step, are_rows, are_starts,
   are_stepping, is_in_reach, lane_count, lane_steps, lanes_go_on, max_start, max_sure_round,
-  read_rows, row_size, word_is_an_item,
+  read_rows, row_size,
 }
 import ./lookup { Cell, Entry, Table, length_in, max_flat_bits, symbol_in }
 import ./reading { are_read, bytes_read_as_themselves, can_read, end_after, nth, reading_goes_on }
@@ -43,7 +43,6 @@ pub simd fn read_flat_lanes<S: Symbol>(
   has_short_words = are_short(out.size, 8 * input.size)
   var positions = starts, rows = [[Cell(0); row_size]; lane_count], done = 0
   loop {
-    invariant are_in_reach(positions, 0) and done <= share
     invariant if is_sound { are_in_step(table.code, input, out, positions, share, done) }
     decreases share - done
 
@@ -97,11 +96,6 @@ simd fn read_cells(
   batch: ProofOnly<Batch<Cell>> = proof_only(batch_of(table.code, input, positions))
   var done: Size = 0
   loop {
-    invariant done <= count and are_rows(batch, rows, positions, done)
-    invariant every lane in 0..lane_count {
-      positions[lane] <= max((old positions)[lane], max_start)
-    }
-
     decreases count - done
 
     stop = if has_short_words {
@@ -140,9 +134,6 @@ simd fn read_rounds<per_round>(
 
   prove every window: u64 {
     batch.finds(window, table.cell_at(window), length_in(table.cell_at(window)))
-  } by {
-    spec cell = table.cell_at(window)
-    word_is_an_item(batch, window, cell, symbol_in(cell), length_in(cell))
   }
 
   read_rows(
@@ -191,10 +182,10 @@ pub simd fn read_flat_lane<S: Symbol>(
   if out.size >= min_count_to_split {
     var rows = [[Cell(0); row_size]; lane_count]
     while out.size - next.symbol >= min_count_to_split {
+      // A lane's start is only a guess, but no symbol is kept until it's known to be right.
       invariant next.is_right(table, input, out) and next.start == start
       decreases out.size - next.symbol
 
-      spec before = next
       (words_left, bits_left) = (out.size - next.symbol, 8 * input.size - next.bit)
       guesses = guess_starts(table, next.bit, bits_left, words_left) else break
       has_short_words = are_short(words_left, bits_left)
@@ -202,13 +193,6 @@ pub simd fn read_flat_lane<S: Symbol>(
       count = read_cells(table, input, edit ends, edit rows, row_size, has_short_words)
       if count == 0 { break }
       for lane in 0..lane_count {
-        invariant next.is_right(table, input, out) and next.start == start
-        invariant if lane == 0 {
-          next.symbol == before.symbol and next.bit == before.bit
-        } else {
-          next.symbol > before.symbol
-        }
-
         join(table, input, rows[lane][..count], guesses[lane], ends[lane], edit next, edit out)
       }
     }
@@ -216,9 +200,6 @@ pub simd fn read_flat_lane<S: Symbol>(
 
   var window = bits.peek_at(input, next.bit)
   while next.symbol < out.size {
-    invariant next.is_right(table, input, out) and next.start == start
-    invariant word_matches(window, input, next.bit, max_flat_bits)
-
     spec position = next.bit
 
     // Loading the next window from before this word keeps the load from waiting for the lookup.
@@ -269,7 +250,6 @@ inline fn Place.read_word<S: Symbol>(
     symbol_in(cell),
     length_in(cell),
   )
-  prove symbol_in(cell) == nth(table.code, input, @start, @symbol)
   out[@symbol] = S.from_number(symbol_in(cell)) else fail :unknown_word
   @symbol += 1
   @bit = Position.of(@bit + length_in(cell)) else panic("a lane never gets this far")

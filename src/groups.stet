@@ -13,9 +13,7 @@ import ./lanes {
   max_start, window_bits,
 }
 import ./lookup { Entry, Table, count_of_length, taken }
-import ./reading {
-  are_read, can_read, end_after, has_symbol, is_symbol, is_window_at, nth, window_moves,
-}
+import ./reading { are_read, can_read, end_after, is_symbol, is_window_at, nth, window_moves }
 import ./spelling { is_word, number_splits, top, window_has_number, window_has_word, word_is_found }
 import ./symbol { Symbol }
 
@@ -59,7 +57,6 @@ simd fn Groups.fill(edit self, table: Table) {
 
   var other = Groups {}
   shortest = table.shortest()
-  proof clear_widths_have_groups(table.code, self, group_bits - 4 * shortest, 0)
   other.fill_widths(table, self, shortest, 1)
   @fill_widths(table, other, shortest, 2)
   other.fill_widths(table, self, shortest, 3)
@@ -80,9 +77,7 @@ inline fn Groups.fill_widths(edit self, table: Table, rests: Groups, shortest: I
     invariant is_clear(self, 1 << shortest)
       and has_widths(table.code, self, min(width - 1, widest), depth)
 
-    spec before = self
     @prepend(1 << width, width, table, rests, proof_only(shortest), proof_only(depth))
-    proof widths_are_kept(table.code, before, self, width, depth)
   }
 }
 
@@ -117,19 +112,13 @@ simd fn Groups.prepend(
     for rank, symbol in symbols {
       invariant at == start + (2 * taken(table.code, length - 1) + rank) * span
         and start <= at <= end
-      invariant has_groups(table.code, self, start, at - start, width, depth)
-        and agree_below(old self, self, start)
 
       // The table's words never take more than all the patterns.
-      prove at + span <= end by {
-        cases length
-        cases width
-      }
+      prove at + span <= end by { cases length }
 
       // Testing this once spares each store below a test of its own.
       if at + span > end { never }
 
-      prove has_groups(table.code, rests, span, span, width - length, depth - 1)
       @put_in_front(at, span, symbol, move, rests)
       prove every to in at..at + span {
         is_group(table.code, to - start, width, @symbols[to], @moves[to], depth)
@@ -153,7 +142,6 @@ simd fn Groups.prepend(
   }
 
   @clear(at, end)
-  proof nothing_is_a_group(table.code, self, start, at, end, width, depth)
 }
 
 // Stores the groups for a word's span, from those of the bits that are left after it.
@@ -173,12 +161,6 @@ inline fn Groups.put_in_front(
   }
 
   for offset in 0..span by per_store {
-    invariant agree_below(old self, self, at)
-    invariant every to in at..at + min(offset, span) {
-      @symbols[to] == (rests.symbols[span + to - at] <<% 8) | symbol
-        and @moves[to] == rests.moves[span + to - at] +% move
-    }
-
     (from, to) = (span + offset, at + offset)
     for k in 0..per_store { @symbols[to + k] = (rests.symbols[from + k] <<% 8) | symbol }
     for k in 0..per_store { @moves[to + k] = rests.moves[from + k] +% move }
@@ -191,9 +173,6 @@ inline fn Groups.clear(edit self, start: Int, end: Int) {
     and every at in start..end { @symbols[at] == 0 and @moves[at] == 0 }
 
   for to in start..end by per_store {
-    invariant agree_below(old self, self, start)
-      and every at in start..min(to, end) { @symbols[at] == 0 and @moves[at] == 0 }
-
     for k in 0..per_store { @symbols[to + k] = 0 }
     for k in 0..per_store { @moves[to + k] = 0 }
   }
@@ -227,10 +206,6 @@ pub simd fn read_groups<S: Symbol>(
     var sources = [0, 1, 2, 3], leader = -1
     for lane in 0..lane_count {
       invariant leader == -1 or (0 <= leader < lane and sources[leader] == leader)
-      invariant every each in lane..lane_count { sources[each] == each }
-      invariant every each in 0..lane {
-        sources[each] == -1 or (sources[each] == each and can_go_on(progress, each, share, input))
-      }
 
       if progress.places[lane] <= (lane + 1) * share - margin
           and progress.positions[lane] <= 8 * input.size - 64 {
@@ -243,16 +218,6 @@ pub simd fn read_groups<S: Symbol>(
     if leader < 0 { return progress }
     var crew = copy progress, limits = [0; lane_count]
     for lane in 0..lane_count {
-      invariant every each in 0..lane {
-        crew.places[each] <= limits[each] <= out.size - margin
-          and crew.positions[each] <= 8 * input.size - 64
-          and (sources[each] < 0
-            or (crew.places[each] == progress.places[each]
-              and limits[each] == (each + 1) * share - margin))
-      }
-
-      invariant are_chosen(crew, limits, progress, share, lane)
-
       source = if sources[lane] < 0 { leader } else { lane }
       crew.places[lane] = progress.places[source]
       crew.positions[lane] = progress.positions[source]
@@ -273,19 +238,7 @@ pub simd fn read_groups<S: Symbol>(
     proof crew_starts(plan, crew, limits, progress, share, out)
     read_to_limits(table, groups, input, edit crew, limits, edit out, plan)
     proof if is_sound { crew_ends(plan, first, crew, limits, progress, share, out) }
-    spec before = progress
     for lane in 0..lane_count {
-      invariant progress.is_within(share)
-        and if is_sound { progress.is_right(table.code, input, out, share) }
-      invariant every each in 0..lane_count {
-        progress.places[each]
-          == if each < lane and sources[each] >= 0 {
-            crew.places[each]
-          } else {
-            before.places[each]
-          }
-      }
-
       if sources[lane] < 0 { continue }
       progress.places[lane] = crew.places[lane]
       progress.positions[lane] = crew.positions[lane]
@@ -294,12 +247,6 @@ pub simd fn read_groups<S: Symbol>(
 }
 
 spec fn total_of(places: [Int; lane_count]) -> Int { places[0] + places[1] + places[2] + places[3] }
-
-spec fn can_go_on(lanes: Progress, lane: Int, share: Int, input: [u8]) -> Bool {
-  0 <= lane < lane_count
-    and lanes.places[lane] <= (lane + 1) * share - margin
-    and lanes.positions[lane] <= 8 * input.size - 64
-}
 
 // Every lane has room for a round, in its symbols and in the input.
 spec fn can_start(lanes: Progress, limits: [Int; lane_count], input: [u8]) -> Bool {
@@ -341,7 +288,6 @@ simd fn read_to_limits<S: Symbol>(
         and lanes.positions[lane] <= max_start
     }
 
-    invariant crew.is_at(out, lanes.places) and crew.is_on_track(lanes.places, lanes.positions)
     decreases out.size - lanes.places[0]
 
     if not read_rounds(groups, input, edit lanes, limits, edit out, crew) { return }
@@ -404,7 +350,6 @@ simd fn read_rounds<S: Symbol>(
 
   filler = out.first() else return false
   var places = (lanes.places[0], lanes.places[1], lanes.places[2], lanes.places[3])
-  prove listed(places) == lanes.places[..]
   var is_stuck = false
   while places.0 <= limits[0]
       and places.1 <= limits[1]
@@ -532,13 +477,9 @@ inline fn Groups.read<S: Symbol>(
     group_is_small(crew.code, index, group_bits, @symbols[index], move, max_group)
     group_is_read(crew.code, crew.input, place, group_bits, @symbols[index], move, max_group)
     bytes_are_in_order(@symbols[index])
-    prove move & 63 == move % (1 << size_shift)
     window_moves(window, crew.input, base, position, move & 63)
     prove every i in place..place + (move >> size_shift) {
       is_symbol(out[i], nth(crew.code, crew.input, 0, i))
-    } by {
-      prove has_symbol<S>(nth(crew.code, crew.input, 0, i))
-        and nth(crew.code, crew.input, 0, i) == numbers[i - place]
     }
   }
 

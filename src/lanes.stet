@@ -8,13 +8,11 @@ must only panic explicitly
 
 part proofs/lanes
 
-import cursor/bits { bit_at, shift_matches, word_matches }
+import cursor/bits { shift_matches, word_matches }
 import ./entries { is_code, place_of }
 import ./lookup { Entry }
-import ./packing { byte_has_bit }
 import ./reading {
-  are_read, end_after, is_window_at, lane_is_placed, marker_is_set, nth, reading_goes_on,
-  word_is_taken,
+  are_read, end_after, is_window_at, lane_is_placed, marker_is_set, nth, word_is_taken,
 }
 import ./spelling { starts_with_word }
 import ./symbol { Symbol }
@@ -182,8 +180,6 @@ pub inline fn read_rows<T: Plain>(
 
   var done = start, at = (positions[0], positions[1], positions[2], positions[3])
   while done + per_round <= end {
-    invariant at.0 <= max(positions[0], max_start) and at.1 <= max(positions[1], max_start)
-    invariant at.2 <= max(positions[2], max_start) and at.3 <= max(positions[3], max_start)
     invariant start <= done <= end and are_rows(batch, rows, [at.0, at.1, at.2, at.3], done)
 
     var windows = (
@@ -193,6 +189,7 @@ pub inline fn read_rows<T: Plain>(
       inner_window_at(input, at.3) else break,
     )
 
+    // Each lane starts its round with a full window.
     proof {
       round_starts(batch, 0, rows[0], windows.0, done)
       round_starts(batch, 1, rows[1], windows.1, done)

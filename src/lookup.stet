@@ -84,9 +84,6 @@ pub fn entries_of(code: Code) -> List<Entry> {
 
   var entries = List<Entry>()
   for symbol, length in code.lengths {
-    invariant entries == entries_in(code.lengths[..symbol])
-
-    prove code.lengths[..symbol + 1][..symbol] == code.lengths[..symbol]
     if length > 0 {
       entries.push(Entry { symbol: u32(symbol), length: u8(length) })
     }
@@ -132,16 +129,9 @@ pub inline fn Roster.add(edit self, symbol: u32, length: Width) {
   proved require length > 0, @is_below(symbol)
   claim @entries == old @entries + [Entry { symbol, length }]
 
-  spec before = lengths_of(@entries)
   @members.push(Member { symbol, rank: u32(@counts[length]), length })
   @counts[length] += 1
   @entries = proof_only(@entries + [Entry { symbol, length }])
-  spec after = lengths_of(@entries)
-  prove every each in 0..longest_word + 1 {
-    every size in 0..before.size + 1 { words_of(before, each, size) == words_of(after, each, size) }
-  } by {
-    words_are_kept(before, after, each, size)
-  }
 }
 
 // Builds the tables for decoding a code. Keep them for as long as you use that code.
@@ -172,7 +162,6 @@ internal simd fn Table.of(roster: Roster, alphabet_size: Size) -> Table fails Ov
   var places = [Size(0); longest_word + 1]
   var offsets = [u64(0); longest_word + 1], ends = [End(0); longest_word + 1]
   var longest: Length = 0, place = 0, pattern = 0
-  proof none_are_counted(lengths_of(code), 0, code.size)
   while place < size {
     invariant place == roster.counts[..longest + 1].sum() and place == places[longest]
     invariant pattern == taken(code, longest) and pattern <= 1 << longest
@@ -221,7 +210,6 @@ internal simd fn Table.of(roster: Roster, alphabet_size: Size) -> Table fails Ov
     }
   }
 
-  prove is_root(code, root, root_bits, limit)
   proof spare_room_is_not_needed(code, symbols, places, longest)
   symbols.truncate(size)
   Table {
@@ -257,11 +245,6 @@ inline fn in_word_order(
   spec lengths = lengths_of(code)
   var symbols = List.filled(roster.members.size + per_store, u32(0))
   for at, member in roster.members {
-    invariant every symbol in symbols { symbol == 0 or symbol < alphabet_size }
-    invariant every i in 0..at {
-      symbols.get(place_in_order(code, places, i)) == code[i].symbol
-    }
-
     prove every i in 0..at {
       place_in_order(code, places, i) != place_in_order(code, places, at)
     } by {
@@ -270,7 +253,6 @@ inline fn in_word_order(
       word_is_counted(lengths, at, code.size)
     }
 
-    proof word_is_counted(lengths, at, code.size)
     symbols[places[member.length - 1] + member.rank] = member.symbol
   }
 
@@ -334,15 +316,9 @@ inline fn put_cells(edit cells: [Cell], symbols: [u32], count: Size, length: Roo
   claim every i in 0..count { cells[i] == 256 * symbols[i] + length }
 
   for vector in 0..(count + per_store - 1) / per_store {
-    invariant every i in 0..vector * per_store { cells[i] == 256 * symbols[i] + length }
-
     from = symbols[vector * per_store..][..per_store]
     edit to = cells[vector * per_store..][..per_store]
-    for k in 0..per_store {
-      invariant every i in 0..k { to[i] == 256 * from[i] + length }
-
-      to[k] = (u16.wrap(from[k]) <<% 8) | u16(length)
-    }
+    for k in 0..per_store { to[k] = (u16.wrap(from[k]) <<% 8) | u16(length) }
   }
 }
 
@@ -352,7 +328,6 @@ inline fn double(edit root: [Cell], count: Size) {
 
   for vector in reverse 0..(count + per_store - 1) / per_store {
     invariant every i in 0..vector * per_store { root[i] == (old root)[i] }
-    invariant every i in 2 * vector * per_store..2 * count { root[i] == (old root)[i / 2] }
 
     var cells = [Cell(0); per_store]
     for k in 0..per_store { cells[k] = root[vector * per_store + k] }
@@ -384,11 +359,6 @@ fn root_for(ends: [End], root_bits: RootBits) -> List<Cell> {
     }
 
     (from, to) = (ends[length - 1].ceil_div(span), ends[length] / span)
-    prove every index in 0..root.size {
-      is_spanned(ends, length, index, span) == (from <= index < to)
-    } by {
-      span_is_inside(ends, length, index, root_bits)
-    }
 
     if from < to { root[from..to].fill(u16(length)) }
   }
@@ -418,11 +388,6 @@ internal inline fn Table.symbols_of_length(self, length: Int) -> [u32] {
     is_word(@code, result[rank], 2 * taken(@code, length - 1) + rank, length)
   }
 
-  proof {
-    ends_fit_if_there_is_room(lengths_of(@code), length)
-    unfold has_words_from(@code, @symbols, @places[length - 1], length)
-  }
-
   @symbols[@places[length - 1]..@places[length]]
 }
 
@@ -441,8 +406,6 @@ internal inline fn Table.find(self, window: u64) -> Entry? {
 
   if @find_common(@symbols, window) is some((symbol, length)) { return Entry { symbol, length } }
   for length in @root_bits + 1..@longest + 1 {
-    invariant every each in 1..length { not has_length(@code, window, each) }
-
     proof {
       some_length_is_reached(@code, window, length - 1)
       length_is_in_reach(@code, window, length)
@@ -457,7 +420,6 @@ internal inline fn Table.find(self, window: u64) -> Entry? {
     not starts_with_word(@code, window, entry.symbol, entry.length)
   } by {
     word_has_its_length(@code, entry.symbol)
-    prove has_length(@code, window, entry.length)
   }
 
   none
@@ -507,11 +469,9 @@ internal inline fn Table.cell_at(self, window: u64) -> Cell {
   }
 
   proof {
-    unfold is_root(@code, @root, @root_bits, min(@longest, window_bits / @per_round))
     if @is_flat { flat_cell_is_right(@code, @root, @root_bits, window) }
   }
 
-  prove Int(window >> (64 - @root_bits)) == top(window, @root_bits)
   @root[Int(window >> (64 - @root_bits))]
 }
 
@@ -526,10 +486,8 @@ inline fn Table.pick<T: Plain>(self, symbols: [T], window: u64, length: Width) -
   place = (window >> (64 - length)) +% @offsets[length]
   proof {
     unfold has_words_from(@code, @symbols, @places[length - 1], length)
-    ends_fit_if_there_is_room(lengths_of(@code), length)
   }
 
-  prove place == @place_for(window, length)
   if place < u64(symbols.size) { symbols[Int(place)] } else { none }
 }
 

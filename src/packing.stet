@@ -13,8 +13,8 @@ import ./entries {
 import ./lengths { Length, longest_word }
 import ./lookup { Entry, entries_of }
 import ./spelling {
-  at_top, bits_join, field, has_bits, is_identity, is_packed, one_is_spelled, pattern_fits,
-  pattern_for, spelled, spelling_joins, start_is_kept, starts_with_bits, word_bits,
+  at_top, field, has_bits, is_identity, is_packed, pattern_fits, pattern_for, spelled,
+  spelling_joins, starts_with_bits, word_bits,
 }
 import ./symbol { Symbol, UnknownSymbol }
 
@@ -99,7 +99,6 @@ pub inline fn Packer.put_top(
     shifts_move_bits(merged, (filled + length) & 56)
   }
 
-  prove (filled + length) & 56 == 8 * ((filled + length) / 8)
   @pending = merged <<% ((filled + length) & 56)
   @position += length
   @written = proof_only(all)
@@ -117,13 +116,7 @@ fn store_end(edit out: [u8], at: Size, bits: u64, length: Int) {
   claim is_stored(old out, out, at, bits) and length <= 8 * (out.size - at)
 
   if length > 8 * (out.size - at) { panic("there's room for what was planned") }
-  for k in 0..min(out.size - at, 8) {
-    invariant every i in 0..at + k {
-      out[i] == if i < at { (old out)[i] } else { u8.wrap(bits >> (56 - 8 * (i - at))) }
-    }
-
-    out[at + k] = u8.wrap(bits >> (56 - 8 * k))
-  }
+  for k in 0..min(out.size - at, 8) { out[at + k] = u8.wrap(bits >> (56 - 8 * k)) }
 }
 
 // Writes the lowest `length` bits of a number.
@@ -176,19 +169,11 @@ pub inline fn Packer.put_words<S: Symbol>(
 
   var next = 0
   while next < symbols.size {
-    invariant next <= symbols.size
-      and has_words(code, numbers[..next])
-      and starts_with_bits(out, @written)
+    // The bits so far are the words of the symbols so far, however they were joined.
     invariant @written == old @written + spelled(code, numbers[..next])
     decreases symbols.size - next
 
-    spec first = next
     while next + per_put <= symbols.size and @position >> 3 <= out.size - 8 {
-      invariant first <= next <= symbols.size
-        and has_words(code, numbers[..next])
-        and starts_with_bits(out, @written)
-      invariant @written == old @written + spelled(code, numbers[..next])
-
       (bits, length) = join_words(symbols[next..next + per_put], per_put, code, word_of)
       if length > max_put { break }
       prove numbers_of(symbols[next..next + per_put]) == numbers[next..next + per_put]
@@ -203,10 +188,6 @@ pub inline fn Packer.put_words<S: Symbol>(
       invariant @written == old @written + spelled(code, numbers[..at])
 
       number = symbols[at].number()
-      proof {
-        spelling_joins(code, numbers, 0, at, at + 1)
-        one_is_spelled(code, numbers, at)
-      }
 
       if not @put_word(edit out, word_of(number), code, number) { fail UnknownSymbol { number } }
     }
@@ -242,10 +223,7 @@ inline fn join_words<S: Symbol>(
   if count > 3 { push_front(edit bits, edit total, symbols, 2, code, word_of) }
   if count > 2 { push_front(edit bits, edit total, symbols, 1, code, word_of) }
   push_front(edit bits, edit total, symbols, 0, code, word_of)
-  proof {
-    unfold is_joined(bits, total, code, numbers)
-    pattern_has_no_length(bits)
-  }
+  proof pattern_has_no_length(bits)
 
   (pattern_of(bits), u32.wrap(total))
 }
@@ -288,14 +266,11 @@ pub inline fn Packer.put_bytes<S: Symbol>(
   if symbols.size > out.size - start { panic("there's room for what was planned") }
   edit bytes = out[start..][..symbols.size]
   for at, symbol in symbols {
-    invariant every i in 0..at { bytes[i] == numbers[i] }
-
     bytes[at] =
       u8.of(symbol.number()) else panic("the chosen code covers every symbol that was counted")
   }
 
   proof bytes_are_spelled(code, numbers, out, start, symbols.size)
-  prove every k in 0..8 * start { bit_at(out, k) == bit_at(old out, k) }
   @position += 8 * symbols.size
   @written = proof_only(@written + spelled(code, numbers))
 }
@@ -325,10 +300,7 @@ pub inline fn words_for(entries: [Entry], size: Size) -> List<Packed> {
     invariant start == at_top(end_of(lengths, length - 1), length - 1)
     invariant every each in 1..length { next[each] == placed(2 * end_of(lengths, each - 1), each) }
 
-    proof {
-      ends_fit_if_there_is_room(lengths, length - 1)
-      ends_fit_if_there_is_room(lengths, length)
-    }
+    proof ends_fit_if_there_is_room(lengths, length)
 
     proof next_length_follows(end_of(lengths, length - 1), counts[length], length)
     next[length] = start | u64(length)
@@ -352,7 +324,6 @@ pub inline fn words_for(entries: [Entry], size: Size) -> List<Packed> {
       next_word_follows(pattern_at(entries, at), entry.length)
     }
 
-    prove next[entry.length] == word_for(entries, entry.symbol)
     words[entry.symbol] = next[entry.length]
     next[entry.length] +%= (u64(1) << 63 >> entry.length) <<% 1
   }
@@ -399,21 +370,17 @@ inline fn pack_with<S: Symbol>(
 
   var out = List<u8>(), packer = Packer(), done = 0
   while done < symbols.size {
-    invariant done <= symbols.size and has_words(code, numbers[..done])
     invariant packer.written == spelled(code, numbers[..done])
       and starts_with_bits(out, packer.written)
 
     batch = symbols[done..].first_items(batch_size)
-    spec before = out
     out.grow_to(packer.size() + 4 * batch.size + 8, 0)
-    proof start_is_kept(before, out, packer.written)
     prove numbers_of(batch) == numbers[done..done + batch.size]
     proof spelling_joins(code, numbers, 0, done, done + batch.size)
     packer.put_words(edit out, batch, 4, code, word_of)
     done += batch.size
   }
 
-  proof start_is_kept(out, out[..packer.size()], packer.written)
   out.truncate(packer.size())
   out
 }

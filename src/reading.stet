@@ -3,15 +3,13 @@
 
 part proofs/reading
 
-import cursor/bits as bit_cursor { bit_at, number_at, peek_at, shift_matches, word_matches }
+import cursor/bits as bit_cursor { bit_at, number_at, peek_at, word_matches }
 import ./entries { bits_of, has_words, is_code, length_for, place_of }
 import ./lanes { window_bits }
 import ./lookup { Entry }
-import ./packing { byte_is_a_field }
 import ./spelling {
-  at_top, bits_join, field, has_bits, is_identity, is_packed, length_at, one_is_spelled,
-  pattern_fits, pattern_for, spelled, spelling_joins, starts_with_word, symbol_at, top,
-  window_has_number, window_has_word, word_bits, word_is_found,
+  at_top, field, has_bits, is_identity, is_packed, length_at, pattern_fits, pattern_for, spelled,
+  starts_with_word, symbol_at, top, window_has_number, window_has_word, word_bits, word_is_found,
 }
 import ./symbol { Symbol }
 

@@ -17,9 +17,9 @@ import ./lengths {
 }
 import ./lookup { Width }
 import ./package_merge {
-  coins_in, has_enough_packages, is_best_for, is_code_for, is_rising, items_rise,
-  merge_makes_fronts, no_code_is_lighter, one_more_bit, packages_at, packages_rise, pair_at, paired,
-  pairs_add_up, pairs_rise, weight_at,
+  coins_in, has_enough_packages, is_best_for, is_code_for, is_rising, merge_makes_fronts,
+  no_code_is_lighter, one_more_bit, packages_at, packages_rise, pair_at, paired, pairs_add_up,
+  pairs_rise, weight_at,
 }
 import ./rules { as_ints, bits_for, can_code, covers, is_best, share, total_bits }
 import ./symbol { max_alphabet_size }
@@ -48,13 +48,7 @@ pub simd fn quick_lengths(counts: [Size], max_length: MaxLength) -> List<Width>
   }
 
   var weights = List.filled(ranked.size + 2, too_heavy)
-  for rank, key in ranked {
-    invariant every i in 0..weights.size {
-      weights[i] == if i < rank { Int(counts[symbols[i]]) } else { too_heavy }
-    }
-
-    weights[rank] = counts[key & mask]
-  }
+  for rank, key in ranked { weights[rank] = counts[key & mask] }
 
   spec real = unpadded(weights)
   proof ranking_keeps_the_sum(counts, symbols, real)
@@ -72,7 +66,6 @@ pub simd fn quick_lengths(counts: [Size], max_length: MaxLength) -> List<Width>
     endings[coins[bit]] += 1
   }
 
-  proof length_falls(coins, max_length, 0)
   var lengths = List<Width>.filled(counts.size, 0), length = Int(max_length)
   for rank, key in ranked {
     invariant length == length_from(coins, max_length, rank - 1)
@@ -105,9 +98,7 @@ inline fn rarest_first(counts: [Size]) -> (List<u32>, u32, Size) {
   symbol_bits = counts.size.bit_width()
   var keys = List.filled(counts.size, u32(0)), all_bits = 0, unused = 0
   for symbol, count in counts {
-    invariant unused == symbol - counts[..symbol].count(each => each > 0)
     invariant all_bits >= 0 and every i in 0..symbol { counts[i] <= all_bits }
-    invariant every i in 0..symbol { keys[i] == key_for(i, counts[i], symbol_bits) }
 
     keys[symbol] = key_for(symbol, count, symbol_bits)
     all_bits |= count
@@ -124,9 +115,6 @@ inline fn rarest_first(counts: [Size]) -> (List<u32>, u32, Size) {
 
     prove symbols_in(keys, mask) == range_list(0, counts.size)
     spec unsorted = keys
-    prove every key in keys {
-      key & mask < counts.size and Int(key) >> symbol_bits == counts[key & mask]
-    }
 
     numbers.sort_u32s(edit keys)
     proof permutation_map(keys, unsorted, key => Int(key & mask))
@@ -174,13 +162,11 @@ inline fn choose_coins(weights: [Int], max_length: MaxLength) -> Coins {
   var pairs = List.filled(count + 1, too_heavy), used = List<Size>.filled(count, 0), package = 0
   for pair in 0..count - 1 {
     invariant is_own_row(real, pairs[..pair], used) and is_padded(pairs, pairs[..pair])
-    invariant package == used[pair]
 
     spec row = pairs[..pair]
     proof own_row_grows(real, row, used)
     pairs[pair] = next_pair(weights, pairs, pair, edit package, proof_only(row))
     used[pair + 1] = package
-    prove pairs[..pair + 1] == row + [pair_at(real, row, pair)]
     proof pairs_agree(real, row, pairs[..pair + 1], pair + 1)
   }
 
@@ -194,13 +180,10 @@ inline fn choose_coins(weights: [Int], max_length: MaxLength) -> Coins {
           == if each < bit { 2 * unopened_in(used, each) - unopened_in(used, each + 1) } else { 0 }
     }
 
-    prove used[unopened] == used_by(real, row, unopened)
     coins[bit] = 2 * unopened - used[unopened]
     unopened = used[unopened]
     if unopened == 0 {
-      prove every later in bit + 1..max_length + 1 { unopened_in(used, later) == 0 } by {
-        opening_is_over(used, bit + 1, later)
-      }
+      prove every later in bit + 1..max_length + 1 { unopened_in(used, later) == 0 }
 
       prove every each in 0..max_length + 1 {
         unopened_at(real, max_length, each) == unopened_in(used, each)
@@ -229,9 +212,6 @@ inline fn next_pair(
   proved require 0 <= 2 * pair <= real.size + row.size - 2, package == used_by(real, row, pair)
   claim result == pair_at(real, row, pair) and package == used_by(real, row, pair + 1)
 
-  prove coins_in(real, row, 2 * pair + 1) >= coins_in(real, row, 2 * pair)
-  prove pair_at(real, row, pair)
-    == weight_at(real, row, 2 * pair) + weight_at(real, row, 2 * pair + 1)
   coin = 2 * pair - package
   (first_coin, second_coin) = (weights[coin], weights[coin + 1])
   (first_package, second_package) = (packages[package], packages[package + 1])
@@ -278,7 +258,6 @@ fn choose_with_tails(weights: [Int], pairs: [Int], used: [Size], max_length: Max
   var size = 0, shared = 0, shared_two_below = 0
   for bit in reverse 0..max_length {
     invariant size == packages_at(real, max_length - bit).size and size < count
-    invariant packages.size == count + 1 and above.size == count + 1
     invariant bit == 0 or is_padded(packages, packages_at(real, max_length - bit))
     invariant every i in size..count + 1 { above[i] == too_heavy }
     invariant shares(packages_at(real, max_length - bit), row, shared)
@@ -291,12 +270,10 @@ fn choose_with_tails(weights: [Int], pairs: [Int], used: [Size], max_length: Max
 
     spec height = max_length - 1 - bit
     spec below = packages_at(real, height)
-    spec earlier = used_in_tails
     proof packages_are_light(real, height)
     size = (count + size) / 2
     shared_below = shared
     shared = used.partition_point(each => each <= shared_below) - 1
-    prove shared >= shared_below and used[shared] <= shared_below
     proof sharing_goes_up(real, row, used, height, shared)
     spec next = packages_at(real, height + 1)
     start = used_in_tails.size
@@ -307,7 +284,6 @@ fn choose_with_tails(weights: [Int], pairs: [Int], used: [Size], max_length: Max
     above[shared_two_below..shared].copy_from(pairs[shared_two_below..shared])
     var package = Int(used[shared])
     for pair in shared..size {
-      invariant package == used_by(real, below, pair) and used_in_tails[..start] == earlier
       invariant every i in 0..pair { above[i] == next[i] }
       invariant every i in size..count + 1 { above[i] == too_heavy }
       invariant every i in shared + 1..pair + 1 {
@@ -316,13 +292,6 @@ fn choose_with_tails(weights: [Int], pairs: [Int], used: [Size], max_length: Max
 
       above[pair] = next_pair(weights, packages, pair, edit package, proof_only(below))
       used_in_tails[start + pair - shared] = package
-    }
-
-    prove is_tail_of(tails[bit], used, used_in_tails, real, height)
-    prove every each in bit + 1..max_length {
-      is_tail_of(tails[each], used, used_in_tails, real, max_length - 1 - each)
-    } by {
-      tail_is_kept(tails[each], used, earlier, used_in_tails, real, max_length - 1 - each)
     }
 
     prove if bit > 0 { is_padded(above, next) } by { packages_are_light(real, height + 1) }
@@ -340,7 +309,6 @@ fn choose_with_tails(weights: [Int], pairs: [Int], used: [Size], max_length: Max
     }
 
     proof opening_stays_in_rows(real, max_length, bit)
-    prove is_tail_of(tails[bit], used, used_in_tails, real, max_length - 1 - bit)
     into_tail = unopened - tails[bit].shared
     inside = if into_tail <= 0 {
       used[unopened]
@@ -348,7 +316,6 @@ fn choose_with_tails(weights: [Int], pairs: [Int], used: [Size], max_length: Max
       used_in_tails[tails[bit].start + into_tail - 1]
     }
 
-    prove inside == used_by(real, packages_at(real, max_length - 1 - bit), unopened)
     coins[bit] = 2 * unopened - inside
     unopened = inside
   }

@@ -3,10 +3,8 @@
 part proofs/spelling
 
 import cursor/bits as bit_cursor { bit_at, number_at, top_bits_are_number, word_matches }
-import ./code { canonical_word_fits, canonical_words_differ, end_of, words_of }
-import ./entries {
-  bits_of, each_entry_is_found, is_code, length_for, lengths_of, pattern_at, place_of,
-}
+import ./code { canonical_word_fits, canonical_words_differ, end_of }
+import ./entries { bits_of, is_code, length_for, lengths_of, pattern_at, place_of }
 import ./lookup { Entry }
 
 // The lowest `length` bits of a number, with the highest of them first.

@@ -25,9 +25,9 @@ import ./lengths { MaxLength, TooManySymbols }
 import ./lookup { Entry, Table }
 import ./reading { reading_goes_on }
 import ./streamed {
-  More, are_blocks_for, are_symbols, block_of, blocks_end, blocks_go_on, blocks_start, body_of,
-  can_be_coded, fits, has_symbols, is_read_up_to, is_stream_for, next_block_is_sound,
-  reading_moves_on, reading_starts, sound_stream,
+  More, are_blocks_for, are_symbols, block_of, blocks_end, blocks_go_on, body_of, can_be_coded,
+  fits, has_symbols, is_read_up_to, is_stream_for, next_block_is_sound, reading_moves_on,
+  sound_stream,
 }
 import ./symbol { AlphabetSize, Symbol, UnknownSymbol }
 import ./unpacking { unpack_into }
@@ -49,7 +49,6 @@ pub unique type Encoder {
 pub fn Encoder.new(limits: Limits = Limits {}) -> Encoder {
   claim result.limits == limits and result.sent == [] and result.numbers == []
 
-  proof blocks_start(limits)
   Encoder { limits }
 }
 
@@ -143,10 +142,6 @@ pub fn Decoder.new(limits: Limits = Limits {}) -> Decoder<S> {
     and result.returned.size == 0
     and result.is_drained()
 
-  prove every more: More { is_in_step<S>([], [], [], [], limits, more.bytes) } by {
-    reading_starts<S>(more.bytes, limits)
-  }
-
   Decoder { limits, table: none, buffer: [], position: 0 }
 }
 
@@ -197,7 +192,6 @@ pub fn Decoder.next(edit self) -> List<S>? fails Damaged {
     }
   } by {
     frame_is_kept(unread, unread + more.bytes)
-    next_block_is_sound(@pushed + more.bytes, @returned, unread + more.bytes, previous, @limits)
   }
 
   var symbols = List<S>()
@@ -205,9 +199,7 @@ pub fn Decoder.next(edit self) -> List<S>? fails Damaged {
   prove every more: More {
     is_in_step(@pushed, @returned + symbols, @buffer[end..], code_in(@table), @limits, more.bytes)
   } by {
-    prove is_in_step(@pushed, @returned, unread, previous, @limits, more.bytes)
     frame_is_kept(unread, unread + more.bytes)
-    prove (unread + more.bytes)[end - @position..] == @buffer[end..] + more.bytes
     reading_moves_on(
       @pushed + more.bytes,
       @returned,
@@ -231,15 +223,6 @@ pub fn Decoder.finish(self) fails Damaged | UnreadBlock {
     are_symbols(@returned, numbers)
   }
 
-  spec nothing = More { bytes: [] }
-  prove is_in_step(
-    @pushed,
-    @returned,
-    @buffer[@position..],
-    code_in(@table),
-    @limits,
-    nothing.bytes,
-  )
   proof if sound_stream<S>(@pushed, @limits) is not none {
     next_block_is_sound(@pushed, @returned, @buffer[@position..], code_in(@table), @limits)
   }
@@ -269,7 +252,6 @@ pub fn append_block<S: Symbol>(
     succeeds and is_appended(old symbols, symbols, found.numbers) and code_in(table) == found.code
   }
 
-  proof unfold block_of(block, code_in(table), limits)
   head = Head.of(block)
   if head.is_fresh {
     (fresh, size) = read_table(block[head.size..], limits.alphabet_size, limits.max_length)

@@ -15,7 +15,7 @@ import ./lookup { Entry }
 import ./reading {
   end_after, field_reads_back, has_symbol, is_filled, is_symbol, nth, packed_words_read_back,
 }
-import ./spelling { bits_join, field, has_bits, size_of, spelled, start_is_kept, starts_with_bits }
+import ./spelling { field, has_bits, size_of, spelled, start_is_kept, starts_with_bits }
 import ./stream { Limits }
 import ./symbol { Symbol }
 

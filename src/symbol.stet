@@ -52,10 +52,7 @@ pub fn count_symbols<S: Symbol>(symbols: [S], alphabet_size: AlphabetSize) -> Li
   }
 
   var counts = List<Size>.filled(alphabet_size, 0)
-  for at, symbol in symbols {
-    invariant every i in 0..at { numbers[i] < alphabet_size }
-    invariant every number in 0..alphabet_size { counts[number] == times_in(numbers, at, number) }
-
+  for symbol in symbols {
     number = symbol.number()
     edit count = counts.get(number) else fail UnknownSymbol { number }
     count += 1
@@ -75,8 +72,6 @@ pub inline fn to_symbols<T: Plain, S: Symbol>(items: [T], edit out: [S], number_
 
   if items.size < per_step {
     for at, item in items {
-      invariant every i in 0..at { is_symbol(out[i], number_in(items[i])) }
-
       out[at] = S.from_number(number_in(item)) else fail :unknown_word
     }
 
@@ -87,12 +82,8 @@ pub inline fn to_symbols<T: Plain, S: Symbol>(items: [T], edit out: [S], number_
   if items.any(item => S.from_number(number_in(item)) is none) { fail :unknown_word }
   filler = out[0]
   for next in 0..items.size by per_step {
-    invariant every i in 0..min(next, items.size) { is_symbol(out[i], number_in(items[i])) }
-
     start = min(next, items.size - per_step)
     for k in 0..per_step {
-      invariant every i in 0..start + k { is_symbol(out[i], number_in(items[i])) }
-
       out[start + k] = S.from_number(number_in(items[start + k])) else filler
     }
   }

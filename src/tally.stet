@@ -22,7 +22,6 @@ pub simd fn tally<S: Symbol>(symbols: [S], alphabet_size: AlphabetSize) -> (List
   if symbols.size >= 1 << 32 {
     counts = count_symbols(symbols, alphabet_size)
     found = occurring_in_huge_block(counts)
-    proof list_is_tally(found.0, found.1, counts, numbers)
     return found
   }
 
@@ -32,29 +31,18 @@ pub simd fn tally<S: Symbol>(symbols: [S], alphabet_size: AlphabetSize) -> (List
       and counts[alphabet_size..].all(count => count == 0) {
     prove every i in 0..numbers.size { numbers[i] < alphabet_size } by {
       counted_if_it_occurs(numbers, numbers.size, numbers[i])
-      prove counts[numbers[i]] > 0
     }
 
     found = occurring(counts)
-    proof list_is_tally(found.0, found.1, widened(counts), numbers)
     return found
   }
 
   var counts = List.filled(alphabet_size.round_up(per_mask), u32(0))
   edit allowed = counts[..alphabet_size]
-  for at, symbol in symbols {
-    invariant every i in 0..at { numbers[i] < alphabet_size }
-    invariant every number in 0..alphabet_size { allowed[number] == times_in(numbers, at, number) }
-
+  for symbol in symbols {
     number = symbol.number()
     if number >= allowed.size { fail UnknownSymbol { number } }
     allowed[number] +%= 1
-  }
-
-  prove every number in alphabet_size..counts.size {
-    times_in(numbers, numbers.size, number) == 0
-  } by {
-    counted_if_it_occurs(numbers, numbers.size, number)
   }
 
   found = occurring(counts)
@@ -74,6 +62,7 @@ inline fn count_bytes<S: Symbol>(symbols: [S]) -> [u32; 256]? {
 
   var a = [u32(0); 256], b = [u32(0); 256], c = [u32(0); 256], d = [u32(0); 256], at = 0
   while at + 8 <= symbols.size {
+    // Between them, the four tables have the counts so far.
     invariant at <= symbols.size and add_up(a, b, c, d, numbers, at)
 
     try count_four(symbols, at, edit a, edit b, edit c, edit d)
@@ -87,14 +76,7 @@ inline fn count_bytes<S: Symbol>(symbols: [S]) -> [u32; 256]? {
     a[try u8.of(symbols[rest].number())] +%= 1
   }
 
-  spec first = a
-  for byte in 0..256 {
-    invariant every each in 0..256 {
-      a[each] == if each < byte { times_in(numbers, numbers.size, each) } else { Int(first[each]) }
-    }
-
-    a[byte] +%= b[byte] +% c[byte] +% d[byte]
-  }
+  for byte in 0..256 { a[byte] +%= b[byte] +% c[byte] +% d[byte] }
 
   a
 }
@@ -114,9 +96,7 @@ inline fn count_four<S: Symbol>(
   claim if result is not none { add_up(a, b, c, d, numbers, at + 4) }
 
   a[try u8.of(symbols[at].number())] +%= 1
-  prove add_up(a, b, c, d, numbers, at + 1)
   b[try u8.of(symbols[at + 1].number())] +%= 1
-  prove add_up(a, b, c, d, numbers, at + 2)
   c[try u8.of(symbols[at + 2].number())] +%= 1
   prove add_up(a, b, c, d, numbers, at + 3)
   d[try u8.of(symbols[at + 3].number())] +%= 1
@@ -141,8 +121,6 @@ inline fn occurring(all: [u32]) -> (List<Entry>, List<Size>) {
   var counts = List<Size>.filled(found, 0)
   var at = 0
   for group in 0..all.size / per_mask {
-    invariant lists(entries, counts, at, wide, group * per_mask)
-
     start = group * per_mask
     var mask = mask_at(all, start)
     spec var from = 0
@@ -151,10 +129,6 @@ inline fn occurring(all: [u32]) -> (List<Entry>, List<Size>) {
       invariant lists(entries, counts, at, wide, start + from)
 
       symbol = start + masks.first_set_bit(mask)
-      prove symbol >= start + from and wide[symbol] > 0
-      prove every i in start + from..symbol { wide[i] <= 0 } by {
-        prove not has_bit(mask, i - start)
-      }
 
       proof more_are_found(wide, start + from, symbol)
       proof more_are_found(wide, symbol + 1, all.size)
@@ -162,10 +136,6 @@ inline fn occurring(all: [u32]) -> (List<Entry>, List<Size>) {
       mask = masks.clear_first_set_bit(mask)
       at += 1
       spec from = symbol - start + 1
-    }
-
-    prove every i in start + from..start + per_mask { wide[i] <= 0 } by {
-      prove not has_bit(mask, i - start)
     }
 
     proof more_are_found(wide, start + from, start + per_mask)
@@ -188,8 +158,6 @@ fn occurring_in_huge_block(all: [Size]) -> (List<Entry>, List<Size>) {
 
   var entries = List<Entry>(), counts = List<Size>()
   for symbol, count in all {
-    invariant entries.size == counts.size and lists(entries, counts, entries.size, all, symbol)
-
     if count > 0 {
       entries.push(Entry { symbol: u32(symbol), length: 0 })
       counts.push(count)

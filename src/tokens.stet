@@ -11,7 +11,7 @@ import ./code {
 }
 import ./damaged { Damaged }
 import ./described { bytes_of, gamma_at, gamma_end, widths_at, window_has_zeros, zeros_at }
-import ./entries { entries_are_listed, entries_in, entries_keep_words, length_for, place_of }
+import ./entries { entries_are_listed, entries_in, entries_keep_words, length_for }
 import ./lengths { MaxLength, longest_word }
 import ./lookup { Entry }
 import ./rules { has_room, is_within }
@@ -136,10 +136,6 @@ inline fn TokenTable.fill(edit self, start: u8, span: u8, meaning: u8, width: u8
   }
 
   for index in 0..table_size {
-    invariant every each in 0..table_size {
-      @is_filled_from(old self, each, each < index and u8(each) -% start < span, meaning, width)
-    }
-
     inside: u8 = if u8(index) -% start < span { 0xff } else { 0 }
     @meanings[index] |= inside & meaning
     @widths[index] |= inside & width

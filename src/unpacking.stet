@@ -16,7 +16,7 @@ import ./lanes {
 import ./lookup { Entry, Table }
 import ./reading {
   are_read, can_read, end_after, has_symbol, is_filled, is_symbol, is_window_at, lane_can_be_read,
-  lane_is_placed, nth, word_is_not_missed, word_is_taken, zeros_are_peeked,
+  lane_is_placed, nth, word_is_taken, zeros_are_peeked,
 }
 import ./spelling { symbol_at, window_has_word }
 import ./symbol { Symbol, to_symbols }
@@ -199,11 +199,6 @@ simd fn read_batch<S: Symbol>(
   batch: ProofOnly<Batch<S>> = proof_only(batch_of<S>(table.code, input, positions))
   var done: Size = 0
   while done < count {
-    invariant done <= count and are_rows(batch, rows, positions, done)
-    invariant every lane in 0..lane_count {
-      positions[lane] <= max((old positions)[lane], max_start) + 64 * done
-    }
-
     decreases count - done
 
     done = match table.per_round {
@@ -405,7 +400,6 @@ fn read_in_order<S: Symbol>(table: Table, input: [u8], starts: Positions, edit o
   spec is_sound = is_readable<S>(table.code, input, out.size, starts)
   var positions = starts
   for lane in 0..lane_count {
-    invariant are_in_reach(positions, share)
     invariant if is_sound {
       are_stepping(table.code, input, out, share, 0, done, lane) and every each in 0..lane {
         positions[each] == end_after(table.code, input, 0, each * share + done)
@@ -470,13 +464,10 @@ simd fn read_words<S: Symbol>(table: Table, input: [u8], start: Position, edit o
         and window.trailing_zeros() <= (at - done) * table.longest
       invariant is_window_at(window, input, position, end_after(table.code, input, start, at))
 
-      prove (at - done + 1) * table.longest <= window_bits by { cases table.longest }
-      prove nth(table.code, input, start, at)
-        == symbol_at(table.code, input, position + window.trailing_zeros())
       out[at] = take_symbol<S>(table, edit window, proof_only(input), position)
     }
 
-    prove (end - done) * table.longest <= window_bits by { cases table.longest }
+    prove (end - done) * table.longest <= window_bits
     (position, done) = (position + window.trailing_zeros(), end)
   }
 
@@ -502,10 +493,7 @@ inline fn take_symbol<S: Symbol>(
     is_window_at(window, input, base, end_after(table.code, input, base + used, 1))
   }
 
-  entry = table.find(window) else {
-    proof word_is_not_missed(table.code, window, input, base + used, window_bits - used)
-    fail :unknown_word
-  }
+  entry = table.find(window) else fail :unknown_word
 
   proof word_is_taken(table.code, input, base + used, 0, base, window, entry.symbol, entry.length)
   window <<%= entry.length

@@ -14,7 +14,7 @@ import ./lookup { Entry, Table }
 import ./stream { Encoder, Limits, append_block, code_in, read_starts }
 import ./streamed {
   after_head, are_symbols, can_be_coded, has_symbols, is_read_up_to, is_stream_for,
-  next_block_is_sound, reading_moves_on, reading_starts, sound_stream,
+  next_block_is_sound, reading_moves_on, sound_stream,
 }
 import ./symbol { Symbol, UnknownSymbol }
 import ./unpacking { unpack_over }
@@ -51,8 +51,6 @@ pub fn encode<S: Symbol>(symbols: [S], limits: Limits, block_size: Int) -> List<
 
     block = symbols[done..].first_items(block_size)
     out.extend(encoder.block(block))
-    prove numbers_of(symbols[..done + block.size])
-      == numbers_of(symbols[..done]) + numbers_of(block)
     done += block.size
   }
 
@@ -156,11 +154,12 @@ pub fn decode<S: Symbol>(input: [u8], limits: Limits) -> List<S> fails Damaged {
     return symbols
   }
 
-  proof reading_starts<S>(input, limits)
   var symbols = List<S>(), table: Table? = none, position: Size = 0
   loop {
     invariant position <= input.size and symbols.size <= 8 * position
     invariant is_whole(input) == is_whole(input[position..])
+
+    // If the stream is sound, we have its first symbols, and the rest of it has the others.
     invariant is_read_up_to(input, symbols, input[position..], code_in(table), limits)
     decreases input.size - position
 
@@ -182,12 +181,6 @@ pub fn decode<S: Symbol>(input: [u8], limits: Limits) -> List<S> fails Damaged {
           symbols[done.size..],
           code_in(table),
         )
-        prove input[position..][end - position..] == input[end..]
-        prove is_read_up_to(input, symbols, input[end..], code_in(table), limits) by {
-          if sound_stream<S>(input, limits) is not none {
-            prove identical(done + symbols[done.size..], symbols)
-          }
-        }
 
         position = end
       }
@@ -253,7 +246,6 @@ fn split(input: [u8], part_size: Int) -> (List<Part>, List<Int>)? fails Damaged 
 
     decreases input.size - position
 
-    prove count_in(input[position..position]) == 0
     frame = frame_at(input, position)
     if frame is :end or position - part_start >= part_size {
       blocks = input[part_start..position]

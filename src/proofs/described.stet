@@ -8,18 +8,10 @@ pub proof fn zeros_are_found(input: [u8], position: Int, zeros: Int) {
     and gamma_at(input, position) == number_at(input, position, 2 * zeros + 1)
 
   spec found = zeros_at(input, position)
-  prove found <= zeros by {
-    unfold zeros_at(input, position)
-    prove range_list(0, 33)[zeros] == zeros
-  }
+  prove found <= zeros by { prove range_list(0, 33)[zeros] == zeros }
 
   number_starts_with(input, position, found + 1, zeros + 1)
   number_splits(input, position, zeros + 1, zeros)
-}
-
-proof fn first_one_is_on_top(window: u64, zeros: Int) {
-  require 0 <= zeros <= 32
-  claim (window.leading_zeros() == zeros) == (top(window, zeros + 1) == 1) by bits
 }
 
 pub proof fn window_has_zeros(window: u64, input: [u8], position: Int, valid: Int) {
@@ -34,20 +26,9 @@ pub proof fn window_has_zeros(window: u64, input: [u8], position: Int, valid: In
   claim if zeros > 32 and valid > 32 { zeros_at(input, position) > 32 }
 
   if zeros <= 32 and zeros < valid {
-    first_one_is_on_top(window, zeros)
     window_has_number(window, input, position, valid, zeros + 1)
     zeros_are_found(input, position, zeros)
-  } else if valid > 32 and zeros_at(input, position) <= 32 {
-    first_one_is_on_top(window, zeros_at(input, position))
-    window_has_number(window, input, position, valid, zeros_at(input, position) + 1)
   }
-}
-
-proof fn digits_are_enough(number: Int) {
-  require 1 <= number < 1 << 33
-  claim 1 <= number.bit_width() <= 33
-    and number < 1 << number.bit_width()
-    and number >> (number.bit_width() - 1) == 1 by bits
 }
 
 proof fn gamma_reads_back(input: [u8], position: Int, number: Int) {
@@ -57,12 +38,9 @@ proof fn gamma_reads_back(input: [u8], position: Int, number: Int) {
     and gamma_end(input, position) == position + gamma(number).size
 
   spec zeros = digits_of(number) - 1
-  digits_are_enough(number)
   bits_join(input, position, field(0, zeros), field(number, zeros + 1))
-  field_reads_back(input, position, 0, zeros)
   field_reads_back(input, position + zeros, number, zeros + 1)
   number_starts_with(input, position + zeros, 1, zeros + 1)
-  number_splits(input, position, zeros, 1)
   number_splits(input, position, zeros, zeros + 1)
   zeros_are_found(input, position, zeros)
 }
@@ -76,12 +54,6 @@ proof fn widths_read_back(input: [u8], position: Int, widths: [Int], count: Int)
   }
 
   if count > 0 {
-    bits_join(
-      input,
-      position,
-      width_fields(widths, count - 1),
-      field(widths[count - 1], token_length_bits),
-    )
     widths_read_back(input, position, widths, count - 1)
     field_reads_back(
       input,
@@ -112,9 +84,6 @@ proof fn legend_reads_back(input: [u8], legend: Legend, widths: [Int]) {
     field(legend.shortest - 1, length_bits),
     field(legend.longest - 1, length_bits),
   )
-  bits_join(input, 0, first + second + third, width_fields(widths, widths.size))
-  bits_join(input, 0, first + second, third)
-  bits_join(input, 0, first, second)
   gamma_reads_back(input, 0, legend.stored + 1)
   field_reads_back(input, first.size, legend.shortest - 1, length_bits)
   field_reads_back(input, first.size + length_bits, legend.longest - 1, length_bits)
@@ -144,7 +113,6 @@ pub proof fn legend_leads(legend: Legend, widths: [Int]) {
     }
   } by {
     legend_reads_back(input, legend, widths)
-    unfold description_of(input)
   }
 }
 
@@ -162,7 +130,6 @@ pub proof fn nothing_leads(legend: Legend) {
     }
   } by {
     gamma_reads_back(input, 0, 1)
-    unfold description_of(input)
   }
 }
 
@@ -228,18 +195,10 @@ proof fn token_reads_back(
     })
 
   if kind < first_length_token {
-    bits_join(input, position, word_bits(legend.code, kind), gamma(number))
     gamma_reads_back(input, position + length_for(legend.code, kind), number)
   }
 
   word_reads_back(legend.code, input, position, kind)
-  spec reading = Reading { entries: before, symbol: from, position }
-  prove after_token(legend, input, reading)
-      == Reading { entries: after, symbol: to, position: position + bits.size } by {
-    unfold after_token(legend, input, reading)
-  }
-
-  unfold after_tokens(legend, input, reading)
 }
 
 pub proof fn token_leads(
@@ -258,7 +217,6 @@ pub proof fn token_leads(
   spec longer = bits + token_bits(legend.code, kind, number)
   claim lead_to(longer, legend, after, to)
 
-  unfold lead_to(bits, legend, before, from)
   prove every input: List<u8> {
     if has_bits(input, 0, longer) {
       description_of(input) == described_from(legend, input, Reading {
@@ -268,7 +226,6 @@ pub proof fn token_leads(
       })
     }
   } by {
-    bits_join(input, 0, bits, token_bits(legend.code, kind, number))
     token_reads_back(input, bits.size, legend, kind, number, before, from, after, to)
   }
 }
@@ -276,10 +233,6 @@ pub proof fn token_leads(
 pub proof fn padding_is_zero(input: [u8], bits: [Bool]) {
   require starts_with_bits(input, bits)
   claim has_bits(input, 0, bits) and number_at(input, bits.size, 8 * size_of(bits) - bits.size) == 0
-
-  prove every count in 0..8 * size_of(bits) - bits.size + 1 {
-    number_at(input, bits.size, count) == 0
-  }
 }
 
 pub proof fn description_is_done(out: [u8], bits: [Bool], legend: Legend, entries: [Entry]) {
@@ -290,18 +243,11 @@ pub proof fn description_is_done(out: [u8], bits: [Bool], legend: Legend, entrie
   require legend.longest == 0 or any entry in entries { entry.length == legend.longest }
   claim describes(out[..size_of(bits)], entries)
 
-  unfold lead_to(bits, legend, entries, legend.stored)
   prove every input: List<u8> {
     if out[..size_of(bits)].is_prefix_of(input) {
       is_description(description_of(input), entries, size_of(bits))
     }
   } by {
-    start_is_kept(out, input, bits)
     padding_is_zero(input, bits)
-    unfold after_tokens(legend, input, Reading {
-      entries,
-      symbol: legend.stored,
-      position: bits.size,
-    })
   }
 }

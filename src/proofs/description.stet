@@ -30,7 +30,6 @@ proof fn skip_is_at_top(code: [Entry], gap: Size) {
   spec number = at_top(0, digits - 1) | (at_top(gap, digits) >> (digits - 1))
   word_has_bits(code, skip_token)
   field_is_at_top(0, digits - 1)
-  field_is_at_top(gap, digits)
   tops_join(at_top(0, digits - 1), field(0, digits - 1), at_top(gap, digits), field(gap, digits))
   tops_join(pattern_of(skip), word_bits(code, skip_token), number, gamma(gap))
   rotation_places(gap, length_of(skip))
@@ -70,7 +69,6 @@ proof fn entry_is_described(bits: [Bool], legend: Legend, entries: [Entry], at: 
     token_leads(bits, legend, skip_token, gap, entries[..at], symbol - gap, entries[..at], symbol)
   }
 
-  prove entries[..at + 1] == with_run(entries[..at], symbol, 1, entries[at].length)
   token_leads(
     bits + skip_bits(legend.code, gap),
     legend,
@@ -95,10 +93,7 @@ proof fn run_is_repeated(entries: [Entry], start: Int, end: Int) {
   claim symbol_after(entries, end) == symbol_after(entries, start) + end - start
     and entries[end - 1].length == entries[start - 1].length
 
-  if start < end {
-    run_is_repeated(entries, start, end - 1)
-    prove entries[..end] == entries[..end - 1] + [entries[end - 1]]
-  }
+  if start < end { run_is_repeated(entries, start, end - 1) }
 }
 
 proof fn repeat_is_described(bits: [Bool], legend: Legend, entries: [Entry], start: Int, end: Int) {
@@ -148,8 +143,6 @@ proof fn token_is_next(goal: Goal, entries: [Entry], symbol: Int, position: Int)
   spec reading = Reading { entries, symbol, position }
   claim after_token(goal.legend, goal.input, reading) is some(next)
     and goal.is_ahead_of(next.entries, next.symbol, next.position)
-
-  unfold after_tokens(goal.legend, goal.input, reading)
 }
 
 proof fn skip_is_read(
@@ -164,11 +157,6 @@ proof fn skip_is_read(
     symbol < goal.legend.stored,
     is_skip_at(goal.legend.code, goal.input, position, count, width)
   claim goal.is_ahead_of(entries, symbol + count, position + width)
-
-  if goal.last is not none {
-    token_is_next(goal, entries, symbol, position)
-    unfold after_token(goal.legend, goal.input, Reading { entries, symbol, position })
-  }
 }
 
 proof fn step_is_read(goal: Goal, entries: [Entry], symbol: Size, position: Int, step: Step) {
@@ -184,16 +172,8 @@ proof fn step_is_read(goal: Goal, entries: [Entry], symbol: Size, position: Int,
 
   spec lead = step.width
     - length_for(goal.legend.code, step.meaning - goal.legend.shortest + first_length_token)
-  if step.skip > 0 {
-    skip_is_read(goal, entries, symbol, position, step.skip, lead)
-  }
 
   if goal.last is not none {
     token_is_next(goal, entries, symbol + step.skip, position + lead)
-    unfold after_token(goal.legend, goal.input, Reading {
-      entries,
-      symbol: symbol + step.skip,
-      position: position + lead,
-    })
   }
 }

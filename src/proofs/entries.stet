@@ -29,17 +29,6 @@ spec fn weight_below(numbers: [u32], size: Int, end: Int, weight: fn(Int) -> Int
     + if numbers[size - 1] < end { weight(numbers[size - 1]) } else { 0 }
 }
 
-proof fn weight_at_the_ends(numbers: [u32], size: Int, end: Int, weight: fn(Int) -> Int) {
-  require 0 <= size <= numbers.size
-  decreases size
-  claim weight_below(numbers, size, 0, weight) == 0
-  claim if every number in numbers { number < end } {
-    weight_below(numbers, size, end, weight) == numbers[..size].sum(number => weight(number))
-  }
-
-  if size > 0 { weight_at_the_ends(numbers, size - 1, end, weight) }
-}
-
 // The symbol that follows the first entries.
 pub spec fn symbol_after(entries: [Entry], size: Int) -> Int {
   if 0 < size <= entries.size { Int(entries[size - 1].symbol) + 1 } else { 0 }
@@ -66,8 +55,6 @@ proof fn weighing_goes_by_symbol(
       entries[size - 1].symbol,
       weight,
     )
-  } else {
-    weight_at_the_ends(numbers, numbers.size, 0, weight)
   }
 }
 
@@ -81,7 +68,6 @@ pub proof fn tally_keeps_totals(
   claim weighed(entries, counts, entries.size, weight) == numbers.sum(number => weight(number))
 
   weighing_goes_by_symbol(entries, counts, numbers, entries.size, weight)
-  weight_at_the_ends(numbers, numbers.size, symbol_after(entries, entries.size), weight)
 }
 
 pub proof fn tally_adds_up(entries: [Entry], counts: [Int], numbers: [u32]) {
@@ -90,9 +76,6 @@ pub proof fn tally_adds_up(entries: [Entry], counts: [Int], numbers: [u32]) {
   claim entries.size <= 1 << 32
 
   tally_keeps_totals(entries, counts, numbers, _ => 1)
-  prove every size in 0..entries.size + 1 {
-    weighed(entries, counts, size, _ => 1) == counts[..size].sum()
-  }
 }
 
 proof fn weighing_is_total(
@@ -122,7 +105,6 @@ pub proof fn bits_are_total(entries: [Entry], counts: [Int], numbers: [u32]) {
   require is_tally(entries, counts, numbers)
   claim bits_of(entries, numbers) == total_bits(counts, lengths_of(entries))
 
-  each_entry_is_found(entries)
   tally_keeps_totals(entries, counts, numbers, number => length_for(entries, number))
   weighing_is_total(
     entries,
@@ -172,9 +154,7 @@ pub proof fn rival_has_entries(
   claim is_possible(lengths, counts, max_length)
   claim total_bits(counts, lengths) == numbers.sum(number => rival.get(number) else 0)
 
-  prove every i in 0..entries.size { lengths[i] > 0 } by {
-    counted_if_it_occurs(numbers, numbers.size, entries[i].symbol)
-  }
+  prove every i in 0..entries.size { lengths[i] > 0 }
 
   narrowing_saves_space(rival, entries, entries.size, rival.size)
   tally_keeps_totals(entries, counts, numbers, number => rival.get(number) else 0)
@@ -195,7 +175,6 @@ pub proof fn rival_has_enough_words(
 
   rival_has_entries(entries, counts, numbers, rival, max_length)
   sum_bounds(narrowed(rival, entries), length => space_for(length), share(max_length), 1 << 32)
-  prove (1 << max_length) * share(max_length) == 1 << 32
 }
 
 pub proof fn best_for_the_tally_is_best(
@@ -239,7 +218,6 @@ proof fn entries_keep_counts(entries: [Entry], lengths: [Int], size: Int, end: I
     if symbol_after(entries, size) == end {
       entries_keep_counts(entries, lengths, size - 1, end - 1, length)
     } else {
-      prove every entry in entries { entry.symbol != end - 1 }
       entries_keep_counts(entries, lengths, size, end - 1, length)
     }
   }
@@ -278,12 +256,9 @@ pub proof fn tally_keeps_cover(entries: [Entry], counts: [Int], numbers: [u32], 
   claim if has_words(code, numbers) { entries.size <= code.size }
 
   if has_words(code, numbers) {
-    prove every i in 0..entries.size { place_of(code, entries[i].symbol) >= 0 } by {
-      counted_if_it_occurs(numbers, numbers.size, entries[i].symbol)
-    }
+    prove every i in 0..entries.size { place_of(code, entries[i].symbol) >= 0 }
 
     prove every i in 0..entries.size { place_of(code, entries[i].symbol) >= i }
-    prove entries.size == 0 or place_of(code, entries[entries.size - 1].symbol) >= entries.size - 1
   }
 }
 
@@ -292,10 +267,7 @@ pub proof fn entries_are_listed(lengths: [Int], end: Int) {
   decreases end
   claim lists_up_to(entries_in(lengths[..end]), lengths, end)
 
-  if end > 0 {
-    entries_are_listed(lengths, end - 1)
-    prove lengths[..end][..end - 1] == lengths[..end - 1]
-  }
+  if end > 0 { entries_are_listed(lengths, end - 1) }
 }
 
 pub proof fn code_has_entries(code: Code) {

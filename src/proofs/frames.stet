@@ -39,10 +39,7 @@ pub proof fn whole_has_no_whole_start(bytes: [u8], size: Int) {
   if frame_size(bytes[..size]) > 0 {
     frame_is_kept(bytes[..size], bytes)
     spec first = frame_size(bytes)
-    if starts_with_block(bytes) {
-      whole_has_no_whole_start(bytes[first..], size - first)
-      prove bytes[first..][..size - first] == bytes[..size][first..]
-    }
+    if starts_with_block(bytes) { whole_has_no_whole_start(bytes[first..], size - first) }
   }
 }
 
@@ -56,7 +53,6 @@ pub proof fn block_is_counted(input: [u8], position: Int, to: Int) {
     == leb128.first(first_block(rest)) / 2 + count_in(input[position + frame_size(rest)..to])
 
   frame_is_kept(input[position..to], rest)
-  prove input[position..to][frame_size(rest)..] == input[position + frame_size(rest)..to]
 }
 
 // The bytes start with a size that never ends, or go on past the end of a stream.
@@ -70,5 +66,4 @@ proof fn nothing_mends(bytes: [u8], more: [u8]) {
   claim not is_whole(bytes + more)
 
   varint_end_is_kept(bytes, bytes + more, 0)
-  if frame_size(bytes) > 0 { frame_is_kept(bytes, bytes + more) }
 }

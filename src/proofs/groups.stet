@@ -50,7 +50,6 @@ proof fn group_is_small(
     and move / (1 << size_shift) <= depth
     and move % (1 << size_shift) <= width
 
-  unfold is_group(code, index, width, symbols, move, depth)
   if move != 0 {
     spec length = length_for(code, symbols % 256)
     group_is_small(
@@ -61,7 +60,6 @@ proof fn group_is_small(
       move - (1 << size_shift) - length,
       depth - 1,
     )
-    prove symbols < 1 << (8 * depth) by { cases depth }
   }
 }
 
@@ -104,53 +102,15 @@ spec fn has_none_shorter(table: Table, shortest: Int) -> Bool {
     }
 }
 
-proof fn nothing_is_a_group(
-  code: [Entry],
-  groups: Groups,
-  start: Int,
-  from: Int,
-  to: Int,
-  width: Int,
-  depth: Int,
-) {
-  require 0 <= from,
-    to <= table_size,
-    every at in from..to { groups.symbols[at] == 0 and groups.moves[at] == 0 }
-  claim every at in from..to {
-    is_group(code, at - start, width, groups.symbols[at], groups.moves[at], depth)
-  } by {
-    unfold is_group(code, at - start, width, 0, 0, depth)
-  }
-}
-
 proof fn clear_widths_have_groups(code: [Entry], groups: Groups, widest: Int, depth: Int) {
   require widest < group_bits, widest < 0 or is_clear(groups, 2 << widest)
   claim has_widths(code, groups, widest, depth)
-
-  prove every width in 0..widest + 1 {
-    has_groups(code, groups, 1 << width, 1 << width, width, depth)
-  } by {
-    nothing_is_a_group(code, groups, 1 << width, 1 << width, 2 << width, width, depth)
-  }
-}
-
-proof fn widths_are_kept(code: [Entry], before: Groups, after: Groups, width: Int, depth: Int) {
-  require 0 <= width < group_bits,
-    has_widths(code, before, width - 1, depth),
-    agree_below(before, after, 1 << width)
-  claim has_widths(code, after, width - 1, depth)
-
-  prove every each in 0..width { has_groups(code, after, 1 << each, 1 << each, each, depth) } by {
-    prove 2 << each <= 1 << width and has_groups(code, before, 1 << each, 1 << each, each, depth)
-  }
 }
 
 proof fn index_splits(pattern: Int, offset: Int, bits: Int) {
   require 0 <= bits <= group_bits, 0 <= pattern, 0 <= offset < 1 << bits
   claim (pattern * (1 << bits) + offset) >> bits == pattern
-      and (pattern * (1 << bits) + offset) % (1 << bits) == offset by {
-    cases bits
-  }
+    and (pattern * (1 << bits) + offset) % (1 << bits) == offset
 }
 
 proof fn word_goes_in_front(
@@ -181,18 +141,6 @@ proof fn word_goes_in_front(
   )
 
   group_is_small(code, offset, width - length, symbols, move, depth)
-  index_splits(pattern, offset, width - length)
-  prove symbols < 1 << 24
-  prove (symbols <<% 8) | symbol == 256 * symbols + symbol
-  prove move +% u16((1 << size_shift) + length) == move + (1 << size_shift) + length
-  unfold is_group(
-    code,
-    pattern * (1 << (width - length)) + offset,
-    width,
-    256 * symbols + symbol,
-    move + (1 << size_shift) + length,
-    depth + 1,
-  )
 }
 
 spec fn byte_at(symbols: Int, k: Int) -> Int {
@@ -200,10 +148,7 @@ spec fn byte_at(symbols: Int, k: Int) -> Int {
 }
 
 proof fn bytes_are_in_order(symbols: u32) {
-  claim every k in 0..max_group { symbols.le_bytes()[k] == byte_at(symbols, k) } by {
-    cases k
-    unfold byte_at(symbols, k) 4
-  }
+  claim every k in 0..max_group { symbols.le_bytes()[k] == byte_at(symbols, k) }
 }
 
 proof fn group_is_read(
@@ -234,15 +179,6 @@ proof fn group_is_read(
     number_splits(input, position, length, width - length)
     index_splits(number_at(input, position, length), rest, width - length)
     word_is_found(code, input, position, symbols % 256)
-    prove end_after(code, input, 0, place + 1) == position + length
-    group_is_small(
-      code,
-      rest,
-      width - length,
-      symbols / 256,
-      move - (1 << size_shift) - length,
-      depth - 1,
-    )
     group_is_read(
       code,
       input,
@@ -332,8 +268,6 @@ spec fn changes_only<S: Symbol>(before: [S], after: [S], places: [Int], room: In
 proof fn crew_keeps_apart<S: Symbol>(crew: Crew<S>, out: [S], places: [Int], room: Int) {
   require crew.is_sound, crew.is_at(out, places), crew.has_room(places, room)
   claim are_apart(places, room)
-
-  unfold crew.is_at(out, places)
 }
 
 proof fn crew_moves<S: Symbol>(
@@ -357,17 +291,6 @@ proof fn crew_moves<S: Symbol>(
   }
 
   claim crew.is_at(after, to)
-
-  unfold crew.is_at(before, from)
-  prove every j in 0..lane_count {
-    every i in crew.firsts[j]..from[j] { identical(after[i], before[i]) }
-  }
-
-  prove every j in 0..lane_count {
-    are_read(crew.code, crew.input, 0, after, crew.firsts[j], to[j])
-  }
-
-  unfold crew.is_at(after, to)
 }
 
 spec fn listed(places: Places) -> [Int] {
@@ -434,8 +357,6 @@ proof fn crew_starts<S: Symbol>(
   require progress.is_within(share), are_chosen(lanes, limits, progress, share, lane_count)
   require not crew.is_sound or progress.is_right(crew.code, crew.input, out, share)
   claim crew.is_at(out, lanes.places) and crew.is_on_track(lanes.places, lanes.positions)
-
-  unfold crew.is_at(out, lanes.places)
 }
 
 proof fn crew_ends<S: Symbol>(
@@ -457,13 +378,6 @@ proof fn crew_ends<S: Symbol>(
   claim every lane in 0..lane_count {
     are_read(crew.code, crew.input, 0, out, first.places[lane], last.places[lane])
   }
-
-  unfold crew.is_at(out, last.places)
-  prove every lane in 0..lane_count {
-    every i in lane * share..progress.places[lane] { identical(out[i], crew.before[i]) }
-  } by {
-    cases lane
-  }
 }
 
 // Lanes that were apart never meet.
@@ -476,6 +390,4 @@ proof fn crew_keeps_twins<S: Symbol>(crew: Crew<S>, out: [S], from: [Int], to: [
   claim every j in 0..lane_count {
     every k in 0..lane_count { from[j] == from[k] or to[j] != to[k] }
   }
-
-  crew_keeps_apart(crew, out, from, max_group + 1)
 }

@@ -61,8 +61,6 @@ pub proof fn word_is_an_item<T: Plain>(
 ) {
   require starts_with_word(batch.code, window, number, length), batch.stands_for(item, number)
   claim batch.finds(window, item, length)
-
-  prove batch.code[place_of(batch.code, number)].symbol == number
 }
 
 // The round started after `done` words, and this lane has now looked up `count`. Unless its window
@@ -127,8 +125,6 @@ proof fn round_goes_on<T: Plain>(
   claim batch.is_in_round(lane, row.with_item_at(count, item), window <<% length, done, count + 1)
   claim (window <<% length).trailing_zeros() <= window.trailing_zeros() + length
 
-  unfold batch.is_in_round(lane, row, window, done, count)
-  unfold batch.finds(window, item, length)
   spec found = batch.code.first_where(
     entry => starts_with_word(batch.code, window, entry.symbol, length)
       and batch.stands_for(item, entry.symbol)
@@ -158,8 +154,6 @@ proof fn round_ends<T: Plain>(
   require batch.is_in_round(lane, row, window, done, count), window.trailing_zeros() <= window_bits
   claim batch.is_row(lane, row, count)
     and batch.end_of(lane, count) == batch.end_of(lane, done) + window.trailing_zeros()
-
-  unfold batch.is_in_round(lane, row, window, done, count)
 }
 
 proof fn loaded_word_matches(input: [u8], at: Size) {
@@ -167,14 +161,7 @@ proof fn loaded_word_matches(input: [u8], at: Size) {
   claim word_matches(input.load_be64(at), input, 8 * at, 64)
 
   spec word = input.load_be64(at)
-  prove every byte in 0..8 { input[at + byte] == u8.wrap(word >> (56 - 8 * byte)) } by {
-    cases byte
-  }
-
-  prove every k in 0..64 { Int(has_bit(word, 63 - k)) == bit_at(input, 8 * at + k) } by {
-    byte_has_bit(word, k / 8, k % 8)
-    prove input[at + k / 8] == u8.wrap(word >> (56 - 8 * (k / 8)))
-  }
+  prove every byte in 0..8 { input[at + byte] == u8.wrap(word >> (56 - 8 * byte)) }
 }
 
 pub proof fn lane_steps<S: Symbol>(
@@ -209,19 +196,6 @@ pub proof fn lane_steps<S: Symbol>(
   claim are_stepping(code, input, after, share, done, count, lane + 1)
 
   lane_is_placed(code, input, after, first, count)
-  prove every each in 0..lane_count {
-    are_read(
-      code,
-      input,
-      0,
-      after,
-      each * share,
-      each * share + done + if each <= lane { count } else { 0 },
-    )
-  } by {
-    cases each
-    cases lane
-  }
 }
 
 pub proof fn lanes_go_on(code: [Entry], input: [u8], share: Int, done: Int, count: Int) {
@@ -229,7 +203,5 @@ pub proof fn lanes_go_on(code: [Entry], input: [u8], share: Int, done: Int, coun
   claim every lane in 0..lane_count {
     end_after(code, input, end_after(code, input, 0, lane * share + done), count)
       == end_after(code, input, 0, lane * share + done + count)
-  } by {
-    reading_goes_on(code, input, 0, lane * share + done, count)
   }
 }

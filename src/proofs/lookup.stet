@@ -92,27 +92,6 @@ spec fn is_spanning_cell(ends: [Int], cell: Int, index: Int, span: Int, done: In
   }
 }
 
-proof fn span_is_inside(ends: [Int], length: Int, index: Int, root_bits: Int) {
-  require 1 <= length < ends.size,
-    1 <= root_bits <= max_flat_bits,
-    ends[length - 1] >= 0,
-    ends[length] >= 0
-
-  spec span = 1 << (longest_word - root_bits)
-  claim is_spanned(ends, length, index, span)
-      == (ends[length - 1].ceil_div(span) <= index < ends[length] / span) by {
-    cases root_bits
-  }
-}
-
-proof fn words_are_kept(short: [Int], long: [Int], length: Int, size: Int) {
-  require short.is_prefix_of(long), 0 <= size <= short.size
-  decreases size
-  claim words_of(short, length, size) == words_of(long, length, size)
-
-  if size > 0 { words_are_kept(short, long, length, size - 1) }
-}
-
 // Which symbol has this rank among those of a length.
 spec fn with_rank(lengths: [Int], length: Int, rank: Int, size: Int) -> Int {
   require 0 <= size <= lengths.size
@@ -160,8 +139,6 @@ proof fn all_are_counted(code: [Entry], counts: [Size; longest_word + 1], longes
 
   prove every i in 0..code.size { code[i].length <= longest } by {
     word_is_counted(lengths_of(code), i, code.size)
-    prove counts[..code[i].length + 1].sum() <= counts.sum()
-    prove counts[..longest + 1].sum() <= counts[..code[i].length].sum()
   }
 
   nothing_is_longer(code, longest, longest_word)
@@ -173,12 +150,6 @@ proof fn spare_room_is_not_needed(code: [Entry], symbols: [u32], places: [Int], 
     places[longest] == code.size,
     code.size <= symbols.size
   claim are_in_word_order(code, symbols[..code.size], places, longest)
-
-  prove every length in 1..longest + 1 {
-    has_words_from(code, symbols[..code.size], places[length - 1], length)
-  } by {
-    unfold has_words_from(code, symbols, places[length - 1], length)
-  }
 }
 
 proof fn nothing_is_longer(code: [Entry], longest: Int, length: Int) {
@@ -218,8 +189,6 @@ proof fn word_has_its_length(code: [Entry], number: Int) {
   spec length = length_for(code, number)
   claim length > 0
     and 2 * taken(code, length - 1) <= pattern_for(code, number) < taken(code, length)
-
-  word_is_counted(lengths_of(code), place_of(code, number), code.size)
 }
 
 proof fn tops_nest(window: u64, short: Int, long: Int) {
@@ -231,12 +200,9 @@ proof fn tops_nest(window: u64, short: Int, long: Int) {
 proof fn length_is_in_reach(code: [Entry], window: u64, length: Int) {
   require 1 <= length <= longest_word
   claim has_length(code, window, length)
-      == (reach(code, length - 1) <= top(window, 32) < reach(code, length)) by {
-    tops_nest(window, length, 32)
-    cases length
-  }
+    == (reach(code, length - 1) <= top(window, 32) < reach(code, length))
 
-  claim reach(code, length - 1) <= reach(code, length) by { cases length }
+  claim reach(code, length - 1) <= reach(code, length)
 }
 
 proof fn some_length_is_reached(code: [Entry], window: u64, length: Int) {
@@ -245,10 +211,7 @@ proof fn some_length_is_reached(code: [Entry], window: u64, length: Int) {
   decreases length
   claim top(window, 32) >= reach(code, length)
 
-  if length > 0 {
-    some_length_is_reached(code, window, length - 1)
-    length_is_in_reach(code, window, length)
-  }
+  if length > 0 { some_length_is_reached(code, window, length - 1) }
 }
 
 proof fn short_word_spans_cells(low: Int, high: Int, value: Int, length: Int, root_bits: Int) {
@@ -257,10 +220,7 @@ proof fn short_word_spans_cells(low: Int, high: Int, value: Int, length: Int, ro
 
   spec span = 1 << (longest_word - root_bits)
   spec index = value >> (longest_word - root_bits)
-  claim low << (33 - length) <= index * span and (index + 1) * span <= high << (32 - length) by {
-    cases length
-    cases root_bits
-  }
+  claim low << (33 - length) <= index * span and (index + 1) * span <= high << (32 - length)
 }
 
 proof fn spanning_cell_is_right(
@@ -286,8 +246,6 @@ proof fn spanning_cell_is_right(
   claim is_cell_for(code, cell, window, root_bits, ends.size - 1)
 
   tops_nest(window, root_bits, 32)
-  spec (index, span) = (top(window, root_bits), 1 << (longest_word - root_bits))
-  prove index * span <= top(window, 32) < (index + 1) * span by { cases root_bits }
   if cell > 0 {
     length_is_in_reach(code, window, cell)
   } else {
@@ -303,7 +261,6 @@ proof fn spanning_cell_is_right(
           length,
           root_bits,
         )
-        prove is_spanned(ends, length, index, span)
       }
     }
   }
@@ -321,7 +278,6 @@ proof fn flat_cell_is_right(code: [Entry], root: [u16], root_bits: Int, window: 
   unfold is_flat_root(code, root, root_bits)
   tops_nest(window, 1, root_bits)
   prove is_flat_cell(code, cell, top(window, root_bits), root_bits)
-  tops_nest(window, cell % 256, root_bits)
   word_has_its_length(code, cell / 256)
 }
 
@@ -338,7 +294,6 @@ proof fn full_code_of_bytes(code: [Entry]) {
 
   spec lengths = lengths_of(code)
   prove every i in 0..256 { lengths[i] == 8 } by {
-    sum_without(lengths, i, length => space_for(length))
     sum_bounds(lengths.without(i), length => space_for(length), 1 << 24, 1 << 32)
   }
 

@@ -52,7 +52,6 @@ pub proof fn field_is_at_top(number: Int, length: Int) {
   require 0 <= length <= 64
   claim has_at_top(at_top(number, length), field(number, length), 64)
 
-  unfold field(number, length)
   if length > 0 { shifts_move_bits(u64.wrap(number), 64 - length) }
 }
 
@@ -63,7 +62,6 @@ pub proof fn tops_join(first: u64, first_bits: [Bool], second: u64, second_bits:
   claim has_at_top(first | (second >> first_bits.size), first_bits + second_bits, 64)
 
   shifts_move_bits(second, first_bits.size)
-  or_joins_bits(first, second >> first_bits.size)
 }
 
 proof fn pattern_has_no_length(word: u64) {
@@ -93,7 +91,6 @@ pub proof fn word_has_bits(code: [Entry], number: Int) {
     pattern_fits(code, number)
     placed_has_both(pattern_for(code, number), length_for(code, number))
     field_is_at_top(pattern_for(code, number), length_for(code, number))
-    unfold word_bits(code, number)
   }
 }
 
@@ -116,7 +113,6 @@ proof fn joining_starts(code: [Entry], numbers: [u32]) {
 
   word_has_bits(code, numbers[numbers.size - 1])
   pattern_has_no_length(word)
-  one_is_spelled(code, numbers, numbers.size - 1)
 }
 
 proof fn low_halves_add(a: u64, b: u64) {
@@ -139,10 +135,8 @@ proof fn joining_goes_on(bits: u64, total: u64, code: [Entry], numbers: [u32], a
     pattern_has_no_length(word)
     shifts_move_bits(bits, length_of(word))
     or_joins_bits(bits >> length_of(word), word)
-    one_is_spelled(code, numbers, at)
     spelling_joins(code, numbers, at, at + 1, numbers.size)
     prove has_at_top((bits >> length_of(word)) | word, spelled(code, numbers[at..]), 58)
-    prove has_words(code, numbers[at..])
   }
 }
 
@@ -155,10 +149,7 @@ proof fn next_word_follows(pattern: Int, length: Int) {
 proof fn next_length_follows(end: Int, count: Int, length: Int) {
   require 1 <= length <= longest_word, 0 <= end <= 1 << 32, 0 <= count <= 1 << 32
   claim at_top(end, length - 1) == at_top(2 * end, length) by bits
-  claim at_top(2 * end, length) +% (u64(count) <<% (64 - length))
-      == at_top(2 * end + count, length) by {
-    cases length
-  }
+  claim at_top(2 * end, length) +% (u64(count) <<% (64 - length)) == at_top(2 * end + count, length)
 }
 
 proof fn packed_is_placed(pattern: u32, length: Length) {
@@ -168,11 +159,7 @@ proof fn packed_is_placed(pattern: u32, length: Length) {
 
 pub proof fn byte_is_a_field(bytes: [u8], at: Int) {
   require 0 <= at < bytes.size
-  claim every k in 0..8 { bit_at(bytes, 8 * at + k) == Int(field(bytes[at], 8)[k]) } by {
-    field_is_at_top(bytes[at], 8)
-    byte_has_bit(at_top(bytes[at], 8), 0, k)
-    prove u8.wrap(at_top(bytes[at], 8) >> 56) == bytes[at]
-  }
+  claim every k in 0..8 { bit_at(bytes, 8 * at + k) == Int(field(bytes[at], 8)[k]) }
 }
 
 proof fn bytes_are_spelled(code: [Entry], numbers: [u32], bytes: [u8], start: Int, size: Int) {
@@ -184,16 +171,7 @@ proof fn bytes_are_spelled(code: [Entry], numbers: [u32], bytes: [u8], start: In
 
   if size > 0 {
     bytes_are_spelled(code, numbers, bytes, start, size - 1)
-    spelling_joins(code, numbers, 0, size - 1, size)
-    one_is_spelled(code, numbers, size - 1)
     byte_is_a_field(bytes, start + size - 1)
-    prove word_bits(code, numbers[size - 1]) == field(bytes[start + size - 1], 8)
-    bits_join(
-      bytes,
-      8 * start,
-      spelled(code, numbers[..size - 1]),
-      word_bits(code, numbers[size - 1]),
-    )
   }
 }
 

@@ -177,5 +177,4 @@ pub proof fn the_rest_are_ranked(symbols: [Int], counts: [Int], unused: Int) {
 
   unused_come_first(symbols, counts, symbols.size)
   occurring_are_counted(counts, counts.size)
-  permutation_filter(symbols, range_list(0, counts.size), symbol => (counts.get(symbol) else 0) > 0)
 }

@@ -28,8 +28,6 @@ pub proof fn marker_moves(window: u64, length: Int) {
 pub proof fn marker_is_set(word: u64, input: [u8], position: Int) {
   require word_matches(word, input, position, window_bits)
   claim (word | 1).trailing_zeros() == 0 and word_matches(word | 1, input, position, window_bits)
-
-  prove every k in 0..window_bits { has_bit(word | 1, 63 - k) == has_bit(word, 63 - k) }
 }
 
 pub proof fn window_moves(window: u64, input: [u8], base: Int, position: Int, length: Int) {
@@ -38,9 +36,6 @@ pub proof fn window_moves(window: u64, input: [u8], base: Int, position: Int, le
   claim (window <<% length).trailing_zeros() == min(window.trailing_zeros() + length, 64)
 
   marker_moves(window, length)
-  if window.trailing_zeros() <= window_bits {
-    shift_matches(window, input, position, window_bits - window.trailing_zeros(), length)
-  }
 }
 
 pub proof fn word_is_taken(
@@ -76,34 +71,6 @@ pub proof fn word_is_taken(
   }
 }
 
-// If the input has a word, so does a window that's long enough for any.
-pub proof fn word_is_not_missed(
-  code: [Entry],
-  window: u64,
-  input: [u8],
-  position: Int,
-  valid: Int,
-) {
-  require word_matches(window, input, position, valid),
-    every entry in code { entry.length <= valid }
-  require every entry in code {
-    not starts_with_word(code, window, entry.symbol, entry.length)
-  }
-
-  claim symbol_at(code, input, position) < 0
-
-  spec number = symbol_at(code, input, position)
-  if number >= 0 {
-    window_has_number(window, input, position, valid, length_for(code, number))
-    prove starts_with_word(
-      code,
-      window,
-      code[place_of(code, number)].symbol,
-      code[place_of(code, number)].length,
-    )
-  }
-}
-
 pub proof fn zeros_are_peeked(input: [u8], position: Size) {
   require 8 * input.size - 8 < position,
     every k in position..8 * input.size { bit_at(input, k) == 0 }
@@ -125,8 +92,6 @@ pub proof fn field_reads_back(input: [u8], position: Int, number: Int, length: I
   claim number_at(input, position, length) == number
 
   if length > 0 {
-    unfold field(number, length)
-    prove word_matches(at_top(number, length), input, position, length)
     window_has_number(at_top(number, length), input, position, length, length)
     top_of_field(number, length)
   }
@@ -139,7 +104,6 @@ pub proof fn word_reads_back(code: [Entry], input: [u8], position: Int, number: 
   claim symbol_at(code, input, position) == number and length_for(code, number) > 0
 
   pattern_fits(code, number)
-  unfold word_bits(code, number)
   field_reads_back(input, position, pattern_for(code, number), length_for(code, number))
   word_is_found(code, input, position, number)
 }
@@ -157,9 +121,6 @@ proof fn words_read_back(code: [Entry], input: [u8], numbers: [u32], count: Int)
 
   if count > 0 {
     spec earlier = spelled(code, numbers[..count - 1])
-    spelling_joins(code, numbers, 0, count - 1, count)
-    one_is_spelled(code, numbers, count - 1)
-    bits_join(input, 0, earlier, word_bits(code, numbers[count - 1]))
     words_read_back(code, input, numbers, count - 1)
     word_reads_back(code, input, earlier.size, numbers[count - 1])
   }
@@ -197,12 +158,6 @@ pub proof fn lane_is_placed<S: Symbol>(
   claim are_read(code, input, 0, out, first, first + count)
 
   reading_goes_on(code, input, 0, first, count)
-  prove every i in first..first + count { is_symbol(out[i], nth(code, input, 0, i)) } by {
-    prove is_symbol(
-      out[first..first + count][i - first],
-      nth(code, input, end_after(code, input, 0, first), i - first),
-    )
-  }
 }
 
 pub proof fn lane_can_be_read<S: Symbol>(
@@ -218,12 +173,6 @@ pub proof fn lane_can_be_read<S: Symbol>(
   claim can_read<S>(code, input, start, count)
     and end_after(code, input, start, count) == end_after(code, input, 0, first + count)
   claim end_after(code, input, 0, first + count) <= end_after(code, input, 0, size)
-
-  reading_goes_on(code, input, 0, first, count)
-  reading_goes_on(code, input, 0, first + count, size - first - count)
-  prove every i in 0..count { has_symbol<S>(nth(code, input, start, i)) } by {
-    prove has_symbol<S>(nth(code, input, 0, first + i))
-  }
 }
 
 pub proof fn bytes_read_as_themselves(code: [Entry], input: [u8], count: Int) {
@@ -234,8 +183,6 @@ pub proof fn bytes_read_as_themselves(code: [Entry], input: [u8], count: Int) {
 
   if count > 0 {
     bytes_read_as_themselves(code, input, count - 1)
-    byte_is_a_field(input, count - 1)
-    field_reads_back(input, 8 * (count - 1), input[count - 1], 8)
     word_is_found(code, input, 8 * (count - 1), input[count - 1])
   }
 }

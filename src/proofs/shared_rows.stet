@@ -23,8 +23,6 @@ proof fn last_is_heaviest(weights: [Int], packages: [Int], count: Int) {
   spec last = weight_at(weights, packages, count - 1)
   claim coins == 0 or weights[coins - 1] <= last
   claim coins == count or packages[count - coins - 1] <= last
-
-  merge_makes_fronts(weights, packages, count - 1)
 }
 
 // Another row has the same front if it has the same packages there, and no other comes too soon.
@@ -90,16 +88,9 @@ proof fn own_row_grows(weights: [Int], row: [Int], used: [Int]) {
   spec size = row.size
   pairs_rise(weights, row)
   prove paired(weights, row)[..size] == row
-  prove every pair in 0..size { row[pair] == paired(weights, row)[pair] }
   prove next == paired(weights, row)[size]
-  items_rise(weights, row, 2 * size, 2 * size + 1)
   last_is_heaviest(weights, row, 2 * size + 2)
-  merge_makes_fronts(weights, row, 2 * size + 2)
   pairs_add_up(weights, row, size + 1)
-  prove paired(weights, row)[..size + 1].sum() == row.sum() + next
-  spec coins = coins_in(weights, row, 2 * size + 2)
-  prove weights[..coins].sum() <= weights.sum()
-  prove row[..2 * size + 2 - coins].sum() <= row.sum()
 }
 
 spec fn is_no_lighter(packages: [Int], row: [Int]) -> Bool {
@@ -112,9 +103,6 @@ proof fn item_is_no_lighter(weights: [Int], packages: [Int], row: [Int], at: Int
   claim weight_at(weights, row, at) <= weight_at(weights, packages, at)
 
   last_is_heaviest(weights, packages, at + 1)
-  spec coins = coins_in(weights, row, at)
-  prove coins == weights.size or weight_at(weights, row, at) <= weights[coins]
-  prove at - coins == row.size or weight_at(weights, row, at) <= row[at - coins]
 }
 
 proof fn real_rows_are_no_lighter(weights: [Int], row: [Int], used: [Int], height: Int) {
@@ -130,7 +118,6 @@ proof fn real_rows_are_no_lighter(weights: [Int], row: [Int], used: [Int], heigh
       pair_at(weights, row, i) <= pair_at(weights, below, i)
     } by {
       item_is_no_lighter(weights, below, row, 2 * i)
-      item_is_no_lighter(weights, below, row, 2 * i + 1)
     }
   }
 }
@@ -159,8 +146,6 @@ proof fn used_rises(weights: [Int], row: [Int], used: [Int]) {
   require is_shared_row(weights, row, used)
   claim every late in 0..used.size {
     every early in 0..late { used[early] <= used[late] }
-  } by {
-    fronts_grow(weights, row, 2 * early, 2 * late)
   }
 
   claim every pair in 0..used.size { 0 <= used[pair] < used.size }
@@ -186,14 +171,6 @@ spec fn unopened_in(used: [Int], bit: Int) -> Int {
   if bit <= 0 { used.size - 1 } else { used.get(unopened_in(used, bit - 1)) else 0 }
 }
 
-proof fn opening_stays_inside(weights: [Int], row: [Int], used: [Int], bit: Int) {
-  require is_shared_row(weights, row, used)
-  decreases bit
-  claim 0 <= unopened_in(used, bit) < used.size
-
-  if bit > 0 { opening_stays_inside(weights, row, used, bit - 1) }
-}
-
 proof fn opened_packages_are_shared(
   weights: [Int],
   row: [Int],
@@ -208,7 +185,6 @@ proof fn opened_packages_are_shared(
 
   if height > 0 {
     opened_packages_are_shared(weights, row, used, max_length, height - 1)
-    opening_stays_inside(weights, row, used, max_length - height)
     sharing_goes_up(weights, row, used, height - 1, unopened_in(used, max_length - height))
   }
 }
@@ -223,17 +199,8 @@ proof fn tails_are_not_reached(weights: [Int], row: [Int], used: [Int], max_leng
   if bit > 0 {
     tails_are_not_reached(weights, row, used, max_length, bit - 1)
     opened_packages_are_shared(weights, row, used, max_length, max_length - bit)
-    opening_stays_inside(weights, row, used, bit - 1)
     sharing_goes_up(weights, row, used, max_length - bit, unopened_in(used, bit - 1))
   }
-}
-
-proof fn opening_is_over(used: [Int], early: Int, late: Int) {
-  require used.size > 0, used[0] == 0, 0 <= early <= late, unopened_in(used, early) == 0
-  decreases late
-  claim unopened_in(used, late) == 0
-
-  if early < late { opening_is_over(used, early, late - 1) }
 }
 
 // The weights are in order, and there's a code for them within the cap.
@@ -321,8 +288,6 @@ proof fn opening_keeps_totals(coins: [Int], weights: [Int], max_length: Int, bit
     one_more_bit(weights, before, lengths, coins[bit - 1], bit - 1, weights.size)
     prove share(bit - 1) == 2 * share(bit)
   } else {
-    prove every length in lengths { length == 0 }
-    sum_bounds(lengths, length => share(length), 0, 1 << 32)
     sum_bounds(range_list(0, weights.size), rank => bits_for(weights, lengths, rank), 0, 0)
   }
 }
@@ -376,23 +341,6 @@ proof fn packages_are_light(weights: [Int], height: Int) {
   claim every package in packages_at(weights, height) { package < too_heavy }
 
   packages_rise(weights, height)
-  prove every i in 0..packages_at(weights, height).size {
-    packages_at(weights, height)[i] < too_heavy
-  } by {
-    sum_without(packages_at(weights, height), i, package => package)
-  }
-}
-
-proof fn tail_is_kept(
-  tail: Tail,
-  used: [Int],
-  earlier: [Int],
-  later: [Int],
-  weights: [Int],
-  height: Int,
-) {
-  require is_tail_of(tail, used, earlier, weights, height), earlier.is_prefix_of(later)
-  claim is_tail_of(tail, used, later, weights, height)
 }
 
 proof fn key_has_both(symbol: Size, count: Size, size: Size, largest: Int) {

@@ -8,20 +8,7 @@ pub proof fn spelling_joins(code: [Entry], numbers: [u32], start: Int, middle: I
   claim spelled(code, numbers[start..end])
     == spelled(code, numbers[start..middle]) + spelled(code, numbers[middle..end])
 
-  if middle < end {
-    spelling_joins(code, numbers, start, middle, end - 1)
-    prove numbers[start..end][..end - start - 1] == numbers[start..end - 1]
-    prove numbers[middle..end][..end - middle - 1] == numbers[middle..end - 1]
-    unfold spelled(code, numbers[start..end])
-    unfold spelled(code, numbers[middle..end])
-  }
-}
-
-pub proof fn one_is_spelled(code: [Entry], numbers: [u32], at: Int) {
-  require 0 <= at < numbers.size
-  claim spelled(code, numbers[at..at + 1]) == word_bits(code, numbers[at])
-
-  unfold spelled(code, numbers[at..at + 1])
+  if middle < end { spelling_joins(code, numbers, start, middle, end - 1) }
 }
 
 pub proof fn pattern_fits(code: [Entry], number: Int) {
@@ -35,26 +22,12 @@ pub proof fn pattern_fits(code: [Entry], number: Int) {
 pub proof fn bits_join(bytes: [u8], position: Int, first: [Bool], second: [Bool]) {
   claim has_bits(bytes, position, first + second)
     == (has_bits(bytes, position, first) and has_bits(bytes, position + first.size, second))
-
-  if has_bits(bytes, position, first + second) {
-    prove every k in 0..first.size { bit_at(bytes, position + k) == Int(first[k]) } by {
-      prove (first + second)[k] == first[k]
-    }
-
-    prove every k in 0..second.size {
-      bit_at(bytes, position + first.size + k) == Int(second[k])
-    } by {
-      prove (first + second)[first.size + k] == second[k]
-    }
-  }
 }
 
 pub proof fn start_is_kept(before: [u8], after: [u8], bits: [Bool]) {
   require starts_with_bits(before, bits), size_of(bits) <= after.size
   require every i in 0..size_of(bits) { after[i] == before[i] }
   claim starts_with_bits(after, bits)
-
-  prove every k in 0..8 * size_of(bits) { bit_at(after, k) == bit_at(before, k) }
 }
 
 pub proof fn bytes_are_their_own_words(code: [Entry]) {
@@ -67,15 +40,8 @@ pub proof fn bytes_are_their_own_words(code: [Entry]) {
   spec lengths = lengths_of(code)
   prove every k in 0..256 { code[255 - k].symbol <= 255 - k }
   prove every i in 0..256 { code[i].symbol == i } by { prove code[255 - (255 - i)].symbol <= i }
-  prove every length in 0..9 {
-    every size in 0..257 {
-      words_of(lengths, length, size) == if length == 8 { size } else { 0 }
-    }
-  }
 
   prove every length in 0..8 { end_of(lengths, length) == 0 }
-  each_entry_is_found(code)
-  prove every byte in 0..256 { place_of(code, byte) == byte } by { prove code[byte].symbol == byte }
 }
 
 pub proof fn number_splits(input: [u8], position: Int, first: Int, second: Int) {
@@ -102,10 +68,6 @@ pub proof fn word_is_found(code: [Entry], input: [u8], position: Int, number: In
   claim symbol_at(code, input, position) == number
 
   spec found = symbol_at(code, input, position)
-  prove found >= 0 by {
-    unfold symbol_at(code, input, position)
-    prove code[place_of(code, number)].symbol == number
-  }
 
   if found != number {
     spec (a, b) = (length_for(code, number), length_for(code, found))

@@ -16,9 +16,7 @@ proof fn starts_read_back(input: [u8], code: [Entry], numbers: [u32], lanes: Int
 
   if lanes > 0 {
     spec start = bits_of(code, numbers[..lanes * (numbers.size / lane_count)])
-    bits_join(input, 0, start_fields(code, numbers, lanes - 1), field(start, width))
     starts_read_back(input, code, numbers, lanes - 1)
-    prove 32 * numbers.size < 1 << width and width <= 56
     field_reads_back(input, (lanes - 1) * width, start, width)
   }
 }
@@ -75,25 +73,12 @@ pub proof fn block_reads_back(
   claim is_block_for(bytes, previous, code, numbers)
 
   spec block = bytes[head_at..]
-  leb128.reads_back(bytes, u64(bytes.size - head_at))
-  prove block[..code_at - head_at] == bytes[head_at..code_at]
-  leb128.reads_back(block, u64(2 * numbers.size + Int(is_fresh)))
-  prove first_block(bytes) == block
   prove block[code_at - head_at..] == bytes[code_at..]
     and bytes[code_at..][body_at - code_at..] == bytes[body_at..]
   if is_fresh {
-    unfold describes(bytes[code_at..body_at], code)
     prove is_description(description_of(bytes[code_at..]), code, body_at - code_at)
   }
-
-  prove every limits: Limits {
-    if fits(code, limits) { block_of(block, previous, limits) == Block { code, numbers } }
-  } by {
-    unfold block_of(block, previous, limits)
-  }
 }
-
-pub proof fn blocks_start(limits: Limits) { claim are_blocks_for([], [], [], limits) }
 
 proof fn block_is_next(
   block: [u8],
@@ -108,10 +93,7 @@ proof fn block_is_next(
     stream_of(block + more, previous, limits) == numbers + rest
   }
 
-  unfold is_block_for(block, previous, code, numbers)
   frame_is_kept(block, block + more)
-  prove (block + more)[block.size..] == more
-  unfold stream_of(block + more, previous, limits)
 }
 
 pub proof fn blocks_go_on(
@@ -128,7 +110,6 @@ pub proof fn blocks_go_on(
     fits(code, limits)
   claim are_blocks_for(bytes + block, numbers + added, code, limits)
 
-  unfold are_blocks_for(bytes, numbers, previous, limits)
   prove every others: Limits {
     every more: More {
       if allows(others, limits) and stream_of(more.bytes, code, others) is some(rest) {
@@ -136,9 +117,7 @@ pub proof fn blocks_go_on(
       }
     }
   } by {
-    spec both = More { bytes: block + more.bytes }
     block_is_next(block, more.bytes, previous, code, added, others)
-    prove bytes + block + more.bytes == bytes + both.bytes
   }
 }
 
@@ -158,10 +137,6 @@ pub proof fn blocks_end(bytes: [u8], numbers: [u32], code: [Entry], limits: Limi
   prove stream_of(bytes + end.bytes, [], limits) == numbers
 }
 
-pub proof fn reading_starts<S: Symbol>(whole: [u8], limits: Limits) {
-  claim is_read_up_to<S>(whole, [], whole, [], limits)
-}
-
 // A sound stream's next block is sound, and so is the rest.
 pub proof fn next_block_is_sound<S: Symbol>(
   whole: [u8],
@@ -178,14 +153,6 @@ pub proof fn next_block_is_sound<S: Symbol>(
 
   claim if not starts_with_block(rest) and sound_stream<S>(whole, limits) is some(numbers) {
     are_symbols(done, numbers)
-  }
-
-  unfold is_read_up_to(whole, done, rest, code, limits)
-  unfold stream_of(rest, code, limits)
-  if starts_with_block(rest)
-      and block_of(first_block(rest), code, limits) is some(block)
-      and sound_stream<S>(whole, limits) is some(numbers) {
-    prove every i in 0..block.numbers.size { block.numbers[i] == numbers[done.size + i] }
   }
 }
 
@@ -214,16 +181,4 @@ pub proof fn reading_moves_on<S: Symbol>(
   require is_read_up_to(whole, done, rest, previous, limits), starts_with_block(rest)
   require is_block_read(first_block(rest), previous, limits, symbols, code)
   claim is_read_up_to(whole, done + symbols, rest[frame_size(rest)..], code, limits)
-
-  unfold is_read_up_to(whole, done + symbols, rest[frame_size(rest)..], code, limits)
-  if sound_stream<S>(whole, limits) is some(numbers) {
-    next_block_is_sound(whole, done, rest, previous, limits)
-    unfold is_read_up_to(whole, done, rest, previous, limits)
-    unfold stream_of(rest, previous, limits)
-    if block_of(first_block(rest), previous, limits) is some(block) {
-      prove numbers[done.size..done.size + symbols.size] == block.numbers
-      prove stream_of(rest[frame_size(rest)..], code, limits) == numbers[done.size + symbols.size..]
-      prove are_symbols(done + symbols, numbers[..done.size + symbols.size])
-    }
-  }
 }

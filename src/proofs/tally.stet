@@ -33,30 +33,13 @@ proof fn more_are_found(counts: [Int], early: Int, late: Int) {
   if early < late { more_are_found(counts, early, late - 1) }
 }
 
-proof fn one_more_bit(mask: u64, k: Int) {
-  require 0 <= k < 63
-  claim (mask >> k).count_ones() == (mask >> (k + 1)).count_ones() + Int(has_bit(mask, k))
-
-  lowest_bit_is_counted(mask >> k)
-  prove (mask >> k) >> 1 == mask >> (k + 1)
-}
-
-proof fn lowest_bit_is_counted(word: u64) {
-  claim word.count_ones() == (word >> 1).count_ones() + Int(word & 1) by bits
-}
-
 proof fn ones_are_found(mask: u64, counts: [Int], start: Int, k: Int) {
   require marks(mask, counts, start, 0), 0 <= k < per_mask
   decreases per_mask - k
   claim (mask >> k).count_ones()
     == found_below(counts, start + per_mask) - found_below(counts, start + k)
 
-  if k < 63 {
-    ones_are_found(mask, counts, start, k + 1)
-    one_more_bit(mask, k)
-  } else {
-    prove (mask >> 63).count_ones() == Int(has_bit(mask, 63)) by bits
-  }
+  if k < 63 { ones_are_found(mask, counts, start, k + 1) }
 }
 
 // The first `size` entries are the symbols below `end` that occur, and they have their counts.
@@ -83,17 +66,8 @@ proof fn list_is_tally(entries: [Entry], counts: [Int], all: [Int], numbers: [u3
   require has_counts(all, numbers, numbers.size)
   claim is_tally(entries, counts, numbers)
 
-  prove every j in 0..entries.size {
-    every i in 0..j { entries[i].symbol < entries[j].symbol }
-  } by {
-    if entries[j].symbol <= entries[i].symbol {
-      more_are_found(all, entries[j].symbol, entries[i].symbol)
-    }
-  }
-
   prove every i in 0..numbers.size { place_of(entries, numbers[i]) >= 0 } by {
     counted_if_it_occurs(numbers, numbers.size, numbers[i])
-    prove entries[found_below(all, numbers[i])].symbol == numbers[i]
   }
 }
 

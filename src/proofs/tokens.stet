@@ -111,7 +111,6 @@ proof fn span_is_owned(widths: [Int], kind: Int, index: Int) {
       and start + span <= table_size
       and owns(widths, kind, index) == (start <= index < start + span) by {
     canonical_word_fits(widths, kind)
-    cases widths[kind]
   }
 
   claim not owns(widths, kind, index) or owner(widths, index, kind) < 0 by {
@@ -119,10 +118,6 @@ proof fn span_is_owned(widths: [Int], kind: Int, index: Int) {
     if other >= 0 {
       canonical_words_differ(widths, kind, other)
       canonical_words_differ(widths, other, kind)
-      prove not owns(widths, kind, index) by {
-        cases widths[kind]
-        cases widths[other]
-      }
     }
   }
 }
@@ -166,17 +161,13 @@ pub proof fn token_is_found(
   unfold tokens.is_for(widths, shortest)
   entries_are_listed(widths, widths.size)
   entries_keep_words(code, widths)
-  prove index == Int(window >> (64 - max_token_length))
   if found >= 0 {
-    top_is_owned(window, widths[found])
-    prove place_of(code, found) >= 0
     if widths[found] <= valid {
       window_has_word(code, window, input, position, valid, found, widths[found])
     }
   } else if kind >= 0 and valid >= max_token_length {
     top_is_owned(window, widths[kind])
     window_has_number(window, input, position, valid, widths[kind])
-    prove owns(widths, kind, index)
   }
 }
 
@@ -264,7 +255,6 @@ pub proof fn step_is_found(
   spec short = clipped(window)
   prove every k in 0..step_bits { has_bit(short, 63 - k) == has_bit(window, 63 - k) }
   token_is_found(tokens, widths, shortest, window, input, position, valid)
-  token_is_found(tokens, widths, shortest, short, input, position, step_bits)
   skip_is_found(tokens, widths, shortest, short, input, position, step_bits)
   if tokens.find_skip(short) is some(skip) {
     shift_matches(short, input, position, step_bits, skip.width)
