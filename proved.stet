@@ -357,3 +357,15 @@ fn make_each_call<S: Symbol>(edit decoder: Decoder<S>, chunk: [u8]) {
   _ = decoder.next() catch _ { none }
   decoder.push(chunk)
 }
+
+// No input can hang an encoder either. It checks some of its own sums as it goes, so it could
+// panic.
+pub fn encode_anything(samples: Samples, code: Code, edit encoder: Encoder) {
+  claim terminates
+
+  _ = encoder.block(samples.bytes) catch _ { [] }
+  _ = encoder.block(samples.halves) catch _ { [] }
+  _ = encoder.block(samples.words) catch _ { [] }
+  _ = pack(code, samples.words) catch _ { [] }
+  _ = describe(code)
+}

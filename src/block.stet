@@ -174,6 +174,7 @@ fn Plan.cost_under(self, code: [Entry]) -> Size? {
 
     while place < code.size and code[place].symbol < entry.symbol {
       invariant 0 <= place <= code.size and (place == 0 or code[place - 1].symbol < entry.symbol)
+      decreases code.size - place
 
       place += 1
     }
@@ -338,6 +339,7 @@ fn put_varint(edit out: [u8], number: Size) -> Size {
   var at = 0, rest: Size = number
   while rest >= 0x80 {
     invariant at >= 0 and at + varint_size(rest) == varint_size(number)
+    decreases rest
 
     out[at] = u8(rest % 0x80 + 0x80)
     (at, rest) = (at + 1, rest / 0x80)

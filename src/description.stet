@@ -141,6 +141,7 @@ pub simd fn Outline.new(entries: [Entry]) -> Outline {
       while at < entries.size and entries[at].symbol == next and entries[at].length == length {
         invariant at >= start + min_repeats - 1 and is_run(entries, start, at)
         invariant next == symbol_after(entries, at) and entries[at - 1].length == length
+        decreases entries.size - at
 
         (at, next) = (at + 1, next + 1)
       }
@@ -546,6 +547,7 @@ inline fn read_tokens(
         reader.position + window.trailing_zeros(),
       )
       invariant goal.is_ahead_of(roster.entries, symbol, reader.position + window.trailing_zeros())
+      decreases left
 
       spec (position, valid) =
         (reader.position + window.trailing_zeros(), window_bits - window.trailing_zeros())

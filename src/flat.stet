@@ -200,6 +200,8 @@ pub simd fn read_flat_lane<S: Symbol>(
 
   var window = bits.peek_at(input, next.bit)
   while next.symbol < out.size {
+    decreases out.size - next.symbol
+
     spec position = next.bit
 
     // Loading the next window from before this word keeps the load from waiting for the lookup.
@@ -307,10 +309,12 @@ inline fn join<S: Symbol>(
       and next.symbol >= old next.symbol
     invariant wrong <= cells.size and bit == end_after(table.code, input, guess, wrong)
     invariant if guess == old next.bit { next.bit == guess and wrong == 0 }
+    decreases out.size - next.symbol
 
     while bit < next.bit and wrong < cells.size {
       invariant wrong <= cells.size and bit == end_after(table.code, input, guess, wrong)
       invariant if guess == old next.bit { wrong == 0 }
+      decreases cells.size - wrong
 
       bit += length_in(cells[wrong])
       wrong += 1

@@ -181,6 +181,7 @@ pub inline fn read_rows<T: Plain>(
   var done = start, at = (positions[0], positions[1], positions[2], positions[3])
   while done + per_round <= end {
     invariant start <= done <= end and are_rows(batch, rows, [at.0, at.1, at.2, at.3], done)
+    decreases end - done
 
     var windows = (
       inner_window_at(input, at.0) else break,

@@ -171,6 +171,8 @@ internal simd fn Table.of(roster: Roster, alphabet_size: Size) -> Table fails Ov
         and offsets[length] == u64.wrap(places[length] - taken(code, length))
     }
 
+    decreases longest_word - longest
+
     longest += 1
     offsets[longest] = u64.wrap(place - 2 * pattern)
     (place, pattern) = (place + roster.counts[longest], 2 * pattern + roster.counts[longest])

@@ -174,6 +174,8 @@ pub inline fn Packer.put_words<S: Symbol>(
     decreases symbols.size - next
 
     while next + per_put <= symbols.size and @position >> 3 <= out.size - 8 {
+      decreases symbols.size - next
+
       (bits, length) = join_words(symbols[next..next + per_put], per_put, code, word_of)
       if length > max_put { break }
       prove numbers_of(symbols[next..next + per_put]) == numbers[next..next + per_put]
@@ -372,6 +374,7 @@ inline fn pack_with<S: Symbol>(
   while done < symbols.size {
     invariant packer.written == spelled(code, numbers[..done])
       and starts_with_bits(out, packer.written)
+    decreases symbols.size - done
 
     batch = symbols[done..].first_items(batch_size)
     out.grow_to(packer.size() + 4 * batch.size + 8, 0)

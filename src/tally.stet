@@ -64,6 +64,7 @@ inline fn count_bytes<S: Symbol>(symbols: [S]) -> [u32; 256]? {
   while at + 8 <= symbols.size {
     // Between them, the four tables have the counts so far.
     invariant at <= symbols.size and add_up(a, b, c, d, numbers, at)
+    decreases symbols.size - at
 
     try count_four(symbols, at, edit a, edit b, edit c, edit d)
     try count_four(symbols, at + 4, edit a, edit b, edit c, edit d)
@@ -127,6 +128,7 @@ inline fn occurring(all: [u32]) -> (List<Entry>, List<Size>) {
     while mask != 0 {
       invariant 0 <= from <= per_mask and marks(mask, wide, start, from)
       invariant lists(entries, counts, at, wide, start + from)
+      decreases per_mask - from
 
       symbol = start + masks.first_set_bit(mask)
 
