@@ -4,8 +4,9 @@
 // A rival is any prefix code at all, given by its lengths and patterns. It needn't be canonical.
 
 import ./prefixcode {
-  BlockSize, Code, Damaged, Decoder, Encoder, Limits, MaxLength, Symbol, Table, TooManySymbols,
-  UnknownSymbol, UnreadBlock, choose_code, decode, describe, encode, pack, read_description, unpack,
+  AlphabetSize, BlockSize, Code, Damaged, Decoder, Encoder, Limits, MaxLength, Symbol, Table,
+  TooManySymbols, UnknownSymbol, UnreadBlock, choose_code, decode, describe, encode, pack,
+  read_description, unpack,
 }
 import ./src/described { description_of, is_description }
 import ./src/entries { code_has_entries, entries_in, numbers_of }
@@ -336,6 +337,13 @@ pub fn unpack_anything(table: Table, input: [u8], count: Size) {
   _ = unpack<u8>(table, input, count) catch _ { [] }
   _ = unpack<u16>(table, input, count) catch _ { [] }
   _ = unpack<u32>(table, input, count) catch _ { [] }
+}
+
+pub fn read_any_description(input: [u8], alphabet_size: AlphabetSize, max_length: MaxLength) {
+  claim never panics
+  claim terminates
+
+  _ = read_description(input, alphabet_size, max_length) catch _ { return }
 }
 
 pub fn push_anything(

@@ -15,6 +15,15 @@ test "damaged streams" (seed: u32) {
   }
 }
 
+test "damaged descriptions" (seed: u32) {
+  var rng = random.new(seed)
+  code = random_code(edit rng, 2 + rng.below(300), 1 + rng.below(32))
+  damaged = with_damage(edit rng, describe(code))
+  read_any_description(damaged, code.lengths.size, 32)
+  (found, size) = read_description(damaged, code.lengths.size, 32) catch _ { (code, 0) }
+  expect found.lengths.size == code.lengths.size and size <= damaged.size
+}
+
 test "damaged words" (seed: u32) {
   var rng = random.new(seed)
   code = random_code(edit rng, 2 + rng.below(300), 1 + rng.below(32))
