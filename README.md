@@ -81,21 +81,36 @@ These are from bench/load.stet on a shared Xeon server, in millions of symbols a
 In bench/main.stet, a code for a million symbols takes 0.4 s to build.
 
 ## What's proved
-proved.stet states these, apart from the first, which is a claim on `Code`.
-- No word of a Code begins another.
+proved.stet states most of these, and the others are claims on the types and functions that are named. A rule about symbols is proved for u8, u16 and u32, but not for a `Symbol` of yours.
+
+**Codes**
+- No word of a `Code` begins another.
 - `Code.from_counts` gives a word within the cap to every symbol that occurs, and no other such prefix code, canonical or not, has a smaller total. Every word has at least one bit. Within the sizes above, it fails only if there's no such code.
 - `choose_code` reuses the previous code exactly when that's within the cap, covers every counted symbol, and takes no more bits than the best code plus its description.
-- If `unpack` succeeds, it returns as many symbols as you asked for, and at most eight for each byte. That's proved for u8 symbols.
+- Streams have quicker code for these jobs, which is proved too. `Plan.of` counts a block's symbols and finds the lengths of a best prefix code within the cap, and `words_for` gives those their canonical words. `Plan.lay_out` reuses the previous code exactly when it covers the block, and takes no more bits than that best code plus its description.
 
-The proofs take the standard library's own claims on trust, and the one about `choose_code` assumes that it returns. Streams get their codes from quicker code that these proofs don't cover.
+**Round trips**
+- A Decoder gives back exactly the symbols that an Encoder was given, however they were split into blocks and the bytes into chunks, if its limits are no tighter.
+- An Encoder refuses a block only if a symbol is outside the alphabet, or no code within the cap could cover it. The default limits will do for any bytes. A failure leaves an Encoder or a Decoder as it was.
+- `decode` undoes `encode` when both stay on one core. That's for a stream of under 65,536 bytes, with one block or under 131,072 symbols.
+- `unpack` undoes `pack`, which only refuses a symbol that has no word.
+- `read_description` undoes `describe`, whatever bytes follow.
+
+**Bad input, of any size**
+- No input makes `decode`, `unpack`, `read_description`, `Table.read` or a call of a Decoder panic or loop forever, short of running out of memory.
+- If `decode` accepts a stream, then neither it nor `Decoder.finish` accepts that stream cut short. Nor do they accept an Encoder's stream cut short.
+- `decode` and `unpack` return at most eight symbols for each byte, and `unpack` returns as many as you asked for. `Table.read` returns a symbol of the alphabet, and a description never gives a word to a symbol outside it.
+
+In the whole package, no index is out of range and no sum overflows. `Encoder.block`, `pack` and `describe` never loop forever.
+
+The proofs take the standard library's own claims on trust. `stet add` doesn't run them, so it still lists some loops and calls of `panic`.
+
+## What's checked at run time
+The rules about encoding, `describe` and `choose_code` are proved for calls that return. The encoders panic, and don't write a wrong stream, if a block or a description has no room or isn't the size that was planned, or a symbol has no word in the chosen code. That those checks always pass is only tested.
 
 ## What's only tested
-- A stream's codes are those of `Code.from_counts`. `encode` and an Encoder have their own package-merge, in src/shared_rows.stet, which is compared with the proved one for every cap.
-- They count their symbols correctly and follow the rule of `choose_code`, so that no block is larger than it would be with a fresh code.
-- Decoding is exact. Packing, the tables and unpacking are compared with plain versions for every cap. Whole streams, sound or damaged, are compared with src/plain.tests in their bytes, symbols and failures. Descriptions and streams also have examples worked by hand.
-- No input makes `decode`, `unpack` or a call of a Decoder panic or loop forever, short of running out of memory. An index or a sum that isn't proved safe is checked at run time.
-- `decode` returns at most eight symbols for each byte, and `table.read` returns a symbol of the alphabet.
-- A stream that's cut short, or is beyond the decoder's limits, is refused.
-- The words are in DEFLATE's order, and an Alphabet gives its values back.
-
-That each symbol has a word is also checked at run time, as it's packed.
+- **Longer streams come back exactly from `encode` and `decode`.** Each core runs the proved code for a block, but a proof can't follow `parallel.parts`, so it can't say that each block gets the right code and the right place. Batches and parts of any size are compared with src/plain.tests in their bytes, symbols and failures, and test/large.stet compares real threads with an Encoder and a Decoder. If you need the proof for a long stream, use those two.
+- The encoders hand the right cap and previous code to `Plan.of` and `Plan.lay_out`, so that no block is larger than it would be with a fresh code. Among equally good codes, they choose that of `Code.from_counts`.
+- Damage other than a cut is refused where the format rules it out, and with the right failure. So is a stream beyond the decoder's `max_length`.
+- `Table.read` returns the right symbol, descriptions are compact, and an Alphabet gives its values back.
+- The formats are those that the comments give, and the words are in DEFLATE's order. These have examples worked by hand.
