@@ -86,6 +86,13 @@ test "an impossible header is refused" {
   expect decoded([9] + List.filled(8, u8(0xff)) + [0x7f, 0]) fails :truncated
 }
 
+test "a block of no symbols is refused, whether its code is fresh or reused" {
+  var encoder = Encoder()
+  first = encoder.block([u8(0), 1])
+  expect decoded([2, 1, 0b1_0000000, 0]) fails :bad_header
+  expect decoded(first + [1, 0, 0]) fails :bad_header
+}
+
 test "a block can't be skipped, whether it's damaged or just unread" {
   var decoder = Decoder<u8>.new(Limits { max_length: 1 })
   decoder.push(encoded([copy "abc".bytes]))
