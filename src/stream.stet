@@ -171,7 +171,7 @@ pub fn Decoder.push(edit self, chunk: [u8]) {
 pub fn Decoder.next(edit self) -> List<S>? fails Damaged {
   claim @limits == old @limits and @pushed == old @pushed
   claim if succeeds and result is some(block) {
-    identical(@returned, old @returned + block)
+    block.size > 0 and identical(@returned, old @returned + block)
   } else {
     identical(self, old self)
   }
