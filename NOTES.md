@@ -14,7 +14,7 @@
 
 ## Other rules
 - The same counts and cap always give the same code. Among symbols with equal counts, a lower one never gets a shorter word than a higher one.
-- A block with no symbols isn't written, so a decoder never returns an empty one.
+- A block with no symbols isn't written, and a decoder refuses one with `:bad_header`.
 - A refused block leaves an Encoder as it was, and the stream can go on. A damaged block leaves a Decoder as it was, so it fails there again.
 - Padding has to be zeros, and nothing may follow a stream's last byte.
 - Lengths may leave patterns unused. Meeting such a pattern, or a symbol that doesn't fit the type being decoded, fails with `:unknown_word`.

@@ -83,7 +83,7 @@ pub fn frame_at(input: [u8], position: Size) -> Frame fails Damaged {
 pub data Head { count: Int, is_fresh: Bool, size: Size }
 
 pub inline fn Head.of(block: [u8]) -> Head fails Damaged {
-  claim succeeds == (leb128.end(block, 0) > 0)
+  claim succeeds == (leb128.end(block, 0) > 0 and leb128.first(block) / 2 > 0)
   claim if succeeds {
     result.size == leb128.end(block, 0)
       and result.count == leb128.first(block) / 2
@@ -92,5 +92,6 @@ pub inline fn Head.of(block: [u8]) -> Head fails Damaged {
 
   var size = 0
   number = leb128.read(block, edit size) else fail :bad_header
+  if number / 2 == 0 { fail :bad_header }
   Head { count: Int(number / 2), is_fresh: number % 2 == 1, size }
 }

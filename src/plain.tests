@@ -182,6 +182,7 @@ pub fn plain_decode<S: Symbol>(input: [u8], limits: Limits) -> List<S> fails Dam
 
     var at = 0
     head = leb128.read(block, edit at) else fail :bad_header
+    if head < 2 { fail :bad_header }
     if head % 2 == 1 {
       (fresh, description_size) = plain_read_description(block[at..], limits)
       code = Dictionary(fresh)

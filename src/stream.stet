@@ -1,7 +1,7 @@
 // A stream is a series of blocks, and then a zero byte. Each block has:
 //
 //   a varint     the size in bytes of the rest of the block
-//   a varint     twice the number of symbols, plus 1 if the block has a fresh code
+//   a varint     twice the number of symbols, which is never 0, plus 1 if the block has a fresh code
 //   the code     its description, if it's fresh. Otherwise the previous block's code is used
 //   lane starts  in a block of 2,048 symbols or more, the bits at which the words of the last three
 //                quarters start. A quarter is count / 4 symbols, and the last has the rest too.
@@ -242,7 +242,7 @@ pub fn append_block<S: Symbol>(
   limits: Limits,
 ) fails Damaged {
   claim if succeeds {
-    old symbols.size <= symbols.size <= old symbols.size + 8 * block.size
+    old symbols.size < symbols.size <= old symbols.size + 8 * block.size
   } else {
     identical(table, old table)
   }
@@ -273,7 +273,7 @@ inline fn append_words<S: Symbol>(edit symbols: List<S>, table: Table, input: [u
     fails Damaged {
   proved require count >= 0
   claim if succeeds {
-    old symbols.size <= symbols.size <= old symbols.size + 8 * input.size
+    symbols.size == old symbols.size + count and count <= 8 * input.size
   }
 
   claim if body_of(table.code, input, count) is some(numbers) and has_symbols<S>(numbers) {

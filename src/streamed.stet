@@ -89,7 +89,7 @@ pub spec fn block_of(block: [u8], previous: [Entry], limits: Limits) -> Block? {
   opaque
 
   (size, head) = (leb128.end(block, 0), leb128.first(block))
-  if size == 0 {
+  if size == 0 or head / 2 == 0 {
     none
   } else {
     after_head(block[size..], head / 2, head % 2 == 1, previous, limits)
