@@ -70,6 +70,13 @@ test "only a whole stream is decoded" {
   expect decode<u8>(encoded + encoded) fails :trailing_bytes
 }
 
+test "a few bytes can't make a decoder build a huge table" {
+  // The block has one symbol, and its description gives a word of 24 bits to each of 2^24.
+  description: List<u8> = [0, 0, 0, 0x80, 0, 0, 0xde, 0xe0, 0x98, 0, 0, 0x07, 0xff, 0xff, 0xe0]
+  widest = Limits { alphabet_size: 1 << 32, max_length: 32 }
+  expect decode<u32>([19, 3] + description + [0, 0, 0, 0], widest) fails :bad_description
+}
+
 test "a decoder with the widest limits reads a small stream in little memory" {
   widest = Limits { alphabet_size: 1 << 32, max_length: 32 }
   expect decode<u32>(encode([u8(7), 200, 7]), widest) == [7, 200, 7]
