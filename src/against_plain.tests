@@ -1,9 +1,12 @@
 // Compares whole streams with the plain version's, whether they're sound or damaged.
 
+import leb128
 import random
-import /prefixcode { Damaged, Decoder, Encoder, Limits, Symbol, UnreadBlock, decode, encode }
+import /prefixcode {
+  Code, Damaged, Decoder, Encoder, Limits, Symbol, UnreadBlock, decode, describe, encode, pack,
+}
 import ./plain { outcome, plain_decode, plain_encode }
-import ./samples { random_block, with_damage }
+import ./samples { random_block, random_code, random_symbols, with_damage }
 
 fn decode_in_chunks<S: Symbol>(stream: [u8], limits: Limits) -> List<S> fails Damaged {
   var decoder = Decoder<S>.new(limits), symbols = List<S>()
@@ -73,5 +76,35 @@ test "so do those whose bytes are their own words" {
   expect encode(symbols) == stream and decode<u32>(stream) == symbols
   for _ in 0..20 {
     expect_same_reading<u8>(with_damage(edit rng, stream), Limits {})
+  }
+}
+
+// A stream of one block without lanes, whose head claims `count` symbols.
+fn stream_with(code: Code, symbols: [u32], count: Int) -> List<u8> {
+  var block = List<u8>(), stream = List<u8>()
+  leb128.put(edit block, u64(2 * count + 1))
+  block += describe(code) + pack(code, symbols)
+  leb128.put(edit stream, u64(block.size))
+  stream + block + [0]
+}
+
+test "a fresh code is read only if its block has a symbol for each word" (seed: u32) {
+  var rng = random.new(seed)
+  shuffled = random_code(edit rng, 2 + rng.below(600), 1 + rng.below(32))
+
+  // Sorted lengths are described by repeats, which take the fewest bytes for each word.
+  code = if rng.chance(0.5) { shuffled } else { Code.from_lengths(shuffled.lengths.sorted()) }
+  word_count = code.lengths.count(length => length > 0)
+  limits = Limits { alphabet_size: code.lengths.size, max_length: 32 }
+  for count in [1 + rng.below(word_count), word_count - 1, word_count, word_count + 1] {
+    symbols = random_symbols(edit rng, code, count)
+    stream = stream_with(code, symbols, count)
+    expect outcome(() => decode<u32>(stream, limits))
+      == if word_count <= count { :returned(symbols) } else { :refused(:bad_description) }
+    expect_same_reading<u32>(stream, limits)
+    expect_same_reading<u32>(with_damage(edit rng, stream), limits)
+
+    // A false count doesn't buy a larger code.
+    expect decode<u32>(stream_with(code, symbols, 8 * stream.size), limits) fails :truncated
   }
 }

@@ -107,6 +107,8 @@ pub type Decoder<S: Symbol> {
   claim every more: More {
     is_in_step(@pushed, @returned, @buffer[@position..], code_in(@table), @limits, more.bytes)
   }
+  // Its table is never larger than what it has read, however generous its limits are.
+  claim code_in(@table).size <= @returned.size
 
 // However the stream goes on, it's whole just if the unread part is, and that part has the symbols
 // that haven't been returned.
@@ -247,6 +249,7 @@ pub fn append_block<S: Symbol>(
     identical(table, old table)
   }
 
+  claim code_in(table).size <= max(code_in(old table).size, symbols.size - old symbols.size)
   claim if block_of(block, code_in(old table), limits) is some(found)
       and has_symbols<S>(found.numbers) {
     succeeds and is_appended(old symbols, symbols, found.numbers) and code_in(table) == found.code

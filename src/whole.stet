@@ -312,6 +312,7 @@ fn fill_block<S: Symbol>(
   is_fresh: Bool,
   limits: Limits,
 ) fails Damaged {
+  claim code_in(table).size <= max(code_in(old table).size, out.size)
   claim if after_head(input, old out.size, is_fresh, code_in(old table), limits) is some(found)
       and has_symbols<S>(found.numbers) {
     succeeds and are_symbols(out, found.numbers) and code_in(table) == found.code
