@@ -65,7 +65,8 @@ fn main() {
 ## Good to know
 - The formats are at the top of src/stream.stet and src/description.stet. There's no checksum, so a flipped bit can give wrong symbols.
 - An alphabet has at most 2^32 symbols, and counts can add up to 2^56.
-- Each block takes an encoder time and memory in proportion to `alphabet_size`, and a hostile block of 20 bytes can do the same to a decoder. So keep the limits tight for input that you don't trust. On one core, such blocks decoded at 6 MB/s under the defaults, and at 50 KB/s with 65,536 symbols.
+- Each block takes an encoder time and memory in proportion to `alphabet_size`.
+- Decoding a stream takes time and memory in proportion to its size, whatever the limits. The worst hostile streams that we've made decode at 1 MB/s on one core, and take up to 200 times their size in memory.
 - `encode` and `decode` share a long stream's blocks among the processor's cores. The bytes and the failures are the same on any number of them, and `STET_CORES` sets a limit. An Encoder or a Decoder uses only its caller's thread.
 
 ## Speed
@@ -99,6 +100,7 @@ proved.stet states most of these, and the others are claims on the types and fun
 **Bad input, of any size**
 - No input makes `decode`, `unpack`, `read_description`, `Table.read` or a call of a Decoder panic or loop forever, short of running out of memory.
 - If `decode` accepts a stream, then neither it nor `Decoder.finish` accepts that stream cut short. Nor do they accept an Encoder's stream cut short.
+- A Decoder never returns an empty block, and the table that it keeps has no more words than it has returned symbols.
 - `decode` and `unpack` return at most eight symbols for each byte, and `unpack` returns as many as you asked for. `Table.read` returns a symbol of the alphabet, and a description never gives a word to a symbol outside it.
 
 In the whole package, no index is out of range and no sum overflows. `Encoder.block`, `pack` and `describe` never loop forever.

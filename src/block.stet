@@ -224,6 +224,7 @@ pub fn Plan.write<S: Symbol>(
     start_is_kept(out[words_at..], body[words_at - body_at..], spelled(code, @numbers))
     body_reads_back(body, code, @numbers)
     prove place_of(code, @numbers[0]) >= 0
+    tally_adds_up(@entries, @counts, @numbers)
     block_reads_back(bytes, head_at, code_at, body_at, layout.is_fresh, previous, code, @numbers)
   }
 }

@@ -48,6 +48,7 @@ pub spec data Reading { entries: List<Entry>, symbol: Int, position: Int }
 // Adds entries for `count` symbols in a row.
 pub spec fn with_run(entries: [Entry], symbol: Int, count: Int, length: Int) -> [Entry] {
   decreases count
+  claim result.size == entries.size + if 0 <= length <= 32 { max(count, 0) } else { 0 }
 
   if count <= 0 or not (0 <= length <= 32) { return entries }
   with_run(entries, symbol, count - 1, length)
@@ -58,7 +59,9 @@ pub spec fn after_token(legend: Legend, input: [u8], reading: Reading) -> Readin
   opaque
 
   claim if result is some(next) {
-    next.symbol > reading.symbol and next.position >= reading.position
+    next.symbol > reading.symbol
+      and next.position >= reading.position
+      and 0 <= next.entries.size - reading.entries.size <= next.symbol - reading.symbol
   }
 
   Reading { entries, symbol, position } = reading
@@ -95,7 +98,9 @@ pub spec fn after_tokens(legend: Legend, input: [u8], reading: Reading) -> Readi
 
   decreases legend.stored - reading.symbol
   claim if result is some(last) {
-    reading.position <= last.position <= 8 * input.size and reading.symbol <= legend.stored
+    reading.position <= last.position <= 8 * input.size
+      and reading.symbol <= legend.stored
+      and 0 <= last.entries.size - reading.entries.size <= legend.stored - reading.symbol
   }
 
   if reading.symbol > legend.stored or reading.position > 8 * input.size { return none }
@@ -148,6 +153,8 @@ pub spec fn legend_of(input: [u8]) -> (Legend, Int)? {
 // The description at the start of some bytes, if they have a sound one.
 pub spec fn description_of(input: [u8]) -> Description? {
   opaque
+
+  claim if result is some(found) { found.entries.size <= found.stored }
 
   (legend, position) = try legend_of(input)
   described_from(legend, input, Reading { entries: [], symbol: 0, position })

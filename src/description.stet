@@ -404,7 +404,7 @@ pub fn read_description(
     succeeds and are_entries_of(found.entries, result.0.lengths) and result.1 == found.size
   }
 
-  (roster, _, size) = read_stored(input, alphabet_size, max_length)
+  (roster, _, size) = read_stored(input, alphabet_size, max_length, alphabet_size)
   spec entries = roster.entries
   var lengths = List<Length>.filled(alphabet_size, 0)
   for member in roster.members { lengths[member.symbol] = member.length }
@@ -413,19 +413,27 @@ pub fn read_description(
   (Code.from_lengths(lengths) catch Oversubscribed(_) { fail :bad_description }, size)
 }
 
-// The same, for a reader that only decodes. It ignores the symbols that have no word, so a generous
-// `alphabet_size` costs nothing unless the code uses it.
-pub fn read_table(input: [u8], alphabet_size: AlphabetSize, max_length: MaxLength) -> (Table, Size)
-    fails Damaged {
+// The same, for a reader that only decodes. It ignores the symbols that have no word, and refuses
+// more than `max_words` that do, so a generous `alphabet_size` costs nothing.
+pub fn read_table(
+  input: [u8],
+  alphabet_size: AlphabetSize,
+  max_length: MaxLength,
+  max_words: Int,
+) -> (Table, Size) fails Damaged {
   claim if succeeds {
-    result.0.alphabet_size <= alphabet_size and result.1 <= input.size
+    result.0.alphabet_size <= alphabet_size
+      and result.0.code.size <= max_words
+      and result.1 <= input.size
   }
 
-  claim if description_of(input) is some(found) and is_allowed(found, alphabet_size, max_length) {
+  claim if description_of(input) is some(found)
+      and is_allowed(found, alphabet_size, max_length)
+      and found.entries.size <= max_words {
     succeeds and result.0.code == found.entries and result.1 == found.size
   }
 
-  (roster, stored, size) = read_stored(input, alphabet_size, max_length)
+  (roster, stored, size) = read_stored(input, alphabet_size, max_length, max_words)
   (Table.of(roster, stored) catch Oversubscribed(_) { fail :bad_description }, size)
 }
 
@@ -434,10 +442,16 @@ simd fn read_stored(
   input: [u8],
   alphabet_size: AlphabetSize,
   max_length: MaxLength,
+  max_words: Int,
 ) -> (Roster, AlphabetSize, Size) fails Damaged {
   claim if succeeds { result.0.is_below(result.1) and result.1 <= alphabet_size }
-  claim if succeeds { result.2 <= input.size }
-  claim if description_of(input) is some(found) and is_allowed(found, alphabet_size, max_length) {
+  claim if succeeds {
+    result.0.entries.size <= max_words and result.2 <= input.size
+  }
+
+  claim if description_of(input) is some(found)
+      and is_allowed(found, alphabet_size, max_length)
+      and found.entries.size <= max_words {
     succeeds
       and result.0.entries == found.entries
       and is_code(found.entries)
@@ -446,11 +460,16 @@ simd fn read_stored(
 
   var reader = bits.reader(input)
   prove bytes_of(reader) == input
-  (roster, stored) = read_roster(edit reader, alphabet_size, max_length) catch cursor.Error(_) {
+  (roster, stored) = read_roster(
+    edit reader,
+    alphabet_size,
+    max_length,
+    max_words,
+  ) catch cursor.Error(_) {
     fail Damaged.truncated
   }
 
-  if read_padding(edit reader) != 0 { fail :bad_description }
+  if roster.members.size > max_words or read_padding(edit reader) != 0 { fail :bad_description }
   (roster, stored, reader.bytes_read().size)
 }
 
@@ -467,6 +486,7 @@ inline fn read_roster(
   edit reader: bits.Reader,
   alphabet_size: AlphabetSize,
   max_length: MaxLength,
+  max_words: Int,
 ) -> (Roster, AlphabetSize) {
   spec input = bytes_of(old reader)
   proved require reader.position == 0
@@ -477,7 +497,8 @@ inline fn read_roster(
   claim if legend_of(input) is some((legend, position))
       and legend.stored <= alphabet_size
       and legend.longest <= max_length
-      and after_tokens(legend, input, Reading { entries: [], symbol: 0, position }) is some(last) {
+      and after_tokens(legend, input, Reading { entries: [], symbol: 0, position }) is some(last)
+      and last.entries.size <= max_words {
     succeeds and result.0.entries == last.entries and reader.position == last.position
   }
 
@@ -505,10 +526,16 @@ inline fn read_roster(
     after_tokens(legend, input, Reading { entries: [], symbol: 0, position: reader.position })
   goal: ProofOnly<Goal> = proof_only(Goal { input, legend, widths, last })
   if min(stored, reader.remaining()) < 2 << step_bits {
-    (read_tokens(edit reader, tokens, stored, goal, window => tokens.find(window)), stored)
+    (
+      read_tokens(edit reader, tokens, stored, max_words, goal, window => tokens.find(window)),
+      stored,
+    )
   } else {
     steps = StepTable(tokens)
-    (read_tokens(edit reader, tokens, stored, goal, window => steps.find(window)), stored)
+    (
+      read_tokens(edit reader, tokens, stored, max_words, goal, window => steps.find(window)),
+      stored,
+    )
   }
 }
 
@@ -516,13 +543,14 @@ inline fn read_tokens(
   edit reader: bits.Reader,
   tokens: TokenTable,
   stored: AlphabetSize,
+  max_words: Int,
   goal: ProofOnly<Goal>,
   find_step: fn(u64) -> Step,
 ) -> Roster {
   proved require goal.suits(reader, tokens, stored), goal.is_ahead_of([], 0, reader.position)
   proved require every window: u64 { is_step_for(tokens, window, find_step(window)) }
   claim if succeeds { result.is_below(stored) and bytes_of(reader) == goal.input }
-  claim if goal.last is some(last) {
+  claim if goal.last is some(last) and last.entries.size <= max_words {
     succeeds and result.entries == last.entries and reader.position == last.position
   }
 
@@ -585,7 +613,7 @@ inline fn read_tokens(
 
     reader.skip(window.trailing_zeros())
     if left > 0 and symbol < stored {
-      symbol = read_run(edit reader, tokens, edit roster, symbol, stored, goal)
+      symbol = read_run(edit reader, tokens, edit roster, symbol, stored, max_words, goal)
     }
   }
 
@@ -605,6 +633,7 @@ inline fn read_run(
   edit roster: Roster,
   symbol: Size,
   stored: AlphabetSize,
+  max_words: Int,
   goal: ProofOnly<Goal>,
 ) -> Size {
   proved require roster.is_below(symbol), symbol < stored
@@ -615,9 +644,11 @@ inline fn read_run(
     symbol < result <= stored and roster.is_below(result) and bytes_of(reader) == goal.input
   }
 
-  claim if goal.last is not none {
-    succeeds and goal.is_ahead_of(roster.entries, result, reader.position)
-  }
+  claim if succeeds { goal.is_ahead_of(roster.entries, result, reader.position) }
+  claim if goal.last is some(last) and last.entries.size <= max_words { succeeds }
+
+  // A few bits can repeat a length for a whole alphabet, so that's refused before it's stored.
+  claim roster.entries.size <= max((old roster).entries.size, max_words)
 
   proof {
     token_is_found(
@@ -640,6 +671,7 @@ inline fn read_run(
   end = symbol + read_number(edit reader) + if is_repeat { min_repeats - 1 } else { 0 }
   if end > stored { fail Damaged.bad_description }
   if is_repeat and roster.members.last() is some(last) and last.symbol == symbol - 1 {
+    if roster.members.size + end - symbol > max_words { fail Damaged.bad_description }
     length = last.length
     for each in symbol..end {
       invariant roster.is_below(each)

@@ -98,7 +98,7 @@ fn expect_same_as_plain(edit rng: random.Rng, code: Code) {
   for _ in 0..6 {
     damaged = with_damage(edit rng, described) + List.filled(rng.below(12), u8(0))
     expect outcome(() => read_description(damaged, limits.alphabet_size, 32).0.lengths)
-      == outcome(() => plain_read_description(damaged, limits).0.lengths)
+      == outcome(() => plain_read_description(damaged, limits, limits.alphabet_size).0.lengths)
   }
 }
 

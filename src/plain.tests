@@ -119,16 +119,23 @@ fn Dictionary.find(self, window: u64) -> (u32, Int) fails Damaged {
   fail :unknown_word
 }
 
-pub fn plain_read_description(input: [u8], limits: Limits) -> (Code, Size) fails Damaged {
+pub fn plain_read_description(input: [u8], limits: Limits, max_words: Int) -> (Code, Size)
+    fails Damaged {
   var reader = bits.reader(input)
-  var lengths = read_lengths(edit reader, limits) catch cursor.Error(_) { fail Damaged.truncated }
-  if reader.align() != 0 { fail :bad_description }
+  var lengths = read_lengths(edit reader, limits, max_words) catch cursor.Error(_) {
+    fail Damaged.truncated
+  }
+
+  if lengths.count(length => length > 0) > max_words or reader.align() != 0 {
+    fail :bad_description
+  }
+
   lengths.grow_to(limits.alphabet_size, 0)
   (code_with(lengths), reader.bytes_read().size)
 }
 
-fn read_lengths(edit reader: bits.Reader, limits: Limits) -> List<Length> {
-  var lengths = List<Length>()
+fn read_lengths(edit reader: bits.Reader, limits: Limits, max_words: Int) -> List<Length> {
+  var lengths = List<Length>(), word_count = 0
   size = read_number(edit reader) - 1
   if size == 0 { return lengths }
   if size > limits.alphabet_size { fail Damaged.alphabet_too_large }
@@ -152,6 +159,10 @@ fn read_lengths(edit reader: bits.Reader, limits: Limits) -> List<Length> {
 
     if run > size - lengths.size { fail Damaged.bad_description }
     lengths.grow_by(run, length)
+    if length > 0 { word_count += run }
+
+    // A repeat that makes too many words is refused at once, before any damage that follows it.
+    if kind == 1 and length > 0 and word_count > max_words { fail Damaged.bad_description }
   }
 
   lengths
@@ -184,7 +195,8 @@ pub fn plain_decode<S: Symbol>(input: [u8], limits: Limits) -> List<S> fails Dam
     head = leb128.read(block, edit at) else fail :bad_header
     if head < 2 { fail :bad_header }
     if head % 2 == 1 {
-      (fresh, description_size) = plain_read_description(block[at..], limits)
+      if head / 2 > 8 * (block.size - at) { fail :truncated }
+      (fresh, description_size) = plain_read_description(block[at..], limits, Int(head / 2))
       code = Dictionary(fresh)
       at += description_size
     }

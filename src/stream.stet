@@ -2,7 +2,8 @@
 //
 //   a varint     the size in bytes of the rest of the block
 //   a varint     twice the number of symbols, which is never 0, plus 1 if the block has a fresh code
-//   the code     its description, if it's fresh. Otherwise the previous block's code is used
+//   the code     its description, if it's fresh. Otherwise the previous block's code is used.
+//                A fresh code has at most as many words as its block has symbols
 //   lane starts  in a block of 2,048 symbols or more, the bits at which the words of the last three
 //                quarters start. A quarter is count / 4 symbols, and the last has the rest too.
 //                Each start has as many bits as 32 * count has, and zeros pad them to a whole byte
@@ -257,12 +258,22 @@ pub fn append_block<S: Symbol>(
 
   head = Head.of(block)
   if head.is_fresh {
-    (fresh, size) = read_table(block[head.size..], limits.alphabet_size, limits.max_length)
+    (fresh, size) = read_fresh_code(block[head.size..], head.count, limits)
     append_words(edit symbols, fresh, block[head.size..][size..], head.count)
     table = fresh
   } else {
     append_words(edit symbols, table else fail :bad_header, block[head.size..], head.count)
   }
+}
+
+// Reads the code of a block that says it has `count` symbols, and returns its size in bytes too.
+// The count limits the words and the bytes limit the count, so a short block has a small table.
+pub inline fn read_fresh_code(input: [u8], count: Int, limits: Limits) -> (Table, Size)
+    fails Damaged {
+  claim if succeeds { result.0.code.size <= count <= 8 * input.size }
+
+  if count > 8 * input.size { fail :truncated }
+  read_table(input, limits.alphabet_size, limits.max_length, count)
 }
 
 pub spec fn is_appended<S: Symbol>(before: [S], after: [S], numbers: [u32]) -> Bool {

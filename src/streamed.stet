@@ -78,6 +78,7 @@ pub spec fn after_head(
 
   found = try description_of(input)
   if not is_allowed(found, limits.alphabet_size, limits.max_length)
+      or found.entries.size > count
       or not (0 <= found.size <= input.size) {
     return none
   }

@@ -6,12 +6,11 @@ must only panic explicitly
 import parallel
 import ./block { Layout, Plan }
 import ./damaged { Damaged }
-import ./description { read_table }
 import ./entries { is_code, numbers_of }
 import ./frames { Head, block_is_counted, count_in, frame_at, is_whole }
 import ./lengths { TooManySymbols }
 import ./lookup { Entry, Table }
-import ./stream { Encoder, Limits, append_block, code_in, read_starts }
+import ./stream { Encoder, Limits, append_block, code_in, read_fresh_code, read_starts }
 import ./streamed {
   after_head, are_symbols, can_be_coded, has_symbols, is_read_up_to, is_stream_for,
   next_block_is_sound, reading_moves_on, sound_stream,
@@ -189,8 +188,8 @@ pub fn decode<S: Symbol>(input: [u8], limits: Limits) -> List<S> fails Damaged {
   }
 }
 
-// Some blocks in a row. If the first reuses a code, `description` starts with that code's.
-type Part { blocks: [u8], count: Int, description: [u8]? }
+// Some blocks in a row. If the first reuses a code, `owner` is the block that describes it.
+type Part { blocks: [u8], count: Int, owner: [u8]? }
   claim @count == count_in(@blocks)
 
 // A part was given the wrong place for its symbols. That would take a fault in `parallel.parts`,
@@ -235,7 +234,7 @@ fn split(input: [u8], part_size: Int) -> (List<Part>, List<Int>)? fails Damaged 
   }
 
   var parts = List<Part>(), bounds: List<Int> = [0], count = 0, counted = 0
-  var part_start: Size = 0, position: Size = 0, description: [u8]? = none, inherited: [u8]? = none
+  var part_start: Size = 0, position: Size = 0, owner: [u8]? = none, inherited: [u8]? = none
   loop {
     invariant part_start <= position <= input.size
       and is_whole(input) == is_whole(input[position..])
@@ -249,9 +248,9 @@ fn split(input: [u8], part_size: Int) -> (List<Part>, List<Int>)? fails Damaged 
     frame = frame_at(input, position)
     if frame is :end or position - part_start >= part_size {
       blocks = input[part_start..position]
-      parts.push(Part { blocks, count: count - counted, description: inherited })
+      parts.push(Part { blocks, count: count - counted, owner: inherited })
       bounds.push(count)
-      (part_start, counted, inherited) = (position, count, description)
+      (part_start, counted, inherited) = (position, count, owner)
     }
 
     if frame is :end { return (parts, bounds) }
@@ -259,7 +258,7 @@ fn split(input: [u8], part_size: Int) -> (List<Part>, List<Int>)? fails Damaged 
     head = Head.of(input[start..end])
     if head.count > 8 * (end - start) { return none }
     if head.is_fresh {
-      description = input[start + head.size..end]
+      owner = input[start..end]
       if position == part_start { inherited = none }
     }
 
@@ -279,8 +278,9 @@ fn read_part<S: Symbol>(parts: [Part], at: Int, limits: Limits, edit out: [S])
   if part.count != out.size { fail Misplaced {} }
 
   var table: Table? = none, position: Size = 0, done = 0
-  if part.description is some(bytes) {
-    table = read_table(bytes, limits.alphabet_size, limits.max_length).0
+  if part.owner is some(block) {
+    head = Head.of(block)
+    table = read_fresh_code(block[head.size..], head.count, limits).0
   }
 
   while frame_at(part.blocks, position) is :block(start, end) {
@@ -320,7 +320,7 @@ fn fill_block<S: Symbol>(
 
   var rest = input
   if is_fresh {
-    (fresh, size) = read_table(input, limits.alphabet_size, limits.max_length)
+    (fresh, size) = read_fresh_code(input, out.size, limits)
     (table, rest) = (fresh, input[size..])
   }
 

@@ -3,6 +3,8 @@
 import prefixcode { Code, Damaged, Decoder, Encoder, Limits }
 import random
 
+const widest = Limits { alphabet_size: 1 << 32, max_length: 32 }
+
 // Counts that grow like these make the deepest tree, so the stream has words of all 32 bits.
 fn longest_words() {
   var symbols = List<u8>(), count = 1, next = 2
@@ -57,8 +59,22 @@ fn many_blocks(block_size: Int) {
   }
 }
 
-fn damage_found_whole(encoded: [u8]) -> Damaged? {
-  _ = prefixcode.decode<u8>(encoded) catch damage { return damage }
+// Each of these short streams describes a word for each of 2^32 symbols. Its table
+// would take 50 GB. The first says that it has one symbol, and the second that it has them all.
+fn huge_descriptions() {
+  description: List<u8> = [
+    0, 0, 0, 0, 0x80, 0, 0, 0, 0xff, 0xe0, 0x98, 0, 0, 0, 0x07, 0xff, 0xff, 0xff, 0xe0,
+  ]
+  one = concat([[24, 3], description, [0, 0, 0, 0, 0]])
+  all = concat([[28, 0x81, 0x80, 0x80, 0x80, 0x20], description, [0, 0, 0, 0, 0]])
+  if damage_found_whole(one, widest) != Damaged.bad_description
+      or damage_found_whole(all, widest) != Damaged.truncated {
+    panic("a huge code wasn't refused")
+  }
+}
+
+fn damage_found_whole(encoded: [u8], limits: Limits = Limits {}) -> Damaged? {
+  _ = prefixcode.decode<u8>(encoded, limits) catch damage { return damage }
   none
 }
 
@@ -73,6 +89,7 @@ fn damage_found_in_order(encoded: [u8]) -> Damaged? {
 fn main() {
   longest_words()
   large_alphabet()
+  huge_descriptions()
   many_blocks(1000)
   many_blocks(65_536)
 }

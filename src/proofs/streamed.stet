@@ -64,7 +64,7 @@ pub proof fn block_reads_back(
   require bytes[..head_at] == leb128.encoding(bytes.size - head_at)
   require bytes[head_at..code_at] == leb128.encoding(2 * numbers.size + Int(is_fresh))
   require if is_fresh {
-    describes(bytes[code_at..body_at], code)
+    describes(bytes[code_at..body_at], code) and code.size <= numbers.size
   } else {
     code_at == body_at and code == previous and code.size > 0
   }
