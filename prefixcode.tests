@@ -81,3 +81,9 @@ test "a decoder with the widest limits reads a small stream in little memory" {
   widest = Limits { alphabet_size: 1 << 32, max_length: 32 }
   expect decode<u32>(encode([u8(7), 200, 7]), widest) == [7, 200, 7]
 }
+
+test "an encoder with the widest alphabet writes short blocks quickly" {
+  text = "she sells sea shells by the sea shore".repeat(10)
+  expect encode(text.bytes, Limits { alphabet_size: 1 << 32 }, 3)
+    == encode(text.bytes, Limits {}, 3)
+}
