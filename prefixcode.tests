@@ -1,3 +1,6 @@
+import random
+import ./src/samples { random_block }
+
 test "counting and packing, worked by hand" {
   counts = count_symbols("abacab".bytes)
   expect counts.size == 256 and counts[97..101] == [3, 2, 1, 0]
@@ -86,4 +89,25 @@ test "an encoder with the widest alphabet writes short blocks quickly" {
   text = "she sells sea shells by the sea shore".repeat(10)
   expect encode(text.bytes, Limits { alphabet_size: 1 << 32 }, 3)
     == encode(text.bytes, Limits {}, 3)
+}
+
+// Work in proportion to the alphabet, or to the largest symbol, would pass a test's limit of steps.
+test "symbols from anywhere in a u32 get the words that their ranks would" (seed: u32) {
+  var rng = random.new(seed)
+  scattered = List.filled_by(300, _ => u32.wrap(rng.next()) >> rng.below(32))
+  ids = Set.of(scattered + [0, u32.max_value()]).keys().sorted()
+  ranks = random_block(edit rng, ids.size, 1 + rng.below(2 << rng.below(12)))
+  symbols = ranks.map(rank => ids[rank])
+  limits = Limits { alphabet_size: 1 << 32, max_length: 9 + rng.below(24) }
+
+  // A stream ends with its last block's words, and then a zero.
+  words = pack(Code.from_counts(count_symbols(ranks, ids.size), limits.max_length), ranks)
+  expect encode(symbols, limits).ends_with(words + [0])
+  expect decode<u32>(encode(symbols, limits, 1 + rng.below(symbols.size)), limits) == symbols
+
+  // The first symbol that's outside the alphabet is the one that's reported.
+  largest = symbols.max() else panic("there's a symbol")
+  alphabet_size = rng.below(Int(largest) + 1)
+  expect encode(symbols, Limits { ..limits, alphabet_size }) fails UnknownSymbol { number }
+    and symbols.first_where(symbol => symbol >= alphabet_size) == number
 }
