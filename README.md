@@ -65,7 +65,8 @@ fn main() {
 ## Good to know
 - The formats are at the top of src/stream.stet and src/description.stet. There's no checksum, so a flipped bit can give wrong symbols.
 - An alphabet has at most 2^32 symbols, and counts can add up to 2^56.
-- Each block takes an encoder time and memory in proportion to `alphabet_size`.
+- A generous `alphabet_size` doesn't slow a stream down much, so any u32 can be a symbol. But a `Code` has an item for each symbol of the alphabet, so `count_symbols` and `read_description` take time and memory in proportion to it.
+- A block takes an encoder time in proportion to its symbols, plus the words of the code before it. So very short blocks are slow while they reuse a very large code.
 - Decoding a stream takes time and memory in proportion to its size, whatever the limits. The worst hostile streams that we've made decode at 1 MB/s on one core, and take up to 200 times their size in memory.
 - `encode` and `decode` share a long stream's blocks among the processor's cores. The bytes and the failures are the same on any number of them, and `STET_CORES` sets a limit. An Encoder or a Decoder uses only its caller's thread.
 

@@ -16,6 +16,7 @@ import ./lookup { Entry }
 import ./packing { Packed, Packer, no_word, word_for, words_for }
 import ./rules { as_ints, bits_for }
 import ./shared_rows { quick_lengths }
+import ./sparse { SparseWords, is_sparse }
 import ./spelling {
   bytes_are_their_own_words, is_identity, spelled, spelling_joins, start_is_kept, starts_with_bits,
 }
@@ -204,7 +205,7 @@ pub fn Plan.write<S: Symbol>(
     layout.size() <= out.size and is_block_for(out[..layout.size()], previous, code, @numbers)
   }
 
-  words = Words(if layout.is_fresh { @entries[..] } else { previous })
+  words = Words(if layout.is_fresh { @entries[..] } else { previous }, symbols.size)
   head_at = put_varint(edit out, layout.body_size)
   code_at = head_at + put_varint(edit out[head_at..], 2 * symbols.size + Int(layout.is_fresh))
   if layout.is_fresh { @outline.write(@entries, edit out[code_at..]) }
@@ -262,22 +263,34 @@ inline fn Words.put_lanes<S: Symbol>(
   @put(symbols[done..], mean_length, edit packer, edit out)
 }
 
-// A code, in the form that packs quickest. Any byte can index it.
-type Words { by_symbol: List<Packed>, is_identity: Bool, code: ProofOnly<List<Entry>> }
-  where by_symbol.size >= 256
+// How a symbol's word is found.
+type Index = by_symbol(List<Packed>) | by_search(SparseWords)
+
+// A code, in the form that packs quickest.
+type Words { index: Index, is_identity: Bool, code: ProofOnly<List<Entry>> }
   claim is_code(@code) and (not @is_identity or is_identity(@code))
-  claim every number: u32 {
-    (@by_symbol.get(number) else no_word) == word_for(@code, number)
+  claim match @index {
+    :by_symbol(words) => every number: u32 {
+      (words.get(number) else no_word) == word_for(@code, number)
+    }
+    :by_search(sparse) => sparse.entries == @code
   }
 
-simd fn Words.new(entries: [Entry]) -> Words {
+// They're for a block of `count` symbols.
+simd fn Words.new(entries: [Entry], count: Size) -> Words {
   proved require is_code(entries)
   claim result.code == entries
 
   size = max(256, Int(entries.last()?.symbol else 0) + 1)
   is_plain = size == 256 and entries.size == 256 and entries.all(entry => entry.length == 8)
   proof if is_plain { bytes_are_their_own_words(entries) }
-  Words { by_symbol: words_for(entries, size), is_identity: is_plain, code: proof_only(entries) }
+  index: Index = if is_sparse(size, count) {
+    :by_search(SparseWords(entries))
+  } else {
+    :by_symbol(words_for(entries, size))
+  }
+
+  Words { index, is_identity: is_plain, code: proof_only(entries) }
 }
 
 spec fn Words.can_go_on(self, packer: Packer, out: [u8]) -> Bool {
@@ -305,16 +318,19 @@ simd fn Words.put<S: Symbol>(
 
   // A local copy stays in registers.
   var local = packer
-  words = @by_symbol[..]
   {
-    if words.size == 256 and mean_length < 5 {
-      local.put_words(edit out, symbols, 8, @code, number => word_of_byte(words, number))
-    } else if words.size == 256 {
-      local.put_words(edit out, symbols, 6, @code, number => word_of_byte(words, number))
-    } else if mean_length < 9 {
-      local.put_words(edit out, symbols, 5, @code, number => words.get(number) else no_word)
-    } else {
-      local.put_words(edit out, symbols, 3, @code, number => words.get(number) else no_word)
+    match @index {
+      :by_symbol(words) => if words.size == 256 and mean_length < 5 {
+        local.put_words(edit out, symbols, 8, @code, number => word_of_byte(words, number))
+      } else if words.size == 256 {
+        local.put_words(edit out, symbols, 6, @code, number => word_of_byte(words, number))
+      } else if mean_length < 9 {
+        local.put_words(edit out, symbols, 5, @code, number => words.get(number) else no_word)
+      } else {
+        local.put_words(edit out, symbols, 3, @code, number => words.get(number) else no_word)
+      }
+      :by_search(sparse) =>
+        local.put_words(edit out, symbols, 3, @code, number => sparse.find(number))
     }
   } catch UnknownSymbol(_) {
     panic("the chosen code covers every symbol that was counted")

@@ -7,6 +7,7 @@ part proofs/tally
 import masks
 import ./entries { counted_if_it_occurs, is_tally, numbers_of, place_of, times_in }
 import ./lookup { Entry }
+import ./sparse { is_sparse, tally_by_sorting }
 import ./symbol { AlphabetSize, Symbol, UnknownSymbol, count_symbols, max_alphabet_size }
 
 // How many counts are tested at once.
@@ -19,6 +20,7 @@ pub simd fn tally<S: Symbol>(symbols: [S], alphabet_size: AlphabetSize) -> (List
   claim succeeds == every number in numbers { number < alphabet_size }
   claim if succeeds { is_tally(result.0, result.1, numbers) }
 
+  if is_sparse(alphabet_size, symbols.size) { return tally_by_sorting(symbols, alphabet_size) }
   if symbols.size >= 1 << 32 {
     counts = count_symbols(symbols, alphabet_size)
     found = occurring_in_huge_block(counts)

@@ -61,12 +61,13 @@ pub fn is_worth_sharing(count: Size, block_size: Int) -> Bool {
   block_size < count and count >= min_count_to_share
 }
 
-// A plan takes memory in proportion to the alphabet, so a large one makes the batches smaller.
+// A plan takes memory for each different symbol in its block, so many make the batches smaller.
 fn blocks_per_batch(limits: Limits, block_size: Int) -> Int {
   require block_size >= 1
   claim 1 <= result <= 1 << 13
 
-  blocks = batch_size / (min(block_size, 65_536) + 3 * max(limits.alphabet_size, 256))
+  most_words = min(limits.alphabet_size, block_size)
+  blocks = batch_size / (min(block_size, 65_536) + 3 * max(most_words, 256))
   if blocks < 4 { max(blocks, 1) } else { blocks - blocks % 4 }
 }
 

@@ -34,6 +34,17 @@ fn large_alphabet() {
   if prefixcode.decode<u32>(encoded, limits) != symbols { panic("wide symbols came back changed") }
 }
 
+// The symbols come from all over a u32, and there are enough blocks to share among threads.
+fn widest_alphabet() {
+  var rng = random.new(3)
+  symbols =
+    List.filled_by(2_000_000, _ => u32.max_value() - (u32.wrap(rng.next()) >> rng.below(32)))
+  encoded = prefixcode.encode(symbols, widest)
+  if prefixcode.decode<u32>(encoded, widest) != symbols {
+    panic("scattered symbols came back changed")
+  }
+}
+
 // A plain test runs parallel loops in order, so only a script has real threads. The data changes
 // now and then, so that a part or a batch may start with a fresh code or a reused one.
 fn many_blocks(block_size: Int) {
@@ -89,6 +100,7 @@ fn damage_found_in_order(encoded: [u8]) -> Damaged? {
 fn main() {
   longest_words()
   large_alphabet()
+  widest_alphabet()
   huge_descriptions()
   many_blocks(1000)
   many_blocks(65_536)

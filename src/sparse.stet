@@ -1,0 +1,115 @@
+// Counts symbols and finds their words without a list that's as long as the alphabet. It's for a
+// block that's so much shorter that filling such a list would be most of the work.
+
+must only panic explicitly
+
+import sorted/numbers as sorting
+import ./entries {
+  are_rising, counted_if_it_occurs, each_entry_is_found, is_code, is_tally, lengths_of, numbers_of,
+  place_of, times_in,
+}
+import ./lookup { Entry }
+import ./packing { Packed, no_word, word_for, words_for }
+import ./symbol { AlphabetSize, Symbol, UnknownSymbol }
+
+// Whether a list of `size` items would cost more than sorting or searching for `count` symbols.
+pub inline fn is_sparse(size: Size, count: Size) -> Bool { size > max(256, 32 * count) }
+
+// Gives the same answer as `tally`.
+pub fn tally_by_sorting<S: Symbol>(
+  symbols: [S],
+  alphabet_size: AlphabetSize,
+) -> (List<Entry>, List<Size>) fails UnknownSymbol {
+  spec numbers = numbers_of(symbols)
+  claim succeeds == every number in numbers { number < alphabet_size }
+  claim if succeeds { is_tally(result.0, result.1, numbers) }
+
+  var sorted = symbols.map(symbol => symbol.number())
+  if sorted.first_where(number => number >= alphabet_size) is some(number) {
+    fail UnknownSymbol { number }
+  }
+
+  sorting.sort_u32s(edit sorted)
+  found = runs_of(sorted)
+  proof order_is_ignored(found.0, found.1, sorted, numbers)
+  found
+}
+
+fn runs_of(sorted: [u32]) -> (List<Entry>, List<Size>) {
+  proved require every i in 1..sorted.size { sorted[i - 1] <= sorted[i] }
+  claim is_tally(result.0, result.1, sorted)
+
+  var entries = List<Entry>(), counts = List<Size>()
+  for at, number in sorted {
+    invariant are_rising(entries) and counts.size == entries.size
+    invariant if at == 0 {
+      entries.size == 0
+    } else {
+      entries.size > 0 and entries[entries.size - 1].symbol == sorted[at - 1]
+    }
+
+    invariant every i in 0..at {
+      sorted[i] <= sorted[at - 1] and any entry in entries { entry.symbol == sorted[i] }
+    }
+
+    invariant every i in 0..entries.size {
+      counts[i] > 0 and counts[i] == times_in(sorted, at, entries[i].symbol)
+    }
+
+    proof counted_if_it_occurs(sorted, at, number)
+    if at > 0 and number == sorted[at - 1] {
+      counts[counts.size - 1] += 1
+    } else {
+      entries.push(Entry { symbol: number, length: 0 })
+      counts.push(1)
+    }
+  }
+
+  (entries, counts)
+}
+
+proof fn order_is_ignored(entries: [Entry], counts: [Int], sorted: [u32], numbers: [u32]) {
+  require is_tally(entries, counts, sorted), is_permutation(sorted, numbers)
+  claim is_tally(entries, counts, numbers)
+
+  prove every entry in entries {
+    times_in(sorted, sorted.size, entry.symbol) == times_in(numbers, numbers.size, entry.symbol)
+  } by {
+    times_are_counted(sorted, sorted.size, entry.symbol)
+    times_are_counted(numbers, numbers.size, entry.symbol)
+    permutation_count_of(sorted, numbers, entry.symbol)
+  }
+}
+
+proof fn times_are_counted(numbers: [u32], size: Int, number: u32) {
+  require 0 <= size <= numbers.size
+  decreases size
+  claim times_in(numbers, size, number) == numbers[..size].count_of(number)
+
+  if size > 0 { times_are_counted(numbers, size - 1, number) }
+}
+
+// A code's words, in the order of its entries.
+pub type SparseWords { pub readonly entries: List<Entry>, words: List<Packed> }
+  where words.size == entries.size
+  claim is_code(@entries)
+  claim every i in 0..@entries.size { @words[i] == word_for(@entries, @entries[i].symbol) }
+
+pub fn SparseWords.new(entries: [Entry]) -> SparseWords {
+  proved require is_code(entries)
+  claim result.entries == entries
+
+  // A word depends only on the lengths and their order, so each symbol's place can stand for it.
+  places = List.filled_by(entries.size, at => Entry { symbol: u32(at), length: entries[at].length })
+  prove lengths_of(places) == lengths_of(entries)
+  proof each_entry_is_found(places)
+  proof each_entry_is_found(entries)
+  SparseWords { entries, words: words_for(places, places.size) }
+}
+
+pub fn SparseWords.find(self, number: u32) -> Packed {
+  claim result == word_for(@entries, number)
+
+  at = @entries.partition_point(entry => entry.symbol < number)
+  if at < @entries.size and @entries[at].symbol == number { @words[at] } else { no_word }
+}
