@@ -89,7 +89,7 @@ proved.stet states most of these, and the others are claims on the types and fun
 - No word of a `Code` begins another.
 - `Code.from_counts` gives a word within the cap to every symbol that occurs, and no other such prefix code, canonical or not, has a smaller total. Every word has at least one bit. Within the sizes above, it fails only if there's no such code.
 - `choose_code` reuses the previous code exactly when that's within the cap, covers every counted symbol, and takes no more bits than the best code plus its description.
-- Streams have quicker code for these jobs, which is proved too. `Plan.of` counts a block's symbols and finds the lengths of a best prefix code within the cap, and `words_for` gives those their canonical words. `Plan.lay_out` reuses the previous code exactly when it covers the block, and takes no more bits than that best code plus its description.
+- Streams have quicker code for these jobs, which is proved too. `Plan.of` counts a block's symbols and finds the lengths of a best prefix code within the cap, and `words_for` gives those their canonical words. `Plan.lay_out` reuses the previous code exactly when it covers the block, and takes no more bits than that best code plus its description. An Encoder applies those to its own cap and the code that it last used.
 
 **Round trips**
 - A Decoder gives back exactly the symbols that an Encoder was given, however they were split into blocks and the bytes into chunks, if its limits are no tighter.
@@ -113,7 +113,7 @@ The rules about encoding, `describe` and `choose_code` are proved for calls that
 
 ## What's only tested
 - **Longer streams come back exactly from `encode` and `decode`.** Each core runs the proved code for a block, but a proof can't follow `parallel.parts`, so it can't say that each block gets the right code and the right place. Batches and parts of any size are compared with src/plain.tests in their bytes, symbols and failures, and test/large.stet compares real threads with an Encoder and a Decoder. If you need the proof for a long stream, use those two.
-- The encoders hand the right cap and previous code to `Plan.of` and `Plan.lay_out`, so that no block is larger than it would be with a fresh code. Among equally good codes, they choose that of `Code.from_counts`.
+- `encode` chooses the same codes as an Encoder would. Among equally good codes, both choose that of `Code.from_counts`.
 - Damage other than a cut is refused where the format rules it out, and with the right failure. So is a stream beyond the decoder's `max_length`.
 - `Table.read` returns the right symbol, descriptions are compact, and an Alphabet gives its values back.
 - The formats are those that the comments give, and the words are in DEFLATE's order. These have examples worked by hand.

@@ -66,6 +66,14 @@ pub fn Encoder.block<S: Symbol>(edit self, symbols: [S]) -> List<u8>
     identical(self, old self) and not can_be_coded(numbers_of(symbols), @limits)
   }
 
+  // The rule for reuse is applied to a best code within its cap, and to the code that it last used.
+  claim if succeeds
+      and symbols.size > 0
+      and Plan.of(symbols, @limits.alphabet_size, @limits.max_length) returns best {
+    layout = best.lay_out(old @code)
+    result.size == layout.size() and @code == best.code_in(layout, old @code)
+  }
+
   if symbols.is_empty() { return [] }
   plan = Plan.of(symbols, @limits.alphabet_size, @limits.max_length)
   layout = plan.lay_out(@code)
