@@ -96,6 +96,7 @@ proved.stet states most of these, and the others are claims on the types and fun
 - An Encoder refuses a block only if a symbol is outside the alphabet, or no code within the cap could cover it. The default limits will do for any bytes. A failure leaves an Encoder or a Decoder as it was.
 - `decode` undoes `encode` when both stay on one core. That's for a stream of under 65,536 bytes, with one block or under 131,072 symbols.
 - `unpack` undoes `pack`, which only refuses a symbol that has no word.
+- `Table.read` succeeds exactly when a whole word is next, and then returns its symbol and moves past just that word.
 - `read_description` undoes `describe`, whatever bytes follow.
 
 **Bad input, of any size**
@@ -115,5 +116,5 @@ The rules about encoding, `describe` and `choose_code` are proved for calls that
 - **Longer streams come back exactly from `encode` and `decode`.** Each core runs the proved code for a block, but a proof can't follow `parallel.parts`, so it can't say that each block gets the right code and the right place. Batches and parts of any size are compared with src/plain.tests in their bytes, symbols and failures, and test/large.stet compares real threads with an Encoder and a Decoder. If you need the proof for a long stream, use those two.
 - `encode` chooses the same codes as an Encoder would. Among equally good codes, both choose that of `Code.from_counts`.
 - Damage other than a cut is refused where the format rules it out, and with the right failure. So is a stream beyond the decoder's `max_length`.
-- `Table.read` returns the right symbol, descriptions are compact, and an Alphabet gives its values back.
+- Descriptions are compact, and an Alphabet gives its values back.
 - The formats are those that the comments give, and the words are in DEFLATE's order. These have examples worked by hand.

@@ -12,6 +12,7 @@ part proofs/lookup
 import cursor/bits
 import ./code { Code, Oversubscribed, end_of, ends_fit_if_there_is_room, word_is_counted, words_of }
 import ./damaged { Damaged }
+import ./described { bytes_of }
 import ./entries {
   are_rising, code_has_entries, each_entry_is_found, entries_in, is_code, length_for, lengths_of,
   place_of,
@@ -20,7 +21,8 @@ import ./lanes { RoundSize, window_bits }
 import ./lengths { Length, longest_word }
 import ./rules { space_for }
 import ./spelling {
-  bytes_are_their_own_words, is_identity, is_word, pattern_for, starts_with_word, top,
+  bytes_are_their_own_words, is_identity, is_word, length_at, pattern_for, starts_with_word,
+  symbol_at, top, window_has_number, window_has_word,
 }
 
 // A root of 12 bits takes 8 KB, so it stays in the processor's nearest cache.
@@ -502,7 +504,20 @@ pub fn Table.read(self, edit reader: bits.Reader) -> u32 fails Damaged {
   claim if succeeds { reader.position > old reader.position }
   claim if fails { reader.position == old reader.position }
 
+  // It succeeds exactly when a whole word is next, and then it reads just that word.
+  spec input = bytes_of(old reader)
+  spec start = (old reader).position
+  spec symbol = symbol_at(@code, input, start)
+  spec length = length_at(@code, input, start)
+  claim succeeds == (symbol >= 0 and length <= (old reader).remaining())
+  claim if succeeds { result == symbol and reader.position == start + length }
+
+  proof if symbol >= 0 {
+    window_has_number(reader.peek(), input, start, window_bits, length)
+  }
+
   entry = @find(reader.peek()) else fail :unknown_word
+  proof window_has_word(@code, reader.peek(), input, start, window_bits, entry.symbol, entry.length)
   reader.skip(entry.length) catch _ { fail :truncated }
   entry.symbol
 }
