@@ -374,6 +374,8 @@ pub fn encode_anything(samples: Samples, code: Code, edit encoder: Encoder) {
   _ = encoder.block(samples.bytes) catch _ { [] }
   _ = encoder.block(samples.halves) catch _ { [] }
   _ = encoder.block(samples.words) catch _ { [] }
+  _ = pack(code, samples.bytes) catch _ { [] }
+  _ = pack(code, samples.halves) catch _ { [] }
   _ = pack(code, samples.words) catch _ { [] }
   _ = describe(code)
 }
