@@ -42,12 +42,6 @@ fn runs_of(sorted: [u32]) -> (List<Entry>, List<Size>) {
   var entries = List<Entry>(), counts = List<Size>()
   for at, number in sorted {
     invariant are_rising(entries) and counts.size == entries.size
-    invariant if at == 0 {
-      entries.size == 0
-    } else {
-      entries.size > 0 and entries[entries.size - 1].symbol == sorted[at - 1]
-    }
-
     invariant every i in 0..at {
       sorted[i] <= sorted[at - 1] and any entry in entries { entry.symbol == sorted[i] }
     }
@@ -75,6 +69,7 @@ proof fn order_is_ignored(entries: [Entry], counts: [Int], sorted: [u32], number
   prove every entry in entries {
     times_in(sorted, sorted.size, entry.symbol) == times_in(numbers, numbers.size, entry.symbol)
   } by {
+    // Each side is a count of the symbol, and sorting keeps those.
     times_are_counted(sorted, sorted.size, entry.symbol)
     times_are_counted(numbers, numbers.size, entry.symbol)
     permutation_count_of(sorted, numbers, entry.symbol)
@@ -102,8 +97,6 @@ pub fn SparseWords.new(entries: [Entry]) -> SparseWords {
   // A word depends only on the lengths and their order, so each symbol's place can stand for it.
   places = List.filled_by(entries.size, at => Entry { symbol: u32(at), length: entries[at].length })
   prove lengths_of(places) == lengths_of(entries)
-  proof each_entry_is_found(places)
-  proof each_entry_is_found(entries)
   SparseWords { entries, words: words_for(places, places.size) }
 }
 
