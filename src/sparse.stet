@@ -38,6 +38,7 @@ pub fn tally_by_sorting<S: Symbol>(
 fn runs_of(sorted: [u32]) -> (List<Entry>, List<Size>) {
   proved require every i in 1..sorted.size { sorted[i - 1] <= sorted[i] }
   claim is_tally(result.0, result.1, sorted)
+  claim never panics
 
   var entries = List<Entry>(), counts = List<Size>()
   for at, number in sorted {
