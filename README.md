@@ -65,7 +65,7 @@ fn main() {
 ## Good to know
 - The formats are at the top of src/stream.stet and src/description.stet. There's no checksum, so a flipped bit can give wrong symbols.
 - An alphabet has at most 2^32 symbols, and counts can add up to 2^56.
-- A generous `alphabet_size` doesn't slow a stream down much, so any u32 can be a symbol. But a `Code` has an item for each symbol of the alphabet, so `count_symbols` and `read_description` take time and memory in proportion to it.
+- A stream's `alphabet_size` can be as large as 2^32, so any u32 can be a symbol. A block that's far shorter than its alphabet is sorted and searched, which takes tens of nanoseconds for each symbol. But a `Code` has an item for each symbol of the alphabet, so `count_symbols` and `read_description` take time and memory in proportion to it.
 - A block takes an encoder time in proportion to its symbols, plus the words of the code before it. So very short blocks are slow while they reuse a very large code.
 - Decoding a stream takes time and memory in proportion to its size, whatever the limits. The worst hostile streams that we've made decode at 1 MB/s on one core, and take up to 200 times their size in memory.
 - `encode` and `decode` share a long stream's blocks among the processor's cores. The bytes and the failures are the same on any number of them, and `STET_CORES` sets a limit. An Encoder or a Decoder uses only its caller's thread.
@@ -116,5 +116,6 @@ The rules about encoding, `describe` and `choose_code` are proved for calls that
 - **Longer streams come back exactly from `encode` and `decode`.** Each core runs the proved code for a block, but a proof can't follow `parallel.parts`, so it can't say that each block gets the right code and the right place. Batches and parts of any size are compared with src/plain.tests in their bytes, symbols and failures, and test/large.stet compares real threads with an Encoder and a Decoder. If you need the proof for a long stream, use those two.
 - `encode` chooses the same codes as an Encoder would. Among equally good codes, both choose that of `Code.from_counts`.
 - Damage other than a cut is refused where the format rules it out, and with the right failure. So is a stream beyond the decoder's `max_length`.
+- What "Good to know" says about time and memory.
 - Descriptions are compact, and an Alphabet gives its values back.
 - The formats are those that the comments give, and the words are in DEFLATE's order. These have examples worked by hand.
