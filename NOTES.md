@@ -1,19 +1,16 @@
 # Notes
 
 ## Open questions about the spec
-- **May a code word be empty?** If only one symbol occurs, a word of no bits would give the smallest total. We say no, and give it one bit, as DEFLATE does, so that a few bytes can never decode to a huge output. "The smallest total" is among codes whose words have at least one bit.
-- **"Costs no more" than what?** We compare the block under the previous code with the block under the best fresh code plus that code's description. A tie goes to the previous code.
-- **May a block's fresh code have words that the block doesn't need?** We refuse one that has more words than its block has symbols, with `:bad_description`, since otherwise 26 bytes could ask a decoder for a table of 50 GB. Our encoders never write one. The alternative would let another writer send a large, fixed code with a short first block, and would need a limit on words in `Limits`.
-- **Should a stream have a checksum?** It has none, so we take "decoding is exact" to be about undamaged streams. Of all the single bits that could be flipped in one short text's stream, 83% gave wrong symbols and no failure. A checksum would cost four bytes for each block and some speed, and would change the format.
-- **Should a Decoder limit a block's size?** It doesn't, since an encoder's blocks can be any size. It keeps what it's pushed until the block is whole, so after a damaged or hostile size it holds all the rest of the input, and only `finish` fails. The alternative is a largest block in `Limits`.
+None.
 
 ## Rules that must always hold
 1. No code word begins another.
 2. Every symbol that I counted gets a code word, and none is longer than my cap. I'm refused only if that's impossible.
-3. No other prefix code within the cap gives a smaller total for my counts.
-4. The previous table is reused only when it covers every symbol of the block and costs no more.
-5. I get back exactly the symbols that I encoded, however the bytes are split on the way.
+3. Every word has at least one bit, even if only one symbol occurs. No other such prefix code within the cap gives a smaller total for my counts.
+4. The previous table is reused only when it covers every symbol of the block, and costs no more than the best fresh code plus that code's description. A tie reuses.
+5. I get back exactly the symbols that I encoded, however the bytes are split on the way. That's about undamaged streams: a stream has no checksum.
 6. Damaged input never crashes the decoder or makes it take memory out of proportion to the stream, and a stream that's cut short is never taken for a whole one.
+7. A fresh code has no more words than its block has symbols. A decoder refuses one that has, with `:bad_description`.
 
 ## Other rules
 - The same counts and cap always give the same code. Among symbols with equal counts, a lower one never gets a shorter word than a higher one.
