@@ -25,7 +25,8 @@ import ./src/symbol
 import ./src/unpacking { unpack_into }
 import ./src/whole
 
-// A stream's `alphabet_size` and `max_length`. The defaults are 256 and 16.
+// A stream's `alphabet_size`, `max_length` and `max_block_size`, which is the most symbols in a
+// block. The defaults are 256, 16 and no limit.
 pub type Limits = stream.Limits
 
 // Writes a stream, a block at a time.
@@ -55,8 +56,8 @@ pub type Alphabet<T: Key + Copy + Owned> = alphabet.Alphabet<T>
 // An alphabet of size n has the symbols from 0 to n - 1.
 pub type AlphabetSize = symbol.AlphabetSize
 
-// A number of symbols for `encode` to put in each block.
-pub type BlockSize = Int where it >= 1
+// A number of symbols in a block, which is at least 1.
+pub type BlockSize = stream.BlockSize
 
 // The number of bits in a symbol's word, up to 32, or 0 if it has none.
 pub type Length = lengths.Length
@@ -66,6 +67,7 @@ pub type MaxLength = lengths.MaxLength
 
 // The failures. Each one prints as a message that explains it.
 pub type TooManySymbols = lengths.TooManySymbols
+pub type BlockTooLarge = stream.BlockTooLarge
 pub type CountsTooLarge = lengths.CountsTooLarge
 pub type Oversubscribed = code.Oversubscribed
 pub type Damaged = damaged.Damaged
@@ -73,14 +75,15 @@ pub type UnreadBlock = stream.UnreadBlock
 pub type UnknownValue = alphabet.UnknownValue
 pub type UnknownSymbol = symbol.UnknownSymbol
 
-// Returns a whole stream, in blocks of `block_size` symbols. Smaller blocks follow changes in the
-// data more closely, but spend more on describing codes.
+// Returns a whole stream, in blocks of `block_size` symbols, or of `max_block_size` if that's
+// fewer. Smaller blocks follow changes in the data more closely, but spend more on describing
+// codes.
 pub fn encode<S: Symbol>(
   symbols: [S],
   limits: Limits = Limits {},
   block_size: BlockSize = 65_536,
 ) -> List<u8> fails UnknownSymbol | TooManySymbols {
-  whole.encode(symbols, limits, block_size)
+  whole.encode(symbols, limits, min(block_size, limits.max_block_size))
 }
 
 // Returns the symbols of a whole stream. There are at most eight for each byte of it.

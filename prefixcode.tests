@@ -111,3 +111,43 @@ test "symbols from anywhere in a u32 get the words that their ranks would" (seed
   expect encode(symbols, Limits { ..limits, alphabet_size }) fails UnknownSymbol { number }
     and symbols.first_where(symbol => symbol >= alphabet_size) == number
 }
+
+const shells = "she sells sea shells"
+
+fn blocks_in(stream: [u8], limits: Limits) -> List<Text> {
+  var decoder = Decoder<u8>.new(limits), blocks = List<Text>()
+  decoder.push(stream)
+  while decoder.next() is some(block) { blocks.push(block.utf8_lossy()) }
+  decoder.finish()
+  blocks
+}
+
+test "encode makes blocks of block_size or max_block_size, whichever is smaller" {
+  limits = Limits { max_block_size: 8 }
+  expect encode(shells.bytes, limits) == encode(shells.bytes, block_size: 8)
+  expect blocks_in(encode(shells.bytes, limits), limits) == ["she sell", "s sea sh", "ells"]
+  expect blocks_in(encode(shells.bytes, limits, 5), limits) == ["she s", "ells ", "sea s", "hells"]
+}
+
+test "an Encoder refuses a block that's over its limit, and the stream goes on" {
+  var encoder = Encoder(Limits { max_block_size: 8 })
+  var stream = encoder.block("she sell".bytes)
+  expect encoder.block("s sea she".bytes) fails BlockTooLarge { symbol_count: 9, max_block_size: 8 }
+  stream += encoder.block("s sea sh".bytes)
+  stream += encoder.block("ells".bytes)
+  expect stream + encoder.finish() == encode(shells.bytes, block_size: 8)
+}
+
+test "a block's size is refused before its symbols are" {
+  var encoder = Encoder(Limits { alphabet_size: 100, max_length: 1, max_block_size: 2 })
+  expect encoder.block(each("abc", "xyz").bytes) fails BlockTooLarge { .. }
+}
+
+test "the costliest symbols fit in blocks of one" {
+  limits = Limits { alphabet_size: 1 << 32, max_length: 32, max_block_size: 1 }
+  symbols = [u32.max_value(), 0]
+  var encoder = Encoder(limits)
+  blocks = encoder.block(symbols[..1]) + encoder.block(symbols[1..])
+  expect encode(symbols, limits) == blocks + encoder.finish()
+  expect decode<u32>(encode(symbols, limits), limits) == symbols
+}

@@ -4,9 +4,9 @@
 // A rival is any prefix code at all, given by its lengths and patterns. It needn't be canonical.
 
 import ./prefixcode {
-  AlphabetSize, BlockSize, Code, Damaged, Decoder, Encoder, Limits, MaxLength, Symbol, Table,
-  TooManySymbols, UnknownSymbol, UnreadBlock, choose_code, decode, describe, encode, pack,
-  read_description, unpack,
+  AlphabetSize, BlockSize, BlockTooLarge, Code, Damaged, Decoder, Encoder, Limits, MaxLength,
+  Symbol, Table, TooManySymbols, UnknownSymbol, UnreadBlock, choose_code, decode, describe, encode,
+  pack, read_description, unpack,
 }
 import ./src/described { description_of, is_description }
 import ./src/entries { code_has_entries, entries_in, numbers_of }
@@ -147,18 +147,26 @@ pub fn description_reads_back(code: Code, rest: [u8], max_length: MaxLength) -> 
   found
 }
 
+// The limits allow these symbols, in blocks of these sizes and then one of the rest.
+spec fn can_be_sent(numbers: [u32], sizes: [Size], limits: Limits) -> Bool {
+  can_be_coded(numbers, limits)
+    and (every size in sizes { size <= limits.max_block_size })
+    and numbers.size - sizes.sum() <= limits.max_block_size
+}
+
 // Returns the stream from an Encoder that's given blocks of these sizes, and then one of the rest.
 fn sent<S: Symbol>(symbols: [S], sizes: [Size], limits: Limits) -> List<u8>
-    fails UnknownSymbol | TooManySymbols {
+    fails BlockTooLarge | UnknownSymbol | TooManySymbols {
   claim if succeeds {
     is_stream_for(result, numbers_of(symbols), limits)
   } else {
-    not can_be_coded(numbers_of(symbols), limits)
+    not can_be_sent(numbers_of(symbols), sizes, limits)
   }
 
   var encoder = Encoder(limits), stream = List<u8>(), done = 0
-  for size in sizes {
+  for at, size in sizes {
     invariant encoder.sent == stream and encoder.numbers == numbers_of(symbols[..done])
+    invariant done == min(sizes[..at].sum(), symbols.size)
 
     block = symbols[done..].first_items(size)
     stream.extend(encoder.block(block))
@@ -215,7 +223,7 @@ pub data Cuts { blocks: List<Size>, chunks: List<Size> }
 // Returns what a Decoder makes of an Encoder's stream, or none if either fails.
 fn relayed<S: Symbol>(symbols: [S], cuts: Cuts, limits: Limits, decoding: Limits) -> List<S>? {
   proved require are_numbered(symbols)
-  claim if can_be_coded(numbers_of(symbols), limits) and allows(decoding, limits) {
+  claim if can_be_sent(numbers_of(symbols), cuts.blocks, limits) and allows(decoding, limits) {
     result is some(found) and identical(found, symbols)
   }
 
@@ -223,9 +231,10 @@ fn relayed<S: Symbol>(symbols: [S], cuts: Cuts, limits: Limits, decoding: Limits
   received<S>(stream, cuts.chunks, decoding) catch _ { none }
 }
 
-// The default limits will do for any bytes.
-pub proof fn any_bytes_can_be_coded(bytes: [u8]) {
-  claim can_be_coded(numbers_of(bytes), Limits {})
+// The default limits will do for any bytes, in blocks of any size.
+pub proof fn any_bytes_can_be_coded(bytes: [u8], cuts: Cuts) {
+  require bytes.size <= 1 << 56
+  claim can_be_sent(numbers_of(bytes), cuts.blocks, Limits {})
 
   spec flat = List.filled(256, 8)
   prove every size in 0..257 {
@@ -242,6 +251,12 @@ spec fn Samples.can_be_coded(self, limits: Limits) -> Bool {
     and can_be_coded(numbers_of(@words), limits)
 }
 
+spec fn Samples.can_be_sent(self, sizes: [Size], limits: Limits) -> Bool {
+  can_be_sent(numbers_of(@bytes), sizes, limits)
+    and can_be_sent(numbers_of(@halves), sizes, limits)
+    and can_be_sent(numbers_of(@words), sizes, limits)
+}
+
 // A Decoder gives back what an Encoder was given, however it's cut, if its limits are no tighter.
 pub fn decoder_undoes_encoder(
   samples: Samples,
@@ -249,7 +264,7 @@ pub fn decoder_undoes_encoder(
   limits: Limits,
   decoding: Limits,
 ) -> Bool {
-  claim if samples.can_be_coded(limits) and allows(decoding, limits) { result }
+  claim if samples.can_be_sent(cuts.blocks, limits) and allows(decoding, limits) { result }
 
   relayed(samples.bytes, cuts, limits, decoding) == samples.bytes
     and relayed(samples.halves, cuts, limits, decoding) == samples.halves
@@ -260,7 +275,7 @@ pub fn decoder_undoes_encoder(
 fn recoded<S: Symbol>(symbols: [S], limits: Limits, block_size: BlockSize) -> (List<S>?, Size) {
   proved require are_numbered(symbols)
   claim if can_be_coded(numbers_of(symbols), limits)
-      and is_on_one_core(symbols.size, block_size, result.1) {
+      and is_on_one_core(symbols.size, min(block_size, limits.max_block_size), result.1) {
     result.0 is some(found) and identical(found, symbols)
   }
 
@@ -280,9 +295,10 @@ pub fn decode_undoes_encode(samples: Samples, limits: Limits, block_size: BlockS
   (bytes, byte_size) = recoded(samples.bytes, limits, block_size)
   (halves, half_size) = recoded(samples.halves, limits, block_size)
   (words, word_size) = recoded(samples.words, limits, block_size)
-  (bytes == samples.bytes or not is_on_one_core(samples.bytes.size, block_size, byte_size))
-    and (halves == samples.halves or not is_on_one_core(samples.halves.size, block_size, half_size))
-    and (words == samples.words or not is_on_one_core(samples.words.size, block_size, word_size))
+  per_block = min(block_size, limits.max_block_size)
+  (bytes == samples.bytes or not is_on_one_core(samples.bytes.size, per_block, byte_size))
+    and (halves == samples.halves or not is_on_one_core(samples.halves.size, per_block, half_size))
+    and (words == samples.words or not is_on_one_core(samples.words.size, per_block, word_size))
 }
 
 // No part of what an Encoder wrote is taken for a whole stream, by `decode` or by a Decoder.

@@ -33,8 +33,25 @@ import ./streamed {
 import ./symbol { AlphabetSize, Symbol, UnknownSymbol }
 import ./unpacking { unpack_into }
 
-// What a stream's codes can have in them. A decoder's limits have to be at least the encoder's.
-pub data Limits { alphabet_size: AlphabetSize = 256, max_length: MaxLength = 16 }
+// A number of symbols in a block.
+pub type BlockSize = Int where it >= 1
+
+// What a stream can have in it. A decoder's limits have to be at least the encoder's.
+pub data Limits {
+  alphabet_size: AlphabetSize = 256,
+  max_length: MaxLength = 16,
+  // No varint is large enough to pass the default, so that's no limit.
+  max_block_size: BlockSize = Int.max_value(),
+}
+
+// An Encoder was given more symbols at once than its limits allow.
+pub data BlockTooLarge { symbol_count: Size, max_block_size: BlockSize }
+
+BlockTooLarge is Shown {
+  fn text(self) -> LogLine {
+    "{@symbol_count} symbols don't fit in a block whose max_block_size is {@max_block_size}"
+  }
+}
 
 // Writes a stream, a block at a time.
 pub unique type Encoder {
@@ -56,14 +73,16 @@ pub fn Encoder.new(limits: Limits = Limits {}) -> Encoder {
 // Returns the bytes of the next block, or no bytes if there are no symbols. A failure changes
 // nothing, so the stream can go on without that block.
 pub fn Encoder.block<S: Symbol>(edit self, symbols: [S]) -> List<u8>
-    fails UnknownSymbol | TooManySymbols {
+    fails BlockTooLarge | UnknownSymbol | TooManySymbols {
+  spec is_too_large = symbols.size > (old @limits).max_block_size
   claim @limits == old @limits
   claim if succeeds {
     @sent == old @sent + result and @numbers == old @numbers + numbers_of(symbols)
   }
 
+  claim (fails BlockTooLarge) == is_too_large
   claim if fails {
-    identical(self, old self) and not can_be_coded(numbers_of(symbols), @limits)
+    identical(self, old self) and (is_too_large or not can_be_coded(numbers_of(symbols), @limits))
   }
 
   // The rule for reuse is applied to a best code within its cap, and to the code that it last used.
@@ -72,6 +91,10 @@ pub fn Encoder.block<S: Symbol>(edit self, symbols: [S]) -> List<u8>
       and Plan.of(symbols, @limits.alphabet_size, @limits.max_length) returns best {
     layout = best.lay_out(old @code)
     result.size == layout.size() and @code == best.code_in(layout, old @code)
+  }
+
+  if symbols.size > @limits.max_block_size {
+    fail BlockTooLarge { symbol_count: symbols.size, max_block_size: @limits.max_block_size }
   }
 
   if symbols.is_empty() { return [] }

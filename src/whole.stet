@@ -10,7 +10,9 @@ import ./entries { is_code, numbers_of }
 import ./frames { Head, block_is_counted, count_in, frame_at, is_whole }
 import ./lengths { TooManySymbols }
 import ./lookup { Entry, Table }
-import ./stream { Encoder, Limits, append_block, code_in, read_fresh_code, read_starts }
+import ./stream {
+  BlockTooLarge, Encoder, Limits, append_block, code_in, read_fresh_code, read_starts,
+}
 import ./streamed {
   after_head, are_symbols, can_be_coded, has_symbols, is_read_up_to, is_stream_for,
   next_block_is_sound, reading_moves_on, sound_stream,
@@ -26,7 +28,7 @@ const batch_size = 1 << 22
 
 pub fn encode<S: Symbol>(symbols: [S], limits: Limits, block_size: Int) -> List<u8>
     fails UnknownSymbol | TooManySymbols {
-  require block_size >= 1
+  require 1 <= block_size <= limits.max_block_size
   claim if not is_worth_sharing(symbols.size, block_size) {
     if succeeds {
       is_stream_for(result, numbers_of(symbols), limits)
@@ -40,7 +42,7 @@ pub fn encode<S: Symbol>(symbols: [S], limits: Limits, block_size: Int) -> List<
   }
 
   var encoder = Encoder(limits), done = min(block_size, symbols.size)
-  var out = encoder.block(symbols[..done])
+  var out = encoder.block(symbols[..done]) catch BlockTooLarge(_) { never }
   while done < symbols.size {
     invariant 0 <= done <= symbols.size
       and encoder.limits == limits
@@ -49,7 +51,7 @@ pub fn encode<S: Symbol>(symbols: [S], limits: Limits, block_size: Int) -> List<
     decreases symbols.size - done
 
     block = symbols[done..].first_items(block_size)
-    out.extend(encoder.block(block))
+    out.extend(encoder.block(block) catch BlockTooLarge(_) { never })
     done += block.size
   }
 
