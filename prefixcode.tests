@@ -151,3 +151,11 @@ test "the costliest symbols fit in blocks of one" {
   expect encode(symbols, limits) == blocks + encoder.finish()
   expect decode<u32>(encode(symbols, limits), limits) == symbols
 }
+
+// Symbols that are far apart and occur once each make the longest description.
+test "a block takes at most 16 bytes for each symbol, and 64 more" (seed: u32) {
+  var rng = random.new(seed)
+  var encoder = Encoder(Limits { alphabet_size: 1 << 32, max_length: 32 })
+  symbols = List.filled_by(1 + rng.below(2 << rng.below(12)), _ => u32.wrap(rng.next()))
+  expect encoder.block(symbols).size <= 16 * symbols.size + 64
+}

@@ -10,6 +10,7 @@ import ./entries {
   is_best_code, is_code, is_rival, is_tally, length_for, lengths_of, numbers_of, place_of,
   rival_has_enough_words, tally_adds_up, tally_keeps_cover, tally_keeps_totals, weighed,
 }
+import ./frames { max_body_size }
 import ./lanes { lane_count }
 import ./lengths { MaxLength, TooManySymbols, longest_word }
 import ./lookup { Entry }
@@ -44,7 +45,7 @@ pub type Plan {
   pub readonly numbers: ProofOnly<List<u32>>,  // The block's symbols.
 } where counts.size == entries.size
   claim is_tally(@entries, @counts, @numbers) and @size == @numbers.size and @size <= 1 << 48
-  claim is_code(@entries) and @outline.is_for(@entries)
+  claim is_code(@entries) and @outline.is_for(@entries) and @outline.size <= 11 * @entries.size + 23
   claim @bit_count == bits_of(@entries, @numbers)
 
 pub simd fn Plan.of<S: Symbol>(
@@ -128,8 +129,9 @@ pub fn Plan.lay_out(self, previous: [Entry]) -> Layout {
     == (has_words(previous, @numbers)
       and bits_of(previous, @numbers) <= bits_of(@entries, @numbers) + 8 * @outline.size)
   claim result.bit_count == bits_of(if result.is_fresh { @entries[..] } else { previous }, @numbers)
-  claim @is_laid_out(result, previous)
+  claim @is_laid_out(result, previous) and result.body_size <= max_body_size(@size)
 
+  proof tally_adds_up(@entries, @counts, @numbers)
   fixed_size = varint_size(2 * @size) + starts_size(@size)
   if @cost_under(previous) is some(cost) and cost <= @bit_count + 8 * @outline.size {
     return Layout { is_fresh: false, bit_count: cost, body_size: fixed_size + cost.ceil_div(8) }

@@ -104,17 +104,20 @@ pub simd fn Outline.new(entries: [Entry]) -> Outline {
   proved require is_code(entries)
   claim result.is_for(entries)
 
+  // At worst an entry has a skip's token and number, and a token of its own.
+  claim result.size <= 11 * entries.size + 23
+
   last = entries.last() else return Outline { size: 1 }
   var counts = [Size(0); first_length_token + longest_word + 1], repeats = List<Repeat>()
   var skips = 0, bit_count = digits_in(Int(last.symbol) + 2)
   var at = 0, next = 0, previous = 0, streak = 0
   while at < entries.size {
     invariant 0 <= skips <= at <= entries.size
-      and skips <= bit_count <= 200 * at + 200
+      and skips <= bit_count <= 65 * at + 65
       and repeats.size <= at
     invariant next == symbol_after(entries, at)
     invariant previous == if at == 0 { 0 } else { Int(entries[at - 1].length) }
-    invariant every kind in 0..counts.size { counts[kind] <= at }
+    invariant counts.sum() <= at and every kind in 0..counts.size { counts[kind] <= at }
     invariant every i in 0..at { counts[first_length_token + entries[i].length] > 0 }
     invariant every length in 0..longest_word + 1 {
       counts[first_length_token + length] == 0 or any i in 0..at { entries[i].length == length }
@@ -164,11 +167,11 @@ pub simd fn Outline.new(entries: [Entry]) -> Outline {
   edit kinds = counts[shortest..first_length_token + longest + 1]
   kinds[skip_token] = skips
   kinds[repeat_token] = repeats.size
-  proof sum_bounds(kinds, count => count, 0, 1 << 32)
+  prove kinds.sum() <= 3 * entries.size
   token_widths = quick_lengths(kinds, max_token_length) catch _ { never }
   bit_count += 2 * length_bits + token_length_bits * kinds.size - skips
   for kind, count in kinds {
-    invariant 1 <= bit_count <= (1 << 42) + kind * (1 << 38)
+    invariant 1 <= bit_count <= 65 * entries.size + 177 + max_token_length * kinds[..kind].sum()
 
     bit_count += count * token_widths[kind]
   }

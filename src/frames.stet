@@ -8,6 +8,9 @@ import leb128
 import ./damaged { Damaged }
 import ./streamed { More }
 
+// The most bytes that a block of this many symbols needs, after its size.
+pub spec fn max_body_size(count: Int) -> Int { 16 * count + 64 }
+
 // How many bytes the first frame has, with its size, or 0 if they aren't all there.
 pub spec fn frame_size(bytes: [u8]) -> Int {
   claim 0 <= result <= bytes.size
