@@ -159,3 +159,51 @@ test "a block takes at most 16 bytes for each symbol, and 64 more" (seed: u32) {
   symbols = List.filled_by(1 + rng.below(2 << rng.below(12)), _ => u32.wrap(rng.next()))
   expect encoder.block(symbols).size <= 16 * symbols.size + 64
 }
+
+test "a false size is refused as soon as it has arrived, if there's a limit" {
+  var limited = Decoder<u8>.new(Limits { max_block_size: 1000 }), unlimited = Decoder<u8>.new()
+  for _ in 0..5 {
+    limited.push([0xff])
+    unlimited.push([0xff])
+    expect limited.next() is none and unlimited.next() is none
+  }
+
+  limited.push([0x01])
+  for _ in 0..2 { expect limited.next() fails :block_too_large }
+  expect limited.finish() fails :block_too_large
+
+  unlimited.push([0x01])
+  expect unlimited.next() is none
+  expect unlimited.finish() fails :truncated
+}
+
+test "a limit of 1,000 allows a size of 16,064, and no more" {
+  limits = Limits { max_block_size: 1000 }
+  var within = Decoder<u8>.new(limits), beyond = Decoder<u8>.new(limits)
+  within.push([0xc0, 0x7d])
+  expect within.next() is none
+  expect decode<u8>([0xc0, 0x7d], limits) fails :truncated
+
+  beyond.push([0xc1, 0x7d])
+  expect beyond.next() fails :block_too_large
+  expect decode<u8>([0xc1, 0x7d], limits) fails :block_too_large
+}
+
+test "a block with more symbols than the limit is refused" {
+  stream = encode(shells.bytes)
+  expect decode<u8>(stream, Limits { max_block_size: 20 }) == shells.bytes
+  expect decode<u8>(stream, Limits { max_block_size: 19 }) fails :block_too_large
+
+  var decoder = Decoder<u8>.new(Limits { max_block_size: 19 })
+  decoder.push(stream)
+  expect decoder.next() fails :block_too_large
+  expect decoder.finish() fails :block_too_large
+}
+
+test "the blocks before one that's too large are returned first" {
+  var encoder = Encoder(), decoder = Decoder<u8>.new(Limits { max_block_size: 8 })
+  decoder.push(encoder.block("ells".bytes) + encoder.block(shells.bytes) + encoder.finish())
+  expect decoder.finish() fails UnreadBlock {}
+  expect decoder.next() is some(block) and block == "ells".bytes
+  expect decoder.next() fails :block_too_large
+}

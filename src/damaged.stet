@@ -9,6 +9,7 @@ pub type Damaged =
   | bad_description
   | alphabet_too_large
   | word_too_long
+  | block_too_large
 
 Damaged is Shown {
   fn text(self) -> LogLine {
@@ -21,6 +22,7 @@ Damaged is Shown {
       :bad_description => "a code's description is damaged"
       :alphabet_too_large => "a code has more symbols than the decoder's alphabet_size"
       :word_too_long => "a code has a word that's longer than the decoder's max_length"
+      :block_too_large => "a block is larger than the decoder's max_block_size allows"
     }
   }
 }
