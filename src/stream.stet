@@ -163,6 +163,9 @@ pub spec fn code_in(table: Table?) -> [Entry] {
 // No whole block is waiting.
 pub spec fn Decoder.is_drained(self) -> Bool { not starts_with_block(@buffer[@position..]) }
 
+// How many of the bytes that were pushed haven't been read.
+pub spec fn Decoder.unread_size(self) -> Int { @buffer.size - @position }
+
 // `Decoder.finish` was called while `next` still had a block to return.
 pub data UnreadBlock {}
 
@@ -184,6 +187,9 @@ pub fn Decoder.push(edit self, chunk: [u8]) {
   claim @limits == old @limits
     and @pushed == old @pushed + chunk
     and identical(@returned, old @returned)
+
+  // It never keeps more bytes that it has read than bytes that it hasn't.
+  claim @unread_size() == (old self).unread_size() + chunk.size and @position <= @unread_size()
 
   // Waiting until half of the buffer has been read keeps the cost of moving the rest linear.
   if 2 * @position >= @buffer.size { @buffer.remove_range(0, replace(edit @position, 0)) }
@@ -211,6 +217,14 @@ pub fn Decoder.next(edit self) -> List<S>? fails Damaged {
   }
 
   claim if succeeds and result is none { @is_drained() }
+
+  // Whatever it's pushed, it never waits for or returns more than its limit allows.
+  claim if succeeds {
+    match result {
+      none => @unread_size() <= 16 * @limits.max_block_size + 74
+      some(block) => block.size <= @limits.max_block_size
+    }
+  }
 
   // It never fails on the start of a sound stream.
   claim if fails {

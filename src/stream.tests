@@ -1,4 +1,5 @@
 import random
+import ./samples { random_block, with_damage }
 
 fn encoded<S: Symbol>(blocks: [List<S>], limits: Limits = Limits {}) -> List<u8> {
   var encoder = Encoder(limits), stream = List<u8>()
@@ -122,4 +123,26 @@ fn flipped(stream: [u8], at: Int, bit: u8) -> List<u8> {
   var damaged = copy stream
   damaged[at] ^= bit
   damaged
+}
+
+test "whatever it's pushed, a Decoder neither waits for nor returns more than its limit" (
+  seed: u32,
+) {
+  var rng = random.new(seed)
+  limit = 1 + rng.below(2 << rng.below(7))
+  blocks = List.filled_by(4, _ => random_block(edit rng, 256, 1 + rng.below(limit + 1)))
+  noise = List.filled_by(40 * limit + 200, _ => u8(rng.below(256)))
+  stream = encoded(blocks)
+  feed = stream[..stream.size - 1] + noise
+
+  for input in [with_damage(edit rng, feed), feed, noise] {
+    var decoder = Decoder<u8>.new(Limits { max_block_size: limit })
+    {
+      for chunk in input.chunks(1 + rng.below(20)) {
+        decoder.push(chunk)
+        while decoder.next() is some(block) { expect block.size <= limit }
+        expect decoder.buffer.size - decoder.position <= 16 * limit + 74
+      }
+    } catch Damaged(_) {}
+  }
 }
