@@ -1,3 +1,4 @@
+import leb128
 import random
 import ./src/samples { random_block }
 
@@ -206,4 +207,20 @@ test "the blocks before one that's too large are returned first" {
   expect decoder.finish() fails UnreadBlock {}
   expect decoder.next() is some(block) and block == "ells".bytes
   expect decoder.next() fails :block_too_large
+}
+
+test "a huge limit is exact too, and by default no size or count is too large" {
+  // This limit allows a size of 2^64 - 16.
+  (within, beyond) = (varint(u64.max_value() - 15), varint(u64.max_value() - 14))
+  limits = Limits { max_block_size: (1 << 60) - 5 }
+  expect decode<u8>(within, limits) fails :truncated
+  expect decode<u8>(beyond, limits) fails :block_too_large
+  expect decode<u8>(varint(u64.max_value())) fails :truncated
+  expect decode<u8>([10] + varint(u64.max_value()) + [0]) fails :truncated
+}
+
+fn varint(number: u64) -> List<u8> {
+  var bytes = List<u8>()
+  leb128.put(edit bytes, number)
+  bytes
 }

@@ -58,6 +58,27 @@ test "streams of short blocks match the plain version" (seed: u32) {
   expect_same_streams(edit rng, 1 + rng.below(2 << rng.below(9)), 2, 8)
 }
 
+test "so do those whose blocks are near a decoder's limit" (seed: u32) {
+  var rng = random.new(seed)
+  limits = Limits { ..random_limits(edit rng), max_block_size: 1 + rng.below(2 << rng.below(8)) }
+  blocks = List.filled_by(4, _ => {
+    random_block(edit rng, limits.alphabet_size, limits.max_block_size + 1 - rng.below(3))
+  })
+
+  stream = plain_encode(blocks, limits)
+  expect outcome(() => decode<u32>(stream, limits))
+    == if blocks.any(block => block.size > limits.max_block_size) {
+      :refused(:block_too_large)
+    } else {
+      :returned(blocks.flatten())
+    }
+
+  expect_same_reading<u32>(stream, limits)
+  for _ in 0..8 {
+    expect_same_reading<u16>(with_damage(edit rng, stream), limits)
+  }
+}
+
 test "streams of blocks near the size for lanes match the plain version" {
   var rng = random.new(each(0..12))
   expect_same_streams(edit rng, each(1500, 2047, 2048, 2051), 1, 4)

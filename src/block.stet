@@ -129,7 +129,7 @@ pub fn Plan.lay_out(self, previous: [Entry]) -> Layout {
     == (has_words(previous, @numbers)
       and bits_of(previous, @numbers) <= bits_of(@entries, @numbers) + 8 * @outline.size)
   claim result.bit_count == bits_of(if result.is_fresh { @entries[..] } else { previous }, @numbers)
-  claim @is_laid_out(result, previous) and result.body_size <= max_body_size(@size)
+  claim @is_laid_out(result, previous)
 
   proof tally_adds_up(@entries, @counts, @numbers)
   fixed_size = varint_size(2 * @size) + starts_size(@size)
@@ -146,10 +146,12 @@ pub spec fn Plan.code_in(self, layout: Layout, previous: [Entry]) -> [Entry] {
   if layout.is_fresh { @entries } else { previous }
 }
 
-// That code covers the block, and the layout has the exact size of each part.
+// That code covers the block, and the layout has the exact size of each part. No decoder whose
+// limit allows this many symbols would refuse that size.
 pub spec fn Plan.is_laid_out(self, layout: Layout, previous: [Entry]) -> Bool {
   code = @code_in(layout, previous)
   has_words(code, @numbers)
+    and layout.body_size <= max_body_size(@size)
     and layout.body_size
       == varint_size(2 * @size)
         + (if layout.is_fresh { Int(@outline.size) } else { 0 })

@@ -6,6 +6,7 @@ part proofs/frames
 
 import leb128
 import ./damaged { Damaged }
+import ./stream { BlockSize }
 import ./streamed { More }
 
 // The most bytes that a block of this many symbols needs, after its size.
@@ -28,6 +29,13 @@ pub spec fn first_block(bytes: [u8]) -> [u8] {
   if frame_size(bytes) > 0 { bytes[leb128.end(bytes, 0)..frame_size(bytes)] } else { [] }
 }
 
+// The first block's size is too large for this limit, or it's whole and says that it has too many
+// symbols.
+pub spec fn is_too_large(bytes: [u8], max_block_size: Int) -> Bool {
+  leb128.first(bytes) > max_body_size(max_block_size)
+    or leb128.first(first_block(bytes)) / 2 > max_block_size
+}
+
 // The bytes are whole blocks, and then the end of a stream, and nothing else.
 pub spec fn is_whole(bytes: [u8]) -> Bool {
   decreases bytes.size
@@ -48,17 +56,24 @@ pub spec fn count_in(bytes: [u8]) -> Int {
 // A block has the range of its bytes, after its size.
 pub type Frame = incomplete | block(Size, Size) | end
 
-pub fn frame_at(input: [u8], position: Size) -> Frame fails Damaged {
+// Every reader finds its blocks here, so none of them waits for or reads one that's too large.
+pub fn frame_at(input: [u8], position: Size, max_block_size: BlockSize) -> Frame fails Damaged {
   require position <= input.size
 
   spec rest = input[position..]
+  spec is_refused = is_too_large(rest, max_block_size)
+  claim (fails :block_too_large) == is_refused
+  claim if succeeds and result is not :block(_, _) {
+    rest.size <= leb128.max_size + max_body_size(max_block_size)
+  }
+
   claim if succeeds and result is :block(from, to) { position < from < to <= input.size }
-  claim (succeeds and result is :block(_, _)) == starts_with_block(rest)
+  claim (succeeds and result is :block(_, _)) == (starts_with_block(rest) and not is_refused)
   claim if succeeds and result is :block(from, to) {
     to == position + frame_size(rest) and input[from..to] == first_block(rest)
   }
 
-  claim if fails {
+  claim if fails and not is_refused {
     every more: More { not is_whole(rest + more.bytes) }
   }
 
@@ -76,10 +91,18 @@ pub fn frame_at(input: [u8], position: Size) -> Frame fails Damaged {
     fail :bad_header
   }
 
+  if i128(size) > 16 * i128(max_block_size) + 64 { fail :block_too_large }
   if size > input.size - start { return :incomplete }
-  if size > 0 { return :block(start, start + Int(size)) }
-  if start < input.size { fail :trailing_bytes }
-  :end
+  if size == 0 {
+    if start < input.size { fail :trailing_bytes }
+    return :end
+  }
+
+  // A damaged head is left for whoever reads the block.
+  end = start + Int(size)
+  head = Head.of(input[start..end]) catch _ { return :block(start, end) }
+  if head.count > max_block_size { fail :block_too_large }
+  :block(start, end)
 }
 
 // The varint at the start of a block, which takes `size` bytes.

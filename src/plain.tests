@@ -186,6 +186,7 @@ pub fn plain_decode<S: Symbol>(input: [u8], limits: Limits) -> List<S> fails Dam
       fail :bad_header
     }
 
+    if i128(size) - 64 > 16 * i128(limits.max_block_size) { fail :block_too_large }
     if size > input.size - position { fail :truncated }
     if size == 0 { break }
     block = input[position..position + Int(size)]
@@ -194,6 +195,7 @@ pub fn plain_decode<S: Symbol>(input: [u8], limits: Limits) -> List<S> fails Dam
     var at = 0
     head = leb128.read(block, edit at) else fail :bad_header
     if head < 2 { fail :bad_header }
+    if head / 2 > limits.max_block_size { fail :block_too_large }
     if head % 2 == 1 {
       if head / 2 > 8 * (block.size - at) { fail :truncated }
       (fresh, description_size) = plain_read_description(block[at..], limits, Int(head / 2))

@@ -10,17 +10,22 @@
 //   the words    padded with zeros to a whole byte
 //
 // Varints are LEB128, and all else has its highest bit first. The lane starts take the same space
-// under any code, so the code with fewer bits never makes the larger block.
+// under any code, so the code with fewer bits never makes the larger block. The size of a block of
+// n symbols is never over 16 * n + 64, so a decoder with a limit on n needn't wait for a larger
+// one.
 
 must only panic explicitly
 
+import leb128
 import cursor/bits { number_at }
 import ./block { Plan, min_count_for_lanes, start_width, starts_size }
 import ./damaged { Damaged }
 import ./described { bytes_of }
 import ./description { read_padding, read_table }
 import ./entries { is_code, numbers_of }
-import ./frames { Head, frame_at, frame_is_kept, is_whole, starts_with_block }
+import ./frames {
+  Head, frame_at, frame_is_kept, is_too_large, is_whole, starts_with_block, too_large_is_kept,
+}
 import ./lanes { Position, Positions, are_in_reach, are_starts, lane_count }
 import ./lengths { MaxLength, TooManySymbols }
 import ./lookup { Entry, Table }
@@ -166,6 +171,11 @@ pub spec fn Decoder.is_drained(self) -> Bool { not starts_with_block(@buffer[@po
 // How many of the bytes that were pushed haven't been read.
 pub spec fn Decoder.unread_size(self) -> Int { @buffer.size - @position }
 
+// What has arrived of the next block shows that it's beyond the limit.
+pub spec fn Decoder.is_at_too_large(self) -> Bool {
+  is_too_large(@buffer[@position..], @limits.max_block_size)
+}
+
 // `Decoder.finish` was called while `next` still had a block to return.
 pub data UnreadBlock {}
 
@@ -226,13 +236,21 @@ pub fn Decoder.next(edit self) -> List<S>? fails Damaged {
     }
   }
 
+  claim if (old self).is_at_too_large() { fails :block_too_large }
+
   // It never fails on the start of a sound stream.
   claim if fails {
     every more: More { sound_stream<S>(@pushed + more.bytes, @limits) is none }
   }
 
   spec (unread, previous) = (@buffer[@position..], code_in(@table))
-  :block(start, end) = frame_at(@buffer, @position) else return none
+  prove every more: More {
+    if @is_at_too_large() { sound_stream<S>(@pushed + more.bytes, @limits) is none }
+  } by {
+    too_large_is_kept(unread, unread + more.bytes, @limits.max_block_size)
+  }
+
+  :block(start, end) = frame_at(@buffer, @position, @limits.max_block_size) else return none
   prove every more: More {
     if sound_stream<S>(@pushed + more.bytes, @limits) is not none {
       block_of(@buffer[start..end], previous, @limits) is some(block)
@@ -267,6 +285,7 @@ pub fn Decoder.next(edit self) -> List<S>? fails Damaged {
 // Fails unless the whole stream has arrived, and all of its blocks have been read.
 pub fn Decoder.finish(self) fails Damaged | UnreadBlock {
   claim succeeds == (is_whole(@pushed) and @is_drained())
+  claim (fails :block_too_large) == @is_at_too_large()
   claim if succeeds and sound_stream<S>(@pushed, @limits) is some(numbers) {
     are_symbols(@returned, numbers)
   }
@@ -275,7 +294,7 @@ pub fn Decoder.finish(self) fails Damaged | UnreadBlock {
     next_block_is_sound(@pushed, @returned, @buffer[@position..], code_in(@table), @limits)
   }
 
-  match frame_at(@buffer, @position) {
+  match frame_at(@buffer, @position, @limits.max_block_size) {
     :incomplete => fail Damaged.truncated
     :block(_, _) => fail UnreadBlock {}
     :end => {}
@@ -291,6 +310,7 @@ pub fn append_block<S: Symbol>(
 ) fails Damaged {
   claim if succeeds {
     old symbols.size < symbols.size <= old symbols.size + 8 * block.size
+      and symbols.size == old symbols.size + leb128.first(block) / 2
   } else {
     identical(table, old table)
   }

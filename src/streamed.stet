@@ -9,7 +9,9 @@ import ./block { min_count_for_lanes, start_width, starts_size }
 import ./described { describes, description_of, is_description, padding_is_zero }
 import ./description { is_allowed }
 import ./entries { bits_of, has_words, is_code, is_rival }
-import ./frames { first_block, frame_is_kept, frame_size, is_whole, starts_with_block }
+import ./frames {
+  first_block, frame_is_kept, frame_size, is_too_large, is_whole, max_body_size, starts_with_block,
+}
 import ./lanes { lane_count }
 import ./lookup { Entry }
 import ./reading {
@@ -102,8 +104,9 @@ pub spec fn stream_of(bytes: [u8], previous: [Entry], limits: Limits) -> List<u3
   opaque
 
   decreases bytes.size
-  claim result is none or is_whole(bytes)
+  claim result is none or (is_whole(bytes) and not is_too_large(bytes, limits.max_block_size))
 
+  if is_too_large(bytes, limits.max_block_size) { return none }
   if not starts_with_block(bytes) {
     return if is_whole(bytes) { [] } else { none }
   }
@@ -133,7 +136,9 @@ pub spec fn fits(code: [Entry], limits: Limits) -> Bool {
 }
 
 pub spec fn allows(decoding: Limits, encoding: Limits) -> Bool {
-  decoding.alphabet_size >= encoding.alphabet_size and decoding.max_length >= encoding.max_length
+  decoding.alphabet_size >= encoding.alphabet_size
+    and decoding.max_length >= encoding.max_length
+    and decoding.max_block_size >= encoding.max_block_size
 }
 
 // The symbols are in the alphabet, and some prefix code within the cap has a word for each.
@@ -147,11 +152,14 @@ pub spec fn can_be_coded(numbers: [u32], limits: Limits) -> Bool {
 pub spec fn is_block_for(bytes: [u8], previous: [Entry], code: [Entry], numbers: [u32]) -> Bool {
   opaque
 
-  starts_with_block(bytes) and frame_size(bytes) == bytes.size and every limits: Limits {
-    if fits(code, limits) {
-      block_of(first_block(bytes), previous, limits) == Block { code, numbers }
+  starts_with_block(bytes)
+    and frame_size(bytes) == bytes.size
+    and not is_too_large(bytes, numbers.size)
+    and every limits: Limits {
+      if fits(code, limits) {
+        block_of(first_block(bytes), previous, limits) == Block { code, numbers }
+      }
     }
-  }
 }
 
 // Bytes of any size, for a claim about all that could follow.

@@ -170,7 +170,7 @@ pub fn decode<S: Symbol>(input: [u8], limits: Limits) -> List<S> fails Damaged {
       next_block_is_sound(input, done, input[position..], previous, limits)
     }
 
-    match frame_at(input, position) {
+    match frame_at(input, position, limits.max_block_size) {
       :incomplete => fail :truncated
       :block(start, end) => {
         append_block(edit symbols, edit table, input[start..end], limits)
@@ -208,7 +208,7 @@ fn decode_in_parts<S: Symbol>(input: [u8], limits: Limits, part_size: Int) -> Li
   }
 
   filler = try S.from_number(0)
-  (parts, bounds) = try (split(input, part_size) catch _ { none })
+  (parts, bounds) = try (split(input, limits, part_size) catch _ { none })
   var symbols = List.filled(bounds.last() else 0, filler)
   parallel.parts(
     edit symbols,
@@ -229,7 +229,7 @@ spec fn are_bounds(bounds: [Int], end: Int) -> Bool {
 }
 
 // Returns the parts, and the bounds between their symbols.
-fn split(input: [u8], part_size: Int) -> (List<Part>, List<Int>)? fails Damaged {
+fn split(input: [u8], limits: Limits, part_size: Int) -> (List<Part>, List<Int>)? fails Damaged {
   claim if succeeds and result is some((_, bounds)) {
     are_bounds(bounds, bounds.last() else 0)
       and (bounds.last() else 0) <= 8 * input.size
@@ -248,7 +248,7 @@ fn split(input: [u8], part_size: Int) -> (List<Part>, List<Int>)? fails Damaged 
 
     decreases input.size - position
 
-    frame = frame_at(input, position)
+    frame = frame_at(input, position, limits.max_block_size)
     if frame is :end or position - part_start >= part_size {
       blocks = input[part_start..position]
       parts.push(Part { blocks, count: count - counted, owner: inherited })
@@ -286,7 +286,7 @@ fn read_part<S: Symbol>(parts: [Part], at: Int, limits: Limits, edit out: [S])
     table = read_fresh_code(block[head.size..], head.count, limits).0
   }
 
-  while frame_at(part.blocks, position) is :block(start, end) {
+  while frame_at(part.blocks, position, limits.max_block_size) is :block(start, end) {
     invariant position <= part.blocks.size and done >= 0
     invariant done + count_in(part.blocks[position..]) == out.size
     decreases part.blocks.size - position

@@ -48,6 +48,15 @@ test "parts of any size give the plain version's symbols and failures" (seed: u3
   }
 }
 
+test "a block that's too large isn't read in parts, since damage may come before it" {
+  limits = Limits { max_block_size: 8 }
+  var stream = plain_encode([[0, 1], [1, 0], List.filled(9, u32(1))], Limits {})
+  expect decode_in_parts<u8>(stream, limits, each(1, 100)) is none
+  expect decode<u8>(stream, limits) fails :block_too_large
+  stream[5] |= 1  // This is the first block's padding.
+  expect decode<u8>(stream, limits) fails :wrong_size
+}
+
 type Digit = one | two
 
 Digit is Symbol {

@@ -26,6 +26,15 @@ pub proof fn frame_is_kept(short: [u8], long: [u8]) {
   require short.is_prefix_of(long), frame_size(short) > 0 or 0 < frame_size(long) <= short.size
   claim frame_size(short) == frame_size(long) and first_block(short) == first_block(long)
   claim starts_with_block(short) == starts_with_block(long)
+    and leb128.first(short) == leb128.first(long)
+
+  varint_end_is_kept(short, long, 0)
+  varint_value_is_kept(short, long, leb128.end(short, 0))
+}
+
+pub proof fn too_large_is_kept(short: [u8], long: [u8], max_block_size: BlockSize) {
+  require short.is_prefix_of(long)
+  claim if is_too_large(short, max_block_size) { is_too_large(long, max_block_size) }
 
   varint_end_is_kept(short, long, 0)
   varint_value_is_kept(short, long, leb128.end(short, 0))

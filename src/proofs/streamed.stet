@@ -61,7 +61,8 @@ pub proof fn block_reads_back(
   numbers: [u32],
 ) {
   require 0 < head_at < code_at <= body_at <= bytes.size <= 1 << 48, 0 < numbers.size <= 1 << 48
-  require bytes[..head_at] == leb128.encoding(bytes.size - head_at)
+  require bytes[..head_at] == leb128.encoding(bytes.size - head_at),
+    bytes.size - head_at <= max_body_size(numbers.size)
   require bytes[head_at..code_at] == leb128.encoding(2 * numbers.size + Int(is_fresh))
   require if is_fresh {
     describes(bytes[code_at..body_at], code) and code.size <= numbers.size
@@ -88,7 +89,9 @@ proof fn block_is_next(
   numbers: [u32],
   limits: Limits,
 ) {
-  require is_block_for(block, previous, code, numbers), fits(code, limits)
+  require is_block_for(block, previous, code, numbers),
+    fits(code, limits),
+    numbers.size <= limits.max_block_size
   claim if stream_of(more, code, limits) is some(rest) {
     stream_of(block + more, previous, limits) == numbers + rest
   }
@@ -107,7 +110,8 @@ pub proof fn blocks_go_on(
 ) {
   require are_blocks_for(bytes, numbers, previous, limits),
     is_block_for(block, previous, code, added),
-    fits(code, limits)
+    fits(code, limits),
+    added.size <= limits.max_block_size
   claim are_blocks_for(bytes + block, numbers + added, code, limits)
 
   prove every others: Limits {
@@ -146,7 +150,7 @@ pub proof fn next_block_is_sound<S: Symbol>(
   limits: Limits,
 ) {
   require is_read_up_to(whole, done, rest, code, limits), sound_stream<S>(whole, limits) is not none
-  claim is_whole(rest)
+  claim is_whole(rest) and not is_too_large(rest, limits.max_block_size)
   claim if starts_with_block(rest) {
     block_of(first_block(rest), code, limits) is some(block) and has_symbols<S>(block.numbers)
   }
