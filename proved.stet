@@ -272,15 +272,21 @@ pub fn decoder_undoes_encoder(
 }
 
 // Returns what comes back from `encode` and then `decode`, and the stream's size.
-fn recoded<S: Symbol>(symbols: [S], limits: Limits, block_size: BlockSize) -> (List<S>?, Size) {
+fn recoded<S: Symbol>(
+  symbols: [S],
+  limits: Limits,
+  block_size: BlockSize,
+  decoding: Limits,
+) -> (List<S>?, Size) {
   proved require are_numbered(symbols)
   claim if can_be_coded(numbers_of(symbols), limits)
+      and allows(decoding, limits)
       and is_on_one_core(symbols.size, min(block_size, limits.max_block_size), result.1) {
     result.0 is some(found) and identical(found, symbols)
   }
 
   stream = encode(symbols, limits, block_size) catch _ { return (none, 0) }
-  (decode<S>(stream, limits) catch _ { none }, stream.size)
+  (decode<S>(stream, decoding) catch _ { none }, stream.size)
 }
 
 // Proofs can't follow `parallel.parts`, which `encode` and `decode` use for anything longer.
@@ -288,13 +294,18 @@ fn is_on_one_core(count: Size, block_size: BlockSize, stream_size: Size) -> Bool
   (count <= block_size or count < 131_072) and stream_size < 65_536
 }
 
-// `decode` undoes `encode`, as long as neither shares the work among cores.
-pub fn decode_undoes_encode(samples: Samples, limits: Limits, block_size: BlockSize) -> Bool {
-  claim if samples.can_be_coded(limits) { result }
+// `decode` undoes `encode`, if its limits are no tighter and neither shares the work among cores.
+pub fn decode_undoes_encode(
+  samples: Samples,
+  limits: Limits,
+  block_size: BlockSize,
+  decoding: Limits,
+) -> Bool {
+  claim if samples.can_be_coded(limits) and allows(decoding, limits) { result }
 
-  (bytes, byte_size) = recoded(samples.bytes, limits, block_size)
-  (halves, half_size) = recoded(samples.halves, limits, block_size)
-  (words, word_size) = recoded(samples.words, limits, block_size)
+  (bytes, byte_size) = recoded(samples.bytes, limits, block_size, decoding)
+  (halves, half_size) = recoded(samples.halves, limits, block_size, decoding)
+  (words, word_size) = recoded(samples.words, limits, block_size, decoding)
   per_block = min(block_size, limits.max_block_size)
   (bytes == samples.bytes or not is_on_one_core(samples.bytes.size, per_block, byte_size))
     and (halves == samples.halves or not is_on_one_core(samples.halves.size, per_block, half_size))

@@ -49,7 +49,10 @@ test "round trips" (seed: u32, cuts: Cuts) {
     max_length: 32,
   })
 
-  expect decode_undoes_encode(samples, limits, 1 + rng.below(3000))
+  expect decode_undoes_encode(samples, limits, 1 + rng.below(3000), limits)
+
+  bounded = Limits { ..limits, max_block_size: 1 + rng.below(3000) }
+  expect decode_undoes_encode(samples, bounded, 1 + rng.below(3000), each(bounded, limits))
   expect cut_stream_is_noticed(words, cuts, rng.below(words.size + 1), limits, limits)
 }
 

@@ -70,6 +70,27 @@ fn many_blocks(block_size: Int) {
   }
 }
 
+// The threads keep to a limit too, and report a block that's beyond it only if nothing is wrong
+// earlier.
+fn limited_blocks() {
+  var rng = random.new(4)
+  symbols = List.filled_by(4_000_000, _ => u8(rng.below(1 + rng.below(256))))
+  limits = Limits { max_block_size: 1000 }
+  var encoded = prefixcode.encode(symbols, limits)
+  if encoded != prefixcode.encode(symbols, block_size: 1000) { panic("a limit changed the bytes") }
+  if prefixcode.decode<u8>(encoded, limits) != symbols { panic("limited blocks came back changed") }
+
+  encoded.pop()
+  encoded.extend(prefixcode.encode(symbols[..1001]))
+  if damage_found_whole(encoded, limits) != Damaged.block_too_large {
+    panic("the threads read a block that's too large")
+  }
+
+  if damage_found_whole(encoded, Limits { ..limits, max_length: 1 }) != Damaged.word_too_long {
+    panic("the threads didn't report the first damage")
+  }
+}
+
 // Each of these short streams describes a word for each of 2^32 symbols. Its table
 // would take 50 GB. The first says that it has one symbol, and the second that it has them all.
 fn huge_descriptions() {
@@ -102,6 +123,7 @@ fn main() {
   large_alphabet()
   widest_alphabet()
   huge_descriptions()
+  limited_blocks()
   many_blocks(1000)
   many_blocks(65_536)
 }
