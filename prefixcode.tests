@@ -224,3 +224,21 @@ fn varint(number: u64) -> List<u8> {
   leb128.put(edit bytes, number)
   bytes
 }
+
+// test/short_blocks.stet times these.
+test "short blocks reuse a code of 65,536 words" {
+  limits = Limits { alphabet_size: 65_536, max_length: 20 }
+  var encoder = Encoder(limits), symbols = List.filled_by(262_144, i => u16(i % 65_536))
+  var stream = encoder.block(symbols)
+  for k in 0..2000 {
+    update = List.filled_by(10, i => u16((31 * k + 977 * i) % 65_536))
+    block = encoder.block(update)
+
+    // Each symbol is its own word, after the block's size and its head.
+    expect block.size == 22 and block == [21, 20] + update.flat_map(s => s.be_bytes().list())
+    stream += block
+    symbols += update
+  }
+
+  expect decode<u16>(stream + encoder.finish(), limits) == symbols
+}
