@@ -58,6 +58,26 @@ test "streams of short blocks match the plain version" (seed: u32) {
   expect_same_streams(edit rng, 1 + rng.below(2 << rng.below(9)), 2, 8)
 }
 
+// Which code a block gets, and how its words are found, depends on the blocks before it.
+test "so do an Encoder's, when short and long blocks share their codes" (seed: u32) {
+  var rng = random.new(seed)
+  limits = Limits { alphabet_size: [256, 3000, 20_000][rng.below(3)] }
+  var encoder = Encoder(limits), stream = List<u8>(), blocks = List<List<u32>>(), pool = List<u32>()
+  for at in 0..8 {
+    count = 1 + rng.below(2 << rng.below(11))
+    is_new = at == 0 or rng.chance(0.2)
+    if is_new {
+      pool = List.filled_by(count, _ => u32(rng.below(limits.alphabet_size)))
+    }
+
+    block = if is_new { pool } else { List.filled_by(count, _ => pool[rng.below(pool.size)]) }
+    stream.extend(encoder.block(block))
+    blocks.push(block)
+  }
+
+  expect stream + encoder.finish() == plain_encode(blocks, limits)
+}
+
 test "so do those whose blocks are near a decoder's limit" (seed: u32) {
   var rng = random.new(seed)
   limits = Limits { ..random_limits(edit rng), max_block_size: 1 + rng.below(2 << rng.below(8)) }

@@ -2,6 +2,7 @@
 // another from the same run, and is the best of several, so a slow or busy machine passes too.
 
 import prefixcode { Encoder, Limits, Symbol }
+import random
 
 const tries = 5
 
@@ -35,4 +36,41 @@ fn short_updates() {
   if large > small * max_slowdown { panic("a large code slowed short blocks down") }
 }
 
-fn main() { short_updates() }
+// Returns how long the blocks take if each is the first of a stream, and so has only its own
+// symbols to depend on.
+fn time_alone(blocks: [List<u32>], limits: Limits) -> Duration {
+  var best = 1h
+  for _ in 0..tries {
+    start = Clock.monotonic()
+    for block in blocks {
+      var encoder = Encoder(limits)
+      _ = encoder.block(block)
+    }
+
+    best = min(best, Clock.monotonic() - start)
+  }
+
+  best
+}
+
+// Draws a large code, whose symbols are about `gap` apart, and blocks of up to `most` symbols.
+fn drawn_blocks(edit rng: random.Rng, gap: Int, most: Int) {
+  first = List.filled_by(100_000 + rng.below(30_000), i => u32(i * gap + rng.below(gap)))
+  limits = Limits { alphabet_size: first.size * gap, max_length: 17 + rng.below(16) }
+  blocks = List.filled_by(50 + 5000 / most, _ => {
+    List.filled_by(1 + rng.below(most), _ => first[rng.below(first.size)])
+  })
+
+  (alone, after) = (time_alone(blocks, limits), time_after(first, blocks, limits))
+  Console.print("gap {gap}, up to {most} symbols: {alone} alone, and {after} after a large code")
+  if after > alone * max_slowdown { panic("a block's time depended on the code before it") }
+}
+
+fn main() {
+  var rng = random.new(1)
+  for gap in [1, 5, 100, 30_000] {
+    for most in [1, 10, 100, 1000] { drawn_blocks(edit rng, gap, most) }
+  }
+
+  short_updates()
+}
