@@ -19,6 +19,7 @@
 - A block with no symbols isn't written, and a decoder refuses one with `:bad_header`.
 - `encode` makes blocks of `block_size` or `max_block_size` symbols, whichever is smaller. `Encoder.block` never splits a block: it refuses one that's over the limit with `BlockTooLarge`, before any other failure.
 - With a `max_block_size` of N, `decode`, `next` and `finish` fail with `:block_too_large` as soon as a block's whole first varint is over 16 × N + 64. So they do at a whole block that says it has more than N symbols, before its code or words are looked at. Earlier blocks, and their failures, come first.
+- A block's time depends on its own symbols, and hardly at all on the size of the code that it reuses.
 - A refused block leaves an Encoder as it was, and the stream can go on. A damaged block leaves a Decoder as it was, so it fails there again.
 - Padding has to be zeros, and nothing may follow a stream's last byte. A varint with needless bytes is accepted, even the zero that ends a stream, though it's never written.
 - Lengths may leave patterns unused. Meeting such a pattern, or a symbol that doesn't fit the type being decoded, fails with `:unknown_word`.

@@ -169,6 +169,9 @@ fn Plan.cost_under(self, code: [Entry]) -> Size? {
   proof tally_keeps_totals(@entries, @counts, @numbers, number => length_for(code, number))
   proof tally_adds_up(@entries, @counts, @numbers)
   if code.size < @entries.size { return none }
+
+  // Walking a far larger code would be most of a block's work.
+  is_searched = is_sparse(code.size, @entries.size)
   var total = 0, place = 0
   for at, entry in @entries {
     invariant total == weighed(@entries, @counts, at, number => length_for(code, number))
@@ -176,6 +179,10 @@ fn Plan.cost_under(self, code: [Entry]) -> Size? {
     invariant every i in 0..at { place_of(code, @entries[i].symbol) >= 0 }
     invariant 0 <= place <= code.size
       and (place == 0 or (at > 0 and code[place - 1].symbol == @entries[at - 1].symbol))
+
+    if is_searched {
+      place = code.partition_point(other => other.symbol < entry.symbol)
+    }
 
     while place < code.size and code[place].symbol < entry.symbol {
       invariant 0 <= place <= code.size and (place == 0 or code[place - 1].symbol < entry.symbol)
@@ -198,18 +205,20 @@ pub fn Plan.write<S: Symbol>(
   self,
   symbols: [S],
   layout: Layout,
-  previous: [Entry],
+  words: Words,
+  previous: ProofOnly<List<Entry>>,
   edit out: [u8],
 ) {
   spec code = @code_in(layout, previous)
-  spec is_planned =
-    @is_laid_out(layout, previous) and numbers_of(symbols) == @numbers and symbols.size > 0
+  spec is_planned = @is_laid_out(layout, previous)
+    and words.code == code
+    and numbers_of(symbols) == @numbers
+    and symbols.size > 0
   proved require is_code(previous)
   claim if is_planned {
     layout.size() <= out.size and is_block_for(out[..layout.size()], previous, code, @numbers)
   }
 
-  words = Words(if layout.is_fresh { @entries[..] } else { previous }, symbols.size)
   head_at = put_varint(edit out, layout.body_size)
   code_at = head_at + put_varint(edit out[head_at..], 2 * symbols.size + Int(layout.is_fresh))
   if layout.is_fresh { @outline.write(@entries, edit out[code_at..]) }
@@ -271,7 +280,7 @@ inline fn Words.put_lanes<S: Symbol>(
 type Index = by_symbol(List<Packed>) | by_search(SparseWords)
 
 // A code, in the form that packs quickest.
-type Words { index: Index, is_identity: Bool, code: ProofOnly<List<Entry>> }
+pub type Words { index: Index, is_identity: Bool, pub readonly code: ProofOnly<List<Entry>> }
   claim is_code(@code) and (not @is_identity or is_identity(@code))
   claim match @index {
     :by_symbol(words) => every number: u32 {
@@ -280,12 +289,12 @@ type Words { index: Index, is_identity: Bool, code: ProofOnly<List<Entry>> }
     :by_search(sparse) => sparse.entries == @code
   }
 
-// They're for a block of `count` symbols.
-simd fn Words.new(entries: [Entry], count: Size) -> Words {
+// They're in the form that suits a block of `count` symbols, but will do for any.
+pub simd fn Words.new(entries: [Entry], count: Size) -> Words {
   proved require is_code(entries)
   claim result.code == entries
 
-  size = max(256, Int(entries.last()?.symbol else 0) + 1)
+  size = index_size(entries)
   is_plain = size == 256 and entries.size == 256 and entries.all(entry => entry.length == 8)
   proof if is_plain { bytes_are_their_own_words(entries) }
   index: Index = if is_sparse(size, count) {
@@ -295,6 +304,14 @@ simd fn Words.new(entries: [Entry], count: Size) -> Words {
   }
 
   Words { index, is_identity: is_plain, code: proof_only(entries) }
+}
+
+// How long a list has to be, to find the code's words by symbol.
+inline fn index_size(entries: [Entry]) -> Size { max(256, Int(entries.last()?.symbol else 0) + 1) }
+
+// They're searched, and a block of `count` symbols is long enough to repay a list.
+pub fn Words.are_slow_for(self, count: Size) -> Bool {
+  @index is :by_search(sparse) and not is_sparse(index_size(sparse.entries), count)
 }
 
 spec fn Words.can_go_on(self, packer: Packer, out: [u8]) -> Bool {

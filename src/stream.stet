@@ -18,7 +18,7 @@ must only panic explicitly
 
 import leb128
 import cursor/bits { number_at }
-import ./block { Plan, min_count_for_lanes, start_width, starts_size }
+import ./block { Plan, Words, min_count_for_lanes, start_width, starts_size }
 import ./damaged { Damaged }
 import ./described { bytes_of }
 import ./description { read_padding, read_table }
@@ -62,12 +62,16 @@ BlockTooLarge is Shown {
 pub unique type Encoder {
   pub readonly limits: Limits,
   code: List<Entry> = [],
+  // Finding these takes time for each word of the code, so they're kept for the blocks that reuse
+  // it.
+  words: Words? = none,
   // Only proofs keep these: all the bytes that have been returned, and the symbols that they're
   // for.
   pub readonly sent: ProofOnly<List<u8>> = proof_only([]),
   pub readonly numbers: ProofOnly<List<u32>> = proof_only([]),
 }
   claim is_code(@code) and fits(@code, @limits) and are_blocks_for(@sent, @numbers, @code, @limits)
+  claim if @words is some(words) { words.code == @code }
 
 pub fn Encoder.new(limits: Limits = Limits {}) -> Encoder {
   claim result.limits == limits and result.sent == [] and result.numbers == []
@@ -105,8 +109,11 @@ pub fn Encoder.block<S: Symbol>(edit self, symbols: [S]) -> List<u8>
   if symbols.is_empty() { return [] }
   plan = Plan.of(symbols, @limits.alphabet_size, @limits.max_length)
   layout = plan.lay_out(@code)
+  if layout.is_fresh or (@words is some(kept) and kept.are_slow_for(symbols.size)) { @words = none }
+  words = @words.take()
+    else Words(if layout.is_fresh { plan.entries[..] } else { @code[..] }, symbols.size)
   var out = List.filled(layout.size() + 8, u8(0))
-  plan.write(symbols, layout, @code, edit out)
+  plan.write(symbols, layout, words, proof_only(@code), edit out)
   out.truncate(layout.size())
   proof blocks_go_on(
     @sent,
@@ -119,6 +126,7 @@ pub fn Encoder.block<S: Symbol>(edit self, symbols: [S]) -> List<u8>
   )
   (@sent, @numbers) = (proof_only(@sent + out), proof_only(@numbers + plan.numbers))
   if layout.is_fresh { @code = plan.into_entries() }
+  @words = words
   out
 }
 

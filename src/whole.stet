@@ -4,7 +4,7 @@
 must only panic explicitly
 
 import parallel
-import ./block { Layout, Plan }
+import ./block { Layout, Plan, Words }
 import ./damaged { Damaged }
 import ./entries { is_code, numbers_of }
 import ./frames { Head, block_is_counted, count_in, frame_at, is_whole }
@@ -113,7 +113,10 @@ fn encode_in_batches<S: Symbol>(
       (layout, source) = layouts.get(at) else panic("each part has a layout")
       plan = plans.get(at) else panic("each part has a plan")
       block = blocks.get(at) else panic("each part has a block")
-      plan.write(block, layout, code_of(source, plans, previous), edit part)
+
+      // Only the last block can have fewer symbols than its code has words, so none are kept.
+      words = Words(code_of(source, plans, previous), block.size)
+      plan.write(block, layout, words, words.code, edit part)
     })
 
     if owner is some(at) {
