@@ -1,27 +1,48 @@
 // Times blocks that reuse a large code, which a plain test can't do. Each time is compared with
-// another from the same run, and is the best of several, so a slow or busy machine passes too.
+// another from the same run, so a slow machine passes too.
 
 import prefixcode { Encoder, Limits, Symbol }
 import random
 
+// The blocks are timed in stretches that are too short to be interrupted often, and each counts for
+// its best try. So a busy machine passes as well.
+const stretches = 25
 const tries = 5
 
-// A block may take this many times as long as the one that it's compared with. Work for each word
-// of the code makes it hundreds.
-const max_slowdown = 10
+// A block may take this many times as long as the one that it's compared with. Searching a large
+// code makes it up to 4, or 10 if other programs share the cache. Work for each word of the code
+// makes it hundreds.
+const max_slowdown = 30
+
+// Lowers each stretch's best time to what `run` now takes over its blocks.
+fn time_stretches<S: Symbol, E>(edit best: [Duration], blocks: [List<S>], run: fn([S]) fails E)
+    fails E {
+  for at, edit time in best {
+    start = Clock.monotonic()
+    for block in blocks[at * blocks.size / stretches..(at + 1) * blocks.size / stretches] {
+      run(block)
+    }
+
+    time = min(time, Clock.monotonic() - start)
+  }
+}
+
+fn total(times: [Duration]) -> Duration {
+  var sum = 0s
+  for time in times { sum += time }
+  sum
+}
 
 // Returns how long an Encoder takes over the blocks, after it has been given `first`.
 fn time_after<S: Symbol>(first: [S], blocks: [List<S>], limits: Limits) -> Duration {
-  var best = 1h
+  var best = [1h; stretches]
   for _ in 0..tries {
     var encoder = Encoder(limits)
     _ = encoder.block(first)
-    start = Clock.monotonic()
-    for block in blocks { _ = encoder.block(block) }
-    best = min(best, Clock.monotonic() - start)
+    time_stretches(edit best, blocks, block => { _ = encoder.block(block) })
   }
 
-  best
+  total(best)
 }
 
 fn time_updates(word_count: Int) -> Duration {
@@ -39,18 +60,15 @@ fn short_updates() {
 // Returns how long the blocks take if each is the first of a stream, and so has only its own
 // symbols to depend on.
 fn time_alone(blocks: [List<u32>], limits: Limits) -> Duration {
-  var best = 1h
+  var best = [1h; stretches]
   for _ in 0..tries {
-    start = Clock.monotonic()
-    for block in blocks {
+    time_stretches(edit best, blocks, block => {
       var encoder = Encoder(limits)
       _ = encoder.block(block)
-    }
-
-    best = min(best, Clock.monotonic() - start)
+    })
   }
 
-  best
+  total(best)
 }
 
 // Draws a large code, whose symbols are about `gap` apart, and blocks of up to `most` symbols.
