@@ -20,6 +20,7 @@ import ./src/frames { is_whole }
 import ./src/lengths
 import ./src/lookup
 import ./src/packing
+import ./src/preset
 import ./src/stream
 import ./src/symbol
 import ./src/unpacking { unpack_into }
@@ -37,6 +38,9 @@ pub type Decoder<S: Symbol> = stream.Decoder<S>
 
 // A prefix code for the symbols 0, 1, 2 and so on. Make one with `Code.from_counts`.
 pub type Code = code.Code
+
+// A code that both ends already have. Make one with `Preset(code)`.
+pub type Preset = preset.Preset
 
 // One symbol's bits in a Code. It prints as they're sent, such as 110.
 pub type Word = code.Word

@@ -53,7 +53,13 @@ import ./tokens {
 pub fn describe(code: Code) -> List<u8> {
   claim describes(result, entries_in(code.lengths))
 
-  entries = entries_of(code)
+  describe_entries(entries_of(code))
+}
+
+pub fn describe_entries(entries: [Entry]) -> List<u8> {
+  proved require is_code(entries)
+  claim describes(result, entries)
+
   outline = Outline(entries)
   var out = List.filled(outline.size, u8(0))
   outline.write(entries, edit out)
@@ -438,6 +444,24 @@ pub fn read_table(
 
   (roster, stored, size) = read_stored(input, alphabet_size, max_length, max_words)
   (Table.of(roster, stored) catch Oversubscribed(_) { fail :bad_description }, size)
+}
+
+// The same, as entries. It takes memory for each word, and none for the symbols that have no word.
+pub fn read_entries(
+  input: [u8],
+  alphabet_size: AlphabetSize,
+  max_length: MaxLength,
+) -> (List<Entry>, Size) fails Damaged {
+  claim if succeeds { is_code(result.0) }
+  claim if description_of(input) is some(found) and is_allowed(found, alphabet_size, max_length) {
+    succeeds and result.0 == found.entries and result.1 == found.size
+  }
+
+  (roster, stored, size) = read_stored(input, alphabet_size, max_length, alphabet_size)
+
+  // Only lengths that make a prefix code have a table.
+  _ = Table.of(roster, stored) catch Oversubscribed(_) { fail :bad_description }
+  (roster.members.map(member => Entry { symbol: member.symbol, length: member.length }), size)
 }
 
 // Returns the symbols that have words, how many lengths were stored, and the size in bytes.

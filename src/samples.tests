@@ -3,6 +3,11 @@
 import random
 import ./code { Code }
 import ./lengths { Length, MaxLength }
+import ./preset { Preset }
+
+// Two presets for an alphabet of 8. P suits low symbols, and Q suits high ones.
+pub fn preset_p() -> Preset { Preset(Code.from_lengths([1, 2, 3, 4, 5, 6, 7, 7])) }
+pub fn preset_q() -> Preset { Preset(Code.from_lengths([7, 7, 6, 5, 4, 3, 2, 1])) }
 
 // A code with one word of each length, and a second of the longest.
 pub fn staircase(longest: MaxLength) -> Code {

@@ -1,0 +1,55 @@
+// A code that both ends of a stream already have, so that a block only has to name it.
+
+must only panic explicitly
+
+import crc
+import ./code { Code }
+import ./damaged { Damaged }
+import ./described { describes, description_of }
+import ./description { describe_entries, is_allowed, read_entries }
+import ./entries { entries_in, is_code }
+import ./lookup { Entry, entries_of }
+import ./stream { Limits }
+
+// Every id has this bit. Only the description of a code with no words starts with a 1.
+const id_mark: u32 = 1 << 31
+
+// It keeps only the symbols that have words, so it's the same for any alphabet that has those.
+pub type Preset { pub readonly id: u32, internal readonly entries: List<Entry> }
+  claim is_code(@entries) and @id >= id_mark
+
+Preset is Equal
+
+// Makes a preset of any code, even one that leaves symbols out.
+pub fn Preset.new(code: Code) -> Preset {
+  claim result.entries == entries_in(code.lengths)
+
+  preset_of(entries_of(code))
+}
+
+fn preset_of(take entries: List<Entry>) -> Preset {
+  proved require is_code(entries)
+  claim result.entries == old entries
+
+  Preset { id: crc.crc32(0, describe_entries(entries)) | id_mark, entries }
+}
+
+// Returns the bytes to store, which are those that `describe` gives for its code.
+pub fn Preset.description(self) -> List<u8> {
+  claim describes(result, @entries)
+
+  describe_entries(@entries)
+}
+
+// Reads a stored preset. It refuses one that's beyond the limits, or has more bytes after it.
+pub fn Preset.from_description(stored: [u8], limits: Limits = Limits {}) -> Preset fails Damaged {
+  claim if description_of(stored) is some(found)
+      and is_allowed(found, limits.alphabet_size, limits.max_length)
+      and found.size == stored.size {
+    succeeds and result.entries == found.entries
+  }
+
+  (entries, size) = read_entries(stored, limits.alphabet_size, limits.max_length)
+  if size < stored.size { fail :trailing_bytes }
+  preset_of(entries)
+}
