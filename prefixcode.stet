@@ -39,7 +39,7 @@ pub type Decoder<S: Symbol> = stream.Decoder<S>
 // A prefix code for the symbols 0, 1, 2 and so on. Make one with `Code.from_counts`.
 pub type Code = code.Code
 
-// A code that both ends already have. Make one with `Preset(code)`.
+// A code that both ends already have. Make one with `Preset.train` or `Preset(code)`.
 pub type Preset = preset.Preset
 
 // One symbol's bits in a Code. It prints as they're sent, such as 110.

@@ -7,9 +7,13 @@ import ./code { Code }
 import ./damaged { Damaged }
 import ./described { describes, description_of }
 import ./description { describe_entries, is_allowed, read_entries }
-import ./entries { entries_in, is_code }
+import ./entries { entries_in, is_code, numbers_of, times_in }
+import ./lengths { CountsTooLarge, MaxLength, TooManySymbols }
 import ./lookup { Entry, entries_of }
+import ./rules { is_best }
 import ./stream { Limits }
+import ./symbol { AlphabetSize, Symbol, UnknownSymbol, count_symbols }
+import ./tally { tally }
 
 // Every id has this bit. Only the description of a code with no words starts with a 1.
 const id_mark: u32 = 1 << 31
@@ -25,6 +29,35 @@ pub fn Preset.new(code: Code) -> Preset {
   claim result.entries == entries_in(code.lengths)
 
   preset_of(entries_of(code))
+}
+
+// Returns the best code within the cap for the samples' counts. Each symbol of the alphabet is
+// counted once more, so those that aren't in the samples have words too.
+pub fn Preset.train<S: Symbol>(samples: [List<S>], limits: Limits = Limits {}) -> Preset
+    fails UnknownSymbol | TooManySymbols | CountsTooLarge {
+  Preset(trained_code(samples.flatten(), limits.alphabet_size, limits.max_length))
+}
+
+fn trained_code<S: Symbol>(symbols: [S], alphabet_size: AlphabetSize, max_length: MaxLength) -> Code
+    fails UnknownSymbol | TooManySymbols | CountsTooLarge {
+  spec numbers = numbers_of(symbols)
+  claim if succeeds {
+    is_best(result.lengths, training_counts(numbers, alphabet_size), max_length)
+  }
+
+  // The counts of a wide alphabet take gigabytes, so we don't make them just to be refused.
+  if alphabet_size > 1 << max_length {
+    _ = tally(symbols, alphabet_size)
+    fail TooManySymbols { symbol_count: alphabet_size, max_length }
+  }
+
+  counts = count_symbols(symbols, alphabet_size).map(count => Size(count + 1))
+  prove counts == training_counts(numbers, alphabet_size)
+  Code.from_counts(counts, max_length)
+}
+
+spec fn training_counts(numbers: [u32], alphabet_size: Int) -> [Int] {
+  range_list(0, alphabet_size).map(number => times_in(numbers, numbers.size, number) + 1)
 }
 
 fn preset_of(take entries: List<Entry>) -> Preset {

@@ -1,6 +1,6 @@
 import random
 import ./description { describe }
-import ./samples { preset_p, preset_q, random_code, with_damage }
+import ./samples { preset_p, preset_q, random_block, random_code, with_damage }
 
 const eight = Limits { alphabet_size: 8 }
 
@@ -51,4 +51,48 @@ test "a stored preset is refused if it's cut short, goes on or is beyond the lim
 
   // This gives three symbols a word of one bit.
   expect Preset.from_description([0b00100_000, 0, 0b0_000_001_0, 0]) fails :bad_description
+}
+
+fn runs(counts: [(Int, Int)]) -> List<u8> {
+  counts.flat_map(((count, symbol)) => List.filled(count, u8(symbol)))
+}
+
+test "training, worked by hand" {
+  samples = [runs([(63, 0), (31, 1)]), runs([(15, 2), (7, 3), (3, 4), (1, 5)])]
+  expect Preset.train(samples, eight) == preset_p()
+  expect Preset.train(samples, Limits { ..eight, max_length: 4 })
+    == Preset(Code.from_lengths([1, 3, 4, 4, 4, 4, 4, 4]))
+  expect Preset.train(samples, Limits { ..eight, max_length: 2 }) fails TooManySymbols {
+    symbol_count: 8,
+    max_length: 2,
+  }
+}
+
+test "training gives the code for the samples' counts, with 1 added to each" (seed: u32) {
+  var rng = random.new(seed)
+  limits = Limits { alphabet_size: 1 + rng.below(300), max_length: 9 + rng.below(24) }
+  samples = List.filled_by(rng.below(5), _ => {
+    random_block(edit rng, limits.alphabet_size, rng.below(500))
+  })
+
+  var counts = List<Size>.filled(limits.alphabet_size, 1)
+  for sample in samples {
+    for symbol in sample { counts[symbol] += 1 }
+  }
+
+  expect Preset.train(samples, limits) == Preset(Code.from_counts(counts, limits.max_length))
+}
+
+test "training refuses the first symbol outside the alphabet, before it looks at the cap" {
+  samples = [runs([(2, 7)]), runs([(1, 9), (1, 8)])]
+  expect Preset.train(samples, Limits { ..eight, max_length: each(2, 3) }) fails UnknownSymbol {
+    number: 9,
+  }
+}
+
+test "an alphabet that's too wide for the cap is refused without being counted" {
+  expect Preset.train([runs([(2, 7)])], Limits { alphabet_size: 1 << 32 }) fails TooManySymbols {
+    symbol_count,
+    ..,
+  } and symbol_count == 1 << 32
 }
