@@ -21,6 +21,7 @@ import ./src/lengths
 import ./src/lookup
 import ./src/packing
 import ./src/preset
+import ./src/presets
 import ./src/stream
 import ./src/symbol
 import ./src/unpacking { unpack_into }
@@ -41,6 +42,9 @@ pub type Code = code.Code
 
 // A code that both ends already have. Make one with `Preset.train` or `Preset(code)`.
 pub type Preset = preset.Preset
+
+// A list of presets that's prepared once, by `Presets(list, limits)`, for any number of streams.
+pub type Presets = presets.Presets
 
 // One symbol's bits in a Code. It prints as they're sent, such as 110.
 pub type Word = code.Word
@@ -74,6 +78,7 @@ pub type TooManySymbols = lengths.TooManySymbols
 pub type BlockTooLarge = stream.BlockTooLarge
 pub type CountsTooLarge = lengths.CountsTooLarge
 pub type Oversubscribed = code.Oversubscribed
+pub type BadPreset = presets.BadPreset
 pub type Damaged = damaged.Damaged
 pub type UnreadBlock = stream.UnreadBlock
 pub type UnknownValue = alphabet.UnknownValue

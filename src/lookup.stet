@@ -152,6 +152,20 @@ pub fn Table.new(code: Code) -> Table {
   Table.of(roster, code.lengths.size) catch Oversubscribed(_) { never }
 }
 
+internal fn Table.of_entries(entries: [Entry], alphabet_size: Size) -> Table {
+  proved require is_code(entries), every entry in entries { entry.symbol < alphabet_size }
+  claim result.code == entries
+
+  var roster = Roster(entries.size)
+  for at, entry in entries {
+    invariant roster.entries == entries[..at]
+
+    roster.add(entry.symbol, entry.length)
+  }
+
+  Table.of(roster, alphabet_size) catch Oversubscribed(_) { never }
+}
+
 internal simd fn Table.of(roster: Roster, alphabet_size: Size) -> Table fails Oversubscribed {
   proved require roster.is_below(alphabet_size)
   claim succeeds == is_code(roster.entries)

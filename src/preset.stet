@@ -8,7 +8,7 @@ import ./damaged { Damaged }
 import ./described { describes, description_of }
 import ./description { describe_entries, is_allowed, read_entries }
 import ./entries { entries_in, is_code, numbers_of, times_in }
-import ./lengths { CountsTooLarge, MaxLength, TooManySymbols }
+import ./lengths { CountsTooLarge, Length, MaxLength, TooManySymbols }
 import ./lookup { Entry, entries_of }
 import ./rules { is_best }
 import ./stream { Limits }
@@ -19,8 +19,14 @@ import ./tally { tally }
 const id_mark: u32 = 1 << 31
 
 // It keeps only the symbols that have words, so it's the same for any alphabet that has those.
-pub type Preset { pub readonly id: u32, internal readonly entries: List<Entry> }
+pub type Preset {
+  pub readonly id: u32,
+  internal readonly entries: List<Entry>,
+  internal readonly longest: Length,
+}
   claim is_code(@entries) and @id >= id_mark
+  claim every entry in @entries { entry.length <= @longest }
+  claim @longest == 0 or any entry in @entries { entry.length == @longest }
 
 Preset is Equal
 
@@ -64,7 +70,13 @@ fn preset_of(take entries: List<Entry>) -> Preset {
   proved require is_code(entries)
   claim result.entries == old entries
 
-  Preset { id: crc.crc32(0, describe_entries(entries)) | id_mark, entries }
+  longest = entries.max_by(entry => entry.length)?.length else 0
+  Preset { id: crc.crc32(0, describe_entries(entries)) | id_mark, entries, longest }
+}
+
+// The size of the smallest alphabet that has all of its words.
+internal fn Preset.alphabet_size(self) -> AlphabetSize {
+  if @entries.last() is some(last) { Int(last.symbol) + 1 } else { 0 }
 }
 
 // Returns the bytes to store, which are those that `describe` gives for its code.
