@@ -21,7 +21,7 @@ import ./src/lengths
 import ./src/lookup
 import ./src/packing
 import ./src/preset
-import ./src/presets
+import ./src/presets as preset_list
 import ./src/stream
 import ./src/symbol
 import ./src/unpacking { unpack_into }
@@ -44,7 +44,7 @@ pub type Code = code.Code
 pub type Preset = preset.Preset
 
 // A list of presets that's prepared once, by `Presets(list, limits)`, for any number of streams.
-pub type Presets = presets.Presets
+pub type Presets = preset_list.Presets
 
 // One symbol's bits in a Code. It prints as they're sent, such as 110.
 pub type Word = code.Word
@@ -78,7 +78,7 @@ pub type TooManySymbols = lengths.TooManySymbols
 pub type BlockTooLarge = stream.BlockTooLarge
 pub type CountsTooLarge = lengths.CountsTooLarge
 pub type Oversubscribed = code.Oversubscribed
-pub type BadPreset = presets.BadPreset
+pub type BadPreset = preset_list.BadPreset
 pub type Damaged = damaged.Damaged
 pub type UnreadBlock = stream.UnreadBlock
 pub type UnknownValue = alphabet.UnknownValue
@@ -96,10 +96,14 @@ pub fn encode<S: Symbol>(
 }
 
 // Returns the symbols of a whole stream. There are at most eight for each byte of it.
-pub fn decode<S: Symbol>(encoded: [u8], limits: Limits = Limits {}) -> List<S> fails Damaged {
+pub fn decode<S: Symbol>(
+  encoded: [u8],
+  limits: Limits = Limits {},
+  presets: Presets = Presets.empty(),
+) -> List<S> fails Damaged {
   claim if succeeds { result.size <= 8 * encoded.size and is_whole(encoded) }
 
-  whole.decode<S>(encoded, limits)
+  whole.decode<S>(encoded, limits, presets)
 }
 
 // Returns how often each of the symbols from 0 to `alphabet_size - 1` occurs.

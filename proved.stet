@@ -158,7 +158,7 @@ spec fn can_be_sent(numbers: [u32], sizes: [Size], limits: Limits) -> Bool {
 fn sent<S: Symbol>(symbols: [S], sizes: [Size], limits: Limits) -> List<u8>
     fails BlockTooLarge | UnknownSymbol | TooManySymbols {
   claim if succeeds {
-    is_stream_for(result, numbers_of(symbols), limits)
+    is_stream_for(result, numbers_of(symbols), limits, [])
   } else {
     not can_be_sent(numbers_of(symbols), sizes, limits)
   }
@@ -182,7 +182,7 @@ fn sent<S: Symbol>(symbols: [S], sizes: [Size], limits: Limits) -> List<u8>
 fn received<S: Symbol>(stream: [u8], sizes: [Size], limits: Limits) -> List<S>
     fails Damaged | UnreadBlock {
   claim if succeeds { is_whole(stream) }
-  claim if sound_stream<S>(stream, limits) is some(numbers) {
+  claim if sound_stream<S>(stream, limits, []) is some(numbers) {
     succeeds and are_symbols(result, numbers)
   }
 
@@ -205,13 +205,15 @@ fn received<S: Symbol>(stream: [u8], sizes: [Size], limits: Limits) -> List<S>
 fn drain<S: Symbol>(edit decoder: Decoder<S>, edit symbols: List<S>, rest: ProofOnly<More>)
     fails Damaged {
   proved require identical(decoder.returned, symbols)
-  claim decoder.limits == old decoder.limits and decoder.pushed == old decoder.pushed
+  claim decoder.limits == old decoder.limits
+    and decoder.presets.list == old decoder.presets.list
+    and decoder.pushed == old decoder.pushed
   claim if succeeds {
     identical(decoder.returned, symbols) and decoder.is_drained()
   }
 
   claim if fails {
-    sound_stream<S>(decoder.pushed + rest.bytes, decoder.limits) is none
+    sound_stream<S>(decoder.pushed + rest.bytes, decoder.limits, decoder.presets.list) is none
   }
 
   while decoder.next() is some(block) { symbols.extend(block) }

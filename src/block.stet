@@ -216,7 +216,7 @@ pub fn Plan.write<S: Symbol>(
     and symbols.size > 0
   proved require is_code(previous)
   claim if is_planned {
-    layout.size() <= out.size and is_block_for(out[..layout.size()], previous, code, @numbers)
+    layout.size() <= out.size and is_block_for(out[..layout.size()], previous, code, @numbers, [])
   }
 
   head_at = put_varint(edit out, layout.body_size)
@@ -239,7 +239,17 @@ pub fn Plan.write<S: Symbol>(
     body_reads_back(body, code, @numbers)
     prove place_of(code, @numbers[0]) >= 0
     tally_adds_up(@entries, @counts, @numbers)
-    block_reads_back(bytes, head_at, code_at, body_at, layout.is_fresh, previous, code, @numbers)
+    block_reads_back(
+      bytes,
+      head_at,
+      code_at,
+      body_at,
+      layout.is_fresh,
+      previous,
+      code,
+      @numbers,
+      [],
+    )
   }
 }
 

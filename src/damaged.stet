@@ -10,6 +10,7 @@ pub type Damaged =
   | alphabet_too_large
   | word_too_long
   | block_too_large
+  | unknown_preset(u32)  // This has the id that a block named.
 
 Damaged is Shown {
   fn text(self) -> LogLine {
@@ -23,6 +24,7 @@ Damaged is Shown {
       :alphabet_too_large => "a code has more symbols than the decoder's alphabet_size"
       :word_too_long => "a code has a word that's longer than the decoder's max_length"
       :block_too_large => "a block is larger than the decoder's max_block_size allows"
+      :unknown_preset(id) => "a block names the preset {id.hex(8)}, which the decoder wasn't given"
     }
   }
 }

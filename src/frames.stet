@@ -105,19 +105,20 @@ pub fn frame_at(input: [u8], position: Size, max_block_size: BlockSize) -> Frame
   :block(start, end)
 }
 
-// The varint at the start of a block, which takes `size` bytes.
-pub data Head { count: Int, is_fresh: Bool, size: Size }
+// The varint at the start of a block, which takes `size` bytes. If the block has a code, its
+// description or a preset's id comes next.
+pub data Head { count: Int, has_code: Bool, size: Size }
 
 pub inline fn Head.of(block: [u8]) -> Head fails Damaged {
   claim succeeds == (leb128.end(block, 0) > 0 and leb128.first(block) / 2 > 0)
   claim if succeeds {
     result.size == leb128.end(block, 0)
       and result.count == leb128.first(block) / 2
-      and result.is_fresh == (leb128.first(block) % 2 == 1)
+      and result.has_code == (leb128.first(block) % 2 == 1)
   }
 
   var size = 0
   number = leb128.read(block, edit size) else fail :bad_header
   if number / 2 == 0 { fail :bad_header }
-  Head { count: Int(number / 2), is_fresh: number % 2 == 1, size }
+  Head { count: Int(number / 2), has_code: number % 2 == 1, size }
 }

@@ -1,6 +1,7 @@
 // The format, written and read in the plainest way. The tests compare the fast code with it, in its
 // bytes and in its failures.
 
+import crc
 import cursor
 import leb128
 import cursor/bits
@@ -178,7 +179,22 @@ fn read_number(edit reader: bits.Reader) -> Int {
   (1 << more_digits) + reader.unsigned(more_digits)
 }
 
-pub fn plain_decode<S: Symbol>(input: [u8], limits: Limits) -> List<S> fails Damaged {
+fn plain_id(preset: Code) -> u32 {
+  crc.crc32(0, plain_describe(preset) catch _ { panic("any code can be described") }) | 0x8000_0000
+}
+
+// Returns why a stream with these limits can't use the preset, or none if it can.
+fn excess_of(preset: Code, limits: Limits) -> Damaged? {
+  if preset.lengths.find_last_where(length => length > 0) is some(last)
+      and last >= limits.alphabet_size {
+    return :alphabet_too_large
+  }
+
+  if preset.longest() > limits.max_length { :word_too_long } else { none }
+}
+
+pub fn plain_decode<S: Symbol>(input: [u8], limits: Limits, presets: [Code] = []) -> List<S>
+    fails Damaged {
   var symbols = List<S>(), code: Dictionary? = none, position = 0
   loop {
     size = leb128.read(input, edit position) else {
@@ -196,7 +212,13 @@ pub fn plain_decode<S: Symbol>(input: [u8], limits: Limits) -> List<S> fails Dam
     head = leb128.read(block, edit at) else fail :bad_header
     if head < 2 { fail :bad_header }
     if head / 2 > limits.max_block_size { fail :block_too_large }
-    if head % 2 == 1 {
+    if head % 2 == 1 and at < block.size and block[at] >> 7 == 1 {
+      id = block.be32(at) else fail :truncated
+      preset = presets.first_where(each => plain_id(each) == id) else fail :unknown_preset(id)
+      if excess_of(preset, limits) is some(damage) { fail damage }
+      code = Dictionary(preset)
+      at += 4
+    } else if head % 2 == 1 {
       if head / 2 > 8 * (block.size - at) { fail :truncated }
       (fresh, description_size) = plain_read_description(block[at..], limits, Int(head / 2))
       code = Dictionary(fresh)

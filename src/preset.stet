@@ -18,6 +18,9 @@ import ./tally { tally }
 // Every id has this bit. Only the description of a code with no words starts with a 1.
 const id_mark: u32 = 1 << 31
 
+// How many bytes an id takes in a block.
+pub const id_size = 4
+
 // It keeps only the symbols that have words, so it's the same for any alphabet that has those.
 pub type Preset {
   pub readonly id: u32,

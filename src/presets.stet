@@ -4,10 +4,11 @@
 must only panic explicitly
 
 import ./block { Words }
+import ./damaged { Damaged }
 import ./lookup { Table }
 import ./preset { Preset }
 import ./stream { Limits }
-import ./streamed { fits }
+import ./streamed { fits, preset_with }
 
 // A preset, with what it takes to write and read its words.
 pub type Prepared {
@@ -87,4 +88,19 @@ pub fn Presets.empty() -> Presets {
   claim result.list == []
 
   Presets {}
+}
+
+// Returns the preset that a block names. The list may have been prepared for looser limits than the
+// stream's, so it's refused wherever its description would be.
+internal fn Presets.find(self, id: u32, limits: Limits) -> Frozen<Prepared> fails Damaged {
+  claim match preset_with(@list, id) {
+    none => fails :unknown_preset(named) and named == id
+    some(preset) => succeeds == fits(preset.entries, limits)
+      and if succeeds { result.preset == preset }
+  }
+
+  found = @prepared.first_where(each => each.preset.id == id) else fail :unknown_preset(id)
+  if found.preset.alphabet_size() > limits.alphabet_size { fail :alphabet_too_large }
+  if found.preset.longest > limits.max_length { fail :word_too_long }
+  found
 }

@@ -1,8 +1,9 @@
 // A stream is a series of blocks, and then a zero byte. Each block has:
 //
 //   a varint     the size in bytes of the rest of the block
-//   a varint     twice the number of symbols, which is never 0, plus 1 if the block has a fresh code
-//   the code     its description, if it's fresh. Otherwise the previous block's code is used.
+//   a varint     twice the number of symbols, which is never 0, plus 1 if the block has a code
+//   the code     a fresh code's description, which starts with a 0 bit, or the four bytes of a
+//                preset's id, which start with a 1. With neither, the previous block's code is used.
 //                A fresh code has at most as many words as its block has symbols
 //   lane starts  in a block of 2,048 symbols or more, the bits at which the words of the last three
 //                quarters start. A quarter is count / 4 symbols, and the last has the rest too.
@@ -29,11 +30,13 @@ import ./frames {
 import ./lanes { Position, Positions, are_in_reach, are_starts, lane_count }
 import ./lengths { MaxLength, TooManySymbols }
 import ./lookup { Entry, Table }
+import ./preset { Preset, id_size }
+import ./presets { Prepared, Presets }
 import ./reading { reading_goes_on }
 import ./streamed {
   More, are_blocks_for, are_symbols, block_of, blocks_end, blocks_go_on, body_of, can_be_coded,
-  fits, has_symbols, is_read_up_to, is_stream_for, next_block_is_sound, reading_moves_on,
-  sound_stream,
+  fits, has_symbols, id_at, is_read_up_to, is_stream_for, names_preset, preset_with,
+  next_block_is_sound, reading_moves_on, sound_stream,
 }
 import ./symbol { AlphabetSize, Symbol, UnknownSymbol }
 import ./unpacking { unpack_into }
@@ -70,7 +73,9 @@ pub unique type Encoder {
   pub readonly sent: ProofOnly<List<u8>> = proof_only([]),
   pub readonly numbers: ProofOnly<List<u32>> = proof_only([]),
 }
-  claim is_code(@code) and fits(@code, @limits) and are_blocks_for(@sent, @numbers, @code, @limits)
+  claim is_code(@code)
+    and fits(@code, @limits)
+    and are_blocks_for(@sent, @numbers, @code, @limits, [])
   claim if @words is some(words) { words.code == @code }
 
 pub fn Encoder.new(limits: Limits = Limits {}) -> Encoder {
@@ -123,6 +128,7 @@ pub fn Encoder.block<S: Symbol>(edit self, symbols: [S]) -> List<u8>
     plan.numbers,
     plan.code_in(layout, @code),
     @limits,
+    [],
   )
   (@sent, @numbers) = (proof_only(@sent + out), proof_only(@numbers + plan.numbers))
   if layout.is_fresh { @code = plan.into_entries() }
@@ -132,9 +138,9 @@ pub fn Encoder.block<S: Symbol>(edit self, symbols: [S]) -> List<u8>
 
 // Returns the bytes that end the stream. Without them, a decoder says that it was cut short.
 pub fn Encoder.finish(take self) -> List<u8> {
-  claim is_stream_for((old self).sent + result, (old self).numbers, (old self).limits)
+  claim is_stream_for((old self).sent + result, (old self).numbers, (old self).limits, [])
 
-  proof blocks_end(@sent, @numbers, @code, @limits)
+  proof blocks_end(@sent, @numbers, @code, @limits, [])
   [0]
 }
 
@@ -142,7 +148,8 @@ pub fn Encoder.finish(take self) -> List<u8> {
 // returns none. When the input ends, call `finish`.
 pub type Decoder<S: Symbol> {
   pub readonly limits: Limits,
-  table: Table?,
+  pub readonly presets: Presets,
+  current: Current?,
   buffer: List<u8>,
   position: Size,
   // Only proofs keep these: all the bytes that have been pushed, and all the symbols returned.
@@ -150,10 +157,18 @@ pub type Decoder<S: Symbol> {
   pub readonly returned: ProofOnly<List<S>> = proof_only([]),
 } where position <= buffer.size
   claim every more: More {
-    is_in_step(@pushed, @returned, @buffer[@position..], code_in(@table), @limits, more.bytes)
+    is_in_step(
+      @pushed,
+      @returned,
+      @buffer[@position..],
+      code_in(@current),
+      @limits,
+      more.bytes,
+      @presets.list,
+    )
   }
-  // Its table is never larger than what it has read, however generous its limits are.
-  claim code_in(@table).size <= @returned.size
+  // A table that it builds is never larger than what it has read, however generous its limits are.
+  claim words_built(@current) <= @returned.size
 
 // However the stream goes on, it's whole just if the unread part is, and that part has the symbols
 // that haven't been returned.
@@ -164,13 +179,33 @@ spec fn is_in_step<S: Symbol>(
   code: [Entry],
   limits: Limits,
   more: [u8],
+  presets: [Preset],
 ) -> Bool {
   is_whole(pushed + more) == is_whole(unread + more)
-    and is_read_up_to(pushed + more, returned, unread + more, code, limits)
+    and is_read_up_to(pushed + more, returned, unread + more, code, limits, presets)
 }
 
-pub spec fn code_in(table: Table?) -> [Entry] {
-  if table is some(known) { known.code } else { [] }
+// The code that a reader is using. A preset's table is shared with its list.
+pub type Current = fresh(Table) | preset(Frozen<Prepared>)
+
+pub inline fn Current.table(self) -> read Table {
+  match self {
+    :fresh(table) => table
+    :preset(prepared) => prepared.table
+  }
+}
+
+pub spec fn code_in(current: Current?) -> [Entry] {
+  match current {
+    none => []
+    some(:fresh(table)) => table.code
+    some(:preset(prepared)) => prepared.preset.entries
+  }
+}
+
+// How many words are in the table, if the reader built it.
+pub spec fn words_built(current: Current?) -> Int {
+  if current is some(:fresh(table)) { table.code.size } else { 0 }
 }
 
 // No whole block is waiting.
@@ -191,18 +226,20 @@ UnreadBlock is Shown {
   fn text(self) -> LogLine { "the decoder still has a block that hasn't been read" }
 }
 
-pub fn Decoder.new(limits: Limits = Limits {}) -> Decoder<S> {
+pub fn Decoder.new(limits: Limits = Limits {}, presets: Presets = Presets.empty()) -> Decoder<S> {
   claim result.limits == limits
+    and result.presets.list == presets.list
     and result.pushed == []
     and result.returned.size == 0
     and result.is_drained()
 
-  Decoder { limits, table: none, buffer: [], position: 0 }
+  Decoder { limits, presets, current: none, buffer: [], position: 0 }
 }
 
 // Adds the next bytes of the stream.
 pub fn Decoder.push(edit self, chunk: [u8]) {
   claim @limits == old @limits
+    and @presets.list == old @presets.list
     and @pushed == old @pushed + chunk
     and identical(@returned, old @returned)
 
@@ -214,11 +251,27 @@ pub fn Decoder.push(edit self, chunk: [u8]) {
   @buffer.extend(chunk)
   @pushed = proof_only(@pushed + chunk)
   prove every more: More {
-    is_in_step(@pushed, @returned, @buffer[@position..], code_in(@table), @limits, more.bytes)
+    is_in_step(
+      @pushed,
+      @returned,
+      @buffer[@position..],
+      code_in(@current),
+      @limits,
+      more.bytes,
+      @presets.list,
+    )
   } by {
     spec both = More { bytes: chunk + more.bytes }
     spec unread = (old @buffer)[old @position..]
-    prove is_in_step(old @pushed, @returned, unread, code_in(@table), @limits, both.bytes)
+    prove is_in_step(
+      old @pushed,
+      @returned,
+      unread,
+      code_in(@current),
+      @limits,
+      both.bytes,
+      @presets.list,
+    )
     prove @pushed + more.bytes == old @pushed + both.bytes
     prove @buffer[@position..] + more.bytes == unread + both.bytes
   }
@@ -227,7 +280,7 @@ pub fn Decoder.push(edit self, chunk: [u8]) {
 // Returns the next block's symbols, or none if no whole block is waiting. A failure changes
 // nothing, so a damaged block can't be skipped by mistake.
 pub fn Decoder.next(edit self) -> List<S>? fails Damaged {
-  claim @limits == old @limits and @pushed == old @pushed
+  claim @limits == old @limits and @presets.list == old @presets.list and @pushed == old @pushed
   claim if succeeds and result is some(block) {
     block.size > 0 and identical(@returned, old @returned + block)
   } else {
@@ -248,20 +301,24 @@ pub fn Decoder.next(edit self) -> List<S>? fails Damaged {
 
   // It never fails on the start of a sound stream.
   claim if fails {
-    every more: More { sound_stream<S>(@pushed + more.bytes, @limits) is none }
+    every more: More {
+      sound_stream<S>(@pushed + more.bytes, @limits, @presets.list) is none
+    }
   }
 
-  spec (unread, previous) = (@buffer[@position..], code_in(@table))
+  spec (unread, previous) = (@buffer[@position..], code_in(@current))
   prove every more: More {
-    if @is_at_too_large() { sound_stream<S>(@pushed + more.bytes, @limits) is none }
+    if @is_at_too_large() {
+      sound_stream<S>(@pushed + more.bytes, @limits, @presets.list) is none
+    }
   } by {
     too_large_is_kept(unread, unread + more.bytes, @limits.max_block_size)
   }
 
   :block(start, end) = frame_at(@buffer, @position, @limits.max_block_size) else return none
   prove every more: More {
-    if sound_stream<S>(@pushed + more.bytes, @limits) is not none {
-      block_of(@buffer[start..end], previous, @limits) is some(block)
+    if sound_stream<S>(@pushed + more.bytes, @limits, @presets.list) is not none {
+      block_of(@buffer[start..end], previous, @limits, @presets.list) is some(block)
         and has_symbols<S>(block.numbers)
     }
   } by {
@@ -269,9 +326,17 @@ pub fn Decoder.next(edit self) -> List<S>? fails Damaged {
   }
 
   var symbols = List<S>()
-  append_block(edit symbols, edit @table, @buffer[start..end], @limits)
+  append_block(edit symbols, edit @current, @buffer[start..end], @limits, @presets)
   prove every more: More {
-    is_in_step(@pushed, @returned + symbols, @buffer[end..], code_in(@table), @limits, more.bytes)
+    is_in_step(
+      @pushed,
+      @returned + symbols,
+      @buffer[end..],
+      code_in(@current),
+      @limits,
+      more.bytes,
+      @presets.list,
+    )
   } by {
     frame_is_kept(unread, unread + more.bytes)
     reading_moves_on(
@@ -281,7 +346,8 @@ pub fn Decoder.next(edit self) -> List<S>? fails Damaged {
       previous,
       @limits,
       symbols,
-      code_in(@table),
+      code_in(@current),
+      @presets.list,
     )
   }
 
@@ -294,12 +360,19 @@ pub fn Decoder.next(edit self) -> List<S>? fails Damaged {
 pub fn Decoder.finish(self) fails Damaged | UnreadBlock {
   claim succeeds == (is_whole(@pushed) and @is_drained())
   claim (fails :block_too_large) == @is_at_too_large()
-  claim if succeeds and sound_stream<S>(@pushed, @limits) is some(numbers) {
+  claim if succeeds and sound_stream<S>(@pushed, @limits, @presets.list) is some(numbers) {
     are_symbols(@returned, numbers)
   }
 
-  proof if sound_stream<S>(@pushed, @limits) is not none {
-    next_block_is_sound(@pushed, @returned, @buffer[@position..], code_in(@table), @limits)
+  proof if sound_stream<S>(@pushed, @limits, @presets.list) is not none {
+    next_block_is_sound(
+      @pushed,
+      @returned,
+      @buffer[@position..],
+      code_in(@current),
+      @limits,
+      @presets.list,
+    )
   }
 
   match frame_at(@buffer, @position, @limits.max_block_size) {
@@ -309,44 +382,56 @@ pub fn Decoder.finish(self) fails Damaged | UnreadBlock {
   }
 }
 
-// Appends a block's symbols. If it has a fresh code, that replaces `table` once all have been read.
+// Appends a block's symbols. If it has a code, that replaces `current` once all have been read.
 pub fn append_block<S: Symbol>(
   edit symbols: List<S>,
-  edit table: Table?,
+  edit current: Current?,
   block: [u8],
   limits: Limits,
+  presets: Presets,
 ) fails Damaged {
   claim if succeeds {
     old symbols.size < symbols.size <= old symbols.size + 8 * block.size
       and symbols.size == old symbols.size + leb128.first(block) / 2
   } else {
-    identical(table, old table)
+    identical(current, old current)
   }
 
-  claim code_in(table).size <= max(code_in(old table).size, symbols.size - old symbols.size)
-  claim if block_of(block, code_in(old table), limits) is some(found)
+  claim words_built(current) <= max(words_built(old current), symbols.size - old symbols.size)
+  claim if block_of(block, code_in(old current), limits, presets.list) is some(found)
       and has_symbols<S>(found.numbers) {
-    succeeds and is_appended(old symbols, symbols, found.numbers) and code_in(table) == found.code
+    succeeds and is_appended(old symbols, symbols, found.numbers) and code_in(current) == found.code
   }
 
   head = Head.of(block)
-  if head.is_fresh {
-    (fresh, size) = read_fresh_code(block[head.size..], head.count, limits)
-    append_words(edit symbols, fresh, block[head.size..][size..], head.count)
-    table = fresh
+  if head.has_code {
+    (code, size) = read_code(block[head.size..], head.count, limits, presets)
+    append_words(edit symbols, code.table(), block[head.size..][size..], head.count)
+    current = code
   } else {
-    append_words(edit symbols, table else fail :bad_header, block[head.size..], head.count)
+    previous = current else fail :bad_header
+    append_words(edit symbols, previous.table(), block[head.size..], head.count)
   }
 }
 
 // Reads the code of a block that says it has `count` symbols, and returns its size in bytes too.
-// The count limits the words and the bytes limit the count, so a short block has a small table.
-pub inline fn read_fresh_code(input: [u8], count: Int, limits: Limits) -> (Table, Size)
-    fails Damaged {
-  claim if succeeds { result.0.code.size <= count <= 8 * input.size }
+pub inline fn read_code(
+  input: [u8],
+  count: Int,
+  limits: Limits,
+  presets: Presets,
+) -> (Current, Size) fails Damaged {
+  claim if succeeds and result.0 is :fresh(table) { table.code.size <= count <= 8 * input.size }
 
+  if input.first() is some(first) and first >= 0x80 {
+    id = input.be32(0) else fail :truncated
+    return (:preset(presets.find(id, limits)), id_size)
+  }
+
+  // The count limits the words and the bytes limit the count, so a short block has a small table.
   if count > 8 * input.size { fail :truncated }
-  read_table(input, limits.alphabet_size, limits.max_length, count)
+  (table, size) = read_table(input, limits.alphabet_size, limits.max_length, count)
+  (:fresh(table), size)
 }
 
 pub spec fn is_appended<S: Symbol>(before: [S], after: [S], numbers: [u32]) -> Bool {

@@ -14,6 +14,7 @@ import ./frames {
 }
 import ./lanes { lane_count }
 import ./lookup { Entry }
+import ./preset { Preset, id_size }
 import ./reading {
   end_after, field_reads_back, has_symbol, is_filled, is_symbol, nth, packed_words_read_back,
 }
@@ -65,17 +66,43 @@ pub spec fn is_body(code: [Entry], input: [u8], numbers: [u32]) -> Bool {
 // A block's symbols, and the code that it leaves for the next.
 pub spec data Block { code: List<Entry>, numbers: List<u32> }
 
+// A block's code is a preset's id, and not a description.
+pub spec fn names_preset(input: [u8]) -> Bool { input.size > 0 and input[0] >= 0x80 }
+
+// The id at the start of a block's code, if that has a whole one.
+pub spec fn id_at(input: [u8]) -> Int? {
+  if names_preset(input) and input.size >= id_size { big_endian(input[..id_size]) } else { none }
+}
+
+pub spec fn preset_with(presets: [Preset], id: Int) -> Preset? {
+  opaque
+
+  claim match result {
+    some(found) => found.id == id and presets.has(found)
+    none => every preset in presets { preset.id != id }
+  }
+
+  presets[try presets.find_where(preset => preset.id == id)]
+}
+
 // Reads the part of a block that follows its head.
 pub spec fn after_head(
   input: [u8],
   count: Int,
-  is_fresh: Bool,
+  has_code: Bool,
   previous: [Entry],
   limits: Limits,
+  presets: [Preset],
 ) -> Block? {
-  if not is_fresh {
+  if not has_code {
     if previous.size == 0 { return none }
     return Block { code: previous, numbers: try body_of(previous, input, count) }
+  }
+
+  if names_preset(input) {
+    code = (try preset_with(presets, try id_at(input))).entries
+    if not fits(code, limits) { return none }
+    return Block { code, numbers: try body_of(code, input[id_size..], count) }
   }
 
   found = try description_of(input)
@@ -88,19 +115,24 @@ pub spec fn after_head(
   Block { code: found.entries, numbers: try body_of(found.entries, input[found.size..], count) }
 }
 
-pub spec fn block_of(block: [u8], previous: [Entry], limits: Limits) -> Block? {
+pub spec fn block_of(block: [u8], previous: [Entry], limits: Limits, presets: [Preset]) -> Block? {
   opaque
 
   (size, head) = (leb128.end(block, 0), leb128.first(block))
   if size == 0 or head / 2 == 0 {
     none
   } else {
-    after_head(block[size..], head / 2, head % 2 == 1, previous, limits)
+    after_head(block[size..], head / 2, head % 2 == 1, previous, limits, presets)
   }
 }
 
 // The symbols in the rest of a stream, if it's sound and within the limits.
-pub spec fn stream_of(bytes: [u8], previous: [Entry], limits: Limits) -> List<u32>? {
+pub spec fn stream_of(
+  bytes: [u8],
+  previous: [Entry],
+  limits: Limits,
+  presets: [Preset],
+) -> List<u32>? {
   opaque
 
   decreases bytes.size
@@ -111,8 +143,8 @@ pub spec fn stream_of(bytes: [u8], previous: [Entry], limits: Limits) -> List<u3
     return if is_whole(bytes) { [] } else { none }
   }
 
-  block = try block_of(first_block(bytes), previous, limits)
-  block.numbers + try stream_of(bytes[frame_size(bytes)..], block.code, limits)
+  block = try block_of(first_block(bytes), previous, limits, presets)
+  block.numbers + try stream_of(bytes[frame_size(bytes)..], block.code, limits, presets)
 }
 
 pub spec fn has_symbols<S: Symbol>(numbers: [u32]) -> Bool {
@@ -124,8 +156,8 @@ pub spec fn are_symbols<S: Symbol>(symbols: [S], numbers: [u32]) -> Bool {
 }
 
 // The numbers of a whole stream's symbols, if it's sound and the type has them all.
-pub spec fn sound_stream<S: Symbol>(bytes: [u8], limits: Limits) -> List<u32>? {
-  numbers = try stream_of(bytes, [], limits)
+pub spec fn sound_stream<S: Symbol>(bytes: [u8], limits: Limits, presets: [Preset]) -> List<u32>? {
+  numbers = try stream_of(bytes, [], limits, presets)
   if has_symbols<S>(numbers) { numbers } else { none }
 }
 
@@ -149,7 +181,13 @@ pub spec fn can_be_coded(numbers: [u32], limits: Limits) -> Bool {
 
 // The bytes are one block with its size, which reads as these symbols under any limits that it
 // fits.
-pub spec fn is_block_for(bytes: [u8], previous: [Entry], code: [Entry], numbers: [u32]) -> Bool {
+pub spec fn is_block_for(
+  bytes: [u8],
+  previous: [Entry],
+  code: [Entry],
+  numbers: [u32],
+  presets: [Preset],
+) -> Bool {
   opaque
 
   starts_with_block(bytes)
@@ -157,7 +195,7 @@ pub spec fn is_block_for(bytes: [u8], previous: [Entry], code: [Entry], numbers:
     and not is_too_large(bytes, numbers.size)
     and every limits: Limits {
       if fits(code, limits) {
-        block_of(first_block(bytes), previous, limits) == Block { code, numbers }
+        block_of(first_block(bytes), previous, limits, presets) == Block { code, numbers }
       }
     }
 }
@@ -166,22 +204,28 @@ pub spec fn is_block_for(bytes: [u8], previous: [Entry], code: [Entry], numbers:
 pub spec data More { bytes: List<u8> }
 
 // The bytes are whole blocks that read as these symbols, and leave this code for any that follow.
-pub spec fn are_blocks_for(bytes: [u8], numbers: [u32], code: [Entry], limits: Limits) -> Bool {
+pub spec fn are_blocks_for(
+  bytes: [u8],
+  numbers: [u32],
+  code: [Entry],
+  limits: Limits,
+  presets: [Preset],
+) -> Bool {
   opaque
 
   every others: Limits {
     every more: More {
-      if allows(others, limits) and stream_of(more.bytes, code, others) is some(rest) {
-        stream_of(bytes + more.bytes, [], others) == numbers + rest
+      if allows(others, limits) and stream_of(more.bytes, code, others, presets) is some(rest) {
+        stream_of(bytes + more.bytes, [], others, presets) == numbers + rest
       }
     }
   }
 }
 
 // The bytes are a whole stream of these symbols, for any decoder whose limits are at least these.
-pub spec fn is_stream_for(bytes: [u8], numbers: [u32], limits: Limits) -> Bool {
+pub spec fn is_stream_for(bytes: [u8], numbers: [u32], limits: Limits, presets: [Preset]) -> Bool {
   is_whole(bytes) and every others: Limits {
-    if allows(others, limits) { stream_of(bytes, [], others) == numbers }
+    if allows(others, limits) { stream_of(bytes, [], others, presets) == numbers }
   }
 }
 
@@ -192,13 +236,14 @@ pub spec fn is_read_up_to<S: Symbol>(
   rest: [u8],
   code: [Entry],
   limits: Limits,
+  presets: [Preset],
 ) -> Bool {
   opaque
 
-  if sound_stream<S>(whole, limits) is some(numbers) {
+  if sound_stream<S>(whole, limits, presets) is some(numbers) {
     done.size <= numbers.size
       and are_symbols(done, numbers[..done.size])
-      and stream_of(rest, code, limits) == numbers[done.size..]
+      and stream_of(rest, code, limits, presets) == numbers[done.size..]
   }
 }
 

@@ -9,9 +9,11 @@ import ./damaged { Damaged }
 import ./entries { is_code, numbers_of }
 import ./frames { Head, block_is_counted, count_in, frame_at, is_whole }
 import ./lengths { TooManySymbols }
-import ./lookup { Entry, Table }
+import ./lookup { Entry }
+import ./presets { Presets }
 import ./stream {
-  BlockTooLarge, Encoder, Limits, append_block, code_in, read_fresh_code, read_starts,
+  BlockTooLarge, Current, Encoder, Limits, append_block, code_in, read_code, read_starts,
+  words_built,
 }
 import ./streamed {
   after_head, are_symbols, can_be_coded, has_symbols, is_read_up_to, is_stream_for,
@@ -31,7 +33,7 @@ pub fn encode<S: Symbol>(symbols: [S], limits: Limits, block_size: Int) -> List<
   require 1 <= block_size <= limits.max_block_size
   claim if not is_worth_sharing(symbols.size, block_size) {
     if succeeds {
-      is_stream_for(result, numbers_of(symbols), limits)
+      is_stream_for(result, numbers_of(symbols), limits, [])
     } else {
       not can_be_coded(numbers_of(symbols), limits)
     }
@@ -147,36 +149,44 @@ pub const min_size_to_share = 2 * min_part_size
 // With this many parts, the cores finish at about the same time.
 const max_parts = 64
 
-pub fn decode<S: Symbol>(input: [u8], limits: Limits) -> List<S> fails Damaged {
+pub fn decode<S: Symbol>(input: [u8], limits: Limits, presets: Presets) -> List<S> fails Damaged {
   claim if succeeds { result.size <= 8 * input.size and is_whole(input) }
-  claim if input.size < min_size_to_share and sound_stream<S>(input, limits) is some(numbers) {
+  claim if input.size < min_size_to_share
+      and sound_stream<S>(input, limits, presets.list) is some(numbers) {
     succeeds and are_symbols(result, numbers)
   }
 
   if input.size >= min_size_to_share
-      and decode_in_parts<S>(input, limits, max(input.size / max_parts, min_part_size))
+      and decode_in_parts<S>(input, limits, max(input.size / max_parts, min_part_size), presets)
         is some(symbols) {
     return symbols
   }
 
-  var symbols = List<S>(), table: Table? = none, position: Size = 0
+  var symbols = List<S>(), current: Current? = none, position: Size = 0
   loop {
     invariant position <= input.size and symbols.size <= 8 * position
     invariant is_whole(input) == is_whole(input[position..])
 
     // If the stream is sound, we have its first symbols, and the rest of it has the others.
-    invariant is_read_up_to(input, symbols, input[position..], code_in(table), limits)
+    invariant is_read_up_to(
+      input,
+      symbols,
+      input[position..],
+      code_in(current),
+      limits,
+      presets.list,
+    )
     decreases input.size - position
 
-    spec (done, previous) = (symbols, code_in(table))
-    proof if sound_stream<S>(input, limits) is not none {
-      next_block_is_sound(input, done, input[position..], previous, limits)
+    spec (done, previous) = (symbols, code_in(current))
+    proof if sound_stream<S>(input, limits, presets.list) is not none {
+      next_block_is_sound(input, done, input[position..], previous, limits, presets.list)
     }
 
     match frame_at(input, position, limits.max_block_size) {
       :incomplete => fail :truncated
       :block(start, end) => {
-        append_block(edit symbols, edit table, input[start..end], limits)
+        append_block(edit symbols, edit current, input[start..end], limits, presets)
         proof reading_moves_on(
           input,
           done,
@@ -184,7 +194,8 @@ pub fn decode<S: Symbol>(input: [u8], limits: Limits) -> List<S> fails Damaged {
           previous,
           limits,
           symbols[done.size..],
-          code_in(table),
+          code_in(current),
+          presets.list,
         )
 
         position = end
@@ -194,7 +205,7 @@ pub fn decode<S: Symbol>(input: [u8], limits: Limits) -> List<S> fails Damaged {
   }
 }
 
-// Some blocks in a row. If the first reuses a code, `owner` is the block that describes it.
+// Some blocks in a row. If the first reuses a code, `owner` is the block that has it.
 type Part { blocks: [u8], count: Int, owner: [u8]? }
   claim @count == count_in(@blocks)
 
@@ -204,8 +215,12 @@ data Misplaced {}
 
 // Returns none if the stream has to be read in order. That's so if a header is damaged, since there
 // may be other damage before it, and if there's no symbol 0 to fill the new list with.
-fn decode_in_parts<S: Symbol>(input: [u8], limits: Limits, part_size: Int) -> List<S>?
-    fails Damaged {
+fn decode_in_parts<S: Symbol>(
+  input: [u8],
+  limits: Limits,
+  part_size: Int,
+  presets: Presets,
+) -> List<S>? fails Damaged {
   claim if succeeds and result is some(symbols) {
     symbols.size <= 8 * input.size and is_whole(input)
   }
@@ -216,7 +231,7 @@ fn decode_in_parts<S: Symbol>(input: [u8], limits: Limits, part_size: Int) -> Li
   parallel.parts(
     edit symbols,
     bounds,
-    (at, edit out) => read_part(parts, at, limits, edit out),
+    (at, edit out) => read_part(parts, at, limits, presets, edit out),
   ) catch Misplaced(_) {
     return none
   }
@@ -263,7 +278,7 @@ fn split(input: [u8], limits: Limits, part_size: Int) -> (List<Part>, List<Int>)
     :block(start, end) = frame else return none
     head = Head.of(input[start..end])
     if head.count > 8 * (end - start) { return none }
-    if head.is_fresh {
+    if head.has_code {
       owner = input[start..end]
       if position == part_start { inherited = none }
     }
@@ -278,15 +293,15 @@ fn split(input: [u8], limits: Limits, part_size: Int) -> (List<Part>, List<Int>)
   }
 }
 
-fn read_part<S: Symbol>(parts: [Part], at: Int, limits: Limits, edit out: [S])
+fn read_part<S: Symbol>(parts: [Part], at: Int, limits: Limits, presets: Presets, edit out: [S])
     fails Damaged | Misplaced {
   part = parts.get(at) else fail Misplaced {}
   if part.count != out.size { fail Misplaced {} }
 
-  var table: Table? = none, position: Size = 0, done = 0
+  var current: Current? = none, position: Size = 0, done = 0
   if part.owner is some(block) {
     head = Head.of(block)
-    table = read_fresh_code(block[head.size..], head.count, limits).0
+    current = read_code(block[head.size..], head.count, limits, presets).0
   }
 
   while frame_at(part.blocks, position, limits.max_block_size) is :block(start, end) {
@@ -301,36 +316,39 @@ fn read_part<S: Symbol>(parts: [Part], at: Int, limits: Limits, edit out: [S])
     proof block_is_counted(part.blocks, position, part.blocks.size)
     fill_block(
       edit out[done..done + head.count],
-      edit table,
+      edit current,
       block[head.size..],
-      head.is_fresh,
+      head.has_code,
       limits,
+      presets,
     )
     (position, done) = (end, done + head.count)
   }
 }
 
-// Reads the part of a block that follows its head. A fresh code replaces `table`.
+// Reads the part of a block that follows its head. If it has a code, that replaces `current`.
 fn fill_block<S: Symbol>(
   edit out: [S],
-  edit table: Table?,
+  edit current: Current?,
   input: [u8],
-  is_fresh: Bool,
+  has_code: Bool,
   limits: Limits,
+  presets: Presets,
 ) fails Damaged {
-  claim code_in(table).size <= max(code_in(old table).size, out.size)
-  claim if after_head(input, old out.size, is_fresh, code_in(old table), limits) is some(found)
+  claim words_built(current) <= max(words_built(old current), out.size)
+  claim if after_head(input, old out.size, has_code, code_in(old current), limits, presets.list)
+        is some(found)
       and has_symbols<S>(found.numbers) {
-    succeeds and are_symbols(out, found.numbers) and code_in(table) == found.code
+    succeeds and are_symbols(out, found.numbers) and code_in(current) == found.code
   }
 
   var rest = input
-  if is_fresh {
-    (fresh, size) = read_fresh_code(input, out.size, limits)
-    (table, rest) = (fresh, input[size..])
+  if has_code {
+    (code, size) = read_code(input, out.size, limits, presets)
+    (current, rest) = (code, input[size..])
   }
 
-  code = table else fail :bad_header
-  (starts, words) = read_starts(rest, out.size, code.code)
-  unpack_over(edit out, code, words, starts)
+  table = (current else fail :bad_header).table()
+  (starts, words) = read_starts(rest, out.size, table.code)
+  unpack_over(edit out, table, words, starts)
 }

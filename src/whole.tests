@@ -36,11 +36,11 @@ test "parts of any size give the plain version's symbols and failures" (seed: u3
   symbols = changing_symbols(edit rng, limits.alphabet_size)
   stream = encode(symbols, limits, 1 + rng.below(2 << rng.below(8)))
   part_size = 1 + rng.below(100)
-  expect decode_in_parts<u32>(stream, limits, part_size) == symbols
+  expect decode_in_parts<u32>(stream, limits, part_size, Presets.empty()) == symbols
   for _ in 0..5 {
     damaged = with_damage(edit rng, stream)
     expected = outcome(() => plain_decode<u8>(damaged, limits))
-    match outcome(() => decode_in_parts<u8>(damaged, limits, part_size)) {
+    match outcome(() => decode_in_parts<u8>(damaged, limits, part_size, Presets.empty())) {
       :returned(some(found)) => expect expected == :returned(found)
       :returned(none) => expect expected is :refused(_)
       :refused(damage) => expect expected == :refused(damage)
@@ -51,10 +51,10 @@ test "parts of any size give the plain version's symbols and failures" (seed: u3
 test "a block that's too large isn't read in parts, since damage may come before it" {
   limits = Limits { max_block_size: 8 }
   var stream = plain_encode([[0, 1], [1, 0], List.filled(9, u32(1))], Limits {})
-  expect decode_in_parts<u8>(stream, limits, each(1, 100)) is none
-  expect decode<u8>(stream, limits) fails :block_too_large
+  expect decode_in_parts<u8>(stream, limits, each(1, 100), Presets.empty()) is none
+  expect decode<u8>(stream, limits, Presets.empty()) fails :block_too_large
   stream[5] |= 1  // This is the first block's padding.
-  expect decode<u8>(stream, limits) fails :wrong_size
+  expect decode<u8>(stream, limits, Presets.empty()) fails :wrong_size
 }
 
 type Digit = one | two
@@ -67,7 +67,8 @@ Digit is Symbol {
 test "a long stream of a type with no symbol 0 comes back" {
   digits = List.filled_by(600_000, i => if i % 3 == 0 { Digit.one } else { Digit.two })
   stream = encode(digits, Limits {}, 65_536)
-  expect stream.size >= 2 * min_part_size and decode<Digit>(stream, Limits {}) == digits
+  expect stream.size >= 2 * min_part_size
+    and decode<Digit>(stream, Limits {}, Presets.empty()) == digits
 }
 
 // No proof says what the parts read or write, so this takes the widest symbols through them.
@@ -79,10 +80,16 @@ test "wide symbols and blocks with lanes are the same in parts as in order" (see
   stream = encode_in_batches(symbols, limits, block_size, 1 + rng.below(4))
   expect stream == encode(symbols, limits, block_size)
   part_size = 1 + rng.below(stream.size)
-  expect decode_in_parts<u32>(stream, limits, part_size) == symbols
+  expect decode_in_parts<u32>(stream, limits, part_size, Presets.empty()) == symbols
   if symbols.all(symbol => symbol < 65_536) {
-    expect decode_in_parts<u16>(stream, limits, part_size) == symbols.map(symbol => u16(symbol))
+    expect decode_in_parts<u16>(stream, limits, part_size, Presets.empty())
+      == symbols.map(symbol => u16(symbol))
   } else {
-    expect decode_in_parts<u16>(stream, limits, part_size) fails Damaged.unknown_word
+    expect decode_in_parts<u16>(
+      stream,
+      limits,
+      part_size,
+      Presets.empty(),
+    ) fails Damaged.unknown_word
   }
 }

@@ -59,6 +59,7 @@ pub proof fn block_reads_back(
   previous: [Entry],
   code: [Entry],
   numbers: [u32],
+  presets: [Preset],
 ) {
   require 0 < head_at < code_at <= body_at <= bytes.size <= 1 << 48, 0 < numbers.size <= 1 << 48
   require bytes[..head_at] == leb128.encoding(bytes.size - head_at),
@@ -71,7 +72,7 @@ pub proof fn block_reads_back(
   }
 
   require body_of(code, bytes[body_at..], numbers.size) == numbers
-  claim is_block_for(bytes, previous, code, numbers)
+  claim is_block_for(bytes, previous, code, numbers, presets)
 
   spec block = bytes[head_at..]
   prove block[code_at - head_at..] == bytes[code_at..]
@@ -88,12 +89,13 @@ proof fn block_is_next(
   code: [Entry],
   numbers: [u32],
   limits: Limits,
+  presets: [Preset],
 ) {
-  require is_block_for(block, previous, code, numbers),
+  require is_block_for(block, previous, code, numbers, presets),
     fits(code, limits),
     numbers.size <= limits.max_block_size
-  claim if stream_of(more, code, limits) is some(rest) {
-    stream_of(block + more, previous, limits) == numbers + rest
+  claim if stream_of(more, code, limits, presets) is some(rest) {
+    stream_of(block + more, previous, limits, presets) == numbers + rest
   }
 
   frame_is_kept(block, block + more)
@@ -107,38 +109,45 @@ pub proof fn blocks_go_on(
   added: [u32],
   code: [Entry],
   limits: Limits,
+  presets: [Preset],
 ) {
-  require are_blocks_for(bytes, numbers, previous, limits),
-    is_block_for(block, previous, code, added),
+  require are_blocks_for(bytes, numbers, previous, limits, presets),
+    is_block_for(block, previous, code, added, presets),
     fits(code, limits),
     added.size <= limits.max_block_size
-  claim are_blocks_for(bytes + block, numbers + added, code, limits)
+  claim are_blocks_for(bytes + block, numbers + added, code, limits, presets)
 
   prove every others: Limits {
     every more: More {
-      if allows(others, limits) and stream_of(more.bytes, code, others) is some(rest) {
-        stream_of(bytes + block + more.bytes, [], others) == numbers + added + rest
+      if allows(others, limits) and stream_of(more.bytes, code, others, presets) is some(rest) {
+        stream_of(bytes + block + more.bytes, [], others, presets) == numbers + added + rest
       }
     }
   } by {
-    block_is_next(block, more.bytes, previous, code, added, others)
+    block_is_next(block, more.bytes, previous, code, added, others, presets)
   }
 }
 
-pub proof fn blocks_end(bytes: [u8], numbers: [u32], code: [Entry], limits: Limits) {
-  require are_blocks_for(bytes, numbers, code, limits)
-  claim is_stream_for(bytes + [0], numbers, limits)
+pub proof fn blocks_end(
+  bytes: [u8],
+  numbers: [u32],
+  code: [Entry],
+  limits: Limits,
+  presets: [Preset],
+) {
+  require are_blocks_for(bytes, numbers, code, limits, presets)
+  claim is_stream_for(bytes + [0], numbers, limits, presets)
 
   spec end = More { bytes: [0] }
-  unfold are_blocks_for(bytes, numbers, code, limits)
+  unfold are_blocks_for(bytes, numbers, code, limits, presets)
   leb128.reads_back(end.bytes, 0)
   prove every others: Limits {
-    if allows(others, limits) { stream_of(bytes + end.bytes, [], others) == numbers }
+    if allows(others, limits) { stream_of(bytes + end.bytes, [], others, presets) == numbers }
   } by {
-    unfold stream_of(end.bytes, code, others)
+    unfold stream_of(end.bytes, code, others, presets)
   }
 
-  prove stream_of(bytes + end.bytes, [], limits) == numbers
+  prove stream_of(bytes + end.bytes, [], limits, presets) == numbers
 }
 
 // A sound stream's next block is sound, and so is the rest.
@@ -148,14 +157,18 @@ pub proof fn next_block_is_sound<S: Symbol>(
   rest: [u8],
   code: [Entry],
   limits: Limits,
+  presets: [Preset],
 ) {
-  require is_read_up_to(whole, done, rest, code, limits), sound_stream<S>(whole, limits) is not none
+  require is_read_up_to(whole, done, rest, code, limits, presets),
+    sound_stream<S>(whole, limits, presets) is not none
   claim is_whole(rest) and not is_too_large(rest, limits.max_block_size)
   claim if starts_with_block(rest) {
-    block_of(first_block(rest), code, limits) is some(block) and has_symbols<S>(block.numbers)
+    block_of(first_block(rest), code, limits, presets) is some(block)
+      and has_symbols<S>(block.numbers)
   }
 
-  claim if not starts_with_block(rest) and sound_stream<S>(whole, limits) is some(numbers) {
+  claim if not starts_with_block(rest)
+      and sound_stream<S>(whole, limits, presets) is some(numbers) {
     are_symbols(done, numbers)
   }
 }
@@ -167,8 +180,9 @@ pub spec fn is_block_read<S: Symbol>(
   limits: Limits,
   symbols: [S],
   code: [Entry],
+  presets: [Preset],
 ) -> Bool {
-  if block_of(block, previous, limits) is some(found) and has_symbols<S>(found.numbers) {
+  if block_of(block, previous, limits, presets) is some(found) and has_symbols<S>(found.numbers) {
     are_symbols(symbols, found.numbers) and code == found.code
   }
 }
@@ -181,8 +195,9 @@ pub proof fn reading_moves_on<S: Symbol>(
   limits: Limits,
   symbols: [S],
   code: [Entry],
+  presets: [Preset],
 ) {
-  require is_read_up_to(whole, done, rest, previous, limits), starts_with_block(rest)
-  require is_block_read(first_block(rest), previous, limits, symbols, code)
-  claim is_read_up_to(whole, done + symbols, rest[frame_size(rest)..], code, limits)
+  require is_read_up_to(whole, done, rest, previous, limits, presets), starts_with_block(rest)
+  require is_block_read(first_block(rest), previous, limits, symbols, code, presets)
+  claim is_read_up_to(whole, done + symbols, rest[frame_size(rest)..], code, limits, presets)
 }
