@@ -86,13 +86,14 @@ pub type UnknownSymbol = symbol.UnknownSymbol
 
 // Returns a whole stream, in blocks of `block_size` symbols, or of `max_block_size` if that's
 // fewer. Smaller blocks follow changes in the data more closely, but spend more on describing
-// codes.
+// codes. A block takes one of the presets if that's cheapest, and then the decoder needs it too.
 pub fn encode<S: Symbol>(
   symbols: [S],
   limits: Limits = Limits {},
   block_size: BlockSize = 65_536,
+  presets: Presets = Presets.empty(),
 ) -> List<u8> fails UnknownSymbol | TooManySymbols {
-  whole.encode(symbols, limits, min(block_size, limits.max_block_size))
+  whole.encode(symbols, limits, min(block_size, limits.max_block_size), presets)
 }
 
 // Returns the symbols of a whole stream. There are at most eight for each byte of it.

@@ -15,13 +15,18 @@ import ./lanes { lane_count }
 import ./lengths { MaxLength, TooManySymbols, longest_word }
 import ./lookup { Entry }
 import ./packing { Packed, Packer, no_word, word_for, words_for }
+import ./preset { Preset, id_size }
+import ./presets { Prepared, Presets }
 import ./rules { as_ints, bits_for }
 import ./shared_rows { quick_lengths }
 import ./sparse { SparseWords, is_sparse }
 import ./spelling {
   bytes_are_their_own_words, is_identity, spelled, spelling_joins, start_is_kept, starts_with_bits,
 }
-import ./streamed { block_reads_back, body_reads_back, is_block_for, is_written, start_fields }
+import ./stream { Limits }
+import ./streamed {
+  block_reads_back, body_reads_back, fits, is_block_for, is_written, preset_with, start_fields,
+}
 import ./symbol { AlphabetSize, Symbol, UnknownSymbol }
 import ./tally { tally }
 
@@ -115,46 +120,130 @@ pub fn Plan.into_entries(take self) -> List<Entry> {
   take @entries
 }
 
-pub data Layout { is_fresh: Bool, bit_count: Size, body_size: Size } where body_size <= 1 << 52
+// Where a block's code comes from.
+pub type Source = previous | preset(Frozen<Prepared>) | fresh
+
+pub data Layout { source: Source, bit_count: Size, body_size: Size } where body_size <= 1 << 52
 
 // The block's size in bytes.
 pub fn Layout.size(self) -> Size { varint_size(@body_size) + @body_size }
 
-// Follows the rule of `choose_code`.
-pub fn Plan.lay_out(self, previous: [Entry]) -> Layout {
+// Takes the cheapest code that covers the block. With no presets, that's the rule of `choose_code`.
+pub fn Plan.lay_out(self, previous: [Entry], presets: Presets, limits: Limits) -> Layout {
   proved require are_rising(previous)
 
-  // The previous code is reused exactly when it covers every symbol, and costs no more.
-  claim (not result.is_fresh)
-    == (has_words(previous, @numbers)
-      and bits_of(previous, @numbers) <= bits_of(@entries, @numbers) + 8 * @outline.size)
-  claim result.bit_count == bits_of(if result.is_fresh { @entries[..] } else { previous }, @numbers)
-  claim @is_laid_out(result, previous)
+  spec bits = bits_of(@code_in(result, previous), @numbers)
+  spec cost = bits + 8 * @code_size(result.source)
+  claim @is_laid_out(result, previous, presets.list) and result.bit_count == bits
+  claim if result.source is :preset(taken) { fits(taken.preset.entries, limits) }
 
-  proof tally_adds_up(@entries, @counts, @numbers)
-  fixed_size = varint_size(2 * @size) + starts_size(@size)
-  if @cost_under(previous) is some(cost) and cost <= @bit_count + 8 * @outline.size {
-    return Layout { is_fresh: false, bit_count: cost, body_size: fixed_size + cost.ceil_div(8) }
+  // No choice costs less. A tie goes to the previous code, and then to the earliest preset.
+  claim cost <= bits_of(@entries, @numbers) + 8 * @outline.size
+  claim result.source is :previous
+    or not has_words(previous, @numbers)
+    or cost < bits_of(previous, @numbers)
+  claim every at, preset in presets.list {
+    if can_take(preset, @numbers, limits) {
+      cost < bits_of(preset.entries, @numbers) + 8 * id_size
+        or (cost == bits_of(preset.entries, @numbers) + 8 * id_size and match result.source {
+          :previous => true
+          :preset(taken) => presets.list[..at + 1].has(taken.preset)
+          :fresh => false
+        })
+    }
   }
 
-  body_size = fixed_size + @outline.size + @bit_count.ceil_div(8)
-  Layout { is_fresh: true, bit_count: @bit_count, body_size }
+  proof tally_adds_up(@entries, @counts, @numbers)
+  var source: Source = :fresh, bit_count = @bit_count
+  if @cheapest_of(presets, limits) is some((at, found))
+      and found + 8 * id_size <= bit_count + 8 * @outline.size {
+    (source, bit_count) = (:preset(presets.prepared[at]), found)
+  }
+
+  if @cost_under(previous) is some(found) and found <= bit_count + 8 * @code_size(source) {
+    (source, bit_count) = (:previous, found)
+  }
+
+  fixed_size = varint_size(2 * @size) + starts_size(@size)
+  Layout { body_size: fixed_size + @code_size(source) + bit_count.ceil_div(8), source, bit_count }
+}
+
+// The preset covers these symbols, and a stream with these limits may use it.
+pub spec fn can_take(preset: Preset, numbers: [u32], limits: Limits) -> Bool {
+  fits(preset.entries, limits) and has_words(preset.entries, numbers)
+}
+
+// Returns the place of the first preset whose words take the fewest bits, and how many they take.
+// The list may have been prepared for looser limits, so it passes over any that's beyond these.
+inline fn Plan.cheapest_of(self, presets: Presets, limits: Limits) -> (Size, Size)? {
+  claim @is_cheapest(result, presets.list, presets.list.size, limits)
+
+  var best: (Size, Size)? = none
+  for at, prepared in presets.prepared {
+    invariant @is_cheapest(best, presets.list, at, limits)
+
+    preset = prepared.preset
+    if preset.is_within(limits)
+        and @cost_under(preset.entries) is some(bits)
+        and not (best is some((_, least)) and least <= bits) {
+      best = (at, bits)
+    }
+  }
+
+  best
+}
+
+// That's so of `best`, among the first `end` presets.
+spec fn Plan.is_cheapest(
+  self,
+  best: (Size, Size)?,
+  presets: [Preset],
+  end: Int,
+  limits: Limits,
+) -> Bool {
+  0 <= end <= presets.size and match best {
+    none => every i in 0..end { not can_take(presets[i], @numbers, limits) }
+    some((at, bits)) => at < end
+      and can_take(presets[at], @numbers, limits)
+      and bits == bits_of(presets[at].entries, @numbers)
+      and every i in 0..end {
+        if can_take(presets[i], @numbers, limits) {
+          bits + Int(i < at) <= bits_of(presets[i].entries, @numbers)
+        }
+      }
+  }
+}
+
+// How many bytes the block spends on saying which code it's in.
+pub inline fn Plan.code_size(self, source: Source) -> Size {
+  match source {
+    :previous => 0
+    :preset(_) => id_size
+    :fresh => @outline.size
+  }
 }
 
 // The code that the block is written in.
 pub spec fn Plan.code_in(self, layout: Layout, previous: [Entry]) -> [Entry] {
-  if layout.is_fresh { @entries } else { previous }
+  match layout.source {
+    :previous => previous
+    :preset(taken) => taken.preset.entries
+    :fresh => @entries
+  }
 }
 
-// That code covers the block, and the layout has the exact size of each part. No decoder whose
-// limit allows this many symbols would refuse that size.
-pub spec fn Plan.is_laid_out(self, layout: Layout, previous: [Entry]) -> Bool {
+// That code covers the block, any id leads to it, and the layout has the exact size of each part.
+// No decoder whose limit allows this many symbols would refuse that size.
+pub spec fn Plan.is_laid_out(self, layout: Layout, previous: [Entry], presets: [Preset]) -> Bool {
   code = @code_in(layout, previous)
   has_words(code, @numbers)
+    and (if layout.source is :preset(taken) {
+      preset_with(presets, taken.preset.id) == taken.preset
+    })
     and layout.body_size <= max_body_size(@size)
     and layout.body_size
       == varint_size(2 * @size)
-        + (if layout.is_fresh { Int(@outline.size) } else { 0 })
+        + @code_size(layout.source)
         + starts_size(@size)
         + (bits_of(code, @numbers) + 7) / 8
 }
@@ -207,29 +296,36 @@ pub fn Plan.write<S: Symbol>(
   layout: Layout,
   words: Words,
   previous: ProofOnly<List<Entry>>,
+  presets: ProofOnly<List<Preset>>,
   edit out: [u8],
 ) {
   spec code = @code_in(layout, previous)
-  spec is_planned = @is_laid_out(layout, previous)
+  spec is_planned = @is_laid_out(layout, previous, presets)
     and words.code == code
     and numbers_of(symbols) == @numbers
     and symbols.size > 0
   proved require is_code(previous)
   claim if is_planned {
-    layout.size() <= out.size and is_block_for(out[..layout.size()], previous, code, @numbers, [])
+    layout.size() <= out.size
+      and is_block_for(out[..layout.size()], previous, code, @numbers, presets)
   }
 
+  has_code = layout.source is not :previous
   head_at = put_varint(edit out, layout.body_size)
-  code_at = head_at + put_varint(edit out[head_at..], 2 * symbols.size + Int(layout.is_fresh))
-  if layout.is_fresh { @outline.write(@entries, edit out[code_at..]) }
-
-  body_at = code_at + if layout.is_fresh { @outline.size } else { 0 }
+  code_at = head_at + put_varint(edit out[head_at..], 2 * symbols.size + Int(has_code))
+  body_at = code_at + @code_size(layout.source)
   words_at = body_at + starts_size(symbols.size)
   if words_at > out.size { panic("there's room for what was planned") }
+  match layout.source {
+    :previous => {}
+    :preset(taken) => out.store_be32(code_at, taken.preset.id)
+    :fresh => @outline.write(@entries, edit out[code_at..])
+  }
+
   mean_length = layout.bit_count / max(symbols.size, 1)
   words.put_lanes(symbols, mean_length, edit out[body_at..words_at], edit out[words_at..])
   proof if is_planned {
-    prove varint_size(2 * @size + Int(layout.is_fresh)) == varint_size(2 * @size) by {
+    prove varint_size(2 * @size + Int(has_code)) == varint_size(2 * @size) by {
       head_keeps_its_size(@size)
     }
 
@@ -239,17 +335,7 @@ pub fn Plan.write<S: Symbol>(
     body_reads_back(body, code, @numbers)
     prove place_of(code, @numbers[0]) >= 0
     tally_adds_up(@entries, @counts, @numbers)
-    block_reads_back(
-      bytes,
-      head_at,
-      code_at,
-      body_at,
-      layout.is_fresh,
-      previous,
-      code,
-      @numbers,
-      [],
-    )
+    block_reads_back(bytes, head_at, code_at, body_at, has_code, previous, code, @numbers, presets)
   }
 }
 

@@ -19,7 +19,7 @@ pub fn outcome<T: Owned>(run: fn() -> T fails Damaged) -> Outcome<T> {
   :returned(run() catch damage { return :refused(damage) })
 }
 
-pub fn plain_encode(blocks: [List<u32>], limits: Limits) -> List<u8> {
+pub fn plain_encode(blocks: [List<u32>], limits: Limits, presets: [Code] = []) -> List<u8> {
   var stream = List<u8>(), code = Code.empty()
   for symbols in blocks {
     if symbols.is_empty() { continue }
@@ -30,17 +30,27 @@ pub fn plain_encode(blocks: [List<u32>], limits: Limits) -> List<u8> {
     }
 
     best = Code.from_counts(counts, limits.max_length)
-    description = plain_describe(best)
-    fresh_cost = (best.cost(counts) else panic("it covers them")) + 8 * description.size
-    is_fresh = not (code.cost(counts) is some(cost) and cost <= fresh_cost)
 
-    var block = List<u8>()
-    leb128.put(edit block, u64(2 * symbols.size + Int(is_fresh)))
-    if is_fresh {
-      code = best
-      block.extend(description)
+    // Each choice is a code and the bytes that say so. The first of the cheapest is taken.
+    var choices: List<(Code, List<u8>)> = [(code, [])]
+    for preset in presets {
+      if excess_of(preset, limits) is none {
+        choices.push((preset, plain_id(preset).be_bytes().list()))
+      }
     }
 
+    choices.push((best, plain_describe(best)))
+    choices.retain(((each, _)) => each.cost(counts) is not none)
+    costs = choices.map(
+      ((each, bytes)) => (each.cost(counts) else panic("it covers them")) + 8 * bytes.size
+    )
+    (chosen, said) =
+      choices[costs.find_where(cost => cost == costs.min()) else panic("the best code covers them")]
+    code = chosen
+
+    var block = List<u8>()
+    leb128.put(edit block, u64(2 * symbols.size + Int(not said.is_empty())))
+    block.extend(said)
     if symbols.size >= 2048 { block.extend(lane_starts(code, symbols)) }
     block.extend(plain_pack(code, symbols))
     leb128.put(edit stream, u64(block.size))

@@ -12,6 +12,7 @@ import ./lengths { CountsTooLarge, Length, MaxLength, TooManySymbols }
 import ./lookup { Entry, entries_of }
 import ./rules { is_best }
 import ./stream { Limits }
+import ./streamed { fits }
 import ./symbol { AlphabetSize, Symbol, UnknownSymbol, count_symbols }
 import ./tally { tally }
 
@@ -80,6 +81,12 @@ fn preset_of(take entries: List<Entry>) -> Preset {
 // The size of the smallest alphabet that has all of its words.
 internal fn Preset.alphabet_size(self) -> AlphabetSize {
   if @entries.last() is some(last) { Int(last.symbol) + 1 } else { 0 }
+}
+
+internal inline fn Preset.is_within(self, limits: Limits) -> Bool {
+  claim result == fits(@entries, limits)
+
+  @alphabet_size() <= limits.alphabet_size and @longest <= limits.max_length
 }
 
 // Returns the bytes to store, which are those that `describe` gives for its code.

@@ -18,13 +18,16 @@ pub type Prepared {
 }
   claim @words.code == @preset.entries and @table.code == @preset.entries
 
+// A preset's words aren't made again for a long block, so they're in the form that suits one.
+const long_block_size = 65_536
+
 fn Prepared.new(preset: Preset) -> Prepared {
   claim result.preset == preset
 
   entries = preset.entries
   Prepared {
     preset,
-    words: Words(entries, entries.size),
+    words: Words(entries, max(entries.size, long_block_size)),
     table: Table.of_entries(entries, preset.alphabet_size()),
   }
 }

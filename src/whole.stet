@@ -10,7 +10,7 @@ import ./entries { is_code, numbers_of }
 import ./frames { Head, block_is_counted, count_in, frame_at, is_whole }
 import ./lengths { TooManySymbols }
 import ./lookup { Entry }
-import ./presets { Presets }
+import ./presets { Prepared, Presets }
 import ./stream {
   BlockTooLarge, Current, Encoder, Limits, append_block, code_in, read_code, read_starts,
   words_built,
@@ -28,26 +28,37 @@ const min_count_to_share = 1 << 17
 // About how many symbols are planned before any of them is written.
 const batch_size = 1 << 22
 
-pub fn encode<S: Symbol>(symbols: [S], limits: Limits, block_size: Int) -> List<u8>
-    fails UnknownSymbol | TooManySymbols {
+pub fn encode<S: Symbol>(
+  symbols: [S],
+  limits: Limits,
+  block_size: Int,
+  presets: Presets,
+) -> List<u8> fails UnknownSymbol | TooManySymbols {
   require 1 <= block_size <= limits.max_block_size
   claim if not is_worth_sharing(symbols.size, block_size) {
     if succeeds {
-      is_stream_for(result, numbers_of(symbols), limits, [])
+      is_stream_for(result, numbers_of(symbols), limits, presets.list)
     } else {
       not can_be_coded(numbers_of(symbols), limits)
     }
   }
 
   if is_worth_sharing(symbols.size, block_size) {
-    return encode_in_batches(symbols, limits, block_size, blocks_per_batch(limits, block_size))
+    return encode_in_batches(
+      symbols,
+      limits,
+      block_size,
+      blocks_per_batch(limits, block_size),
+      presets,
+    )
   }
 
-  var encoder = Encoder(limits), done = min(block_size, symbols.size)
+  var encoder = Encoder(limits, presets), done = min(block_size, symbols.size)
   var out = encoder.block(symbols[..done]) catch BlockTooLarge(_) { never }
   while done < symbols.size {
     invariant 0 <= done <= symbols.size
       and encoder.limits == limits
+      and encoder.presets.list == presets.list
       and encoder.sent == out
       and encoder.numbers == numbers_of(symbols[..done])
     decreases symbols.size - done
@@ -80,26 +91,32 @@ fn encode_in_batches<S: Symbol>(
   limits: Limits,
   block_size: Int,
   per_batch: Int,
+  presets: Presets,
 ) -> List<u8> fails UnknownSymbol | TooManySymbols {
   require 1 <= block_size <= 1 << 48, 1 <= per_batch <= 1 << 13
 
-  var out = List<u8>(), size = 0, previous = Previous {}
+  var out = List<u8>(), size = 0, previous = Previous {}, owner: Owner = :previous
   for batch in symbols.chunks(per_batch * block_size) {
-    invariant 0 <= size <= 1 << 56
+    invariant 0 <= size <= 1 << 56 and owner is not :plan(_)
 
     blocks = batch.chunks(block_size).list()
     var plans =
       parallel.map(blocks, block => Plan.of(block, limits.alphabet_size, limits.max_length))
 
-    // Only this step has to go in order. A block's owner is the plan whose code it's written in.
-    var layouts = List<(Layout, Int?)>(), bounds: List<Int> = [size], owner: Int? = none
+    // Only this step has to go in order.
+    var layouts = List<(Layout, Owner)>(), bounds: List<Int> = [size]
     for at, plan in plans {
       invariant are_bounds(bounds, size)
         and size <= 1 << 56
-        and if owner is some(earlier) { 0 <= earlier < at }
+        and if owner is :plan(earlier) { 0 <= earlier < at }
 
-      layout = plan.lay_out(code_of(owner, plans, previous))
-      if layout.is_fresh { owner = at }
+      layout = plan.lay_out(code_of(owner, plans, previous), presets, limits)
+      match layout.source {
+        :previous => {}
+        :preset(taken) => owner = :preset(taken)
+        :fresh => owner = :plan(at)
+      }
+
       layouts.push((layout, owner))
       size = Size.of(size + layout.size()) else panic("a stream fits in memory")
       bounds.push(size)
@@ -115,14 +132,18 @@ fn encode_in_batches<S: Symbol>(
       (layout, source) = layouts.get(at) else panic("each part has a layout")
       plan = plans.get(at) else panic("each part has a plan")
       block = blocks.get(at) else panic("each part has a block")
+      if source is :preset(taken) {
+        return plan.write(block, layout, taken.words, taken.words.code, presets.list, edit part)
+      }
 
-      // Only the last block can have fewer symbols than its code has words, so none are kept.
+      // Only the last block can have fewer symbols than a fresh code has words, so none are kept.
       words = Words(code_of(source, plans, previous), block.size)
-      plan.write(block, layout, words, words.code, edit part)
+      plan.write(block, layout, words, words.code, presets.list, edit part)
     })
 
-    if owner is some(at) {
+    if owner is :plan(at) {
       previous = Previous { code: plans.swap_remove(at).into_entries() }
+      owner = :previous
     }
   }
 
@@ -130,15 +151,21 @@ fn encode_in_batches<S: Symbol>(
   out
 }
 
-// The code that earlier batches ended with.
+// What has the code that a block is written in. A plan is one of its own batch's.
+type Owner = previous | preset(Frozen<Prepared>) | plan(Int)
+
+// The last fresh code of the earlier batches.
 type Previous { code: List<Entry> = [] }
   claim is_code(@code)
 
-fn code_of(owner: Int?, plans: [Plan], previous: Previous) -> [Entry] {
+fn code_of(owner: Owner, plans: [Plan], previous: Previous) -> [Entry] {
   claim is_code(result)
 
-  at = owner else return previous.code
-  (plans.get(at) else panic("an owner is one of its batch's plans")).entries
+  match owner {
+    :previous => previous.code
+    :preset(taken) => taken.preset.entries
+    :plan(at) => (plans.get(at) else panic("an owner is one of its batch's plans")).entries
+  }
 }
 
 // The fewest bytes of a stream that are worth a thread's while.

@@ -17,24 +17,34 @@ test "batches of any size give the plain version's bytes" (seed: u32) {
   limits = Limits { alphabet_size: [2, 9, 256, 300][rng.below(4)] }
   symbols = changing_symbols(edit rng, limits.alphabet_size)
   block_size = 1 + rng.below(2 << rng.below(8))
-  expect encode_in_batches(symbols, limits, block_size, 1 + rng.below(6))
+  expect encode_in_batches(symbols, limits, block_size, 1 + rng.below(6), Presets.empty())
     == plain_encode(symbols.chunks(block_size).map(block => block.list()), limits)
 }
 
 test "the first block that's refused gives the failure" {
   limits = Limits { alphabet_size: 100, max_length: 1 }
   per_batch = each(1..=4)
-  expect encode_in_batches("aaaabcadaa".bytes, limits, 3, per_batch) fails TooManySymbols { .. }
-  expect encode_in_batches("aaaaedabca".bytes, limits, 3, per_batch) fails UnknownSymbol {
-    number: 101,
-  }
+  expect encode_in_batches(
+    "aaaabcadaa".bytes,
+    limits,
+    3,
+    per_batch,
+    Presets.empty(),
+  ) fails TooManySymbols { .. }
+  expect encode_in_batches(
+    "aaaaedabca".bytes,
+    limits,
+    3,
+    per_batch,
+    Presets.empty(),
+  ) fails UnknownSymbol { number: 101 }
 }
 
 test "parts of any size give the plain version's symbols and failures" (seed: u32) {
   var rng = random.new(seed)
   limits = Limits { alphabet_size: [2, 9, 256, 300][rng.below(4)] }
   symbols = changing_symbols(edit rng, limits.alphabet_size)
-  stream = encode(symbols, limits, 1 + rng.below(2 << rng.below(8)))
+  stream = encode(symbols, limits, 1 + rng.below(2 << rng.below(8)), Presets.empty())
   part_size = 1 + rng.below(100)
   expect decode_in_parts<u32>(stream, limits, part_size, Presets.empty()) == symbols
   for _ in 0..5 {
@@ -66,7 +76,7 @@ Digit is Symbol {
 
 test "a long stream of a type with no symbol 0 comes back" {
   digits = List.filled_by(600_000, i => if i % 3 == 0 { Digit.one } else { Digit.two })
-  stream = encode(digits, Limits {}, 65_536)
+  stream = encode(digits, Limits {}, 65_536, Presets.empty())
   expect stream.size >= 2 * min_part_size
     and decode<Digit>(stream, Limits {}, Presets.empty()) == digits
 }
@@ -77,8 +87,8 @@ test "wide symbols and blocks with lanes are the same in parts as in order" (see
   limits = Limits { alphabet_size: [300, 65_536, 70_000][rng.below(3)], max_length: 20 }
   symbols = random_block(edit rng, limits.alphabet_size, 3000 + rng.below(6000))
   block_size = 500 + rng.below(2500)
-  stream = encode_in_batches(symbols, limits, block_size, 1 + rng.below(4))
-  expect stream == encode(symbols, limits, block_size)
+  stream = encode_in_batches(symbols, limits, block_size, 1 + rng.below(4), Presets.empty())
+  expect stream == encode(symbols, limits, block_size, Presets.empty())
   part_size = 1 + rng.below(stream.size)
   expect decode_in_parts<u32>(stream, limits, part_size, Presets.empty()) == symbols
   if symbols.all(symbol => symbol < 65_536) {

@@ -49,13 +49,20 @@ pub proof fn body_reads_back(input: [u8], code: [Entry], numbers: [u32]) {
   unfold body_of(code, input, numbers.size)
 }
 
-// A block's parts are in order: its size, its head, any description and its body.
+spec fn is_id_of(bytes: [u8], code: [Entry], presets: [Preset]) -> Bool {
+  bytes.size == id_size
+    and id_at(bytes) is some(id)
+    and preset_with(presets, id) is some(preset)
+    and preset.entries == code
+}
+
+// A block's parts are in order: its size, its head, any description or id, and its body.
 pub proof fn block_reads_back(
   bytes: [u8],
   head_at: Int,
   code_at: Int,
   body_at: Int,
-  is_fresh: Bool,
+  has_code: Bool,
   previous: [Entry],
   code: [Entry],
   numbers: [u32],
@@ -64,12 +71,14 @@ pub proof fn block_reads_back(
   require 0 < head_at < code_at <= body_at <= bytes.size <= 1 << 48, 0 < numbers.size <= 1 << 48
   require bytes[..head_at] == leb128.encoding(bytes.size - head_at),
     bytes.size - head_at <= max_body_size(numbers.size)
-  require bytes[head_at..code_at] == leb128.encoding(2 * numbers.size + Int(is_fresh))
-  require if is_fresh {
-    describes(bytes[code_at..body_at], code) and code.size <= numbers.size
-  } else {
-    code_at == body_at and code == previous and code.size > 0
-  }
+  require bytes[head_at..code_at] == leb128.encoding(2 * numbers.size + Int(has_code))
+  require code.size > 0
+    and if has_code {
+      (describes(bytes[code_at..body_at], code) and code.size <= numbers.size)
+        or is_id_of(bytes[code_at..body_at], code, presets)
+    } else {
+      code_at == body_at and code == previous
+    }
 
   require body_of(code, bytes[body_at..], numbers.size) == numbers
   claim is_block_for(bytes, previous, code, numbers, presets)
@@ -77,7 +86,7 @@ pub proof fn block_reads_back(
   spec block = bytes[head_at..]
   prove block[code_at - head_at..] == bytes[code_at..]
     and bytes[code_at..][body_at - code_at..] == bytes[body_at..]
-  if is_fresh {
+  if has_code and describes(bytes[code_at..body_at], code) {
     prove is_description(description_of(bytes[code_at..]), code, body_at - code_at)
   }
 }
