@@ -3,13 +3,17 @@
 import leb128
 import random
 import /prefixcode {
-  Code, Damaged, Decoder, Encoder, Limits, Symbol, UnreadBlock, decode, describe, encode, pack,
+  Code, Damaged, Decoder, Encoder, Limits, Presets, Symbol, UnreadBlock, decode, describe, encode,
+  pack,
 }
 import ./plain { outcome, plain_decode, plain_encode }
-import ./samples { random_block, random_code, random_symbols, with_damage }
+import ./samples {
+  codes_and_symbols, prepared, random_block, random_code, random_symbols, with_damage,
+}
 
-fn decode_in_chunks<S: Symbol>(stream: [u8], limits: Limits) -> List<S> fails Damaged {
-  var decoder = Decoder<S>.new(limits), symbols = List<S>()
+fn decode_in_chunks<S: Symbol>(stream: [u8], limits: Limits, presets: Presets) -> List<S>
+    fails Damaged {
+  var decoder = Decoder<S>.new(limits, presets), symbols = List<S>()
   for chunk in stream.chunks(1000) {
     decoder.push(chunk)
     while decoder.next() is some(block) { symbols.extend(block) }
@@ -19,10 +23,11 @@ fn decode_in_chunks<S: Symbol>(stream: [u8], limits: Limits) -> List<S> fails Da
   symbols
 }
 
-fn expect_same_reading<S: Symbol + Equal>(stream: [u8], limits: Limits) {
-  expected = outcome(() => plain_decode<S>(stream, limits))
-  expect outcome(() => decode<S>(stream, limits)) == expected
-  expect outcome(() => decode_in_chunks<S>(stream, limits)) == expected
+fn expect_same_reading<S: Symbol + Equal>(stream: [u8], limits: Limits, codes: [Code] = []) {
+  presets = prepared(codes)
+  expected = outcome(() => plain_decode<S>(stream, limits, codes))
+  expect outcome(() => decode<S>(stream, limits, presets)) == expected
+  expect outcome(() => decode_in_chunks<S>(stream, limits, presets)) == expected
 }
 
 fn random_limits(edit rng: random.Rng) -> Limits {
@@ -147,5 +152,48 @@ test "a fresh code is read only if its block has a symbol for each word" (seed: 
 
     // A false count doesn't buy a larger code.
     expect decode<u32>(stream_with(code, symbols, 8 * stream.size), limits) fails :truncated
+  }
+}
+
+fn expect_same_with_presets(edit rng: random.Rng, limits: Limits, block_size: Int) {
+  var (codes, symbols) = codes_and_symbols(edit rng, limits, 3 * block_size)
+  stream = plain_encode(symbols.chunks(block_size).map(block => block.list()), limits, codes)
+  expect encode(symbols, limits, block_size, prepared(codes)) == stream
+
+  // The decoder's list is in another order, and has another preset too.
+  codes.push(random_code(edit rng, 9, 8))
+  rng.shuffle(edit codes)
+  expect decode<u32>(stream, limits, prepared(codes)) == symbols
+  expect_same_reading<u8>(stream, limits, codes)
+  for _ in 0..3 {
+    expect_same_reading<u16>(with_damage(edit rng, stream), limits, codes)
+  }
+
+  // Now it may lack a preset, or have one that's beyond its limits.
+  expect_same_reading<u16>(stream, limits, codes[1..])
+  expect_same_reading<u16>(stream, random_limits(edit rng), codes)
+}
+
+test "streams with presets match the plain version" (seed: u32) {
+  set_time_limit(120s)
+  var rng = random.new(seed)
+  limits = Limits { alphabet_size: [3, 8, 100, 257][rng.below(4)], max_length: 9 + rng.below(8) }
+  expect_same_with_presets(edit rng, limits, 1 + rng.below(2 << rng.below(8)))
+}
+
+test "so do those whose blocks have lanes" {
+  set_time_limit(120s)
+  var rng = random.new(each(0..6))
+  limits = Limits { alphabet_size: each(256, 3000) }
+  expect_same_with_presets(edit rng, limits, 2051)
+}
+
+test "presets never make a message of one block larger" (seed: u32) {
+  var rng = random.new(seed)
+  limits = random_limits(edit rng)
+  (codes, symbols) = codes_and_symbols(edit rng, limits, 300)
+  presets = prepared(codes)
+  for message in symbols.chunks(1 + rng.below(2 << rng.below(8))).list().first_items(20) {
+    expect encode(message, limits, presets: presets).size <= encode(message, limits).size
   }
 }

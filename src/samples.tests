@@ -4,6 +4,8 @@ import random
 import ./code { Code }
 import ./lengths { Length, MaxLength }
 import ./preset { Preset }
+import ./presets { Presets }
+import ./stream { Limits }
 
 // Two presets for an alphabet of 8. P suits low symbols, and Q suits high ones.
 pub fn preset_p() -> Preset { Preset(Code.from_lengths([1, 2, 3, 4, 5, 6, 7, 7])) }
@@ -79,4 +81,33 @@ pub fn with_damage(edit rng: random.Rng, bytes: [u8]) -> List<u8> {
   }
 
   damaged
+}
+
+// Some codes, and symbols that now and then change which of them they suit, if any. A code may
+// leave symbols out, come twice, or have a word that's beyond the limits.
+pub fn codes_and_symbols(
+  edit rng: random.Rng,
+  limits: Limits,
+  run: Int,
+) -> (List<Code>, List<u32>) {
+  var codes = List<Code>(), runs = List<List<u32>>()
+  for _ in 0..4 {
+    symbols = random_block(edit rng, limits.alphabet_size, 1 + rng.below(run))
+    var counts = List<Size>.filled(limits.alphabet_size + Int(rng.chance(0.1)), rng.below(2))
+    for symbol in symbols { counts[symbol] += 2 }
+    code = Code.from_counts(counts, min(limits.max_length + Int(rng.chance(0.2)), 32)) catch _ {
+      Code.empty()
+    }
+
+    codes.grow_by([0, 1, 1, 1, 2][rng.below(5)], code)
+    runs.grow_by(2, symbols)
+  }
+
+  rng.shuffle(edit runs)
+  (codes, runs.flatten())
+}
+
+// They're prepared for the loosest limits, so each stream has to keep to its own.
+pub fn prepared(codes: [Code]) -> Presets {
+  Presets(codes.map(code => Preset(code)), Limits { alphabet_size: 1 << 32, max_length: 32 })
 }

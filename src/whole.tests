@@ -1,6 +1,7 @@
 import random
+import ./code { Code }
 import ./plain { outcome, plain_decode, plain_encode }
-import ./samples { random_block, with_damage }
+import ./samples { codes_and_symbols, prepared, random_block, with_damage }
 
 // It changes now and then, so that some codes are reused for many blocks and some for none.
 fn changing_symbols(edit rng: random.Rng, alphabet_size: Int) -> List<u32> {
@@ -40,6 +41,16 @@ test "the first block that's refused gives the failure" {
   ) fails UnknownSymbol { number: 101 }
 }
 
+fn expect_same_in_parts(stream: [u8], limits: Limits, part_size: Int, codes: [Code]) {
+  presets = prepared(codes)
+  expected = outcome(() => plain_decode<u8>(stream, limits, codes))
+  match outcome(() => decode_in_parts<u8>(stream, limits, part_size, presets)) {
+    :returned(some(found)) => expect expected == :returned(found)
+    :returned(none) => expect expected is :refused(_)
+    :refused(damage) => expect expected == :refused(damage)
+  }
+}
+
 test "parts of any size give the plain version's symbols and failures" (seed: u32) {
   var rng = random.new(seed)
   limits = Limits { alphabet_size: [2, 9, 256, 300][rng.below(4)] }
@@ -48,13 +59,7 @@ test "parts of any size give the plain version's symbols and failures" (seed: u3
   part_size = 1 + rng.below(100)
   expect decode_in_parts<u32>(stream, limits, part_size, Presets.empty()) == symbols
   for _ in 0..5 {
-    damaged = with_damage(edit rng, stream)
-    expected = outcome(() => plain_decode<u8>(damaged, limits))
-    match outcome(() => decode_in_parts<u8>(damaged, limits, part_size, Presets.empty())) {
-      :returned(some(found)) => expect expected == :returned(found)
-      :returned(none) => expect expected is :refused(_)
-      :refused(damage) => expect expected == :refused(damage)
-    }
+    expect_same_in_parts(with_damage(edit rng, stream), limits, part_size, [])
   }
 }
 
@@ -101,5 +106,24 @@ test "wide symbols and blocks with lanes are the same in parts as in order" (see
       part_size,
       Presets.empty(),
     ) fails Damaged.unknown_word
+  }
+}
+
+// A batch or a part may start with a block that reuses a preset from an earlier one.
+test "batches and parts with presets give the plain version's bytes and failures" (seed: u32) {
+  set_time_limit(120s)
+  var rng = random.new(seed)
+  limits = Limits { alphabet_size: [2, 9, 100, 300][rng.below(4)] }
+  block_size = 1 + rng.below(2 << rng.below(7))
+  (codes, symbols) = codes_and_symbols(edit rng, limits, 6 * block_size)
+  presets = prepared(codes)
+  stream = plain_encode(symbols.chunks(block_size).map(block => block.list()), limits, codes)
+  expect encode_in_batches(symbols, limits, block_size, 1 + rng.below(6), presets) == stream
+
+  part_size = 1 + rng.below(100)
+  expect decode_in_parts<u32>(stream, limits, part_size, presets) == symbols
+  expect_same_in_parts(stream, limits, part_size, codes.last_items(1))
+  for _ in 0..3 {
+    expect_same_in_parts(with_damage(edit rng, stream), limits, part_size, codes)
   }
 }
