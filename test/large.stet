@@ -1,6 +1,6 @@
 // Round trips that are too large for a plain test.
 
-import prefixcode { Code, Damaged, Decoder, Encoder, Limits }
+import prefixcode { Code, Damaged, Decoder, Encoder, Limits, Preset, Presets }
 import random
 
 const widest = Limits { alphabet_size: 1 << 32, max_length: 32 }
@@ -91,6 +91,43 @@ fn limited_blocks() {
   }
 }
 
+// The threads share the presets. Most runs suit one of them, and a run may go on for several parts.
+fn many_presets(block_size: Int) {
+  var rng = random.new(block_size), symbols = List<u8>()
+  runs = List.filled_by(
+    4,
+    kind => List.filled_by(300_000, _ => u8(rng.below(1 + rng.below(64)) + 50 * kind)),
+  )
+  while symbols.size < 10_000_000 {
+    symbols.extend(runs[rng.below(4)].first_items(rng.below(2 << rng.below(19))))
+  }
+
+  list = runs[..3].map(run => Preset.train([run]))
+  presets = Presets(list)
+  var encoder = Encoder(presets: presets), in_order = List<u8>()
+  for block in symbols.chunks(block_size) { in_order.extend(encoder.block(block)) }
+  in_order.extend(encoder.finish())
+  var encoded = prefixcode.encode(symbols, block_size: block_size, presets: presets)
+  if encoded != in_order { panic("the threads chose other presets than an Encoder") }
+  if prefixcode.decode<u8>(encoded, presets: Presets(list.reversed())) != symbols {
+    panic("blocks with presets came back changed")
+  }
+
+  for preset in list {
+    others = Presets(list.filter(other => other != preset))
+    if damage_found_whole(encoded, presets: others) != Damaged.unknown_preset(preset.id) {
+      panic("the threads didn't report the preset that's missing")
+    }
+  }
+
+  for _ in 0..8 {
+    encoded[rng.below(encoded.size)..].first_items(40).fill(0xff)
+    if damage_found_whole(encoded, presets: presets) != damage_found_in_order(encoded, presets) {
+      panic("the threads found other damage than a Decoder with presets")
+    }
+  }
+}
+
 // Each of these short streams describes a word for each of 2^32 symbols. Its table
 // would take 50 GB. The first says that it has one symbol, and the second that it has them all.
 fn huge_descriptions() {
@@ -105,13 +142,17 @@ fn huge_descriptions() {
   }
 }
 
-fn damage_found_whole(encoded: [u8], limits: Limits = Limits {}) -> Damaged? {
-  _ = prefixcode.decode<u8>(encoded, limits) catch damage { return damage }
+fn damage_found_whole(
+  encoded: [u8],
+  limits: Limits = Limits {},
+  presets: Presets = Presets.empty(),
+) -> Damaged? {
+  _ = prefixcode.decode<u8>(encoded, limits, presets) catch damage { return damage }
   none
 }
 
-fn damage_found_in_order(encoded: [u8]) -> Damaged? {
-  var decoder = Decoder<u8>.new()
+fn damage_found_in_order(encoded: [u8], presets: Presets = Presets.empty()) -> Damaged? {
+  var decoder = Decoder<u8>.new(presets: presets)
   decoder.push(encoded)
   while (decoder.next() catch damage { return damage }) is not none {}
   decoder.finish() catch Damaged(damage) { return damage }
@@ -126,4 +167,6 @@ fn main() {
   limited_blocks()
   many_blocks(1000)
   many_blocks(65_536)
+  many_presets(40)
+  many_presets(3000)
 }

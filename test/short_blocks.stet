@@ -1,7 +1,7 @@
-// Times blocks that reuse a large code, which a plain test can't do. Each time is compared with
-// another from the same run, so a slow machine passes too.
+// Times blocks that reuse a large code or take a large preset, which a plain test can't do. Each
+// time is compared with another from the same run, so a slow machine passes too.
 
-import prefixcode { Encoder, Limits, Symbol }
+import prefixcode { Code, Decoder, Encoder, Length, Limits, Preset, Presets, Symbol }
 import random
 
 // The blocks are timed in stretches that are too short to be interrupted often, and each counts for
@@ -84,6 +84,51 @@ fn drawn_blocks(edit rng: random.Rng, gap: Int, most: Int) {
   if after > alone * max_slowdown { panic("a block's time depended on the code before it") }
 }
 
+// Each message is its own stream, of two blocks of 10 symbols. They take two presets in turn, which
+// have `word_count` words each. Returns how long they take to encode, and to decode in both ways.
+fn time_messages(word_count: Int) -> (Duration, Duration) {
+  limits = Limits { alphabet_size: 1 << 17, max_length: 20 }
+  list = [0, 65_536].map(start => {
+    var lengths = List<Length>.filled(start, 0)
+    lengths.grow_by(word_count, (word_count - 1).bit_width())
+    Preset(Code.from_lengths(lengths))
+  })
+
+  presets = Presets(list, limits)
+  messages = List.filled_by(2000, k => {
+    List.filled_by(20, i => u32((31 * k + 977 * i) % word_count + i / 10 * 65_536))
+  })
+
+  streams = messages.map(message => prefixcode.encode(message, limits, 10, presets))
+  if not streams.all(stream => list.all(preset => stream.contains(preset.id.be_bytes()))) {
+    panic("each message should take both presets")
+  }
+
+  var encoding = [1h; stretches], decoding = [1h; stretches]
+  for _ in 0..tries {
+    time_stretches(edit encoding, messages, message => {
+      _ = prefixcode.encode(message, limits, 10, presets)
+    })
+
+    time_stretches(edit decoding, streams, stream => {
+      var decoder = Decoder<u32>.new(limits, presets), symbols = List<u32>()
+      decoder.push(stream)
+      while decoder.next() is some(block) { symbols.extend(block) }
+      if prefixcode.decode<u32>(stream, limits, presets) != symbols { panic("the decoders differ") }
+    })
+  }
+
+  (total(encoding), total(decoding))
+}
+
+fn short_messages() {
+  (small, large) = (time_messages(256), time_messages(65_536))
+  Console.print("messages take {small} with presets of 256 words, and {large} with 65,536")
+  if large.0 > small.0 * max_slowdown or large.1 > small.1 * max_slowdown {
+    panic("large presets slowed short messages down")
+  }
+}
+
 fn main() {
   var rng = random.new(1)
   for gap in [1, 5, 100, 30_000] {
@@ -91,4 +136,5 @@ fn main() {
   }
 
   short_updates()
+  short_messages()
 }
