@@ -6,7 +6,9 @@ part proofs/streamed
 import leb128
 import cursor/bits { number_at }
 import ./block { min_count_for_lanes, start_width, starts_size }
-import ./described { describes, description_of, is_description, padding_is_zero }
+import ./described {
+  describes, description_of, description_starts_with_zero, is_description, padding_is_zero,
+}
 import ./description { is_allowed }
 import ./entries { bits_of, has_words, is_code, is_rival }
 import ./frames {

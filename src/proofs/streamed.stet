@@ -88,6 +88,7 @@ pub proof fn block_reads_back(
     and bytes[code_at..][body_at - code_at..] == bytes[body_at..]
   if has_code and describes(bytes[code_at..body_at], code) {
     prove is_description(description_of(bytes[code_at..]), code, body_at - code_at)
+    description_starts_with_zero(bytes[code_at..])
   }
 }
 
