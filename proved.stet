@@ -5,17 +5,20 @@
 
 import ./prefixcode {
   AlphabetSize, BlockSize, BlockTooLarge, Code, Damaged, Decoder, Encoder, Limits, MaxLength,
-  Symbol, Table, TooManySymbols, UnknownSymbol, UnreadBlock, choose_code, decode, describe, encode,
-  pack, read_description, unpack,
+  Preset, Presets, Symbol, Table, TooManySymbols, UnknownSymbol, UnreadBlock, choose_code, decode,
+  describe, encode, pack, read_description, unpack,
 }
 import ./src/described { description_of, is_description }
 import ./src/entries { code_has_entries, entries_in, numbers_of }
-import ./src/frames { is_whole, whole_has_no_whole_start }
+import ./src/frames { frame_size, is_whole, starts_with_block, whole_has_no_whole_start }
 import ./src/reading { are_numbered, packed_words_read_back }
 import ./src/rules {
   covers, is_prefix_code, is_within, prefix_code_has_room, share, space_for, total_bits,
 }
-import ./src/streamed { More, allows, are_symbols, can_be_coded, is_stream_for, sound_stream }
+import ./src/streamed {
+  More, allows, are_symbols, can_be_coded, has_taken, is_stream_for, other_list_will_do,
+  sound_stream,
+}
 
 // No word begins another or exceeds the cap, and every symbol that occurs has one.
 spec fn is_usable(lengths: [Int], patterns: [u32], counts: [Size], max_length: Int) -> Bool {
@@ -155,15 +158,15 @@ spec fn can_be_sent(numbers: [u32], sizes: [Size], limits: Limits) -> Bool {
 }
 
 // Returns the stream from an Encoder that's given blocks of these sizes, and then one of the rest.
-fn sent<S: Symbol>(symbols: [S], sizes: [Size], limits: Limits) -> List<u8>
+fn sent<S: Symbol>(symbols: [S], sizes: [Size], limits: Limits, presets: Presets) -> List<u8>
     fails BlockTooLarge | UnknownSymbol | TooManySymbols {
   claim if succeeds {
-    is_stream_for(result, numbers_of(symbols), limits, [])
+    is_stream_for(result, numbers_of(symbols), limits, presets.list)
   } else {
     not can_be_sent(numbers_of(symbols), sizes, limits)
   }
 
-  var encoder = Encoder(limits), stream = List<u8>(), done = 0
+  var encoder = Encoder(limits, presets), stream = List<u8>(), done = 0
   for at, size in sizes {
     invariant encoder.sent == stream and encoder.numbers == numbers_of(symbols[..done])
     invariant done == min(sizes[..at].sum(), symbols.size)
@@ -179,14 +182,14 @@ fn sent<S: Symbol>(symbols: [S], sizes: [Size], limits: Limits) -> List<u8>
 }
 
 // Returns the symbols from a Decoder that's given chunks of these sizes, and then one of the rest.
-fn received<S: Symbol>(stream: [u8], sizes: [Size], limits: Limits) -> List<S>
+fn received<S: Symbol>(stream: [u8], sizes: [Size], limits: Limits, presets: Presets) -> List<S>
     fails Damaged | UnreadBlock {
   claim if succeeds { is_whole(stream) }
-  claim if sound_stream<S>(stream, limits, []) is some(numbers) {
+  claim if sound_stream<S>(stream, limits, presets.list) is some(numbers) {
     succeeds and are_symbols(result, numbers)
   }
 
-  var decoder = Decoder<S>.new(limits), symbols = List<S>(), done = 0
+  var decoder = Decoder<S>.new(limits, presets), symbols = List<S>(), done = 0
   for size in sizes {
     invariant decoder.pushed == stream[..done] and identical(decoder.returned, symbols)
 
@@ -222,15 +225,43 @@ fn drain<S: Symbol>(edit decoder: Decoder<S>, edit symbols: List<S>, rest: Proof
 // Where a stream is cut: first into blocks of symbols, and then into chunks of bytes.
 pub data Cuts { blocks: List<Size>, chunks: List<Size> }
 
+// The presets at each end. The decoder's list may be in any order, and have any others.
+pub data Lists { encoding: Presets, decoding: Presets }
+
+spec fn Lists.suit(self, stream: [u8]) -> Bool { has_taken(stream, @encoding.list, @decoding.list) }
+
+// A decoder that has all of the encoder's presets has those that any stream takes.
+pub proof fn all_presets_will_do(lists: Lists, stream: [u8]) {
+  require every preset in lists.encoding.list { lists.decoding.list.has(preset) }
+  decreases stream.size
+  claim lists.suit(stream)
+
+  if starts_with_block(stream) { all_presets_will_do(lists, stream[frame_size(stream)..]) }
+}
+
 // Returns what a Decoder makes of an Encoder's stream, or none if either fails.
-fn relayed<S: Symbol>(symbols: [S], cuts: Cuts, limits: Limits, decoding: Limits) -> List<S>? {
+fn relayed<S: Symbol>(
+  symbols: [S],
+  cuts: Cuts,
+  limits: Limits,
+  decoding: Limits,
+  lists: Lists,
+) -> List<S>? {
   proved require are_numbered(symbols)
-  claim if can_be_sent(numbers_of(symbols), cuts.blocks, limits) and allows(decoding, limits) {
+  claim if can_be_sent(numbers_of(symbols), cuts.blocks, limits)
+      and allows(decoding, limits)
+      and (if sent(symbols, cuts.blocks, limits, lists.encoding) returns bytes {
+        lists.suit(bytes)
+      }) {
     result is some(found) and identical(found, symbols)
   }
 
-  stream = sent(symbols, cuts.blocks, limits) catch _ { return none }
-  received<S>(stream, cuts.chunks, decoding) catch _ { none }
+  stream = sent(symbols, cuts.blocks, limits, lists.encoding) catch _ { return none }
+  proof if allows(decoding, limits) and lists.suit(stream) {
+    other_list_will_do(stream, [], decoding, lists.encoding.list, lists.decoding.list)
+  }
+
+  received<S>(stream, cuts.chunks, decoding, lists.decoding) catch _ { none }
 }
 
 // The default limits will do for any bytes, in blocks of any size.
@@ -259,18 +290,32 @@ spec fn Samples.can_be_sent(self, sizes: [Size], limits: Limits) -> Bool {
     and can_be_sent(numbers_of(@words), sizes, limits)
 }
 
-// A Decoder gives back what an Encoder was given, however it's cut, if its limits are no tighter.
+// A Decoder gives back what an Encoder was given, however it's cut, if its limits are no tighter
+// and its list has the presets that were taken.
 pub fn decoder_undoes_encoder(
   samples: Samples,
   cuts: Cuts,
   limits: Limits,
   decoding: Limits,
+  lists: Lists,
 ) -> Bool {
-  claim if samples.can_be_sent(cuts.blocks, limits) and allows(decoding, limits) { result }
+  claim if samples.can_be_sent(cuts.blocks, limits)
+      and allows(decoding, limits)
+      and (if sent(samples.bytes, cuts.blocks, limits, lists.encoding) returns stream {
+        lists.suit(stream)
+      })
+      and (if sent(samples.halves, cuts.blocks, limits, lists.encoding) returns stream {
+        lists.suit(stream)
+      })
+      and (if sent(samples.words, cuts.blocks, limits, lists.encoding) returns stream {
+        lists.suit(stream)
+      }) {
+    result
+  }
 
-  relayed(samples.bytes, cuts, limits, decoding) == samples.bytes
-    and relayed(samples.halves, cuts, limits, decoding) == samples.halves
-    and relayed(samples.words, cuts, limits, decoding) == samples.words
+  relayed(samples.bytes, cuts, limits, decoding, lists) == samples.bytes
+    and relayed(samples.halves, cuts, limits, decoding, lists) == samples.halves
+    and relayed(samples.words, cuts, limits, decoding, lists) == samples.words
 }
 
 // Returns what comes back from `encode` and then `decode`, and the stream's size.
@@ -279,16 +324,26 @@ fn recoded<S: Symbol>(
   limits: Limits,
   block_size: BlockSize,
   decoding: Limits,
+  lists: Lists,
 ) -> (List<S>?, Size) {
   proved require are_numbered(symbols)
   claim if can_be_coded(numbers_of(symbols), limits)
       and allows(decoding, limits)
+      and (if encode(symbols, limits, block_size, lists.encoding) returns bytes {
+        lists.suit(bytes)
+      })
       and is_on_one_core(symbols.size, min(block_size, limits.max_block_size), result.1) {
     result.0 is some(found) and identical(found, symbols)
   }
 
-  stream = encode(symbols, limits, block_size) catch _ { return (none, 0) }
-  (decode<S>(stream, decoding) catch _ { none }, stream.size)
+  stream = encode(symbols, limits, block_size, lists.encoding) catch _ { return (none, 0) }
+  proof if is_stream_for(stream, numbers_of(symbols), limits, lists.encoding.list)
+      and allows(decoding, limits)
+      and lists.suit(stream) {
+    other_list_will_do(stream, [], decoding, lists.encoding.list, lists.decoding.list)
+  }
+
+  (decode<S>(stream, decoding, lists.decoding) catch _ { none }, stream.size)
 }
 
 // Proofs can't follow `parallel.parts`, which `encode` and `decode` use for anything longer.
@@ -296,18 +351,32 @@ fn is_on_one_core(count: Size, block_size: BlockSize, stream_size: Size) -> Bool
   (count <= block_size or count < 131_072) and stream_size < 65_536
 }
 
-// `decode` undoes `encode`, if its limits are no tighter and neither shares the work among cores.
+// `decode` undoes `encode`, if its limits are no tighter, its list has the presets that were taken,
+// and neither shares the work among cores.
 pub fn decode_undoes_encode(
   samples: Samples,
   limits: Limits,
   block_size: BlockSize,
   decoding: Limits,
+  lists: Lists,
 ) -> Bool {
-  claim if samples.can_be_coded(limits) and allows(decoding, limits) { result }
+  claim if samples.can_be_coded(limits)
+      and allows(decoding, limits)
+      and (if encode(samples.bytes, limits, block_size, lists.encoding) returns stream {
+        lists.suit(stream)
+      })
+      and (if encode(samples.halves, limits, block_size, lists.encoding) returns stream {
+        lists.suit(stream)
+      })
+      and (if encode(samples.words, limits, block_size, lists.encoding) returns stream {
+        lists.suit(stream)
+      }) {
+    result
+  }
 
-  (bytes, byte_size) = recoded(samples.bytes, limits, block_size, decoding)
-  (halves, half_size) = recoded(samples.halves, limits, block_size, decoding)
-  (words, word_size) = recoded(samples.words, limits, block_size, decoding)
+  (bytes, byte_size) = recoded(samples.bytes, limits, block_size, decoding, lists)
+  (halves, half_size) = recoded(samples.halves, limits, block_size, decoding, lists)
+  (words, word_size) = recoded(samples.words, limits, block_size, decoding, lists)
   per_block = min(block_size, limits.max_block_size)
   (bytes == samples.bytes or not is_on_one_core(samples.bytes.size, per_block, byte_size))
     and (halves == samples.halves or not is_on_one_core(samples.halves.size, per_block, half_size))
@@ -321,20 +390,30 @@ pub fn cut_stream_is_noticed(
   size: Size,
   limits: Limits,
   decoding: Limits,
+  lists: Lists,
 ) -> Bool {
   claim result
 
-  stream = sent(symbols, cuts.blocks, limits) catch _ { return true }
+  stream = sent(symbols, cuts.blocks, limits, lists.encoding) catch _ { return true }
   if size >= stream.size { return true }
   proof whole_has_no_whole_start(stream, size)
-  (decode<u32>(stream[..size], decoding) catch _ { none }) is none
-    and (received<u32>(stream[..size], cuts.chunks, decoding) catch _ { none }) is none
+  (decode<u32>(stream[..size], decoding, lists.decoding) catch _ { none }) is none
+    and (received<u32>(stream[..size], cuts.chunks, decoding, lists.decoding) catch _ { none })
+      is none
 }
 
-// If a stream is accepted, nothing shorter that it starts with is, under any limits.
-pub proof fn cut_stream_is_refused(stream: [u8], size: Size, limits: Limits, others: Limits) {
+// If a stream is accepted, nothing shorter that it starts with is, under any limits or presets.
+pub proof fn cut_stream_is_refused(
+  stream: [u8],
+  size: Size,
+  limits: Limits,
+  others: Limits,
+  presets: Presets,
+  other_presets: Presets,
+) {
   require size <= stream.size
-  claim if decode<u32>(stream, limits) returns _ and decode<u32>(stream[..size], others) returns _ {
+  claim if decode<u32>(stream, limits, presets) returns _
+      and decode<u32>(stream[..size], others, other_presets) returns _ {
     size == stream.size
   }
 
@@ -342,21 +421,26 @@ pub proof fn cut_stream_is_refused(stream: [u8], size: Size, limits: Limits, oth
 }
 
 // The same goes for a Decoder, however the bytes were split.
-pub proof fn cut_stream_is_unfinished(stream: [u8], limits: Limits, decoder: Decoder<u32>) {
+pub proof fn cut_stream_is_unfinished(
+  stream: [u8],
+  limits: Limits,
+  presets: Presets,
+  decoder: Decoder<u32>,
+) {
   require decoder.pushed.is_prefix_of(stream), decoder.pushed.size < stream.size
-  claim if decode<u32>(stream, limits) succeeds { decoder.finish() fails }
+  claim if decode<u32>(stream, limits, presets) succeeds { decoder.finish() fails }
 
   if is_whole(stream) { whole_has_no_whole_start(stream, decoder.pushed.size) }
 }
 
 // No input can crash or hang a decoder, for any of the package's own symbols. A user's could panic.
-pub fn decode_anything(input: [u8], limits: Limits) {
+pub fn decode_anything(input: [u8], limits: Limits, presets: Presets) {
   claim never panics
   claim terminates
 
-  _ = decode<u8>(input, limits) catch _ { [] }
-  _ = decode<u16>(input, limits) catch _ { [] }
-  _ = decode<u32>(input, limits) catch _ { [] }
+  _ = decode<u8>(input, limits, presets) catch _ { [] }
+  _ = decode<u16>(input, limits, presets) catch _ { [] }
+  _ = decode<u32>(input, limits, presets) catch _ { [] }
 }
 
 pub fn unpack_anything(table: Table, input: [u8], count: Size) {

@@ -1,6 +1,8 @@
 import random
 import ./prefixcode { encode, pack }
-import ./src/samples { random_block, random_code, random_symbols, with_damage }
+import ./src/samples {
+  codes_and_symbols, prepared, random_block, random_code, random_symbols, with_damage,
+}
 
 // The proofs take std's claims on trust, so these run the real code on input that's nearly sound.
 test "damaged streams" (seed: u32) {
@@ -8,7 +10,7 @@ test "damaged streams" (seed: u32) {
   var bytes = Decoder<u8>.new(), halves = Decoder<u16>.new(), words = Decoder<u32>.new()
   count = 1 + rng.below(2 << rng.below(15))
   stream = with_damage(edit rng, encode(random_block(edit rng, 256, count)))
-  decode_anything(stream, Limits {})
+  decode_anything(stream, Limits {}, Presets.empty())
   expect (decode<u8>(stream) catch _ { [] }).size <= 8 * stream.size
   for chunk in stream.chunks(1 + rng.below(stream.size + 1)) {
     push_anything(edit bytes, edit halves, edit words, chunk)
@@ -43,17 +45,43 @@ test "round trips" (seed: u32, cuts: Cuts) {
     words,
   }
 
+  lists = Lists { encoding: Presets.empty(), decoding: Presets.empty() }
   limits = Limits { alphabet_size: 300, max_length: 8 + rng.below(25) }
-  expect decoder_undoes_encoder(samples, cuts, limits, Limits {
-    alphabet_size: 1000,
-    max_length: 32,
-  })
+  expect decoder_undoes_encoder(
+    samples,
+    cuts,
+    limits,
+    Limits { alphabet_size: 1000, max_length: 32 },
+    lists,
+  )
 
-  expect decode_undoes_encode(samples, limits, 1 + rng.below(3000), limits)
+  expect decode_undoes_encode(samples, limits, 1 + rng.below(3000), limits, lists)
 
   bounded = Limits { ..limits, max_block_size: 1 + rng.below(3000) }
-  expect decode_undoes_encode(samples, bounded, 1 + rng.below(3000), each(bounded, limits))
-  expect cut_stream_is_noticed(words, cuts, rng.below(words.size + 1), limits, limits)
+  expect decode_undoes_encode(samples, bounded, 1 + rng.below(3000), each(bounded, limits), lists)
+  expect cut_stream_is_noticed(words, cuts, rng.below(words.size + 1), limits, limits, lists)
+}
+
+test "round trips with presets" (seed: u32, cuts: Cuts) {
+  var rng = random.new(seed)
+  limits = Limits { alphabet_size: 2 + rng.below(100) }
+  (codes, words) = codes_and_symbols(edit rng, limits, 100)
+  samples = Samples {
+    bytes: words.map(word => u8(word)),
+    halves: words.map(word => u16(word)),
+    words,
+  }
+
+  lists = Lists {
+    encoding: prepared(codes),
+    decoding: prepared([random_code(edit rng, 9, 8)].list() + codes.reversed()),
+  }
+
+  expect decoder_undoes_encoder(samples, cuts, limits, limits, lists)
+  expect decode_undoes_encode(samples, limits, 1 + rng.below(100), limits, lists)
+  expect cut_stream_is_noticed(words, cuts, rng.below(words.size + 1), limits, limits, lists)
+  stream = encode(words, limits, 1 + rng.below(100), lists.encoding)
+  decode_anything(with_damage(edit rng, stream), limits, lists.decoding)
 }
 
 test "a code of your own comes back, and so do its words" (seed: u32, rest: List<u8>) {

@@ -17,6 +17,7 @@ import ./frames {
 import ./lanes { lane_count }
 import ./lookup { Entry }
 import ./preset { Preset, id_size }
+import ./presets { have_own_ids }
 import ./reading {
   end_after, field_reads_back, has_symbol, is_filled, is_symbol, nth, packed_words_read_back,
 }
@@ -74,6 +75,12 @@ pub spec fn names_preset(input: [u8]) -> Bool { input.size > 0 and input[0] >= 0
 // The id at the start of a block's code, if that has a whole one.
 pub spec fn id_at(input: [u8]) -> Int? {
   if names_preset(input) and input.size >= id_size { big_endian(input[..id_size]) } else { none }
+}
+
+// The id that a block names, given the block without its size.
+pub spec fn id_in(block: [u8]) -> Int? {
+  (size, head) = (leb128.end(block, 0), leb128.first(block))
+  if size > 0 and head / 2 > 0 and head % 2 == 1 { id_at(block[size..]) } else { none }
 }
 
 pub spec fn preset_with(presets: [Preset], id: Int) -> Preset? {
@@ -147,6 +154,16 @@ pub spec fn stream_of(
 
   block = try block_of(first_block(bytes), previous, limits, presets)
   block.numbers + try stream_of(bytes[frame_size(bytes)..], block.code, limits, presets)
+}
+
+// The decoder's list has each of the encoder's presets that a block of the stream names.
+pub spec fn has_taken(bytes: [u8], encoding: [Preset], decoding: [Preset]) -> Bool {
+  decreases bytes.size
+
+  if not starts_with_block(bytes) { return true }
+  (every preset in encoding {
+    id_in(first_block(bytes)) != preset.id or decoding.has(preset)
+  }) and has_taken(bytes[frame_size(bytes)..], encoding, decoding)
 }
 
 pub spec fn has_symbols<S: Symbol>(numbers: [u32]) -> Bool {

@@ -211,3 +211,29 @@ pub proof fn reading_moves_on<S: Symbol>(
   require is_block_read(first_block(rest), previous, limits, symbols, code, presets)
   claim is_read_up_to(whole, done + symbols, rest[frame_size(rest)..], code, limits, presets)
 }
+
+// A sound stream reads the same with any list that has the presets which it names.
+pub proof fn other_list_will_do(
+  bytes: [u8],
+  previous: [Entry],
+  limits: Limits,
+  encoding: [Preset],
+  decoding: [Preset],
+) {
+  require stream_of(bytes, previous, limits, encoding) is not none
+  require has_taken(bytes, encoding, decoding), have_own_ids(decoding)
+  decreases bytes.size
+  claim stream_of(bytes, previous, limits, decoding) == stream_of(bytes, previous, limits, encoding)
+
+  unfold stream_of(bytes, previous, limits, encoding)
+  unfold stream_of(bytes, previous, limits, decoding)
+  if starts_with_block(bytes)
+      and block_of(first_block(bytes), previous, limits, encoding) is some(block) {
+    prove block_of(first_block(bytes), previous, limits, decoding) == block by {
+      unfold block_of(first_block(bytes), previous, limits, encoding)
+      unfold block_of(first_block(bytes), previous, limits, decoding)
+    }
+
+    other_list_will_do(bytes[frame_size(bytes)..], block.code, limits, encoding, decoding)
+  }
+}
