@@ -150,6 +150,36 @@ pub fn description_reads_back(code: Code, rest: [u8], max_length: MaxLength) -> 
   found
 }
 
+// A stored preset reads back with the same words, under any limits that it fits.
+pub fn preset_reads_back(preset: Preset, limits: Limits) -> Preset fails Damaged {
+  claim if preset.fits(limits) { succeeds and result.has_same_words(preset) }
+
+  Preset.from_description(preset.description(), limits)
+}
+
+// Returns the size of a stream's first block, or none if it's refused.
+inline fn first_size<S: Symbol>(symbols: [S], limits: Limits, presets: Presets) -> Size? {
+  var encoder = Encoder(limits, presets)
+  (encoder.block(symbols) catch _ { return none }).size
+}
+
+fn is_no_worse<S: Symbol>(symbols: [S], limits: Limits, presets: Presets) -> Bool {
+  claim result
+
+  found = first_size(symbols, limits, presets)
+  plain = first_size(symbols, limits, Presets.empty()) else return found is none
+  found is some(size) and size <= plain
+}
+
+// Presets never make a message of one block larger, or change whether it's refused.
+pub fn presets_do_no_harm(samples: Samples, limits: Limits, presets: Presets) -> Bool {
+  claim result
+
+  is_no_worse(samples.bytes, limits, presets)
+    and is_no_worse(samples.halves, limits, presets)
+    and is_no_worse(samples.words, limits, presets)
+}
+
 // The limits allow these symbols, in blocks of these sizes and then one of the rest.
 spec fn can_be_sent(numbers: [u32], sizes: [Size], limits: Limits) -> Bool {
   can_be_coded(numbers, limits)

@@ -80,6 +80,7 @@ test "round trips with presets" (seed: u32, cuts: Cuts) {
   expect decoder_undoes_encoder(samples, cuts, limits, limits, lists)
   expect decode_undoes_encode(samples, limits, 1 + rng.below(100), limits, lists)
   expect cut_stream_is_noticed(words, cuts, rng.below(words.size + 1), limits, limits, lists)
+  expect presets_do_no_harm(samples, limits, lists.encoding)
   stream = encode(words, limits, 1 + rng.below(100), lists.encoding)
   decode_anything(with_damage(edit rng, stream), limits, lists.decoding)
 }
@@ -89,5 +90,6 @@ test "a code of your own comes back, and so do its words" (seed: u32, rest: List
   code = random_code(edit rng, 2 + rng.below(255), 1 + rng.below(32))
   words = random_symbols(edit rng, code, 1 + rng.below(500))
   expect description_reads_back(code, rest, 32) == code
+  expect preset_reads_back(Preset(code), Limits { max_length: 32 }) == Preset(code)
   expect unpack_undoes_pack(code, words.map(word => u8(word)), words.map(word => u16(word)), words)
 }

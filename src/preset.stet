@@ -5,7 +5,7 @@ must only panic explicitly
 import crc
 import ./code { Code }
 import ./damaged { Damaged }
-import ./described { describes, description_of }
+import ./described { description_of, is_description }
 import ./description { describe_entries, is_allowed, read_entries }
 import ./entries { entries_in, is_code, numbers_of, times_in }
 import ./lengths { CountsTooLarge, Length, MaxLength, TooManySymbols }
@@ -78,6 +78,11 @@ fn preset_of(take entries: List<Entry>) -> Preset {
   Preset { id: crc.crc32(0, describe_entries(entries)) | id_mark, entries, longest }
 }
 
+// It has no word over the cap or outside the alphabet.
+pub spec fn Preset.fits(self, limits: Limits) -> Bool { fits(@entries, limits) }
+
+pub spec fn Preset.has_same_words(self, other: Preset) -> Bool { @entries == other.entries }
+
 // The size of the smallest alphabet that has all of its words.
 internal fn Preset.alphabet_size(self) -> AlphabetSize {
   if @entries.last() is some(last) { Int(last.symbol) + 1 } else { 0 }
@@ -91,7 +96,7 @@ internal inline fn Preset.is_within(self, limits: Limits) -> Bool {
 
 // Returns the bytes to store, which are those that `describe` gives for its code.
 pub fn Preset.description(self) -> List<u8> {
-  claim describes(result, @entries)
+  claim is_description(description_of(result), @entries, result.size)
 
   describe_entries(@entries)
 }

@@ -25,7 +25,8 @@ import ./described { bytes_of }
 import ./description { read_padding, read_table }
 import ./entries { is_code, numbers_of }
 import ./frames {
-  Head, frame_at, frame_is_kept, is_too_large, is_whole, starts_with_block, too_large_is_kept,
+  Head, first_block, frame_at, frame_is_kept, is_too_large, is_whole, starts_with_block,
+  too_large_is_kept,
 }
 import ./lanes { Position, Positions, are_in_reach, are_starts, lane_count }
 import ./lengths { MaxLength, TooManySymbols }
@@ -35,7 +36,7 @@ import ./presets { Prepared, Presets }
 import ./reading { reading_goes_on }
 import ./streamed {
   More, are_blocks_for, are_symbols, block_of, blocks_end, blocks_go_on, body_of, can_be_coded,
-  fits, has_symbols, id_at, is_read_up_to, is_stream_for, names_preset, preset_with,
+  fits, has_symbols, id_at, id_in, is_read_up_to, is_stream_for, names_preset, preset_with,
   next_block_is_sound, reading_moves_on, sound_stream,
 }
 import ./symbol { AlphabetSize, Symbol, UnknownSymbol }
@@ -107,6 +108,15 @@ pub fn Encoder.block<S: Symbol>(edit self, symbols: [S]) -> List<u8>
   claim (fails BlockTooLarge) == is_too_large
   claim if fails {
     identical(self, old self) and (is_too_large or not can_be_coded(numbers_of(symbols), @limits))
+  }
+
+  // Its presets and its last code have no say in which blocks are refused.
+  claim if symbols.size > 0 and not is_too_large {
+    if Plan.of(symbols, @limits.alphabet_size, @limits.max_length) returns _ {
+      succeeds
+    } else {
+      fails
+    }
   }
 
   // It chooses among a best code within its cap, its presets and the code that it last used.
@@ -229,6 +239,13 @@ pub spec fn code_in(current: Current?) -> [Entry] {
   }
 }
 
+pub spec fn is_named_preset(current: Current?, id: Int, presets: [Preset], limits: Limits) -> Bool {
+  current is some(:preset(taken))
+    and taken.preset.id == id
+    and presets.has(taken.preset)
+    and fits(taken.preset.entries, limits)
+}
+
 // How many words are in the table, if the reader built it.
 pub spec fn words_built(current: Current?) -> Int {
   if current is some(:fresh(table)) { table.code.size } else { 0 }
@@ -324,6 +341,21 @@ pub fn Decoder.next(edit self) -> List<S>? fails Damaged {
   }
 
   claim if (old self).is_at_too_large() { fails :block_too_large }
+
+  // A block that names a preset is only read with the one that has that id, and within the limits.
+  spec named = id_in(first_block((old @buffer)[old @position..]))
+  claim if succeeds and result is not none and named is some(id) {
+    is_named_preset(@current, id, @presets.list, @limits)
+  }
+
+  claim if named is some(id)
+      and preset_with(@presets.list, id) is none
+      and not (old self).is_at_too_large() {
+    fails :unknown_preset(reported) and reported == id
+  }
+
+  // No other block can bring in a preset.
+  claim named is not none or @current is not some(:preset(_)) or identical(@current, old @current)
 
   // It never fails on the start of a sound stream.
   claim if fails {
@@ -423,6 +455,15 @@ pub fn append_block<S: Symbol>(
     identical(current, old current)
   }
 
+  claim match id_in(block) {
+    some(id) => if succeeds { is_named_preset(current, id, presets.list, limits) }
+    none => current is not some(:preset(_)) or identical(current, old current)
+  }
+
+  claim if id_in(block) is some(id) and preset_with(presets.list, id) is none {
+    fails :unknown_preset(reported) and reported == id
+  }
+
   claim words_built(current) <= max(words_built(old current), symbols.size - old symbols.size)
   claim if block_of(block, code_in(old current), limits, presets.list) is some(found)
       and has_symbols<S>(found.numbers) {
@@ -448,6 +489,12 @@ pub inline fn read_code(
   presets: Presets,
 ) -> (Current, Size) fails Damaged {
   claim if succeeds and result.0 is :fresh(table) { table.code.size <= count <= 8 * input.size }
+  claim if succeeds {
+    match id_at(input) {
+      some(id) => is_named_preset(result.0, id, presets.list, limits) and result.1 == id_size
+      none => result.0 is :fresh(_)
+    }
+  }
 
   if input.first() is some(first) and first >= 0x80 {
     id = input.be32(0) else fail :truncated
