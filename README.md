@@ -41,6 +41,35 @@ fn main() {
 }
 ```
 
+## Presets for short messages
+A short message can spend more on describing its code than the code saves. A preset is a code that both ends already have, so a block names it in four bytes.
+
+```stet
+import local/prefixcode { Limits, Preset, Presets }
+
+fn main() {
+  // Train a preset on typical messages, and ship its description to both ends.
+  limits = Limits { max_block_size: 1000 }
+  lines = "she sells sea shells\n".repeat(100).lines()
+  stored = Preset.train(lines.map(line => copy line.bytes), limits).description()
+
+  // Each end reads it back, and prepares its list once for any number of streams.
+  preset = Preset.from_description(stored, limits)
+  presets = Presets([preset], limits)
+  Console.print("using preset {preset.id.hex(8)}")
+
+  encoded = prefixcode.encode("she sees seals".bytes, limits, presets: presets)
+  Console.print(prefixcode.decode<u8>(encoded, limits, presets).utf8_lossy())
+}
+```
+
+`Encoder(limits, presets)` and `Decoder<u8>.new(limits, presets)` take a list too. Training gives every symbol of the alphabet a word, even one that's not in the samples. `Preset(code)` makes a preset of any code of yours.
+
+- Each block takes the cheapest of the previous code, a preset and a fresh code. A stream that takes no preset has the same bytes as with no list.
+- A decoder needs the presets that were taken, in any order and among any others. At one that it lacks, it fails with `:unknown_preset(id)`. So to replace a preset, add the new one to the decoders' lists first, and keep the old one there for as long as its messages last.
+- `Presets` fails with a `BadPreset` if a preset has a word beyond the limits, or two different ones have the same id. Give streams those same limits. Under tighter ones, an encoder passes over a preset that's beyond them, and a decoder refuses it.
+- **An id catches mix-ups, but not forgery.** It's the CRC-32 of the description with its highest bit set, so anyone can make another preset with the same id. Get your presets from a source that you trust.
+
 ## A format of your own
 
 ```stet
@@ -68,8 +97,9 @@ fn main() {
 ## Good to know
 - The formats are at the top of src/stream.stet and src/description.stet. There's no checksum, so a flipped bit can give wrong symbols.
 - An alphabet has at most 2^32 symbols, and counts can add up to 2^56.
-- A stream's `alphabet_size` can be as large as 2^32, so any u32 can be a symbol. A block that's far shorter than its alphabet is sorted and searched, which takes tens of nanoseconds for each symbol. But a `Code` has an item for each symbol of the alphabet, so `count_symbols` and `read_description` take time and memory in proportion to it.
+- A stream's `alphabet_size` can be as large as 2^32, so any u32 can be a symbol. A block that's far shorter than its alphabet is sorted and searched, which takes tens of nanoseconds for each symbol. But a `Code` has an item for each symbol of the alphabet, so `count_symbols`, `read_description` and `Preset.train` take time and memory in proportion to it. So can `Preset.from_description`, since a few bytes can give every symbol a word.
 - A block's time depends on its own symbols, and hardly at all on the size of the code that it reuses. Ten symbols take an Encoder about a microsecond under a code of 65,536 words. For that, it keeps its current code's words between blocks, which take at most 2 KB or 256 bytes for each symbol of the longest block that used them.
+- Once a list is prepared, a message's time hardly depends on its presets' sizes, even if every block switches preset. With presets of 65,536 words, a block of ten symbols takes about a microsecond to encode and less to decode. It does depend on how many there are, since an encoder tries each one for each block. Streams share a list's tables, and its words take at most 16 MB for a preset, or 256 bytes for each word if that's more.
 - A Decoder keeps what it's pushed until `next` reads it. So call `next` after each `push`, and stop pushing once it fails.
 - Decoding a stream takes time and memory in proportion to its size, whatever the limits. The worst hostile streams that we've made decode at 1 MB/s on one core, and take up to 200 times their size in memory.
 - `encode` and `decode` share a long stream's blocks among the processor's cores. The bytes and the failures are the same on any number of them, and `STET_CORES` sets a limit. An Encoder or a Decoder uses only its caller's thread.
@@ -93,12 +123,18 @@ proved.stet states most of these, and the others are claims on the types and fun
 - No word of a `Code` begins another.
 - `Code.from_counts` gives a word within the cap to every symbol that occurs, and no other such prefix code, canonical or not, has a smaller total. Every word has at least one bit. Within the sizes above, it fails only if there's no such code.
 - `choose_code` reuses the previous code exactly when that's within the cap, covers every counted symbol, and takes no more bits than the best code plus its description.
-- Streams have quicker code for these jobs, which is proved too. `Plan.of` counts a block's symbols and finds the lengths of a best prefix code within the cap, and `words_for` gives those their canonical words. `Plan.lay_out` reuses the previous code exactly when it covers the block, and takes no more bits than that best code plus its description. An Encoder applies those to its own cap and the code that it last used.
+- Streams have quicker code for these jobs, which is proved too. `Plan.of` counts a block's symbols and finds the lengths of a best prefix code within the cap, and `words_for` gives those their canonical words. `Plan.lay_out` takes the cheapest choice that covers the block: the previous code, a preset within the limits plus 32 bits, or that best code plus its description. A tie goes to the earlier of those, and among presets to the earlier in the list. An Encoder applies those to its own limits, its own list and the code that it last used.
+
+**Presets**
+- `Presets` refuses a list exactly when a preset has a word beyond the limits, or two different ones have the same id.
+- A stored preset reads back with the same words, under any limits that it fits.
+- Presets never make an Encoder's first block larger, or change whether it's refused. An Encoder never uses a code that's beyond its limits.
+- If a block names an id, a Decoder only accepts it if its list has a preset with that id and within its limits, which then becomes its code. No other block brings a preset in. If the list lacks the id, `next` fails with `:unknown_preset(id)`, unless the block is too large.
 
 **Round trips**
-- A Decoder gives back exactly the symbols that an Encoder was given, however they were split into blocks and the bytes into chunks, if its limits are no tighter.
+- A Decoder gives back exactly the symbols that an Encoder was given, however they were split into blocks and the bytes into chunks, if its limits are no tighter and its list has the presets that the stream names.
 - An Encoder fails with `BlockTooLarge` exactly when a block has over `max_block_size` symbols. It refuses any other only if a symbol is outside the alphabet, or no code within the cap could cover it. The default limits will do for any bytes. A failure leaves an Encoder or a Decoder as it was.
-- `decode` undoes `encode`, if its limits are no tighter, when both stay on one core. That's for a stream of under 65,536 bytes, with one block or under 131,072 symbols.
+- `decode` undoes `encode` on the same terms, when both stay on one core. That's for a stream of under 65,536 bytes, with one block or under 131,072 symbols.
 - `unpack` undoes `pack`, which only refuses a symbol that has no word.
 - `Table.read` succeeds exactly when a whole word is next, and then returns its symbol and moves past just that word.
 - `read_description` undoes `describe`, whatever bytes follow.
@@ -108,7 +144,7 @@ proved.stet states most of these, and the others are claims on the types and fun
 - If `decode` accepts a stream, then neither it nor `Decoder.finish` accepts that stream cut short. Nor do they accept an Encoder's stream cut short.
 - With a `max_block_size` of N, whenever `next` returns none, at most 16 × N + 74 bytes are unread, and no block that it returns has over N symbols. After a `push`, a Decoder holds no more bytes that it has read than bytes that it hasn't.
 - `next` and `finish` fail with `:block_too_large` once the next block's size has arrived and is over 16 × N + 64, or once that block is whole and says that it has over N symbols.
-- A Decoder never returns an empty block, and the table that it keeps has no more words than it has returned symbols.
+- A Decoder never returns an empty block, and a table that it builds has no more words than it has returned symbols.
 - `decode` and `unpack` return at most eight symbols for each byte, and `unpack` returns as many as you asked for. `Table.read` returns a symbol of the alphabet, and a description never gives a word to a symbol outside it.
 
 In the whole package, no index is out of range and no sum overflows. `Encoder.block`, `pack` and `describe` never loop forever.
@@ -121,7 +157,8 @@ The rules about encoding, `describe` and `choose_code` are proved for calls that
 ## What's only tested
 - **Longer streams come back exactly from `encode` and `decode`.** Each core runs the proved code for a block, but a proof can't follow `parallel.parts`, so it can't say that each block gets the right code and the right place. Batches and parts of any size are compared with src/plain.tests in their bytes, symbols and failures, and test/large.stet compares real threads with an Encoder and a Decoder. If you need the proof for a long stream, use those two.
 - `encode` chooses the same codes as an Encoder would. Among equally good codes, both choose that of `Code.from_counts`.
+- Training gives the code that `Code.from_counts` would for the samples' counts plus 1, and fails as that and `count_symbols` do. An id is the CRC-32 that's described above, and is the same after it's read back. A stream that takes no preset has the bytes that it would with no list.
 - Damage other than a cut is refused where the format rules it out, and with the right failure. So is a stream beyond the decoder's `max_length`, and one beyond the `max_block_size` of `decode`, which uses a Decoder's check.
-- What "Good to know" says about time and memory. test/short_blocks.stet times blocks that reuse a large code.
+- What "Good to know" says about time and memory. test/short_blocks.stet times blocks that reuse a large code, and messages that switch between large presets.
 - Descriptions are compact, and an Alphabet gives its values back.
 - The formats are those that the comments give, and the words are in DEFLATE's order. These have examples worked by hand.

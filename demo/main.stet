@@ -1,6 +1,6 @@
 // A tour of the package.
 
-import prefixcode { Alphabet, Code, Decoder, Encoder, Limits }
+import prefixcode { Alphabet, Code, Decoder, Encoder, Limits, Preset, Presets }
 
 // A tighter cap shortens the rare symbols' words, and adds a little to the total.
 fn show_caps() {
@@ -42,8 +42,22 @@ fn show_words() {
   Console.print("{encoded.size} bytes: {decoded.join(" ")}")
 }
 
+// A short message is smaller if it can name a code that both ends have.
+fn show_preset() {
+  samples = List.filled(100, copy "she sells sea shells".bytes)
+  stored = Preset.train(samples).description()
+  presets = Presets([Preset.from_description(stored)])
+  message = "she sees seals".bytes
+  encoded = prefixcode.encode(message, presets: presets)
+  decoded = prefixcode.decode<u8>(encoded, presets: presets).utf8_lossy()
+  Console.print(
+    "{encoded.size} bytes, and {prefixcode.encode(message).size} with no preset: {decoded}"
+  )
+}
+
 fn main() {
   show_caps()
   show_stream()
   show_words()
+  show_preset()
 }

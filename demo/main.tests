@@ -12,5 +12,6 @@ test "the tour" {
     "8 bytes: she sees seals sell",
     "24 bytes: a quick brown fox",
     "9 bytes: to be or not to be",
+    "12 bytes, and 20 with no preset: she sees seals",
   ]
 }
