@@ -157,11 +157,7 @@ internal fn Table.of_entries(entries: [Entry], alphabet_size: Size) -> Table {
   claim result.code == entries
 
   var roster = Roster(entries.size)
-  for at, entry in entries {
-    invariant roster.entries == entries[..at]
-
-    roster.add(entry.symbol, entry.length)
-  }
+  for entry in entries { roster.add(entry.symbol, entry.length) }
 
   Table.of(roster, alphabet_size) catch Oversubscribed(_) { never }
 }

@@ -62,7 +62,6 @@ fn trained_code<S: Symbol>(symbols: [S], alphabet_size: AlphabetSize, max_length
   }
 
   counts = count_symbols(symbols, alphabet_size).map(count => Size(count + 1))
-  prove counts == training_counts(numbers, alphabet_size)
   Code.from_counts(counts, max_length)
 }
 

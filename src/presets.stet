@@ -70,9 +70,6 @@ pub fn Presets.new(presets: [Preset], limits: Limits = Limits {}) -> Presets fai
   var prepared = List<Frozen<Prepared>>()
   for at, preset in presets {
     invariant prepared.size == at and have_own_ids(presets[..at])
-    invariant every i in 0..at {
-      prepared[i].preset == presets[i] and fits(presets[i].entries, limits)
-    }
 
     if preset.alphabet_size() > limits.alphabet_size { fail :outside_alphabet(preset.id) }
     if preset.longest > limits.max_length { fail :word_too_long(preset.id) }

@@ -257,9 +257,5 @@ pub proof fn description_starts_with_zero(input: [u8]) {
   require description_of(input) is some(found) and found.entries.size > 0
   claim input.size == 0 or input[0] < 0x80
 
-  if input.size > 0 and input[0] >= 0x80 {
-    prove number_at(input, 0, 1) == 1
-    zeros_are_found(input, 0, 0)
-    unfold description_of(input)
-  }
+  if input.size > 0 and input[0] >= 0x80 { zeros_are_found(input, 0, 0) }
 }

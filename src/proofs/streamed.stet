@@ -225,14 +225,9 @@ pub proof fn other_list_will_do(
   decreases bytes.size
   claim stream_of(bytes, previous, limits, decoding) == stream_of(bytes, previous, limits, encoding)
 
-  unfold stream_of(bytes, previous, limits, encoding)
-  unfold stream_of(bytes, previous, limits, decoding)
   if starts_with_block(bytes)
       and block_of(first_block(bytes), previous, limits, encoding) is some(block) {
-    prove block_of(first_block(bytes), previous, limits, decoding) == block by {
-      unfold block_of(first_block(bytes), previous, limits, encoding)
-      unfold block_of(first_block(bytes), previous, limits, decoding)
-    }
+    prove block_of(first_block(bytes), previous, limits, decoding) == block
 
     other_list_will_do(bytes[frame_size(bytes)..], block.code, limits, encoding, decoding)
   }
