@@ -99,7 +99,7 @@ fn main() {
 - An alphabet has at most 2^32 symbols, and counts can add up to 2^56.
 - A stream's `alphabet_size` can be as large as 2^32, so any u32 can be a symbol. A block that's far shorter than its alphabet is sorted and searched, which takes tens of nanoseconds for each symbol. But a `Code` has an item for each symbol of the alphabet, so `count_symbols`, `read_description` and `Preset.train` take time and memory in proportion to it. So can `Preset.from_description`, since a few bytes can give every symbol a word.
 - A block's time depends on its own symbols, and hardly at all on the size of the code that it reuses. Ten symbols take an Encoder about a microsecond under a code of 65,536 words. For that, it keeps its current code's words between blocks, which take at most 2 KB or 256 bytes for each symbol of the longest block that used them.
-- Once a list is prepared, a message's time hardly depends on its presets' sizes, even if every block switches preset. With presets of 65,536 words, a block of ten symbols takes about a microsecond to encode and less to decode. It does depend on how many there are, since an encoder tries each one for each block. Streams share a list's tables, and its words take at most 16 MB for a preset, or 256 bytes for each word if that's more.
+- Once a list is prepared, a message's time hardly depends on its presets' sizes, even if every block switches preset. With presets of 65,536 words, a block of ten symbols takes about a microsecond to encode and less to decode. It does depend on how many there are, since an encoder tries each one for each block, which `encode` does on one core. Streams share a list's tables, and its words take at most 16 MB for a preset, or 256 bytes for each word if that's more.
 - A Decoder keeps what it's pushed until `next` reads it. So call `next` after each `push`, and stop pushing once it fails.
 - Decoding a stream takes time and memory in proportion to its size, whatever the limits. The worst hostile streams that we've made decode at 1 MB/s on one core, and take up to 200 times their size in memory.
 - `encode` and `decode` share a long stream's blocks among the processor's cores. The bytes and the failures are the same on any number of them, and `STET_CORES` sets a limit. An Encoder or a Decoder uses only its caller's thread.

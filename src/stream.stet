@@ -3,7 +3,7 @@
 //   a varint     the size in bytes of the rest of the block
 //   a varint     twice the number of symbols, which is never 0, plus 1 if the block has a code
 //   the code     a fresh code's description, which starts with a 0 bit, or the four bytes of a
-//                preset's id, which start with a 1. With neither, the previous block's code is used.
+//                preset's id, which start with a 1. With neither, the previous code is used.
 //                A fresh code has at most as many words as its block has symbols
 //   lane starts  in a block of 2,048 symbols or more, the bits at which the words of the last three
 //                quarters start. A quarter is count / 4 symbols, and the last has the rest too.
