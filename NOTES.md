@@ -1,7 +1,7 @@
 # Notes
 
 ## Open questions about the spec
-- **What if a list of presets is used with tighter limits than it was prepared for?** The ticket says that no preset may let a stream get past its limits, and that the same blocks are refused as before. So an encoder passes over a preset that has a word beyond the stream's cap or alphabet. A decoder refuses a block that names one with `:alphabet_too_large` or `:word_too_long`, as it would that code's description.
+- **Is a number of symbols "damaged" if its block has too few bytes for that many?** Nothing tells that from words that were lost, which a skip has to get past. So a skip succeeds and returns the number, up to `max_block_size`. It only fails, with `:bad_header`, if the number is 0 or its varint doesn't end.
 
 ## Rules that must always hold
 1. No code word begins another.
@@ -11,19 +11,21 @@
 5. I get back exactly the symbols that I encoded, however the bytes are split on the way. That's about undamaged streams: a stream has no checksum.
 6. Damaged input never crashes the decoder or makes it take memory out of proportion to the stream, and a stream that's cut short is never taken for a whole one.
 7. A fresh code has no more words than its block has symbols. A decoder refuses one that has, with `:bad_description`. A preset may have more.
-8. With a `max_block_size` of N, whenever `next` returns none, at most 16 × N + 74 of the bytes that I pushed are still unread. No block that it returns has more than N symbols.
+8. With a `max_block_size` of N, whenever `next` or `skip` returns none, at most 16 × N + 74 of the bytes that I pushed are still unread. No block that they return or skip has more than N symbols.
 9. Whatever is encoded under some limits decodes exactly under the same or looser ones, `max_block_size` included, if the decoder's list has the presets that were taken, in any order and among any others. No limit is stored in the stream.
 10. No block could have been written in fewer bits by another of its three choices: the previous code, a preset plus 32 bits, or a fresh code plus its description. So presets never make a message of one block larger.
 11. A block is never decoded with a preset other than one whose id was named.
 12. No preset lets a stream get past its limits.
+13. A skip moves past exactly one block, however the bytes were split into chunks.
+14. If the block could have been read, the number that a skip returns is how many symbols reading would have given.
 
 ## Other rules
 - The same counts and cap always give the same code. Among symbols with equal counts, a lower one never gets a shorter word than a higher one.
 - A block with no symbols isn't written, and a decoder refuses one with `:bad_header`.
 - `encode` makes blocks of `block_size` or `max_block_size` symbols, whichever is smaller. `Encoder.block` never splits a block: it refuses one that's over the limit with `BlockTooLarge`, before any other failure.
-- With a `max_block_size` of N, `decode`, `next` and `finish` fail with `:block_too_large` as soon as a block's whole first varint is over 16 × N + 64. So they do at a whole block that says it has more than N symbols, before its code or words are looked at. Earlier blocks, and their failures, come first. At a whole block with any other damage, or an unknown preset, `finish` fails with `UnreadBlock`.
+- With a `max_block_size` of N, `decode`, `next`, `skip` and `finish` fail with `:block_too_large` as soon as a block's whole first varint is over 16 × N + 64. So they do at a whole block that says it has more than N symbols, before its code or words are looked at. Earlier blocks, and their failures, come first. At a whole block with any other damage, or an unknown preset, `finish` fails with `UnreadBlock`.
 - A block's time depends on its own symbols, and hardly at all on the size of the code that it reuses, or on the sizes of the presets in a prepared list.
-- A refused block leaves an Encoder as it was, and the stream can go on. A damaged block leaves a Decoder as it was, so it fails there again.
+- A refused block leaves an Encoder as it was, and the stream can go on. A damaged block leaves a Decoder as it was, so reading fails there again until the block is skipped.
 - Padding has to be zeros, and nothing may follow a stream's last byte. A varint with needless bytes is accepted, even the zero that ends a stream, though it's never written.
 - Lengths may leave patterns unused. Meeting such a pattern, or a symbol that doesn't fit the type being decoded, fails with `:unknown_word`.
 - A tie among a block's choices goes to the previous code, then to the earliest preset in the list, and then to a fresh code. A preset that's taken becomes the previous code.
@@ -32,3 +34,7 @@
 - A preset is just its words, so codes that differ only in how many symbols follow their last word make the same one. Its id is the CRC-32 of the description that `describe` writes, with the highest bit set, even if it was read from another description of those words. Nothing may follow a stored preset.
 - Preparing refuses the first preset in the list that has a word outside the alphabet, a word over the cap, or the id of an earlier one with other words. The same preset twice is harmless, and so is one with no words, which is never taken.
 - A block whose code starts with a 1 bit names a preset. If it ends inside the id, it fails with `:truncated`. If the id isn't in the list, or there's no list, it fails with `:unknown_preset(id)`, after the check for a block that's too large and before any damage to its words.
+- Under tighter limits than a list was prepared for, an encoder passes over a preset that has a word beyond the stream's cap or alphabet. A decoder refuses to read a block that names one, with `:alphabet_too_large` or `:word_too_long`, as it would that code's description.
+- A skip needs only a block's size and its number of symbols to be sound, and a skipped block counts as read. It returns none if no whole block is waiting. It fails as reading does at a block that's too large, a damaged size or number, or bytes after the stream's end, and then changes nothing.
+- A skipped block's code still becomes the previous code, even if its words are damaged. If reading would have refused the code itself, then reading a block that reuses it fails in the same way, and never falls back on an earlier code. Such a block can be skipped too.
+- A skip's time hardly depends on how many symbols its block has.
