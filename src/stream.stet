@@ -180,8 +180,8 @@ pub fn Encoder.finish(take self) -> List<u8> {
   [0]
 }
 
-// Reads a stream that arrives in chunks of any size. After each `push`, call `next` until it
-// returns none. When the input ends, call `finish`.
+// Reads a stream that arrives in chunks of any size. After each `push`, call `next` or `skip`
+// until it returns none. When the input ends, call `finish`.
 pub type Decoder<S: Symbol> {
   pub readonly limits: Limits,
   pub readonly presets: Presets,
@@ -221,19 +221,21 @@ spec fn is_in_step<S: Symbol>(
     and is_read_up_to(pushed + more, returned, unread + more, code, limits, presets)
 }
 
-// The code that a reader is using. A preset's table is shared with its list.
-pub type Current = fresh(Table) | preset(Frozen<Prepared>)
+// The code that a reader is using. A preset's table is shared with its list. If a skipped block's
+// code was refused, the blocks that reuse it are refused for the same reason.
+pub type Current = fresh(Table) | preset(Frozen<Prepared>) | refused(Damaged)
 
-pub inline fn Current.table(self) -> read Table {
+pub inline fn Current.table(self) -> read Table fails Damaged {
   match self {
     :fresh(table) => table
     :preset(prepared) => prepared.table
+    :refused(damage) => fail damage
   }
 }
 
 pub spec fn code_in(current: Current?) -> [Entry] {
   match current {
-    none => []
+    none | some(:refused(_)) => []
     some(:fresh(table)) => table.code
     some(:preset(prepared)) => prepared.preset.entries
   }
@@ -321,7 +323,7 @@ pub fn Decoder.push(edit self, chunk: [u8]) {
 }
 
 // Returns the next block's symbols, or none if no whole block is waiting. A failure changes
-// nothing, so a damaged block can't be skipped by mistake.
+// nothing, so it takes a `skip` to get past a damaged block.
 pub fn Decoder.next(edit self) -> List<S>? fails Damaged {
   claim @limits == old @limits and @presets.list == old @presets.list and @pushed == old @pushed
   claim if succeeds and result is some(block) {
@@ -414,7 +416,26 @@ pub fn Decoder.next(edit self) -> List<S>? fails Damaged {
   symbols
 }
 
-// Fails unless the whole stream has arrived, and all of its blocks have been read.
+// Passes over the next block without decoding its symbols, and returns how many it says it has, or
+// none if no whole block is waiting. Only the block's size and that number have to be sound. A
+// failure changes nothing.
+pub fn Decoder.skip(edit self) -> Int? fails Damaged {
+  :block(start, end) = frame_at(@buffer, @position, @limits.max_block_size) else return none
+  block = @buffer[start..end]
+  head = Head.of(block)
+
+  // Later blocks may reuse this one's code, and must never be read with the code before it.
+  if head.has_code {
+    @current = read_code(block[head.size..], head.count, @limits, @presets).0 catch damage {
+      :refused(damage)
+    }
+  }
+
+  @position = end
+  head.count
+}
+
+// Fails unless the whole stream has arrived, and all of its blocks have been read or skipped.
 pub fn Decoder.finish(self) fails Damaged | UnreadBlock {
   claim succeeds == (is_whole(@pushed) and @is_drained())
   claim (fails :block_too_large) == @is_at_too_large()

@@ -94,7 +94,7 @@ test "a block of no symbols is refused, whether its code is fresh or reused" {
   expect decoded(first + [1, 0, 0]) fails :bad_header
 }
 
-test "a block can't be skipped, whether it's damaged or just unread" {
+test "a block isn't passed over by mistake, whether it's damaged or just unread" {
   var decoder = Decoder<u8>.new(Limits { max_length: 1 })
   decoder.push(encoded([copy "abc".bytes]))
   expect decoder.finish() fails UnreadBlock {}

@@ -1,0 +1,160 @@
+// Skipping blocks, as a user sees it.
+
+import /prefixcode { Decoder, Limits, Presets, UnreadBlock }
+import ./samples { preset_p, preset_q }
+
+const eight = Limits { alphabet_size: 8 }
+const low: List<u8> = [0, 1, 0, 2, 0, 1, 0, 3]
+const high: List<u8> = [7, 6, 7, 5, 7, 6, 7, 4]
+const fives: List<u8> = List.filled(40, u8(5))
+
+const low_with_p: List<u8> = [0x07, 0x11, 0xb3, 0x46, 0x30, 0xa0, 0x4c, 0x9c]
+const high_with_q: List<u8> = [0x07, 0x11, 0xf6, 0xcb, 0x3a, 0x41, 0x4c, 0x9c]
+const fresh_fives: List<u8> = [0x0a, 0x51, 0x38, 0x00, 0x41, 0x16, 0x00, 0x00, 0x00, 0x00, 0x00]
+const end: List<u8> = [0]
+
+// This has no code of its own. It's `low` after P, and `high` after Q.
+const reusing: List<u8> = [0x03, 0x10, 0x4c, 0x9c]
+
+// Eight more fives, after `fresh_fives`. Under P, it would be eight zeros.
+const more_fives: List<u8> = [0x02, 0x10, 0x00]
+
+const five_blocks: List<List<u8>> = [low_with_p, reusing, high_with_q, fresh_fives, low_with_p, end]
+
+// A decoder that has been pushed the parts. Its list is spelled with the letters P and Q.
+fn given(parts: [List<u8>], letters: Str = "", limits: Limits = eight) -> Decoder<u8> {
+  list = letters.bytes.map(letter => if letter == 'P' { preset_p() } else { preset_q() })
+  var decoder = Decoder<u8>.new(limits, Presets(list, eight))
+  decoder.push(parts.flatten())
+  decoder
+}
+
+test "skips and reads can take turns" {
+  var decoder = given(five_blocks, "PQ")
+  expect decoder.next() == low
+  expect decoder.skip() == 8
+  expect decoder.next() == high
+  expect decoder.skip() == 40
+  expect decoder.next() == low
+  expect decoder.skip() is none
+  decoder.finish()
+}
+
+test "a skip needs no presets, and a skipped block counts as read" {
+  var decoder = given(five_blocks)
+  for count in [8, 8, 8, 40] { expect decoder.skip() == count }
+  expect decoder.finish() fails UnreadBlock {}
+  expect decoder.skip() == 8
+  decoder.finish()
+}
+
+test "a skip gets past an unknown preset" {
+  var decoder = given(five_blocks, "P")
+  for _ in 0..2 { expect decoder.next() == low }
+  expect decoder.next() fails :unknown_preset(0xf6cb_3a41)
+  expect decoder.skip() == 8
+  expect decoder.next() == fives
+  expect decoder.next() == low
+  decoder.finish()
+}
+
+test "a skip gets past damaged words" {
+  var decoder = given([low_with_p, [0x03, 0x10, 0x4c, 0x9d], reusing, end], "P")
+  expect decoder.next() == low
+  expect decoder.next() fails :wrong_size
+  expect decoder.skip() == 8
+  expect decoder.next() == low
+  decoder.finish()
+}
+
+test "a skip waits for a whole block" {
+  var decoder = given([])
+  for at, byte in low_with_p {
+    decoder.push([byte])
+    if at < 7 { expect decoder.skip() is none } else { expect decoder.skip() == 8 }
+  }
+
+  expect decoder.finish() fails :truncated
+  decoder.push(end)
+  decoder.finish()
+}
+
+test "a block that's too large can't be skipped" {
+  var tight = given([fresh_fives], limits: Limits { ..eight, max_block_size: 39 })
+  for _ in 0..2 { expect tight.skip() fails :block_too_large }
+
+  var enough = given([fresh_fives], limits: Limits { ..eight, max_block_size: 40 })
+  expect enough.skip() == 40
+
+  // The size alone shows it.
+  var waiting = given([[81]], limits: Limits { ..eight, max_block_size: 1 })
+  expect waiting.skip() fails :block_too_large
+}
+
+test "nor can one whose size or number of symbols is damaged" {
+  var decoder =
+    given([each([u8(1), 0, 0].list(), [u8(1), 0x80, 0].list(), List.filled(10, u8(0xff)))])
+  for _ in 0..2 { expect decoder.skip() fails :bad_header }
+}
+
+test "nor can bytes after the end" {
+  var decoder = given([end, end])
+  for _ in 0..2 { expect decoder.skip() fails :trailing_bytes }
+}
+
+test "a skip returns what a block says, even if it has no room for that many symbols" {
+  var decoder = given([[10], List.filled(9, 0xff), [0x01], fresh_fives, end])
+  expect decoder.skip() == Int.max_value()
+  expect decoder.next() == fives
+  decoder.finish()
+}
+
+test "a block can reuse the code of one that was skipped, even if it's pushed later" {
+  var decoder = given([low_with_p, high_with_q, reusing, reusing, fresh_fives], "PQ")
+  expect decoder.next() == low
+  for _ in 0..2 { expect decoder.skip() == 8 }
+  expect decoder.next() == high
+  expect decoder.skip() == 40
+  decoder.push(more_fives)
+  expect decoder.next() == fives[..8].list()
+}
+
+test "that's so even if the skipped block's words are damaged" {
+  var decoder = given([low_with_p, high_with_q[..7] + [0x9d], reusing], "PQ")
+  expect decoder.next() == low
+  expect decoder.next() fails :wrong_size
+  expect decoder.skip() == 8
+  expect decoder.next() == high
+}
+
+test "a block that reuses an unknown preset isn't read with the code before that" {
+  var decoder = given([low_with_p, high_with_q, reusing, reusing, low_with_p, reusing, end], "P")
+  expect decoder.next() == low
+  for _ in 0..3 {
+    expect decoder.next() fails :unknown_preset(0xf6cb_3a41)
+    expect decoder.skip() == 8
+  }
+
+  for _ in 0..2 { expect decoder.next() == low }
+  decoder.finish()
+}
+
+test "nor is one that reuses a damaged description" {
+  var damaged = copy fresh_fives
+  damaged[5] |= 1
+  var decoder = given([low_with_p, damaged, more_fives], "P")
+  expect decoder.next() == low
+  expect decoder.next() fails :bad_description
+  expect decoder.skip() == 40
+  expect decoder.next() fails :bad_description
+}
+
+test "a skip doesn't bring in a code that's beyond the limits" {
+  var short = given([low_with_p, reusing], "P", Limits { max_length: 6 })
+  expect short.skip() == 8
+  expect short.next() fails :word_too_long
+
+  var narrow = given([fresh_fives, more_fives], limits: Limits { alphabet_size: 5 })
+  expect narrow.skip() == 40
+  expect narrow.next() fails :alphabet_too_large
+}
