@@ -6,7 +6,7 @@ import /prefixcode {
   Code, Damaged, Decoder, Encoder, Limits, Presets, Symbol, UnreadBlock, decode, describe, encode,
   pack,
 }
-import ./plain { outcome, plain_decode, plain_encode }
+import ./plain { PlainBlock, outcome, plain_block, plain_decode, plain_encode, plain_read_last }
 import ./samples {
   codes_and_symbols, prepared, random_block, random_code, random_symbols, with_damage,
 }
@@ -195,5 +195,63 @@ test "presets never make a message of one block larger" (seed: u32) {
   presets = prepared(codes)
   for message in symbols.chunks(1 + rng.below(2 << rng.below(8))).list().first_items(20) {
     expect encode(message, limits, presets: presets).size <= encode(message, limits).size
+  }
+}
+
+// Pushes the stream in chunks, and reads or skips at random after each.
+fn expect_same_skipping(edit rng: random.Rng, stream: [u8], limits: Limits, codes: [Code]) {
+  var decoder = Decoder<u16>.new(limits, prepared(codes)), passed = List<PlainBlock>()
+  var pushed = 0, position = 0
+  for chunk in stream.chunks(1 + rng.below(2 << rng.below(12))) {
+    decoder.push(chunk)
+    pushed += chunk.size
+    loop {
+      match outcome(() => plain_block(stream[..pushed], edit position, limits)) {
+        :returned(some(block)) => {
+          passed.push(block)
+          if rng.chance(0.5) {
+            expected = outcome(() => some(plain_read_last<u16>(passed, limits, codes)))
+            expect outcome(() => decoder.next()) == expected
+            if expected is :returned(_) { continue }
+          }
+
+          expect decoder.skip() == block.count
+        }
+        :returned(none) => {
+          expect decoder.skip() is none and decoder.next() is none
+          break
+        }
+        :refused(damage) => {
+          expect outcome(() => decoder.skip()) == :refused(damage)
+          expect outcome(() => decoder.next()) == :refused(damage)
+          return
+        }
+      }
+    }
+  }
+
+  if leb128.read(stream, edit position) == 0 {
+    decoder.finish()
+  } else {
+    expect decoder.finish() fails :truncated
+  }
+}
+
+test "any mix of skips and reads matches the plain version" (seed: u32) {
+  set_time_limit(120s)
+  var rng = random.new(seed)
+  limits = Limits { alphabet_size: [3, 8, 100, 257][rng.below(4)], max_length: 9 + rng.below(8) }
+  block_size = 1 + rng.below(2 << rng.below(8))
+  (codes, symbols) = codes_and_symbols(edit rng, limits, 3 * block_size)
+  stream = encode(symbols, limits, block_size, prepared(codes))
+  expect_same_skipping(edit rng, stream, limits, codes)
+
+  // Now it may lack a preset, have tighter limits or meet damage.
+  expect_same_skipping(edit rng, stream, limits, codes.last_items(2))
+  expect_same_skipping(edit rng, stream, random_limits(edit rng), codes)
+  bounded = Limits { ..limits, max_block_size: block_size }
+  for _ in 0..4 {
+    expect_same_skipping(edit rng, with_damage(edit rng, stream), bounded, codes)
+    expect_same_skipping(edit rng, with_damage(edit rng, stream), limits, codes)
   }
 }

@@ -206,40 +206,66 @@ fn excess_of(preset: Code, limits: Limits) -> Damaged? {
 pub fn plain_decode<S: Symbol>(input: [u8], limits: Limits, presets: [Code] = []) -> List<S>
     fails Damaged {
   var symbols = List<S>(), code: Dictionary? = none, position = 0
-  loop {
-    size = leb128.read(input, edit position) else {
-      if input.size - position < leb128.max_size { fail :truncated }
-      fail :bad_header
-    }
-
-    if i128(size) - 64 > 16 * i128(limits.max_block_size) { fail :block_too_large }
-    if size > input.size - position { fail :truncated }
-    if size == 0 { break }
-    block = input[position..position + Int(size)]
-    position += block.size
-
+  while plain_block(input, edit position, limits) is some(block) {
     var at = 0
-    head = leb128.read(block, edit at) else fail :bad_header
-    if head < 2 { fail :bad_header }
-    if head / 2 > limits.max_block_size { fail :block_too_large }
-    if head % 2 == 1 and at < block.size and block[at] >> 7 == 1 {
-      id = block.be32(at) else fail :truncated
-      preset = presets.first_where(each => plain_id(each) == id) else fail :unknown_preset(id)
-      if excess_of(preset, limits) is some(damage) { fail damage }
-      code = Dictionary(preset)
-      at += 4
-    } else if head % 2 == 1 {
-      if head / 2 > 8 * (block.size - at) { fail :truncated }
-      (fresh, description_size) = plain_read_description(block[at..], limits, Int(head / 2))
-      code = Dictionary(fresh)
-      at += description_size
-    }
-
-    symbols.extend(read_words<S>(code else fail :bad_header, block[at..], Int(head / 2)))
+    if block.has_code { code = read_code(block, edit at, limits, presets) }
+    symbols.extend(read_words<S>(code else fail :bad_header, block.rest[at..], block.count))
   }
 
-  if position < input.size { fail :trailing_bytes }
+  // The last frame has to have been the end, and not a part of one.
+  if leb128.read(input, edit position) != 0 { fail :truncated }
   symbols
+}
+
+// What a block's head says, and the bytes after that.
+pub data PlainBlock { count: Int, has_code: Bool, rest: List<u8> }
+
+// Moves past the next block, if a whole one is there.
+pub fn plain_block(input: [u8], edit position: Int, limits: Limits) -> PlainBlock? fails Damaged {
+  var start = position
+  size = leb128.read(input, edit start) else {
+    if input.size - position < leb128.max_size { return none }
+    fail :bad_header
+  }
+
+  if i128(size) - 64 > 16 * i128(limits.max_block_size) { fail :block_too_large }
+  if size == 0 and start < input.size { fail :trailing_bytes }
+  if size == 0 or size > input.size - start { return none }
+  block = input[start..start + Int(size)]
+
+  var at = 0
+  head = leb128.read(block, edit at) else fail :bad_header
+  if head < 2 { fail :bad_header }
+  if head / 2 > limits.max_block_size { fail :block_too_large }
+  position = start + block.size
+  PlainBlock { count: Int(head / 2), has_code: head % 2 == 1, rest: block[at..] }
+}
+
+// Reads the last of the blocks, whether the others were read or skipped.
+pub fn plain_read_last<S: Symbol>(blocks: [PlainBlock], limits: Limits, presets: [Code]) -> List<S>
+    fails Damaged {
+  var at = 0
+  owner = blocks.last_where(block => block.has_code) else fail :bad_header
+  code = read_code(owner, edit at, limits, presets)
+  last = blocks[blocks.size - 1]
+  read_words<S>(code, last.rest[if last.has_code { at } else { 0 }..], last.count)
+}
+
+// Sets `size` to the number of bytes that the code takes.
+fn read_code(block: PlainBlock, edit size: Int, limits: Limits, presets: [Code]) -> Dictionary
+    fails Damaged {
+  if block.rest.size > 0 and block.rest[0] >> 7 == 1 {
+    id = block.rest.be32(0) else fail :truncated
+    preset = presets.first_where(each => plain_id(each) == id) else fail :unknown_preset(id)
+    if excess_of(preset, limits) is some(damage) { fail damage }
+    size = 4
+    return Dictionary(preset)
+  }
+
+  if block.count > 8 * block.rest.size { fail :truncated }
+  (fresh, description_size) = plain_read_description(block.rest, limits, block.count)
+  size = description_size
+  Dictionary(fresh)
 }
 
 fn read_words<S: Symbol>(code: Dictionary, input: [u8], count: Int) -> List<S> fails Damaged {
