@@ -37,4 +37,4 @@
 - Under tighter limits than a list was prepared for, an encoder passes over a preset that has a word beyond the stream's cap or alphabet. A decoder refuses to read a block that names one, with `:alphabet_too_large` or `:word_too_long`, as it would that code's description.
 - A skip needs only a block's size and its number of symbols to be sound, and a skipped block counts as read. It returns none if no whole block is waiting. It fails as reading does at a block that's too large, a damaged size or number, or bytes after the stream's end, and then changes nothing.
 - A skipped block's code still becomes the previous code, even if its words are damaged. If reading would have refused the code itself, then reading a block that reuses it fails in the same way, and never falls back on an earlier code. Such a block can be skipped too.
-- A skip's time hardly depends on how many symbols its block has.
+- A skip's time hardly depends on how many symbols its block has. It does build the table for a fresh code if the next block reuses it, or if that block's head hasn't arrived, which takes time for each word of the code.

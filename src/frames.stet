@@ -105,6 +105,16 @@ pub fn frame_at(input: [u8], position: Size, max_block_size: BlockSize) -> Frame
   :block(start, end)
 }
 
+// Returns false if enough of the first frame has arrived to show that it has no use for the
+// previous code, because it has its own or ends the stream.
+pub fn may_reuse_code(input: [u8]) -> Bool {
+  var start = 0
+  size = leb128.read(input, edit start) else return true
+  if size == 0 { return false }
+  head = Head.of(input[start..]) catch _ { return true }
+  not head.has_code
+}
+
 // The varint at the start of a block, which takes `size` bytes. If the block has a code, its
 // description or a preset's id comes next.
 pub data Head { count: Int, has_code: Bool, size: Size }

@@ -119,7 +119,22 @@ test "a block can reuse the code of one that was skipped, even if it's pushed la
   expect decoder.next() == fives[..8].list()
 }
 
-test "that's so even if the skipped block's words are damaged" {
+test "a skip keeps a code whenever it might be reused, wherever the stream is split" {
+  // The same block, with needless bytes in its size and its head.
+  padded: List<u8> = [0x84, 0x00, 0x90, 0x00, 0x4c, 0x9c]
+  rest = each(reusing, padded) + fresh_fives + more_fives + end
+  at = each(0..=18)
+  var decoder = given([low_with_p, high_with_q, rest[..at].list()], "PQ")
+  expect decoder.next() == low
+  expect decoder.skip() == 8
+  decoder.push(rest[at..])
+  expect decoder.next() == high
+  expect decoder.skip() == 40
+  expect decoder.next() == fives[..8].list()
+  decoder.finish()
+}
+
+test "a skipped block's code is kept even if its words are damaged" {
   var decoder = given([low_with_p, high_with_q[..7] + [0x9d], reusing], "PQ")
   expect decoder.next() == low
   expect decoder.next() fails :wrong_size

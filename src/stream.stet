@@ -25,8 +25,8 @@ import ./described { bytes_of }
 import ./description { read_padding, read_table }
 import ./entries { is_code, numbers_of }
 import ./frames {
-  Head, first_block, frame_at, frame_is_kept, is_too_large, is_whole, starts_with_block,
-  too_large_is_kept,
+  Head, first_block, frame_at, frame_is_kept, is_too_large, is_whole, may_reuse_code,
+  starts_with_block, too_large_is_kept,
 }
 import ./lanes { Position, Positions, are_in_reach, are_starts, lane_count }
 import ./lengths { MaxLength, TooManySymbols }
@@ -424,8 +424,11 @@ pub fn Decoder.skip(edit self) -> Int? fails Damaged {
   block = @buffer[start..end]
   head = Head.of(block)
 
-  // Later blocks may reuse this one's code, and must never be read with the code before it.
-  if head.has_code {
+  // Later blocks must never be read with the code before this one's. A large table takes most of a
+  // block's time, so it's only built if they might need it.
+  if not may_reuse_code(@buffer[end..]) {
+    @current = none
+  } else if head.has_code {
     @current = read_code(block[head.size..], head.count, @limits, @presets).0 catch damage {
       :refused(damage)
     }
