@@ -221,7 +221,9 @@ fn received<S: Symbol>(stream: [u8], sizes: [Size], limits: Limits, presets: Pre
 
   var decoder = Decoder<S>.new(limits, presets), symbols = List<S>(), done = 0
   for size in sizes {
-    invariant decoder.pushed == stream[..done] and identical(decoder.returned, symbols)
+    invariant decoder.pushed == stream[..done]
+      and identical(decoder.returned, symbols)
+      and decoder.passed() == symbols.size
 
     chunk = stream[done..].first_items(size)
     done += chunk.size
@@ -237,12 +239,14 @@ fn received<S: Symbol>(stream: [u8], sizes: [Size], limits: Limits, presets: Pre
 
 fn drain<S: Symbol>(edit decoder: Decoder<S>, edit symbols: List<S>, rest: ProofOnly<More>)
     fails Damaged {
-  proved require identical(decoder.returned, symbols)
+  proved require identical(decoder.returned, symbols), decoder.passed() == symbols.size
   claim decoder.limits == old decoder.limits
     and decoder.presets.list == old decoder.presets.list
     and decoder.pushed == old decoder.pushed
   claim if succeeds {
-    identical(decoder.returned, symbols) and decoder.is_drained()
+    identical(decoder.returned, symbols)
+      and decoder.passed() == symbols.size
+      and decoder.is_drained()
   }
 
   claim if fails {
@@ -506,6 +510,7 @@ pub fn push_anything(
 fn make_each_call<S: Symbol>(edit decoder: Decoder<S>, chunk: [u8]) {
   decoder.finish() catch _ {}
   _ = decoder.next() catch _ { none }
+  _ = decoder.skip() catch _ { none }
   decoder.push(chunk)
 }
 

@@ -29,6 +29,12 @@ pub spec fn first_block(bytes: [u8]) -> [u8] {
   if frame_size(bytes) > 0 { bytes[leb128.end(bytes, 0)..frame_size(bytes)] } else { [] }
 }
 
+// How many symbols the first block says that it has, or 0 if it isn't whole or doesn't say.
+pub spec fn first_count(bytes: [u8]) -> Int { leb128.first(first_block(bytes)) / 2 }
+
+// The first block is whole, and says that it has a code.
+pub spec fn first_has_code(bytes: [u8]) -> Bool { leb128.first(first_block(bytes)) % 2 == 1 }
+
 // The first block's size is too large for this limit, or it's whole and says that it has too many
 // symbols.
 pub spec fn is_too_large(bytes: [u8], max_block_size: Int) -> Bool {
@@ -105,9 +111,16 @@ pub fn frame_at(input: [u8], position: Size, max_block_size: BlockSize) -> Frame
   :block(start, end)
 }
 
+pub spec fn shows_no_reuse(bytes: [u8]) -> Bool {
+  head = leb128.first(bytes[leb128.end(bytes, 0)..])
+  leb128.end(bytes, 0) > 0 and (leb128.first(bytes) == 0 or (head / 2 > 0 and head % 2 == 1))
+}
+
 // Returns false if enough of the first frame has arrived to show that it has no use for the
 // previous code, because it has its own or ends the stream.
 pub fn may_reuse_code(input: [u8]) -> Bool {
+  claim result == not shows_no_reuse(input)
+
   var start = 0
   size = leb128.read(input, edit start) else return true
   if size == 0 { return false }

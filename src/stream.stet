@@ -25,8 +25,9 @@ import ./described { bytes_of }
 import ./description { read_padding, read_table }
 import ./entries { is_code, numbers_of }
 import ./frames {
-  Head, first_block, frame_at, frame_is_kept, is_too_large, is_whole, may_reuse_code,
-  starts_with_block, too_large_is_kept,
+  Head, first_block, first_count, first_has_code, frame_at, frame_is_kept, frame_size,
+  no_reuse_is_kept, shows_no_reuse, is_too_large, is_whole, may_reuse_code, starts_with_block,
+  too_large_is_kept,
 }
 import ./lanes { Position, Positions, are_in_reach, are_starts, lane_count }
 import ./lengths { MaxLength, TooManySymbols }
@@ -35,9 +36,9 @@ import ./preset { Preset, id_size }
 import ./presets { Prepared, Presets }
 import ./reading { reading_goes_on }
 import ./streamed {
-  More, are_blocks_for, are_symbols, block_of, blocks_end, blocks_go_on, body_of, can_be_coded,
-  fits, has_symbols, id_at, id_in, is_read_up_to, is_stream_for, names_preset, preset_with,
-  next_block_is_sound, reading_moves_on, sound_stream,
+  More, are_blocks_for, are_symbols, are_symbols_at, skipping_moves_on, block_of, blocks_end,
+  blocks_go_on, body_of, can_be_coded, fits, has_symbols, id_at, id_in, is_read_up_to,
+  is_stream_for, names_preset, preset_with, next_block_is_sound, reading_moves_on, sound_stream,
 }
 import ./symbol { AlphabetSize, Symbol, UnknownSymbol }
 import ./unpacking { unpack_into }
@@ -188,9 +189,11 @@ pub type Decoder<S: Symbol> {
   current: Current?,
   buffer: List<u8>,
   position: Size,
-  // Only proofs keep these: all the bytes that have been pushed, and all the symbols returned.
+  // Only proofs keep these: all the bytes that have been pushed, all the symbols returned, and
+  // the sum of the numbers that skips have returned.
   pub readonly pushed: ProofOnly<List<u8>> = proof_only([]),
   pub readonly returned: ProofOnly<List<S>> = proof_only([]),
+  skipped: ProofOnly<Total> = proof_only(Total { count: 0 }),
 } where position <= buffer.size
   claim every more: More {
     is_in_step(
@@ -201,13 +204,18 @@ pub type Decoder<S: Symbol> {
       @limits,
       more.bytes,
       @presets.list,
+      @skipped.count,
     )
   }
-  // A table that it builds is never larger than what it has read, however generous its limits are.
-  claim words_built(@current) <= @returned.size
+  // A table that it builds is never larger than the symbols that it has passed, however generous
+  // its limits are.
+  claim words_built(@current) <= @returned.size + @skipped.count and @skipped.count >= 0
+
+// A number of symbols, which may be too large for an Int.
+spec data Total { count: Int }
 
 // However the stream goes on, it's whole just if the unread part is, and that part has the symbols
-// that haven't been returned.
+// that haven't been returned or skipped.
 spec fn is_in_step<S: Symbol>(
   pushed: [u8],
   returned: [S],
@@ -216,9 +224,10 @@ spec fn is_in_step<S: Symbol>(
   limits: Limits,
   more: [u8],
   presets: [Preset],
+  skipped: Int,
 ) -> Bool {
   is_whole(pushed + more) == is_whole(unread + more)
-    and is_read_up_to(pushed + more, returned, unread + more, code, limits, presets)
+    and is_read_up_to(pushed + more, returned, unread + more, code, limits, presets, skipped)
 }
 
 // The code that a reader is using. A preset's table is shared with its list. If a skipped block's
@@ -256,6 +265,12 @@ pub spec fn words_built(current: Current?) -> Int {
 // No whole block is waiting.
 pub spec fn Decoder.is_drained(self) -> Bool { not starts_with_block(@buffer[@position..]) }
 
+// The bytes that were pushed, and haven't been read or skipped.
+pub spec fn Decoder.unread(self) -> [u8] { @buffer[@position..] }
+
+// How many symbols have been returned or skipped.
+pub spec fn Decoder.passed(self) -> Int { @returned.size + @skipped.count }
+
 // How many of the bytes that were pushed haven't been read.
 pub spec fn Decoder.unread_size(self) -> Int { @buffer.size - @position }
 
@@ -276,6 +291,8 @@ pub fn Decoder.new(limits: Limits = Limits {}, presets: Presets = Presets.empty(
     and result.presets.list == presets.list
     and result.pushed == []
     and result.returned.size == 0
+    and result.skipped.count == 0
+    and result.unread() == []
     and result.is_drained()
 
   Decoder { limits, presets, current: none, buffer: [], position: 0 }
@@ -287,6 +304,8 @@ pub fn Decoder.push(edit self, chunk: [u8]) {
     and @presets.list == old @presets.list
     and @pushed == old @pushed + chunk
     and identical(@returned, old @returned)
+    and @skipped.count == old @skipped.count
+  claim @unread() == (old self).unread() + chunk
 
   // It never keeps more bytes that it has read than bytes that it hasn't.
   claim @unread_size() == (old self).unread_size() + chunk.size and @position <= @unread_size()
@@ -304,6 +323,7 @@ pub fn Decoder.push(edit self, chunk: [u8]) {
       @limits,
       more.bytes,
       @presets.list,
+      @skipped.count,
     )
   } by {
     spec both = More { bytes: chunk + more.bytes }
@@ -316,6 +336,7 @@ pub fn Decoder.push(edit self, chunk: [u8]) {
       @limits,
       both.bytes,
       @presets.list,
+      @skipped.count,
     )
     prove @pushed + more.bytes == old @pushed + both.bytes
     prove @buffer[@position..] + more.bytes == unread + both.bytes
@@ -332,7 +353,23 @@ pub fn Decoder.next(edit self) -> List<S>? fails Damaged {
     identical(self, old self)
   }
 
+  claim @skipped.count == old @skipped.count
   claim if succeeds and result is none { @is_drained() }
+
+  // It reads one block, which has as many symbols as it says.
+  spec waiting = (old self).unread()
+  claim if succeeds and result is some(block) {
+    block.size == first_count(waiting) and @unread() == waiting[frame_size(waiting)..]
+  }
+
+  // Whatever was skipped, those are a sound stream's symbols at that place.
+  claim if succeeds and result is some(block) {
+    every more: More {
+      if sound_stream<S>(@pushed + more.bytes, @limits, @presets.list) is some(numbers) {
+        are_symbols_at(block, numbers, (old self).passed())
+      }
+    }
+  }
 
   // Whatever it's pushed, it never waits for or returns more than its limit allows.
   claim if succeeds {
@@ -396,7 +433,11 @@ pub fn Decoder.next(edit self) -> List<S>? fails Damaged {
       @limits,
       more.bytes,
       @presets.list,
+      @skipped.count,
     )
+      and if sound_stream<S>(@pushed + more.bytes, @limits, @presets.list) is some(numbers) {
+        are_symbols_at(symbols, numbers, @returned.size + @skipped.count)
+      }
   } by {
     frame_is_kept(unread, unread + more.bytes)
     reading_moves_on(
@@ -408,6 +449,7 @@ pub fn Decoder.next(edit self) -> List<S>? fails Damaged {
       symbols,
       code_in(@current),
       @presets.list,
+      @skipped.count,
     )
   }
 
@@ -420,6 +462,67 @@ pub fn Decoder.next(edit self) -> List<S>? fails Damaged {
 // none if no whole block is waiting. Only the block's size and that number have to be sound. A
 // failure changes nothing.
 pub fn Decoder.skip(edit self) -> Int? fails Damaged {
+  spec waiting = (old self).unread()
+  claim @limits == old @limits and @presets.list == old @presets.list and @pushed == old @pushed
+  claim identical(@returned, old @returned)
+
+  // It moves past exactly one block, and nothing else in that block can stop it.
+  claim (succeeds and result is not none)
+    == (first_count(waiting) > 0 and not (old self).is_at_too_large())
+  claim if succeeds and result is some(count) {
+    count == first_count(waiting)
+      and @unread() == waiting[frame_size(waiting)..]
+      and @skipped.count == old @skipped.count + count
+  } else {
+    identical(self, old self)
+  }
+
+  claim if succeeds {
+    match result {
+      none => @is_drained() and @unread_size() <= 16 * @limits.max_block_size + 74
+      some(count) => count <= @limits.max_block_size
+    }
+  }
+
+  claim (fails :block_too_large) == (old self).is_at_too_large()
+
+  // It never fails on the start of a sound stream.
+  claim if fails {
+    every more: More {
+      sound_stream<S>(@pushed + more.bytes, @limits, @presets.list) is none
+    }
+  }
+
+  // It leaves either no code to read with, or the one that this block is in.
+  claim if succeeds and result is not none and @current is some(:fresh(_) | :preset(_)) {
+    if not first_has_code(waiting) {
+      identical(@current, old @current)
+    } else if id_in(first_block(waiting)) is some(id) {
+      is_named_preset(@current, id, @presets.list, @limits)
+    } else {
+      @current is some(:fresh(_))
+    }
+  }
+
+  spec (unread, previous) = (@buffer[@position..], code_in(@current))
+  prove every more: More {
+    if sound_stream<S>(@pushed + more.bytes, @limits, @presets.list) is not none {
+      not @is_at_too_large() and (@is_drained() or first_count(unread) > 0)
+    }
+  } by {
+    too_large_is_kept(unread, unread + more.bytes, @limits.max_block_size)
+    next_block_is_sound(
+      @pushed + more.bytes,
+      @returned,
+      unread + more.bytes,
+      previous,
+      @limits,
+      @presets.list,
+      @skipped.count,
+    )
+    if starts_with_block(unread) { frame_is_kept(unread, unread + more.bytes) }
+  }
+
   :block(start, end) = frame_at(@buffer, @position, @limits.max_block_size) else return none
   block = @buffer[start..end]
   head = Head.of(block)
@@ -434,7 +537,44 @@ pub fn Decoder.skip(edit self) -> Int? fails Damaged {
     }
   }
 
+  prove shows_no_reuse(@buffer[end..])
+    or if block_of(block, previous, @limits, @presets.list) is some(found) {
+      code_in(@current) == found.code
+    }
+
+  prove every more: More {
+    is_in_step(
+      @pushed,
+      @returned,
+      @buffer[end..],
+      code_in(@current),
+      @limits,
+      more.bytes,
+      @presets.list,
+      @skipped.count + head.count,
+    )
+  } by {
+    spec rest = unread + more.bytes
+    frame_is_kept(unread, rest)
+    prove rest[frame_size(rest)..] == @buffer[end..] + more.bytes
+    if shows_no_reuse(@buffer[end..]) {
+      no_reuse_is_kept(@buffer[end..], @buffer[end..] + more.bytes)
+    }
+
+    skipping_moves_on(
+      @pushed + more.bytes,
+      @returned,
+      rest,
+      previous,
+      @limits,
+      code_in(@current),
+      @presets.list,
+      @skipped.count,
+    )
+  }
+
   @position = end
+  @skipped = proof_only(Total { count: @skipped.count + head.count })
   head.count
 }
 
@@ -443,7 +583,7 @@ pub fn Decoder.finish(self) fails Damaged | UnreadBlock {
   claim succeeds == (is_whole(@pushed) and @is_drained())
   claim (fails :block_too_large) == @is_at_too_large()
   claim if succeeds and sound_stream<S>(@pushed, @limits, @presets.list) is some(numbers) {
-    are_symbols(@returned, numbers)
+    @passed() == numbers.size and (@skipped.count > 0 or are_symbols(@returned, numbers))
   }
 
   proof if sound_stream<S>(@pushed, @limits, @presets.list) is not none {
@@ -454,6 +594,7 @@ pub fn Decoder.finish(self) fails Damaged | UnreadBlock {
       code_in(@current),
       @limits,
       @presets.list,
+      @skipped.count,
     )
   }
 

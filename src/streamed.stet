@@ -12,7 +12,8 @@ import ./described {
 import ./description { is_allowed }
 import ./entries { bits_of, has_words, is_code, is_rival }
 import ./frames {
-  first_block, frame_is_kept, frame_size, is_too_large, is_whole, max_body_size, starts_with_block,
+  first_block, first_count, first_has_code, frame_is_kept, frame_size, is_too_large, is_whole,
+  max_body_size, starts_with_block,
 }
 import ./lanes { lane_count }
 import ./lookup { Entry }
@@ -174,6 +175,12 @@ pub spec fn are_symbols<S: Symbol>(symbols: [S], numbers: [u32]) -> Bool {
   symbols.size == numbers.size and every i in 0..numbers.size { is_symbol(symbols[i], numbers[i]) }
 }
 
+// The symbols are those that the numbers have from `start` on.
+pub spec fn are_symbols_at<S: Symbol>(symbols: [S], numbers: [u32], start: Int) -> Bool {
+  0 <= start <= numbers.size - symbols.size
+    and are_symbols(symbols, numbers[start..start + symbols.size])
+}
+
 // The numbers of a whole stream's symbols, if it's sound and the type has them all.
 pub spec fn sound_stream<S: Symbol>(bytes: [u8], limits: Limits, presets: [Preset]) -> List<u32>? {
   numbers = try stream_of(bytes, [], limits, presets)
@@ -248,7 +255,8 @@ pub spec fn is_stream_for(bytes: [u8], numbers: [u32], limits: Limits, presets: 
   }
 }
 
-// If `whole` is a sound stream, then `done` has its first symbols, and `rest` has the others.
+// If `whole` is a sound stream, then `rest` has its symbols after those that were read or skipped.
+// If none were skipped, then `done` has the others.
 pub spec fn is_read_up_to<S: Symbol>(
   whole: [u8],
   done: [S],
@@ -256,13 +264,14 @@ pub spec fn is_read_up_to<S: Symbol>(
   code: [Entry],
   limits: Limits,
   presets: [Preset],
+  skipped: Int,
 ) -> Bool {
   opaque
 
   if sound_stream<S>(whole, limits, presets) is some(numbers) {
-    done.size <= numbers.size
-      and are_symbols(done, numbers[..done.size])
-      and stream_of(rest, code, limits, presets) == numbers[done.size..]
+    done.size <= done.size + skipped <= numbers.size
+      and (skipped > 0 or are_symbols(done, numbers[..done.size]))
+      and stream_of(rest, code, limits, presets) == numbers[done.size + skipped..]
   }
 }
 

@@ -202,12 +202,13 @@ pub fn decode<S: Symbol>(input: [u8], limits: Limits, presets: Presets) -> List<
       code_in(current),
       limits,
       presets.list,
+      0,
     )
     decreases input.size - position
 
     spec (done, previous) = (symbols, code_in(current))
     proof if sound_stream<S>(input, limits, presets.list) is not none {
-      next_block_is_sound(input, done, input[position..], previous, limits, presets.list)
+      next_block_is_sound(input, done, input[position..], previous, limits, presets.list, 0)
     }
 
     match frame_at(input, position, limits.max_block_size) {
@@ -223,6 +224,7 @@ pub fn decode<S: Symbol>(input: [u8], limits: Limits, presets: Presets) -> List<
           symbols[done.size..],
           code_in(current),
           presets.list,
+          0,
         )
 
         position = end

@@ -40,6 +40,27 @@ pub proof fn too_large_is_kept(short: [u8], long: [u8], max_block_size: BlockSiz
   varint_value_is_kept(short, long, leb128.end(short, 0))
 }
 
+// However the bytes go on, they don't start with a block that reuses a code.
+pub proof fn no_reuse_is_kept(short: [u8], long: [u8]) {
+  require short.is_prefix_of(long), shows_no_reuse(short)
+  claim first_count(long) == 0 or first_has_code(long)
+
+  spec start = leb128.end(short, 0)
+  first_varint_is_kept(short, long)
+  first_varint_is_kept(short[start..], long[start..])
+  if starts_with_block(long) { first_varint_is_kept(first_block(long), long[start..]) }
+}
+
+proof fn first_varint_is_kept(short: [u8], long: [u8]) {
+  require short.is_prefix_of(long)
+  claim if leb128.end(short, 0) > 0 {
+    leb128.end(short, 0) == leb128.end(long, 0) and leb128.first(short) == leb128.first(long)
+  }
+
+  varint_end_is_kept(short, long, 0)
+  varint_value_is_kept(short, long, leb128.end(short, 0))
+}
+
 pub proof fn whole_has_no_whole_start(bytes: [u8], size: Int) {
   require is_whole(bytes), 0 <= size < bytes.size
   decreases bytes.size

@@ -168,8 +168,9 @@ pub proof fn next_block_is_sound<S: Symbol>(
   code: [Entry],
   limits: Limits,
   presets: [Preset],
+  skipped: Int,
 ) {
-  require is_read_up_to(whole, done, rest, code, limits, presets),
+  require is_read_up_to(whole, done, rest, code, limits, presets, skipped),
     sound_stream<S>(whole, limits, presets) is not none
   claim is_whole(rest) and not is_too_large(rest, limits.max_block_size)
   claim if starts_with_block(rest) {
@@ -179,7 +180,7 @@ pub proof fn next_block_is_sound<S: Symbol>(
 
   claim if not starts_with_block(rest)
       and sound_stream<S>(whole, limits, presets) is some(numbers) {
-    are_symbols(done, numbers)
+    done.size + skipped == numbers.size and (skipped > 0 or are_symbols(done, numbers))
   }
 }
 
@@ -206,10 +207,66 @@ pub proof fn reading_moves_on<S: Symbol>(
   symbols: [S],
   code: [Entry],
   presets: [Preset],
+  skipped: Int,
 ) {
-  require is_read_up_to(whole, done, rest, previous, limits, presets), starts_with_block(rest)
+  require is_read_up_to(whole, done, rest, previous, limits, presets, skipped),
+    starts_with_block(rest)
   require is_block_read(first_block(rest), previous, limits, symbols, code, presets)
-  claim is_read_up_to(whole, done + symbols, rest[frame_size(rest)..], code, limits, presets)
+  claim is_read_up_to(
+    whole,
+    done + symbols,
+    rest[frame_size(rest)..],
+    code,
+    limits,
+    presets,
+    skipped,
+  )
+  claim if sound_stream<S>(whole, limits, presets) is some(numbers) {
+    are_symbols_at(symbols, numbers, done.size + skipped)
+  }
+}
+
+// A skip has to leave the block's code, unless the next block has no use for it.
+pub proof fn skipping_moves_on<S: Symbol>(
+  whole: [u8],
+  done: [S],
+  rest: [u8],
+  previous: [Entry],
+  limits: Limits,
+  code: [Entry],
+  presets: [Preset],
+  skipped: Int,
+) {
+  spec after = rest[frame_size(rest)..]
+
+  require is_read_up_to(whole, done, rest, previous, limits, presets, skipped),
+    starts_with_block(rest)
+  require first_count(after) == 0
+    or first_has_code(after)
+    or if block_of(first_block(rest), previous, limits, presets) is some(found) {
+      code == found.code
+    }
+
+  claim is_read_up_to(whole, done, after, code, limits, presets, skipped + first_count(rest))
+
+  if block_of(first_block(rest), previous, limits, presets) is some(found) {
+    prove found.numbers.size == first_count(rest)
+    if code != found.code { code_is_not_needed(after, found.code, code, limits, presets) }
+  }
+}
+
+proof fn code_is_not_needed(
+  bytes: [u8],
+  one: [Entry],
+  other: [Entry],
+  limits: Limits,
+  presets: [Preset],
+) {
+  require first_count(bytes) == 0 or first_has_code(bytes)
+  claim stream_of(bytes, one, limits, presets) == stream_of(bytes, other, limits, presets)
+
+  prove block_of(first_block(bytes), one, limits, presets)
+    == block_of(first_block(bytes), other, limits, presets)
 }
 
 // A sound stream reads the same with any list that has the presets which it names.
