@@ -10,7 +10,10 @@ import ./prefixcode {
 }
 import ./src/described { description_of, is_description }
 import ./src/entries { code_has_entries, entries_in, numbers_of }
-import ./src/frames { frame_size, is_whole, starts_with_block, whole_has_no_whole_start }
+import ./src/frames {
+  can_skip, first_count, frame_is_kept, frame_size, is_whole, starts_with_block,
+  whole_has_no_whole_start,
+}
 import ./src/reading { are_numbered, packed_words_read_back }
 import ./src/rules {
   covers, is_prefix_code, is_within, prefix_code_has_room, share, space_for, total_bits,
@@ -465,6 +468,58 @@ pub proof fn cut_stream_is_unfinished(
   claim if decode<u32>(stream, limits, presets) succeeds { decoder.finish() fails }
 
   if is_whole(stream) { whole_has_no_whole_start(stream, decoder.pushed.size) }
+}
+
+// Whatever a Decoder has done before, a skip moves past exactly the next block, however its bytes
+// are split. This pushes chunks of these sizes and then the rest, and tries after each until it
+// has.
+pub fn skip_passes_one_block(edit decoder: Decoder<u32>, bytes: [u8], sizes: [Size]) -> Int?
+    fails Damaged {
+  spec all = (old decoder).unread() + bytes
+  claim (succeeds and result is not none) == can_skip(all, (old decoder).limits.max_block_size)
+  claim if succeeds and result is some(count) {
+    count == first_count(all) and decoder.unread() == all[frame_size(all)..]
+  }
+
+  var done = 0
+  for size in sizes {
+    invariant 0 <= done <= bytes.size and decoder.limits == old decoder.limits
+    invariant decoder.unread() == (old decoder).unread() + bytes[..done]
+
+    chunk = bytes[done..].first_items(size)
+    done += chunk.size
+    decoder.push(chunk)
+    spec (arrived, more) = (decoder.unread(), More { bytes: bytes[done..] })
+    prove all == arrived + more.bytes
+    if decoder.skip() is some(count) {
+      proof frame_is_kept(arrived, all)
+      decoder.push(bytes[done..])
+      return count
+    }
+  }
+
+  decoder.push(bytes[done..])
+  prove decoder.unread() == all
+  decoder.skip()
+}
+
+fn counts_alike<S: Symbol>(decoder: Decoder<S>) -> Bool {
+  claim result
+
+  var reader = copy decoder, skipper = copy decoder
+  block = (reader.next() catch _ { none }) else return true
+  (skipper.skip() catch _ { none }) == block.size
+}
+
+// If a block could have been read, a skip succeeds and returns how many symbols that would give.
+pub fn skip_counts_what_is_read(
+  bytes: Decoder<u8>,
+  halves: Decoder<u16>,
+  words: Decoder<u32>,
+) -> Bool {
+  claim result
+
+  counts_alike(bytes) and counts_alike(halves) and counts_alike(words)
 }
 
 // No input can crash or hang a decoder, for any of the package's own symbols. A user's could panic.

@@ -93,3 +93,16 @@ test "a code of your own comes back, and so do its words" (seed: u32, rest: List
   expect preset_reads_back(Preset(code), Limits { max_length: 32 }) == Preset(code)
   expect unpack_undoes_pack(code, words.map(word => u8(word)), words.map(word => u16(word)), words)
 }
+
+test "skips" (seed: u32, cuts: Cuts) {
+  var rng = random.new(seed)
+  count = 1 + rng.below(100)
+  stream = encode(random_block(edit rng, 256, 2 * count), block_size: count)
+  var bytes = Decoder<u8>.new(), halves = Decoder<u16>.new(), words = Decoder<u32>.new()
+  expect skip_passes_one_block(edit words, stream, cuts.chunks) == count
+  bytes.push(stream)
+  halves.push(with_damage(edit rng, stream))
+  expect skip_counts_what_is_read(bytes, halves, words)
+  expect words.next()?.size == count
+  words.finish()
+}

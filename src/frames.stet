@@ -42,6 +42,11 @@ pub spec fn is_too_large(bytes: [u8], max_block_size: Int) -> Bool {
     or leb128.first(first_block(bytes)) / 2 > max_block_size
 }
 
+// The first block is whole and within the limit, and its number of symbols is sound.
+pub spec fn can_skip(bytes: [u8], max_block_size: Int) -> Bool {
+  first_count(bytes) > 0 and not is_too_large(bytes, max_block_size)
+}
+
 // The bytes are whole blocks, and then the end of a stream, and nothing else.
 pub spec fn is_whole(bytes: [u8]) -> Bool {
   decreases bytes.size
@@ -80,13 +85,17 @@ pub fn frame_at(input: [u8], position: Size, max_block_size: BlockSize) -> Frame
   }
 
   claim if fails and not is_refused {
-    every more: More { not is_whole(rest + more.bytes) }
+    every more: More {
+      not is_whole(rest + more.bytes) and not starts_with_block(rest + more.bytes)
+    }
   }
 
   claim (succeeds and result is :end) == (is_whole(rest) and not starts_with_block(rest))
 
   prove every more: More {
-    if is_beyond_hope(rest) { not is_whole(rest + more.bytes) }
+    if is_beyond_hope(rest) {
+      not is_whole(rest + more.bytes) and not starts_with_block(rest + more.bytes)
+    }
   } by {
     nothing_mends(rest, more.bytes)
   }

@@ -25,7 +25,7 @@ import ./described { bytes_of }
 import ./description { read_padding, read_table }
 import ./entries { is_code, numbers_of }
 import ./frames {
-  Head, first_block, first_count, first_has_code, frame_at, frame_is_kept, frame_size,
+  Head, can_skip, first_block, first_count, first_has_code, frame_at, frame_is_kept, frame_size,
   no_reuse_is_kept, shows_no_reuse, is_too_large, is_whole, may_reuse_code, starts_with_block,
   too_large_is_kept,
 }
@@ -467,8 +467,7 @@ pub fn Decoder.skip(edit self) -> Int? fails Damaged {
   claim identical(@returned, old @returned)
 
   // It moves past exactly one block, and nothing else in that block can stop it.
-  claim (succeeds and result is not none)
-    == (first_count(waiting) > 0 and not (old self).is_at_too_large())
+  claim (succeeds and result is not none) == can_skip(waiting, @limits.max_block_size)
   claim if succeeds and result is some(count) {
     count == first_count(waiting)
       and @unread() == waiting[frame_size(waiting)..]
@@ -485,6 +484,11 @@ pub fn Decoder.skip(edit self) -> Int? fails Damaged {
   }
 
   claim (fails :block_too_large) == (old self).is_at_too_large()
+
+  // It only fails if more bytes wouldn't help.
+  claim if fails {
+    every more: More { not can_skip(waiting + more.bytes, @limits.max_block_size) }
+  }
 
   // It never fails on the start of a sound stream.
   claim if fails {
@@ -505,6 +509,15 @@ pub fn Decoder.skip(edit self) -> Int? fails Damaged {
   }
 
   spec (unread, previous) = (@buffer[@position..], code_in(@current))
+  prove every more: More {
+    if can_skip(unread + more.bytes, @limits.max_block_size) {
+      not @is_at_too_large() and (@is_drained() or first_count(unread) > 0)
+    }
+  } by {
+    too_large_is_kept(unread, unread + more.bytes, @limits.max_block_size)
+    if starts_with_block(unread) { frame_is_kept(unread, unread + more.bytes) }
+  }
+
   prove every more: More {
     if sound_stream<S>(@pushed + more.bytes, @limits, @presets.list) is not none {
       not @is_at_too_large() and (@is_drained() or first_count(unread) > 0)

@@ -93,7 +93,8 @@ spec fn is_beyond_hope(bytes: [u8]) -> Bool {
 
 proof fn nothing_mends(bytes: [u8], more: [u8]) {
   require is_beyond_hope(bytes)
-  claim not is_whole(bytes + more)
+  claim not is_whole(bytes + more) and not starts_with_block(bytes + more)
 
+  first_varint_is_kept(bytes, bytes + more)
   varint_end_is_kept(bytes, bytes + more, 0)
 }
