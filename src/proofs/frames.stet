@@ -46,7 +46,6 @@ pub proof fn no_reuse_is_kept(short: [u8], long: [u8]) {
   claim first_count(long) == 0 or first_has_code(long)
 
   spec start = leb128.end(short, 0)
-  first_varint_is_kept(short, long)
   first_varint_is_kept(short[start..], long[start..])
   if starts_with_block(long) { first_varint_is_kept(first_block(long), long[start..]) }
 }

@@ -250,7 +250,6 @@ pub proof fn skipping_moves_on<S: Symbol>(
   claim is_read_up_to(whole, done, after, code, limits, presets, skipped + first_count(rest))
 
   if block_of(first_block(rest), previous, limits, presets) is some(found) {
-    prove found.numbers.size == first_count(rest)
     if code != found.code { code_is_not_needed(after, found.code, code, limits, presets) }
   }
 }
@@ -264,9 +263,6 @@ proof fn code_is_not_needed(
 ) {
   require first_count(bytes) == 0 or first_has_code(bytes)
   claim stream_of(bytes, one, limits, presets) == stream_of(bytes, other, limits, presets)
-
-  prove block_of(first_block(bytes), one, limits, presets)
-    == block_of(first_block(bytes), other, limits, presets)
 }
 
 // A sound stream reads the same with any list that has the presets which it names.
