@@ -41,6 +41,41 @@ fn main() {
 }
 ```
 
+## Skip a block
+`decoder.skip()` passes over the next block without decoding it, and returns how many symbols it says it has. Like `next`, it returns none if no whole block is waiting, and you can mix the two in any order.
+
+```stet
+import local/prefixcode { Decoder, Encoder, Limits }
+
+fn main() {
+  limits = Limits { max_block_size: 1000 }
+  var encoder = Encoder(limits), decoder = Decoder<u8>.new(limits)
+  for record in ["she sells sea shells", "she sees seals", "a quick brown fox"] {
+    decoder.push(encoder.block(record.bytes))
+  }
+
+  decoder.push(encoder.finish())
+  if decoder.skip() is some(count) { Console.print("skipped {count} symbols") }  // 20
+
+  // Read the other records, and get past any that can't be read.
+  loop {
+    record = decoder.next() catch damage {
+      if decoder.skip() is some(count) { Log.line("lost {count} symbols: {damage}") }
+      continue
+    }
+
+    Console.print((record else break).utf8_lossy())
+  }
+
+  decoder.finish()  // A skipped block counts as read.
+}
+```
+
+- A skip needs only the block's size and its number of symbols, so it gets past damaged words, a damaged code or an unknown preset. It fails as `next` does if the block is too large, if one of those two is damaged, or if bytes follow the stream's end. A failure changes nothing.
+- The number is only what the block says. In a damaged block, it can be anything up to `max_block_size`.
+- Later blocks can still reuse a skipped block's code. If that code was damaged, unknown or beyond the limits, reading them fails for the same reason until a block has its own, so skip them too.
+- A skip takes tens of nanoseconds, however many symbols the block has. The exception is a block with a fresh code, if the next block reuses that or its first few bytes haven't been pushed. Then the skip builds the code's table, which takes a few microseconds for bytes, but most of a read's time if few of the block's symbols repeat. So push all that you have before you skip.
+
 ## Presets for short messages
 A short message can spend more on describing its code than the code saves. A preset is a code that both ends already have, so a block names it in four bytes.
 
@@ -100,7 +135,7 @@ fn main() {
 - A stream's `alphabet_size` can be as large as 2^32, so any u32 can be a symbol. A block that's far shorter than its alphabet is sorted and searched, which takes tens of nanoseconds for each symbol. But a `Code` has an item for each symbol of the alphabet, so `count_symbols`, `read_description` and `Preset.train` take time and memory in proportion to it. So can `Preset.from_description`, since a few bytes can give every symbol a word.
 - A block's time depends on its own symbols, and hardly at all on the size of the code that it reuses. Ten symbols take an Encoder about a microsecond under a code of 65,536 words. For that, it keeps its current code's words between blocks, which take at most 2 KB or 256 bytes for each symbol of the longest block that used them.
 - Once a list is prepared, a message's time hardly depends on its presets' sizes, even if every block switches preset. With presets of 65,536 words, a block of ten symbols takes about a microsecond to encode and less to decode. It does depend on how many there are, since an encoder tries each one for each block, which `encode` does on one core. Streams share a list's tables, and its words take at most 16 MB for a preset, or 256 bytes for each word if that's more.
-- A Decoder keeps what it's pushed until `next` reads it. So call `next` after each `push`, and stop pushing once it fails.
+- A Decoder keeps what it's pushed until it's read or skipped. So call `next` or `skip` after each `push`, and stop pushing at a failure that you don't skip past.
 - Decoding a stream takes time and memory in proportion to its size, whatever the limits. The worst hostile streams that we've made decode at 1 MB/s on one core, and take up to 200 times their size in memory.
 - `encode` and `decode` share a long stream's blocks among the processor's cores. The bytes and the failures are the same on any number of them, and `STET_CORES` sets a limit. An Encoder or a Decoder uses only its caller's thread.
 
@@ -129,7 +164,7 @@ proved.stet states most of these, and the others are claims on the types and fun
 - `Presets` refuses a list exactly when a preset has a word beyond the limits, or two different ones have the same id.
 - A stored preset reads back with the same words, under any limits that it fits.
 - Presets never make an Encoder's first block larger, or change whether it's refused. An Encoder never uses a code that's beyond its limits.
-- If a block names an id, a Decoder only accepts it if its list has a preset with that id and within its limits, which then becomes its code. No other block brings a preset in. If the list lacks the id, `next` fails with `:unknown_preset(id)`, unless the block is too large.
+- If a block names an id, a Decoder only reads it if its list has a preset with that id and within its limits, which then becomes its code. No other block brings a preset in. If the list lacks the id, `next` fails with `:unknown_preset(id)`, unless the block is too large.
 
 **Round trips**
 - A Decoder gives back exactly the symbols that an Encoder was given, however they were split into blocks and the bytes into chunks, if its limits are no tighter and its list has the presets that the stream names.
@@ -139,12 +174,18 @@ proved.stet states most of these, and the others are claims on the types and fun
 - `Table.read` succeeds exactly when a whole word is next, and then returns its symbol and moves past just that word.
 - `read_description` undoes `describe`, whatever bytes follow.
 
+**Skipping**
+- A skip succeeds exactly when the next block is whole, isn't too large and has a sound number of symbols. It then returns that number and moves past just that block, however the bytes were split. Otherwise it changes nothing.
+- If `next` would have returned a block, `skip` returns how many symbols that has.
+- On an Encoder's stream, with the limits and presets that a round trip needs, no mix of skips and reads fails, and each read gives exactly the symbols at its place in the stream.
+- After a block that names a preset is skipped, the Decoder has that preset, within its limits, or no code to read with.
+
 **Bad input, of any size**
 - No input makes `decode`, `unpack`, `read_description`, `Table.read` or a call of a Decoder panic or loop forever, short of running out of memory.
 - If `decode` accepts a stream, then neither it nor `Decoder.finish` accepts that stream cut short. Nor do they accept an Encoder's stream cut short.
-- With a `max_block_size` of N, whenever `next` returns none, at most 16 × N + 74 bytes are unread, and no block that it returns has over N symbols. After a `push`, a Decoder holds no more bytes that it has read than bytes that it hasn't.
-- `next` and `finish` fail with `:block_too_large` once the next block's size has arrived and is over 16 × N + 64, or once that block is whole and says that it has over N symbols.
-- A Decoder never returns an empty block, and a table that it builds has no more words than it has returned symbols.
+- With a `max_block_size` of N, whenever `next` or `skip` returns none, at most 16 × N + 74 bytes are unread, and no block that they return or skip has over N symbols. After a `push`, a Decoder holds no more bytes that it has read than bytes that it hasn't.
+- `next`, `skip` and `finish` fail with `:block_too_large` once the next block's size has arrived and is over 16 × N + 64, or once that block is whole and says that it has over N symbols.
+- A Decoder never returns an empty block, and a table that it builds has no more words than the symbols that it has returned or skipped.
 - `decode` and `unpack` return at most eight symbols for each byte, and `unpack` returns as many as you asked for. `Table.read` returns a symbol of the alphabet, and a description never gives a word to a symbol outside it.
 
 In the whole package, no index is out of range and no sum overflows. `Encoder.block`, `pack` and `describe` never loop forever.
@@ -159,6 +200,7 @@ The rules about encoding, `describe` and `choose_code` are proved for calls that
 - `encode` chooses the same codes as an Encoder would. Among equally good codes, both choose that of `Code.from_counts`.
 - Training gives the code that `Code.from_counts` would for the samples' counts plus 1, and fails as that and `count_symbols` do. An id is the CRC-32 that's described above, and is the same after it's read back. A stream that takes no preset has the bytes that it would with no list.
 - Damage other than a cut is refused where the format rules it out, and with the right failure. So is a stream beyond the decoder's `max_length`, and one beyond the `max_block_size` of `decode`, which uses a Decoder's check.
-- What "Good to know" says about time and memory. test/short_blocks.stet times blocks that reuse a large code, and messages that switch between large presets.
+- In a damaged stream, `skip` gives the same failures as `next` for a damaged size or number, or bytes after the end. A block that reuses a skipped block's fresh code is read with that code, and one that reuses a refused code fails as that did. Random mixes of skips and reads are compared with src/plain.tests.
+- What this page says about time and memory. test/short_blocks.stet times blocks that reuse a large code, and messages that switch between large presets. test/skipping.stet times skips.
 - Descriptions are compact, and an Alphabet gives its values back.
 - The formats are those that the comments give, and the words are in DEFLATE's order. These have examples worked by hand.

@@ -34,7 +34,8 @@ pub type Limits = stream.Limits
 // Writes a stream, a block at a time.
 pub type Encoder = stream.Encoder
 
-// Reads a stream that arrives in chunks of any size. For outside input, set `max_block_size`.
+// Reads a stream that arrives in chunks of any size, and can skip its blocks. For outside input,
+// set `max_block_size`.
 pub type Decoder<S: Symbol> = stream.Decoder<S>
 
 // A prefix code for the symbols 0, 1, 2 and so on. Make one with `Code.from_counts`.
