@@ -152,13 +152,13 @@ These are from bench/load.stet on a shared Xeon server, in millions of symbols a
 In bench/main.stet, a code for a million symbols takes 0.4 s to build.
 
 ## What's proved
-proved.stet states most of these, and the others are claims on the types and functions that are named. A rule about symbols is proved for u8, u16 and u32, but not for a `Symbol` of yours.
+proved.stet states most of these rules, and the others are claims in src/. A rule about symbols is proved for u8, u16 and u32, but not for a `Symbol` of yours. No proof rules out running out of memory, which can happen on a very long block even if it's undamaged.
 
 **Codes**
 - No word of a `Code` begins another.
 - `Code.from_counts` gives a word within the cap to every symbol that occurs, and no other such prefix code, canonical or not, has a smaller total. Every word has at least one bit. Within the sizes above, it fails only if there's no such code.
 - `choose_code` reuses the previous code exactly when that's within the cap, covers every counted symbol, and takes no more bits than the best code plus its description.
-- Streams have quicker code for these jobs, which is proved too. `Plan.of` counts a block's symbols and finds the lengths of a best prefix code within the cap, and `words_for` gives those their canonical words. `Plan.lay_out` takes the cheapest choice that covers the block: the previous code, a preset within the limits plus 32 bits, or that best code plus its description. A tie goes to the earlier of those, and among presets to the earlier in the list. An Encoder applies those to its own limits, its own list and the code that it last used.
+- An Encoder writes each block in the cheapest code that covers it. It compares the code that it last used, each preset within its limits plus 32 bits, and a best prefix code within the cap plus its description. A tie goes to the earlier of those, and among presets to the earlier in the list.
 
 **Presets**
 - `Presets` refuses a list exactly when a preset has a word beyond the limits, or two different ones have the same id.
@@ -169,37 +169,37 @@ proved.stet states most of these, and the others are claims on the types and fun
 **Round trips**
 - A Decoder gives back exactly the symbols that an Encoder was given, however they were split into blocks and the bytes into chunks, if its limits are no tighter and its list has the presets that the stream names.
 - An Encoder fails with `BlockTooLarge` exactly when a block has over `max_block_size` symbols. It refuses any other only if a symbol is outside the alphabet, or no code within the cap could cover it. The default limits will do for any bytes. A failure leaves an Encoder or a Decoder as it was.
-- `decode` undoes `encode` on the same terms, when both stay on one core. That's for a stream of under 65,536 bytes, with one block or under 131,072 symbols.
+- `decode` undoes `encode` on the same terms, for a short stream. That's one of under 65,536 bytes, with either a single block or under 131,072 symbols. Longer ones are only tested, even with `STET_CORES=1`.
 - `unpack` undoes `pack`, which only refuses a symbol that has no word.
 - `Table.read` succeeds exactly when a whole word is next, and then returns its symbol and moves past just that word.
 - `read_description` undoes `describe`, whatever bytes follow.
 
 **Skipping**
-- A skip succeeds exactly when the next block is whole, isn't too large and has a sound number of symbols. It then returns that number and moves past just that block, however the bytes were split. Otherwise it changes nothing.
+- A skip passes a block exactly when that block is whole, isn't too large and says that it has at least one symbol. It then returns that number and moves past the bytes that the block's size gives, however they were split into chunks. Otherwise it changes nothing.
 - If `next` would have returned a block, `skip` returns how many symbols that has.
-- On an Encoder's stream, with the limits and presets that a round trip needs, no mix of skips and reads fails, and each read gives exactly the symbols at its place in the stream.
-- After a block that names a preset is skipped, the Decoder has that preset, within its limits, or no code to read with.
+- On an undamaged stream from an Encoder, with the limits and presets that a round trip needs, no mix of skips and reads fails, and each read gives exactly the symbols at its place in the stream. That doesn't hold once you skip a damaged block: a later one that reuses its code can give wrong symbols without failing.
+- After a block that names a preset is skipped, the Decoder has either that preset, within its limits, or no code at all. It never keeps an earlier code.
 
 **Bad input, of any size**
-- No input makes `decode`, `unpack`, `read_description`, `Table.read` or a call of a Decoder panic or loop forever, short of running out of memory.
+- No input makes `decode`, `unpack`, `read_description`, `Table.read` or a call of a Decoder panic or loop forever.
 - If `decode` accepts a stream, then neither it nor `Decoder.finish` accepts that stream cut short. Nor do they accept an Encoder's stream cut short.
 - With a `max_block_size` of N, whenever `next` or `skip` returns none, at most 16 × N + 74 bytes are unread, and no block that they return or skip has over N symbols. After a `push`, a Decoder holds no more bytes that it has read than bytes that it hasn't.
 - `next`, `skip` and `finish` fail with `:block_too_large` once the next block's size has arrived and is over 16 × N + 64, or once that block is whole and says that it has over N symbols.
-- A Decoder never returns an empty block, and a table that it builds has no more words than the symbols that it has returned or skipped.
-- `decode` and `unpack` return at most eight symbols for each byte, and `unpack` returns as many as you asked for. `Table.read` returns a symbol of the alphabet, and a description never gives a word to a symbol outside it.
+- A Decoder never returns an empty block. The table that it builds for a block has no more words than the block says it has symbols, and at most eight for each of the block's bytes.
+- `decode` and `unpack` return at most eight symbols for each byte, and `unpack` returns as many as you asked for. `Table.read` only returns symbols of its code's alphabet, and `read_description` only gives words to symbols of the one that you ask for.
 
 In the whole package, no index is out of range and no sum overflows. `Encoder.block`, `pack` and `describe` never loop forever.
 
 The proofs take the standard library's own claims on trust. `stet add` doesn't run them, so it still lists some loops and calls of `panic`.
 
 ## What's checked at run time
-The rules about encoding, `describe` and `choose_code` are proved for calls that return. The encoders panic, and don't write a wrong stream, if a block or a description has no room or isn't the size that was planned, or a symbol has no word in the chosen code. That those checks always pass is only tested.
+The rules about encoding, `describe` and `choose_code` are proved for calls that don't panic. The encoders panic, and don't write a wrong stream, if a block or a description has no room or isn't the size that was planned, or a symbol has no word in the chosen code. That those checks always pass is only tested.
 
 ## What's only tested
 - **Longer streams come back exactly from `encode` and `decode`.** Each core runs the proved code for a block, but a proof can't follow `parallel.parts`, so it can't say that each block gets the right code and the right place. Batches and parts of any size are compared with src/plain.tests in their bytes, symbols and failures, and test/large.stet compares real threads with an Encoder and a Decoder. If you need the proof for a long stream, use those two.
-- `encode` chooses the same codes as an Encoder would. Among equally good codes, both choose that of `Code.from_counts`.
+- `encode` chooses the same codes as an Encoder would. Among equally good codes, both choose that of `Code.from_counts`. `choose_code` succeeds for any counts that have a code.
 - Training gives the code that `Code.from_counts` would for the samples' counts plus 1, and fails as that and `count_symbols` do. An id is the CRC-32 that's described above, and is the same after it's read back. A stream that takes no preset has the bytes that it would with no list.
-- Damage other than a cut is refused where the format rules it out, and with the right failure. So is a stream beyond the decoder's `max_length`, and one beyond the `max_block_size` of `decode`, which uses a Decoder's check.
+- Damage other than a cut is refused where the format rules it out, and with the right failure. So is a fresh code or a stored preset beyond the reader's `alphabet_size` or `max_length`, and a stream beyond the `max_block_size` of `decode`, which uses a Decoder's check.
 - In a damaged stream, `skip` gives the same failures as `next` for a damaged size or number, or bytes after the end. A block that reuses a skipped block's fresh code is read with that code, and one that reuses a refused code fails as that did. Random mixes of skips and reads are compared with src/plain.tests.
 - What this page says about time and memory. test/short_blocks.stet times blocks that reuse a large code, and messages that switch between large presets. test/skipping.stet times skips.
 - Descriptions are compact, and an Alphabet gives its values back.
