@@ -1,6 +1,8 @@
-// Runs calls under a limit on their memory, which a plain test can't do at these sizes.
+// Runs calls under a limit on their memory, which a plain test can't do at these sizes. A
+// limit counts memory that's only reserved, and keeps a call on one core.
 
 import prefixcode { Decoder, Limits }
+import random
 import tasks
 
 const mb = 1 << 20
@@ -13,6 +15,12 @@ fn fits_in<E: Copy>(memory: Int, work: concurrent fn() fails E) -> Bool fails E 
   }
 
   true
+}
+
+// Returns the least memory that the work needs, to within 2 MB. Each try that's stopped is logged.
+fn memory_for<E: Copy>(work: concurrent fn() fails E) -> Int fails E {
+  steps = (512).partition_point(step => not fits_in(2 * mb * (step + 1), work))
+  2 * mb * (steps + 1)
 }
 
 fn decode_whole(stream: [u8], limits: Limits, expected: [u32]) {
@@ -36,10 +44,50 @@ fn one_far_id() {
   symbols[0] = u32.max_value()
   stream = prefixcode.encode(symbols, wide, symbols.size)
   if stream.size != 2_657_910 { panic("the stream with one far id changed") }
+  decode_whole(stream, wide, symbols)
   if not fits_in(32 * mb, () => decode_whole(stream, wide, symbols))
       or not fits_in(32 * mb, () => decode_pushed(stream, wide, symbols)) {
     panic("one far id made a decoder run out of memory")
   }
 }
 
-fn main() { one_far_id() }
+// The same symbols twice: with their ids numbered from 0, and spread apart.
+type Pair { dense: List<u32>, spread: List<u32>, id_count: Size, block_size: Int }
+
+// Draws one or two blocks, whose highest id is spread to about `reach` times the size of a block.
+fn drawn_pair(edit rng: random.Rng, reach: Int) -> Pair {
+  block_size = 500_000 + rng.below(1_000_000)
+  id_count = 2 + rng.below(block_size >> (4 * rng.below(4)))
+  dense = List.filled_by(block_size * (1 + rng.below(2)), _ => u32(rng.below(id_count)))
+
+  // The ids are evenly spaced, or in clumps, or all together but for the last.
+  clump = [1, 5, id_count - 1][rng.below(3)]
+  gap = (min(reach * block_size, 1 << 32) - id_count) / max((id_count - 1) / clump, 1)
+  Pair { spread: dense.map(id => u32(id + id / clump * gap)), dense, id_count, block_size }
+}
+
+// The most memory that spreading ids apart may add, on one core.
+fn Pair.allowance(self) -> Int { 32 * @block_size + 32 * mb }
+
+fn Pair.compare_decoding<E: Copy>(self, decode: concurrent fn([u8], Limits, [u32]) fails E) {
+  dense = prefixcode.encode(@dense, wide, @block_size)
+  spread = prefixcode.encode(@spread, wide, @block_size)
+  needed = memory_for(() => decode(dense, wide, @dense))
+  if not fits_in(needed + @allowance(), () => decode(spread, wide, @spread)) {
+    panic("spreading {@id_count} ids apart took a decoder too much memory")
+  }
+}
+
+fn spread_ids() {
+  var rng = random.new(1)
+  for reach in [2, 3, 4, 8, 16, 31, 33, 100, 10_000] {
+    pair = drawn_pair(edit rng, reach)
+    pair.compare_decoding(decode_whole)
+    pair.compare_decoding(decode_pushed)
+  }
+}
+
+fn main() {
+  spread_ids()
+  one_far_id()
+}
