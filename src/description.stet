@@ -428,7 +428,7 @@ pub fn read_table(
   input: [u8],
   alphabet_size: AlphabetSize,
   max_length: MaxLength,
-  max_words: Int,
+  max_words: Size,
 ) -> (Table, Size) fails Damaged {
   claim if succeeds {
     result.0.alphabet_size <= alphabet_size
@@ -469,7 +469,7 @@ simd fn read_stored(
   input: [u8],
   alphabet_size: AlphabetSize,
   max_length: MaxLength,
-  max_words: Int,
+  max_words: Size,
 ) -> (Roster, AlphabetSize, Size) fails Damaged {
   claim if succeeds { result.0.is_below(result.1) and result.1 <= alphabet_size }
   claim if succeeds {
@@ -513,7 +513,7 @@ inline fn read_roster(
   edit reader: bits.Reader,
   alphabet_size: AlphabetSize,
   max_length: MaxLength,
-  max_words: Int,
+  max_words: Size,
 ) -> (Roster, AlphabetSize) {
   spec input = bytes_of(old reader)
   proved require reader.position == 0
@@ -566,11 +566,14 @@ inline fn read_roster(
   }
 }
 
+// Room for this many words takes 48 MB. A list that large can grow without being copied.
+const max_room = 1 << 22
+
 inline fn read_tokens(
   edit reader: bits.Reader,
   tokens: TokenTable,
   stored: AlphabetSize,
-  max_words: Int,
+  max_words: Size,
   goal: ProofOnly<Goal>,
   find_step: fn(u64) -> Step,
 ) -> Roster {
@@ -581,7 +584,9 @@ inline fn read_tokens(
     succeeds and result.entries == last.entries and reader.position == last.position
   }
 
-  var roster = Roster(min(stored, reader.remaining())), symbol = 0
+  // The words can't be counted yet, and a long block of far-apart ids may have very few.
+  room = min(min(stored, reader.remaining()), min(max_words, max_room))
+  var roster = Roster(room), symbol = 0
   while symbol < stored {
     invariant symbol <= stored and roster.is_below(symbol)
     invariant bytes_of(reader) == goal.input
@@ -660,7 +665,7 @@ inline fn read_run(
   edit roster: Roster,
   symbol: Size,
   stored: AlphabetSize,
-  max_words: Int,
+  max_words: Size,
   goal: ProofOnly<Goal>,
 ) -> Size {
   proved require roster.is_below(symbol), symbol < stored

@@ -666,6 +666,7 @@ pub inline fn read_code(
   limits: Limits,
   presets: Presets,
 ) -> (Current, Size) fails Damaged {
+  proved require count >= 0
   claim if succeeds and result.0 is :fresh(table) { table.code.size <= count <= 8 * input.size }
   claim if succeeds {
     match id_at(input) {
