@@ -1,7 +1,7 @@
 # Notes
 
 ## Open questions about the spec
-- **Is a number of symbols "damaged" if its block has too few bytes for that many?** Nothing tells that from words that were lost, which a skip has to get past. So a skip succeeds and returns the number, up to `max_block_size`. It only fails, with `:bad_header`, if the number is 0 or its varint doesn't end.
+None.
 
 ## Rules that must always hold
 1. No code word begins another.
@@ -37,5 +37,7 @@
 - A block whose code starts with a 1 bit names a preset. If it ends inside the id, it fails with `:truncated`. If the id isn't in the list, or there's no list, it fails with `:unknown_preset(id)`, after the check for a block that's too large and before any damage to its words.
 - Under tighter limits than a list was prepared for, an encoder passes over a preset that has a word beyond the stream's cap or alphabet. A decoder refuses to read a block that names one, with `:alphabet_too_large` or `:word_too_long`, as it would that code's description.
 - A skip needs only a block's size and its number of symbols to be sound, and a skipped block counts as read. It returns none if no whole block is waiting. It fails as reading does at a block that's too large, a damaged size or number, or bytes after the stream's end, and then changes nothing.
+- A skip returns a block's number of symbols even if the block has too few bytes for that many, up to `max_block_size`. That number is only damaged, with `:bad_header`, if it's 0 or its varint doesn't end.
+- A skip trusts a block's size, whether it says it has a code, and any code that's well formed, even if reading that block failed.
 - A skipped block's code still becomes the previous code, even if its words are damaged. If reading would have refused the code itself, then reading a block that reuses it fails in the same way, and never falls back on an earlier code. Such a block can be skipped too.
 - A skip's time hardly depends on how many symbols its block has. It does build the table for a fresh code if the next block reuses it, or if that block's head hasn't arrived, which takes time for each word of the code.

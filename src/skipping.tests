@@ -1,6 +1,8 @@
 // Skipping blocks, as a user sees it.
 
-import /prefixcode { Decoder, Limits, Presets, UnreadBlock }
+import codec
+import /prefixcode { Damaged, Decoder, Limits, Presets, UnreadBlock }
+import ./plain { outcome }
 import ./samples { preset_p, preset_q }
 
 const eight = Limits { alphabet_size: 8 }
@@ -172,4 +174,41 @@ test "a skip doesn't bring in a code that's beyond the limits" {
   var narrow = given([fresh_fives, more_fives], limits: Limits { alphabet_size: 5 })
   expect narrow.skip() == 40
   expect narrow.next() fails :alphabet_too_large
+}
+
+fn given_hex(hex: Str) -> Decoder<u8> {
+  given([codec.from_hex(hex.replace(" ", "")) else panic("that isn't hex")], limits: Limits {})
+}
+
+// A skip gives the same answer whether or not a read has been tried.
+fn expect_skip(edit decoder: Decoder<u8>, count: Int, damage: Damaged) {
+  if each(false, true) { expect outcome(() => decoder.next()) == :refused(damage) }
+  expect decoder.skip() == count
+}
+
+// These are "she sells sea shells" and "sea", where the 38 was 30.
+test "a skip trusts a code that's well formed, so a later read can be wrong" {
+  var decoder =
+    given_hex("15 29 03 A8 46 42 6C 08 38 08 1C E2 E7 0D 00 BC D0 B6 8E D7 8B 00 02 06 8E 00")
+  expect_skip(edit decoder, 20, :unknown_word)
+  expect decoder.next() == copy "seh".bytes
+  decoder.finish()
+}
+
+// These are "abababab", "cdcdcdcd" and "dddccc", where the 10 was 11.
+test "it also trusts a block that says it has no code" {
+  var decoder = given_hex("08 11 03 20 00 41 01 87 55 08 10 03 30 00 41 01 8F 55 02 0C E0 00")
+  expect decoder.next() == copy "abababab".bytes
+  expect_skip(edit decoder, 8, :wrong_size)
+  expect decoder.next() == copy "bbbaaa".bytes
+  decoder.finish()
+}
+
+// These are "abababab", "abba", "baab" and "aabb", where the 05 was 02.
+test "and a block's size, so it can pass two records as one" {
+  var decoder = given_hex("08 11 03 20 00 41 01 87 55 05 08 60 02 08 90 02 08 30 00")
+  expect decoder.skip() == 8
+  expect_skip(edit decoder, 4, :wrong_size)
+  expect decoder.next() == copy "aabb".bytes
+  decoder.finish()
 }

@@ -460,7 +460,8 @@ pub fn Decoder.next(edit self) -> List<S>? fails Damaged {
 
 // Passes over the next block without decoding its symbols, and returns how many it says it has, or
 // none if no whole block is waiting. Only the block's size and that number have to be sound. A
-// failure changes nothing.
+// failure changes nothing. It trusts the size, whether the block says it has a code, and any code
+// that's well formed, so later reads can be wrong if one of those was damaged.
 pub fn Decoder.skip(edit self) -> Int? fails Damaged {
   spec waiting = (old self).unread()
   claim @limits == old @limits and @presets.list == old @presets.list and @pushed == old @pushed
