@@ -87,7 +87,31 @@ fn spread_ids() {
   }
 }
 
+fn alternating(count: Size, first: Int) -> List<u8> {
+  List.filled_by(count, i => u8((i + first) % 2))
+}
+
+fn kept_streams() {
+  is_done = fits_in(256 * mb, () => {
+    streams = List.filled_by(100, k => prefixcode.encode(alternating(5_000_000, k)))
+    if streams.sum(stream => stream.size) != 62_608_100 { panic("the kept streams changed") }
+  })
+
+  if not is_done { panic("keeping streams took too much memory") }
+}
+
+fn long_input() {
+  is_done = fits_in(160 * mb, () => {
+    stream = prefixcode.encode(alternating(100_000_000, 0))
+    if stream.size != 12_521_367 { panic("the long input's stream changed") }
+  })
+
+  if not is_done { panic("encoding a long input took too much memory") }
+}
+
 fn main() {
+  kept_streams()
+  long_input()
   spread_ids()
   one_far_id()
 }
