@@ -1,8 +1,9 @@
 // Runs calls under a limit on their memory, which a plain test can't do at these sizes. A
 // limit counts memory that's only reserved, and keeps a call on one core.
 
-import prefixcode { Decoder, Limits }
+import prefixcode { Decoder, Encoder, Limits, Symbol }
 import random
+import runtime
 import tasks
 
 const mb = 1 << 20
@@ -109,7 +110,67 @@ fn long_input() {
   if not is_done { panic("encoding a long input took too much memory") }
 }
 
+// Draws bytes that take one bit each, apart from some noise that takes eight. That's nowhere, at
+// the start, at the end, in every 16th block or everywhere.
+fn drawn_bytes(edit rng: random.Rng, count: Size, shape: Int) -> List<u8> {
+  List.filled_by(count, i => {
+    is_noise = match shape {
+      0 => false
+      1 => i < count / 8
+      2 => i > count - count / 8
+      3 => i / 65_536 % 16 == 0
+      else => true
+    }
+
+    u8(rng.next() & if is_noise { 255 } else { 1 })
+  })
+}
+
+fn memory_left() -> Int {
+  runtime.read(:memory_left) else panic("the work has a limit")
+}
+
+// Checks what it takes to write a stream, and what that then holds.
+fn check_stream<E: Copy>(write: concurrent fn() -> List<u8> fails E) fails E {
+  size = write().size
+
+  // The runtime counts in steps of a few KB, so a short stream is measured over several copies.
+  copies = 1 + min(mb / size, 20)
+  is_done = fits_in(3 * size + 12 * mb, () => {
+    before = memory_left()
+    streams = List.filled_by(copies, _ => write())
+    if before - memory_left() > streams.sum(stream => 2 * stream.size + 4096) {
+      panic("a stream holds over twice its size")
+    }
+  })
+
+  if not is_done {
+    panic("writing a stream took far more memory than it has bytes")
+  }
+}
+
+fn check_streams<S: Symbol>(symbols: [S], limits: Limits, block_size: Int) {
+  check_stream(() => prefixcode.encode(symbols, limits, block_size))
+  check_stream(() => {
+    var encoder = Encoder(limits)
+    encoder.block(symbols)
+  })
+}
+
+fn drawn_streams() {
+  var rng = random.new(2)
+  for most in [1000, 130_000, 8_000_000, 48_000_000] {
+    for shape in 0..5 {
+      bytes = drawn_bytes(edit rng, most / 2 + rng.below(most / 2), shape)
+      check_streams(bytes, Limits {}, 65_536)
+      check_streams(bytes, Limits { alphabet_size: 65_536 }, 2000 << rng.below(12))
+      check_streams(bytes.map(byte => u32(byte)), wide, 1 << 20)
+    }
+  }
+}
+
 fn main() {
+  drawn_streams()
   kept_streams()
   long_input()
   spread_ids()
