@@ -19,6 +19,7 @@ None.
 13. A skip moves past exactly one block, however the bytes were split into chunks.
 14. If the block could have been read, the number that a skip returns is how many symbols reading would have given.
 15. Spreading my ids apart never adds more memory than 32 bytes for each symbol of a block, plus 32 MB for each core, when I decode.
+16. A stream that I'm given holds at most twice its size in memory, plus a few kilobytes.
 
 ## Other rules
 - The same counts and cap always give the same code. Among symbols with equal counts, a lower one never gets a shorter word than a higher one.

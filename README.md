@@ -137,6 +137,7 @@ fn main() {
 - A block's time depends on its own symbols, and hardly at all on the size of the code that it reuses. Ten symbols take an Encoder about a microsecond under a code of 65,536 words. For that, it keeps its current code's words between blocks, which take at most 2 KB or 256 bytes for each symbol of the longest block that used them.
 - Once a list is prepared, a message's time hardly depends on its presets' sizes, even if every block switches preset. With presets of 65,536 words, a block of ten symbols takes about a microsecond to encode and less to decode. It does depend on how many there are, since an encoder tries each one for each block, which `encode` does on one core. Streams share a list's tables, and its words take at most 16 MB for a preset, or 256 bytes for each word if that's more.
 - A Decoder keeps what it's pushed until it's read or skipped. So call `next` or `skip` after each `push`, and stop pushing at a failure that you don't skip past.
+- A stream that you're given holds at most twice its size in memory, plus a few kilobytes. While `encode` runs, it takes room for the stream that it expects to write, which it judges from samples of a long input, and up to three times the stream's size if it has to grow that.
 - Decoding a stream takes time and memory in proportion to its size, whatever the limits. The worst hostile streams that we've made decode at 1 MB/s on one core, and take up to 200 times their size in memory.
 - `encode` and `decode` share a long stream's blocks among the processor's cores. The bytes and the failures are the same on any number of them, and `STET_CORES` sets a limit. An Encoder or a Decoder uses only its caller's thread.
 

@@ -46,7 +46,7 @@ pub type Plan {
   counts: List<Size>,
   size: Size,
   pub readonly outline: Outline,
-  bit_count: Size,
+  pub readonly bit_count: Size,
   pub readonly numbers: ProofOnly<List<u32>>,  // The block's symbols.
 } where counts.size == entries.size
   claim is_tally(@entries, @counts, @numbers) and @size == @numbers.size and @size <= 1 << 48

@@ -8,11 +8,11 @@ import ./block { Layout, Plan, Words }
 import ./damaged { Damaged }
 import ./entries { is_code, numbers_of }
 import ./frames { Head, block_is_counted, count_in, frame_at, is_whole }
-import ./lengths { TooManySymbols }
+import ./lengths { TooManySymbols, longest_word }
 import ./lookup { Entry }
 import ./presets { Prepared, Presets }
 import ./stream {
-  BlockTooLarge, Current, Encoder, Limits, append_block, code_in, read_code, read_starts,
+  BlockSize, BlockTooLarge, Current, Encoder, Limits, append_block, code_in, read_code, read_starts,
   words_built,
 }
 import ./streamed {
@@ -122,9 +122,9 @@ fn encode_in_batches<S: Symbol>(
       bounds.push(size)
     }
 
-    // A new list of zeros takes no memory until it's written, and growing one would copy it.
-    if out.is_empty() and batch.size < symbols.size {
-      out = List.filled(symbols.size / 8 * (limits.alphabet_size.bit_width()), 0)
+    // The cores share the work of bringing in a new list's pages, but growing it is left to one.
+    if out.is_empty() {
+      out = List.filled(size + 1 + likely_room(symbols[batch.size..], limits, block_size), 0)
     }
 
     out.grow_to(size + 1, 0)
@@ -147,8 +147,36 @@ fn encode_in_batches<S: Symbol>(
     }
   }
 
+  // Growing at most doubles a list, so only a bad guess can leave more spare room than bytes.
+  is_mostly_spare = out.size > 2 * (size + 1)
   out.truncate(size + 1)
+  if is_mostly_spare { out.shrink_to_fit() }
   out
+}
+
+const sample_count = 32
+const max_sample_size = 65_536
+
+type SampleBits = Int where 0 <= it <= longest_word * max_sample_size
+
+// Guesses how many bytes the symbols' words will take, and adds a quarter. It plans samples from
+// all over them, since data can change, and those come to at most a 32nd of the symbols.
+fn likely_room<S: Symbol>(symbols: [S], limits: Limits, block_size: BlockSize) -> Size {
+  stretch = symbols.size / sample_count
+  size = min(stretch / 32, min(block_size, max_sample_size))
+  if size == 0 { return 0 }
+
+  bits = parallel.filled_by(sample_count, at => {
+    // Steps of the golden ratio keep the samples from falling in with a pattern that repeats.
+    start = at * stretch + (stretch - size) / 1000 * (at * 618 % 1000)
+
+    // A block that has to be refused is found in its turn.
+    sample = symbols[start..start + size]
+    SampleBits(Plan.of(sample, limits.alphabet_size, limits.max_length).bit_count catch _ { 0 })
+  })
+
+  bytes = i128(bits.sum()) * (stretch / size) / 8
+  Size.of(bytes + bytes / 4) else panic("a stream fits in memory")
 }
 
 // What has the code that a block is written in. A plan is one of its own batch's.
