@@ -7,7 +7,7 @@ part proofs/tally
 import masks
 import ./entries { counted_if_it_occurs, is_tally, numbers_of, place_of, times_in }
 import ./lookup { Entry }
-import ./sparse { is_sparse, tally_by_sorting }
+import ./sparse { is_sparse, tally_by_sorting, usual_block_size }
 import ./symbol { AlphabetSize, Symbol, UnknownSymbol, count_symbols, max_alphabet_size }
 
 // How many counts are tested at once.
@@ -20,18 +20,19 @@ pub simd fn tally<S: Symbol>(symbols: [S], alphabet_size: AlphabetSize) -> (List
   claim succeeds == every number in numbers { number < alphabet_size }
   claim if succeeds { is_tally(result.0, result.1, numbers) }
 
-  if is_sparse(alphabet_size, symbols.size) { return tally_by_sorting(symbols, alphabet_size) }
+  size = narrowed(alphabet_size, symbols)
+  if is_sparse(size, symbols.size) { return tally_by_sorting(symbols, size) }
   if symbols.size >= 1 << 32 {
-    counts = count_symbols(symbols, alphabet_size)
+    counts = count_symbols(symbols, size)
     found = occurring_in_huge_block(counts)
     return found
   }
 
   // From here on a count fits in a u32, so `+%` never wraps.
-  if alphabet_size <= 256
+  if size <= 256
       and count_bytes(symbols) is some(counts)
-      and counts[alphabet_size..].all(count => count == 0) {
-    prove every i in 0..numbers.size { numbers[i] < alphabet_size } by {
+      and counts[size..].all(count => count == 0) {
+    prove every i in 0..numbers.size { numbers[i] < size } by {
       counted_if_it_occurs(numbers, numbers.size, numbers[i])
     }
 
@@ -39,8 +40,8 @@ pub simd fn tally<S: Symbol>(symbols: [S], alphabet_size: AlphabetSize) -> (List
     return found
   }
 
-  var counts = List.filled(alphabet_size.round_up(per_mask), u32(0))
-  edit allowed = counts[..alphabet_size]
+  var counts = List.filled(size.round_up(per_mask), u32(0))
+  edit allowed = counts[..size]
   for symbol in symbols {
     number = symbol.number()
     if number >= allowed.size { fail UnknownSymbol { number } }
@@ -50,6 +51,17 @@ pub simd fn tally<S: Symbol>(symbols: [S], alphabet_size: AlphabetSize) -> (List
   found = occurring(counts)
   proof list_is_tally(found.0, found.1, widened(counts), numbers)
   found
+}
+
+// Sorting a long block would copy it, so if its ids are dense, the alphabet ends with the highest.
+inline fn narrowed<S: Symbol>(alphabet_size: AlphabetSize, symbols: [S]) -> AlphabetSize {
+  claim result == alphabet_size
+    or (result < alphabet_size and every number in numbers_of(symbols) { number < result })
+
+  if symbols.size <= usual_block_size or alphabet_size <= 2 * symbols.size { return alphabet_size }
+  var highest = u32(0)
+  for symbol in symbols { highest = max(highest, symbol.number()) }
+  if highest < 2 * symbols.size { Int(highest) + 1 } else { alphabet_size }
 }
 
 // Returns none if a symbol isn't a byte. An addition would have to wait for the last one to the
