@@ -1,7 +1,7 @@
 // Runs calls under a limit on their memory, which a plain test can't do at these sizes. A
 // limit counts memory that's only reserved, and keeps a call on one core.
 
-import prefixcode { Decoder, Encoder, Limits, Symbol }
+import prefixcode { AlphabetSize, Decoder, Encoder, Limits, Symbol }
 import random
 import runtime
 import tasks
@@ -50,6 +50,16 @@ fn one_far_id() {
       or not fits_in(32 * mb, () => decode_pushed(stream, wide, symbols)) {
     panic("one far id made a decoder run out of memory")
   }
+}
+
+fn few_far_ids(alphabet_size: AlphabetSize) {
+  symbols = List.filled_by(4_194_304, i => u32(i % 256 * 524_288))
+  is_done = fits_in(256 * mb, () => {
+    stream = prefixcode.encode(symbols, Limits { ..wide, alphabet_size }, symbols.size)
+    if stream.size != 4_195_577 { panic("the stream of far-apart ids changed") }
+  })
+
+  if not is_done { panic("far-apart ids made an encoder run out of memory") }
 }
 
 // The same symbols twice: with their ids numbered from 0, and spread apart.
@@ -175,4 +185,6 @@ fn main() {
   long_input()
   spread_ids()
   one_far_id()
+  few_far_ids(1 << 32)
+  few_far_ids(1 << 27)
 }
