@@ -1,7 +1,7 @@
 // Runs calls under a limit on their memory, which a plain test can't do at these sizes. A
 // limit counts memory that's only reserved, and keeps a call on one core.
 
-import prefixcode { AlphabetSize, Decoder, Encoder, Limits, Symbol }
+import prefixcode { AlphabetSize, Code, Decoder, Encoder, Length, Limits, Preset, Presets, Symbol }
 import random
 import runtime
 import tasks
@@ -89,12 +89,60 @@ fn Pair.compare_decoding<E: Copy>(self, decode: concurrent fn([u8], Limits, [u32
   }
 }
 
+fn Pair.compare_encoding<E: Copy>(self, encode: concurrent fn([u32], Limits, Int) fails E) {
+  needed = memory_for(() => encode(@dense, tightest_for(@dense), @block_size))
+  for limits in [tightest_for(@spread), wide] {
+    if not fits_in(needed + @allowance(), () => encode(@spread, limits, @block_size)) {
+      panic("spreading {@id_count} ids apart took an encoder too much memory")
+    }
+  }
+}
+
+fn tightest_for(symbols: [u32]) -> Limits {
+  Limits { ..wide, alphabet_size: Int(symbols.max() else 0) + 1 }
+}
+
+fn encode_whole(symbols: [u32], limits: Limits, block_size: Int) {
+  _ = prefixcode.encode(symbols, limits, block_size)
+}
+
+fn encode_by_block(symbols: [u32], limits: Limits, block_size: Int) {
+  var encoder = Encoder(limits)
+  for block in symbols.chunks(block_size) { _ = encoder.block(block) }
+}
+
 fn spread_ids() {
   var rng = random.new(1)
   for reach in [2, 3, 4, 8, 16, 31, 33, 100, 10_000] {
     pair = drawn_pair(edit rng, reach)
     pair.compare_decoding(decode_whole)
     pair.compare_decoding(decode_pushed)
+    pair.compare_encoding(encode_whole)
+    pair.compare_encoding(encode_by_block)
+  }
+}
+
+// The worst case for an Encoder: no id comes twice, so it holds one large code as it makes the
+// next.
+fn distinct_ids() {
+  count = 3_000_000
+  for gap in [1, 2, 15, 700] {
+    dense = List.filled_by(2 * count, i => u32(i))
+    spread = dense.map(id => u32(id * gap + id / 8))
+    Pair { dense, spread, id_count: 2 * count, block_size: count }.compare_encoding(encode_by_block)
+  }
+}
+
+// A prepared preset keeps its words as an Encoder does for a block with that many symbols.
+fn spread_preset() {
+  count = 500_000
+  list = [1, 30].map(gap => {
+    Preset(Code.from_lengths(List.filled_by(count * gap, id => Length(20 * Int(id % gap == 0)))))
+  })
+
+  needed = memory_for(() => { _ = Presets(list[..1], wide) })
+  if not fits_in(needed + 32 * count + 32 * mb, () => { _ = Presets(list[1..], wide) }) {
+    panic("spreading a preset's ids apart took too much memory")
   }
 }
 
@@ -184,6 +232,8 @@ fn main() {
   kept_streams()
   long_input()
   spread_ids()
+  distinct_ids()
+  spread_preset()
   one_far_id()
   few_far_ids(1 << 32)
   few_far_ids(1 << 27)
