@@ -18,7 +18,7 @@ None.
 12. No preset lets a stream get past its limits.
 13. A skip moves past exactly one block, however the bytes were split into chunks.
 14. If the block could have been read, the number that a skip returns is how many symbols reading would have given.
-15. Spreading my ids apart never adds more memory than 32 bytes for each symbol of a block, plus 32 MB for each core, when I decode.
+15. Spreading my ids apart never adds more memory than 32 bytes for each symbol of a block, plus 32 MB for each core, whether I encode or decode.
 16. A stream that I'm given holds at most twice its size in memory, plus a few kilobytes.
 
 ## Other rules
@@ -27,6 +27,7 @@ None.
 - `encode` makes blocks of `block_size` or `max_block_size` symbols, whichever is smaller. `Encoder.block` never splits a block: it refuses one that's over the limit with `BlockTooLarge`, before any other failure.
 - With a `max_block_size` of N, `decode`, `next`, `skip` and `finish` fail with `:block_too_large` as soon as a block's whole first varint is over 16 × N + 64. So they do at a whole block that says it has more than N symbols, before its code or words are looked at. Earlier blocks, and their failures, come first. At a whole block with any other damage, or an unknown preset, `finish` fails with `UnreadBlock`.
 - A block's time depends on its own symbols, and hardly at all on the size of the code that it reuses, or on the sizes of the presets in a prepared list.
+- In rule 15, a prepared preset counts as a block with a symbol for each of its words.
 - A refused block leaves an Encoder as it was, and the stream can go on. A damaged block leaves a Decoder as it was, so reading fails there again until the block is skipped.
 - Padding has to be zeros, and nothing may follow a stream's last byte. A varint with needless bytes is accepted, even the zero that ends a stream, though it's never written.
 - Lengths may leave patterns unused. Meeting such a pattern, or a symbol that doesn't fit the type being decoded, fails with `:unknown_word`.

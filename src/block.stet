@@ -19,7 +19,7 @@ import ./preset { Preset, id_size }
 import ./presets { Prepared, Presets }
 import ./rules { as_ints, bits_for }
 import ./shared_rows { quick_lengths }
-import ./sparse { SparseWords, is_sparse }
+import ./sparse { SparseWords, is_sparse, suits_list }
 import ./spelling {
   bytes_are_their_own_words, is_identity, spelled, spelling_joins, start_is_kept, starts_with_bits,
 }
@@ -393,10 +393,10 @@ pub simd fn Words.new(entries: [Entry], count: Size) -> Words {
   size = index_size(entries)
   is_plain = size == 256 and entries.size == 256 and entries.all(entry => entry.length == 8)
   proof if is_plain { bytes_are_their_own_words(entries) }
-  index: Index = if is_sparse(size, count) {
-    :by_search(SparseWords(entries))
-  } else {
+  index: Index = if suits_list(size, count) {
     :by_symbol(words_for(entries, size))
+  } else {
+    :by_search(SparseWords(entries, is_guided: not is_sparse(size, count)))
   }
 
   Words { index, is_identity: is_plain, code: proof_only(entries) }
@@ -405,9 +405,11 @@ pub simd fn Words.new(entries: [Entry], count: Size) -> Words {
 // How long a list has to be, to find the code's words by symbol.
 inline fn index_size(entries: [Entry]) -> Size { max(256, Int(entries.last()?.symbol else 0) + 1) }
 
-// They're searched, and a block of `count` symbols is long enough to repay a list.
+// They're searched, and a block of `count` symbols is long enough to repay a list or a guide.
 pub fn Words.are_slow_for(self, count: Size) -> Bool {
-  @index is :by_search(sparse) and not is_sparse(index_size(sparse.entries), count)
+  :by_search(sparse) = @index else return false
+  size = index_size(sparse.entries)
+  if sparse.is_guided() { suits_list(size, count) } else { not is_sparse(size, count) }
 }
 
 spec fn Words.can_go_on(self, packer: Packer, out: [u8]) -> Bool {

@@ -1,5 +1,5 @@
 // Counts symbols and finds their words without a list that's as long as the alphabet. It's for a
-// block that's so much shorter that filling such a list would be most of the work.
+// block that's so much shorter that filling such a list would be most of the work or the memory.
 
 must only panic explicitly
 
@@ -17,6 +17,13 @@ pub const usual_block_size = 65_536
 
 // Whether a list of `size` items would cost more than sorting or searching for `count` symbols.
 pub inline fn is_sparse(size: Size, count: Size) -> Bool { size > max(256, 32 * count) }
+
+// Whether a list of `size` items is both quick and small enough for a block of `count` symbols. An
+// Encoder can hold 12 bytes for each item, as it counts one block beside the last one's words. This
+// keeps that to 24 bytes for each symbol plus 24 MB, which is within what spreading ids may add.
+pub inline fn suits_list(size: Size, count: Size) -> Bool {
+  not is_sparse(size, count) and size <= 2 * count + (1 << 21)
+}
 
 // Gives the same answer as `tally`.
 pub fn tally_by_sorting<S: Symbol>(
@@ -43,7 +50,12 @@ fn runs_of(sorted: [u32]) -> (List<Entry>, List<Size>) {
   claim is_tally(result.0, result.1, sorted)
   claim never panics
 
-  var entries = List<Entry>(), counts = List<Size>()
+  var entries = List<Entry>(), counts = List<Size>(), run_count = 1
+  for at in 1..sorted.size { run_count += Int(sorted[at] != sorted[at - 1]) }
+
+  // Growing could leave 16 spare bytes for each symbol, and a code's entries are kept.
+  entries.reserve_exact(run_count)
+  counts.reserve_exact(run_count)
   for at, number in sorted {
     invariant are_rising(entries) and counts.size == entries.size
     invariant every i in 0..at {
@@ -88,23 +100,60 @@ proof fn times_are_counted(numbers: [u32], size: Int, number: u32) {
   if size > 0 { times_are_counted(numbers, size - 1, number) }
 }
 
-// A code's words, in the order of its entries.
-pub type SparseWords { pub readonly entries: List<Entry>, words: List<Packed> }
+// A code's words, in the order of its entries. A guide only saves searching: what it says is
+// checked.
+pub type SparseWords { pub readonly entries: List<Entry>, words: List<Packed>, guide: List<Marks> }
   where words.size == entries.size
   claim is_code(@entries)
   claim every i in 0..@entries.size { @words[i] == word_for(@entries, @entries[i].symbol) }
 
-pub fn SparseWords.new(entries: [Entry]) -> SparseWords {
+// For 32 symbols in a row, a bit for each that has a word, and the place of the first one's entry.
+data Marks { bits: u32, first: u32 }
+
+pub fn SparseWords.new(entries: [Entry], is_guided: Bool) -> SparseWords {
   proved require is_code(entries)
   claim result.entries == entries
 
   // A word depends only on the lengths and their order, so each symbol's place can stand for it.
   places = List.filled_by(entries.size, at => Entry { symbol: u32(at), length: entries[at].length })
   prove lengths_of(places) == lengths_of(entries)
-  SparseWords { entries, words: words_for(places, places.size) }
+  words = words_for(places, places.size)
+  SparseWords { entries, words, guide: if is_guided { guide_for(entries) } else { [] } }
 }
 
-pub fn SparseWords.find(self, number: u32) -> Packed {
+pub fn SparseWords.is_guided(self) -> Bool { not @guide.is_empty() }
+
+// It takes a 32nd of the memory of a list with a word for each symbol.
+fn guide_for(entries: [Entry]) -> List<Marks> {
+  proved require are_rising(entries)
+
+  last = entries.last() else return []
+  var guide = List.filled(last.symbol / 32 + 1, Marks { bits: 0, first: 0 })
+  for at, entry in reverse entries {
+    edit marks = guide[entry.symbol / 32]
+    marks = Marks { bits: marks.bits | (u32(1) << (entry.symbol % 32)), first: u32(at) }
+  }
+
+  guide
+}
+
+// Where the guide says that a symbol's entry is, if it has one.
+inline fn SparseWords.guided_place(self, number: u32) -> Size? {
+  marks = try @guide.get(number / 32)
+  Int(marks.first) + (marks.bits & ((u32(1) << (number % 32)) - 1)).count_ones()
+}
+
+pub inline fn SparseWords.find(self, number: u32) -> Packed {
+  claim result == word_for(@entries, number)
+
+  if @guided_place(number) is some(at) and at < @entries.size and @entries[at].symbol == number {
+    return @words[at]
+  }
+
+  @search(number)
+}
+
+fn SparseWords.search(self, number: u32) -> Packed {
   claim result == word_for(@entries, number)
 
   at = @entries.partition_point(entry => entry.symbol < number)

@@ -7,7 +7,7 @@ part proofs/tally
 import masks
 import ./entries { counted_if_it_occurs, is_tally, numbers_of, place_of, times_in }
 import ./lookup { Entry }
-import ./sparse { is_sparse, tally_by_sorting, usual_block_size }
+import ./sparse { suits_list, tally_by_sorting, usual_block_size }
 import ./symbol { AlphabetSize, Symbol, UnknownSymbol, count_symbols, max_alphabet_size }
 
 // How many counts are tested at once.
@@ -21,7 +21,7 @@ pub simd fn tally<S: Symbol>(symbols: [S], alphabet_size: AlphabetSize) -> (List
   claim if succeeds { is_tally(result.0, result.1, numbers) }
 
   size = narrowed(alphabet_size, symbols)
-  if is_sparse(size, symbols.size) { return tally_by_sorting(symbols, size) }
+  if not suits_list(size, symbols.size) { return tally_by_sorting(symbols, size) }
   if symbols.size >= 1 << 32 {
     counts = count_symbols(symbols, size)
     found = occurring_in_huge_block(counts)
