@@ -212,3 +212,24 @@ test "and a block's size, so it can pass two records as one" {
   expect decoder.next() == copy "aabb".bytes
   decoder.finish()
 }
+
+// These are "ab" 30 times and "abba", but the first block has lost seven bytes of words.
+test "a skipped block's code is kept however many of its words were lost" {
+  var decoder = given_hex("08 79 03 20 00 41 01 87 55 02 08 60 00")
+  expect_skip(edit decoder, 60, :truncated)
+  expect decoder.next() == copy "abba".bytes
+  decoder.finish()
+}
+
+// The first block says that it has 128 symbols, and its code has 64 words.
+test "unless it has over eight words for each byte after the number of symbols" {
+  var eight_bytes = given_hex("0A 81 02 02 09 4A 09 81 E0 00 10 04 08 00 10 83 00")
+  expect_skip(edit eight_bytes, 128, :truncated)
+  expect eight_bytes.next() == [u8(0), 1, 2, 3].list()
+
+  var seven_bytes = given_hex("09 81 02 02 09 4A 09 81 E0 00 04 08 00 10 83 00")
+  expect_skip(edit seven_bytes, 128, :truncated)
+  expect seven_bytes.next() fails :truncated
+  expect seven_bytes.skip() == 4
+  seven_bytes.finish()
+}
