@@ -11,16 +11,17 @@ import ./prefixcode {
 import ./src/described { description_of, is_description }
 import ./src/entries { code_has_entries, entries_in, numbers_of }
 import ./src/frames {
-  can_skip, first_count, frame_is_kept, frame_size, is_whole, starts_with_block,
-  whole_has_no_whole_start,
+  can_skip, first_block, first_count, first_has_code, frame_is_kept, frame_size, is_whole,
+  no_reuse_is_kept, shows_no_reuse, starts_with_block, whole_has_no_whole_start,
 }
 import ./src/reading { are_numbered, packed_words_read_back }
 import ./src/rules {
   covers, is_prefix_code, is_within, prefix_code_has_room, share, space_for, total_bits,
 }
+import ./src/stream { code_held }
 import ./src/streamed {
-  More, allows, are_symbols, can_be_coded, has_taken, is_stream_for, other_list_will_do,
-  sound_stream,
+  More, allows, are_symbols, block_of, can_be_coded, code_of_block, has_symbols, has_taken,
+  is_stream_for, other_list_will_do, sound_stream,
 }
 
 // No word begins another or exceeds the cap, and every symbol that occurs has one.
@@ -516,6 +517,41 @@ pub fn skip_counts_what_is_read(
   claim result
 
   counts_alike(bytes) and counts_alike(halves) and counts_alike(words)
+}
+
+// Skips a block, pushes more bytes, and reads the next one.
+fn read_after_skip<S: Symbol>(edit decoder: Decoder<S>, bytes: [u8]) -> List<S>? fails Damaged {
+  spec limits = (old decoder).limits
+  spec presets = (old decoder).presets.list
+  spec waiting = (old decoder).unread()
+  spec rest = waiting[frame_size(waiting)..] + bytes
+  claim if can_skip(waiting, limits.max_block_size)
+      and code_of_block(first_block(waiting), code_held(old decoder), limits, presets) is some(code)
+      and can_skip(rest, limits.max_block_size)
+      and not first_has_code(rest)
+      and block_of(first_block(rest), code, limits, presets) is some(found)
+      and has_symbols<S>(found.numbers) {
+    succeeds and result is some(symbols) and are_symbols(symbols, found.numbers)
+  }
+
+  _ = decoder.skip()
+  spec arrived = decoder.unread()
+  proof if shows_no_reuse(arrived) { no_reuse_is_kept(arrived, arrived + bytes) }
+  decoder.push(bytes)
+  decoder.next()
+}
+
+// A skipped block's sound code serves a sound block that reuses it, whatever happened to its words.
+// This has the claim above proved for each type.
+pub fn skipped_code_is_reused(
+  edit bytes: Decoder<u8>,
+  edit halves: Decoder<u16>,
+  edit words: Decoder<u32>,
+  chunk: [u8],
+) fails Damaged {
+  _ = read_after_skip(edit bytes, chunk)
+  _ = read_after_skip(edit halves, chunk)
+  _ = read_after_skip(edit words, chunk)
 }
 
 // No input can crash or hang a decoder, for any of the package's own symbols. A user's could panic.

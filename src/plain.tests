@@ -262,8 +262,12 @@ fn read_code(block: PlainBlock, edit size: Int, limits: Limits, presets: [Code])
     return Dictionary(preset)
   }
 
-  if block.count > 8 * block.rest.size { fail :truncated }
-  (fresh, description_size) = plain_read_description(block.rest, limits, block.count)
+  // A block that's too short for its symbols only has a code if that's sound and not too large.
+  (fresh, description_size) = plain_read_description(block.rest, limits, block.count) catch damage {
+    fail if block.count > 8 * block.rest.size { :truncated } else { damage }
+  }
+
+  if fresh.lengths.count(length => length > 0) > 8 * block.rest.size { fail :truncated }
   size = description_size
   Dictionary(fresh)
 }

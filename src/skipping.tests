@@ -1,9 +1,11 @@
 // Skipping blocks, as a user sees it.
 
 import codec
-import /prefixcode { Damaged, Decoder, Limits, Presets, UnreadBlock }
+import leb128
+import random
+import /prefixcode { Code, Damaged, Decoder, Limits, Presets, UnreadBlock, describe, pack }
 import ./plain { outcome }
-import ./samples { preset_p, preset_q }
+import ./samples { preset_p, preset_q, random_code, random_symbols }
 
 const eight = Limits { alphabet_size: 8 }
 const low: List<u8> = [0, 1, 0, 2, 0, 1, 0, 3]
@@ -232,4 +234,40 @@ test "unless it has over eight words for each byte after the number of symbols" 
   expect seven_bytes.next() fails :truncated
   expect seven_bytes.skip() == 4
   seven_bytes.finish()
+}
+
+fn block_with(head: Int, rest: [u8]) -> List<u8> {
+  var body = List<u8>(), block = List<u8>()
+  leb128.put(edit body, u64(head))
+  leb128.put(edit block, u64(body.size + rest.size))
+  concat([block, body, rest])
+}
+
+test "whatever happened to its words, a skipped block's code serves later blocks" (seed: u32) {
+  var rng = random.new(seed)
+  shuffled = random_code(edit rng, 2 + rng.below(255), 1 + rng.below(16))
+
+  // Sorted lengths are described by repeats, which take the fewest bytes for each word.
+  code = if rng.chance(0.5) { shuffled } else { Code.from_lengths(shuffled.lengths.sorted()) }
+  word_count = code.lengths.count(length => length > 0)
+  count = word_count + rng.below(2 << rng.below(20))
+  symbols = random_symbols(edit rng, code, 1 + rng.below(20))
+  reuser = block_with(2 * symbols.size, pack(code, symbols))
+  for noise_size in 0..40 {
+    rest = describe(code) + List.filled_by(noise_size, _ => u8(rng.below(256)))
+    var decoder = given([fresh_fives, block_with(2 * count + 1, rest), reuser], limits: Limits {})
+    expect decoder.next() == fives
+    expect decoder.skip() == count
+    if word_count <= 8 * rest.size {
+      expect decoder.next() == symbols.map(symbol => u8(symbol))
+    } else {
+      expect decoder.next() fails :truncated
+    }
+  }
+}
+
+test "a damaged code in a block that's too short is still reported as a cut" {
+  var decoder = given_hex("08 79 03 3F 00 41 01 87 55 02 08 60 00")
+  expect_skip(edit decoder, 60, :truncated)
+  expect decoder.next() fails :truncated
 }

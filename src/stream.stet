@@ -37,8 +37,9 @@ import ./presets { Prepared, Presets }
 import ./reading { reading_goes_on }
 import ./streamed {
   More, are_blocks_for, are_symbols, are_symbols_at, skipping_moves_on, block_of, blocks_end,
-  blocks_go_on, body_of, can_be_coded, fits, has_symbols, id_at, id_in, is_read_up_to,
-  is_stream_for, names_preset, preset_with, next_block_is_sound, reading_moves_on, sound_stream,
+  blocks_go_on, body_of, can_be_coded, code_of_block, fits, has_symbols, id_at, id_in,
+  is_read_up_to, is_stream_for, names_preset, preset_with, next_block_is_sound, reading_moves_on,
+  sound_stream,
 }
 import ./symbol { AlphabetSize, Symbol, UnknownSymbol }
 import ./unpacking { unpack_into }
@@ -268,6 +269,9 @@ pub spec fn Decoder.is_drained(self) -> Bool { not starts_with_block(@buffer[@po
 // The bytes that were pushed, and haven't been read or skipped.
 pub spec fn Decoder.unread(self) -> [u8] { @buffer[@position..] }
 
+// The code that the next block is read with, unless that has its own.
+pub spec fn code_held<S: Symbol>(decoder: Decoder<S>) -> [Entry] { code_in(decoder.current) }
+
 // How many symbols have been returned or skipped.
 pub spec fn Decoder.passed(self) -> Int { @returned.size + @skipped.count }
 
@@ -305,7 +309,7 @@ pub fn Decoder.push(edit self, chunk: [u8]) {
     and @pushed == old @pushed + chunk
     and identical(@returned, old @returned)
     and @skipped.count == old @skipped.count
-  claim @unread() == (old self).unread() + chunk
+  claim @unread() == (old self).unread() + chunk and code_held(self) == code_held(old self)
 
   // It never keeps more bytes that it has read than bytes that it hasn't.
   claim @unread_size() == (old self).unread_size() + chunk.size and @position <= @unread_size()
@@ -360,6 +364,16 @@ pub fn Decoder.next(edit self) -> List<S>? fails Damaged {
   spec waiting = (old self).unread()
   claim if succeeds and result is some(block) {
     block.size == first_count(waiting) and @unread() == waiting[frame_size(waiting)..]
+  }
+
+  // It reads any block that's sound in its code, whatever damage came before.
+  claim if can_skip(waiting, @limits.max_block_size)
+      and block_of(first_block(waiting), code_held(old self), @limits, @presets.list) is some(found)
+      and has_symbols<S>(found.numbers) {
+    succeeds
+      and result is some(block)
+      and are_symbols(block, found.numbers)
+      and code_held(self) == found.code
   }
 
   // Whatever was skipped, those are a sound stream's symbols at that place.
@@ -496,6 +510,16 @@ pub fn Decoder.skip(edit self) -> Int? fails Damaged {
     every more: More {
       sound_stream<S>(@pushed + more.bytes, @limits, @presets.list) is none
     }
+  }
+
+  // It keeps the block's code if that's sound, unless the next block is known to have no use for
+  // it.
+  claim if succeeds
+      and result is not none
+      and not shows_no_reuse(@unread())
+      and code_of_block(first_block(waiting), code_held(old self), @limits, @presets.list)
+        is some(code) {
+    code_held(self) == code
   }
 
   // It leaves either no code to read with, or the one that this block is in.

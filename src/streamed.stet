@@ -136,6 +136,30 @@ pub spec fn block_of(block: [u8], previous: [Entry], limits: Limits, presets: [P
   }
 }
 
+// The code that a block is in, if that's sound, whatever its words are. A fresh one can't have over
+// eight words for each byte after the head, so that a few bytes never take much memory.
+pub spec fn code_of_block(
+  block: [u8],
+  previous: [Entry],
+  limits: Limits,
+  presets: [Preset],
+) -> List<Entry>? {
+  (input, head) = (block[leb128.end(block, 0)..], leb128.first(block))
+  if head % 2 == 0 { return previous }
+  if names_preset(input) {
+    code = (try preset_with(presets, try id_at(input))).entries
+    return if fits(code, limits) { code } else { none }
+  }
+
+  found = try description_of(input)
+  is_small = found.entries.size <= min(head / 2, 8 * input.size)
+  if is_small and is_allowed(found, limits.alphabet_size, limits.max_length) {
+    found.entries
+  } else {
+    none
+  }
+}
+
 // The symbols in the rest of a stream, if it's sound and within the limits.
 pub spec fn stream_of(
   bytes: [u8],
