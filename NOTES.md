@@ -20,6 +20,7 @@ None.
 14. If the block could have been read, the number that a skip returns is how many symbols reading would have given.
 15. Spreading my ids apart never adds more memory than 32 bytes for each symbol of a block, plus 32 MB for each core, whether I encode or decode.
 16. A stream that I'm given holds at most twice its size in memory, plus a few kilobytes.
+17. A skipped block's sound code serves the blocks that reuse it, whatever happened to its words. The one exception is a fresh code with more than eight words for each byte that follows the block's number of symbols.
 
 ## Other rules
 - The same counts and cap always give the same code. Among symbols with equal counts, a lower one never gets a shorter word than a higher one.
@@ -41,5 +42,5 @@ None.
 - A skip needs only a block's size and its number of symbols to be sound, and a skipped block counts as read. It returns none if no whole block is waiting. It fails as reading does at a block that's too large, a damaged size or number, or bytes after the stream's end, and then changes nothing.
 - A skip returns a block's number of symbols even if the block has too few bytes for that many, up to `max_block_size`. That number is only damaged, with `:bad_header`, if it's 0 or its varint doesn't end.
 - A skip trusts a block's size, whether it says it has a code, and any code that's well formed, even if reading that block failed.
-- A skipped block's code still becomes the previous code, even if its words are damaged. If reading would have refused the code itself, then reading a block that reuses it fails in the same way, and never falls back on an earlier code. Such a block can be skipped too.
+- If a skipped block's code is malformed, unknown, beyond the limits or the exception in rule 17, then reading a block that reuses it fails as reading the skipped block would, and never falls back on an earlier code. For a fresh code in a block with fewer bits than symbols, that's always `:truncated`. Such a block can be skipped too.
 - A skip's time hardly depends on how many symbols its block has. It does build the table for a fresh code if the next block reuses it, or if that block's head hasn't arrived, which takes time for each word of the code.

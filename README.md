@@ -73,7 +73,7 @@ fn main() {
 
 - A skip needs only the block's size and its number of symbols, so it gets past damaged words, a damaged code or an unknown preset. It fails as `next` does if the block is too large, if one of those two is damaged, or if bytes follow the stream's end. A failure changes nothing.
 - The number is only what the block says. In a damaged block, it can be anything up to `max_block_size`.
-- Later blocks can still reuse a skipped block's code. If that code is malformed, unknown or beyond the limits, reading them fails for the same reason until a block has its own, so skip them too.
+- Later blocks can still reuse a skipped block's code, however many of its words were damaged or lost. If that code is malformed, unknown or beyond the limits, reading them fails for the same reason until a block has its own, so skip them too. They also fail, with `:truncated`, if the code has over eight words for each byte after its block's number of symbols, so that a few bytes can't take much memory.
 - **After you skip a damaged block, later reads can be wrong with no failure.** The bytes can't show which part of a block is damaged, so a skip trusts its size, whether it says it has a code, and any code that's well formed. The blocks after it may then be read in the wrong code, and a damaged size can pass two records as one. If that matters, give each record a checksum and a number.
 - A skip takes tens of nanoseconds, however many symbols the block has. The exception is a block with a fresh code, if the next block reuses that or its first few bytes haven't been pushed. Then the skip builds the code's table, which takes a few microseconds for bytes, but most of a read's time if few of the block's symbols repeat. So push all that you have before you skip.
 
@@ -139,7 +139,7 @@ fn main() {
   | Symbols | Ids numbered from 0 | Ids 1,000 apart |
   |-|-|-|
   | 10,000,000 | 0.8 s, 150 MB | 11 s, 150 MB |
-  | 100,000,000 | 5 s, 350 MB | 95 s, 450 MB |
+  | 100,000,000 | 4 s, 350 MB | 95 s, 450 MB |
   | 130,000,000 | 6 s, 450 MB | 17 s, 1.5 GB |
 
   The memory includes the stream, but not the symbols.
@@ -189,6 +189,7 @@ proved.stet states most of these rules, and the others are claims in src/. A rul
 - A skip passes a block exactly when that block is whole, isn't too large and says that it has at least one symbol. It then returns that number and moves past the bytes that the block's size gives, however they were split into chunks. Otherwise it changes nothing.
 - If `next` would have returned a block, `skip` returns how many symbols that has.
 - On an undamaged stream from an Encoder, with the limits and presets that a round trip needs, no mix of skips and reads fails, and each read gives exactly the symbols at its place in the stream. That doesn't hold once you skip a damaged block: a later one that reuses its code can give wrong symbols without failing.
+- Whatever happened to a skipped block's words, a sound block that comes next and reuses its code is read with that code. That takes a code that's well formed and within the limits, or a preset in the list. A fresh one can't have more words than its block says it has symbols, or over eight for each byte after that number.
 - After a block that names a preset is skipped, the Decoder has either that preset, within its limits, or no code at all. It never keeps an earlier code.
 
 **Bad input, of any size**
@@ -211,7 +212,7 @@ The rules about encoding, `describe` and `choose_code` are proved for calls that
 - `encode` chooses the same codes as an Encoder would. Among equally good codes, both choose that of `Code.from_counts`. `choose_code` succeeds for any counts that have a code.
 - Training gives the code that `Code.from_counts` would for the samples' counts plus 1, and fails as that and `count_symbols` do. An id is the CRC-32 that's described above, and is the same after it's read back. A stream that takes no preset has the bytes that it would with no list.
 - Damage other than a cut is refused where the format rules it out, and with the right failure. So is a fresh code or a stored preset beyond the reader's `alphabet_size` or `max_length`, and a stream beyond the `max_block_size` of `decode`, which uses a Decoder's check.
-- In a damaged stream, `skip` gives the same failures as `next` for a damaged size or number, or bytes after the end. A block that reuses a skipped block's fresh code is read with that code, and one that reuses a code that was itself refused fails as that did. Random mixes of skips and reads are compared with src/plain.tests.
+- In a damaged stream, `skip` gives the same failures as `next` for a damaged size or number, or bytes after the end. A block that reuses a code that was itself refused fails as that did. Random mixes of skips and reads are compared with src/plain.tests.
 - What this page says about time and memory. test/short_blocks.stet times blocks that reuse a large code, and messages that switch between large presets. test/skipping.stet times skips. test/memory.stet runs encoders and decoders under limits on their memory.
 - Descriptions are compact, and an Alphabet gives its values back.
 - The formats are those that the comments give, and the words are in DEFLATE's order. These have examples worked by hand.

@@ -245,10 +245,15 @@ fn block_with(head: Int, rest: [u8]) -> List<u8> {
 
 test "whatever happened to its words, a skipped block's code serves later blocks" (seed: u32) {
   var rng = random.new(seed)
-  shuffled = random_code(edit rng, 2 + rng.below(255), 1 + rng.below(16))
+  size = 2 + rng.below(255)
 
-  // Sorted lengths are described by repeats, which take the fewest bytes for each word.
-  code = if rng.chance(0.5) { shuffled } else { Code.from_lengths(shuffled.lengths.sorted()) }
+  // Equal lengths are described by a repeat, so only they can pass eight words for each byte.
+  code = if rng.chance(0.5) {
+    random_code(edit rng, size, 1 + rng.below(16))
+  } else {
+    Code.from_lengths(List.filled(size, 8))
+  }
+
   word_count = code.lengths.count(length => length > 0)
   count = word_count + rng.below(2 << rng.below(20))
   symbols = random_symbols(edit rng, code, 1 + rng.below(20))

@@ -692,7 +692,7 @@ pub inline fn read_code(
   presets: Presets,
 ) -> (Current, Size) fails Damaged {
   proved require count >= 0
-  claim if succeeds and result.0 is :fresh(table) { table.code.size <= count <= 8 * input.size }
+  claim if succeeds and result.0 is :fresh(table) { table.code.size <= min(count, 8 * input.size) }
   claim if succeeds {
     match id_at(input) {
       some(id) => is_named_preset(result.0, id, presets.list, limits) and result.1 == id_size
@@ -705,9 +705,16 @@ pub inline fn read_code(
     return (:preset(presets.find(id, limits)), id_size)
   }
 
-  // The count limits the words and the bytes limit the count, so a short block has a small table.
-  if count > 8 * input.size { fail :truncated }
-  (table, size) = read_table(input, limits.alphabet_size, limits.max_length, count)
+  // The bytes limit the words, so a short block has a small table. If it's too short for its
+  // symbols, a sound code is still of use to later blocks, and any other is refused for the missing
+  // bytes.
+  max_words = min(count, 8 * input.size)
+  (table, size) = read_table(
+    input, limits.alphabet_size, limits.max_length, max_words,
+  ) catch damage {
+    fail if count > 8 * input.size { :truncated } else { damage }
+  }
+
   (:fresh(table), size)
 }
 
