@@ -227,8 +227,16 @@ fn drawn_streams() {
   }
 }
 
+// Each block has two bytes of its own, so a sample that spans two blocks takes nearly twice the
+// bits.
+fn misleading_samples() {
+  bytes = List.filled_by(48_000_000, i => u8(i / 16_384 % 128 * 2 + i % 2))
+  check_stream(() => prefixcode.encode(bytes, block_size: 16_384))
+}
+
 fn main() {
   drawn_streams()
+  misleading_samples()
   kept_streams()
   long_input()
   spread_ids()
