@@ -1,7 +1,7 @@
 # Notes
 
 ## Open questions about the spec
-None.
+- **Does rule 15 count the stream itself, or a prepared preset?** Far-apart ids make every fresh code's description longer, and streams have to keep their bytes, so over many blocks the stream alone can grow by more than the rule allows. So the rule leaves the stream out, and rule 16 limits that. A preset has no block, so it counts as one with a symbol for each of its words.
 
 ## Rules that must always hold
 1. No code word begins another.
@@ -28,7 +28,6 @@ None.
 - `encode` makes blocks of `block_size` or `max_block_size` symbols, whichever is smaller. `Encoder.block` never splits a block: it refuses one that's over the limit with `BlockTooLarge`, before any other failure.
 - With a `max_block_size` of N, `decode`, `next`, `skip` and `finish` fail with `:block_too_large` as soon as a block's whole first varint is over 16 × N + 64. So they do at a whole block that says it has more than N symbols, before its code or words are looked at. Earlier blocks, and their failures, come first. At a whole block with any other damage, or an unknown preset, `finish` fails with `UnreadBlock`.
 - A block's time depends on its own symbols, and hardly at all on the size of the code that it reuses, or on the sizes of the presets in a prepared list.
-- In rule 15, a prepared preset counts as a block with a symbol for each of its words.
 - A refused block leaves an Encoder as it was, and the stream can go on. A damaged block leaves a Decoder as it was, so reading fails there again until the block is skipped.
 - Padding has to be zeros, and nothing may follow a stream's last byte. A varint with needless bytes is accepted, even the zero that ends a stream, though it's never written.
 - Lengths may leave patterns unused. Meeting such a pattern, or a symbol that doesn't fit the type being decoded, fails with `:unknown_word`.

@@ -134,7 +134,7 @@ fn main() {
 - The formats are at the top of src/stream.stet and src/description.stet. There's no checksum, so a flipped bit can give wrong symbols.
 - An alphabet has at most 2^32 symbols, and counts can add up to 2^56.
 - A stream's `alphabet_size` can be as large as 2^32, so any u32 can be a symbol. But a `Code` has an item for each symbol of the alphabet, so `count_symbols`, `read_description` and `Preset.train` take time and memory in proportion to it. So can `Preset.from_description`, since a few bytes can give every symbol a word.
-- Spreading ids apart adds at most 32 bytes of memory for each symbol of a block, plus 32 MB for each core, whether you encode or decode. It does slow an encoder, which sorts such a block and searches for its words. That takes 20 to 150 ns for each symbol if the block has up to 100,000 different ids, and up to a microsecond if it has millions. It's quicker again once the highest id is under 32 times the block's size. An `Alphabet` can number such ids from 0. These are single blocks, drawn from 4,000,000 ids:
+- Spreading ids apart adds at most 32 bytes of memory for each symbol of a block, plus 32 MB for each core, whether you encode or decode. That's beside the stream itself, whose descriptions get longer. It does slow an encoder, which sorts such a block and searches for its words. That takes 20 to 150 ns for each symbol if the block has up to 100,000 different ids, and up to a microsecond if it has millions. It's quicker again once the highest id is under 32 times the block's size. An `Alphabet` can number such ids from 0. These are single blocks, drawn from 4,000,000 ids:
 
   | Symbols | Ids numbered from 0 | Ids 1,000 apart |
   |-|-|-|
@@ -147,7 +147,7 @@ fn main() {
 - Once a list is prepared, a message's time hardly depends on its presets' sizes, even if every block switches preset. With presets of 65,536 words, a block of ten symbols takes about a microsecond to encode and less to decode. It does depend on how many there are, since an encoder tries each one for each block, which `encode` does on one core. Streams share a list's tables, and its words take at most 16 MB for a preset, plus 24 bytes for each word.
 - A Decoder keeps what it's pushed until it's read or skipped. So call `next` or `skip` after each `push`, and stop pushing at a failure that you don't skip past.
 - A stream that you're given holds at most twice its size in memory, plus a few kilobytes. While `encode` runs, it takes room for the stream that it expects to write, which it judges from samples of a long input, and up to three times the stream's size if it has to grow that.
-- Decoding a stream takes time and memory in proportion to its size, whatever the limits. The worst hostile streams that we've made decode at 1 MB/s on one core, and take up to 200 times their size in memory.
+- Decoding a stream takes time and memory in proportion to its size, whatever the limits. The worst hostile streams that we've made decode at 1 MB/s on one core, and take up to 200 times their size in memory for each core that `decode` uses.
 - `encode` and `decode` share a long stream's blocks among the processor's cores. The bytes and the failures are the same on any number of them, and `STET_CORES` sets a limit. An Encoder or a Decoder uses only its caller's thread.
 
 ## Speed
@@ -213,6 +213,6 @@ The rules about encoding, `describe` and `choose_code` are proved for calls that
 - Training gives the code that `Code.from_counts` would for the samples' counts plus 1, and fails as that and `count_symbols` do. An id is the CRC-32 that's described above, and is the same after it's read back. A stream that takes no preset has the bytes that it would with no list.
 - Damage other than a cut is refused where the format rules it out, and with the right failure. So is a fresh code or a stored preset beyond the reader's `alphabet_size` or `max_length`, and a stream beyond the `max_block_size` of `decode`, which uses a Decoder's check.
 - In a damaged stream, `skip` gives the same failures as `next` for a damaged size or number, or bytes after the end. A block that reuses a code that was itself refused fails as that did. Random mixes of skips and reads are compared with src/plain.tests.
-- What this page says about time and memory. test/short_blocks.stet times blocks that reuse a large code, and messages that switch between large presets. test/skipping.stet times skips. test/memory.stet runs encoders and decoders under limits on their memory.
+- What this page says about time and memory. test/short_blocks.stet times blocks that reuse a large code, and messages that switch between large presets. test/skipping.stet times skips. test/memory.stet runs encoders and decoders under limits on their memory, and slow/full_size.stet does that for blocks of 130 million symbols.
 - Descriptions are compact, and an Alphabet gives its values back.
 - The formats are those that the comments give, and the words are in DEFLATE's order. These have examples worked by hand.

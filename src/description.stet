@@ -584,7 +584,7 @@ inline fn read_tokens(
     succeeds and result.entries == last.entries and reader.position == last.position
   }
 
-  // The words can't be counted yet, and a long block of far-apart ids may have very few.
+  // We can only guess at the number of words, and a long block of far-apart ids may have very few.
   room = min(min(stored, reader.remaining()), min(max_words, max_room))
   var roster = Roster(room), symbol = 0
   while symbol < stored {

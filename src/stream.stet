@@ -512,8 +512,7 @@ pub fn Decoder.skip(edit self) -> Int? fails Damaged {
     }
   }
 
-  // It keeps the block's code if that's sound, unless the next block is known to have no use for
-  // it.
+  // It keeps the block's code if that's sound, unless the next block shows that it's not needed.
   claim if succeeds
       and result is not none
       and not shows_no_reuse(@unread())
@@ -705,9 +704,8 @@ pub inline fn read_code(
     return (:preset(presets.find(id, limits)), id_size)
   }
 
-  // The bytes limit the words, so a short block has a small table. If it's too short for its
-  // symbols, a sound code is still of use to later blocks, and any other is refused for the missing
-  // bytes.
+  // The bytes limit the words, so a short block has a small table. One that's too short for its
+  // symbols can still have a sound code, which later blocks may reuse.
   max_words = min(count, 8 * input.size)
   (table, size) = read_table(
     input, limits.alphabet_size, limits.max_length, max_words,
