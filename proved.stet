@@ -484,6 +484,8 @@ pub fn skip_passes_one_block(edit decoder: Decoder<u32>, bytes: [u8], sizes: [Si
 
   var done = 0
   for size in sizes {
+    invariant 0 <= done <= bytes.size and decoder.unread() == (old decoder).unread() + bytes[..done]
+
     chunk = bytes[done..].first_items(size)
     done += chunk.size
     decoder.push(chunk)
