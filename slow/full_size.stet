@@ -26,10 +26,11 @@ fn one_far_id() {
 fn far_apart_ids() {
   var rng = random.new(1)
   symbols = List.filled_by(count, _ => u32(1000 * rng.below(4_000_000)))
-  tasks.isolated(limits: tasks.Limits { memory: 2 * gb }, () => {
-    stream = prefixcode.encode(symbols, wide, count)
-    if prefixcode.decode<u32>(stream, wide) != symbols { panic("far-apart ids came back changed") }
+  stream = tasks.isolated(limits: tasks.Limits { memory: 2 * gb }, () => {
+    prefixcode.encode(symbols, wide, count)
   })
+
+  if prefixcode.decode<u32>(stream, wide) != symbols { panic("far-apart ids came back changed") }
 }
 
 fn main() {
