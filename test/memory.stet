@@ -91,6 +91,15 @@ fn Pair.compare_decoding<E: Copy>(self, decode: concurrent fn([u8], Limits, [u32
 
 fn Pair.compare_encoding<E: Copy>(self, encode: concurrent fn([u32], Limits, Int) fails E) {
   needed = memory_for(() => encode(@dense, tightest_for(@dense), @block_size))
+  @check_encoding(needed, encode)
+}
+
+// `needed` is the memory that the dense ids take.
+fn Pair.check_encoding<E: Copy>(
+  self,
+  needed: Int,
+  encode: concurrent fn([u32], Limits, Int) fails E,
+) {
   for limits in [tightest_for(@spread), wide] {
     if not fits_in(needed + @allowance(), () => encode(@spread, limits, @block_size)) {
       panic("spreading {@id_count} ids apart took an encoder too much memory")
@@ -126,10 +135,12 @@ fn spread_ids() {
 // next.
 fn distinct_ids() {
   count = 3_000_000
+  dense = List.filled_by(2 * count, i => u32(i))
+  needed = memory_for(() => encode_by_block(dense, tightest_for(dense), count))
   for gap in [1, 2, 15, 700] {
-    dense = List.filled_by(2 * count, i => u32(i))
     spread = dense.map(id => u32(id * gap + id / 8))
-    Pair { dense, spread, id_count: 2 * count, block_size: count }.compare_encoding(encode_by_block)
+    pair = Pair { dense: copy dense, spread, id_count: dense.size, block_size: count }
+    pair.check_encoding(needed, encode_by_block)
   }
 }
 
