@@ -1,5 +1,6 @@
 import leb128
 import random
+import ./src/fixtures { widest }
 import ./src/samples { random_block }
 
 test "counting and packing, worked by hand" {
@@ -77,12 +78,10 @@ test "only a whole stream is decoded" {
 test "a few bytes can't make a decoder build a huge table" {
   // The block has one symbol, and its description gives a word of 24 bits to each of 2^24.
   description: List<u8> = [0, 0, 0, 0x80, 0, 0, 0xde, 0xe0, 0x98, 0, 0, 0x07, 0xff, 0xff, 0xe0]
-  widest = Limits { alphabet_size: 1 << 32, max_length: 32 }
   expect decode<u32>([19, 3] + description + [0, 0, 0, 0], widest) fails :bad_description
 }
 
 test "a decoder with the widest limits reads a small stream in little memory" {
-  widest = Limits { alphabet_size: 1 << 32, max_length: 32 }
   expect decode<u32>(encode([u8(7), 200, 7]), widest) == [7, 200, 7]
 }
 
@@ -145,7 +144,7 @@ test "a block's size is refused before its symbols are" {
 }
 
 test "the costliest symbols fit in blocks of one" {
-  limits = Limits { alphabet_size: 1 << 32, max_length: 32, max_block_size: 1 }
+  limits = Limits { ..widest, max_block_size: 1 }
   symbols = [u32.max_value(), 0]
   var encoder = Encoder(limits)
   blocks = encoder.block(symbols[..1]) + encoder.block(symbols[1..])
@@ -156,7 +155,7 @@ test "the costliest symbols fit in blocks of one" {
 // Symbols that are far apart and occur once each make the longest description.
 test "a block takes at most 16 bytes for each symbol, and 64 more" (seed: u32) {
   var rng = random.new(seed)
-  var encoder = Encoder(Limits { alphabet_size: 1 << 32, max_length: 32 })
+  var encoder = Encoder(widest)
   symbols = List.filled_by(1 + rng.below(2 << rng.below(12)), _ => u32.wrap(rng.next()))
   expect encoder.block(symbols).size <= 16 * symbols.size + 64
 }

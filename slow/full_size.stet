@@ -7,15 +7,15 @@ import tasks
 
 const count = 130_000_000
 const gb = 1 << 30
-const wide = Limits { alphabet_size: 1 << 32, max_length: 32 }
+const widest = Limits { alphabet_size: 1 << 32, max_length: 32 }
 
 fn one_far_id() {
   var symbols = List.filled_by(count, i => u32(i % 8_000_000))
   symbols[0] = u32.max_value()
-  stream = prefixcode.encode(symbols, wide, count)
+  stream = prefixcode.encode(symbols, widest, count)
   tasks.isolated(limits: tasks.Limits { memory: gb }, () => {
-    if prefixcode.decode<u32>(stream, wide) != symbols { panic("the symbols came back changed") }
-    var decoder = Decoder<u32>.new(wide)
+    if prefixcode.decode<u32>(stream, widest) != symbols { panic("the symbols came back changed") }
+    var decoder = Decoder<u32>.new(widest)
     decoder.push(stream)
     if decoder.next() is not some(block) or block != symbols {
       panic("the block came back changed")
@@ -27,10 +27,10 @@ fn far_apart_ids() {
   var rng = random.new(1)
   symbols = List.filled_by(count, _ => u32(1000 * rng.below(4_000_000)))
   stream = tasks.isolated(limits: tasks.Limits { memory: 2 * gb }, () => {
-    prefixcode.encode(symbols, wide, count)
+    prefixcode.encode(symbols, widest, count)
   })
 
-  if prefixcode.decode<u32>(stream, wide) != symbols { panic("far-apart ids came back changed") }
+  if prefixcode.decode<u32>(stream, widest) != symbols { panic("far-apart ids came back changed") }
 }
 
 fn main() {

@@ -1,8 +1,7 @@
 import random
 import ./description { describe }
-import ./samples { preset_p, preset_q, random_block, random_code, with_damage }
-
-const eight = Limits { alphabet_size: 8 }
+import ./fixtures { eight, preset_p, preset_q }
+import ./samples { random_block, random_code, with_damage }
 
 test "a preset's description and id, worked by hand" {
   stored = preset_p().description()

@@ -1,8 +1,6 @@
 import ./code { Code }
-import ./samples { preset_p, preset_q }
+import ./fixtures { eight, preset_p, preset_q }
 import ./stream { Encoder }
-
-const eight = Limits { alphabet_size: 8 }
 
 test "a preset with a word over the cap or outside the alphabet is refused" {
   expect Presets([preset_p()], Limits { alphabet_size: 8, max_length: 7 }).prepared.size == 1
@@ -30,9 +28,9 @@ test "two presets with different words and the same id are refused" {
 
 test "a preset with symbols from all over a u32 is prepared in little memory" {
   // The description is that of a block with two symbols, between its head and its words.
-  widest = Limits { alphabet_size: 1 << 32 }
-  var encoder = Encoder(widest)
+  limits = Limits { alphabet_size: 1 << 32 }
+  var encoder = Encoder(limits)
   block = encoder.block([7, u32.max_value()])
-  preset = Preset.from_description(block[2..block.size - 1], widest)
-  expect Presets([preset], widest).prepared[0].table.symbols == [7, u32.max_value()]
+  preset = Preset.from_description(block[2..block.size - 1], limits)
+  expect Presets([preset], limits).prepared[0].table.symbols == [7, u32.max_value()]
 }

@@ -2,14 +2,11 @@
 
 import random
 import ./code { Code }
+import ./fixtures { widest }
 import ./lengths { Length, MaxLength }
 import ./preset { Preset }
 import ./presets { Presets }
 import ./stream { Limits }
-
-// Two presets for an alphabet of 8. P suits low symbols, and Q suits high ones.
-pub fn preset_p() -> Preset { Preset(Code.from_lengths([1, 2, 3, 4, 5, 6, 7, 7])) }
-pub fn preset_q() -> Preset { Preset(Code.from_lengths([7, 7, 6, 5, 4, 3, 2, 1])) }
 
 // A code with one word of each length, and a second of the longest.
 pub fn staircase(longest: MaxLength) -> Code {
@@ -108,6 +105,4 @@ pub fn codes_and_symbols(
 }
 
 // They're prepared for the loosest limits, so each stream has to keep to its own.
-pub fn prepared(codes: [Code]) -> Presets {
-  Presets(codes.map(code => Preset(code)), Limits { alphabet_size: 1 << 32, max_length: 32 })
-}
+pub fn prepared(codes: [Code]) -> Presets { Presets(codes.map(code => Preset(code)), widest) }

@@ -3,38 +3,25 @@
 import codec
 import leb128
 import random
-import /prefixcode { Code, Damaged, Decoder, Limits, Presets, UnreadBlock, describe, pack }
+import /prefixcode { Code, Damaged, Decoder, Limits, UnreadBlock, describe, pack }
+import ./fixtures {
+  eight, end, five_stream, fives, fresh_fives, high, high_with_q, listed, low, low_with_p, reusing,
+}
 import ./plain { outcome }
-import ./samples { preset_p, preset_q, random_code, random_symbols }
-
-const eight = Limits { alphabet_size: 8 }
-const low: List<u8> = [0, 1, 0, 2, 0, 1, 0, 3]
-const high: List<u8> = [7, 6, 7, 5, 7, 6, 7, 4]
-const fives: List<u8> = List.filled(40, u8(5))
-
-const low_with_p: List<u8> = [0x07, 0x11, 0xb3, 0x46, 0x30, 0xa0, 0x4c, 0x9c]
-const high_with_q: List<u8> = [0x07, 0x11, 0xf6, 0xcb, 0x3a, 0x41, 0x4c, 0x9c]
-const fresh_fives: List<u8> = [0x0a, 0x51, 0x38, 0x00, 0x41, 0x16, 0x00, 0x00, 0x00, 0x00, 0x00]
-const end: List<u8> = [0]
-
-// This has no code of its own. It's `low` after P, and `high` after Q.
-const reusing: List<u8> = [0x03, 0x10, 0x4c, 0x9c]
+import ./samples { random_code, random_symbols }
 
 // Eight more fives, after `fresh_fives`. Under P, it would be eight zeros.
 const more_fives: List<u8> = [0x02, 0x10, 0x00]
 
-const five_blocks: List<List<u8>> = [low_with_p, reusing, high_with_q, fresh_fives, low_with_p, end]
-
 // A decoder that has been pushed the parts. Its list is spelled with the letters P and Q.
 fn given(parts: [List<u8>], letters: Str = "", limits: Limits = eight) -> Decoder<u8> {
-  list = letters.bytes.map(letter => if letter == 'P' { preset_p() } else { preset_q() })
-  var decoder = Decoder<u8>.new(limits, Presets(list, eight))
+  var decoder = Decoder<u8>.new(limits, listed(letters))
   decoder.push(parts.flatten())
   decoder
 }
 
 test "skips and reads can take turns" {
-  var decoder = given(five_blocks, "PQ")
+  var decoder = given([five_stream], "PQ")
   expect decoder.next() == low
   expect decoder.skip() == 8
   expect decoder.next() == high
@@ -45,7 +32,7 @@ test "skips and reads can take turns" {
 }
 
 test "a skip needs no presets, and a skipped block counts as read" {
-  var decoder = given(five_blocks)
+  var decoder = given([five_stream])
   for count in [8, 8, 8, 40] { expect decoder.skip() == count }
   expect decoder.finish() fails UnreadBlock {}
   expect decoder.skip() == 8
@@ -53,7 +40,7 @@ test "a skip needs no presets, and a skipped block counts as read" {
 }
 
 test "a skip gets past an unknown preset" {
-  var decoder = given(five_blocks, "P")
+  var decoder = given([five_stream], "P")
   for _ in 0..2 { expect decoder.next() == low }
   expect decoder.next() fails :unknown_preset(0xf6cb_3a41)
   expect decoder.skip() == 8

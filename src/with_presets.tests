@@ -4,39 +4,13 @@ import /prefixcode {
   Code, Decoder, Encoder, Limits, Preset, Presets, TooManySymbols, UnknownSymbol, UnreadBlock,
   decode, encode,
 }
-import ./samples { preset_p, preset_q }
-
-const eight = Limits { alphabet_size: 8 }
-const message: List<u8> = [0, 1, 0, 2, 0, 1, 0, 3]
-const message_with_p: List<u8> = [0x07, 0x11, 0xb3, 0x46, 0x30, 0xa0, 0x4c, 0x9c, 0x00]
-
-const five_blocks: List<List<u8>> = [
-  message,
-  message,
-  [7, 6, 7, 5, 7, 6, 7, 4],
-  List.filled(40, u8(5)),
-  message,
-]
-
-// They take P, reuse it, take Q, have a fresh code and take P again.
-const five_encoded: List<List<u8>> = [
-  [0x07, 0x11, 0xb3, 0x46, 0x30, 0xa0, 0x4c, 0x9c],
-  [0x03, 0x10, 0x4c, 0x9c],
-  [0x07, 0x11, 0xf6, 0xcb, 0x3a, 0x41, 0x4c, 0x9c],
-  [0x0a, 0x51, 0x38, 0x00, 0x41, 0x16, 0x00, 0x00, 0x00, 0x00, 0x00],
-  [0x07, 0x11, 0xb3, 0x46, 0x30, 0xa0, 0x4c, 0x9c],
-]
-
-const five_stream: List<u8> = five_encoded.flatten() + [0]
-
-// Prepares a list that's spelled with the letters P and Q.
-fn listed(letters: Str) -> Presets {
-  Presets(letters.bytes.map(letter => if letter == 'P' { preset_p() } else { preset_q() }), eight)
+import ./fixtures {
+  eight, end, five_blocks, five_encoded, five_stream, listed, low, low_with_p, reusing,
 }
 
 test "a preset is found by its id, wherever it is in the list" {
   presets = listed(each("P", "QP", "PQ", "PP"))
-  expect decode<u8>(message_with_p, eight, presets) == message
+  expect decode<u8>(low_with_p + end, eight, presets) == low
 }
 
 test "blocks that switch codes come back, a byte at a time or all at once" {
@@ -54,7 +28,7 @@ test "blocks that switch codes come back, a byte at a time or all at once" {
 test "an unknown preset is refused with its id, after the blocks before it" {
   var decoder = Decoder<u8>.new(eight, listed("P"))
   decoder.push(five_stream)
-  for _ in 0..2 { expect decoder.next() == message }
+  for _ in 0..2 { expect decoder.next() == low }
   for _ in 0..2 { expect decoder.next() fails :unknown_preset(0xf6cb_3a41) }
   expect decoder.finish() fails UnreadBlock {}
   expect decode<u8>(five_stream, eight) fails :unknown_preset(0xb346_30a0)
@@ -78,11 +52,11 @@ test "a block that ends inside its id ends too soon" {
 
 test "a list that was prepared for looser limits doesn't take a decoder past its own" {
   expect decode<u8>(
-    message_with_p,
+    low_with_p + end,
     Limits { alphabet_size: 7 },
     listed("P"),
   ) fails :alphabet_too_large
-  expect decode<u8>(message_with_p, Limits { max_length: 6 }, listed("P")) fails :word_too_long
+  expect decode<u8>(low_with_p + end, Limits { max_length: 6 }, listed("P")) fails :word_too_long
 }
 
 test "a block that names a preset with no words is refused" {
@@ -92,14 +66,14 @@ test "a block that names a preset with no words is refused" {
 }
 
 test "a message takes a preset if that's cheapest" {
-  expect encode(message, eight, presets: listed(each("P", "PP", "QP"))) == message_with_p
+  expect encode(low, eight, presets: listed(each("P", "PP", "QP"))) == low_with_p + end
 }
 
 test "a message that takes no preset has the bytes that it has with no list" {
   fresh: List<u8> = [0x08, 0x11, 0x28, 0x04, 0x02, 0x46, 0xc0, 0x4c, 0x9c, 0x00]
-  expect encode(message, eight) == fresh
+  expect encode(low, eight) == fresh
   for code in [Code.from_lengths([1, 2, 2]), Code.empty()] {
-    expect encode(message, eight, presets: Presets([Preset(code)], eight)) == fresh
+    expect encode(low, eight, presets: Presets([Preset(code)], eight)) == fresh
   }
 
   expect encode(List.filled(8, u8(7)), eight, presets: listed("P"))
@@ -126,25 +100,25 @@ test "a tie among presets goes to the earlier" {
 
 test "a tie between the previous code and a preset goes to the previous code" {
   var encoder = Encoder(eight, listed("PQ"))
-  _ = encoder.block(message)
+  _ = encoder.block(low)
   expect encoder.block([u8(7), 7, 7, 7, 7, 4, 4])
     == [0x07, 0x0e, 0xff, 0xff, 0xff, 0xff, 0xfe, 0xf0]
 }
 
 test "an encoder passes over a preset that's beyond its own limits" {
   limits = each(Limits { alphabet_size: 7 }, Limits { max_length: 6 })
-  expect encode(message, limits, presets: listed("P")) == encode(message, limits)
+  expect encode(low, limits, presets: listed("P")) == encode(low, limits)
 }
 
 test "a preset doesn't save a block that's refused, and stays the previous code after one" {
   limits = Limits { alphabet_size: 4, max_length: 1 }
   expect encode([u8(0), 7], limits, presets: listed("P")) fails UnknownSymbol { number: 7 }
-  expect encode(message, limits, presets: listed("P")) fails TooManySymbols { .. }
+  expect encode(low, limits, presets: listed("P")) fails TooManySymbols { .. }
 
   var encoder = Encoder(eight, listed("P"))
-  _ = encoder.block(message)
+  _ = encoder.block(low)
   expect encoder.block([u8(8)]) fails UnknownSymbol { number: 8 }
-  expect encoder.block(message) == five_encoded[1]
+  expect encoder.block(low) == reusing
 }
 
 test "short messages take a preset of 65,536 words" {

@@ -7,7 +7,7 @@ import runtime
 import tasks
 
 const mb = 1 << 20
-const wide = Limits { alphabet_size: 1 << 32, max_length: 32 }
+const widest = Limits { alphabet_size: 1 << 32, max_length: 32 }
 
 fn fits_in<E: Copy>(memory: Int, work: concurrent fn() fails E) -> Bool fails E {
   tasks.isolated(limits: tasks.Limits { memory }, work) catch tasks.StopReport(report) {
@@ -43,11 +43,11 @@ fn decode_pushed(stream: [u8], limits: Limits, expected: [u32]) {
 fn one_far_id() {
   var symbols = List.filled_by(1_300_000, i => u32(i % 80_000))
   symbols[0] = u32.max_value()
-  stream = prefixcode.encode(symbols, wide, symbols.size)
+  stream = prefixcode.encode(symbols, widest, symbols.size)
   if stream.size != 2_657_910 { panic("the stream with one far id changed") }
-  decode_whole(stream, wide, symbols)
-  if not fits_in(32 * mb, () => decode_whole(stream, wide, symbols))
-      or not fits_in(32 * mb, () => decode_pushed(stream, wide, symbols)) {
+  decode_whole(stream, widest, symbols)
+  if not fits_in(32 * mb, () => decode_whole(stream, widest, symbols))
+      or not fits_in(32 * mb, () => decode_pushed(stream, widest, symbols)) {
     panic("one far id made a decoder run out of memory")
   }
 }
@@ -55,7 +55,7 @@ fn one_far_id() {
 fn few_far_ids(alphabet_size: AlphabetSize) {
   symbols = List.filled_by(4_194_304, i => u32(i % 256 * 524_288))
   is_done = fits_in(256 * mb, () => {
-    stream = prefixcode.encode(symbols, Limits { ..wide, alphabet_size }, symbols.size)
+    stream = prefixcode.encode(symbols, Limits { ..widest, alphabet_size }, symbols.size)
     if stream.size != 4_195_577 { panic("the stream of far-apart ids changed") }
   })
 
@@ -81,10 +81,10 @@ fn drawn_pair(edit rng: random.Rng, reach: Int) -> Pair {
 fn Pair.allowance(self) -> Int { 32 * @block_size + 32 * mb }
 
 fn Pair.compare_decoding<E: Copy>(self, decode: concurrent fn([u8], Limits, [u32]) fails E) {
-  dense = prefixcode.encode(@dense, wide, @block_size)
-  spread = prefixcode.encode(@spread, wide, @block_size)
-  needed = memory_for(() => decode(dense, wide, @dense))
-  if not fits_in(needed + @allowance(), () => decode(spread, wide, @spread)) {
+  dense = prefixcode.encode(@dense, widest, @block_size)
+  spread = prefixcode.encode(@spread, widest, @block_size)
+  needed = memory_for(() => decode(dense, widest, @dense))
+  if not fits_in(needed + @allowance(), () => decode(spread, widest, @spread)) {
     panic("spreading {@id_count} ids apart took a decoder too much memory")
   }
 }
@@ -100,7 +100,7 @@ fn Pair.check_encoding<E: Copy>(
   needed: Int,
   encode: concurrent fn([u32], Limits, Int) fails E,
 ) {
-  for limits in [tightest_for(@spread), wide] {
+  for limits in [tightest_for(@spread), widest] {
     if not fits_in(needed + @allowance(), () => encode(@spread, limits, @block_size)) {
       panic("spreading {@id_count} ids apart took an encoder too much memory")
     }
@@ -108,7 +108,7 @@ fn Pair.check_encoding<E: Copy>(
 }
 
 fn tightest_for(symbols: [u32]) -> Limits {
-  Limits { ..wide, alphabet_size: Int(symbols.max() else 0) + 1 }
+  Limits { ..widest, alphabet_size: Int(symbols.max() else 0) + 1 }
 }
 
 fn encode_whole(symbols: [u32], limits: Limits, block_size: Int) {
@@ -151,8 +151,8 @@ fn spread_preset() {
     Preset(Code.from_lengths(List.filled_by(count * gap, id => Length(20 * Int(id % gap == 0)))))
   })
 
-  needed = memory_for(() => { _ = Presets(list[..1], wide) })
-  if not fits_in(needed + 32 * count + 32 * mb, () => { _ = Presets(list[1..], wide) }) {
+  needed = memory_for(() => { _ = Presets(list[..1], widest) })
+  if not fits_in(needed + 32 * count + 32 * mb, () => { _ = Presets(list[1..], widest) }) {
     panic("spreading a preset's ids apart took too much memory")
   }
 }
@@ -233,7 +233,7 @@ fn drawn_streams() {
       bytes = drawn_bytes(edit rng, most / 2 + rng.below(most / 2), shape)
       check_streams(bytes, Limits {}, 65_536)
       check_streams(bytes, Limits { alphabet_size: 65_536 }, 2000 << rng.below(12))
-      check_streams(bytes.map(byte => u32(byte)), wide, 1 << 20)
+      check_streams(bytes.map(byte => u32(byte)), widest, 1 << 20)
     }
   }
 }

@@ -49,7 +49,7 @@ fn main() {
   compare<u8>("one small code", stream_of(1000, eight, _ => copy block), 1000, eight)
 
   // No symbol comes twice, so each block has a fresh code with a word for each of its symbols.
-  widest = Limits { alphabet_size: 1 << 32 }
-  stream = stream_of(100, widest, at => List.filled_by(block_size, i => u32(100 * i + at)))
-  compare<u32>("large fresh codes", stream, 100, widest)
+  any_u32 = Limits { alphabet_size: 1 << 32 }
+  stream = stream_of(100, any_u32, at => List.filled_by(block_size, i => u32(100 * i + at)))
+  compare<u32>("large fresh codes", stream, 100, any_u32)
 }
