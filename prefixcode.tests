@@ -1,6 +1,6 @@
-import leb128
 import random
 import ./src/fixtures { widest }
+import ./src/helpers { decoded, varint }
 import ./src/samples { random_block }
 
 test "counting and packing, worked by hand" {
@@ -114,19 +114,13 @@ test "symbols from anywhere in a u32 get the words that their ranks would" (seed
 
 const shells = "she sells sea shells"
 
-fn blocks_in(stream: [u8], limits: Limits) -> List<Text> {
-  var decoder = Decoder<u8>.new(limits), blocks = List<Text>()
-  decoder.push(stream)
-  while decoder.next() is some(block) { blocks.push(block.utf8_lossy()) }
-  decoder.finish()
-  blocks
-}
-
 test "encode makes blocks of block_size or max_block_size, whichever is smaller" {
   limits = Limits { max_block_size: 8 }
   expect encode(shells.bytes, limits) == encode(shells.bytes, block_size: 8)
-  expect blocks_in(encode(shells.bytes, limits), limits) == ["she sell", "s sea sh", "ells"]
-  expect blocks_in(encode(shells.bytes, limits, 5), limits) == ["she s", "ells ", "sea s", "hells"]
+  expect decoded<u8>(encode(shells.bytes, limits), limits).map(block => block.utf8_lossy())
+    == ["she sell", "s sea sh", "ells"]
+  expect decoded<u8>(encode(shells.bytes, limits, 5), limits).map(block => block.utf8_lossy())
+    == ["she s", "ells ", "sea s", "hells"]
 }
 
 test "an Encoder refuses a block that's over its limit, and the stream goes on" {
@@ -216,12 +210,6 @@ test "a huge limit is exact too, and by default no size or count is too large" {
   expect decode<u8>(beyond, limits) fails :block_too_large
   expect decode<u8>(varint(u64.max_value())) fails :truncated
   expect decode<u8>([10] + varint(u64.max_value()) + [0]) fails :truncated
-}
-
-fn varint(number: u64) -> List<u8> {
-  var bytes = List<u8>()
-  leb128.put(edit bytes, number)
-  bytes
 }
 
 // test/short_blocks.stet times these.

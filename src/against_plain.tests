@@ -2,32 +2,19 @@
 
 import leb128
 import random
-import /prefixcode {
-  Code, Damaged, Decoder, Encoder, Limits, Presets, Symbol, UnreadBlock, decode, describe, encode,
-  pack,
-}
+import /prefixcode { Code, Decoder, Limits, Symbol, decode, describe, encode, pack }
+import ./fixtures { end }
+import ./helpers { block_with, decoded, encoded }
 import ./plain { PlainBlock, outcome, plain_block, plain_decode, plain_encode, plain_read_last }
 import ./samples {
   codes_and_symbols, prepared, random_block, random_code, random_symbols, with_damage,
-}
-
-fn decode_in_chunks<S: Symbol>(stream: [u8], limits: Limits, presets: Presets) -> List<S>
-    fails Damaged {
-  var decoder = Decoder<S>.new(limits, presets), symbols = List<S>()
-  for chunk in stream.chunks(1000) {
-    decoder.push(chunk)
-    while decoder.next() is some(block) { symbols.extend(block) }
-  }
-
-  decoder.finish() catch UnreadBlock(_) { panic("every block was read") }
-  symbols
 }
 
 fn expect_same_reading<S: Symbol + Equal>(stream: [u8], limits: Limits, codes: [Code] = []) {
   presets = prepared(codes)
   expected = outcome(() => plain_decode<S>(stream, limits, codes))
   expect outcome(() => decode<S>(stream, limits, presets)) == expected
-  expect outcome(() => decode_in_chunks<S>(stream, limits, presets)) == expected
+  expect outcome(() => decoded<S>(stream, limits, presets, 1000).flatten()) == expected
 }
 
 fn random_limits(edit rng: random.Rng) -> Limits {
@@ -46,10 +33,7 @@ fn expect_same_streams(edit rng: random.Rng, block_size: Int, parts: Int, damage
   blocks = symbols.chunks(block_size).map(block => block.list())
   stream = plain_encode(blocks, limits)
   expect encode(symbols, limits, block_size) == stream
-
-  var encoder = Encoder(limits), pieces = List<u8>()
-  for block in blocks { pieces.extend(encoder.block(block)) }
-  expect pieces + encoder.finish() == stream
+  expect encoded(blocks, limits) == stream
 
   expect decode<u32>(stream, limits) == symbols
   expect_same_reading<u8>(stream, limits)
@@ -67,7 +51,7 @@ test "streams of short blocks match the plain version" (seed: u32) {
 test "so do an Encoder's, when short and long blocks share their codes" (seed: u32) {
   var rng = random.new(seed)
   limits = Limits { alphabet_size: [256, 3000, 20_000][rng.below(3)] }
-  var encoder = Encoder(limits), stream = List<u8>(), blocks = List<List<u32>>(), pool = List<u32>()
+  var blocks = List<List<u32>>(), pool = List<u32>()
   for at in 0..8 {
     count = 1 + rng.below(2 << rng.below(11))
     is_new = at == 0 or rng.chance(0.2)
@@ -76,11 +60,10 @@ test "so do an Encoder's, when short and long blocks share their codes" (seed: u
     }
 
     block = if is_new { pool } else { List.filled_by(count, _ => pool[rng.below(pool.size)]) }
-    stream.extend(encoder.block(block))
     blocks.push(block)
   }
 
-  expect stream + encoder.finish() == plain_encode(blocks, limits)
+  expect encoded(blocks, limits) == plain_encode(blocks, limits)
 }
 
 test "so do those whose blocks are near a decoder's limit" (seed: u32) {
@@ -125,15 +108,6 @@ test "so do those whose bytes are their own words" {
   }
 }
 
-// A stream of one block without lanes, whose head claims `count` symbols.
-fn stream_with(code: Code, symbols: [u32], count: Int) -> List<u8> {
-  var block = List<u8>(), stream = List<u8>()
-  leb128.put(edit block, u64(2 * count + 1))
-  block += describe(code) + pack(code, symbols)
-  leb128.put(edit stream, u64(block.size))
-  stream + block + [0]
-}
-
 test "a fresh code is read only if its block has a symbol for each word" (seed: u32) {
   var rng = random.new(seed)
   shuffled = random_code(edit rng, 2 + rng.below(600), 1 + rng.below(32))
@@ -144,14 +118,16 @@ test "a fresh code is read only if its block has a symbol for each word" (seed: 
   limits = Limits { alphabet_size: code.lengths.size, max_length: 32 }
   for count in [1 + rng.below(word_count), word_count - 1, word_count, word_count + 1] {
     symbols = random_symbols(edit rng, code, count)
-    stream = stream_with(code, symbols, count)
+    rest = describe(code) + pack(code, symbols)
+    stream = block_with(count, has_code: true, rest: rest) + end
     expect outcome(() => decode<u32>(stream, limits))
       == if word_count <= count { :returned(symbols) } else { :refused(:bad_description) }
     expect_same_reading<u32>(stream, limits)
     expect_same_reading<u32>(with_damage(edit rng, stream), limits)
 
     // A false count doesn't buy a larger code.
-    expect decode<u32>(stream_with(code, symbols, 8 * stream.size), limits) fails :truncated
+    inflated = block_with(8 * stream.size, has_code: true, rest: rest) + end
+    expect decode<u32>(inflated, limits) fails :truncated
   }
 }
 

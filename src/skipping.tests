@@ -1,12 +1,11 @@
 // Skipping blocks, as a user sees it.
 
-import codec
-import leb128
 import random
 import /prefixcode { Code, Damaged, Decoder, Limits, UnreadBlock, describe, pack }
 import ./fixtures {
   eight, end, five_stream, fives, fresh_fives, high, high_with_q, listed, low, low_with_p, reusing,
 }
+import ./helpers { block_with, from_hex }
 import ./plain { outcome }
 import ./samples { random_code, random_symbols }
 
@@ -165,9 +164,7 @@ test "a skip doesn't bring in a code that's beyond the limits" {
   expect narrow.next() fails :alphabet_too_large
 }
 
-fn given_hex(hex: Str) -> Decoder<u8> {
-  given([codec.from_hex(hex.replace(" ", "")) else panic("that isn't hex")], limits: Limits {})
-}
+fn given_hex(hex: Str) -> Decoder<u8> { given([from_hex(hex)], limits: Limits {}) }
 
 // A skip gives the same answer whether or not a read has been tried.
 fn expect_skip(edit decoder: Decoder<u8>, count: Int, damage: Damaged) {
@@ -223,13 +220,6 @@ test "unless it has over eight words for each byte after the number of symbols" 
   seven_bytes.finish()
 }
 
-fn block_with(head: Int, rest: [u8]) -> List<u8> {
-  var body = List<u8>(), block = List<u8>()
-  leb128.put(edit body, u64(head))
-  leb128.put(edit block, u64(body.size + rest.size))
-  concat([block, body, rest])
-}
-
 test "whatever happened to its words, a skipped block's code serves later blocks" (seed: u32) {
   var rng = random.new(seed)
   size = 2 + rng.below(255)
@@ -244,10 +234,11 @@ test "whatever happened to its words, a skipped block's code serves later blocks
   word_count = code.lengths.count(length => length > 0)
   count = word_count + rng.below(2 << rng.below(20))
   symbols = random_symbols(edit rng, code, 1 + rng.below(20))
-  reuser = block_with(2 * symbols.size, pack(code, symbols))
+  reuser = block_with(symbols.size, has_code: false, rest: pack(code, symbols))
   for noise_size in 0..40 {
     rest = describe(code) + List.filled_by(noise_size, _ => u8(rng.below(256)))
-    var decoder = given([fresh_fives, block_with(2 * count + 1, rest), reuser], limits: Limits {})
+    skipped = block_with(count, has_code: true, rest: rest)
+    var decoder = given([fresh_fives, skipped, reuser], limits: Limits {})
     expect decoder.next() == fives
     expect decoder.skip() == count
     if word_count <= 8 * rest.size {

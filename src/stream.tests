@@ -1,22 +1,6 @@
 import random
+import ./helpers { decoded, encoded }
 import ./samples { random_block, with_damage }
-
-fn encoded<S: Symbol>(blocks: [List<S>], limits: Limits = Limits {}) -> List<u8> {
-  var encoder = Encoder(limits), stream = List<u8>()
-  for block in blocks { stream.extend(encoder.block(block)) }
-  stream + encoder.finish()
-}
-
-fn decoded(stream: [u8], chunk_size: Int = 1 << 20) -> List<List<u8>> {
-  var decoder = Decoder<u8>.new(), blocks = List<List<u8>>()
-  for chunk in stream.chunks(chunk_size) {
-    decoder.push(chunk)
-    while decoder.next() is some(block) { blocks.push(block) }
-  }
-
-  decoder.finish()
-  blocks
-}
 
 // It has fresh and reused codes, each with lanes and without.
 fn sample_blocks() -> List<List<u8>> {
@@ -30,7 +14,7 @@ test "the format, worked by hand" {
   second: List<u8> = [1, 0]
   description: List<u8> = [0b011_00000, 0b00000_000, 0b000_001_0_0]
   expect encoded([first, second]) == [5, 7] + description + [0b011_00000, 2, 4, 0b10_000000, 0]
-  expect encoded([List<u8>()]) == [0] and decoded([0]) == []
+  expect encoded([List<u8>()]) == [0] and decoded<u8>([0]) == []
 }
 
 test "lane starts, worked by hand" {
@@ -48,11 +32,13 @@ type Few = u8 where it < 5
 
 test "blocks come back as they were, however they're split" (blocks: List<List<Few>>, size: u8) {
   bytes = blocks.map(block => block.map(symbol => u8(symbol)))
-  expect decoded(encoded(bytes), 1 + Int(size)) == bytes.filter(block => not block.is_empty())
+  expect decoded<u8>(encoded(bytes), chunk_size: 1 + Int(size))
+    == bytes.filter(block => not block.is_empty())
 }
 
 test "blocks with lanes come back too" {
-  expect decoded(encoded(sample_blocks()), each(1, 2, 100, 10_000)) == sample_blocks()
+  expect decoded<u8>(encoded(sample_blocks()), chunk_size: each(1, 2, 100, 10_000))
+    == sample_blocks()
 }
 
 test "a block is never larger for having come after others" (blocks: List<List<(Few, u8)>>) {
@@ -75,23 +61,23 @@ test "a refused block leaves the stream usable" {
 
 test "a stream that's cut short anywhere is refused, and so is one that goes on" {
   stream = encoded(sample_blocks())
-  for size in 0..stream.size { expect decoded(stream[..size]) fails :truncated }
-  expect decoded(stream + [0], 1) fails :trailing_bytes
+  for size in 0..stream.size { expect decoded<u8>(stream[..size]) fails :truncated }
+  expect decoded<u8>(stream + [0], chunk_size: 1) fails :trailing_bytes
 }
 
 test "an impossible header is refused" {
   // The first block has no code to reuse.
-  expect decoded([2, 2, 0, 0]) fails :bad_header
-  expect decoded([1, 0x80, 0]) fails :bad_header
-  expect decoded(List.filled(10, u8(0xff))) fails :bad_header
-  expect decoded([9] + List.filled(8, u8(0xff)) + [0x7f, 0]) fails :truncated
+  expect decoded<u8>([2, 2, 0, 0]) fails :bad_header
+  expect decoded<u8>([1, 0x80, 0]) fails :bad_header
+  expect decoded<u8>(List.filled(10, u8(0xff))) fails :bad_header
+  expect decoded<u8>([9] + List.filled(8, u8(0xff)) + [0x7f, 0]) fails :truncated
 }
 
 test "a block of no symbols is refused, whether its code is fresh or reused" {
   var encoder = Encoder()
   first = encoder.block([u8(0), 1])
-  expect decoded([2, 1, 0b1_0000000, 0]) fails :bad_header
-  expect decoded(first + [1, 0, 0]) fails :bad_header
+  expect decoded<u8>([2, 1, 0b1_0000000, 0]) fails :bad_header
+  expect decoded<u8>(first + [1, 0, 0]) fails :bad_header
 }
 
 test "a block isn't passed over by mistake, whether it's damaged or just unread" {
@@ -106,7 +92,7 @@ test "no flipped bit crashes the decoder, or makes a huge output" {
   stream = encoded(sample_blocks())
   bit = u8(1) << each(0..8)
   for at in 0..stream.size {
-    blocks = decoded(flipped(stream, at, bit)) catch Damaged(_) { [] }
+    blocks = decoded<u8>(flipped(stream, at, bit)) catch Damaged(_) { [] }
     expect blocks.sum(block => block.size) <= 8 * stream.size
   }
 }
@@ -114,9 +100,9 @@ test "no flipped bit crashes the decoder, or makes a huge output" {
 test "damaged lane starts are refused" {
   stream = encoded([[u8(0), 1].list(), List.filled(2048, u8(1))])
   first = stream.size - 1 - 256 - 7
-  expect decoded(flipped(stream, first, 0x80)) fails :bad_header
-  expect decoded(flipped(stream, first + 1, 0x01)) fails :wrong_size
-  expect decoded(flipped(stream, first + 6, 0x01)) fails :bad_header
+  expect decoded<u8>(flipped(stream, first, 0x80)) fails :bad_header
+  expect decoded<u8>(flipped(stream, first + 1, 0x01)) fails :wrong_size
+  expect decoded<u8>(flipped(stream, first + 6, 0x01)) fails :bad_header
 }
 
 fn flipped(stream: [u8], at: Int, bit: u8) -> List<u8> {

@@ -7,6 +7,7 @@ import /prefixcode {
 import ./fixtures {
   eight, end, five_blocks, five_encoded, five_stream, listed, low, low_with_p, reusing,
 }
+import ./helpers { decoded }
 
 test "a preset is found by its id, wherever it is in the list" {
   presets = listed(each("P", "QP", "PQ", "PP"))
@@ -14,14 +15,7 @@ test "a preset is found by its id, wherever it is in the list" {
 }
 
 test "blocks that switch codes come back, a byte at a time or all at once" {
-  var decoder = Decoder<u8>.new(eight, listed("QP")), blocks = List<List<u8>>()
-  for byte in five_stream {
-    decoder.push([byte])
-    while decoder.next() is some(block) { blocks.push(block) }
-  }
-
-  decoder.finish()
-  expect blocks == five_blocks
+  expect decoded<u8>(five_stream, eight, listed("QP"), chunk_size: 1) == five_blocks
   expect decode<u8>(five_stream, eight, listed("QP")) == five_blocks.flatten()
 }
 
