@@ -14,6 +14,13 @@ pub const widest = Limits { alphabet_size: 1 << 32, max_length: 32 }
 pub fn preset_p() -> Preset { Preset(Code.from_lengths([1, 2, 3, 4, 5, 6, 7, 7])) }
 pub fn preset_q() -> Preset { Preset(Code.from_lengths([7, 7, 6, 5, 4, 3, 2, 1])) }
 
+// Two presets for an alphabet of 16 that happen to have the same id.
+pub fn presets_with_one_id() -> (Preset, Preset) {
+  first = Code.from_lengths([5, 5, 2, 9, 4, 2, 4, 4, 9, 5, 7, 5, 3, 6, 5, 8])
+  second = Code.from_lengths([4, 5, 2, 9, 4, 5, 7, 3, 5, 2, 6, 5, 4, 8, 9, 5])
+  (Preset(first), Preset(second))
+}
+
 // Prepares a list that's spelled with the letters P and Q.
 pub fn listed(letters: Str) -> Presets {
   Presets(letters.bytes.map(letter => if letter == 'P' { preset_p() } else { preset_q() }), eight)

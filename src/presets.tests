@@ -1,5 +1,5 @@
 import ./code { Code }
-import ./fixtures { eight, preset_p, preset_q }
+import ./fixtures { eight, preset_p, preset_q, presets_with_one_id }
 import ./stream { Encoder }
 
 test "a preset with a word over the cap or outside the alphabet is refused" {
@@ -19,8 +19,7 @@ test "the same preset twice is accepted" {
 
 test "two presets with different words and the same id are refused" {
   limits = Limits { alphabet_size: 16 }
-  first = Preset(Code.from_lengths([5, 5, 2, 9, 4, 2, 4, 4, 9, 5, 7, 5, 3, 6, 5, 8]))
-  second = Preset(Code.from_lengths([4, 5, 2, 9, 4, 5, 7, 3, 5, 2, 6, 5, 4, 8, 9, 5]))
+  (first, second) = presets_with_one_id()
   expect Presets([each(first, second)], limits).prepared.size == 1
   expect Presets([first, second], limits) fails :same_id(0x877d_5195)
   expect Presets([second, preset_p(), first], limits) fails :same_id(0x877d_5195)

@@ -172,6 +172,18 @@ fn expect_skip(edit decoder: Decoder<u8>, count: Int, damage: Damaged) {
   expect decoder.skip() == count
 }
 
+test "a skip gets past blocks that have no code to reuse" {
+  var decoder = given_hex("02 08 60 02 08 60 08 11 03 20 00 41 01 87 55 02 08 60 00")
+  for _ in 0..2 {
+    expect decoder.next() fails :bad_header
+    expect decoder.skip() == 4
+  }
+
+  expect decoder.next() == copy "abababab".bytes
+  expect decoder.next() == copy "abba".bytes
+  decoder.finish()
+}
+
 // These are "she sells sea shells" and "sea", where the 38 was 30.
 test "a skip trusts a code that's well formed, so a later read can be wrong" {
   var decoder =

@@ -1,5 +1,7 @@
 import random
-import ./helpers { decoded, encoded }
+import /prefixcode { decode, encode }
+import ./fixtures { widest }
+import ./helpers { decoded, encoded, from_hex }
 import ./samples { random_block, with_damage }
 
 // It has fresh and reused codes, each with lanes and without.
@@ -50,6 +52,19 @@ test "a block is never larger for having come after others" (blocks: List<List<(
   }
 }
 
+// The three lengths of block each find their words in a different way.
+test "short and long blocks share a code of far-apart ids" {
+  var encoder = Encoder(widest)
+  blocks = [2, 100_000, 500_000, 2].map(count => {
+    encoder.block(List.filled_by(count, i => u32(i % 2 * 3_000_000)))
+  })
+
+  expect blocks.map(block => block.size) == [17, 12_514, 62_515, 3]
+  expect blocks[1].ends_with(List.filled(100_000 / 8, u8(0x55)))
+  expect blocks[2].ends_with(List.filled(500_000 / 8, u8(0x55)))
+  expect blocks[3] == from_hex("02 04 40")
+}
+
 test "a refused block leaves the stream usable" {
   var encoder = Encoder(Limits { alphabet_size: 100, max_length: 1 })
   first = encoder.block("abba".bytes)
@@ -71,6 +86,29 @@ test "an impossible header is refused" {
   expect decoded<u8>([1, 0x80, 0]) fails :bad_header
   expect decoded<u8>(List.filled(10, u8(0xff))) fails :bad_header
   expect decoded<u8>([9] + List.filled(8, u8(0xff)) + [0x7f, 0]) fails :truncated
+}
+
+test "the zero that ends a stream can have needless bytes" {
+  stream = List.filled(each(1, 9), u8(0x80)) + [0]
+  expect decode<u8>(stream) == [] and decoded<u8>(stream) == []
+}
+
+test "a size of over 64 bits is refused by every call" {
+  stream = List.filled(9, u8(0x80)) + [2]
+  expect decode<u8>(stream) fails :bad_header
+
+  var decoder = Decoder<u8>.new()
+  decoder.push(stream)
+  expect decoder.next() fails :bad_header
+  expect decoder.skip() fails :bad_header
+  expect decoder.finish() fails :bad_header
+}
+
+// Both words have one bit, but the description says that the longest has three.
+test "the cap applies to what a description says, even if no word is that long" {
+  stream = from_hex("06 05 60 10 04 00 40 00")
+  expect decode<u8>(stream, Limits { max_length: 3 }) == [0, 1]
+  expect decode<u8>(stream, Limits { max_length: 2 }) fails :word_too_long
 }
 
 test "a block of no symbols is refused, whether its code is fresh or reused" {
@@ -103,6 +141,18 @@ test "damaged lane starts are refused" {
   expect decoded<u8>(flipped(stream, first, 0x80)) fails :bad_header
   expect decoded<u8>(flipped(stream, first + 1, 0x01)) fails :wrong_size
   expect decoded<u8>(flipped(stream, first + 6, 0x01)) fails :bad_header
+}
+
+// Each lane has 512 words, and all but its last two are read before any lane's end is looked at.
+// Byte 205 has the last words of the third lane, and a 1 is no word.
+test "if lanes are damaged in two ways, the order of reading them chooses the failure" {
+  stream = encode(List.filled(2048, u8(0)))
+  expect stream.size == 271 and stream[9] == 0x01 and stream[205] == 0x00
+
+  wrong_start = flipped(stream, 9, 0x80)
+  expect decode<u8>(wrong_start) fails :wrong_size
+  expect decode<u8>(flipped(wrong_start, 205, 0x04)) fails :unknown_word
+  expect decode<u8>(flipped(wrong_start, 205, 0x02)) fails :wrong_size
 }
 
 fn flipped(stream: [u8], at: Int, bit: u8) -> List<u8> {

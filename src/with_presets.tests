@@ -5,9 +5,10 @@ import /prefixcode {
   decode, encode,
 }
 import ./fixtures {
-  eight, end, five_blocks, five_encoded, five_stream, listed, low, low_with_p, reusing,
+  eight, end, five_blocks, five_encoded, five_stream, listed, low, low_with_p, preset_p,
+  presets_with_one_id, reusing,
 }
-import ./helpers { decoded }
+import ./helpers { decoded, from_hex }
 
 test "a preset is found by its id, wherever it is in the list" {
   presets = listed(each("P", "QP", "PQ", "PP"))
@@ -53,6 +54,23 @@ test "a list that was prepared for looser limits doesn't take a decoder past its
   expect decode<u8>(low_with_p + end, Limits { max_length: 6 }, listed("P")) fails :word_too_long
 }
 
+test "a preset that's beyond both limits is always refused for its alphabet" {
+  tight = Limits { alphabet_size: 7, max_length: 6 }
+  expect Presets([preset_p()], tight) fails :outside_alphabet(0xb346_30a0)
+  expect Preset.from_description(preset_p().description(), tight) fails :alphabet_too_large
+  expect decode<u8>(low_with_p + end, tight, listed("P")) fails :alphabet_too_large
+}
+
+test "another preset with the same id gives wrong symbols, and no failure" {
+  limits = Limits { alphabet_size: 16 }
+  (first, second) = presets_with_one_id()
+  expect first.id == second.id
+
+  stream = encode([u8(2), 5, 12, 4, 6, 7, 0, 1], limits, presets: Presets([first], limits))
+  expect stream == from_hex("09 11 87 7D 51 95 19 57 9A D8 00")
+  expect decode<u8>(stream, limits, Presets([second], limits)) == [2, 9, 7, 0, 4, 12, 1, 5]
+}
+
 test "a block that names a preset with no words is refused" {
   empty = Preset(Code.empty())
   stream = concat([[0x06, 0x03], empty.id.be_bytes(), [0x00, 0x00]])
@@ -78,6 +96,14 @@ test "each block takes the cheapest of its three choices" {
   var encoder = Encoder(eight, listed("PQ"))
   for at, block in five_blocks { expect encoder.block(block) == five_encoded[at] }
   expect encoder.finish() == [0]
+}
+
+// The preset is cheapest for the first block, and then no one block repays a fresh code.
+test "so a preset can enlarge a stream of many blocks" {
+  symbols = copy "acgt".repeat(10_000).bytes
+  presets = Presets([Preset.train(List.filled(100, copy "she sells sea shells".bytes))])
+  expect encode(symbols, block_size: 4).size == 30_009
+  expect encode(symbols, block_size: 4, presets: presets).size == 70_005
 }
 
 test "a tie between a preset and a fresh code goes to the preset" {
