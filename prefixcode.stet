@@ -18,6 +18,7 @@ import ./src/damaged
 import ./src/description
 import ./src/frames { is_whole }
 import ./src/lengths
+import ./src/limits
 import ./src/lookup
 import ./src/packing
 import ./src/preset
@@ -29,7 +30,7 @@ import ./src/whole
 
 // A stream's `alphabet_size`, `max_length` and `max_block_size`, which is the most symbols in a
 // block. The defaults are 256, 16 and no limit.
-pub type Limits = stream.Limits
+pub type Limits = limits.Limits
 
 // Writes a stream, a block at a time.
 pub type Encoder = stream.Encoder
@@ -66,7 +67,7 @@ pub type Alphabet<T: Key + Copy + Owned> = alphabet.Alphabet<T>
 pub type AlphabetSize = symbol.AlphabetSize
 
 // A number of symbols in a block, which is at least 1.
-pub type BlockSize = stream.BlockSize
+pub type BlockSize = limits.BlockSize
 
 // The number of bits in a symbol's word, up to 32, or 0 if it has none.
 pub type Length = lengths.Length

@@ -13,6 +13,7 @@ import ./entries {
 import ./frames { max_body_size }
 import ./lanes { lane_count }
 import ./lengths { MaxLength, TooManySymbols, longest_word }
+import ./limits { Limits }
 import ./lookup { Entry }
 import ./packing { Packed, Packer, no_word, word_for, words_for }
 import ./preset { Preset, id_size }
@@ -23,7 +24,6 @@ import ./sparse { SparseWords, is_sparse, suits_list }
 import ./spelling {
   bytes_are_their_own_words, is_identity, spelled, spelling_joins, start_is_kept, starts_with_bits,
 }
-import ./stream { Limits }
 import ./streamed {
   block_reads_back, body_reads_back, fits, is_block_for, is_written, preset_with, start_fields,
 }

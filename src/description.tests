@@ -1,7 +1,7 @@
 import random
+import ./limits { Limits }
 import ./plain { outcome, plain_describe, plain_read_description }
 import ./samples { random_code, staircase, with_damage }
-import ./stream { Limits }
 
 // Turns 0s and 1s into bytes, and ignores spaces.
 fn from_bits(text: Str) -> List<u8> {

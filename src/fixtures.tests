@@ -1,9 +1,9 @@
 // Limits, presets and blocks that the tests of several modules share.
 
 import ./code { Code }
+import ./limits { Limits }
 import ./preset { Preset }
 import ./presets { Presets }
-import ./stream { Limits }
 
 pub const eight = Limits { alphabet_size: 8 }
 

@@ -6,7 +6,7 @@ part proofs/frames
 
 import leb128
 import ./damaged { Damaged }
-import ./stream { BlockSize }
+import ./limits { BlockSize }
 import ./streamed { More }
 
 // The most bytes that a block of this many symbols needs, after its size.

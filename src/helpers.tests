@@ -3,8 +3,9 @@
 import codec
 import leb128
 import ./damaged { Damaged }
+import ./limits { Limits }
 import ./presets { Presets }
-import ./stream { Decoder, Encoder, Limits, UnreadBlock }
+import ./stream { Decoder, Encoder, UnreadBlock }
 import ./symbol { Symbol }
 
 // The stream that an Encoder writes for these blocks.

@@ -8,8 +8,8 @@ import cursor/bits
 import ./code { Code, Oversubscribed }
 import ./damaged { Damaged }
 import ./lengths { Length, MaxLength }
+import ./limits { Limits }
 import ./samples { plain_pack }
-import ./stream { Limits }
 import ./symbol { Symbol, UnknownSymbol }
 
 // Lets a test compare two calls that may fail.

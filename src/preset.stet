@@ -9,9 +9,9 @@ import ./described { description_of, is_description }
 import ./description { describe_entries, is_allowed, read_entries }
 import ./entries { entries_in, is_code, numbers_of, times_in }
 import ./lengths { CountsTooLarge, Length, MaxLength, TooManySymbols }
+import ./limits { Limits }
 import ./lookup { Entry, entries_of }
 import ./rules { is_best }
-import ./stream { Limits }
 import ./streamed { fits }
 import ./symbol { AlphabetSize, Symbol, UnknownSymbol, count_symbols }
 import ./tally { tally }

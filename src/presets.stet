@@ -5,9 +5,9 @@ must only panic explicitly
 
 import ./block { Words }
 import ./damaged { Damaged }
+import ./limits { Limits }
 import ./lookup { Table }
 import ./preset { Preset }
-import ./stream { Limits }
 import ./streamed { fits, preset_with }
 
 // A preset, with what it takes to write and read its words.

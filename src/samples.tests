@@ -4,9 +4,9 @@ import random
 import ./code { Code }
 import ./fixtures { widest }
 import ./lengths { Length, MaxLength }
+import ./limits { Limits }
 import ./preset { Preset }
 import ./presets { Presets }
-import ./stream { Limits }
 
 // A code with one word of each length, and a second of the longest.
 pub fn staircase(longest: MaxLength) -> Code {

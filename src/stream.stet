@@ -30,7 +30,8 @@ import ./frames {
   too_large_is_kept,
 }
 import ./lanes { Position, Positions, are_in_reach, are_starts, lane_count }
-import ./lengths { MaxLength, TooManySymbols }
+import ./lengths { TooManySymbols }
+import ./limits { BlockSize, Limits }
 import ./lookup { Entry, Table }
 import ./preset { Preset, id_size }
 import ./presets { Prepared, Presets }
@@ -41,19 +42,8 @@ import ./streamed {
   is_read_up_to, is_stream_for, names_preset, preset_with, next_block_is_sound, reading_moves_on,
   sound_stream,
 }
-import ./symbol { AlphabetSize, Symbol, UnknownSymbol }
+import ./symbol { Symbol, UnknownSymbol }
 import ./unpacking { unpack_into }
-
-// A number of symbols in a block.
-pub type BlockSize = Int where it >= 1
-
-// What a stream can have in it. A decoder's limits have to be at least the encoder's.
-pub data Limits {
-  alphabet_size: AlphabetSize = 256,
-  max_length: MaxLength = 16,
-  // No varint is large enough to pass the default, so that's no limit.
-  max_block_size: BlockSize = Int.max_value(),
-}
 
 // An Encoder was given more symbols at once than its limits allow.
 pub data BlockTooLarge { symbol_count: Size, max_block_size: BlockSize }

@@ -16,6 +16,7 @@ import ./frames {
   max_body_size, starts_with_block,
 }
 import ./lanes { lane_count }
+import ./limits { Limits }
 import ./lookup { Entry }
 import ./preset { Preset, id_size }
 import ./presets { have_own_ids }
@@ -23,7 +24,6 @@ import ./reading {
   end_after, field_reads_back, has_symbol, is_filled, is_symbol, nth, packed_words_read_back,
 }
 import ./spelling { field, has_bits, size_of, spelled, start_is_kept, starts_with_bits }
-import ./stream { Limits }
 import ./symbol { Symbol }
 
 // The lane starts at the front of `input` are these, and are padded with zeros.

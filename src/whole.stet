@@ -9,11 +9,11 @@ import ./damaged { Damaged }
 import ./entries { is_code, numbers_of }
 import ./frames { Head, block_is_counted, count_in, frame_at, is_whole }
 import ./lengths { TooManySymbols, longest_word }
+import ./limits { BlockSize, Limits }
 import ./lookup { Entry }
 import ./presets { Prepared, Presets }
 import ./stream {
-  BlockSize, BlockTooLarge, Current, Encoder, Limits, append_block, code_in, read_code, read_starts,
-  words_built,
+  BlockTooLarge, Current, Encoder, append_block, code_in, read_code, read_starts, words_built,
 }
 import ./streamed {
   after_head, are_symbols, can_be_coded, has_symbols, is_read_up_to, is_stream_for,
