@@ -1,5 +1,5 @@
 // Encodes one block, in three steps. It's planned by itself. Then it's laid out, which needs the
-// previous code and gives its exact size. Then it's written. stream.stet has the format.
+// previous code and gives its exact size. Then it's written. format.stet has the format.
 
 must only panic explicitly
 
@@ -10,13 +10,14 @@ import ./entries {
   is_best_code, is_code, is_rival, is_tally, length_for, lengths_of, numbers_of, place_of,
   rival_has_enough_words, tally_adds_up, tally_keeps_cover, tally_keeps_totals, weighed,
 }
+import ./format { id_size, min_count_for_lanes, start_width, starts_size }
 import ./frames { max_body_size }
 import ./lanes { lane_count }
 import ./lengths { MaxLength, TooManySymbols, longest_word }
 import ./limits { Limits }
 import ./lookup { Entry }
 import ./packing { Packed, Packer, no_word, word_for, words_for }
-import ./preset { Preset, id_size }
+import ./preset { Preset }
 import ./presets { Prepared, Presets }
 import ./rules { as_ints, bits_for }
 import ./shared_rows { quick_lengths }
@@ -29,15 +30,6 @@ import ./streamed {
 }
 import ./symbol { AlphabetSize, Symbol, UnknownSymbol }
 import ./tally { tally }
-
-// A smaller block decodes so quickly that lanes aren't worth their seven bytes.
-pub const min_count_for_lanes = 2048
-
-pub fn start_width(count: Size) -> Int { (longest_word * count).bit_width() }
-
-pub fn starts_size(count: Size) -> Size {
-  if count < min_count_for_lanes { 0 } else { ((lane_count - 1) * start_width(count)).ceil_div(8) }
-}
 
 // The best code for a block, and how many bits the block's words take in it. A code is given by its
 // entries, which are the symbols that have words, in rising order.

@@ -1,4 +1,4 @@
-// Finds where a stream's blocks start and end. stream.stet has the format.
+// Finds where a stream's blocks start and end. format.stet has the format.
 
 must only panic explicitly
 

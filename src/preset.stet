@@ -8,6 +8,7 @@ import ./damaged { Damaged }
 import ./described { description_of, is_description }
 import ./description { describe_entries, is_allowed, read_entries }
 import ./entries { entries_in, is_code, numbers_of, times_in }
+import ./format { id_mark }
 import ./lengths { CountsTooLarge, Length, MaxLength, TooManySymbols }
 import ./limits { Limits }
 import ./lookup { Entry, entries_of }
@@ -15,12 +16,6 @@ import ./rules { is_best }
 import ./streamed { fits }
 import ./symbol { AlphabetSize, Symbol, UnknownSymbol, count_symbols }
 import ./tally { tally }
-
-// Every id has this bit. Only the description of a code with no words starts with a 1.
-const id_mark: u32 = 1 << 31
-
-// How many bytes an id takes in a block.
-pub const id_size = 4
 
 // It keeps only the symbols that have words, so it's the same for any alphabet that has those.
 pub type Preset {

@@ -1,6 +1,7 @@
 import random
 import /prefixcode { decode, encode }
 import ./fixtures { widest }
+import ./format { min_count_for_lanes }
 import ./helpers { decoded, encoded, from_hex }
 import ./samples { random_block, with_damage }
 

@@ -1,16 +1,16 @@
-// What a stream says, read one block at a time. stream.stet has the format. The encoders and the
+// What a stream says, read one block at a time. format.stet has the format. The encoders and the
 // decoders are both proved against this, and none of it is compiled.
 
 part proofs/streamed
 
 import leb128
 import cursor/bits { number_at }
-import ./block { min_count_for_lanes, start_width, starts_size }
 import ./described {
   describes, description_of, description_starts_with_zero, is_description, padding_is_zero,
 }
 import ./description { is_allowed }
 import ./entries { bits_of, has_words, is_code, is_rival }
+import ./format { id_size, min_count_for_lanes, start_width, starts_size }
 import ./frames {
   first_block, first_count, first_has_code, frame_is_kept, frame_size, is_too_large, is_whole,
   max_body_size, starts_with_block,
@@ -18,7 +18,7 @@ import ./frames {
 import ./lanes { lane_count }
 import ./limits { Limits }
 import ./lookup { Entry }
-import ./preset { Preset, id_size }
+import ./preset { Preset }
 import ./presets { have_own_ids }
 import ./reading {
   end_after, field_reads_back, has_symbol, is_filled, is_symbol, nth, packed_words_read_back,
