@@ -15,7 +15,9 @@ import ./src/alphabet
 import ./src/choice
 import ./src/code
 import ./src/damaged
+import ./src/decoder
 import ./src/description
+import ./src/encoder
 import ./src/frames { is_whole }
 import ./src/lengths
 import ./src/limits
@@ -23,7 +25,6 @@ import ./src/lookup
 import ./src/packing
 import ./src/preset
 import ./src/presets as preset_list
-import ./src/stream
 import ./src/symbol
 import ./src/unpacking { unpack_into }
 import ./src/whole
@@ -33,11 +34,11 @@ import ./src/whole
 pub type Limits = limits.Limits
 
 // Writes a stream, a block at a time.
-pub type Encoder = stream.Encoder
+pub type Encoder = encoder.Encoder
 
 // Reads a stream that arrives in chunks of any size, and can skip its blocks. For outside input,
 // set `max_block_size`.
-pub type Decoder<S: Symbol> = stream.Decoder<S>
+pub type Decoder<S: Symbol> = decoder.Decoder<S>
 
 // A prefix code for the symbols 0, 1, 2 and so on. Make one with `Code.from_counts`.
 pub type Code = code.Code
@@ -77,12 +78,12 @@ pub type MaxLength = lengths.MaxLength
 
 // The failures. Each one prints as a message that explains it.
 pub type TooManySymbols = lengths.TooManySymbols
-pub type BlockTooLarge = stream.BlockTooLarge
+pub type BlockTooLarge = encoder.BlockTooLarge
 pub type CountsTooLarge = lengths.CountsTooLarge
 pub type Oversubscribed = code.Oversubscribed
 pub type BadPreset = preset_list.BadPreset
 pub type Damaged = damaged.Damaged
-pub type UnreadBlock = stream.UnreadBlock
+pub type UnreadBlock = decoder.UnreadBlock
 pub type UnknownValue = alphabet.UnknownValue
 pub type UnknownSymbol = symbol.UnknownSymbol
 

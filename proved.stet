@@ -8,6 +8,7 @@ import ./prefixcode {
   Preset, Presets, Symbol, Table, TooManySymbols, UnknownSymbol, UnreadBlock, choose_code, decode,
   describe, encode, pack, read_description, unpack,
 }
+import ./src/decoder { code_held }
 import ./src/described { description_of, is_description }
 import ./src/entries { code_has_entries, entries_in, numbers_of }
 import ./src/frames {
@@ -18,7 +19,6 @@ import ./src/reading { are_numbered, packed_words_read_back }
 import ./src/rules {
   covers, is_prefix_code, is_within, prefix_code_has_room, share, space_for, total_bits,
 }
-import ./src/stream { code_held }
 import ./src/streamed {
   More, allows, are_symbols, block_of, can_be_coded, code_of_block, has_symbols, has_taken,
   is_stream_for, other_list_will_do, sound_stream,

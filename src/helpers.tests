@@ -3,9 +3,10 @@
 import codec
 import leb128
 import ./damaged { Damaged }
+import ./decoder { Decoder, UnreadBlock }
+import ./encoder { Encoder }
 import ./limits { Limits }
 import ./presets { Presets }
-import ./stream { Decoder, Encoder, UnreadBlock }
 import ./symbol { Symbol }
 
 // The stream that an Encoder writes for these blocks.

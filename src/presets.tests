@@ -1,6 +1,6 @@
 import ./code { Code }
+import ./encoder { Encoder }
 import ./fixtures { eight, preset_p, preset_q, presets_with_one_id }
-import ./stream { Encoder }
 
 test "a preset with a word over the cap or outside the alphabet is refused" {
   expect Presets([preset_p()], Limits { alphabet_size: 8, max_length: 7 }).prepared.size == 1

@@ -7,13 +7,13 @@ import parallel
 import ./block { Layout, Plan, Words }
 import ./block_reader { Current, append_block, code_in, read_code, read_starts, words_built }
 import ./damaged { Damaged }
+import ./encoder { BlockTooLarge, Encoder }
 import ./entries { is_code, numbers_of }
 import ./frames { Head, block_is_counted, count_in, frame_at, is_whole }
 import ./lengths { TooManySymbols, longest_word }
 import ./limits { BlockSize, Limits }
 import ./lookup { Entry }
 import ./presets { Prepared, Presets }
-import ./stream { BlockTooLarge, Encoder }
 import ./streamed {
   after_head, are_symbols, can_be_coded, has_symbols, is_read_up_to, is_stream_for,
   next_block_is_sound, reading_moves_on, sound_stream,
