@@ -2,7 +2,7 @@
 
 must only panic explicitly
 
-import ./block { Plan, Words }
+import ./block { Plan }
 import ./entries { is_code, numbers_of }
 import ./lengths { TooManySymbols }
 import ./limits { BlockSize, Limits }
@@ -10,6 +10,7 @@ import ./lookup { Entry }
 import ./presets { Prepared, Presets }
 import ./streamed { are_blocks_for, blocks_end, blocks_go_on, can_be_coded, fits, is_stream_for }
 import ./symbol { Symbol, UnknownSymbol }
+import ./words { Words }
 
 // An Encoder was given more symbols at once than its limits allow.
 pub data BlockTooLarge { symbol_count: Size, max_block_size: BlockSize }

@@ -3,12 +3,12 @@
 
 must only panic explicitly
 
-import ./block { Words }
 import ./damaged { Damaged }
 import ./limits { Limits }
 import ./lookup { Table }
 import ./preset { Preset }
 import ./streamed { fits, preset_with }
+import ./words { Words }
 
 // A preset, with what it takes to write and read its words.
 pub type Prepared {

@@ -4,7 +4,7 @@
 must only panic explicitly
 
 import parallel
-import ./block { Layout, Plan, Words }
+import ./block { Layout, Plan }
 import ./block_reader { Current, append_block, code_in, read_code, read_starts, words_built }
 import ./damaged { Damaged }
 import ./encoder { BlockTooLarge, Encoder }
@@ -20,6 +20,7 @@ import ./streamed {
 }
 import ./symbol { Symbol, UnknownSymbol }
 import ./unpacking { unpack_over }
+import ./words { Words }
 
 // Less work than this isn't worth waking other threads for.
 const min_count_to_share = 1 << 17
