@@ -100,17 +100,13 @@ proof fn times_are_counted(numbers: [u32], size: Int, number: u32) {
   if size > 0 { times_are_counted(numbers, size - 1, number) }
 }
 
-// A code's words, in the order of its entries. A guide only saves searching: what it says is
-// checked.
-pub type SparseWords { pub readonly entries: List<Entry>, words: List<Packed>, guide: List<Marks> }
+// A code's words, in the order of its entries.
+pub type SparseWords { pub readonly entries: List<Entry>, words: List<Packed> }
   where words.size == entries.size
   claim is_code(@entries)
   claim every i in 0..@entries.size { @words[i] == word_for(@entries, @entries[i].symbol) }
 
-// For 32 symbols in a row, a bit for each that has a word, and the place of the first one's entry.
-data Marks { bits: u32, first: u32 }
-
-pub fn SparseWords.new(entries: [Entry], is_guided: Bool) -> SparseWords {
+pub fn SparseWords.new(entries: [Entry]) -> SparseWords {
   proved require is_code(entries)
   claim result.entries == entries
 
@@ -118,44 +114,48 @@ pub fn SparseWords.new(entries: [Entry], is_guided: Bool) -> SparseWords {
   places = List.filled_by(entries.size, at => Entry { symbol: u32(at), length: entries[at].length })
   prove lengths_of(places) == lengths_of(entries)
   words = words_for(places, places.size)
-  SparseWords { entries, words, guide: if is_guided { guide_for(entries) } else { [] } }
+  SparseWords { entries, words }
 }
 
-pub fn SparseWords.is_guided(self) -> Bool { not @guide.is_empty() }
-
-// It takes a 32nd of the memory of a list with a word for each symbol.
-fn guide_for(entries: [Entry]) -> List<Marks> {
-  proved require are_rising(entries)
-
-  last = entries.last() else return []
-  var guide = List.filled(last.symbol / 32 + 1, Marks { bits: 0, first: 0 })
-  for at, entry in reverse entries {
-    edit marks = guide[entry.symbol / 32]
-    marks = Marks { bits: marks.bits | (u32(1) << (entry.symbol % 32)), first: u32(at) }
-  }
-
-  guide
-}
-
-// Where the guide says that a symbol's entry is, if it has one.
-inline fn SparseWords.guided_place(self, number: u32) -> Size? {
-  marks = try @guide.get(number / 32)
-  Int(marks.first) + (marks.bits & ((u32(1) << (number % 32)) - 1)).count_ones()
-}
-
-pub inline fn SparseWords.find(self, number: u32) -> Packed {
+pub fn SparseWords.search(self, number: u32) -> Packed {
   claim result == word_for(@entries, number)
 
-  if @guided_place(number) is some(at) and at < @entries.size and @entries[at].symbol == number {
+  at = @entries.partition_point(entry => entry.symbol < number)
+  if at < @entries.size and @entries[at].symbol == number { @words[at] } else { no_word }
+}
+
+// The guide only saves searching. What it says is checked, so no proof depends on it.
+pub inline fn SparseWords.find(self, number: u32, guide: Guide) -> Packed {
+  claim result == word_for(@entries, number)
+
+  if guide.place_of(number) is some(at) and at < @entries.size and @entries[at].symbol == number {
     return @words[at]
   }
 
   @search(number)
 }
 
-fn SparseWords.search(self, number: u32) -> Packed {
-  claim result == word_for(@entries, number)
+// Says where each symbol's entry is, in a 32nd of the memory of a list with a word for each symbol.
+pub type Guide { rows: List<Marks> }
 
-  at = @entries.partition_point(entry => entry.symbol < number)
-  if at < @entries.size and @entries[at].symbol == number { @words[at] } else { no_word }
+// For 32 symbols in a row, a bit for each that has a word, and the place of the first one's entry.
+data Marks { bits: u32, first: u32 }
+
+pub fn Guide.new(entries: [Entry]) -> Guide {
+  proved require are_rising(entries)
+
+  last = entries.last() else return Guide { rows: [] }
+  var rows = List.filled(last.symbol / 32 + 1, Marks { bits: 0, first: 0 })
+  for at, entry in reverse entries {
+    edit marks = rows[entry.symbol / 32]
+    marks = Marks { bits: marks.bits | (u32(1) << (entry.symbol % 32)), first: u32(at) }
+  }
+
+  Guide { rows }
+}
+
+// Where a symbol's entry is, if it has one.
+inline fn Guide.place_of(self, number: u32) -> Size? {
+  marks = try @rows.get(number / 32)
+  Int(marks.first) + (marks.bits & ((u32(1) << (number % 32)) - 1)).count_ones()
 }

@@ -7,10 +7,10 @@ test "a guide leads straight to each symbol's entry, and changes no answer" (see
   var rng = random.new(seed)
   size = 2 + rng.below(300)
   entries = entries_of(random_code(edit rng, size, 1 + rng.below(32)))
-  (guided, searched) = (SparseWords(entries, true), SparseWords(entries, false))
-  for at, entry in entries { expect guided.guided_place(entry.symbol) == at }
+  (words, guide) = (SparseWords(entries), Guide(entries))
+  for at, entry in entries { expect guide.place_of(entry.symbol) == at }
   for number in 0..size + 40 {
-    expect guided.find(u32(number)) == searched.find(u32(number))
+    expect words.find(u32(number), guide) == words.search(u32(number))
   }
 }
 

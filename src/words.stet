@@ -7,24 +7,43 @@ import ./format { min_count_for_lanes, start_width }
 import ./lanes { lane_count }
 import ./lookup { Entry }
 import ./packing { Packed, Packer, no_word, word_for, words_for }
-import ./sparse { SparseWords, is_sparse, suits_list }
+import ./sparse { Guide, SparseWords, is_sparse, suits_list }
 import ./spelling {
   bytes_are_their_own_words, is_identity, spelled, spelling_joins, starts_with_bits,
 }
 import ./streamed { is_written, start_fields }
 import ./symbol { Symbol, UnknownSymbol }
 
-// How a symbol's word is found.
-type Index = by_symbol(List<Packed>) | by_search(SparseWords)
+// The ways to find a symbol's word. Each is quicker than the one before, but takes longer to set up
+// and needs more memory.
+type Way = by_search | by_guide | by_list
+
+// The quickest way that a block of `count` symbols repays.
+inline fn way_for(entries: [Entry], count: Size) -> Way {
+  size = list_size(entries)
+  if suits_list(size, count) {
+    :by_list
+  } else if is_sparse(size, count) {
+    :by_search
+  } else {
+    :by_guide
+  }
+}
+
+// How long a list has to be, to find the code's words by symbol.
+inline fn list_size(entries: [Entry]) -> Size { max(256, Int(entries.last()?.symbol else 0) + 1) }
+
+// What each way needs.
+type Index = by_search(SparseWords) | by_guide(SparseWords, Guide) | by_list(List<Packed>)
 
 // A code, in the form that packs quickest.
 pub type Words { index: Index, is_identity: Bool, pub readonly code: ProofOnly<List<Entry>> }
   claim is_code(@code) and (not @is_identity or is_identity(@code))
   claim match @index {
-    :by_symbol(words) => every number: u32 {
+    :by_search(sparse) | :by_guide(sparse, _) => sparse.entries == @code
+    :by_list(words) => every number: u32 {
       (words.get(number) else no_word) == word_for(@code, number)
     }
-    :by_search(sparse) => sparse.entries == @code
   }
 
 // They're in the form that suits a block of `count` symbols, but will do for any.
@@ -32,26 +51,25 @@ pub simd fn Words.new(entries: [Entry], count: Size) -> Words {
   proved require is_code(entries)
   claim result.code == entries
 
-  size = index_size(entries)
+  size = list_size(entries)
   is_plain = size == 256 and entries.size == 256 and entries.all(entry => entry.length == 8)
   proof if is_plain { bytes_are_their_own_words(entries) }
-  index: Index = if suits_list(size, count) {
-    :by_symbol(words_for(entries, size))
-  } else {
-    :by_search(SparseWords(entries, is_guided: not is_sparse(size, count)))
+  index: Index = match way_for(entries, count) {
+    :by_search => :by_search(SparseWords(entries))
+    :by_guide => :by_guide(SparseWords(entries), Guide(entries))
+    :by_list => :by_list(words_for(entries, size))
   }
 
   Words { index, is_identity: is_plain, code: proof_only(entries) }
 }
 
-// How long a list has to be, to find the code's words by symbol.
-inline fn index_size(entries: [Entry]) -> Size { max(256, Int(entries.last()?.symbol else 0) + 1) }
-
-// They're searched, and a block of `count` symbols is long enough to repay a list or a guide.
+// A block of `count` symbols is long enough to repay a quicker way than theirs.
 pub fn Words.are_slow_for(self, count: Size) -> Bool {
-  :by_search(sparse) = @index else return false
-  size = index_size(sparse.entries)
-  if sparse.is_guided() { suits_list(size, count) } else { not is_sparse(size, count) }
+  match @index {
+    :by_search(sparse) => way_for(sparse.entries, count) is :by_guide | :by_list
+    :by_guide(sparse, _) => way_for(sparse.entries, count) is :by_list
+    :by_list(_) => false
+  }
 }
 
 // Writes the words, and where each lane's start if there are lanes.
@@ -114,7 +132,11 @@ simd fn Words.put<S: Symbol>(
   var local = packer
   {
     match @index {
-      :by_symbol(words) => if words.size == 256 and mean_length < 5 {
+      :by_search(sparse) =>
+        local.put_words(edit out, symbols, 3, @code, number => sparse.search(number))
+      :by_guide(sparse, guide) =>
+        local.put_words(edit out, symbols, 3, @code, number => sparse.find(number, guide))
+      :by_list(words) => if words.size == 256 and mean_length < 5 {
         local.put_words(edit out, symbols, 8, @code, number => word_of_byte(words, number))
       } else if words.size == 256 {
         local.put_words(edit out, symbols, 6, @code, number => word_of_byte(words, number))
@@ -123,8 +145,6 @@ simd fn Words.put<S: Symbol>(
       } else {
         local.put_words(edit out, symbols, 3, @code, number => words.get(number) else no_word)
       }
-      :by_search(sparse) =>
-        local.put_words(edit out, symbols, 3, @code, number => sparse.find(number))
     }
   } catch UnknownSymbol(_) {
     panic("the chosen code covers every symbol that was counted")
