@@ -20,7 +20,7 @@ import ./src/description
 import ./src/encoder
 import ./src/frames { is_whole }
 import ./src/lengths
-import ./src/limits
+import ./src/limits { default_block_size }
 import ./src/lookup
 import ./src/packing
 import ./src/preset
@@ -87,13 +87,14 @@ pub type UnreadBlock = decoder.UnreadBlock
 pub type UnknownValue = alphabet.UnknownValue
 pub type UnknownSymbol = symbol.UnknownSymbol
 
-// Returns a whole stream, in blocks of `block_size` symbols, or of `max_block_size` if that's
-// fewer. Smaller blocks follow changes in the data more closely, but spend more on describing
-// codes. A block takes one of the presets if that's cheapest, and then the decoder needs it too.
+// Returns a whole stream, in blocks of `block_size` symbols, which is 65,536 by default, or of
+// `max_block_size` if that's fewer. Smaller blocks follow changes in the data more closely, but
+// spend more on describing codes. A block takes one of the presets if that's cheapest, and then the
+// decoder needs it too.
 pub fn encode<S: Symbol>(
   symbols: [S],
   limits: Limits = Limits {},
-  block_size: BlockSize = 65_536,
+  block_size: BlockSize = default_block_size,
   presets: Presets = Presets.empty(),
 ) -> List<u8> fails UnknownSymbol | TooManySymbols {
   whole.encode(symbols, limits, min(block_size, limits.max_block_size), presets)

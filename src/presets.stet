@@ -4,7 +4,7 @@
 must only panic explicitly
 
 import ./damaged { Damaged }
-import ./limits { Limits }
+import ./limits { Limits, default_block_size }
 import ./lookup { Table }
 import ./preset { Preset }
 import ./streamed { fits, preset_with }
@@ -18,16 +18,14 @@ pub type Prepared {
 }
   claim @words.code == @preset.entries and @table.code == @preset.entries
 
-// A preset's words aren't made again for a long block, so they're in the form that suits one.
-const long_block_size = 65_536
-
 fn Prepared.new(preset: Preset) -> Prepared {
   claim result.preset == preset
 
+  // A preset's words aren't made again for a long block, so they're in the form that suits one.
   entries = preset.entries
   Prepared {
     preset,
-    words: Words(entries, max(entries.size, long_block_size)),
+    words: Words(entries, max(entries.size, default_block_size)),
     table: Table.of_entries(entries, preset.alphabet_size()),
   }
 }

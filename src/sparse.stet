@@ -12,9 +12,6 @@ import ./lookup { Entry }
 import ./packing { Packed, no_word, word_for, words_for }
 import ./symbol { AlphabetSize, Symbol, UnknownSymbol }
 
-// How many symbols `encode` puts in a block by default.
-pub const usual_block_size = 65_536
-
 // Whether a list of `size` items would cost more than sorting or searching for `count` symbols.
 pub inline fn is_sparse(size: Size, count: Size) -> Bool { size > max(256, 32 * count) }
 

@@ -1,4 +1,5 @@
 import random
+import ./limits { default_block_size }
 import ./lookup { entries_of }
 import ./samples { random_code }
 
@@ -14,7 +15,7 @@ test "a guide leads straight to each symbol's entry, and changes no answer" (see
   }
 }
 
-test "a block of the usual size or less has a list whenever that's quicker" {
-  count = each(1, 1000, usual_block_size)
+test "a block of the default size or less has a list whenever that's quicker" {
+  count = each(1, 1000, default_block_size)
   expect suits_list(max(256, 32 * count), count)
 }

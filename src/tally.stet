@@ -6,8 +6,9 @@ part proofs/tally
 
 import masks
 import ./entries { counted_if_it_occurs, is_tally, numbers_of, place_of, times_in }
+import ./limits { default_block_size }
 import ./lookup { Entry }
-import ./sparse { suits_list, tally_by_sorting, usual_block_size }
+import ./sparse { suits_list, tally_by_sorting }
 import ./symbol { AlphabetSize, Symbol, UnknownSymbol, count_symbols, max_alphabet_size }
 
 // How many counts are tested at once.
@@ -58,7 +59,10 @@ inline fn narrowed<S: Symbol>(alphabet_size: AlphabetSize, symbols: [S]) -> Alph
   claim result == alphabet_size
     or (result < alphabet_size and every number in numbers_of(symbols) { number < result })
 
-  if symbols.size <= usual_block_size or alphabet_size <= 2 * symbols.size { return alphabet_size }
+  if symbols.size <= default_block_size or alphabet_size <= 2 * symbols.size {
+    return alphabet_size
+  }
+
   var highest = u32(0)
   for symbol in symbols { highest = max(highest, symbol.number()) }
   if highest < 2 * symbols.size { Int(highest) + 1 } else { alphabet_size }

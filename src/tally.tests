@@ -9,13 +9,13 @@ test "counts that don't fit in a u32 are kept" {
 
 test "a long block is counted alike in a list and by sorting, whatever its alphabet" {
   var rng = random.new(each(0..3))
-  count = usual_block_size + 1
+  count = default_block_size + 1
   highest = each(0, 255, 256, 2 * count - 1, 2 * count)
   symbols = random_block(edit rng, highest + 1, count - 1) + [u32(highest)]
   expect tally(symbols, each(highest + 1, 1 << 32)) == tally_by_sorting(symbols, 1 << 32)
 }
 
 test "a long block's first symbol outside the alphabet is the one that's reported" {
-  symbols = List.filled(usual_block_size, u32(7)) + [2_000_000, 1_000_000]
+  symbols = List.filled(default_block_size, u32(7)) + [2_000_000, 1_000_000]
   expect tally(symbols, 1_000_000) fails UnknownSymbol { number: 2_000_000 }
 }

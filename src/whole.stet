@@ -11,7 +11,7 @@ import ./encoder { BlockTooLarge, Encoder }
 import ./entries { is_code, numbers_of }
 import ./frames { Head, block_is_counted, count_in, frame_at, is_whole }
 import ./lengths { TooManySymbols, longest_word }
-import ./limits { BlockSize, Limits }
+import ./limits { BlockSize, Limits, default_block_size }
 import ./lookup { Entry }
 import ./presets { Prepared, Presets }
 import ./streamed {
@@ -82,7 +82,7 @@ fn blocks_per_batch(limits: Limits, block_size: Int) -> Int {
   claim 1 <= result <= 1 << 13
 
   most_words = min(limits.alphabet_size, block_size)
-  blocks = batch_size / (min(block_size, 65_536) + 3 * max(most_words, 256))
+  blocks = batch_size / (min(block_size, default_block_size) + 3 * max(most_words, 256))
   if blocks < 4 { max(blocks, 1) } else { blocks - blocks % 4 }
 }
 
