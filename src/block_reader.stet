@@ -15,9 +15,11 @@ import ./lookup { Entry, Table }
 import ./preset { Preset }
 import ./presets { Prepared, Presets }
 import ./reading { reading_goes_on }
-import ./streamed { are_symbols, block_of, body_of, fits, has_symbols, id_at, id_in, preset_with }
+import ./streamed {
+  after_head, are_symbols, block_of, body_of, fits, has_symbols, id_at, id_in, preset_with,
+}
 import ./symbol { Symbol }
-import ./unpacking { unpack_into }
+import ./unpacking { unpack_into, unpack_over }
 
 // The code that a reader is using. A preset's table is shared with its list. If a skipped block's
 // code was refused, the blocks that reuse it are refused for the same reason.
@@ -81,14 +83,63 @@ pub fn append_block<S: Symbol>(
     succeeds and is_appended(old symbols, symbols, found.numbers) and code_in(current) == found.code
   }
 
-  head = Head.of(block)
-  if head.has_code {
-    (code, size) = read_code(block[head.size..], head.count, limits, presets)
-    append_words(edit symbols, code.table(), block[head.size..][size..], head.count)
+  Head { count, has_code, size } = Head.of(block)
+  with_code(edit current, block[size..], count, has_code, limits, presets, (table, body) => {
+    append_words(edit symbols, table, body, count)
+  })
+}
+
+pub spec fn is_appended<S: Symbol>(before: [S], after: [S], numbers: [u32]) -> Bool {
+  before.size <= after.size
+    and identical(after[..before.size], before)
+    and are_symbols(after[before.size..], numbers)
+}
+
+// Reads a block as `append_block` does, for a caller that has read its head and has a place for
+// just its symbols.
+pub fn fill_block<S: Symbol>(
+  edit out: [S],
+  edit current: Current?,
+  input: [u8],
+  has_code: Bool,
+  limits: Limits,
+  presets: Presets,
+) fails Damaged {
+  claim words_built(current) <= max(words_built(old current), out.size)
+  claim if after_head(input, old out.size, has_code, code_in(old current), limits, presets.list)
+        is some(found)
+      and has_symbols<S>(found.numbers) {
+    succeeds and are_symbols(out, found.numbers) and code_in(current) == found.code
+  }
+
+  count = out.size
+  with_code(edit current, input, count, has_code, limits, presets, (table, body) => {
+    (starts, words) = read_starts(body, count, table.code)
+    unpack_over(edit out, table, words, starts)
+  })
+}
+
+// Given what follows a block's head, passes its code's table and the bytes after that code to
+// `read_body`. The block's own code only replaces `current` once that has succeeded, since a
+// failure has to leave a Decoder as it was.
+inline fn with_code(
+  edit current: Current?,
+  input: [u8],
+  count: Int,
+  has_code: Bool,
+  limits: Limits,
+  presets: Presets,
+  read_body: fn(Table, [u8]) fails Damaged,
+) fails Damaged {
+  proved require count >= 0
+
+  if has_code {
+    (code, size) = read_code(input, count, limits, presets)
+    read_body(code.table(), input[size..])
     current = code
   } else {
     previous = current else fail :bad_header
-    append_words(edit symbols, previous.table(), block[head.size..], head.count)
+    read_body(previous.table(), input)
   }
 }
 
@@ -125,12 +176,6 @@ pub inline fn read_code(
   (:fresh(table), size)
 }
 
-pub spec fn is_appended<S: Symbol>(before: [S], after: [S], numbers: [u32]) -> Bool {
-  before.size <= after.size
-    and identical(after[..before.size], before)
-    and are_symbols(after[before.size..], numbers)
-}
-
 // Appends the symbols of the part of a block that follows its code.
 inline fn append_words<S: Symbol>(edit symbols: List<S>, table: Table, input: [u8], count: Int)
     fails Damaged {
@@ -148,11 +193,8 @@ inline fn append_words<S: Symbol>(edit symbols: List<S>, table: Table, input: [u
 }
 
 // Returns any lane starts, and the words after them.
-pub inline fn read_starts(
-  input: [u8],
-  count: Int,
-  code: ProofOnly<List<Entry>>,
-) -> (Positions?, [u8]) fails Damaged {
+inline fn read_starts(input: [u8], count: Int, code: ProofOnly<List<Entry>>) -> (Positions?, [u8])
+    fails Damaged {
   proved require count >= 0
   claim if succeeds { result.1.size <= input.size and count <= 8 * input.size }
   claim if succeeds and result.0 is some(starts) { are_in_reach(starts, 0) }

@@ -5,7 +5,7 @@ must only panic explicitly
 
 import parallel
 import ./block { Layout, Plan }
-import ./block_reader { Current, append_block, code_in, read_code, read_starts, words_built }
+import ./block_reader { Current, append_block, code_in, fill_block, read_code }
 import ./damaged { Damaged }
 import ./encoder { BlockTooLarge, Encoder }
 import ./entries { is_code, numbers_of }
@@ -15,11 +15,10 @@ import ./limits { BlockSize, Limits, default_block_size }
 import ./lookup { Entry }
 import ./presets { Prepared, Presets }
 import ./streamed {
-  after_head, are_symbols, can_be_coded, has_symbols, is_read_up_to, is_stream_for,
-  next_block_is_sound, reading_moves_on, sound_stream,
+  are_symbols, can_be_coded, is_read_up_to, is_stream_for, next_block_is_sound, reading_moves_on,
+  sound_stream,
 }
 import ./symbol { Symbol, UnknownSymbol }
-import ./unpacking { unpack_over }
 import ./words { Words }
 
 // Less work than this isn't worth waking other threads for.
@@ -381,31 +380,4 @@ fn read_part<S: Symbol>(parts: [Part], at: Int, limits: Limits, presets: Presets
     )
     (position, done) = (end, done + head.count)
   }
-}
-
-// Reads the part of a block that follows its head. If it has a code, that replaces `current`.
-fn fill_block<S: Symbol>(
-  edit out: [S],
-  edit current: Current?,
-  input: [u8],
-  has_code: Bool,
-  limits: Limits,
-  presets: Presets,
-) fails Damaged {
-  claim words_built(current) <= max(words_built(old current), out.size)
-  claim if after_head(input, old out.size, has_code, code_in(old current), limits, presets.list)
-        is some(found)
-      and has_symbols<S>(found.numbers) {
-    succeeds and are_symbols(out, found.numbers) and code_in(current) == found.code
-  }
-
-  var rest = input
-  if has_code {
-    (code, size) = read_code(input, out.size, limits, presets)
-    (current, rest) = (code, input[size..])
-  }
-
-  table = (current else fail :bad_header).table()
-  (starts, words) = read_starts(rest, out.size, table.code)
-  unpack_over(edit out, table, words, starts)
 }
