@@ -4,10 +4,10 @@ must only panic explicitly
 
 import ./block { Plan }
 import ./entries { is_code, numbers_of }
+import ./last_code { LastCode }
 import ./lengths { TooManySymbols }
 import ./limits { BlockSize, Limits }
-import ./lookup { Entry }
-import ./presets { Prepared, Presets }
+import ./presets { Presets }
 import ./streamed { are_blocks_for, blocks_end, blocks_go_on, can_be_coded, fits, is_stream_for }
 import ./symbol { Symbol, UnknownSymbol }
 import ./words { Words }
@@ -25,24 +25,18 @@ BlockTooLarge is Shown {
 pub unique type Encoder {
   pub readonly limits: Limits,
   pub readonly presets: Presets,
-  // The code that it last used is a preset, or else one of its own.
-  preset: Frozen<Prepared>? = none,
-  code: List<Entry> = [],
-  // Finding these takes time for each word of its own code, so they're kept for the blocks that
-  // reuse it.
+  last: LastCode = LastCode.empty(),
+  // Finding these takes time for each word of a fresh code, so they're kept for the blocks that
+  // reuse it. A preset has its own.
   words: Words? = none,
   // Only proofs keep these: all the bytes that have been returned, and the symbols that they're
   // for.
   pub readonly sent: ProofOnly<List<u8>> = proof_only([]),
   pub readonly numbers: ProofOnly<List<u32>> = proof_only([]),
 }
-  claim is_code(@code) and fits(last_code(@preset, @code), @limits)
-  claim are_blocks_for(@sent, @numbers, last_code(@preset, @code), @limits, @presets.list)
-  claim if @words is some(words) { words.code == @code }
-
-inline fn last_code(preset: Frozen<Prepared>?, own: [Entry]) -> [Entry] {
-  if preset is some(taken) { taken.preset.entries } else { own }
-}
+  claim is_code(@last.entries()) and fits(@last.entries(), @limits)
+  claim are_blocks_for(@sent, @numbers, @last.entries(), @limits, @presets.list)
+  claim if @words is some(words) { words.code == @last.entries() }
 
 pub fn Encoder.new(limits: Limits = Limits {}, presets: Presets = Presets.empty()) -> Encoder {
   claim result.limits == limits
@@ -58,7 +52,7 @@ pub fn Encoder.new(limits: Limits = Limits {}, presets: Presets = Presets.empty(
 pub fn Encoder.block<S: Symbol>(edit self, symbols: [S]) -> List<u8>
     fails BlockTooLarge | UnknownSymbol | TooManySymbols {
   spec is_too_large = symbols.size > (old @limits).max_block_size
-  spec previous = last_code(old @preset, old @code)
+  spec previous = (old @last).entries()
   claim @limits == old @limits and @presets.list == old @presets.list
   claim if succeeds {
     @sent == old @sent + result and @numbers == old @numbers + numbers_of(symbols)
@@ -83,7 +77,7 @@ pub fn Encoder.block<S: Symbol>(edit self, symbols: [S]) -> List<u8>
       and symbols.size > 0
       and Plan.of(symbols, @limits.alphabet_size, @limits.max_length) returns best {
     layout = best.lay_out(previous, old @presets, @limits)
-    result.size == layout.size() and last_code(@preset, @code) == best.code_in(layout, previous)
+    result.size == layout.size() and @last.entries() == best.code_in(layout, previous)
   }
 
   if symbols.size > @limits.max_block_size {
@@ -92,20 +86,16 @@ pub fn Encoder.block<S: Symbol>(edit self, symbols: [S]) -> List<u8>
 
   if symbols.is_empty() { return [] }
   plan = Plan.of(symbols, @limits.alphabet_size, @limits.max_length)
-  layout = plan.lay_out(last_code(@preset, @code), @presets, @limits)
-  match layout.source {
-    :previous => if @words is some(kept) and kept.are_slow_for(symbols.size) { @words = none }
-    :preset(taken) => (@preset, @code, @words) = (taken, [], none)
-    :fresh => (@preset, @words) = (none, none)
+  layout = plan.lay_out(@last.entries(), @presets, @limits)
+  if layout.source is not :previous or (@words is some(kept) and kept.are_slow_for(symbols.size)) {
+    @words = none
   }
 
-  is_fresh = layout.source is :fresh
   var out = List.filled(layout.size() + 8, u8(0))
-  if @preset is some(taken) {
+  if @last.next_preset(layout.source) is some(taken) {
     plan.write(symbols, layout, taken.words, proof_only(previous), @presets.list, edit out)
   } else {
-    words =
-      @words.take() else Words(if is_fresh { plan.entries[..] } else { @code[..] }, symbols.size)
+    words = @words.take() else Words(@last.next_entries(plan, layout.source), symbols.size)
     plan.write(symbols, layout, words, proof_only(previous), @presets.list, edit out)
     @words = words
   }
@@ -122,7 +112,7 @@ pub fn Encoder.block<S: Symbol>(edit self, symbols: [S]) -> List<u8>
     @presets.list,
   )
   (@sent, @numbers) = (proof_only(@sent + out), proof_only(@numbers + plan.numbers))
-  if is_fresh { @code = plan.into_entries() }
+  @last.move_past(plan, layout.source)
   out
 }
 
@@ -135,6 +125,6 @@ pub fn Encoder.finish(take self) -> List<u8> {
     (old self).presets.list,
   )
 
-  proof blocks_end(@sent, @numbers, last_code(@preset, @code), @limits, @presets.list)
+  proof blocks_end(@sent, @numbers, @last.entries(), @limits, @presets.list)
   [0]
 }

@@ -4,16 +4,16 @@
 must only panic explicitly
 
 import parallel
-import ./block { Layout, Plan }
+import ./block { Layout, Plan, Source }
 import ./block_reader { Current, append_block, code_in, fill_block, read_code }
 import ./damaged { Damaged }
 import ./encoder { BlockTooLarge, Encoder }
 import ./entries { is_code, numbers_of }
 import ./frames { Head, block_is_counted, count_in, frame_at, is_whole }
+import ./last_code { LastCode }
 import ./lengths { TooManySymbols, longest_word }
 import ./limits { BlockSize, Limits, default_block_size }
-import ./lookup { Entry }
-import ./presets { Prepared, Presets }
+import ./presets { Presets }
 import ./streamed {
   are_symbols, can_be_coded, is_read_up_to, is_stream_for, next_block_is_sound, reading_moves_on,
   sound_stream,
@@ -94,63 +94,106 @@ fn encode_in_batches<S: Symbol>(
 ) -> List<u8> fails UnknownSymbol | TooManySymbols {
   require 1 <= block_size <= 1 << 48, 1 <= per_batch <= 1 << 13
 
-  var out = List<u8>(), size = 0, previous = Previous {}, owner: Owner = :previous
-  for batch in symbols.chunks(per_batch * block_size) {
-    invariant 0 <= size <= 1 << 56 and owner is not :plan(_)
+  var out = List<u8>(), size: Size = 0, last = LastCode.empty()
+  for stretch in symbols.chunks(per_batch * block_size) {
+    invariant is_code(last.entries())
 
-    blocks = batch.chunks(block_size).list()
-    var plans =
-      parallel.map(blocks, block => Plan.of(block, limits.alphabet_size, limits.max_length))
-
-    // Only this step has to go in order.
-    var layouts = List<(Layout, Owner)>(), bounds: List<Int> = [size]
-    for at, plan in plans {
-      invariant are_bounds(bounds, size)
-        and size <= 1 << 56
-        and if owner is :plan(earlier) { 0 <= earlier < at }
-
-      layout = plan.lay_out(code_of(owner, plans, previous), presets, limits)
-      match layout.source {
-        :previous => {}
-        :preset(taken) => owner = :preset(taken)
-        :fresh => owner = :plan(at)
-      }
-
-      layouts.push((layout, owner))
-      size = Size.of(size + layout.size()) else panic("a stream fits in memory")
-      bounds.push(size)
-    }
+    blocks = stretch.chunks(block_size).list()
+    plans = parallel.map(blocks, block => Plan.of(block, limits.alphabet_size, limits.max_length))
+    batch = Batch.lay_out(plans, last, size, presets, limits)
+    size = batch.end
 
     // The cores share the work of bringing in a new list's pages, but growing it is left to one.
     if out.is_empty() {
-      out = List.filled(size + 1 + likely_room(symbols[batch.size..], limits, block_size), 0)
+      out = List.filled(size + 1 + likely_room(symbols[stretch.size..], limits, block_size), 0)
     }
 
+    // The extra zero ends the stream, unless another batch is written over it.
     out.grow_to(size + 1, 0)
-    parallel.parts(edit out, bounds, (at, edit part) => {
-      (layout, source) = layouts.get(at) else panic("each part has a layout")
-      plan = plans.get(at) else panic("each part has a plan")
-      block = blocks.get(at) else panic("each part has a block")
-      if source is :preset(taken) {
-        return plan.write(block, layout, taken.words, taken.words.code, presets.list, edit part)
-      }
-
-      // Only the last block can have fewer symbols than a fresh code has words, so none are kept.
-      words = Words(code_of(source, plans, previous), block.size)
-      plan.write(block, layout, words, words.code, presets.list, edit part)
-    })
-
-    if owner is :plan(at) {
-      previous = Previous { code: plans.swap_remove(at).into_entries() }
-      owner = :previous
-    }
+    batch.write(blocks, presets, edit out)
+    last = batch.into_last_code()
   }
 
-  // Growing at most doubles a list, so only a bad guess can leave more spare room than bytes.
-  is_mostly_spare = out.size > 2 * (size + 1)
-  out.truncate(size + 1)
-  if is_mostly_spare { out.shrink_to_fit() }
+  trim(edit out, size + 1)
   out
+}
+
+// Blocks whose codes and places in the stream are settled, so they can be written in any order.
+type Batch {
+  before: LastCode,
+  plans: List<Plan>,
+  // With each layout is the place of the last block so far that has a code. If there's none, it's
+  // that of the first block, which reuses the code from before the batch.
+  layouts: List<(Layout, Size)>,
+  bounds: List<Int>,
+  end: Size,
+}
+  claim is_code(@before.entries()) and are_bounds(@bounds, @end)
+  claim @layouts.size == @plans.size and every at, laid_out in @layouts { laid_out.1 <= at }
+
+// Only this step has to go in order. The first block starts at `start`.
+fn Batch.lay_out(
+  take plans: List<Plan>,
+  take before: LastCode,
+  start: Size,
+  presets: Presets,
+  limits: Limits,
+) -> Batch {
+  proved require is_code(before.entries())
+
+  var layouts = List<(Layout, Size)>(), bounds: List<Int> = [start], end = start
+  var coded_at: Size = 0, source: Source = :previous
+  for at, plan in plans {
+    invariant are_bounds(bounds, end) and coded_at <= at
+    invariant layouts.size == at and every i, laid_out in layouts { laid_out.1 <= i }
+
+    layout = plan.lay_out(before.next_entries(plans[coded_at], source), presets, limits)
+    if layout.source is not :previous { (coded_at, source) = (at, layout.source) }
+    end = Size.of(end + layout.size()) else panic("a stream fits in memory")
+    layouts.push((layout, coded_at))
+    bounds.push(end)
+  }
+
+  Batch { before, plans, layouts, bounds, end }
+}
+
+// Writes each block at its place in `out`, which is the whole stream.
+fn Batch.write<S: Symbol>(self, blocks: [[S]], presets: Presets, edit out: [u8]) {
+  require @end <= out.size
+
+  parallel.parts(edit out, @bounds, (at, edit part) => {
+    (layout, coded_at) = @layouts.get(at) else panic("each part has a layout")
+    block = blocks.get(at) else panic("each part has a block")
+    plan = @plans[at]
+    source = @layouts[coded_at].0.source
+    if @before.next_preset(source) is some(taken) {
+      return plan.write(block, layout, taken.words, taken.words.code, presets.list, edit part)
+    }
+
+    // Only the last block can have fewer symbols than a fresh code has words, so none are kept.
+    words = Words(@before.next_entries(@plans[coded_at], source), block.size)
+    plan.write(block, layout, words, words.code, presets.list, edit part)
+  })
+}
+
+fn Batch.into_last_code(take self) -> LastCode {
+  claim is_code(result.entries())
+
+  var Batch { before, plans, layouts, .. } = take self
+  if layouts.last() is some((_, coded_at)) {
+    before.move_past(plans.swap_remove(coded_at), layouts[coded_at].0.source)
+  }
+
+  before
+}
+
+// Growing at most doubles a list, so only a bad guess can leave more spare room than bytes.
+fn trim(edit out: List<u8>, size: Int) {
+  require size >= 0
+
+  is_mostly_spare = out.size - size > size
+  out.truncate(size)
+  if is_mostly_spare { out.shrink_to_fit() }
 }
 
 const sample_count = 32
@@ -176,23 +219,6 @@ fn likely_room<S: Symbol>(symbols: [S], limits: Limits, block_size: BlockSize) -
 
   bytes = i128(bits.sum()) * (stretch / size) / 8
   Size.of(bytes + bytes / 4) else panic("a stream fits in memory")
-}
-
-// What has the code that a block is written in. A plan is one of its own batch's.
-type Owner = previous | preset(Frozen<Prepared>) | plan(Int)
-
-// The last fresh code of the earlier batches.
-type Previous { code: List<Entry> = [] }
-  claim is_code(@code)
-
-fn code_of(owner: Owner, plans: [Plan], previous: Previous) -> [Entry] {
-  claim is_code(result)
-
-  match owner {
-    :previous => previous.code
-    :preset(taken) => taken.preset.entries
-    :plan(at) => (plans.get(at) else panic("an owner is one of its batch's plans")).entries
-  }
 }
 
 // The fewest bytes of a stream that are worth a thread's while.
@@ -261,8 +287,8 @@ pub fn decode<S: Symbol>(input: [u8], limits: Limits, presets: Presets) -> List<
   }
 }
 
-// Some blocks in a row. If the first reuses a code, `owner` is the block that has it.
-type Part { blocks: [u8], count: Int, owner: [u8]? }
+// Some blocks in a row. If the first reuses a code, `coded_block` is the earlier one that has it.
+type Part { blocks: [u8], count: Int, coded_block: [u8]? }
   claim @count == count_in(@blocks)
 
 // A part was given the wrong place for its symbols. That would take a fault in `parallel.parts`,
@@ -311,7 +337,7 @@ fn split(input: [u8], limits: Limits, part_size: Int) -> (List<Part>, List<Int>)
   }
 
   var parts = List<Part>(), bounds: List<Int> = [0], count = 0, counted = 0
-  var part_start: Size = 0, position: Size = 0, owner: [u8]? = none, inherited: [u8]? = none
+  var part_start: Size = 0, position: Size = 0, last_coded: [u8]? = none, inherited: [u8]? = none
   loop {
     invariant part_start <= position <= input.size
       and is_whole(input) == is_whole(input[position..])
@@ -325,9 +351,9 @@ fn split(input: [u8], limits: Limits, part_size: Int) -> (List<Part>, List<Int>)
     frame = frame_at(input, position, limits.max_block_size)
     if frame is :end or position - part_start >= part_size {
       blocks = input[part_start..position]
-      parts.push(Part { blocks, count: count - counted, owner: inherited })
+      parts.push(Part { blocks, count: count - counted, coded_block: inherited })
       bounds.push(count)
-      (part_start, counted, inherited) = (position, count, owner)
+      (part_start, counted, inherited) = (position, count, last_coded)
     }
 
     if frame is :end { return (parts, bounds) }
@@ -335,7 +361,7 @@ fn split(input: [u8], limits: Limits, part_size: Int) -> (List<Part>, List<Int>)
     head = Head.of(input[start..end])
     if head.count > 8 * (end - start) { return none }
     if head.has_code {
-      owner = input[start..end]
+      last_coded = input[start..end]
       if position == part_start { inherited = none }
     }
 
@@ -355,7 +381,7 @@ fn read_part<S: Symbol>(parts: [Part], at: Int, limits: Limits, presets: Presets
   if part.count != out.size { fail Misplaced {} }
 
   var current: Current? = none, position: Size = 0, done = 0
-  if part.owner is some(block) {
+  if part.coded_block is some(block) {
     head = Head.of(block)
     current = read_code(block[head.size..], head.count, limits, presets).0
   }
