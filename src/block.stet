@@ -170,7 +170,7 @@ inline fn Plan.cheapest_of(self, presets: Presets, limits: Limits) -> (Size, Siz
     invariant @is_cheapest(best, presets.list, at, limits)
 
     preset = prepared.preset
-    if preset.is_within(limits)
+    if preset.excess(limits) is none
         and @cost_under(preset.entries) is some(bits)
         and not (best is some((_, least)) and least <= bits) {
       best = (at, bits)

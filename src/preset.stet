@@ -18,11 +18,7 @@ import ./symbol { AlphabetSize, Symbol, UnknownSymbol, count_symbols }
 import ./tally { tally }
 
 // It keeps only the symbols that have words, so it's the same for any alphabet that has those.
-pub type Preset {
-  pub readonly id: u32,
-  internal readonly entries: List<Entry>,
-  internal readonly longest: Length,
-}
+pub type Preset { pub readonly id: u32, internal readonly entries: List<Entry>, longest: Length }
   claim is_code(@entries) and @id >= id_mark
   claim every entry in @entries { entry.length <= @longest }
   claim @longest == 0 or any entry in @entries { entry.length == @longest }
@@ -82,10 +78,16 @@ internal fn Preset.alphabet_size(self) -> AlphabetSize {
   if @entries.last() is some(last) { Int(last.symbol) + 1 } else { 0 }
 }
 
-internal inline fn Preset.is_within(self, limits: Limits) -> Bool {
-  claim result == fits(@entries, limits)
+// A limit that a preset is beyond.
+pub type Excess = alphabet_size | max_length
 
-  @alphabet_size() <= limits.alphabet_size and @longest <= limits.max_length
+// Returns none if it's within the limits. If it's beyond both, the alphabet is the one that's
+// reported, as it is by a reader of its description.
+internal inline fn Preset.excess(self, limits: Limits) -> Excess? {
+  claim (result is none) == fits(@entries, limits)
+
+  if @alphabet_size() > limits.alphabet_size { return :alphabet_size }
+  if @longest > limits.max_length { :max_length } else { none }
 }
 
 // Returns the bytes to store, which are those that `describe` gives for its code.

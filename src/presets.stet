@@ -69,8 +69,12 @@ pub fn Presets.new(presets: [Preset], limits: Limits = Limits {}) -> Presets fai
   for at, preset in presets {
     invariant prepared.size == at and have_own_ids(presets[..at])
 
-    if preset.alphabet_size() > limits.alphabet_size { fail :outside_alphabet(preset.id) }
-    if preset.longest > limits.max_length { fail :word_too_long(preset.id) }
+    match preset.excess(limits) {
+      some(:alphabet_size) => fail :outside_alphabet(preset.id)
+      some(:max_length) => fail :word_too_long(preset.id)
+      none => {}
+    }
+
     if presets[..at].any(earlier => earlier.id == preset.id and earlier != preset) {
       fail :same_id(preset.id)
     }
@@ -98,7 +102,9 @@ internal fn Presets.find(self, id: u32, limits: Limits) -> Frozen<Prepared> fail
   }
 
   found = @prepared.first_where(each => each.preset.id == id) else fail :unknown_preset(id)
-  if found.preset.alphabet_size() > limits.alphabet_size { fail :alphabet_too_large }
-  if found.preset.longest > limits.max_length { fail :word_too_long }
-  found
+  match found.preset.excess(limits) {
+    some(:alphabet_size) => fail :alphabet_too_large
+    some(:max_length) => fail :word_too_long
+    none => found
+  }
 }
