@@ -7,7 +7,7 @@ import cursor/bits { number_at }
 import ./damaged { Damaged }
 import ./described { bytes_of }
 import ./description { read_padding, read_table }
-import ./format { id_size, min_count_for_lanes, start_width, starts_size }
+import ./format { id_size, min_count_for_lanes, start_width, starts_size, starts_with_id }
 import ./frames { Head }
 import ./lanes { Position, Positions, are_in_reach, are_starts, lane_count }
 import ./limits { Limits }
@@ -159,7 +159,7 @@ pub inline fn read_code(
     }
   }
 
-  if input.first() is some(first) and first >= 0x80 {
+  if starts_with_id(input) {
     id = input.be32(0) else fail :truncated
     return (:preset(presets.find(id, limits)), id_size)
   }
@@ -170,6 +170,9 @@ pub inline fn read_code(
   (table, size) = read_table(
     input, limits.alphabet_size, limits.max_length, max_words,
   ) catch damage {
+    // Every word has a bit, so a block with fewer bits than symbols has been cut. That's the
+    // failure whatever its code is, since the cut may be what spoiled that or made `max_words` too
+    // few.
     fail if count > 8 * input.size { :truncated } else { damage }
   }
 

@@ -28,6 +28,11 @@ pub const id_mark: u32 = 1 << 31
 // How many bytes an id takes in a block.
 pub const id_size = 4
 
+// A block's code has `id_mark` in its first byte, so it's a preset's id and not a description.
+pub inline fn starts_with_id(code: [u8]) -> Bool {
+  code.first() is some(first) and ((u32(first) << 24) & id_mark) != 0
+}
+
 // A smaller block decodes so quickly that lanes aren't worth their seven bytes.
 pub const min_count_for_lanes = 2048
 

@@ -382,7 +382,12 @@ inline fn finish_lane<S: Symbol>(
 }
 
 // Damaged lanes can fail in several ways at once, and which is met first depends on the fast loops.
-// So we read them again in a fixed order, and the same input always gets the same answer.
+// So we read them again in this order, and the same input always gets the same failure:
+//
+//   1. Each lane's whole rounds of words, which can only fail with `:unknown_word`.
+//   2. The rest of the last lane, and then whether it ran past the input, which is `:truncated`.
+//   3. The same for each other lane in turn, and whether it ends where the next one starts, which
+//      is otherwise `:wrong_size`.
 fn read_in_order<S: Symbol>(table: Table, input: [u8], starts: Positions, edit out: [S]) -> Position
     fails Damaged {
   proved require are_in_reach(starts, 0)
@@ -392,10 +397,8 @@ fn read_in_order<S: Symbol>(table: Table, input: [u8], starts: Positions, edit o
       and result == end_after(table.code, input, 0, out.size)
   }
 
-  // The first version of this package read this many from each lane before it looked at their ends.
-  width = max(11, max(min(table.symbols.size.bit_width(), 16), table.longest.ceil_div(2)))
   share = out.size / lane_count
-  done = share - share % (57 / width)
+  done = share - share % words_per_round(table)
 
   spec is_sound = is_readable<S>(table.code, input, out.size, starts)
   var positions = starts
@@ -418,6 +421,19 @@ fn read_in_order<S: Symbol>(table: Table, input: [u8], starts: Positions, edit o
   }
 
   finish_lanes(table, input, starts, Progress.in_step(share, done, positions), edit out)
+}
+
+// A round is as many lookups as fit in a window, for a root table that's wide enough to number the
+// code's words, within these bounds, and at least half as wide as its longest word. The fast loops
+// no longer work that way. But a change to these numbers would change which failure some damaged
+// streams get, so they don't follow `window_bits` or the real table.
+const round_window_bits = 57
+const min_round_root_bits = 11
+const max_round_root_bits = 16
+
+inline fn words_per_round(table: Table) -> Int {
+  root_bits = table.symbols.size.bit_width().clamp(min_round_root_bits, max_round_root_bits)
+  round_window_bits / max(root_bits, table.longest.ceil_div(2))
 }
 
 // Fills `out` from the words at `start`, and returns where they end.
