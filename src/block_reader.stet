@@ -16,7 +16,7 @@ import ./preset { Preset }
 import ./presets { Prepared, Presets }
 import ./reading { reading_goes_on }
 import ./streamed {
-  after_head, are_symbols, block_of, body_of, fits, has_symbols, id_at, id_in, preset_with,
+  after_head, are_symbols, block_of, body_of, code_at, fits, has_symbols, id_at, id_in, preset_with,
 }
 import ./symbol { Symbol }
 import ./unpacking { unpack_into, unpack_over }
@@ -112,10 +112,8 @@ pub fn fill_block<S: Symbol>(
     succeeds and are_symbols(out, found.numbers) and code_in(current) == found.code
   }
 
-  count = out.size
-  with_code(edit current, input, count, has_code, limits, presets, (table, body) => {
-    (starts, words) = read_starts(body, count, table.code)
-    unpack_over(edit out, table, words, starts)
+  with_code(edit current, input, out.size, has_code, limits, presets, (table, body) => {
+    fill_words(edit out, table, body)
   })
 }
 
@@ -159,6 +157,10 @@ pub inline fn read_code(
     }
   }
 
+  claim if code_at(input, count, limits, presets.list) is some(code) {
+    succeeds and code_in(result.0) == code
+  }
+
   if starts_with_id(input) {
     id = input.be32(0) else fail :truncated
     return (:preset(presets.find(id, limits)), id_size)
@@ -193,6 +195,16 @@ inline fn append_words<S: Symbol>(edit symbols: List<S>, table: Table, input: [u
 
   (starts, words) = read_starts(input, count, table.code)
   unpack_into(edit symbols, table, words, count, starts)
+}
+
+// The same, into a place for just those symbols.
+inline fn fill_words<S: Symbol>(edit out: [S], table: Table, input: [u8]) fails Damaged {
+  claim if body_of(table.code, input, old out.size) is some(numbers) and has_symbols<S>(numbers) {
+    succeeds and are_symbols(out, numbers)
+  }
+
+  (starts, words) = read_starts(input, out.size, table.code)
+  unpack_over(edit out, table, words, starts)
 }
 
 // Returns any lane starts, and the words after them.

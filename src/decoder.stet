@@ -5,18 +5,14 @@ must only panic explicitly
 import ./block_reader { Current, append_block, code_in, is_named_preset, read_code, words_built }
 import ./damaged { Damaged }
 import ./frames {
-  Head, can_skip, first_block, first_count, first_has_code, frame_at, frame_is_kept, frame_size,
-  no_reuse_is_kept, shows_no_reuse, is_too_large, is_whole, may_reuse_code, starts_with_block,
-  too_large_is_kept,
+  Head, first_has_code, frame_at, is_too_large, is_whole, may_reuse_code, shows_no_reuse,
+  starts_with_block,
 }
 import ./limits { Limits }
 import ./lookup { Entry }
-import ./preset { Preset }
 import ./presets { Presets }
-import ./streamed {
-  More, are_symbols, are_symbols_at, skipping_moves_on, block_of, code_of_block, has_symbols, id_in,
-  is_read_up_to, preset_with, next_block_is_sound, reading_moves_on, sound_stream,
-}
+import ./snapshot { Snapshot }
+import ./streamed { are_symbols, sound_stream }
 import ./symbol { Symbol }
 
 // Reads a stream that arrives in chunks of any size. After each `push`, call `next` or `skip`
@@ -33,18 +29,7 @@ pub type Decoder<S: Symbol> {
   pub readonly returned: ProofOnly<List<S>> = proof_only([]),
   skipped: ProofOnly<Total> = proof_only(Total { count: 0 }),
 } where position <= buffer.size
-  claim every more: More {
-    is_in_step(
-      @pushed,
-      @returned,
-      @buffer[@position..],
-      code_in(@current),
-      @limits,
-      more.bytes,
-      @presets.list,
-      @skipped.count,
-    )
-  }
+  claim @snapshot().is_in_step()
   // A table that it builds is never larger than the symbols that it has passed, however generous
   // its limits are.
   claim words_built(@current) <= @returned.size + @skipped.count and @skipped.count >= 0
@@ -52,20 +37,16 @@ pub type Decoder<S: Symbol> {
 // A number of symbols, which may be too large for an Int.
 spec data Total { count: Int }
 
-// However the stream goes on, it's whole just if the unread part is, and that part has the symbols
-// that haven't been returned or skipped.
-spec fn is_in_step<S: Symbol>(
-  pushed: [u8],
-  returned: [S],
-  unread: [u8],
-  code: [Entry],
-  limits: Limits,
-  more: [u8],
-  presets: [Preset],
-  skipped: Int,
-) -> Bool {
-  is_whole(pushed + more) == is_whole(unread + more)
-    and is_read_up_to(pushed + more, returned, unread + more, code, limits, presets, skipped)
+spec fn Decoder.snapshot(self) -> Snapshot<S> {
+  Snapshot {
+    limits: @limits,
+    presets: @presets.list,
+    pushed: @pushed,
+    unread: @buffer[@position..],
+    code: code_in(@current),
+    returned: @returned,
+    skipped: @skipped.count,
+  }
 }
 
 // No whole block is waiting.
@@ -86,6 +67,22 @@ pub spec fn Decoder.unread_size(self) -> Int { @buffer.size - @position }
 // What has arrived of the next block shows that it's beyond the limit.
 pub spec fn Decoder.is_at_too_large(self) -> Bool {
   is_too_large(@buffer[@position..], @limits.max_block_size)
+}
+
+// Its code is the preset in its list that has this id, and that's within its limits.
+spec fn Decoder.has_preset(self, id: Int) -> Bool {
+  is_named_preset(@current, id, @presets.list, @limits)
+}
+
+// It has either no code to read with, or the one that `earlier`'s next block is in.
+spec fn Decoder.has_no_other_code(self, earlier: Decoder<S>) -> Bool {
+  if @current is none | some(:refused(_)) { return true }
+  if not first_has_code(earlier.unread()) { return identical(@current, earlier.current) }
+  if earlier.snapshot().named_id() is some(id) {
+    @has_preset(id)
+  } else {
+    @current is some(:fresh(_))
+  }
 }
 
 // `Decoder.finish` was called while `next` still had a block to return.
@@ -109,12 +106,8 @@ pub fn Decoder.new(limits: Limits = Limits {}, presets: Presets = Presets.empty(
 
 // Adds the next bytes of the stream.
 pub fn Decoder.push(edit self, chunk: [u8]) {
-  claim @limits == old @limits
-    and @presets.list == old @presets.list
-    and @pushed == old @pushed + chunk
-    and identical(@returned, old @returned)
-    and @skipped.count == old @skipped.count
-  claim @unread() == (old self).unread() + chunk and code_held(self) == code_held(old self)
+  spec before = (old self).snapshot()
+  claim identical(@snapshot(), before.after_push(chunk))
 
   // It never keeps more bytes that it has read than bytes that it hasn't.
   claim @unread_size() == (old self).unread_size() + chunk.size and @position <= @unread_size()
@@ -123,157 +116,46 @@ pub fn Decoder.push(edit self, chunk: [u8]) {
   if 2 * @position >= @buffer.size { @buffer.remove_range(0, replace(edit @position, 0)) }
   @buffer.extend(chunk)
   @pushed = proof_only(@pushed + chunk)
-  prove every more: More {
-    is_in_step(
-      @pushed,
-      @returned,
-      @buffer[@position..],
-      code_in(@current),
-      @limits,
-      more.bytes,
-      @presets.list,
-      @skipped.count,
-    )
-  } by {
-    spec both = More { bytes: chunk + more.bytes }
-    spec unread = (old @buffer)[old @position..]
-    prove is_in_step(
-      old @pushed,
-      @returned,
-      unread,
-      code_in(@current),
-      @limits,
-      both.bytes,
-      @presets.list,
-      @skipped.count,
-    )
-    prove @pushed + more.bytes == old @pushed + both.bytes
-    prove @buffer[@position..] + more.bytes == unread + both.bytes
-  }
+  proof before.push_keeps_step(chunk)
 }
 
 // Returns the next block's symbols, or none if no whole block is waiting. A failure changes
 // nothing, so it takes a `skip` to get past a damaged block.
 pub fn Decoder.next(edit self) -> List<S>? fails Damaged {
-  claim @limits == old @limits and @presets.list == old @presets.list and @pushed == old @pushed
+  spec before = (old self).snapshot()
   claim if succeeds and result is some(block) {
-    block.size > 0 and identical(@returned, old @returned + block)
+    before.has_count(block.size)
+      and identical(@snapshot(), before.after_read(block, code_held(self)))
   } else {
-    identical(self, old self)
+    identical(self, old self) and (fails or before.is_waiting())
   }
 
-  claim @skipped.count == old @skipped.count
-  claim if succeeds and result is none { @is_drained() }
-
-  // It reads one block, which has as many symbols as it says.
-  spec waiting = (old self).unread()
-  claim if succeeds and result is some(block) {
-    block.size == first_count(waiting) and @unread() == waiting[frame_size(waiting)..]
-  }
-
-  // It reads any block that's sound in its code, whatever damage came before.
-  claim if can_skip(waiting, @limits.max_block_size)
-      and block_of(first_block(waiting), code_held(old self), @limits, @presets.list) is some(found)
-      and has_symbols<S>(found.numbers) {
+  // It reads any sound block, and whatever was skipped, it gives a sound stream's own symbols.
+  claim if before.sound_block() is some(found) {
     succeeds
       and result is some(block)
       and are_symbols(block, found.numbers)
       and code_held(self) == found.code
   }
 
-  // Whatever was skipped, those are a sound stream's symbols at that place.
-  claim if succeeds and result is some(block) {
-    every more: More {
-      if sound_stream<S>(@pushed + more.bytes, @limits, @presets.list) is some(numbers) {
-        are_symbols_at(block, numbers, (old self).passed())
-      }
-    }
-  }
-
-  // Whatever it's pushed, it never waits for or returns more than its limit allows.
-  claim if succeeds {
-    match result {
-      none => @unread_size() <= 16 * @limits.max_block_size + 74
-      some(block) => block.size <= @limits.max_block_size
-    }
-  }
-
+  claim if succeeds and result is some(block) { before.goes_on_with(block) }
+  claim if fails { before.is_unsound() }
   claim if (old self).is_at_too_large() { fails :block_too_large }
 
-  // A block that names a preset is only read with the one that has that id, and within the limits.
-  spec named = id_in(first_block((old @buffer)[old @position..]))
-  claim if succeeds and result is not none and named is some(id) {
-    is_named_preset(@current, id, @presets.list, @limits)
+  // A block is only read with the preset that it names, and no other block can bring one in.
+  claim if before.unknown_id() is some(id) { fails :unknown_preset(reported) and reported == id }
+  claim match before.named_id() {
+    some(id) => if succeeds and result is not none { @has_preset(id) }
+    none => @current is not some(:preset(_)) or identical(@current, old @current)
   }
 
-  claim if named is some(id)
-      and preset_with(@presets.list, id) is none
-      and not (old self).is_at_too_large() {
-    fails :unknown_preset(reported) and reported == id
-  }
-
-  // No other block can bring in a preset.
-  claim named is not none or @current is not some(:preset(_)) or identical(@current, old @current)
-
-  // It never fails on the start of a sound stream.
-  claim if fails {
-    every more: More {
-      sound_stream<S>(@pushed + more.bytes, @limits, @presets.list) is none
-    }
-  }
-
-  spec (unread, previous) = (@buffer[@position..], code_in(@current))
-  prove every more: More {
-    if @is_at_too_large() {
-      sound_stream<S>(@pushed + more.bytes, @limits, @presets.list) is none
-    }
-  } by {
-    too_large_is_kept(unread, unread + more.bytes, @limits.max_block_size)
-  }
-
+  proof before.damage_is_final()
   :block(start, end) = frame_at(@buffer, @position, @limits.max_block_size) else return none
-  prove every more: More {
-    if sound_stream<S>(@pushed + more.bytes, @limits, @presets.list) is not none {
-      block_of(@buffer[start..end], previous, @limits, @presets.list) is some(block)
-        and has_symbols<S>(block.numbers)
-    }
-  } by {
-    frame_is_kept(unread, unread + more.bytes)
-  }
-
   var symbols = List<S>()
   append_block(edit symbols, edit @current, @buffer[start..end], @limits, @presets)
-  prove every more: More {
-    is_in_step(
-      @pushed,
-      @returned + symbols,
-      @buffer[end..],
-      code_in(@current),
-      @limits,
-      more.bytes,
-      @presets.list,
-      @skipped.count,
-    )
-      and if sound_stream<S>(@pushed + more.bytes, @limits, @presets.list) is some(numbers) {
-        are_symbols_at(symbols, numbers, @returned.size + @skipped.count)
-      }
-  } by {
-    frame_is_kept(unread, unread + more.bytes)
-    reading_moves_on(
-      @pushed + more.bytes,
-      @returned,
-      unread + more.bytes,
-      previous,
-      @limits,
-      symbols,
-      code_in(@current),
-      @presets.list,
-      @skipped.count,
-    )
-  }
-
   @position = end
   @returned = proof_only(@returned + symbols)
+  proof before.read_keeps_step(symbols, code_in(@current))
   symbols
 }
 
@@ -282,89 +164,25 @@ pub fn Decoder.next(edit self) -> List<S>? fails Damaged {
 // failure changes nothing. It trusts the size, whether the block says it has a code, and any code
 // that's well formed, so later reads can be wrong if one of those was damaged.
 pub fn Decoder.skip(edit self) -> Int? fails Damaged {
-  spec waiting = (old self).unread()
-  claim @limits == old @limits and @presets.list == old @presets.list and @pushed == old @pushed
-  claim identical(@returned, old @returned)
-
-  // It moves past exactly one block, and nothing else in that block can stop it.
-  claim (succeeds and result is not none) == can_skip(waiting, @limits.max_block_size)
+  spec before = (old self).snapshot()
   claim if succeeds and result is some(count) {
-    count == first_count(waiting)
-      and @unread() == waiting[frame_size(waiting)..]
-      and @skipped.count == old @skipped.count + count
+    before.has_count(count) and identical(@snapshot(), before.after_skip(code_held(self)))
   } else {
-    identical(self, old self)
+    identical(self, old self) and (fails or before.is_waiting())
   }
 
-  claim if succeeds {
-    match result {
-      none => @is_drained() and @unread_size() <= 16 * @limits.max_block_size + 74
-      some(count) => count <= @limits.max_block_size
-    }
-  }
-
+  claim (succeeds and result is not none) == before.can_skip()
+  claim if fails { before.can_never_skip() and before.is_unsound() }
   claim (fails :block_too_large) == (old self).is_at_too_large()
 
-  // It only fails if more bytes wouldn't help.
-  claim if fails {
-    every more: More { not can_skip(waiting + more.bytes, @limits.max_block_size) }
-  }
-
-  // It never fails on the start of a sound stream.
-  claim if fails {
-    every more: More {
-      sound_stream<S>(@pushed + more.bytes, @limits, @presets.list) is none
-    }
-  }
-
   // It keeps the block's code if that's sound, unless the next block shows that it's not needed.
-  claim if succeeds
-      and result is not none
-      and not shows_no_reuse(@unread())
-      and code_of_block(first_block(waiting), code_held(old self), @limits, @presets.list)
-        is some(code) {
-    code_held(self) == code
+  claim if before.can_skip() and before.sound_code() is some(code) {
+    code_held(self) == code or shows_no_reuse(@unread())
   }
 
-  // It leaves either no code to read with, or the one that this block is in.
-  claim if succeeds and result is not none and @current is some(:fresh(_) | :preset(_)) {
-    if not first_has_code(waiting) {
-      identical(@current, old @current)
-    } else if id_in(first_block(waiting)) is some(id) {
-      is_named_preset(@current, id, @presets.list, @limits)
-    } else {
-      @current is some(:fresh(_))
-    }
-  }
+  claim if before.can_skip() { @has_no_other_code(old self) }
 
-  spec (unread, previous) = (@buffer[@position..], code_in(@current))
-  prove every more: More {
-    if can_skip(unread + more.bytes, @limits.max_block_size) {
-      not @is_at_too_large() and (@is_drained() or first_count(unread) > 0)
-    }
-  } by {
-    too_large_is_kept(unread, unread + more.bytes, @limits.max_block_size)
-    if starts_with_block(unread) { frame_is_kept(unread, unread + more.bytes) }
-  }
-
-  prove every more: More {
-    if sound_stream<S>(@pushed + more.bytes, @limits, @presets.list) is not none {
-      not @is_at_too_large() and (@is_drained() or first_count(unread) > 0)
-    }
-  } by {
-    too_large_is_kept(unread, unread + more.bytes, @limits.max_block_size)
-    next_block_is_sound(
-      @pushed + more.bytes,
-      @returned,
-      unread + more.bytes,
-      previous,
-      @limits,
-      @presets.list,
-      @skipped.count,
-    )
-    if starts_with_block(unread) { frame_is_kept(unread, unread + more.bytes) }
-  }
-
+  proof before.damage_is_final()
   :block(start, end) = frame_at(@buffer, @position, @limits.max_block_size) else return none
   block = @buffer[start..end]
   head = Head.of(block)
@@ -379,44 +197,9 @@ pub fn Decoder.skip(edit self) -> Int? fails Damaged {
     }
   }
 
-  prove shows_no_reuse(@buffer[end..])
-    or if block_of(block, previous, @limits, @presets.list) is some(found) {
-      code_in(@current) == found.code
-    }
-
-  prove every more: More {
-    is_in_step(
-      @pushed,
-      @returned,
-      @buffer[end..],
-      code_in(@current),
-      @limits,
-      more.bytes,
-      @presets.list,
-      @skipped.count + head.count,
-    )
-  } by {
-    spec rest = unread + more.bytes
-    frame_is_kept(unread, rest)
-    prove rest[frame_size(rest)..] == @buffer[end..] + more.bytes
-    if shows_no_reuse(@buffer[end..]) {
-      no_reuse_is_kept(@buffer[end..], @buffer[end..] + more.bytes)
-    }
-
-    skipping_moves_on(
-      @pushed + more.bytes,
-      @returned,
-      rest,
-      previous,
-      @limits,
-      code_in(@current),
-      @presets.list,
-      @skipped.count,
-    )
-  }
-
   @position = end
   @skipped = proof_only(Total { count: @skipped.count + head.count })
+  proof before.skip_keeps_step(code_in(@current))
   head.count
 }
 
@@ -428,18 +211,7 @@ pub fn Decoder.finish(self) fails Damaged | UnreadBlock {
     @passed() == numbers.size and (@skipped.count > 0 or are_symbols(@returned, numbers))
   }
 
-  proof if sound_stream<S>(@pushed, @limits, @presets.list) is not none {
-    next_block_is_sound(
-      @pushed,
-      @returned,
-      @buffer[@position..],
-      code_in(@current),
-      @limits,
-      @presets.list,
-      @skipped.count,
-    )
-  }
-
+  proof @snapshot().nothing_is_left()
   match frame_at(@buffer, @position, @limits.max_block_size) {
     :incomplete => fail Damaged.truncated
     :block(_, _) => fail UnreadBlock {}

@@ -136,8 +136,7 @@ pub spec fn block_of(block: [u8], previous: [Entry], limits: Limits, presets: [P
   }
 }
 
-// The code that a block is in, if that's sound, whatever its words are. A fresh one can't have over
-// eight words for each byte after the head, so that a few bytes never take much memory.
+// The code that a block is in, if that's sound, whatever its words are.
 pub spec fn code_of_block(
   block: [u8],
   previous: [Entry],
@@ -145,14 +144,19 @@ pub spec fn code_of_block(
   presets: [Preset],
 ) -> List<Entry>? {
   (input, head) = (block[leb128.end(block, 0)..], leb128.first(block))
-  if head % 2 == 0 { return previous }
+  if head % 2 == 0 { previous } else { code_at(input, head / 2, limits, presets) }
+}
+
+// The same, for a block that has a code, given what follows its head. A fresh one can't have over
+// eight words for each byte of that, so that a few bytes never take much memory.
+pub spec fn code_at(input: [u8], count: Int, limits: Limits, presets: [Preset]) -> List<Entry>? {
   if names_preset(input) {
     code = (try preset_with(presets, try id_at(input))).entries
     return if fits(code, limits) { code } else { none }
   }
 
   found = try description_of(input)
-  is_small = found.entries.size <= min(head / 2, 8 * input.size)
+  is_small = found.entries.size <= min(count, 8 * input.size)
   if is_small and is_allowed(found, limits.alphabet_size, limits.max_length) {
     found.entries
   } else {
