@@ -96,8 +96,6 @@ fn encode_in_batches<S: Symbol>(
 
   var out = List<u8>(), size: Size = 0, last = LastCode.empty()
   for stretch in symbols.chunks(per_batch * block_size) {
-    invariant is_code(last.entries())
-
     blocks = stretch.chunks(block_size).list()
     plans = parallel.map(blocks, block => Plan.of(block, limits.alphabet_size, limits.max_length))
     batch = Batch.lay_out(plans, last, size, presets, limits)
@@ -145,7 +143,6 @@ fn Batch.lay_out(
   var coded_at: Size = 0, source: Source = :previous
   for at, plan in plans {
     invariant are_bounds(bounds, end) and coded_at <= at
-    invariant layouts.size == at and every i, laid_out in layouts { laid_out.1 <= i }
 
     layout = plan.lay_out(before.next_entries(plans[coded_at], source), presets, limits)
     if layout.source is not :previous { (coded_at, source) = (at, layout.source) }

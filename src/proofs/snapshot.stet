@@ -27,7 +27,6 @@ pub proof fn Snapshot.read_keeps_step(self, symbols: [S], code: [Entry]) {
   } by {
     spec (whole, rest) = (@pushed + more.bytes, @unread + more.bytes)
     frame_is_kept(@unread, rest)
-    prove rest[frame_size(rest)..] == @after_block() + more.bytes
     reading_moves_on(whole, @returned, rest, @code, @limits, symbols, code, @presets, @skipped)
   }
 }
@@ -41,14 +40,9 @@ pub proof fn Snapshot.skip_keeps_step(self, code: [Entry]) {
 
   claim @after_skip(code).is_in_step()
 
-  prove if block_of(first_block(@unread), @code, @limits, @presets) is some(found) {
-    @sound_code() == found.code
-  }
-
   prove every more: More { @after_skip(code).is_in_step_with(more) } by {
     spec (whole, rest) = (@pushed + more.bytes, @unread + more.bytes)
     frame_is_kept(@unread, rest)
-    prove rest[frame_size(rest)..] == after + more.bytes
     if shows_no_reuse(after) { no_reuse_is_kept(after, after + more.bytes) }
     skipping_moves_on(whole, @returned, rest, @code, @limits, code, @presets, @skipped)
   }
@@ -69,7 +63,6 @@ pub proof fn Snapshot.damage_is_final(self) {
       not is_large and (not is_here or @can_skip())
     }
   } by {
-    too_large_is_kept(@unread, @unread + more.bytes, @limits.max_block_size)
     if is_here { frame_is_kept(@unread, @unread + more.bytes) }
   }
 
@@ -81,7 +74,6 @@ pub proof fn Snapshot.damage_is_final(self) {
     spec (whole, rest) = (@pushed + more.bytes, @unread + more.bytes)
     too_large_is_kept(@unread, rest, @limits.max_block_size)
     next_block_is_sound(whole, @returned, rest, @code, @limits, @presets, @skipped)
-    if is_here { frame_is_kept(@unread, rest) }
   }
 }
 
@@ -93,8 +85,6 @@ pub proof fn Snapshot.nothing_is_left(self) {
       and sound_stream<S>(@pushed, @limits, @presets) is some(numbers) {
     @returned.size + @skipped == numbers.size and (@skipped > 0 or are_symbols(@returned, numbers))
   }
-
-  prove @is_in_step_with(More { bytes: [] })
 
   if sound_stream<S>(@pushed, @limits, @presets) is not none {
     next_block_is_sound(@pushed, @returned, @unread, @code, @limits, @presets, @skipped)
